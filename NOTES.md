@@ -1,0 +1,45 @@
+# Notes
+
+## Open questions
+The brief is silent on these, so each has an answer for now.
+- **What if two players hand in the same word?** No test can part them, and refusing the second would give away the first. So they share their place: if one is in the middle, both score.
+- **How big is the bonus?** Naming the whole rule earns 3 points, and naming just its first test earns 2, since six rounds may never show the second. The second test alone earns nothing.
+- **What does "all are in" mean if someone has walked off?** A player can step away, or the clerk can mark them away. The game doesn't wait for them until they come back.
+- **Does a word have to be real?** There's no dictionary, so that's left to the friends.
+- **Does the clerk name the rule, or score?** No. "Everyone" is taken to mean the players.
+
+## Rules that always hold
+
+### Who may see and do what
+- A visitor can only create an account, sign in or reset a password. Nobody is in charge of the site.
+- Anyone who is signed in can open a game, and is its clerk.
+- Whoever has a game's code can see its clerk's name and how many have joined, and can join, until it starts. They see nothing else of it unless they're in it.
+- Only the clerk starts a game, removes someone else from its waiting room, marks someone else away or calls it off. The clerk never hands in a ticket or a guess.
+- Nobody hands in a ticket or a guess for someone else.
+- Nobody sees another person's email address.
+
+### Secrets
+- Nobody sees my word until all the round's tickets are in, not even the clerk. They see only that I've handed one in.
+- Only the clerk sees the rule until the game is over.
+- Nobody sees my guess until all the guesses are in.
+
+### Fair play
+- The clerk can't alter the rule after starting.
+- The clerk and the players stay the same once the game has started.
+- I have one ticket in each round, and it's called just as I handed it in.
+- Calls follow the first test, then the second, then the alphabet.
+- The middle ticket earns a point. With an even count, both middle tickets do.
+- A round that has been called never changes.
+- The guesses come after exactly six rounds, and nobody guesses after seeing the answer.
+
+## Other rules
+- A word is 1 to 20 letters from A to Z. Capitals and accents are dropped, so "Café" is "cafe".
+- The vowels are a, e, i, o and u, and never y.
+- A rule's two tests measure different things, since otherwise the second would settle nothing.
+- A word that was called in an earlier round can't be handed in again in that game.
+- I can change my ticket or my guess until the last one is in.
+- A game has up to 12 players, and needs two tickets a round to start.
+- A ticket that I handed in before stepping away is still called. If everyone is away and nothing has been handed in, the game waits.
+- Someone who was removed from a waiting room can join it again.
+- Players with the same total share their place, so a game can have several winners.
+- A game that's called off has no winner. Its rule is shown, but the tickets and guesses that were still hidden never are.
