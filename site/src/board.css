@@ -1,0 +1,23 @@
+.board {
+  display: grid;
+  gap: 0.75rem;
+  justify-items: center;
+  padding: 1.25rem 1rem;
+  border: 6px solid #40342d;
+  border-radius: 1rem;
+  background: radial-gradient(#ffffff0f 1px, transparent 1.5px) 0 0 / 6px 6px, var(--board);
+  box-shadow: inset 0 0 2rem #000, 0 0.5rem 1rem -0.5rem #0007;
+  color: #f1e4d3;
+  text-align: center;
+}
+
+.caption, .display { font-family: var(--font-ticket); font-weight: 700 }
+.caption { color: #ff8a70; font-size: 0.85rem; letter-spacing: 0.25em; text-transform: uppercase }
+
+.display {
+  color: var(--amber);
+  font-size: clamp(1.5rem, 6.5vw, 2.75rem);
+  line-height: 1.25;
+  overflow-wrap: anywhere;
+  text-shadow: 0 0 0.5em #ff980099;
+}
