@@ -1,0 +1,55 @@
+// The order in which tickets are called, and which of them score.
+import ./menu { Rule, Test }
+import ./words { Word }
+
+pub data Ticket { word: Word, player_id: Text }
+
+pub fn in_order(rule: Rule, tickets: [Ticket]) -> List<Ticket> {
+  // No ticket is lost, altered or called twice.
+  claim is_permutation(result, tickets)
+  claim every i in 0..result.size {
+    every j in i + 1..result.size { not goes_before(rule, result[j].word, result[i].word) }
+  }
+
+  tickets.sorted_by(ticket => sort_key(rule, ticket.word))
+}
+
+pub fn is_in_order(rule: Rule, queue: [Ticket]) -> Bool { in_order(rule, queue) == queue }
+
+fn sort_key(rule: Rule, word: Word) -> (Int, Int, Text) {
+  (rank(rule.first, word), rank(rule.second, word), copy word)
+}
+
+fn rank(choice: Test, word: Word) -> Int {
+  amount = choice.measure.amount(word)
+  if choice.is_high_first { -amount } else { amount }
+}
+
+// Calls follow the first test, then the second, then the alphabet.
+spec fn goes_before(rule: Rule, a: Word, b: Word) -> Bool {
+  if favors(rule.first, a, b) { return true }
+  if favors(rule.first, b, a) { return false }
+  if favors(rule.second, a, b) { return true }
+  if favors(rule.second, b, a) { return false }
+  a < b
+}
+
+spec fn favors(choice: Test, a: Word, b: Word) -> Bool {
+  (of_a, of_b) = (choice.measure.amount(a), choice.measure.amount(b))
+  if choice.is_high_first { of_a > of_b } else { of_a < of_b }
+}
+
+// Whether this word earns a point. Tickets with the same word share their place, since nothing in
+// the rule could put one ahead of another.
+pub fn scores(queue: [Ticket], word: Word) -> Bool {
+  claim result == any i in 0..queue.size { is_middle(i, queue.size) and queue[i].word == word }
+
+  if queue.is_empty() { return false }
+  word == queue[(queue.size - 1) / 2].word or word == queue[queue.size / 2].word
+}
+
+// As many are called before it as after it, or one more or fewer if the count is even.
+spec fn is_middle(position: Int, count: Int) -> Bool {
+  (ahead, behind) = (position, count - 1 - position)
+  -1 <= ahead - behind <= 1
+}

@@ -1,0 +1,52 @@
+// The menu from which a clerk builds a rule.
+import ./words { Word }
+
+// Something about a word that a test can go by.
+pub table Measure | label: Str     | hint: Str {
+  length          | "Length"       | "How many letters it has"
+  vowels          | "Vowels"       | "a, e, i, o and u, but not y"
+  first_letter    | "First letter" | "The letter that it starts with"
+  last_letter     | "Last letter"  | "The letter that it ends with"
+  repeats         | "Repeats"      | "Letters used again: “banana” has 3"
+  tall_letters    | "Tall letters" | "b, d, f, h, k, l and t"
+}
+
+pub table Test   | measure: Measure | is_high_first: Bool | short_label: Str | label: Str {
+  longest        | :length          | true                | "Longest"        | "Longest first"
+  shortest       | :length          | false               | "Shortest"       | "Shortest first"
+  most_vowels    | :vowels          | true                | "Most"           | "Most vowels first"
+  fewest_vowels  | :vowels          | false               | "Fewest"         | "Fewest vowels first"
+  first_a_to_z   | :first_letter    | false               | "A to Z"         | "First letter, A to Z"
+  first_z_to_a   | :first_letter    | true                | "Z to A"         | "First letter, Z to A"
+  last_a_to_z    | :last_letter     | false               | "A to Z"         | "Last letter, A to Z"
+  last_z_to_a    | :last_letter     | true                | "Z to A"         | "Last letter, Z to A"
+  most_repeats   | :repeats         | true                | "Most"           | "Most repeats first"
+  fewest_repeats | :repeats         | false               | "Fewest"         | "Fewest repeats first"
+  most_tall      | :tall_letters    | true                | "Most"           | "Most tall letters first"
+  fewest_tall    | :tall_letters    | false               | "Fewest"         | "Fewest tall letters first"
+}
+
+// The second test settles the first one's ties.
+pub data Rule { first: Test, second: Test }
+  where first.measure != second.measure, "Choose two tests that measure different things."
+
+// Returns a count, or for a letter, a number that goes up from a to z.
+pub fn Measure.amount(self, word: Word) -> Int {
+  match self {
+    :length => word.size
+    :vowels => word.bytes.count(c => c is 'a' | 'e' | 'i' | 'o' | 'u')
+    :first_letter => Int(word[0])
+    :last_letter => Int(word[word.size - 1])
+    :repeats => word.size - Set.of(word.bytes).size
+    :tall_letters => word.bytes.count(c => c is 'b' | 'd' | 'f' | 'h' | 'k' | 'l' | 't')
+  }
+}
+
+// Returns the amount as a player would say it, which for a letter is the letter.
+pub fn Measure.reading(self, word: Word) -> Text {
+  match self {
+    :first_letter => "{Char(word[0])}"
+    :last_letter => "{Char(word[word.size - 1])}"
+    else => "{@amount(word)}"
+  }
+}
