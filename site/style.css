@@ -29,3 +29,10 @@ h1, h2, .brand { font-family: var(--font-heading); overflow-wrap: anywhere }
 .sign-in-again::backdrop { background: var(--background) }
 fieldset[name=code] { display: contents }
 .account-form { max-width: 26rem }
+
+/* A game's screens have the work on one side and the players on the other. */
+.desk { display: grid; grid-template-columns: minmax(0, 1fr); gap: 1.25rem; align-items: start }
+@media (min-width: 56rem) { .desk { grid-template-columns: minmax(0, 1fr) 21rem } }
+
+.people > li { flex-wrap: nowrap }
+.people .name { flex: 1; min-width: 0; overflow-wrap: anywhere }

@@ -9,6 +9,9 @@ test "each route keeps users apart" with scenarios {
   access_test.run(play, set_up_users, [
     :shared("/_calls/account/join"),
     :shared("/_calls/reset/*"),
+
+    // A code is an invitation, so it works for whoever has it.
+    :shared("/_calls/games/visit /_calls/lobby/join /_calls/lobby/leave"),
   ])
 }
 

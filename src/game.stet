@@ -1,4 +1,12 @@
 // A game as it's saved. Everyone in the game may see all of this, since its secrets are in other
 // tables.
+import ../share/terms { Stage }
 
-pub data Game { clerk_id: Text, opened_at: Moment }
+pub data Game {
+  clerk_id: Text,
+  opened_at: Moment,
+  stage: Stage = :lobby,
+  players: List<Text> = [],  // by user id, in the order that they joined
+} where not players.has(clerk_id)
+
+pub fn Game.is_full(self) -> Bool { @players.size >= terms.max_players }

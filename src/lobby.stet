@@ -1,6 +1,8 @@
-// Opening a game.
+// Opening a game, and gathering its players.
+import calls
 import server/backend { Tx }
 import ../share/codes
+import ./access
 import ./game { Game }
 import ./state { State }
 
@@ -20,4 +22,24 @@ fn unused_code(db: State) -> Text {
 
     if not db.games.has(code) { return code }
   }
+}
+
+export mutation join(edit db: State, edit tx: Tx, code: Text) {
+  var game = access.game_for(db, tx.user_id, code, :join)
+  if game.players.has(tx.user_id) { return }
+  if game.is_full() { fail calls.invalid("This game is full.") }
+  game.players.push(tx.user_id)
+  db.games.put(code, game)
+}
+
+export mutation leave(edit db: State, edit tx: Tx, code: Text) {
+  var game = access.game_for(db, tx.user_id, code, :leave)
+  game.players.retain(id => id != tx.user_id)
+  db.games.put(code, game)
+}
+
+export mutation remove_player(edit db: State, edit tx: Tx, code: Text, player_id: Text) {
+  var game = access.game_for(db, tx.user_id, code, :remove_player)
+  game.players.retain(id => id != player_id)
+  db.games.put(code, game)
 }

@@ -1,6 +1,9 @@
-import server/scenarios { anonymous }
+import tasks
+import test_tabs { css }
+import server/scenarios { anonymous, wait }
 import ./account { joined }
 import ./main { play }
+import ./party { gathered, refusal }
 
 with scenarios
 
@@ -10,5 +13,56 @@ test "each game gets a code of its own, and a visitor can't open one" {
     (first, second) = (ann.send(Server.lobby.open()), ann.send(Server.lobby.open()))
     expect first.size == 6 and first != second
     expect anonymous().send(Server.lobby.open()) fails e and e.kind is :signed_out
+  })
+}
+
+test "friends join by the code or the link, and the clerk sees them come and go" with test_tabs {
+  play(() => {
+    ann = joined("ann").open_tab("/")
+    ann.click("Open a game")
+    code = copy ann.texts(css(".display"))[0]
+    ann.click("Copy the link")
+    expect (ann.copied() else "").ends_with("/games/{code}")
+
+    bo = joined("bo").open_tab("/")
+    bo.type("Game code", "nope")
+    bo.click("Join")
+    expect bo.has_text(css("form"), "There's no game to join with that code.")
+    bo.type("Game code", " {code.lower_ascii()}")
+    bo.click("Join")
+
+    cy = joined("cy").open_tab("/games/{code}")
+    expect cy.is_visible("ann is at the window") and cy.is_visible("1 player in line so far.")
+    cy.click("Join the line")
+    wait(2s)
+    expect ann.texts(css(".people .name")) == ["bo", "cy"] and ann.is_visible("In line (2)")
+
+    bo.click("Leave")
+    wait(2s)
+    ann.click("Remove cy")
+    wait(2s)
+    expect bo.address() == "/" and ann.is_visible("In line (0)") and cy.is_visible("Join the line")
+  })
+}
+
+test "nobody joins twice, the clerk can't play, and only the clerk removes someone" {
+  play(() => {
+    game = gathered(["bo", "cy"])
+    game.players[0].send(Server.lobby.join(game.code))
+    expect refusal(game.clerk, Server.lobby.join(game.code))
+      == "You're this game's clerk, and that's only for its players."
+    expect refusal(game.players[0], Server.lobby.remove_player(game.code, game.id_of(1)))
+      == "Only the clerk can do that."
+    expect game.seen_by(game.clerk).players.map(player => player.name) == ["bo", "cy"]
+  })
+}
+
+test "of fourteen people who join at once, twelve get in" {
+  play(() => {
+    game = gathered([])
+    friends = List.filled_by(14, i => joined("friend{i}"))
+    answers = tasks.map_index(14, i => refusal(friends[i], Server.lobby.join(game.code)))
+    expect answers.count(answer => answer == "This game is full.") == 2
+    expect game.seen_by(game.clerk).players.size == 12
   })
 }

@@ -12,7 +12,10 @@ pub type UserName = Text
 pub data GameIndexes { person: store.Index<Text> }
 
 pub GameIndexes is store.Indexes<Text, Game> {
-  fn add_keys(edit self, _code: Text, game: Game) { @person.add(game.clerk_id) }
+  fn add_keys(edit self, _code: Text, game: Game) {
+    @person.add(game.clerk_id)
+    for player_id in game.players { @person.add(player_id) }
+  }
 }
 
 pub type State {

@@ -1,19 +1,70 @@
-// The first screen, where a game is opened.
-import widgets/toasts
+// The first screen, where a game is opened or joined.
+import calls
+import icons { Icon }
+import router
+import ../../share/codes
+import ../../src/games
 import ../../src/lobby
 import ./layout { Shell }
 import ./welcome { HowToPlay }
 
 view HomeScreen() at "/" in Shell {
-  <h1>"Take a ticket"</h1>
-  <button
-    class="primary"
-    on.click={
-      code = await Server.lobby.open()
-      toasts.show("Opened {code}.")
-    }
-  >
-    "Open a game"
-  </button>
+  <hgroup>
+    <h1>"Take a ticket"</h1>
+    <p>"Hand in a word, hear the order, and work out the clerk's secret rule."</p>
+  </hgroup>
+  <div class="ways-in"><JoinCard/><ClerkCard/></div>
   <section><h2>"How to play"</h2><HowToPlay/></section>
+}
+
+view JoinCard() {
+  action join(code: Text) {
+    skip if running
+
+    tidied = codes.tidy(code)
+    visit = await Server.games.visit(tidied) catch error {
+      fail if error.kind is :not_found {
+        calls.invalid(error.message, field: "code")
+      } else {
+        error
+      }
+    }
+
+    if visit is :invited(_) { await Server.lobby.join(tidied) }
+    router.push("/games/{tidied}")
+  }
+
+  <div class="card">
+    <h2><Icon name={icons.tickets}/>"Join the line"</h2>
+    <p class="muted">"Enter the code that your clerk gave you."</p>
+    <form on.submit={join(form)}>
+      <div>
+        <input
+          name="code"
+          aria-label="Game code"
+          placeholder="Code"
+          required
+          autocomplete="off"
+          autocapitalize="characters"
+          spellcheck="false"
+        />
+      </div>
+      <button class="primary">"Join"</button>
+    </form>
+  </div>
+}
+
+view ClerkCard() {
+  <div class="card">
+    <h2><Icon name={icons.stamp}/>"Be the clerk"</h2>
+    <p class="muted">"Pick a secret rule, and watch your friends puzzle over it."</p>
+    <button
+      on.click={
+        code = await Server.lobby.open()
+        router.push("/games/{code}")
+      }
+    >
+      "Open a game"
+    </button>
+  </div>
 }

@@ -1,0 +1,14 @@
+// A game's screen, which follows it from the invitation to the results.
+import ../../src/games
+import ./layout { Shell }
+import ./waiting_room { InvitationCard, WaitingRoom }
+
+view GameScreen(code: Text) at "/games/{code}" in Shell {
+  live visit = await Server.games.visit(code)
+
+  <title>"Game {code} · Now Serving Whom"</title>
+  match @visit {
+    :invited(invitation) => <InvitationCard code={code} invitation={invitation}/>
+    :inside(game) => <WaitingRoom game={game}/>
+  }
+}

@@ -1,0 +1,83 @@
+// A game before it starts.
+import avatar { Avatar }
+import browser
+import icons { Icon }
+import router
+import widgets/toasts
+import ../../src/games { GameView, Invitation }
+import ../../src/lobby
+import ./board { Board }
+import ./welcome { HowToPlay }
+
+pub view InvitationCard(code: Str, invitation: Invitation) {
+  <Board caption="You're invited to game" text={code}>
+    <h1>"{invitation.clerk} is at the window"</h1>
+    <p>"{invitation.player_count.with_noun("player", "players")} in line so far."</p>
+    if invitation.is_full {
+      <p>"This game is full."</p>
+    } else {
+      <button class="primary" on.click={await Server.lobby.join(code)}>"Join the line"</button>
+    }
+  </Board>
+  <section class="card stack"><h2>"How to play"</h2><HowToPlay/></section>
+}
+
+pub view WaitingRoom(game: GameView) {
+  <h1 class="sr-only">"Waiting room"</h1>
+  <Board caption="Friends join with this code" text={game.code}>
+    <button on.click={copy_link(game.code)}><Icon name={icons.link}/>"Copy the link"</button>
+  </Board>
+  <div class="desk">
+    <section class="card stack">
+      <h2>"{game.clerk} is choosing a secret rule"</h2>
+      <HowToPlay/>
+    </section>
+    <Line game={game}/>
+  </div>
+}
+
+action copy_link(code: Text) {
+  skip if running
+
+  link: Text = "{browser.window.origin}/games/{code}"
+  if await Clipboard.write(link) {
+    toasts.show("Link copied.", kind: :success)
+  } else {
+    toasts.show("This browser wouldn't copy it. The link is {link}", duration: 0s)
+  }
+}
+
+view Line(game: GameView) {
+  <section class="card stack">
+    <h2>"In line ({game.players.size})"</h2>
+    if game.players.is_empty() {
+      <p class="empty">"Nobody yet. Send your friends the code."</p>
+    }
+    <ul class="list people">
+      for player in game.players {
+        <li>
+          <Avatar name={player.name}/>
+          <div class="name">{player.name}</div>
+          if game.is_clerk {
+            <button
+              class="ghost small"
+              aria-label="Remove {player.name}"
+              on.click={await Server.lobby.remove_player(game.code, player.id)}
+            >
+              "Remove"
+            </button>
+          } else if player.is_me {
+            <button class="ghost small" on.click={leave(game.code)}>"Leave"</button>
+          }
+        </li>
+      }
+    </ul>
+  </section>
+}
+
+action leave(code: Text) {
+  skip if running
+
+  await Server.lobby.leave(code)
+  router.push("/")
+}

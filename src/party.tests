@@ -1,0 +1,33 @@
+// Helpers for scenes in which Ann is the clerk, and her friends play.
+import calls { ExportCall }
+import test_tabs { BrowserTab }
+import server/scenarios { TestClient }
+import ./account { joined }
+import ./games { GameView }
+import ./lobby
+
+pub data Party { code: Text, clerk: TestClient, players: List<TestClient> }
+
+// Ann opens a game, and these friends join it.
+pub fn gathered(names: [Str]) -> Party {
+  clerk = joined("ann")
+  code = clerk.send(Server.lobby.open())
+  players = names.map(name => joined(name))
+  for player in players { player.send(Server.lobby.join(code)) }
+  Party { code, clerk, players }
+}
+
+pub fn Party.seen_by(self, person: TestClient) -> GameView {
+  :inside(shown) = person.send(Server.games.visit(@code)) else panic("they aren't in the game")
+  copy shown
+}
+
+pub fn Party.id_of(self, seat: Int) -> Text { copy @seen_by(@clerk).players[seat].id }
+
+pub fn Party.tab_of(self, person: TestClient) -> BrowserTab { person.open_tab("/games/{@code}") }
+
+// Returns what the person is told when they make this call, or "" if it works.
+pub fn refusal(person: TestClient, call: ExportCall<()>) -> Text {
+  person.send(call) catch error { return Text(error.message) }
+  ""
+}
