@@ -1,4 +1,5 @@
 // The menu from which a clerk builds a rule.
+import json { Json }
 import ./words { Word }
 
 // Something about a word that a test can go by.
@@ -29,6 +30,24 @@ pub table Test   | measure: Measure | is_high_first: Bool | short_label: Str | l
 // The second test settles the first one's ties.
 pub data Rule { first: Test, second: Test }
   where first.measure != second.measure, "Choose two tests that measure different things."
+
+// A rule is saved and sent whole, since all of it is chosen by the person who sends it.
+pub Rule is Json
+
+pub const all_rules: List<Rule> = Test.all.flat_map(first => {
+  Test.all.filter(second => second.measure != first.measure).map(second => Rule { first, second })
+})
+
+pub fn Rule.measures(self) -> List<Measure> { [@first.measure, @second.measure] }
+
+// If the new test measures what the other one does, the test that it replaces takes that place.
+pub fn Rule.with_first(self, first: Test) -> Rule {
+  Rule { first, second: if first.measure == @second.measure { @first } else { @second } }
+}
+
+pub fn Rule.with_second(self, second: Test) -> Rule {
+  Rule { first: if second.measure == @first.measure { @second } else { @first }, second }
+}
 
 // Returns a count, or for a letter, a number that goes up from a to z.
 pub fn Measure.amount(self, word: Word) -> Int {

@@ -10,3 +10,9 @@ expect readings("nopqrstuvwxyz") == "13 2 n z 0 1"
 test "each measure has one test in each direction" (measure: Measure, is_high_first: Bool) {
   expect Test.all.count(it => it.measure == measure and it.is_high_first == is_high_first) == 1
 }
+
+expect all_rules.size == 120
+
+test "choosing a test always gives a rule that has it" (rule: Rule, choice: Test) {
+  expect rule.with_first(choice).first == choice and rule.with_second(choice).second == choice
+}

@@ -1,5 +1,10 @@
 // How a game runs, as both the server and the page need to know it.
 
 pub const max_players = 12
+pub const min_tickets = 2
+
+pub const too_few_tickets = "A game needs at least two players."
 
 pub type Stage = lobby | rounds | guessing | finished | called_off
+
+pub fn Stage.is_over(self) -> Bool { self is :finished | :called_off }

@@ -1,7 +1,10 @@
 import server/access_test { Customer }
-import server/scenarios
+import server/scenarios { anonymous }
+import server/two_worlds
 import ./account { joined }
 import ./main { play }
+import ./party { anns_rule, gathered }
+import ./lobby
 
 // This fails if a user can see or change what's another's. It finds each export by itself.
 test "each route keeps users apart" with scenarios {
@@ -19,5 +22,23 @@ test "each route keeps users apart" with scenarios {
 fn set_up_users(name: Str) -> Customer {
   (user, signed_out) = (joined(name), joined("old-{name}"))
   expect signed_out.post("/_calls/sign_out", "").status() == 204
+  code = user.send(Server.lobby.open())
+  for friend in ["friend", "neighbor"] { joined("{friend}-{name}").send(Server.lobby.join(code)) }
+  user.send(Server.lobby.start(code, anns_rule))
   Customer { people: [user], refused: [(signed_out, "/_calls/account/my_name")] }
+}
+
+// Each test from here on plays a scene twice, changing only a secret, and fails if any route then
+// sends an outsider something different.
+test "nothing tells a player the rule" with scenarios {
+  set_time_limit(5m)
+  two_worlds.run(play, worlds => {
+    game = gathered(["bo", "cy"])
+    _ = worlds.secretly_either(
+      owner: game.clerk,
+      outsiders: [game.players[0], joined("mal"), anonymous()],
+      () => game.clerk.post_call(Server.lobby.start(game.code, anns_rule)),
+      () => game.clerk.post_call(Server.lobby.start(game.code, anns_rule.with_first(:last_z_to_a))),
+    )
+  })
 }

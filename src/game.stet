@@ -10,3 +10,8 @@ pub data Game {
 } where not players.has(clerk_id)
 
 pub fn Game.is_full(self) -> Bool { @players.size >= terms.max_players }
+
+// Whether one change may take a game from `earlier` to this.
+pub fn Game.may_follow(self, earlier: Game) -> Bool {
+  earlier.stage is :lobby or (@stage is not :lobby and @players == earlier.players)
+}

@@ -1,5 +1,6 @@
 // What one person is shown of a game.
 import server/backend { User }
+import ../share/menu { Rule }
 import ../share/terms { Stage }
 import ./access
 import ./account { name_of }
@@ -11,7 +12,14 @@ pub type Visit = invited(Invitation) | inside(GameView)
 
 pub data Invitation { clerk: Text, player_count: Int, is_full: Bool }
 
-pub data GameView { code: Text, stage: Stage, clerk: Text, is_clerk: Bool, players: List<Player> }
+pub data GameView {
+  code: Text,
+  stage: Stage,
+  clerk: Text,
+  is_clerk: Bool,
+  players: List<Player>,
+  rule: Rule?,
+}
 
 pub data Player { key id: Text, name: Text, is_me: Bool }
 
@@ -36,5 +44,6 @@ fn game_view(db: State, user: User, code: Str, game: Game) -> GameView {
     clerk: name_of(db, game.clerk_id),
     is_clerk: access.role(game, user.id) is :clerk,
     players: game.players.map(id => Player { id, name: name_of(db, id), is_me: id == user.id }),
+    rule: access.visible_rule(db, user, code),
   }
 }

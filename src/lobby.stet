@@ -1,7 +1,10 @@
-// Opening a game, and gathering its players.
+// Opening a game, gathering its players and starting it.
 import calls
 import server/backend { Tx }
+import server/private_rows { Private }
 import ../share/codes
+import ../share/menu { Rule }
+import ../share/terms
 import ./access
 import ./game { Game }
 import ./state { State }
@@ -42,4 +45,12 @@ export mutation remove_player(edit db: State, edit tx: Tx, code: Text, player_id
   var game = access.game_for(db, tx.user_id, code, :remove_player)
   game.players.retain(id => id != player_id)
   db.games.put(code, game)
+}
+
+export mutation start(edit db: State, edit tx: Tx, code: Text, rule: Rule) {
+  var game = access.game_for(db, tx.user_id, code, :start)
+  if game.players.size < terms.min_tickets { fail calls.invalid(terms.too_few_tickets) }
+  game.stage = :rounds
+  db.games.put(code, game)
+  db.secret_rules.insert(code, Private(tx.user_id, rule))
 }

@@ -3,7 +3,7 @@ import test_tabs { css }
 import server/scenarios { anonymous, wait }
 import ./account { joined }
 import ./main { play }
-import ./party { gathered, refusal }
+import ./party { anns_rule, gathered, refusal, started }
 
 with scenarios
 
@@ -64,5 +64,43 @@ test "of fourteen people who join at once, twelve get in" {
     answers = tasks.map_index(14, i => refusal(friends[i], Server.lobby.join(game.code)))
     expect answers.count(answer => answer == "This game is full.") == 2
     expect game.seen_by(game.clerk).players.size == 12
+  })
+}
+
+test "the clerk tries a rule on sample words, and then only they see it" with test_tabs {
+  play(() => {
+    game = gathered(["bo", "cy", "di"])
+    (ann, bo) = (game.tab_of(game.clerk), game.tab_of(game.players[0]))
+    ann.type("First test", "Most vowels first")
+    ann.type("Second test, for ties", "Last letter, Z to A")
+    expect ann.texts(css(".word")) == ["banana", "lemon", "kiwi", "plum", "fig"]
+    expect ann.texts(css(".gold .reading")) == ["Vowels: 2", "Last letter: i"]
+    ann.click("Lock the rule and start")
+    wait(2s)
+    expect ann.texts(css(".rule-steps li"))
+      == ["Most vowels first", "Last letter, Z to A", "The alphabet"]
+    expect bo.is_visible("ann's window") and bo.count(css(".rule-steps")) == 0
+  })
+}
+
+test "only the clerk starts a game, and only with enough players" {
+  play(() => {
+    game = gathered(["bo"])
+    starting = Server.lobby.start(game.code, anns_rule)
+    expect refusal(game.players[0], starting) == "Only the clerk can do that."
+    expect refusal(game.clerk, starting) == terms.too_few_tickets
+  })
+}
+
+test "once a game has started, its rule and its players stay as they are" {
+  play(() => {
+    game = started(["bo", "cy"])
+    (code, too_late) = (game.code, "This game has already started.")
+    expect refusal(game.clerk, Server.lobby.start(code, anns_rule.with_first(:longest))) == too_late
+    expect refusal(game.clerk, Server.lobby.remove_player(code, game.id_of(0))) == too_late
+    expect refusal(game.players[0], Server.lobby.leave(code)) == too_late
+    expect refusal(joined("di"), Server.lobby.join(code))
+      .contains("It may have started without you.")
+    expect game.seen_by(game.clerk).rule == anns_rule
   })
 }

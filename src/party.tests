@@ -2,6 +2,7 @@
 import calls { ExportCall }
 import test_tabs { BrowserTab }
 import server/scenarios { TestClient }
+import ../share/menu { Rule }
 import ./account { joined }
 import ./games { GameView }
 import ./lobby
@@ -15,6 +16,15 @@ pub fn gathered(names: [Str]) -> Party {
   players = names.map(name => joined(name))
   for player in players { player.send(Server.lobby.join(code)) }
   Party { code, clerk, players }
+}
+
+// This is the brief's own example.
+pub const anns_rule = Rule { first: :most_vowels, second: :last_a_to_z }
+
+pub fn started(names: [Str]) -> Party {
+  game = gathered(names)
+  game.clerk.send(Server.lobby.start(game.code, anns_rule))
+  game
 }
 
 pub fn Party.seen_by(self, person: TestClient) -> GameView {

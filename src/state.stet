@@ -1,8 +1,10 @@
 // What the server saves, and the rules that it follows. Rows are held in memory, and each change is
 // synced to a log on disk before the reply is sent.
 import server/members
+import server/private_rows { Private }
 import server/saved_state
 import server/store
+import ../share/menu { Rule }
 import ./game { Game }
 
 // A form shows the message that follows each `where`.
@@ -22,6 +24,9 @@ pub type State {
   // By user id. Show these to others, and not email addresses.
   pub names: store.Table<Text, UserName> = store.Table(),
   pub games: store.Table<Text, Game, store.InMemory, GameIndexes> = store.Table(),  // by code
+
+  // By the game's code. A rule's owner is its clerk.
+  pub secret_rules: store.Table<Text, Private<Rule>> = store.Table(),
 }
 
 pub State is store.Tables
@@ -40,7 +45,7 @@ pub State is saved_state.Stored {
   // This runs after every change, whichever mutation, job or sign-up made it. If a rule is broken,
   // nothing is saved.
   fn rules(before: State, after: State, edit tx: saved_state.Tx) {
-    State { names, games } = after
+    State { names, games, secret_rules } = after
 
     only_own_name = names.all_changes(before.names, (user_id, _, _) => user_id == tx.user_id)
     tx.guard_rule("nobody sets someone else's name", only_own_name)
@@ -50,5 +55,24 @@ pub State is saved_state.Stored {
     })
 
     tx.guard_rule("a game's clerk is whoever opened it", is_own_game)
+
+    is_set_at_start = secret_rules.all_changes(before.secret_rules, (code, _, _) => {
+      games.get(code) is some(game)
+        and game.clerk_id == tx.user_id
+        and game.stage is :rounds
+        and (before.games.get(code)?.stage else :lobby) is :lobby
+    })
+
+    kept_is_set_at_start =
+      tx.keeps_rule("the clerk sets the rule at the start, and can't alter it", is_set_at_start)
+    proved require kept_is_set_at_start
+
+    moves_forward = games.all_changes(before.games, (_, earlier, later) => {
+      previous = earlier else return true
+      later is some(game) and game.may_follow(previous)
+    })
+
+    kept_moves_forward = tx.keeps_rule("a game only moves forward", moves_forward)
+    proved require kept_moves_forward
   }
 }

@@ -11,10 +11,25 @@ fn broken_rule(before: State, user_id: Str, make_edit: fn(edit State)) -> Text? 
 
 fn new_game(clerk_id: Str) -> Game { Game { clerk_id, opened_at: Moment.epoch() } }
 
-// Ann is the clerk of game G.
+// Ann is the clerk of game G, and Bo and Cy have joined.
 fn in_lobby() -> State {
   var db = State {}
-  db.games.insert("G", new_game("ann"))
+  db.games.insert("G", Game { ..new_game("ann"), players: ["bo", "cy"] })
+  db
+}
+
+const shortest_first = Rule { first: :shortest, second: :most_vowels }
+
+fn change_game(edit db: State, change: fn(edit Game)) { _ = db.games.update("G", change) }
+
+fn start(edit db: State) {
+  change_game(edit db, game => { game.stage = :rounds })
+  db.secret_rules.put("G", Private("ann", shortest_first))
+}
+
+fn in_first_round() -> State {
+  var db = in_lobby()
+  start(edit db)
   db
 }
 
@@ -29,4 +44,22 @@ test "a game's clerk is whoever opened it" {
   (code, clerk_id) = each(("G", "bo"), ("H", "ann"))
   expect broken_rule(in_lobby(), "bo", db => db.games.put(code, new_game(clerk_id)))
     == "a game's clerk is whoever opened it"
+}
+
+test "the clerk sets the rule at the start, and can't alter it" {
+  name = "the clerk sets the rule at the start, and can't alter it"
+  other = Private("ann", shortest_first.with_first(:longest))
+  expect broken_rule(in_lobby(), "ann", start) is none
+  expect broken_rule(in_lobby(), "bo", start) == name
+  expect broken_rule(in_first_round(), "ann", db => db.secret_rules.put("G", other)) == name
+  expect broken_rule(in_first_round(), "ann", db => db.secret_rules.remove("G")) == name
+}
+
+fn is_refused_as_a_step_back(before: State, change: fn(edit Game)) -> Bool {
+  broken_rule(before, "ann", db => change_game(edit db, change)) == "a game only moves forward"
+}
+
+test "a game only moves forward" {
+  expect is_refused_as_a_step_back(in_first_round(), game => { game.stage = :lobby })
+  expect is_refused_as_a_step_back(in_first_round(), game => game.players.push("di"))
 }

@@ -7,6 +7,7 @@ import widgets/toasts
 import ../../src/games { GameView, Invitation }
 import ../../src/lobby
 import ./board { Board }
+import ./rule_builder { RuleBuilder }
 import ./welcome { HowToPlay }
 
 pub view InvitationCard(code: Str, invitation: Invitation) {
@@ -28,10 +29,14 @@ pub view WaitingRoom(game: GameView) {
     <button on.click={copy_link(game.code)}><Icon name={icons.link}/>"Copy the link"</button>
   </Board>
   <div class="desk">
-    <section class="card stack">
-      <h2>"{game.clerk} is choosing a secret rule"</h2>
-      <HowToPlay/>
-    </section>
+    if game.is_clerk {
+      <RuleBuilder game={game}/>
+    } else {
+      <section class="card stack">
+        <h2>"{game.clerk} is choosing a secret rule"</h2>
+        <HowToPlay/>
+      </section>
+    }
     <Line game={game}/>
   </div>
 }

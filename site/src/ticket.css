@@ -1,0 +1,39 @@
+.tickets { display: flex; flex-wrap: wrap; gap: 0.5rem; margin: 0; padding: 0; list-style: none }
+
+.ticket {
+  --stub: 1.9rem;
+  display: flex;
+  max-width: 100%;
+  margin: 0;
+  border-radius: 0.4rem;
+  background: var(--paper);
+  color: var(--ink);
+
+  /* These punch a notch at each end of the perforation. */
+  mask:
+    radial-gradient(circle at var(--stub) 0, #0000 5px, #000 5.5px) top / 100% 51% no-repeat,
+    radial-gradient(circle at var(--stub) 100%, #0000 5px, #000 5.5px) bottom / 100% 51% no-repeat;
+}
+
+.gold { background: var(--paper-gold) }
+
+.stub {
+  display: grid;
+  flex: 0 0 calc(var(--stub) + 1px);
+  place-items: center;
+  border-right: 2px dotted #0004;
+  font: 700 0.85rem var(--font-ticket);
+}
+
+.face { display: grid; flex: 1; align-content: center; min-width: 5rem; padding: 0.5rem 0.75rem }
+.word { font: 700 1.1rem / 1.4 var(--font-ticket); overflow-wrap: anywhere }
+.owner, .reading { font-size: 0.8rem; line-height: 1.35 }
+.owner { max-width: 10rem; overflow-wrap: anywhere }
+.reading { margin-top: 0.2rem; padding: 0.05rem 0.35rem; border-radius: 0.25rem; background: #fff9 }
+
+/* On a phone, a queue reads from top to bottom, so that its middle is plain to see. */
+@media (max-width: 36rem) {
+  .tickets { flex-direction: column; gap: 0.3rem }
+  .face { display: flex; flex-wrap: wrap; align-items: baseline; gap: 0 0.5rem }
+  .word { margin-right: auto }
+}
