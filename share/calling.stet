@@ -14,8 +14,6 @@ pub fn in_order(rule: Rule, tickets: [Ticket]) -> List<Ticket> {
   tickets.sorted_by(ticket => sort_key(rule, ticket.word))
 }
 
-pub fn is_in_order(rule: Rule, queue: [Ticket]) -> Bool { in_order(rule, queue) == queue }
-
 fn sort_key(rule: Rule, word: Word) -> (Int, Int, Text) {
   (rank(rule.first, word), rank(rule.second, word), copy word)
 }

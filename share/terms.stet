@@ -1,5 +1,6 @@
 // How a game runs, as both the server and the page need to know it.
 
+pub const round_count = 6
 pub const max_players = 12
 pub const min_tickets = 2
 

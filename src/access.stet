@@ -2,14 +2,15 @@
 // test the user themselves.
 import calls
 import server/backend { User }
-import server/private_rows
+import ../share/calling { Ticket }
 import ../share/menu { Rule }
 import ../share/terms { Stage }
+import ../share/words { Word }
 import ./game { Game }
-import ./state { State }
+import ./state { State, unsealed }
 
 pub type Role = clerk | player | stranger
-pub type Action = look | join | leave | remove_player | start
+pub type Action = look | join | leave | remove_player | start | hand_in
 
 pub fn role(game: Game, user_id: Str) -> Role {
   if game.clerk_id == user_id { return :clerk }
@@ -30,19 +31,24 @@ const no_such_game = "There's no game to join with that code. It may have starte
 
 // In both of these tables, the first row that matches wins.
 table role_refusal(action: Action, who: Role) -> Str? {
-  :look                    | _      => none
-  :join or :leave          | :clerk => "You're this game's clerk, and that's only for its players."
-  :join or :leave          | _      => none
-  :remove_player or :start | :clerk => none
-  :remove_player or :start | _      => "Only the clerk can do that."
+  :look                    | _         => none
+  :remove_player or :start | :clerk    => none
+  :remove_player or :start | _         => "Only the clerk can do that."
+  _                        | :clerk    => "You're this game's clerk, and that's only for its players."
+  :join or :leave          | _         => none
+  _                        | :stranger => "You haven't joined this game."
+  :hand_in                 | :player   => none
 }
 
 table stage_refusal(action: Action, stage: Stage) -> Str? {
-  :look | _                                       => none
-  _     | :finished                               => "This game is over."
-  _     | :called_off                             => "This game has been called off."
+  :look    | _                                         => none
+  _        | :finished                                 => "This game is over."
+  _        | :called_off                               => "This game has been called off."
   :join or :leave or :remove_player or :start | :lobby => none
-  :join or :leave or :remove_player or :start | _ => "This game has already started."
+  :join or :leave or :remove_player or :start | _      => "This game has already started."
+  _        | :lobby                                    => "This game hasn't started yet."
+  :hand_in | :guessing                                 => "All six rounds have been called."
+  :hand_in | _                                         => none
 }
 
 // ## Secrets
@@ -56,6 +62,31 @@ pub fn visible_rule(db: State, user: User, code: Str) -> Rule? {
 
   game = try db.games.get(code)
   if role(game, user.id) is not :clerk and not game.stage.is_over() { return none }
-  stored = try db.secret_rules.get(code)
-  copy try stored.read(private_rows.read_as(stored.owner))
+  unsealed(db.secret_rules.get(code))
+}
+
+pub fn own_word(db: State, user: User, code: Str, round: Int) -> Word? {
+  unsealed(db.tickets.get((code, round, user.id)))
+}
+
+// Whether a player has handed in what the game is waiting for. That much is no secret.
+pub fn is_in(db: State, code: Str, game: Game, player_id: Str) -> Bool {
+  game.stage is :rounds and db.tickets.has((code, game.round(), player_id))
+}
+
+// Returns the open round's tickets in calling order, once all of them are in.
+pub fn queue_to_call(db: State, code: Str) -> List<Ticket>? {
+  claim if result is not none {
+    db.games.row(code) is some(game)
+      and game.stage is :rounds
+      and db.has_all_tickets(code, game, game.round())
+  }
+
+  game = try db.games.get(code)
+  if game.stage is not :rounds or not db.has_all_tickets(code, game, game.round()) { return none }
+  tickets = game.players.filter_map(player_id => {
+    Ticket { word: try unsealed(db.tickets.get((code, game.round(), player_id))), player_id }
+  })
+
+  calling.in_order(try unsealed(db.secret_rules.get(code)), tickets)
 }

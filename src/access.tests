@@ -3,7 +3,8 @@ import server/scenarios { anonymous }
 import server/two_worlds
 import ./account { joined }
 import ./main { play }
-import ./party { anns_rule, gathered }
+import ./party { anns_rule, gathered, started }
+import ./turns
 import ./lobby
 
 // This fails if a user can see or change what's another's. It finds each export by itself.
@@ -23,9 +24,11 @@ fn set_up_users(name: Str) -> Customer {
   (user, signed_out) = (joined(name), joined("old-{name}"))
   expect signed_out.post("/_calls/sign_out", "").status() == 204
   code = user.send(Server.lobby.open())
-  for friend in ["friend", "neighbor"] { joined("{friend}-{name}").send(Server.lobby.join(code)) }
+  friends = ["friend", "neighbor"].map(friend => joined("{friend}-{name}"))
+  for friend in friends { friend.send(Server.lobby.join(code)) }
   user.send(Server.lobby.start(code, anns_rule))
-  Customer { people: [user], refused: [(signed_out, "/_calls/account/my_name")] }
+  friends[0].send(Server.turns.hand_in(code, 1, name))
+  Customer { people: [user, friends[0]], refused: [(signed_out, "/_calls/account/my_name")] }
 }
 
 // Each test from here on plays a scene twice, changing only a secret, and fails if any route then
@@ -40,5 +43,20 @@ test "nothing tells a player the rule" with scenarios {
       () => game.clerk.post_call(Server.lobby.start(game.code, anns_rule)),
       () => game.clerk.post_call(Server.lobby.start(game.code, anns_rule.with_first(:last_z_to_a))),
     )
+  })
+}
+
+test "nothing tells the clerk or another player a word before all are in" with scenarios {
+  set_time_limit(5m)
+  two_worlds.run(play, worlds => {
+    game = started(["bo", "cy", "di"])
+    (bo, cy) = (game.players[0], game.players[1])
+    _ = worlds.secretly_either(
+      owner: bo,
+      outsiders: [game.clerk, cy],
+      () => bo.post_call(Server.turns.hand_in(game.code, 1, "fig")),
+      () => bo.post_call(Server.turns.hand_in(game.code, 1, "banana")),
+    )
+    cy.send(Server.turns.hand_in(game.code, 1, "fig"))
   })
 }

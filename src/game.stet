@@ -1,17 +1,59 @@
 // A game as it's saved. Everyone in the game may see all of this, since its secrets are in other
 // tables.
-import ../share/terms { Stage }
+import ../share/calling { Ticket }
+import ../share/terms { Stage, round_count }
+import ../share/words { Word }
+
+// A round that has been called, with its tickets in that order.
+pub data Round { queue: List<Ticket> }
 
 pub data Game {
   clerk_id: Text,
   opened_at: Moment,
   stage: Stage = :lobby,
   players: List<Text> = [],  // by user id, in the order that they joined
-} where not players.has(clerk_id)
+  rounds: List<Round> = [],
+} where not players.has(clerk_id) and suits_stage(stage, rounds.size)
+
+fn suits_stage(stage: Stage, rounds_called: Int) -> Bool {
+  match stage {
+    :lobby => rounds_called == 0
+    :rounds => rounds_called < round_count
+    :guessing | :finished => rounds_called == round_count
+    :called_off => rounds_called <= round_count
+  }
+}
 
 pub fn Game.is_full(self) -> Bool { @players.size >= terms.max_players }
 
+// The number of the round that's taking tickets, counting from 1.
+pub fn Game.round(self) -> Int { @rounds.size + 1 }
+
+pub fn Game.has_called(self, word: Word) -> Bool {
+  @rounds.any(round => round.queue.any(ticket => ticket.word == word))
+}
+
+pub fn Game.after_calling(self, queue: List<Ticket>) -> Game {
+  require @stage is :rounds
+
+  stage: Stage = if @round() == round_count { :guessing } else { :rounds }
+  Game { ..self, stage, rounds: @rounds + [Round { queue }] }
+}
+
+// A player's points for being called in the middle.
+pub fn Game.points(self, player_id: Str) -> Int {
+  @rounds.count(round => {
+    round.queue.any(
+      ticket => ticket.player_id == player_id and calling.scores(round.queue, ticket.word)
+    )
+  })
+}
+
 // Whether one change may take a game from `earlier` to this.
 pub fn Game.may_follow(self, earlier: Game) -> Bool {
-  earlier.stage is :lobby or (@stage is not :lobby and @players == earlier.players)
+  called = earlier.rounds.size
+  Int(@stage) >= Int(earlier.stage)
+    and (earlier.stage is :lobby or @players == earlier.players)
+    and called <= @rounds.size <= called + 1
+    and @rounds[..called] == earlier.rounds
 }

@@ -1,10 +1,12 @@
 // What one person is shown of a game.
 import server/backend { User }
+import ../share/calling
 import ../share/menu { Rule }
 import ../share/terms { Stage }
+import ../share/words { Word }
 import ./access
 import ./account { name_of }
-import ./game { Game }
+import ./game { Game, Round }
 import ./state { State }
 
 // A game's address shows an invitation to anyone who hasn't joined.
@@ -18,10 +20,16 @@ pub data GameView {
   clerk: Text,
   is_clerk: Bool,
   players: List<Player>,
+  rounds: List<CalledRound>,
+  my_word: Word?,
   rule: Rule?,
 }
 
-pub data Player { key id: Text, name: Text, is_me: Bool }
+// `is_in` says that they've handed in what the game is waiting for.
+pub data Player { key id: Text, name: Text, is_me: Bool, is_in: Bool, points: Int }
+
+pub data CalledRound { key number: Int, calls: List<Call> }
+pub data Call { word: Word, name: Text, scores: Bool }
 
 export query visit(user: User, db: State, code: Text) -> Visit {
   game = access.game_for(db, user.id, code, :look)
@@ -43,7 +51,25 @@ fn game_view(db: State, user: User, code: Str, game: Game) -> GameView {
     stage: game.stage,
     clerk: name_of(db, game.clerk_id),
     is_clerk: access.role(game, user.id) is :clerk,
-    players: game.players.map(id => Player { id, name: name_of(db, id), is_me: id == user.id }),
+    players: game.players.map(id => Player {
+      id,
+      name: name_of(db, id),
+      is_me: id == user.id,
+      is_in: access.is_in(db, code, game, id),
+      points: game.points(id),
+    }),
+    rounds: List.filled_by(game.rounds.size, i => called_round(db, i + 1, game.rounds[i])),
+    my_word: access.own_word(db, user, code, game.round()),
     rule: access.visible_rule(db, user, code),
   }
+}
+
+fn called_round(db: State, number: Int, round: Round) -> CalledRound {
+  calls = round.queue.map(ticket => Call {
+    word: ticket.word,
+    name: name_of(db, ticket.player_id),
+    scores: calling.scores(round.queue, ticket.word),
+  })
+
+  CalledRound { number, calls }
 }

@@ -47,6 +47,7 @@ export mutation remove_player(edit db: State, edit tx: Tx, code: Text, player_id
   db.games.put(code, game)
 }
 
+// allow(mass-assignment): The clerk chooses all of the rule.
 export mutation start(edit db: State, edit tx: Tx, code: Text, rule: Rule) {
   var game = access.game_for(db, tx.user_id, code, :start)
   if game.players.size < terms.min_tickets { fail calls.invalid(terms.too_few_tickets) }

@@ -17,7 +17,12 @@ import ./routes
 import ./state { database }
 
 // Only these functions can look inside a saved secret.
-claim never uses private_rows.read_as except [access.visible_rule]
+claim never uses private_rows.read_as except [
+  access.visible_rule,
+  access.own_word,
+  access.queue_to_call,
+  state.State.rules,
+]
 
 fn main() {
   system.private_file_modes()  // so that this machine's other users can't read what it saves

@@ -6,6 +6,7 @@ import ../share/menu { Rule }
 import ./account { joined }
 import ./games { GameView }
 import ./lobby
+import ./turns
 
 pub data Party { code: Text, clerk: TestClient, players: List<TestClient> }
 
@@ -23,8 +24,31 @@ pub const anns_rule = Rule { first: :most_vowels, second: :last_a_to_z }
 
 pub fn started(names: [Str]) -> Party {
   game = gathered(names)
-  game.clerk.send(Server.lobby.start(game.code, anns_rule))
+  game.start()
   game
+}
+
+pub fn Party.start(self) { @clerk.send(Server.lobby.start(@code, anns_rule)) }
+
+// Hands in a word for each player in turn. A dash skips that player.
+pub fn Party.hand_in(self, words: Str) {
+  round = @seen_by(@clerk).rounds.size + 1
+  for seat, word in words.words().list() {
+    if word != "-" {
+      @players[seat].send(Server.turns.hand_in(@code, round, word))
+    }
+  }
+}
+
+// For three players, who end with 1, 2 and 3 points. The middle words are pear, kiwi, lemon, lime,
+// mango and peach.
+pub fn Party.play_six_rounds(self) {
+  @hand_in("fig banana pear")
+  @hand_in("kiwi plum papaya")
+  @hand_in("yam lemon tomato")
+  @hand_in("potato lime nut")
+  @hand_in("cherry avocado mango")
+  @hand_in("orange corn peach")
 }
 
 pub fn Party.seen_by(self, person: TestClient) -> GameView {

@@ -4,7 +4,9 @@ import server/members
 import server/private_rows { Private }
 import server/saved_state
 import server/store
+import ../share/calling { Ticket }
 import ../share/menu { Rule }
+import ../share/words { Word }
 import ./game { Game }
 
 // A form shows the message that follows each `where`.
@@ -27,6 +29,9 @@ pub type State {
 
   // By the game's code. A rule's owner is its clerk.
   pub secret_rules: store.Table<Text, Private<Rule>> = store.Table(),
+
+  // By the game's code, the round and the player, who owns it.
+  pub tickets: store.Table<(Text, Int, Text), Private<Word>> = store.Table(),
 }
 
 pub State is store.Tables
@@ -45,7 +50,7 @@ pub State is saved_state.Stored {
   // This runs after every change, whichever mutation, job or sign-up made it. If a rule is broken,
   // nothing is saved.
   fn rules(before: State, after: State, edit tx: saved_state.Tx) {
-    State { names, games, secret_rules } = after
+    State { names, games, secret_rules, tickets } = after
 
     only_own_name = names.all_changes(before.names, (user_id, _, _) => user_id == tx.user_id)
     tx.guard_rule("nobody sets someone else's name", only_own_name)
@@ -74,5 +79,60 @@ pub State is saved_state.Stored {
 
     kept_moves_forward = tx.keeps_rule("a game only moves forward", moves_forward)
     proved require kept_moves_forward
+
+    own_tickets = tickets.all_changes(before.tickets, (key, _, ticket) => {
+      (code, round, player_id) = key
+      player_id == tx.user_id
+        and ticket?.owner == player_id
+        and before.games.get(code) is some(game)
+        and game.players.has(player_id)
+        and game.stage is :rounds
+        and game.round() == round
+    })
+
+    kept_own_tickets =
+      tx.keeps_rule("a player hands in only their own ticket, for the open round", own_tickets)
+    proved require kept_own_tickets
+
+    waits_for_tickets = games.all_changes(before.games, (code, earlier, later) => {
+      game = later else return true
+      game.rounds.size == (earlier?.rounds.size else 0)
+        or after.has_all_tickets(code, game, game.rounds.size)
+    })
+
+    kept_waits_for_tickets =
+      tx.keeps_rule("no round is called until all its tickets are in", waits_for_tickets)
+    proved require kept_waits_for_tickets
+
+    calls_fairly = games.all_changes(before.games, (code, earlier, later) => {
+      game = later else return true
+      game.rounds.size == (earlier?.rounds.size else 0) or after.is_last_round_fair(code, game)
+    })
+
+    tx.guard_rule("tickets are called as they were handed in, in the rule's order", calls_fairly)
   }
+}
+
+pub fn State.has_all_tickets(self, code: Str, game: Game, round: Int) -> Bool {
+  // The rules and the code both call this, so only this claim would notice a mistake in it.
+  claim result == every id in game.players { @tickets.row((code, round, id)) is not none }
+
+  game.players.all(id => @tickets.has((code, round, id)))
+}
+
+// This looks inside the secrets, so only the rules may call it.
+fn State.is_last_round_fair(self, code: Str, game: Game) -> Bool {
+  queue = game.rounds.last()?.queue else return false
+  rule = unsealed(@secret_rules.get(code)) else return false
+  handed_in = game.players.filter_map(player_id => {
+    Ticket { word: try unsealed(@tickets.get((code, game.rounds.size, player_id))), player_id }
+  })
+
+  queue == calling.in_order(rule, handed_in)
+}
+
+// The claim in main.stet lists the only functions that may call this.
+pub fn unsealed<T: Copy>(row: Private<T>?) -> T? {
+  stored = try row
+  copy try stored.read(private_rows.read_as(stored.owner))
 }

@@ -1,5 +1,6 @@
 // These tests break each rule in `State.rules` on purpose. The mutations never do, so nothing else
 // would notice if a rule were weakened or removed.
+import ./game { Round }
 
 // Returns the name of the rule that stops `user_id` from making this edit, if any does.
 fn broken_rule(before: State, user_id: Str, make_edit: fn(edit State)) -> Text? {
@@ -33,6 +34,29 @@ fn in_first_round() -> State {
   db
 }
 
+fn hand_in(edit db: State, round: Int, player_id: Str, word: Word) {
+  db.tickets.put(("G", round, player_id), Private(player_id, word))
+}
+
+const bos_ticket = Ticket { word: "fig", player_id: "bo" }
+const cys_ticket = Ticket { word: "pear", player_id: "cy" }
+
+fn with_tickets_in(tickets: [Ticket]) -> State {
+  var db = in_first_round()
+  for ticket in tickets { hand_in(edit db, 1, ticket.player_id, ticket.word) }
+  db
+}
+
+fn call(edit db: State, queue: List<Ticket>) {
+  change_game(edit db, game => { game = game.after_calling(queue) })
+}
+
+fn in_second_round() -> State {
+  var db = with_tickets_in([bos_ticket, cys_ticket])
+  call(edit db, [bos_ticket, cys_ticket])
+  db
+}
+
 test "nobody sets someone else's name" {
   expect broken_rule(in_lobby(), "ann", db => db.names.put("ann", "Ann")) is none
   expect broken_rule(in_lobby(), "bo", db => db.names.put("ann", "Ann"))
@@ -62,4 +86,36 @@ fn is_refused_as_a_step_back(before: State, change: fn(edit Game)) -> Bool {
 test "a game only moves forward" {
   expect is_refused_as_a_step_back(in_first_round(), game => { game.stage = :lobby })
   expect is_refused_as_a_step_back(in_first_round(), game => game.players.push("di"))
+  expect is_refused_as_a_step_back(in_second_round(), game => game.rounds.clear())
+  expect is_refused_as_a_step_back(in_second_round(), game => {
+    game.rounds[0] = Round { queue: [cys_ticket, bos_ticket] }
+  })
+}
+
+test "a player hands in only their own ticket, for the open round" {
+  expect broken_rule(in_second_round(), "bo", db => hand_in(edit db, 2, "bo", "kiwi")) is none
+  (caller, round, owner) =
+    each(("bo", 1, "bo"), ("bo", 3, "bo"), ("bo", 2, "cy"), ("ann", 2, "ann"))
+  expect broken_rule(in_second_round(), caller, db => hand_in(edit db, round, owner, "kiwi"))
+    == "a player hands in only their own ticket, for the open round"
+}
+
+test "no round is called until all its tickets are in" {
+  expect broken_rule(with_tickets_in([bos_ticket]), "bo", db => call(edit db, [bos_ticket]))
+    == "no round is called until all its tickets are in"
+}
+
+test "tickets are called as they were handed in, in the rule's order" {
+  all_in = with_tickets_in([bos_ticket, cys_ticket])
+  expect broken_rule(all_in, "cy", db => call(edit db, [bos_ticket, cys_ticket])) is none
+  unfair_queues: List<List<Ticket>> = [
+    [cys_ticket, bos_ticket],
+    [bos_ticket],
+    [bos_ticket, bos_ticket, cys_ticket],
+    [bos_ticket, Ticket { ..cys_ticket, word: "plum" }],
+  ]
+  for queue in unfair_queues {
+    expect broken_rule(all_in, "cy", db => call(edit db, queue))
+      == "tickets are called as they were handed in, in the rule's order"
+  }
 }

@@ -1,0 +1,31 @@
+// What players do once a game has started.
+import calls
+import server/backend { Tx }
+import server/private_rows { Private }
+import ../share/words
+import ./access
+import ./state { State }
+
+// `round` is the one on the player's screen, so that a late ticket can't land in the next.
+export mutation hand_in(edit db: State, edit tx: Tx, code: Text, round: Int, word: Text) {
+  game = access.game_for(db, tx.user_id, code, :hand_in)
+  if round != game.round() {
+    fail calls.invalid("That ticket was for round {round}, but it's now round {game.round()}.")
+  }
+
+  parsed = words.parse(word) else fail calls.invalid(words.advice, field: "word")
+
+  // This round's other words aren't compared, since a refusal would give one away.
+  if game.has_called(parsed) {
+    fail calls.invalid("“{parsed}” has already been called. Try a new word.", field: "word")
+  }
+
+  db.tickets.put((code, round, tx.user_id), Private(tx.user_id, parsed))
+  move_on(edit db, code)
+}
+
+// Calls the round if there's nobody left to wait for.
+fn move_on(edit db: State, code: Str) {
+  game = db.games.get(code) else return
+  if access.queue_to_call(db, code) is some(queue) { db.games.put(code, game.after_calling(queue)) }
+}
