@@ -3,13 +3,13 @@ import json { Json }
 import ./words { Word }
 
 // Something about a word that a test can go by.
-pub table Measure | label: Str     | hint: Str {
-  length          | "Length"       | "How many letters it has"
-  vowels          | "Vowels"       | "a, e, i, o and u, but not y"
-  first_letter    | "First letter" | "The letter that it starts with"
-  last_letter     | "Last letter"  | "The letter that it ends with"
-  repeats         | "Repeats"      | "Letters used again: “banana” has 3"
-  tall_letters    | "Tall letters" | "b, d, f, h, k, l and t"
+pub table Measure | label: Str     | tag: Str  | hint: Str {
+  length          | "Length"       | "Length"  | "How many letters it has"
+  vowels          | "Vowels"       | "Vowels"  | "a, e, i, o and u, but not y"
+  first_letter    | "First letter" | "First"   | "What it starts with"
+  last_letter     | "Last letter"  | "Last"    | "What it ends with"
+  repeats         | "Repeats"      | "Repeats" | "“banana” reuses letters 3 times"
+  tall_letters    | "Tall letters" | "Tall"    | "b, d, f, h, k, l and t"
 }
 
 pub table Test   | measure: Measure | is_high_first: Bool | short_label: Str | label: Str {
@@ -38,6 +38,8 @@ pub const all_rules: List<Rule> = Test.all.flat_map(first => {
   Test.all.filter(second => second.measure != first.measure).map(second => Rule { first, second })
 })
 
+pub fn random_rule() -> Rule { all_rules[Random.below(all_rules.size)] }
+
 pub fn Rule.measures(self) -> List<Measure> { [@first.measure, @second.measure] }
 
 // If the new test measures what the other one does, the test that it replaces takes that place.
@@ -61,11 +63,12 @@ pub fn Measure.amount(self, word: Word) -> Int {
   }
 }
 
-// Returns the amount as a player would say it, which for a letter is the letter.
+// Returns the amount as a player would say it. A letter is a capital, so that L doesn't look
+// like 1.
 pub fn Measure.reading(self, word: Word) -> Text {
   match self {
-    :first_letter => "{Char(word[0])}"
-    :last_letter => "{Char(word[word.size - 1])}"
+    :first_letter => "{Char(word[0])}".upper_ascii()
+    :last_letter => "{Char(word[word.size - 1])}".upper_ascii()
     else => "{@amount(word)}"
   }
 }

@@ -17,9 +17,8 @@
 }
 
 body { background: var(--wall) }
-main.flow { max-width: 72rem }
+main.flow { max-width: 76rem }
 h1, h2, .brand { font-family: var(--font-heading); overflow-wrap: anywhere }
-.brand svg { color: var(--primary-text) }
 
 .sign-in { width: 100%; max-width: 24rem; margin-inline: auto }
 .signed-out { visibility: hidden }

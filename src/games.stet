@@ -17,6 +17,7 @@ pub data Invitation { clerk: Text, player_count: Int, is_full: Bool }
 pub data GameView {
   code: Text,
   stage: Stage,
+  round: Int,  // the one that's taking tickets
   clerk: Text,
   is_clerk: Bool,
   players: List<Player>,
@@ -49,6 +50,7 @@ fn game_view(db: State, user: User, code: Str, game: Game) -> GameView {
   GameView {
     code,
     stage: game.stage,
+    round: game.round(),
     clerk: name_of(db, game.clerk_id),
     is_clerk: access.role(game, user.id) is :clerk,
     players: game.players.map(id => Player {

@@ -73,10 +73,11 @@ test "the clerk tries a rule on sample words, and then only they see it" with te
     (ann, bo) = (game.tab_of(game.clerk), game.tab_of(game.players[0]))
     ann.type("First test", "Most vowels first")
     ann.type("Second test, for ties", "Last letter, Z to A")
-    expect ann.texts(css(".word")) == ["banana", "lemon", "kiwi", "plum", "fig"]
-    expect ann.texts(css(".gold .reading")) == ["Vowels: 2", "Last letter: i"]
+    expect ann.texts(css(".word")) == ["banana", "lemon", "melon", "lentil", "yam"]
+    expect ann.texts(css(".gold .reading")) == ["Vowels: 2", "Last: N"]
     ann.click("Lock the rule and start")
     wait(2s)
+    ann.click("Your secret rule")
     expect ann.texts(css(".rule-steps li"))
       == ["Most vowels first", "Last letter, Z to A", "The alphabet"]
     expect bo.is_visible("ann's window") and bo.count(css(".rule-steps")) == 0

@@ -1,8 +1,8 @@
 .board {
   display: grid;
-  gap: 0.75rem;
+  gap: 0.5rem;
   justify-items: center;
-  padding: 1.25rem 1rem;
+  padding: 1rem;
   border: 6px solid #40342d;
   border-radius: 1rem;
   background: radial-gradient(#ffffff0f 1px, transparent 1.5px) 0 0 / 6px 6px, var(--board);

@@ -9,12 +9,14 @@ import ../../src/lobby
 import ./rule_picker { RulePicker }
 import ./ticket { PaperTicket, TicketRow }
 
-const sample_words: List<Word> = ["banana", "fig", "kiwi", "lemon", "plum"]
+const sample_words: List<Word> = ["banana", "lemon", "lentil", "melon", "yam"]
 
 pub view RuleBuilder(game: GameView) {
-  // If every clerk began with the same rule, players would try that one first.
-  var rule = menu.all_rules[Random.below(menu.all_rules.size)]
+  var rule = menu.all_rules[0]
   live ticket_count = game.players.size
+
+  // If every clerk began with the same rule, players would try that one first.
+  task shuffle { @rule = menu.random_rule() }
 
   <form class="card" on.submit={await Server.lobby.start(game.code, @rule)}>
     <hgroup>
@@ -22,7 +24,7 @@ pub view RuleBuilder(game: GameView) {
       <p>"Only you can see it, and you can't alter it after starting."</p>
     </hgroup>
     <RulePicker rule={edit @rule}/>
-    <Preview rule={@rule}/>
+    <div class="stack"><Preview rule={@rule}/></div>
     if @ticket_count < terms.min_tickets {
       <p class="alert">{terms.too_few_tickets}</p>
     } else if @ticket_count == 2 {

@@ -19,7 +19,7 @@ pub view PaperTicket(
       <span class="word">{word}</span>
       if not owner.is_empty() { <span class="owner">{owner}</span> }
       for measure in measures key measure {
-        <span class="reading">"{measure.label}: " <b>{measure.reading(word)}</b></span>
+        <span class="reading">"{measure.tag}: " <b>{measure.reading(word)}</b></span>
       }
     </div>
   </li>

@@ -1,0 +1,45 @@
+// A game that has started.
+import icons { Icon }
+import ../../share/menu { Rule }
+import ../../share/terms { round_count }
+import ../../src/games { GameView }
+import ./board { Board }
+import ./call_log { CallLog }
+import ./rule_picker { RuleSteps }
+import ./scores { Scores }
+import ./ticket_form { TicketForm }
+
+pub view Counter(game: GameView) {
+  <Progress game={game}/>
+  <div class="desk">
+    <div class="stack">
+      if game.rule is some(rule) {
+        <ClerksRule rule={rule}/>
+      } else {
+        <TicketForm key={game.round} game={game}/>
+      }
+      <CallLog game={game}/>
+    </div>
+    <div class="stack">
+      <Scores game={game}/>
+    </div>
+  </div>
+}
+
+view Progress(game: GameView) {
+  live awaited = game.players.filter(player => not player.is_in)
+  live names = @awaited.map(player => if player.is_me { "you" } else { copy player.name })
+
+  <h1 class="sr-only">"{game.clerk}'s game"</h1>
+  <Board caption="{game.clerk}'s window" text="Round {game.round} of {round_count}">
+    <p>"Waiting for {@names.join(", ")}"</p>
+  </Board>
+}
+
+view ClerksRule(rule: Rule) {
+  // It starts closed, since the players may be looking at the clerk's screen.
+  <details class="card">
+    <summary><Icon name={icons.lock}/>"Your secret rule"</summary>
+    <RuleSteps rule={rule}/>
+  </details>
+}

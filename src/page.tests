@@ -1,0 +1,91 @@
+// Scenes that play through the page, and read back what each person is shown.
+import test_tabs { BrowserTab, css }
+import server/scenarios { wait }
+import ../share/words
+import ./main { play }
+import ./party { started }
+
+with scenarios, test_tabs
+
+fn hand_in(tab: BrowserTab, word: Str) {
+  tab.type("Your word", word)
+  tab.click("Hand it in")
+}
+
+test "a player hands in a word, which others only see when it's called" {
+  play(() => {
+    game = started(["bo", "cy", "di"])
+    (ann, cy) = (game.tab_of(game.clerk), game.tab_of(game.players[1]))
+    expect cy.is_visible("Round 1 of 6") and cy.is_visible("Waiting for bo, you, di")
+    expect not ann.is_visible("Your word")
+    cy.type("Your word", "Banana")
+    expect cy.texts(css(".readings dd")) == ["6", "3", "B", "A", "3", "1"]
+    cy.click("Hand it in")
+    wait(2s)
+    expect cy.is_visible("You handed in “banana”") and not ann.screen().contains("banana")
+    expect ann.texts(css(".people .status")) == ["Thinking", "Handed in", "Thinking"]
+
+    game.hand_in("fig - pear")
+    wait(20s)
+    for tab in [ann, cy] {
+      expect tab.is_visible("Round 2 of 6")
+      expect tab.texts(css(".round .word")) == ["banana", "pear", "fig"]
+      expect tab.texts(css(".round .stub")) == ["1", "2", "3"]
+      expect tab.texts(css(".round .owner")) == ["cy", "di +1", "bo"]
+      expect tab.texts(css(".people strong")) == ["di", "bo", "cy"]
+      expect tab.texts(css(".points")) == ["1", "0", "0"]
+    }
+  })
+}
+
+test "the calls are listed newest first, and can be marked with any measure" {
+  play(() => {
+    game = started(["bo", "cy", "di"])
+    game.hand_in("fig banana pear")
+    game.hand_in("kiwi myth queue")
+    bo = game.tab_of(game.players[0])
+    expect bo.texts(css(".round h3")) == ["Round 2", "Round 1"]
+    expect bo.texts(css(".gold .word")) == ["kiwi", "pear"]
+    bo.click(css(".lenses button", text: "Vowels"))
+    expect bo.texts(css(".reading b")) == ["4", "2", "0", "3", "2", "1"]
+    bo.click(css(".lenses button", text: "Vowels"))
+    expect bo.count(css(".reading")) == 0
+  })
+}
+
+test "a word that's refused is explained, and stays to be corrected" {
+  play(() => {
+    game = started(["bo", "cy"])
+    bo = game.tab_of(game.players[0])
+    hand_in(bo, "ice cream")
+    expect bo.is_visible(words.advice) and bo.value("Your word") == "ice cream"
+  })
+}
+
+test "the last ticket of a round counts once, whatever the network does" {
+  play(() => {
+    game = started(["bo", "cy", "di"])
+    game.hand_in("fig banana")
+    di = game.tab_of(game.players[2])
+    di.set_network(each(:lost_request(1), :lost_reply(1), :repeat(5s)))
+    hand_in(di, "pear")
+    wait(1m)
+    expect di.is_visible("Round 2 of 6") and di.is_visible("Waiting for bo, cy, you")
+    expect di.value("Your word") == "" and di.texts(css(".points")) == ["1", "0", "0"]
+  })
+}
+
+test "a change that arrives after the call is refused, and its player is told" {
+  play(() => {
+    game = started(["bo", "cy", "di"])
+    game.hand_in("fig banana")
+    bo = game.tab_of(game.players[0])
+    bo.type("Your word", "plum")
+    bo.set_network(:late_request(2s))
+    bo.click("Change it")
+    game.hand_in("- - pear")
+    wait(5s)
+    expect bo.screen().contains("That ticket was for round 1, but it's now round 2.")
+    expect game.seen_by(game.players[0]).my_word is none
+  })
+}
