@@ -40,6 +40,8 @@ pub const all_rules: List<Rule> = Test.all.flat_map(first => {
 
 pub fn random_rule() -> Rule { all_rules[Random.below(all_rules.size)] }
 
+pub fn Rule.describe(self) -> Text { "{@first.label} → {@second.label}" }
+
 pub fn Rule.measures(self) -> List<Measure> { [@first.measure, @second.measure] }
 
 // If the new test measures what the other one does, the test that it replaces takes that place.

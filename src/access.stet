@@ -10,7 +10,7 @@ import ./game { Game }
 import ./state { State, unsealed }
 
 pub type Role = clerk | player | stranger
-pub type Action = look | join | leave | remove_player | start | hand_in
+pub type Action = look | join | leave | remove_player | start | hand_in | guess
 
 pub fn role(game: Game, user_id: Str) -> Role {
   if game.clerk_id == user_id { return :clerk }
@@ -37,18 +37,19 @@ table role_refusal(action: Action, who: Role) -> Str? {
   _                        | :clerk    => "You're this game's clerk, and that's only for its players."
   :join or :leave          | _         => none
   _                        | :stranger => "You haven't joined this game."
-  :hand_in                 | :player   => none
+  :hand_in or :guess       | :player   => none
 }
 
 table stage_refusal(action: Action, stage: Stage) -> Str? {
-  :look    | _                                         => none
-  _        | :finished                                 => "This game is over."
-  _        | :called_off                               => "This game has been called off."
+  :look              | _                               => none
+  _                  | :finished                       => "This game is over."
+  _                  | :called_off                     => "This game has been called off."
   :join or :leave or :remove_player or :start | :lobby => none
   :join or :leave or :remove_player or :start | _      => "This game has already started."
-  _        | :lobby                                    => "This game hasn't started yet."
-  :hand_in | :guessing                                 => "All six rounds have been called."
-  :hand_in | _                                         => none
+  _                  | :lobby                          => "This game hasn't started yet."
+  :hand_in           | :guessing                       => "All six rounds have been called."
+  :guess             | :rounds                         => "The rule is named after all six rounds."
+  :hand_in or :guess | _                               => none
 }
 
 // ## Secrets
@@ -65,13 +66,28 @@ pub fn visible_rule(db: State, user: User, code: Str) -> Rule? {
   unsealed(db.secret_rules.get(code))
 }
 
+pub fn visible_guess(db: State, user: User, code: Str, player_id: Str) -> Rule? {
+  // Nobody sees another's guess until the game is finished.
+  claim if result is not none {
+    player_id == user.id or db.games.row(code)?.stage == :finished
+  }
+
+  game = try db.games.get(code)
+  if player_id != user.id and game.stage is not :finished { return none }
+  unsealed(db.guesses.get((code, player_id)))
+}
+
 pub fn own_word(db: State, user: User, code: Str, round: Int) -> Word? {
   unsealed(db.tickets.get((code, round, user.id)))
 }
 
 // Whether a player has handed in what the game is waiting for. That much is no secret.
 pub fn is_in(db: State, code: Str, game: Game, player_id: Str) -> Bool {
-  game.stage is :rounds and db.tickets.has((code, game.round(), player_id))
+  match game.stage {
+    :rounds => db.tickets.has((code, game.round(), player_id))
+    :guessing => db.guesses.has((code, player_id))
+    else => false
+  }
 }
 
 // Returns the open round's tickets in calling order, once all of them are in.

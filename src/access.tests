@@ -60,3 +60,18 @@ test "nothing tells the clerk or another player a word before all are in" with s
     cy.send(Server.turns.hand_in(game.code, 1, "fig"))
   })
 }
+
+test "nothing tells the clerk or another player a guess before all are in" with scenarios {
+  set_time_limit(5m)
+  two_worlds.run(play, worlds => {
+    game = started(["bo", "cy", "di"])
+    game.play_six_rounds()
+    (bo, cy) = (game.players[0], game.players[1])
+    _ = worlds.secretly_either(
+      owner: bo,
+      outsiders: [game.clerk, cy],
+      () => bo.post_call(Server.turns.guess(game.code, anns_rule)),
+      () => bo.post_call(Server.turns.guess(game.code, anns_rule.with_first(:longest))),
+    )
+  })
+}

@@ -53,6 +53,7 @@ pub fn Game.points(self, player_id: Str) -> Int {
 pub fn Game.may_follow(self, earlier: Game) -> Bool {
   called = earlier.rounds.size
   Int(@stage) >= Int(earlier.stage)
+    and (not earlier.stage.is_over() or @stage == earlier.stage)
     and (earlier.stage is :lobby or @players == earlier.players)
     and called <= @rounds.size <= called + 1
     and @rounds[..called] == earlier.rounds

@@ -7,6 +7,7 @@ import ../share/words { Word }
 import ./access
 import ./account { name_of }
 import ./game { Game, Round }
+import ./standings { Standing }
 import ./state { State }
 
 // A game's address shows an invitation to anyone who hasn't joined.
@@ -23,7 +24,9 @@ pub data GameView {
   players: List<Player>,
   rounds: List<CalledRound>,
   my_word: Word?,
+  my_guess: Rule?,
   rule: Rule?,
+  standings: List<Standing>,
 }
 
 // `is_in` says that they've handed in what the game is waiting for.
@@ -62,7 +65,9 @@ fn game_view(db: State, user: User, code: Str, game: Game) -> GameView {
     }),
     rounds: List.filled_by(game.rounds.size, i => called_round(db, i + 1, game.rounds[i])),
     my_word: access.own_word(db, user, code, game.round()),
+    my_guess: access.visible_guess(db, user, code, user.id),
     rule: access.visible_rule(db, user, code),
+    standings: standings.of_game(db, user, code, game),
   }
 }
 

@@ -19,6 +19,7 @@ import ./state { database }
 // Only these functions can look inside a saved secret.
 claim never uses private_rows.read_as except [
   access.visible_rule,
+  access.visible_guess,
   access.own_word,
   access.queue_to_call,
   state.State.rules,

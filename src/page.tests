@@ -3,7 +3,7 @@ import test_tabs { BrowserTab, css }
 import server/scenarios { wait }
 import ../share/words
 import ./main { play }
-import ./party { started }
+import ./party { anns_rule, finished, started }
 
 with scenarios, test_tabs
 
@@ -87,5 +87,44 @@ test "a change that arrives after the call is refused, and its player is told" {
     wait(5s)
     expect bo.screen().contains("That ticket was for round 1, but it's now round 2.")
     expect game.seen_by(game.players[0]).my_word is none
+  })
+}
+
+test "a player names the rule, changes their mind, and sees the answer once all have guessed" {
+  play(() => {
+    game = started(["bo", "cy", "di"])
+    game.play_six_rounds()
+    cy = game.tab_of(game.players[1])
+    cy.type("First test", "Most vowels first")
+    cy.type("Second test, for ties", "Shortest first")
+    cy.click("Hand in my guess")
+    expect cy.has_text(css(".alert"), "Most vowels first → Shortest first")
+    cy.type("Second test, for ties", "Last letter, A to Z")
+    cy.click("Change my guess")
+    game.guess(0, anns_rule)
+    wait(2s)
+    expect cy.is_visible("Waiting for di") and cy.count(css(".rule-steps")) == 0
+
+    game.guess(2, anns_rule.with_first(:longest))
+    wait(2s)
+    expect cy.texts(css(".rule-steps li"))
+      == ["Most vowels first", "Last letter, A to Z", "The alphabet"]
+    expect cy.texts(css(".display")) == ["cy"]
+    expect cy.texts(css(".player")) == ["1. cy", "2. bo", "3. di"]
+  })
+}
+
+test "the results add each bonus to the points, and a tie has two winners" {
+  play(() => {
+    game = finished()
+    ann = game.tab_of(game.clerk)
+    expect ann.texts(css(".display")) == ["bo & cy"]
+    expect ann.texts(css(".player")) == ["1. bo", "1. cy", "3. di"]
+    expect ann.texts(css(".figure")).join(" ") == "1 3 4 2 2 4 3 0 3"
+    expect ann.texts(css(".guessed")) == [
+      "✓ Most vowels first", "✓ Last letter, A to Z",
+      "✓ Most vowels first", "✗ Longest first",
+      "✗ Fewest vowels first", "✓ Last letter, A to Z",
+    ]
   })
 }

@@ -51,6 +51,20 @@ pub fn Party.play_six_rounds(self) {
   @hand_in("orange corn peach")
 }
 
+pub fn Party.guess(self, seat: Int, rule: Rule) {
+  @players[seat].send(Server.turns.guess(@code, rule))
+}
+
+// Bo names the whole rule, Cy its first test and Di its second, so their totals are 4, 4 and 3.
+pub fn finished() -> Party {
+  game = started(["bo", "cy", "di"])
+  game.play_six_rounds()
+  game.guess(0, anns_rule)
+  game.guess(1, anns_rule.with_second(:longest))
+  game.guess(2, anns_rule.with_first(:fewest_vowels))
+  game
+}
+
 pub fn Party.seen_by(self, person: TestClient) -> GameView {
   :inside(shown) = person.send(Server.games.visit(@code)) else panic("they aren't in the game")
   copy shown

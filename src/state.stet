@@ -32,6 +32,9 @@ pub type State {
 
   // By the game's code, the round and the player, who owns it.
   pub tickets: store.Table<(Text, Int, Text), Private<Word>> = store.Table(),
+
+  // By the game's code and the player, who owns it.
+  pub guesses: store.Table<(Text, Text), Private<Rule>> = store.Table(),
 }
 
 pub State is store.Tables
@@ -50,7 +53,7 @@ pub State is saved_state.Stored {
   // This runs after every change, whichever mutation, job or sign-up made it. If a rule is broken,
   // nothing is saved.
   fn rules(before: State, after: State, edit tx: saved_state.Tx) {
-    State { names, games, secret_rules, tickets } = after
+    State { names, games, secret_rules, tickets, guesses } = after
 
     only_own_name = names.all_changes(before.names, (user_id, _, _) => user_id == tx.user_id)
     tx.guard_rule("nobody sets someone else's name", only_own_name)
@@ -110,6 +113,30 @@ pub State is saved_state.Stored {
     })
 
     tx.guard_rule("tickets are called as they were handed in, in the rule's order", calls_fairly)
+
+    own_guesses = guesses.all_changes(before.guesses, (key, _, guess) => {
+      (code, player_id) = key
+      player_id == tx.user_id
+        and guess?.owner == player_id
+        and before.games.get(code) is some(game)
+        and game.players.has(player_id)
+        and game.stage is :guessing
+    })
+
+    kept_own_guesses =
+      tx.keeps_rule("a player makes only their own guess, before seeing the answer", own_guesses)
+    proved require kept_own_guesses
+
+    waits_for_guesses = games.all_changes(before.games, (code, earlier, later) => {
+      game = later else return true
+      game.stage is not :finished
+        or earlier?.stage == :finished
+        or after.has_all_guesses(code, game)
+    })
+
+    kept_waits_for_guesses =
+      tx.keeps_rule("no game is finished until all its guesses are in", waits_for_guesses)
+    proved require kept_waits_for_guesses
   }
 }
 
@@ -118,6 +145,12 @@ pub fn State.has_all_tickets(self, code: Str, game: Game, round: Int) -> Bool {
   claim result == every id in game.players { @tickets.row((code, round, id)) is not none }
 
   game.players.all(id => @tickets.has((code, round, id)))
+}
+
+pub fn State.has_all_guesses(self, code: Str, game: Game) -> Bool {
+  claim result == every id in game.players { @guesses.row((code, id)) is not none }
+
+  game.players.all(id => @guesses.has((code, id)))
 }
 
 // This looks inside the secrets, so only the rules may call it.

@@ -2,8 +2,10 @@
 import calls
 import server/backend { Tx }
 import server/private_rows { Private }
+import ../share/menu { Rule }
 import ../share/words
 import ./access
+import ./game { Game }
 import ./state { State }
 
 // `round` is the one on the player's screen, so that a late ticket can't land in the next.
@@ -24,8 +26,18 @@ export mutation hand_in(edit db: State, edit tx: Tx, code: Text, round: Int, wor
   move_on(edit db, code)
 }
 
-// Calls the round if there's nobody left to wait for.
+// allow(mass-assignment): A player chooses all of their guess.
+export mutation guess(edit db: State, edit tx: Tx, code: Text, rule: Rule) {
+  _ = access.game_for(db, tx.user_id, code, :guess)
+  db.guesses.put((code, tx.user_id), Private(tx.user_id, rule))
+  move_on(edit db, code)
+}
+
+// Calls the round, or finishes the game, if there's nobody left to wait for.
 fn move_on(edit db: State, code: Str) {
   game = db.games.get(code) else return
   if access.queue_to_call(db, code) is some(queue) { db.games.put(code, game.after_calling(queue)) }
+  if game.stage is :guessing and db.has_all_guesses(code, game) {
+    db.games.put(code, Game { ..game, stage: :finished })
+  }
 }

@@ -2,7 +2,7 @@ import tasks
 import server/scenarios { kill, start }
 import ./account { joined }
 import ./main { play }
-import ./party { Party, gathered, refusal, started }
+import ./party { Party, anns_rule, finished, gathered, refusal, started }
 
 with scenarios
 
@@ -105,5 +105,24 @@ test "there's no seventh round" {
     expect game.seen_by(game.clerk).stage is :guessing and points(game) == [1, 2, 3]
     expect refusal(game.players[0], Server.turns.hand_in(game.code, 7, "yuzu"))
       == "All six rounds have been called."
+  })
+}
+
+test "the rule is only named after six rounds, and only by a player" {
+  play(() => {
+    game = started(["bo", "cy", "di"])
+    guessing = Server.turns.guess(game.code, anns_rule)
+    expect refusal(game.players[0], guessing) == "The rule is named after all six rounds."
+    game.play_six_rounds()
+    expect refusal(game.clerk, guessing).contains("only for its players")
+    expect joined("mal").send(guessing) fails e and e.kind is :not_found
+  })
+}
+
+test "nobody changes their guess after seeing the answer" {
+  play(() => {
+    game = finished()
+    expect refusal(game.players[2], Server.turns.guess(game.code, anns_rule))
+      == "This game is over."
   })
 }

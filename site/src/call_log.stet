@@ -3,8 +3,8 @@ import ../../share/menu { Measure }
 import ../../src/games { Call, GameView }
 import ./ticket { PaperTicket, TicketRow }
 
-pub view CallLog(game: GameView) {
-  var marked: List<Measure> = []
+pub view CallLog(game: GameView, first_marked: List<Measure> = []) {
+  var marked = first_marked
 
   fn toggle(measure: Measure) {
     if @marked.has(measure) {

@@ -5,6 +5,7 @@ import ../../share/terms { round_count }
 import ../../src/games { GameView }
 import ./board { Board }
 import ./call_log { CallLog }
+import ./guess_form { GuessForm }
 import ./rule_picker { RuleSteps }
 import ./scores { Scores }
 import ./ticket_form { TicketForm }
@@ -15,6 +16,8 @@ pub view Counter(game: GameView) {
     <div class="stack">
       if game.rule is some(rule) {
         <ClerksRule rule={rule}/>
+      } else if game.stage is :guessing {
+        <GuessForm game={game}/>
       } else {
         <TicketForm key={game.round} game={game}/>
       }
@@ -27,11 +30,17 @@ pub view Counter(game: GameView) {
 }
 
 view Progress(game: GameView) {
+  live step: Text = if game.stage is :guessing {
+    "What's the rule?"
+  } else {
+    "Round {game.round} of {round_count}"
+  }
+
   live awaited = game.players.filter(player => not player.is_in)
   live names = @awaited.map(player => if player.is_me { "you" } else { copy player.name })
 
   <h1 class="sr-only">"{game.clerk}'s game"</h1>
-  <Board caption="{game.clerk}'s window" text="Round {game.round} of {round_count}">
+  <Board caption="{game.clerk}'s window" text={@step}>
     <p>"Waiting for {@names.join(", ")}"</p>
   </Board>
 }

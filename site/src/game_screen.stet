@@ -2,6 +2,7 @@
 import ../../src/games
 import ./counter { Counter }
 import ./layout { Shell }
+import ./results { Results }
 import ./waiting_room { InvitationCard, WaitingRoom }
 
 view GameScreen(code: Text) at "/games/{code}" in Shell {
@@ -11,6 +12,7 @@ view GameScreen(code: Text) at "/games/{code}" in Shell {
   match @visit {
     :invited(invitation) => <InvitationCard code={code} invitation={invitation}/>
     :inside(game) if game.stage is :lobby => <WaitingRoom game={game}/>
+    :inside(game) if game.stage.is_over() => <Results game={game}/>
     :inside(game) => <Counter game={game}/>
   }
 }

@@ -1,0 +1,28 @@
+// Where a player names the rule.
+import ../../share/menu
+import ../../share/terms
+import ../../src/games { GameView }
+import ../../src/turns
+import ./rule_picker { RulePicker }
+
+pub view GuessForm(game: GameView) {
+  var guess = game.my_guess else menu.all_rules[0]
+
+  <form class="card" on.submit={await Server.turns.guess(game.code, @guess)}>
+    <hgroup>
+      <h2>"Name the rule"</h2>
+      <p>
+        "The whole rule earns {terms.whole_rule_bonus} points, and its first test alone earns {terms.first_test_bonus}."
+      </p>
+    </hgroup>
+    <RulePicker rule={edit @guess}/>
+    if game.my_guess is some(mine) {
+      <p class="alert success">
+        "You guessed “{mine.describe()}”. You can change that until the last guess is in."
+      </p>
+      <button disabled={@guess == mine}>"Change my guess"</button>
+    } else {
+      <button class="primary">"Hand in my guess"</button>
+    }
+  </form>
+}

@@ -1,0 +1,91 @@
+// A game that's over.
+import fields
+import extra/data_table { column }
+import ../../share/menu { Rule, Test }
+import ../../src/games { GameView }
+import ../../src/standings { Standing }
+import ./board { Board }
+import ./call_log { CallLog }
+import ./rule_picker { RuleSteps }
+
+pub view Results(game: GameView) {
+  live winners = game.standings.filter(row => row.place == 1).map(row => row.name)
+
+  <h1 class="sr-only">"Results"</h1>
+  <Board
+    caption={if @winners.size == 1 { "The winner is" } else { "The winners are" }}
+    text={@winners.join(" & ")}
+  >
+    <p>"This window is now closed."</p>
+  </Board>
+  if game.rule is some(rule) {
+    <div class="desk">
+      <FinalScores standings={game.standings} answer={rule}/>
+      <section class="card stack">
+        <h2>"{game.clerk}'s rule was"</h2><RuleSteps rule={rule}/>
+      </section>
+    </div>
+    <CallLog game={game} first_marked={rule.measures()}/>
+  }
+}
+
+data ScoreRow { id: Text, place: Int, name: Text, points: Int, bonus: Int, total: Int }
+
+ScoreRow is fields.Fields
+
+view FinalScores(standings: List<Standing>, answer: Rule) {
+  live rows = standings.map(it => ScoreRow {
+    id: it.id,
+    place: it.place,
+    name: it.name,
+    points: it.points,
+    bonus: it.bonus,
+    total: it.total,
+  })
+
+  live columns = [
+    column("name", "Player", sortable: false, cell_class: "wrap"),
+    column("guess", "Guess", has_data: false),
+    column("points", "Middles"),
+    column("bonus", "Bonus"),
+    column("total", "Total"),
+  ]
+  live table = data_table.table(@rows, row => row.id, @columns)
+
+  <section class="card stack">
+    <h2>"Final scores"</h2>
+    <data_table.Table table={@table} label="Final scores">
+      view cell(row, field) {
+        match field {
+          "name" => <strong class="player">"{row.place}. {row.name}"</strong>
+          "guess" => <Guess
+            guess={standings.first_where(it => it.id == row.id)?.guess}
+            answer={answer}
+          />
+          "total" => <strong class="figure total">"{row.total}"</strong>
+          else => <span class="figure">"{@table.cell_text(row, field)}"</span>
+        }
+      }
+    </data_table.Table>
+  </section>
+}
+
+view Guess(guess: Rule?, answer: Rule) {
+  if guess is some(named) {
+    <div>
+      <GuessedTest choice={named.first} is_right={named.first == answer.first}/>
+      <GuessedTest choice={named.second} is_right={named.second == answer.second}/>
+    </div>
+  } else {
+    <div class="guessed muted">"No guess"</div>
+  }
+}
+
+view GuessedTest(choice: Test, is_right: Bool) {
+  <div class="guessed" class.success={is_right} class.muted={not is_right}>
+    <span role="img" aria-label={if is_right { "Right:" } else { "Wrong:" }}>
+      if is_right { "✓" } else { "✗" }
+    </span>
+    " {choice.label}"
+  </div>
+}
