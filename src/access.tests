@@ -23,11 +23,15 @@ test "each route keeps users apart" with scenarios {
 fn set_up_users(name: Str) -> Customer {
   (user, signed_out) = (joined(name), joined("old-{name}"))
   expect signed_out.post("/_calls/sign_out", "").status() == 204
-  code = user.send(Server.lobby.open())
-  friends = ["friend", "neighbor"].map(friend => joined("{friend}-{name}"))
-  for friend in friends { friend.send(Server.lobby.join(code)) }
-  user.send(Server.lobby.start(code, anns_rule))
-  friends[0].send(Server.turns.hand_in(code, 1, name))
+  friends = ["bo", "cy", "di"].map(friend => joined("{friend}-{name}"))
+
+  // One game is left taking tickets, and another taking guesses.
+  (early, late) = (party.of(user, friends), party.of(user, friends))
+  early.start()
+  early.hand_in(name)
+  late.start()
+  late.play_six_rounds()
+  late.guess(0, anns_rule)
   Customer { people: [user, friends[0]], refused: [(signed_out, "/_calls/account/my_name")] }
 }
 

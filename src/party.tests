@@ -11,10 +11,10 @@ import ./turns
 pub data Party { code: Text, clerk: TestClient, players: List<TestClient> }
 
 // Ann opens a game, and these friends join it.
-pub fn gathered(names: [Str]) -> Party {
-  clerk = joined("ann")
+pub fn gathered(names: [Str]) -> Party { of(joined("ann"), names.map(name => joined(name))) }
+
+pub fn of(clerk: TestClient, players: List<TestClient>) -> Party {
   code = clerk.send(Server.lobby.open())
-  players = names.map(name => joined(name))
   for player in players { player.send(Server.lobby.join(code)) }
   Party { code, clerk, players }
 }

@@ -1,5 +1,6 @@
 // These tests break each rule in `State.rules` on purpose. The mutations never do, so nothing else
 // would notice if a rule were weakened or removed.
+import ../share/terms { Stage }
 import ./game { Round }
 
 // Returns the name of the rule that stops `user_id` from making this edit, if any does.
@@ -57,6 +58,17 @@ fn in_second_round() -> State {
   db
 }
 
+fn at_end(stage: Stage) -> State {
+  var db = in_first_round()
+  rounds = List.filled(6, Round { queue: [bos_ticket, cys_ticket] })
+  change_game(edit db, game => { game = Game { ..game, stage, rounds } })
+  db
+}
+
+fn guess(edit db: State, player_id: Str) {
+  db.guesses.put(("G", player_id), Private(player_id, shortest_first))
+}
+
 test "nobody sets someone else's name" {
   expect broken_rule(in_lobby(), "ann", db => db.names.put("ann", "Ann")) is none
   expect broken_rule(in_lobby(), "bo", db => db.names.put("ann", "Ann"))
@@ -86,6 +98,8 @@ fn is_refused_as_a_step_back(before: State, change: fn(edit Game)) -> Bool {
 test "a game only moves forward" {
   expect is_refused_as_a_step_back(in_first_round(), game => { game.stage = :lobby })
   expect is_refused_as_a_step_back(in_first_round(), game => game.players.push("di"))
+  expect is_refused_as_a_step_back(at_end(:finished), game => { game.stage = :guessing })
+  expect is_refused_as_a_step_back(at_end(:finished), game => { game.stage = :called_off })
   expect is_refused_as_a_step_back(in_second_round(), game => game.rounds.clear())
   expect is_refused_as_a_step_back(in_second_round(), game => {
     game.rounds[0] = Round { queue: [cys_ticket, bos_ticket] }
@@ -118,4 +132,20 @@ test "tickets are called as they were handed in, in the rule's order" {
     expect broken_rule(all_in, "cy", db => call(edit db, queue))
       == "tickets are called as they were handed in, in the rule's order"
   }
+}
+
+test "a player makes only their own guess, before seeing the answer" {
+  name = "a player makes only their own guess, before seeing the answer"
+  expect broken_rule(at_end(:guessing), "bo", db => guess(edit db, "bo")) is none
+  expect broken_rule(at_end(:guessing), "bo", db => guess(edit db, "cy")) == name
+  expect broken_rule(at_end(:guessing), "ann", db => guess(edit db, "ann")) == name
+  expect broken_rule(at_end(:finished), "bo", db => guess(edit db, "bo")) == name
+  expect broken_rule(in_second_round(), "bo", db => guess(edit db, "bo")) == name
+}
+
+test "no game is finished until all its guesses are in" {
+  var before = at_end(:guessing)
+  guess(edit before, "bo")
+  expect broken_rule(before, "bo", db => change_game(edit db, game => { game.stage = :finished }))
+    == "no game is finished until all its guesses are in"
 }
