@@ -39,7 +39,7 @@ The brief is silent on these, so each has an answer for now.
 - A word that was called in an earlier round can't be handed in again in that game.
 - I can change my ticket or my guess until the last one is in.
 - A game has up to 12 players, and needs two tickets a round to start.
-- A ticket that I handed in before stepping away is still called. If everyone is away and nothing has been handed in, the game waits.
+- A ticket that I handed in before stepping away is still called, and handing in another brings me back. If everyone is away and nothing has been handed in, the game waits.
 - Someone who was removed from a waiting room can join it again.
 - Players with the same total share their place, so a game can have several winners.
 - A game that's called off has no winner. Its rule is shown, but the tickets and guesses that were still hidden never are.

@@ -10,7 +10,21 @@ import ./game { Game }
 import ./state { State, unsealed }
 
 pub type Role = clerk | player | stranger
-pub type Action = look | join | leave | remove_player | start | hand_in | guess
+pub type Who = anyone | the_clerk | all_but_the_clerk | players
+pub type When = always | in_lobby | in_rounds | in_guessing | under_way | until_over
+
+pub table Action | who: Who           | when: When {
+  look           | :anyone            | :always
+  join           | :all_but_the_clerk | :in_lobby
+  leave          | :players           | :in_lobby
+  remove_player  | :the_clerk         | :in_lobby
+  start          | :the_clerk         | :in_lobby
+  hand_in        | :players           | :in_rounds
+  guess          | :players           | :in_guessing
+  set_away       | :players           | :under_way
+  mark_away      | :the_clerk         | :under_way
+  call_off       | :the_clerk         | :until_over
+}
 
 pub fn role(game: Game, user_id: Str) -> Role {
   if game.clerk_id == user_id { return :clerk }
@@ -22,34 +36,34 @@ pub fn game_for(db: State, user_id: Str, code: Str, action: Action) -> Game {
   game = db.games.get(code) else fail calls.not_found(no_such_game)
   their_role = role(game, user_id)
   if their_role is :stranger and game.stage is not :lobby { fail calls.not_found(no_such_game) }
-  if role_refusal(action, their_role) is some(reason) { fail calls.forbidden(reason) }
-  if stage_refusal(action, game.stage) is some(reason) { fail calls.invalid(reason) }
+  if role_refusal(action.who, their_role) is some(reason) { fail calls.forbidden(reason) }
+  if stage_refusal(action.when, game.stage) is some(reason) { fail calls.invalid(reason) }
   game
 }
 
 const no_such_game = "There's no game to join with that code. It may have started without you."
 
 // In both of these tables, the first row that matches wins.
-table role_refusal(action: Action, who: Role) -> Str? {
-  :look                    | _         => none
-  :remove_player or :start | :clerk    => none
-  :remove_player or :start | _         => "Only the clerk can do that."
-  _                        | :clerk    => "You're this game's clerk, and that's only for its players."
-  :join or :leave          | _         => none
-  _                        | :stranger => "You haven't joined this game."
-  :hand_in or :guess       | :player   => none
+table role_refusal(who: Who, their_role: Role) -> Str? {
+  :anyone                        | _         => none
+  :the_clerk                     | :clerk    => none
+  :the_clerk                     | _         => "Only the clerk can do that."
+  _                              | :clerk    => "You're this game's clerk, and that's only for its players."
+  :players                       | :stranger => "You haven't joined this game."
+  :players or :all_but_the_clerk | _         => none
 }
 
-table stage_refusal(action: Action, stage: Stage) -> Str? {
-  :look              | _                               => none
-  _                  | :finished                       => "This game is over."
-  _                  | :called_off                     => "This game has been called off."
-  :join or :leave or :remove_player or :start | :lobby => none
-  :join or :leave or :remove_player or :start | _      => "This game has already started."
-  _                  | :lobby                          => "This game hasn't started yet."
-  :hand_in           | :guessing                       => "All six rounds have been called."
-  :guess             | :rounds                         => "The rule is named after all six rounds."
-  :hand_in or :guess | _                               => none
+table stage_refusal(when: When, stage: Stage) -> Str? {
+  :always                                  | _           => none
+  _                                        | :finished   => "This game is over."
+  _                                        | :called_off => "This game has been called off."
+  :until_over                              | _           => none
+  :in_lobby                                | :lobby      => none
+  :in_lobby                                | _           => "This game has already started."
+  _                                        | :lobby      => "This game hasn't started yet."
+  :in_rounds                               | :guessing   => "All six rounds have been called."
+  :in_guessing                             | :rounds     => "The rule is named after all six rounds."
+  :in_rounds or :in_guessing or :under_way | _           => none
 }
 
 // ## Secrets

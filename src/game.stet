@@ -12,6 +12,7 @@ pub data Game {
   opened_at: Moment,
   stage: Stage = :lobby,
   players: List<Text> = [],  // by user id, in the order that they joined
+  away: List<Text> = [],     // the players whom it doesn't wait for
   rounds: List<Round> = [],
 } where not players.has(clerk_id) and suits_stage(stage, rounds.size)
 
@@ -40,6 +41,12 @@ pub fn Game.after_calling(self, queue: List<Ticket>) -> Game {
   Game { ..self, stage, rounds: @rounds + [Round { queue }] }
 }
 
+pub fn Game.with_away(self, player_id: Str, is_away: Bool) -> Game {
+  var away = @away.filter(id => id != player_id)
+  if is_away { away.push(player_id) }
+  Game { ..self, away }
+}
+
 // A player's points for being called in the middle.
 pub fn Game.points(self, player_id: Str) -> Int {
   @rounds.count(round => {
@@ -57,4 +64,17 @@ pub fn Game.may_follow(self, earlier: Game) -> Bool {
     and (earlier.stage is :lobby or @players == earlier.players)
     and called <= @rounds.size <= called + 1
     and @rounds[..called] == earlier.rounds
+}
+
+// Whether someone other than the clerk may take a game from `earlier` to this. They can't start it
+// or call it off, or change whether anyone else is in it or away.
+pub fn Game.is_own_business(self, earlier: Game, user_id: Str) -> Bool {
+  (@stage == earlier.stage or (earlier.stage is not :lobby and @stage is not :called_off))
+    and differ_only_by(user_id, @players, earlier.players)
+    and differ_only_by(user_id, @away, earlier.away)
+}
+
+fn differ_only_by(user_id: Str, these: [Text], those: [Text]) -> Bool {
+  these.all(id => id == user_id or those.has(id))
+    and those.all(id => id == user_id or these.has(id))
 }

@@ -30,7 +30,7 @@ pub data GameView {
 }
 
 // `is_in` says that they've handed in what the game is waiting for.
-pub data Player { key id: Text, name: Text, is_me: Bool, is_in: Bool, points: Int }
+pub data Player { key id: Text, name: Text, is_me: Bool, is_in: Bool, is_away: Bool, points: Int }
 
 pub data CalledRound { key number: Int, calls: List<Call> }
 pub data Call { word: Word, name: Text, scores: Bool }
@@ -61,6 +61,7 @@ fn game_view(db: State, user: User, code: Str, game: Game) -> GameView {
       name: name_of(db, id),
       is_me: id == user.id,
       is_in: access.is_in(db, code, game, id),
+      is_away: game.away.has(id),
       points: game.points(id),
     }),
     rounds: List.filled_by(game.rounds.size, i => called_round(db, i + 1, game.rounds[i])),

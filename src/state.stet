@@ -83,6 +83,15 @@ pub State is saved_state.Stored {
     kept_moves_forward = tx.keeps_rule("a game only moves forward", moves_forward)
     proved require kept_moves_forward
 
+    clerk_decides = games.all_changes(before.games, (_, earlier, later) => {
+      previous = earlier else return true
+      previous.clerk_id == tx.user_id
+        or (later is some(game) and game.is_own_business(previous, tx.user_id))
+    })
+
+    kept_clerk_decides = tx.keeps_rule("only the clerk decides for others", clerk_decides)
+    proved require kept_clerk_decides
+
     own_tickets = tickets.all_changes(before.tickets, (key, _, ticket) => {
       (code, round, player_id) = key
       player_id == tx.user_id
@@ -140,17 +149,28 @@ pub State is saved_state.Stored {
   }
 }
 
+// All are in once someone's is, and nobody is missing but those who are away.
 pub fn State.has_all_tickets(self, code: Str, game: Game, round: Int) -> Bool {
   // The rules and the code both call this, so only this claim would notice a mistake in it.
-  claim result == every id in game.players { @tickets.row((code, round, id)) is not none }
+  claim result
+    == ((any id in game.players { @tickets.row((code, round, id)) is not none })
+      and not (any id in game.players {
+        @tickets.row((code, round, id)) is none and not game.away.has(id)
+      }))
 
-  game.players.all(id => @tickets.has((code, round, id)))
+  game.players.any(id => @tickets.has((code, round, id)))
+    and game.players.all(id => game.away.has(id) or @tickets.has((code, round, id)))
 }
 
 pub fn State.has_all_guesses(self, code: Str, game: Game) -> Bool {
-  claim result == every id in game.players { @guesses.row((code, id)) is not none }
+  claim result
+    == ((any id in game.players { @guesses.row((code, id)) is not none })
+      and not (any id in game.players {
+        @guesses.row((code, id)) is none and not game.away.has(id)
+      }))
 
-  game.players.all(id => @guesses.has((code, id)))
+  game.players.any(id => @guesses.has((code, id)))
+    and game.players.all(id => game.away.has(id) or @guesses.has((code, id)))
 }
 
 // This looks inside the secrets, so only the rules may call it.

@@ -149,3 +149,16 @@ test "no game is finished until all its guesses are in" {
   expect broken_rule(before, "bo", db => change_game(edit db, game => { game.stage = :finished }))
     == "no game is finished until all its guesses are in"
 }
+
+fn is_only_for_the_clerk(before: State, change: fn(edit Game)) -> Bool {
+  broken_rule(before, "ann", db => change_game(edit db, change)) is none
+    and broken_rule(before, "bo", db => change_game(edit db, change))
+      == "only the clerk decides for others"
+}
+
+test "only the clerk decides for others" {
+  expect is_only_for_the_clerk(in_lobby(), game => { game.stage = :rounds })
+  expect is_only_for_the_clerk(in_lobby(), game => game.players.truncate(1))
+  expect is_only_for_the_clerk(in_first_round(), game => game.away.push("cy"))
+  expect is_only_for_the_clerk(in_first_round(), game => { game.stage = :called_off })
+}

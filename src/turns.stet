@@ -23,18 +23,20 @@ export mutation hand_in(edit db: State, edit tx: Tx, code: Text, round: Int, wor
   }
 
   db.tickets.put((code, round, tx.user_id), Private(tx.user_id, parsed))
+  db.games.put(code, game.with_away(tx.user_id, false))
   move_on(edit db, code)
 }
 
 // allow(mass-assignment): A player chooses all of their guess.
 export mutation guess(edit db: State, edit tx: Tx, code: Text, rule: Rule) {
-  _ = access.game_for(db, tx.user_id, code, :guess)
+  game = access.game_for(db, tx.user_id, code, :guess)
   db.guesses.put((code, tx.user_id), Private(tx.user_id, rule))
+  db.games.put(code, game.with_away(tx.user_id, false))
   move_on(edit db, code)
 }
 
 // Calls the round, or finishes the game, if there's nobody left to wait for.
-fn move_on(edit db: State, code: Str) {
+pub fn move_on(edit db: State, code: Str) {
   game = db.games.get(code) else return
   if access.queue_to_call(db, code) is some(queue) { db.games.put(code, game.after_calling(queue)) }
   if game.stage is :guessing and db.has_all_guesses(code, game) {

@@ -3,6 +3,7 @@ import icons { Icon }
 import ../../share/menu { Rule }
 import ../../share/terms { round_count }
 import ../../src/games { GameView }
+import ./absence_buttons { CallOffButton }
 import ./board { Board }
 import ./call_log { CallLog }
 import ./guess_form { GuessForm }
@@ -25,6 +26,7 @@ pub view Counter(game: GameView) {
     </div>
     <div class="stack">
       <Scores game={game}/>
+      if game.is_clerk { <CallOffButton code={game.code}/> }
     </div>
   </div>
 }
@@ -36,12 +38,14 @@ view Progress(game: GameView) {
     "Round {game.round} of {round_count}"
   }
 
-  live awaited = game.players.filter(player => not player.is_in)
+  live awaited = game.players.filter(player => not player.is_in and not player.is_away)
   live names = @awaited.map(player => if player.is_me { "you" } else { copy player.name })
 
   <h1 class="sr-only">"{game.clerk}'s game"</h1>
   <Board caption="{game.clerk}'s window" text={@step}>
-    <p>"Waiting for {@names.join(", ")}"</p>
+    <p>
+      if @names.is_empty() { "Everyone is away" } else { "Waiting for {@names.join(", ")}" }
+    </p>
   </Board>
 }
 

@@ -9,24 +9,35 @@ import ./call_log { CallLog }
 import ./rule_picker { RuleSteps }
 
 pub view Results(game: GameView) {
-  live winners = game.standings.filter(row => row.place == 1).map(row => row.name)
-
   <h1 class="sr-only">"Results"</h1>
-  <Board
-    caption={if @winners.size == 1 { "The winner is" } else { "The winners are" }}
-    text={@winners.join(" & ")}
-  >
-    <p>"This window is now closed."</p>
-  </Board>
+  <Verdict game={game}/>
   if game.rule is some(rule) {
     <div class="desk">
-      <FinalScores standings={game.standings} answer={rule}/>
-      <section class="card stack">
-        <h2>"{game.clerk}'s rule was"</h2><RuleSteps rule={rule}/>
-      </section>
+      <div class="stack answer">
+        <section class="card stack"><h2>"The rule was"</h2><RuleSteps rule={rule}/></section>
+      </div>
+      <div class="stack">
+        if game.stage is :finished { <FinalScores standings={game.standings} answer={rule}/> }
+        <CallLog game={game} first_marked={rule.measures()}/>
+      </div>
     </div>
-    <CallLog game={game} first_marked={rule.measures()}/>
   }
+}
+
+view Verdict(game: GameView) {
+  winners = game.standings.filter(row => row.place == 1).map(row => row.name)
+  caption = match winners.size {
+    0 => "Window closed"
+    1 => "The winner is"
+    else => "The winners are"
+  }
+
+  <Board
+    caption={caption}
+    text={if winners.is_empty() { "Called off" } else { winners.join(" & ") }}
+  >
+    <p>"{game.clerk} was the clerk."</p>
+  </Board>
 }
 
 data ScoreRow { id: Text, place: Int, name: Text, points: Int, bonus: Int, total: Int }

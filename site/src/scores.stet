@@ -1,17 +1,20 @@
 // The players of a game that's under way, with the leader first.
 import avatar { Avatar }
 import ../../src/games { GameView, Player }
+import ./absence_buttons { MarkAwayButton, OwnAwayButton }
 
 pub view Scores(game: GameView) {
   <section class="card stack">
     <h2>"Scores"</h2>
     <ul class="list people">
-      for player in game.players.sorted_by(it => -it.points) { <PlayerRow player={player}/> }
+      for player in game.players.sorted_by(it => -it.points) {
+        <PlayerRow game={game} player={player}/>
+      }
     </ul>
   </section>
 }
 
-view PlayerRow(player: Player) {
+view PlayerRow(game: GameView, player: Player) {
   <li>
     <Avatar name={player.name}/>
     <div class="name">
@@ -20,11 +23,18 @@ view PlayerRow(player: Player) {
       <small>
         if player.is_in {
           <span class="status success">"Handed in"</span>
+        } else if player.is_away {
+          <span class="status">"Away"</span>
         } else {
           <span class="status warning">"Thinking"</span>
         }
       </small>
     </div>
+    if player.is_me {
+      <OwnAwayButton code={game.code} is_away={player.is_away}/>
+    } else if game.is_clerk and not player.is_in and not player.is_away {
+      <MarkAwayButton game={game} player={player}/>
+    }
     <span class="points">"{player.points}"</span>
   </li>
 }

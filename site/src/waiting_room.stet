@@ -6,6 +6,7 @@ import router
 import widgets/toasts
 import ../../src/games { GameView, Invitation }
 import ../../src/lobby
+import ./absence_buttons { CallOffButton }
 import ./board { Board }
 import ./rule_builder { RuleBuilder }
 import ./welcome { HowToPlay }
@@ -37,7 +38,10 @@ pub view WaitingRoom(game: GameView) {
         <HowToPlay/>
       </section>
     }
-    <Line game={game}/>
+    <div class="stack">
+      <Line game={game}/>
+      if game.is_clerk { <CallOffButton code={game.code}/> }
+    </div>
   </div>
 }
 

@@ -1,0 +1,30 @@
+// Keeping a game going, or ending it, when someone has walked off.
+import calls
+import server/backend { Tx }
+import ./access
+import ./game { Game }
+import ./state { State }
+import ./turns
+
+export mutation set_away(edit db: State, edit tx: Tx, code: Text, is_away: Bool) {
+  game = access.game_for(db, tx.user_id, code, :set_away)
+  db.games.put(code, game.with_away(tx.user_id, is_away))
+  turns.move_on(edit db, code)
+}
+
+// `round` is the one on the clerk's screen. If the player has acted since, they aren't away.
+export mutation mark_away(edit db: State, edit tx: Tx, code: Text, round: Int, player_id: Text) {
+  game = access.game_for(db, tx.user_id, code, :mark_away)
+  if not game.players.has(player_id) { fail calls.invalid("They aren't in this game.") }
+  if round != game.round() or access.is_in(db, code, game, player_id) {
+    fail calls.invalid("The game has moved on since you looked, so nobody was marked away.")
+  }
+
+  db.games.put(code, game.with_away(player_id, true))
+  turns.move_on(edit db, code)
+}
+
+export mutation call_off(edit db: State, edit tx: Tx, code: Text) {
+  game = access.game_for(db, tx.user_id, code, :call_off)
+  db.games.put(code, Game { ..game, stage: :called_off })
+}

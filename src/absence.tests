@@ -1,0 +1,94 @@
+import test_tabs { css }
+import server/scenarios { wait }
+import ./main { play }
+import ./party { anns_rule, finished, refusal, started }
+
+with scenarios
+
+test "the clerk goes on without a player, who can come back" with test_tabs {
+  play(() => {
+    game = started(["bo", "cy", "di"])
+    game.hand_in("fig banana")
+    ann = game.tab_of(game.clerk)
+    expect not ann.is_visible("Mark bo away")
+    ann.click("Mark di away")
+    ann.click("Go on without them")
+    wait(20s)
+    expect ann.texts(css(".round .word")) == ["banana", "fig"]
+      and ann.is_visible("Waiting for bo, cy")
+    expect ann.texts(css(".people .status")) == ["Thinking", "Thinking", "Away"]
+    game.tab_of(game.players[2]).click("I'm back")
+    wait(2s)
+    expect ann.is_visible("Waiting for bo, cy, di")
+  })
+}
+
+test "a ticket is still called if its player steps away, and their next one brings them back" {
+  play(() => {
+    game = started(["bo", "cy"])
+    game.hand_in("fig")
+    game.players[0].send(Server.absence.set_away(game.code, true))
+    game.hand_in("- pear")
+    expect game.seen_by(game.clerk).rounds[0].calls.size == 2
+    game.hand_in("kiwi")
+    expect not game.seen_by(game.clerk).players[0].is_away
+  })
+}
+
+test "a game waits if everyone is away" {
+  play(() => {
+    game = started(["bo", "cy"])
+    for player in game.players { player.send(Server.absence.set_away(game.code, true)) }
+    expect game.seen_by(game.clerk).round == 1
+  })
+}
+
+test "a player who is away at the end keeps their points, and gets no bonus" with test_tabs {
+  play(() => {
+    game = started(["bo", "cy", "di"])
+    game.play_six_rounds()
+    for seat in 0..2 { game.guess(seat, anns_rule) }
+    di = game.tab_of(game.players[2])
+    di.click("Step away")
+    di.click("Go on without me")
+    expect di.is_visible("No guess") and di.texts(css(".total")) == ["5", "4", "3"]
+  })
+}
+
+test "nobody is marked away by a player, or from a screen that's out of date" {
+  play(() => {
+    game = started(["bo", "cy"])
+    marking_bo = Server.absence.mark_away(game.code, 1, game.id_of(0))
+    expect refusal(game.players[1], marking_bo) == "Only the clerk can do that."
+    for chosen in ["fig", "- pear"] {
+      game.hand_in(chosen)
+      expect refusal(game.clerk, marking_bo).contains("nobody was marked away")
+    }
+  })
+}
+
+test "a game that's called off shows its rule, but not the tickets that were hidden"
+    with test_tabs {
+  play(() => {
+    game = started(["bo", "cy"])
+    game.hand_in("quince")
+    (ann, cy) = (game.tab_of(game.clerk), game.tab_of(game.players[1]))
+    expect not cy.is_visible("Call off this game")
+    ann.click("Call off this game")
+    ann.click("Call it off")
+    wait(2s)
+    expect cy.is_visible("Called off") and cy.is_visible("Most vowels first")
+    expect not cy.screen().contains("quince")
+    expect refusal(game.players[1], Server.turns.hand_in(game.code, 1, "fig"))
+      == "This game has been called off."
+  })
+}
+
+test "a player can't call a game off, and nor can the clerk once it's finished" {
+  play(() => {
+    game = finished()
+    expect refusal(game.players[0], Server.absence.call_off(game.code))
+      == "Only the clerk can do that."
+    expect refusal(game.clerk, Server.absence.call_off(game.code)) == "This game is over."
+  })
+}
