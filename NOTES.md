@@ -38,7 +38,8 @@ The brief is silent on these, so each has an answer for now.
 - A rule's two tests measure different things, since otherwise the second would settle nothing.
 - A word that was called in an earlier round can't be handed in again in that game.
 - I can change my ticket or my guess until the last one is in.
-- A game has up to 12 players, and needs two tickets a round to start.
+- A game has up to 12 players, and needs at least one player and two tickets a round to start.
+- The clerk can add up to four walk-ins to each round. Their words are drawn at random as it's called. They take places in the queue, but earn nothing, so a round may have no scorer.
 - A ticket that I handed in before stepping away is still called, and handing in another brings me back. If everyone is away and nothing has been handed in, the game waits.
 - Someone who was removed from a waiting room can join it again.
 - Players with the same total share their place, so a game can have several winners.

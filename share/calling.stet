@@ -2,7 +2,8 @@
 import ./menu { Rule, Test }
 import ./words { Word }
 
-pub data Ticket { word: Word, player_id: Text }
+// A walk-in's ticket has no player.
+pub data Ticket { word: Word, player_id: Text? }
 
 pub fn in_order(rule: Rule, tickets: [Ticket]) -> List<Ticket> {
   // No ticket is lost, altered or called twice.

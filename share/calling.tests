@@ -3,7 +3,7 @@ import ./words
 fn queue_of(text: Str) -> List<Ticket> {
   text.words()
     .list()
-    .map(it => Ticket { word: words.parse(it) else panic("a word"), player_id: it })
+    .map(it => Ticket { word: words.parse(it) else panic("a word"), player_id: none })
 }
 
 fn called(first: Test, second: Test, text: Str) -> Text {

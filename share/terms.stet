@@ -5,9 +5,17 @@ pub const round_count = 6
 pub const whole_rule_bonus = 3
 pub const first_test_bonus = 2
 pub const max_players = 12
-pub const min_tickets = 2
+pub const max_walk_ins = 4
 
-pub const too_few_tickets = "A game needs at least two players."
+// How many tickets the app adds to each round.
+pub type WalkIns = Int where 0 <= it <= max_walk_ins
+
+// Returns why a game can't start yet, or none if it can.
+pub table start_refusal(players: Size, walk_ins: WalkIns) -> Text? {
+  0 | _ => "Nobody has joined yet."
+  1 | 0 => "One ticket isn't a queue. Add walk-ins, or wait for another player."
+  _ | _ => none
+}
 
 pub type Stage = lobby | rounds | guessing | finished | called_off
 

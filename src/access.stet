@@ -105,7 +105,7 @@ pub fn is_in(db: State, code: Str, game: Game, player_id: Str) -> Bool {
 }
 
 // Returns the open round's tickets in calling order, once all of them are in.
-pub fn queue_to_call(db: State, code: Str) -> List<Ticket>? {
+pub fn queue_to_call(db: State, code: Str, walk_in_words: [Word]) -> List<Ticket>? {
   claim if result is not none {
     db.games.row(code) is some(game)
       and game.stage is :rounds
@@ -118,5 +118,6 @@ pub fn queue_to_call(db: State, code: Str) -> List<Ticket>? {
     Ticket { word: try unsealed(db.tickets.get((code, game.round(), player_id))), player_id }
   })
 
-  calling.in_order(try unsealed(db.secret_rules.get(code)), tickets)
+  walk_ins = walk_in_words.map(word => Ticket { word, player_id: none })
+  calling.in_order(try unsealed(db.secret_rules.get(code)), tickets + walk_ins)
 }

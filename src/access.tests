@@ -6,6 +6,7 @@ import ./main { play }
 import ./party { anns_rule, gathered, started }
 import ./turns
 import ./lobby
+import ./absence
 
 // This fails if a user can see or change what's another's. It finds each export by itself.
 test "each route keeps users apart" with scenarios {
@@ -29,6 +30,7 @@ fn set_up_users(name: Str) -> Customer {
   (early, late) = (party.of(user, friends), party.of(user, friends))
   early.start()
   early.hand_in(name)
+  user.send(Server.absence.mark_away(early.code, 1, early.id_of(2)))
   late.start()
   late.play_six_rounds()
   late.guess(0, anns_rule)

@@ -1,7 +1,7 @@
 // A game as it's saved. Everyone in the game may see all of this, since its secrets are in other
 // tables.
 import ../share/calling { Ticket }
-import ../share/terms { Stage, round_count }
+import ../share/terms { Stage, WalkIns, round_count }
 import ../share/words { Word }
 
 // A round that has been called, with its tickets in that order.
@@ -13,6 +13,7 @@ pub data Game {
   stage: Stage = :lobby,
   players: List<Text> = [],  // by user id, in the order that they joined
   away: List<Text> = [],     // the players whom it doesn't wait for
+  walk_ins: WalkIns = 0,
   rounds: List<Round> = [],
 } where not players.has(clerk_id) and suits_stage(stage, rounds.size)
 

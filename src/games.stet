@@ -33,7 +33,9 @@ pub data GameView {
 pub data Player { key id: Text, name: Text, is_me: Bool, is_in: Bool, is_away: Bool, points: Int }
 
 pub data CalledRound { key number: Int, calls: List<Call> }
-pub data Call { word: Word, name: Text, scores: Bool }
+
+// A walk-in has no name.
+pub data Call { word: Word, name: Text?, scores: Bool }
 
 export query visit(user: User, db: State, code: Text) -> Visit {
   game = access.game_for(db, user.id, code, :look)
@@ -75,7 +77,7 @@ fn game_view(db: State, user: User, code: Str, game: Game) -> GameView {
 fn called_round(db: State, number: Int, round: Round) -> CalledRound {
   calls = round.queue.map(ticket => Call {
     word: ticket.word,
-    name: name_of(db, ticket.player_id),
+    name: ticket.player_id.map(id => name_of(db, id)),
     scores: calling.scores(round.queue, ticket.word),
   })
 

@@ -4,7 +4,7 @@ import server/backend { Tx }
 import server/private_rows { Private }
 import ../share/codes
 import ../share/menu { Rule }
-import ../share/terms
+import ../share/terms { WalkIns }
 import ./access
 import ./game { Game }
 import ./state { State }
@@ -48,10 +48,9 @@ export mutation remove_player(edit db: State, edit tx: Tx, code: Text, player_id
 }
 
 // allow(mass-assignment): The clerk chooses all of the rule.
-export mutation start(edit db: State, edit tx: Tx, code: Text, rule: Rule) {
-  var game = access.game_for(db, tx.user_id, code, :start)
-  if game.players.size < terms.min_tickets { fail calls.invalid(terms.too_few_tickets) }
-  game.stage = :rounds
-  db.games.put(code, game)
+export mutation start(edit db: State, edit tx: Tx, code: Text, rule: Rule, walk_ins: WalkIns = 0) {
+  game = access.game_for(db, tx.user_id, code, :start)
+  if terms.start_refusal(game.players.size, walk_ins) is some(reason) { fail calls.invalid(reason) }
+  db.games.put(code, Game { ..game, stage: :rounds, walk_ins })
   db.secret_rules.insert(code, Private(tx.user_id, rule))
 }

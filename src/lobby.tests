@@ -89,7 +89,10 @@ test "only the clerk starts a game, and only with enough players" {
     game = gathered(["bo"])
     starting = Server.lobby.start(game.code, anns_rule)
     expect refusal(game.players[0], starting) == "Only the clerk can do that."
-    expect refusal(game.clerk, starting) == terms.too_few_tickets
+    expect refusal(game.clerk, starting).starts_with("One ticket isn't a queue.")
+    game.players[0].send(Server.lobby.leave(game.code))
+    expect refusal(game.clerk, Server.lobby.start(game.code, anns_rule, walk_ins: 4))
+      == "Nobody has joined yet."
   })
 }
 

@@ -181,7 +181,8 @@ fn State.is_last_round_fair(self, code: Str, game: Game) -> Bool {
     Ticket { word: try unsealed(@tickets.get((code, game.rounds.size, player_id))), player_id }
   })
 
-  queue == calling.in_order(rule, handed_in)
+  walk_ins = queue.filter(ticket => ticket.player_id is none)
+  walk_ins.size == game.walk_ins and queue == calling.in_order(rule, handed_in + walk_ins)
 }
 
 // The claim in main.stet lists the only functions that may call this.

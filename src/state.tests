@@ -44,7 +44,10 @@ const cys_ticket = Ticket { word: "pear", player_id: "cy" }
 
 fn with_tickets_in(tickets: [Ticket]) -> State {
   var db = in_first_round()
-  for ticket in tickets { hand_in(edit db, 1, ticket.player_id, ticket.word) }
+  for ticket in tickets {
+    hand_in(edit db, 1, ticket.player_id else panic("a walk-in"), ticket.word)
+  }
+
   db
 }
 
@@ -125,6 +128,7 @@ test "tickets are called as they were handed in, in the rule's order" {
   unfair_queues: List<List<Ticket>> = [
     [cys_ticket, bos_ticket],
     [bos_ticket],
+    [bos_ticket, cys_ticket, Ticket { word: "uninvited", player_id: none }],
     [bos_ticket, bos_ticket, cys_ticket],
     [bos_ticket, Ticket { ..cys_ticket, word: "plum" }],
   ]

@@ -7,6 +7,7 @@ import ../share/words
 import ./access
 import ./game { Game }
 import ./state { State }
+import ./walk_ins
 
 // `round` is the one on the player's screen, so that a late ticket can't land in the next.
 export mutation hand_in(edit db: State, edit tx: Tx, code: Text, round: Int, word: Text) {
@@ -38,7 +39,10 @@ export mutation guess(edit db: State, edit tx: Tx, code: Text, rule: Rule) {
 // Calls the round, or finishes the game, if there's nobody left to wait for.
 pub fn move_on(edit db: State, code: Str) {
   game = db.games.get(code) else return
-  if access.queue_to_call(db, code) is some(queue) { db.games.put(code, game.after_calling(queue)) }
+  if access.queue_to_call(db, code, walk_ins.draw(game)) is some(queue) {
+    db.games.put(code, game.after_calling(queue))
+  }
+
   if game.stage is :guessing and db.has_all_guesses(code, game) {
     db.games.put(code, Game { ..game, stage: :finished })
   }

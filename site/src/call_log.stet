@@ -17,7 +17,7 @@ pub view CallLog(game: GameView, first_marked: List<Measure> = []) {
   <section class="card stack">
     <hgroup>
       <h2>"The calls"</h2>
-      <p>"Each round is in calling order, and its gold tickets scored."</p>
+      <p>"Each round is in calling order, with its middle in gold."</p>
     </hgroup>
     if game.rounds.is_empty() {
       <p class="empty">"No tickets have been called."</p>
@@ -46,10 +46,16 @@ pub view Queue(calls: [Call], measures: [Measure]) {
       <PaperTicket
         word={call.word}
         stub="{position + 1}"
-        owner={if call.scores { "{call.name} +1" } else { call.name }}
+        owner={owner(call)}
+        is_walk_in={call.name is none}
         measures={measures}
         is_gold={call.scores}
       />
     }
   </TicketRow>
+}
+
+fn owner(call: Call) -> Text {
+  name = call.name else return "Walk-in"
+  if call.scores { "{name} +1" } else { name }
 }

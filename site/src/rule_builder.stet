@@ -2,7 +2,7 @@
 import icons { Icon }
 import ../../share/calling { Ticket }
 import ../../share/menu { Rule }
-import ../../share/terms
+import ../../share/terms { WalkIns }
 import ../../share/words { Word }
 import ../../src/games { GameView }
 import ../../src/lobby
@@ -13,33 +13,58 @@ const sample_words: List<Word> = ["banana", "lemon", "lentil", "melon", "yam"]
 
 pub view RuleBuilder(game: GameView) {
   var rule = menu.all_rules[0]
-  live ticket_count = game.players.size
+  var walk_ins: WalkIns = 0
+  live refusal = terms.start_refusal(game.players.size, @walk_ins)
 
   // If every clerk began with the same rule, players would try that one first.
   task shuffle { @rule = menu.random_rule() }
 
-  <form class="card" on.submit={await Server.lobby.start(game.code, @rule)}>
+  <form class="card" on.submit={await Server.lobby.start(game.code, @rule, walk_ins: @walk_ins)}>
     <hgroup>
       <h2>"Build your secret rule"</h2>
       <p>"Only you can see it, and you can't alter it after starting."</p>
     </hgroup>
     <RulePicker rule={edit @rule}/>
     <div class="stack"><Preview rule={@rule}/></div>
-    if @ticket_count < terms.min_tickets {
-      <p class="alert">{terms.too_few_tickets}</p>
-    } else if @ticket_count == 2 {
+    <WalkInPicker count={edit @walk_ins}/>
+    if @refusal is some(reason) {
+      <p class="alert">{reason}</p>
+    } else if game.players.size + @walk_ins == 2 {
       <p class="alert warning">
-        "With just two tickets, both always score. It's better with three or more."
+        "With just two tickets, both are always in the middle. Try adding a walk-in."
       </p>
     }
-    <button class="primary" disabled={@ticket_count < terms.min_tickets}>
+    <button class="primary" disabled={@refusal is not none}>
       <Icon name={icons.lock}/>"Lock the rule and start"
     </button>
   </form>
 }
 
+view WalkInPicker(edit count: WalkIns) {
+  <div class="row">
+    <div>
+      "Walk-ins"
+      <p class="muted">
+        <small>"Extra tickets with random words, which give a small group more to go on"</small>
+      </p>
+    </div>
+    <div class="segmented end" role="group" aria-label="Walk-ins">
+      for choice in 0..=terms.max_walk_ins {
+        <button
+          type="button"
+          aria-label={choice.with_noun("walk-in", "walk-ins")}
+          aria-pressed={choice == @count}
+          on.click={@count = choice}
+        >
+          if choice == 0 { "None" } else { "{choice}" }
+        </button>
+      }
+    </div>
+  </div>
+}
+
 view Preview(rule: Rule) {
-  live queue = calling.in_order(rule, sample_words.map(word => Ticket { word, player_id: "" }))
+  live queue = calling.in_order(rule, sample_words.map(word => Ticket { word, player_id: none }))
 
   <p class="muted">"It would call these words in this order:"</p>
   <TicketRow>

@@ -15,6 +15,8 @@
     radial-gradient(circle at var(--stub) 100%, #0000 5px, #000 5.5px) bottom / 100% 51% no-repeat;
 }
 
+.walk-in { background: var(--paper-plain) }
+.walk-in .owner { font-style: italic }
 .gold { background: var(--paper-gold) }
 
 .stub {

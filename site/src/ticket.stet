@@ -12,8 +12,9 @@ pub view PaperTicket(
   owner: Str = "",
   measures: [Measure],
   is_gold: Bool = false,
+  is_walk_in: Bool = false,
 ) {
-  <li class="ticket" class.gold={is_gold}>
+  <li class="ticket" class.gold={is_gold} class.walk-in={is_walk_in}>
     <span class="stub">{stub}</span>
     <div class="face">
       <span class="word">{word}</span>

@@ -1,0 +1,29 @@
+// Walk-ins are tickets that belong to nobody. They lengthen a small group's queue.
+import random
+import ../share/words { Word }
+import ./game { Game }
+
+const stock_text = """
+  abacus accordion acorn alibi apple aquarium assess balloon banjo biscuit blizzard bookkeeper bureau
+  cab cactus canoe chalk coffee committee crumb daffodil deadline desk dodo dragon dusk
+  earmuff echo eel elbow emu envelope fax ferry fiddle flamingo fog fossil
+  gazebo geyser giraffe glyph goblin gum haiku halibut hammock hedgehog hippo hush
+  iceberg idea igloo ink invoice ivy jackal jam jazz jigsaw jubilee jukebox
+  kangaroo kayak kettle key kiosk knob ladder ledger lighthouse llama lollipop lynx
+  macaroni mammoth marmalade memo menu moth napkin nectar newt nonsense noodle nut
+  oasis oboe octopus onion overdue owl paperclip parallel pepper permit pizza plinth
+  quartz queue quibble quill quiz quota raccoon radio receipt rhubarb rhythm rug
+  safari scissors shelf ski stamp strength tattoo taxi teapot thimble tofu tulip
+  udder ukulele umbrella unicorn urn utopia vacuum vanilla velvet vex violin vow
+  waffle walrus waltz wig window wombat xenon xylophone yacht yak yellow yeti
+  yogurt yolk zebra zest zigzag zinc zoo zucchini
+  """
+
+const stock: List<Word> =
+  stock_text.words().list().map(it => words.parse(it) else panic("not a word"))
+
+// Draws the words of a round's walk-ins. Like a player's, none has been called before.
+pub fn draw(game: Game) -> List<Word> {
+  var dice = random.new(Random.below(Int.max_value()))
+  dice.sample(stock.filter(word => not game.has_called(word)), game.walk_ins)
+}

@@ -1,0 +1,30 @@
+import test_tabs { css }
+import server/scenarios { wait }
+import ../share/calling { Ticket }
+import ../share/menu
+import ./main { play }
+import ./party { gathered }
+
+test "one player's queue is filled with walk-ins, whose words never repeat"
+    with scenarios, test_tabs {
+  play(() => {
+    game = gathered(["bo"])
+    ann = game.tab_of(game.clerk)
+    expect ann.is_disabled("Lock the rule and start")
+    ann.click("4 walk-ins")
+    ann.click("Lock the rule and start")
+    for word in ["fig", "pear", "kiwi", "plum", "lime", "mango"] { game.hand_in(word) }
+    wait(1m)
+    expect Set.of(ann.texts(css(".round .word"))).size == 30
+    owners = ann.texts(css(".round .owner"))
+    expect owners.count(owner => owner == "Walk-in") == 24
+    expect ann.texts(css(".points")) == ["{owners.count(owner => owner == "bo +1")}"]
+  })
+}
+
+// If two rules always agreed, naming the other one would lose the bonus unfairly.
+test "no two rules on the menu are the same rule" {
+  tickets = stock.map(word => Ticket { word, player_id: none })
+  orders = menu.all_rules.map(rule => calling.in_order(rule, tickets).map(it => Text(it.word)))
+  expect Set.of(orders).size == menu.all_rules.size
+}
