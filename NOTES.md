@@ -44,3 +44,4 @@ The brief is silent on these, so each has an answer for now.
 - Someone who was removed from a waiting room can join it again.
 - Players with the same total share their place, so a game can have several winners.
 - A game that's called off has no winner. Its rule is shown, but the tickets and guesses that were still hidden never are.
+- In a practice game the app is the clerk, with a random rule and four walk-ins. Each person has one under way at a time, and nobody else can join it.

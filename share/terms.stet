@@ -4,6 +4,7 @@ import ./menu { Rule }
 pub const round_count = 6
 pub const whole_rule_bonus = 3
 pub const first_test_bonus = 2
+pub const best_score = round_count + whole_rule_bonus
 pub const max_players = 12
 pub const max_walk_ins = 4
 

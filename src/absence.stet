@@ -8,6 +8,7 @@ import ./turns
 
 export mutation set_away(edit db: State, edit tx: Tx, code: Text, is_away: Bool) {
   game = access.game_for(db, tx.user_id, code, :set_away)
+  if game.is_practice() { fail calls.invalid("A practice game always waits for you.") }
   db.games.put(code, game.with_away(tx.user_id, is_away))
   turns.move_on(edit db, code)
 }

@@ -43,6 +43,11 @@ pub fn game_for(db: State, user_id: Str, code: Str, action: Action) -> Game {
 
 const no_such_game = "There's no game to join with that code. It may have started without you."
 
+// The games that someone is in, with their codes.
+pub fn own_games(db: State, user_id: Str) -> List<(Text, Game)> {
+  db.games.all_with_key(it => it.person, user_id).to_list()
+}
+
 // In both of these tables, the first row that matches wins.
 table role_refusal(who: Who, their_role: Role) -> Str? {
   :anyone                        | _         => none

@@ -8,14 +8,14 @@ import ../share/words { Word }
 pub data Round { queue: List<Ticket> }
 
 pub data Game {
-  clerk_id: Text,
+  clerk_id: Text?,  // none in a practice game, where the app is the clerk
   opened_at: Moment,
   stage: Stage = :lobby,
   players: List<Text> = [],  // by user id, in the order that they joined
   away: List<Text> = [],     // the players whom it doesn't wait for
   walk_ins: WalkIns = 0,
   rounds: List<Round> = [],
-} where not players.has(clerk_id) and suits_stage(stage, rounds.size)
+} where not (clerk_id is some(id) and players.has(id)) and suits_stage(stage, rounds.size)
 
 fn suits_stage(stage: Stage, rounds_called: Int) -> Bool {
   match stage {
@@ -26,6 +26,7 @@ fn suits_stage(stage: Stage, rounds_called: Int) -> Bool {
   }
 }
 
+pub fn Game.is_practice(self) -> Bool { @clerk_id is none }
 pub fn Game.is_full(self) -> Bool { @players.size >= terms.max_players }
 
 // The number of the round that's taking tickets, counting from 1.

@@ -21,6 +21,7 @@ pub data GameView {
   round: Int,  // the one that's taking tickets
   clerk: Text,
   is_clerk: Bool,
+  is_practice: Bool,
   players: List<Player>,
   rounds: List<CalledRound>,
   my_word: Word?,
@@ -43,9 +44,13 @@ export query visit(user: User, db: State, code: Text) -> Visit {
   :inside(game_view(db, user, code, game))
 }
 
+pub fn clerk_name(db: State, game: Game) -> Text {
+  game.clerk_id.map(id => name_of(db, id)) else "The Machine"
+}
+
 fn invitation(db: State, game: Game) -> Invitation {
   Invitation {
-    clerk: name_of(db, game.clerk_id),
+    clerk: clerk_name(db, game),
     player_count: game.players.size,
     is_full: game.is_full(),
   }
@@ -56,8 +61,9 @@ fn game_view(db: State, user: User, code: Str, game: Game) -> GameView {
     code,
     stage: game.stage,
     round: game.round(),
-    clerk: name_of(db, game.clerk_id),
+    clerk: clerk_name(db, game),
     is_clerk: access.role(game, user.id) is :clerk,
+    is_practice: game.is_practice(),
     players: game.players.map(id => Player {
       id,
       name: name_of(db, id),

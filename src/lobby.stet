@@ -16,7 +16,7 @@ export mutation open(edit db: State, edit tx: Tx) -> Text {
   code
 }
 
-fn unused_code(db: State) -> Text {
+pub fn unused_code(db: State) -> Text {
   loop {
     var code = ""
     for _ in 0..codes.length {

@@ -6,6 +6,7 @@ import ./account
 import ./account_mail
 import ./games
 import ./lobby
+import ./practice
 import ./reset
 import ./state { database }
 import ./turns
@@ -18,6 +19,7 @@ pub fn add(edit router: backend.Router) {
   account.add_routes(edit router)
   games.add_routes(edit router)
   lobby.add_routes(edit router)
+  practice.add_routes(edit router)
   reset.add_routes(edit router)
   turns.add_routes(edit router)
   backend.add_sign_out(edit router, database)

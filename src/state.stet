@@ -17,7 +17,7 @@ pub data GameIndexes { person: store.Index<Text> }
 
 pub GameIndexes is store.Indexes<Text, Game> {
   fn add_keys(edit self, _code: Text, game: Game) {
-    @person.add(game.clerk_id)
+    if game.clerk_id is some(clerk_id) { @person.add(clerk_id) }
     for player_id in game.players { @person.add(player_id) }
   }
 }
@@ -59,14 +59,19 @@ pub State is saved_state.Stored {
     tx.guard_rule("nobody sets someone else's name", only_own_name)
 
     is_own_game = games.all_changes(before.games, (_, earlier, later) => {
-      later is some(game) and game.clerk_id == (earlier?.clerk_id else tx.user_id)
+      game = later else return false
+      if earlier is some(previous) { return game.clerk_id == previous.clerk_id }
+      if game.is_practice() { return game.players == [tx.user_id] }
+      game.clerk_id == tx.user_id and game.players.is_empty()
     })
 
-    tx.guard_rule("a game's clerk is whoever opened it", is_own_game)
+    kept_is_own_game =
+      tx.keeps_rule("nobody opens a game for another, or takes one over", is_own_game)
+    proved require kept_is_own_game
 
     is_set_at_start = secret_rules.all_changes(before.secret_rules, (code, _, _) => {
       games.get(code) is some(game)
-        and game.clerk_id == tx.user_id
+        and (game.clerk_id == tx.user_id or game.is_practice())
         and game.stage is :rounds
         and (before.games.get(code)?.stage else :lobby) is :lobby
     })

@@ -78,11 +78,11 @@ test "nobody sets someone else's name" {
     == "nobody sets someone else's name"
 }
 
-test "a game's clerk is whoever opened it" {
+test "nobody opens a game for another, or takes one over" {
   expect broken_rule(in_lobby(), "bo", db => db.games.put("H", new_game("bo"))) is none
   (code, clerk_id) = each(("G", "bo"), ("H", "ann"))
   expect broken_rule(in_lobby(), "bo", db => db.games.put(code, new_game(clerk_id)))
-    == "a game's clerk is whoever opened it"
+    == "nobody opens a game for another, or takes one over"
 }
 
 test "the clerk sets the rule at the start, and can't alter it" {

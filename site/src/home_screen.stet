@@ -5,6 +5,7 @@ import router
 import ../../share/codes
 import ../../src/games
 import ../../src/lobby
+import ../../src/practice
 import ./layout { Shell }
 import ./welcome { HowToPlay }
 
@@ -13,7 +14,7 @@ view HomeScreen() at "/" in Shell {
     <h1>"Take a ticket"</h1>
     <p>"Hand in a word, hear the order, and work out the clerk's secret rule."</p>
   </hgroup>
-  <div class="ways-in"><JoinCard/><ClerkCard/></div>
+  <div class="ways-in"><JoinCard/><ClerkCard/><PracticeCard/></div>
   <section><h2>"How to play"</h2><HowToPlay/></section>
 }
 
@@ -65,6 +66,21 @@ view ClerkCard() {
       }
     >
       "Open a game"
+    </button>
+  </div>
+}
+
+view PracticeCard() {
+  <div class="card">
+    <h2><Icon name={icons.bot}/>"Play alone"</h2>
+    <p class="muted">"The Machine picks a rule, and you queue with four walk-ins."</p>
+    <button
+      on.click={
+        code = await Server.practice.start()
+        router.push("/games/{code}")
+      }
+    >
+      "Practice"
     </button>
   </div>
 }

@@ -2,6 +2,7 @@
 import fields
 import extra/data_table { column }
 import ../../share/menu { Rule, Test }
+import ../../share/terms
 import ../../src/games { GameView }
 import ../../src/standings { Standing }
 import ./board { Board }
@@ -25,19 +26,20 @@ pub view Results(game: GameView) {
 }
 
 view Verdict(game: GameView) {
-  winners = game.standings.filter(row => row.place == 1).map(row => row.name)
-  caption = match winners.size {
-    0 => "Window closed"
-    1 => "The winner is"
-    else => "The winners are"
+  (caption, text) = verdict(game)
+
+  <Board caption={caption} text={text}><p>"{game.clerk} was the clerk."</p></Board>
+}
+
+fn verdict(game: GameView) -> (Text, Text) {
+  winners = game.standings.filter(row => row.place == 1)
+  best = winners.first() else return ("Window closed", "Called off")
+  if game.is_practice {
+    return ("You scored", "{best.total} out of {terms.best_score}")
   }
 
-  <Board
-    caption={caption}
-    text={if winners.is_empty() { "Called off" } else { winners.join(" & ") }}
-  >
-    <p>"{game.clerk} was the clerk."</p>
-  </Board>
+  if winners.size == 1 { return ("The winner is", best.name) }
+  ("The winners are", winners.map(row => row.name).join(" & "))
 }
 
 data ScoreRow { id: Text, place: Int, name: Text, points: Int, bonus: Int, total: Int }

@@ -1,0 +1,28 @@
+// A game for one, in which the app is the clerk.
+import server/backend { Tx }
+import server/private_rows { Private }
+import ../share/menu
+import ../share/terms
+import ./access
+import ./game { Game }
+import ./lobby
+import ./state { State }
+
+// Returns the code of the caller's unfinished practice game, after starting one if need be.
+export mutation start(edit db: State, edit tx: Tx) -> Text {
+  for (code, game) in access.own_games(db, tx.user_id) {
+    if game.is_practice() and not game.stage.is_over() { return copy code }
+  }
+
+  code = lobby.unused_code(db)
+  db.games.insert(code, Game {
+    clerk_id: none,
+    opened_at: tx.now,
+    stage: :rounds,
+    players: [tx.user_id],
+    walk_ins: terms.max_walk_ins,
+  })
+
+  db.secret_rules.insert(code, Private("the app", menu.random_rule()))
+  code
+}
