@@ -128,3 +128,23 @@ test "the results add each bonus to the points, and a tie has two winners" {
     ]
   })
 }
+
+test "the board calls each ticket in turn, and then says who scored" {
+  play(() => {
+    game = started(["bo", "cy", "di"])
+    game.hand_in("- banana pear")
+    bo = game.tab_of(game.players[0])
+    hand_in(bo, "fig")
+    for word in ["banana", "pear", "fig"] {
+      expect bo.texts(css(".display")) == [word] and bo.texts(css(".word")).last() == word
+      expect bo.count(css(".gold")) == 0
+      wait(1.25s)
+    }
+
+    expect bo.texts(css(".display")) == ["di"] and bo.texts(css(".gold .word")) == ["pear"]
+    bo.click("Continue")
+    expect bo.is_visible("Round 2 of 6")
+      and bo.is_focused("Your word")
+      and bo.value("Your word") == ""
+  })
+}

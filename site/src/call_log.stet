@@ -3,9 +3,7 @@ import ../../share/menu { Measure }
 import ../../src/games { Call, GameView }
 import ./ticket { PaperTicket, TicketRow }
 
-pub view CallLog(game: GameView, first_marked: List<Measure> = []) {
-  var marked = first_marked
-
+pub view CallLog(game: GameView, edit marked: List<Measure>) {
   fn toggle(measure: Measure) {
     if @marked.has(measure) {
       @marked.retain(other => other != measure)

@@ -1,9 +1,10 @@
 // A game that has started.
 import icons { Icon }
-import ../../share/menu { Rule }
+import ../../share/menu { Measure, Rule }
 import ../../share/terms { round_count }
 import ../../src/games { GameView }
 import ./absence_buttons { CallOffButton }
+import ./announcement { Announcement }
 import ./board { Board }
 import ./call_log { CallLog }
 import ./guess_form { GuessForm }
@@ -12,6 +13,18 @@ import ./scores { Scores }
 import ./ticket_form { TicketForm }
 
 pub view Counter(game: GameView) {
+  // Rounds that were called before this screen opened aren't announced again.
+  var rounds_heard = game.rounds.size
+  var marked: List<Measure> = []
+
+  if game.rounds.last() is some(round) and round.number > @rounds_heard {
+    <Announcement key={round.number} round={round} on.done={@rounds_heard = round.number}/>
+  } else {
+    <Desk game={game} marked={edit @marked}/>
+  }
+}
+
+view Desk(game: GameView, edit marked: List<Measure>) {
   <Progress game={game}/>
   <div class="desk">
     <div class="stack">
@@ -22,7 +35,7 @@ pub view Counter(game: GameView) {
       } else {
         <TicketForm key={game.round} game={game}/>
       }
-      <CallLog game={game}/>
+      <CallLog game={game} marked={edit @marked}/>
     </div>
     <div class="stack">
       <Scores game={game}/>

@@ -10,6 +10,8 @@ import ./call_log { CallLog }
 import ./rule_picker { RuleSteps }
 
 pub view Results(game: GameView) {
+  var marked = game.rule?.measures() else []
+
   <h1 class="sr-only">"Results"</h1>
   <Verdict game={game}/>
   if game.rule is some(rule) {
@@ -19,7 +21,7 @@ pub view Results(game: GameView) {
       </div>
       <div class="stack">
         if game.stage is :finished { <FinalScores standings={game.standings} answer={rule}/> }
-        <CallLog game={game} first_marked={rule.measures()}/>
+        <CallLog game={game} marked={edit @marked}/>
       </div>
     </div>
   }
