@@ -45,3 +45,4 @@ The brief is silent on these, so each has an answer for now.
 - Players with the same total share their place, so a game can have several winners.
 - A game that's called off has no winner. Its rule is shown, but the tickets and guesses that were still hidden never are.
 - In a practice game the app is the clerk, with a random rule and four walk-ins. Each person has one under way at a time, and nobody else can join it.
+- What I cross out on the menu stays in my browser, and doesn't limit my guess.

@@ -8,7 +8,7 @@ pub table Measure | label: Str     | tag: Str  | hint: Str {
   vowels          | "Vowels"       | "Vowels"  | "a, e, i, o and u, but not y"
   first_letter    | "First letter" | "First"   | "What it starts with"
   last_letter     | "Last letter"  | "Last"    | "What it ends with"
-  repeats         | "Repeats"      | "Repeats" | "“banana” reuses letters 3 times"
+  repeats         | "Repeats"      | "Repeats" | "“banana” has 3: a, n, a"
   tall_letters    | "Tall letters" | "Tall"    | "b, d, f, h, k, l and t"
 }
 

@@ -148,3 +148,21 @@ test "the board calls each ticket in turn, and then says who scored" {
       and bo.value("Your word") == ""
   })
 }
+
+test "what a player crosses out is kept, for that test of that game" {
+  play(() => {
+    game = started(["bo", "cy"])
+    (bo, crossed_out) = (game.tab_of(game.players[0]), css(".menu-row [aria-pressed=true]"))
+    for label in ["Longest first", "Shortest first", "Longest first"] {
+      bo.click("Cross out {label}")
+    }
+
+    bo.reload()
+    expect bo.texts(crossed_out) == ["Shortest"]
+    bo.click("As second test")
+    expect bo.count(crossed_out) == 0
+    bo.visit("/")
+    bo.click("Practice")
+    expect bo.is_visible("The clerk's menu") and bo.count(crossed_out) == 0
+  })
+}

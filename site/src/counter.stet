@@ -8,6 +8,7 @@ import ./announcement { Announcement }
 import ./board { Board }
 import ./call_log { CallLog }
 import ./guess_form { GuessForm }
+import ./notebook { Notebook }
 import ./rule_picker { RuleSteps }
 import ./scores { Scores }
 import ./ticket_form { TicketForm }
@@ -39,7 +40,7 @@ view Desk(game: GameView, edit marked: List<Measure>) {
     </div>
     <div class="stack">
       <Scores game={game}/>
-      if game.is_clerk { <CallOffButton code={game.code}/> }
+      if game.is_clerk { <CallOffButton code={game.code}/> } else { <Notebook code={game.code}/> }
     </div>
   </div>
 }
