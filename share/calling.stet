@@ -15,6 +15,11 @@ pub fn in_order(rule: Rule, tickets: [Ticket]) -> List<Ticket> {
   tickets.sorted_by(ticket => sort_key(rule, ticket.word))
 }
 
+// Whether this rule would have called the words in this order.
+pub fn fits(rule: Rule, called: [Word]) -> Bool {
+  called.sorted_by(word => sort_key(rule, word)) == called
+}
+
 fn sort_key(rule: Rule, word: Word) -> (Int, Int, Text) {
   (rank(rule.first, word), rank(rule.second, word), copy word)
 }

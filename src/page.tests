@@ -166,3 +166,20 @@ test "what a player crosses out is kept, for that test of that game" {
     expect bo.is_visible("The clerk's menu") and bo.count(crossed_out) == 0
   })
 }
+
+test "the clerk sees how many rules still fit the calls" {
+  play(() => {
+    game = started(["bo", "cy"])
+
+    // Three tests put "a" before "c", three put it after, and six tie. So 3 × 10 rules fit by their
+    // first test, and 6 × 7 by their second or by the alphabet.
+    game.hand_in("a c")
+
+    // Only "most vowels" puts "u" before "s" as well. It's first in 10 rules, and follows a tie
+    // in 6.
+    game.hand_in("u s")
+    ann = game.tab_of(game.clerk)
+    expect ann.texts(css(".evidence b")) == ["72", "16"]
+    expect (ann.attribute(css(".evidence li:first-child .bar"), "style") else "").contains("60%")
+  })
+}

@@ -7,6 +7,7 @@ import ./absence_buttons { CallOffButton }
 import ./announcement { Announcement }
 import ./board { Board }
 import ./call_log { CallLog }
+import ./evidence { Evidence }
 import ./guess_form { GuessForm }
 import ./notebook { Notebook }
 import ./rule_picker { RuleSteps }
@@ -40,7 +41,12 @@ view Desk(game: GameView, edit marked: List<Measure>) {
     </div>
     <div class="stack">
       <Scores game={game}/>
-      if game.is_clerk { <CallOffButton code={game.code}/> } else { <Notebook code={game.code}/> }
+      if game.is_clerk {
+        <Evidence rounds={game.rounds}/>
+        <CallOffButton code={game.code}/>
+      } else {
+        <Notebook code={game.code}/>
+      }
     </div>
   </div>
 }

@@ -7,6 +7,7 @@ import ../../src/games { GameView }
 import ../../src/standings { Standing }
 import ./board { Board }
 import ./call_log { CallLog }
+import ./evidence { Evidence }
 import ./rule_picker { RuleSteps }
 
 pub view Results(game: GameView) {
@@ -18,6 +19,7 @@ pub view Results(game: GameView) {
     <div class="desk">
       <div class="stack answer">
         <section class="card stack"><h2>"The rule was"</h2><RuleSteps rule={rule}/></section>
+        <Evidence rounds={game.rounds}/>
       </div>
       <div class="stack">
         if game.stage is :finished { <FinalScores standings={game.standings} answer={rule}/> }
