@@ -27,3 +27,13 @@ pub fn bonus(answer: Rule, guess: Rule?) -> Int {
   if named == answer { return whole_rule_bonus }
   if named.first == answer.first { first_test_bonus } else { 0 }
 }
+
+pub fn Stage.describe(self, round: Int) -> Text {
+  match self {
+    :lobby => "Waiting to start"
+    :rounds => "Round {round} of {round_count}"
+    :guessing => "What's the rule?"
+    :finished => "Finished"
+    :called_off => "Called off"
+  }
+}

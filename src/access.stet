@@ -43,11 +43,6 @@ pub fn game_for(db: State, user_id: Str, code: Str, action: Action) -> Game {
 
 const no_such_game = "There's no game to join with that code. It may have started without you."
 
-// The games that someone is in, with their codes.
-pub fn own_games(db: State, user_id: Str) -> List<(Text, Game)> {
-  db.games.all_with_key(it => it.person, user_id).to_list()
-}
-
 // In both of these tables, the first row that matches wins.
 table role_refusal(who: Who, their_role: Role) -> Str? {
   :anyone                        | _         => none
@@ -69,6 +64,19 @@ table stage_refusal(when: When, stage: Stage) -> Str? {
   :in_rounds                               | :guessing   => "All six rounds have been called."
   :in_guessing                             | :rounds     => "The rule is named after all six rounds."
   :in_rounds or :in_guessing or :under_way | _           => none
+}
+
+// ## Someone's own games
+// Each comes with its code, and the newest is first.
+
+const max_past_games = 20
+
+pub fn current_games(db: State, user_id: Str) -> List<(Text, Game)> {
+  db.games.all_by(it => it.current).under(user_id).reversed().to_list()
+}
+
+pub fn past_games(db: State, user_id: Str) -> List<(Text, Game)> {
+  db.games.all_by(it => it.past).under(user_id).reversed().limit(max_past_games).to_list()
 }
 
 // ## Secrets

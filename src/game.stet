@@ -29,6 +29,10 @@ fn suits_stage(stage: Stage, rounds_called: Int) -> Bool {
 pub fn Game.is_practice(self) -> Bool { @clerk_id is none }
 pub fn Game.is_full(self) -> Bool { @players.size >= terms.max_players }
 
+pub fn Game.people(self) -> List<Text> {
+  if @clerk_id is some(clerk_id) { @players + [clerk_id] } else { @players }
+}
+
 // The number of the round that's taking tickets, counting from 1.
 pub fn Game.round(self) -> Int { @rounds.size + 1 }
 

@@ -10,8 +10,8 @@ import ./state { State }
 
 // Returns the code of the caller's unfinished practice game, after starting one if need be.
 export mutation start(edit db: State, edit tx: Tx) -> Text {
-  for (code, game) in access.own_games(db, tx.user_id) {
-    if game.is_practice() and not game.stage.is_over() { return copy code }
+  for (code, game) in access.current_games(db, tx.user_id) {
+    if game.is_practice() { return copy code }
   }
 
   code = lobby.unused_code(db)

@@ -6,6 +6,7 @@ import ./account
 import ./account_mail
 import ./games
 import ./lobby
+import ./my_games
 import ./practice
 import ./reset
 import ./state { database }
@@ -19,6 +20,7 @@ pub fn add(edit router: backend.Router) {
   account.add_routes(edit router)
   games.add_routes(edit router)
   lobby.add_routes(edit router)
+  my_games.add_routes(edit router)
   practice.add_routes(edit router)
   reset.add_routes(edit router)
   turns.add_routes(edit router)

@@ -13,12 +13,18 @@ import ./game { Game }
 pub type UserName = Text
   where not it.is_blank() and it.char_count() <= 30, "Enter a name of up to 30 characters."
 
-pub data GameIndexes { person: store.Index<Text> }
+// Both are by each person in the game, and then by when it was opened.
+pub data GameIndexes { current: store.Index<(Text, Moment)>, past: store.Index<(Text, Moment)> }
 
 pub GameIndexes is store.Indexes<Text, Game> {
   fn add_keys(edit self, _code: Text, game: Game) {
-    if game.clerk_id is some(clerk_id) { @person.add(clerk_id) }
-    for player_id in game.players { @person.add(player_id) }
+    for user_id in game.people() {
+      if not game.stage.is_over() {
+        @current.add((user_id, game.opened_at))
+      } else if not game.rounds.is_empty() {
+        @past.add((user_id, game.opened_at))
+      }
+    }
   }
 }
 

@@ -1,7 +1,6 @@
 // A game that has started.
 import icons { Icon }
 import ../../share/menu { Measure, Rule }
-import ../../share/terms { round_count }
 import ../../src/games { GameView }
 import ./absence_buttons { CallOffButton }
 import ./announcement { Announcement }
@@ -52,17 +51,11 @@ view Desk(game: GameView, edit marked: List<Measure>) {
 }
 
 view Progress(game: GameView) {
-  live step: Text = if game.stage is :guessing {
-    "What's the rule?"
-  } else {
-    "Round {game.round} of {round_count}"
-  }
-
   live awaited = game.players.filter(player => not player.is_in and not player.is_away)
   live names = @awaited.map(player => if player.is_me { "you" } else { copy player.name })
 
   <h1 class="sr-only">"{game.clerk}'s game"</h1>
-  <Board caption="{game.clerk}'s window" text={@step}>
+  <Board caption="{game.clerk}'s window" text={game.stage.describe(game.round)}>
     <p>
       if @names.is_empty() { "Everyone is away" } else { "Waiting for {@names.join(", ")}" }
     </p>

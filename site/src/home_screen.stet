@@ -5,16 +5,23 @@ import router
 import ../../share/codes
 import ../../src/games
 import ../../src/lobby
+import ../../src/my_games
 import ../../src/practice
+import ./game_lists { CurrentGames, PastGames }
 import ./layout { Shell }
 import ./welcome { HowToPlay }
 
 view HomeScreen() at "/" in Shell {
+  live current = await Server.my_games.current()
+  live past = await Server.my_games.past()
+
   <hgroup>
     <h1>"Take a ticket"</h1>
     <p>"Hand in a word, hear the order, and work out the clerk's secret rule."</p>
   </hgroup>
+  if not @current.is_empty() { <CurrentGames games={@current}/> }
   <div class="ways-in"><JoinCard/><ClerkCard/><PracticeCard/></div>
+  if not @past.is_empty() { <PastGames games={@past}/> }
   <section><h2>"How to play"</h2><HowToPlay/></section>
 }
 

@@ -1,0 +1,73 @@
+// Someone's games, on the first screen.
+import fields
+import extra/data_table { column }
+import widgets/relative_time { RelativeTime }
+import ../../src/my_games { CurrentGame, PastGame }
+
+pub view CurrentGames(games: List<CurrentGame>) {
+  <section>
+    <h2>"Your games"</h2>
+    <ul class="current">
+      for game in games { <li><GameLink game={game}/></li> }
+    </ul>
+  </section>
+}
+
+view GameLink(game: CurrentGame) {
+  <a href="/games/{game.code}" class.my-turn={game.is_my_turn}>
+    <span class="code">{game.code}</span>
+    <span class="about">
+      <strong>
+        if game.is_clerk { "Your window" } else { "{game.clerk}'s window" }
+      </strong>
+      <small>
+        if game.players.is_empty() { "Nobody in line yet" } else { {game.players.join(", ")} }
+      </small>
+      <span class="step">
+        {game.stage.describe(game.round)}
+        if game.is_my_turn { <b>" · Your turn"</b> }
+      </span>
+    </span>
+  </a>
+}
+
+data PastRow { code: Text, opened_at: Moment, clerk: Text, winners: Text, my_total: Int? }
+
+PastRow is fields.Fields
+
+fn past_row(game: PastGame) -> PastRow {
+  PastGame { code, opened_at, clerk, winners, my_total } = game
+  PastRow {
+    code,
+    opened_at,
+    clerk,
+    my_total,
+    winners: if winners.is_empty() { "Called off" } else { winners.join(" & ") },
+  }
+}
+
+pub view PastGames(games: List<PastGame>) {
+  live rows = games.map(past_row)
+  live columns = [
+    column("code", "Game", sortable: false),
+    column("opened_at", "Opened"),
+    column("clerk", "Clerk"),
+    column("winners", "Winner", cell_class: "wrap"),
+    column("my_total", "Your score"),
+  ]
+  live table = data_table.table(@rows, row => row.code, @columns)
+
+  <section class="past">
+    <h2>"Recent results"</h2>
+    <data_table.Table table={@table} label="Recent results">
+      view cell(row, field) {
+        match field {
+          "code" => <a class="row-link" href="/games/{row.code}">{row.code}</a>
+          "opened_at" => <RelativeTime at={row.opened_at} is_past={true}/>
+          "my_total" if row.my_total is none => <span class="result">"–"</span>
+          else => <span class="result">"{@table.cell_text(row, field)}"</span>
+        }
+      }
+    </data_table.Table>
+  </section>
+}

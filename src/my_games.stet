@@ -1,0 +1,62 @@
+// The lists of games on someone's first screen.
+import server/backend { User }
+import ../share/terms { Stage }
+import ./access
+import ./account { name_of }
+import ./game { Game }
+import ./games { clerk_name }
+import ./standings
+import ./state { State }
+
+pub data CurrentGame {
+  key code: Text,
+  clerk: Text,
+  is_clerk: Bool,
+  players: List<Text>,
+  stage: Stage,
+  round: Int,
+  is_my_turn: Bool,
+}
+
+// A game that was called off has no winners, and a clerk has no total.
+pub data PastGame {
+  key code: Text,
+  opened_at: Moment,
+  clerk: Text,
+  winners: List<Text>,
+  my_total: Int?,
+}
+
+// Those that are waiting for the user come first, and then the newest.
+export query current(user: User, db: State) -> List<CurrentGame> {
+  access.current_games(db, user.id)
+    .map(((code, game)) => current_game(db, user, code, game))
+    .sorted_by(game => not game.is_my_turn)
+}
+
+fn current_game(db: State, user: User, code: Str, game: Game) -> CurrentGame {
+  is_clerk = access.role(game, user.id) is :clerk
+  is_playing = not is_clerk and game.stage is not :lobby and not game.away.has(user.id)
+  CurrentGame {
+    code,
+    clerk: clerk_name(db, game),
+    is_clerk,
+    players: game.players.map(id => name_of(db, id)),
+    stage: game.stage,
+    round: game.round(),
+    is_my_turn: is_playing and not access.is_in(db, code, game, user.id),
+  }
+}
+
+export query past(user: User, db: State) -> List<PastGame> {
+  access.past_games(db, user.id).map(((code, game)) => {
+    rows = standings.of_game(db, user, code, game)
+    PastGame {
+      code,
+      opened_at: game.opened_at,
+      clerk: clerk_name(db, game),
+      winners: rows.filter(row => row.place == 1).map(row => row.name),
+      my_total: rows.first_where(row => row.id == user.id)?.total,
+    }
+  })
+}

@@ -1,0 +1,41 @@
+import test_tabs { css }
+import server/scenarios { wait }
+import ./absence
+import ./account { joined }
+import ./main { play }
+import ./party
+
+with scenarios, test_tabs
+
+test "the games that wait for a player are listed first, and nobody else's are listed" {
+  play(() => {
+    game = party.started(["bo", "cy"])
+    game.hand_in("fig pear")
+    game.hand_in("- kiwi")
+    wait(1h)
+    _ = party.of(game.players[0], [game.players[1]])
+    (bo, cy) = (game.players[0].open_tab("/"), game.players[1].open_tab("/"))
+    expect bo.texts(css(".current strong")) == ["ann's window", "Your window"]
+    expect bo.texts(css(".current small")) == ["bo, cy", "cy"]
+    expect bo.texts(css(".step")) == ["Round 2 of 6 · Your turn", "Waiting to start"]
+    expect cy.texts(css(".step")) == ["Waiting to start", "Round 2 of 6"]
+    expect game.clerk.open_tab("/").texts(css(".step")) == ["Round 2 of 6"]
+    expect not joined("mal").open_tab("/").is_visible("Your games")
+  })
+}
+
+test "results are listed newest first, without the games that never had a round" {
+  play(() => {
+    game = party.finished()
+    wait(1h)
+    (abandoned, unplayed) = (party.of(game.clerk, game.players), party.of(game.clerk, game.players))
+    abandoned.start()
+    abandoned.hand_in("fig pear kiwi")
+    for code in [abandoned.code, unplayed.code] { game.clerk.send(Server.absence.call_off(code)) }
+    di = game.players[2].open_tab("/")
+    expect di.texts(css(".result")) == ["ann", "Called off", "–", "ann", "bo & cy", "3"]
+    expect not di.is_visible("Your games")
+    di.click(game.code)
+    expect di.is_visible("The rule was")
+  })
+}
