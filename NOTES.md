@@ -47,3 +47,4 @@ The brief is silent on these, so each has an answer for now.
 - In a practice game the app is the clerk, with a random rule and four walk-ins. Each person has one under way at a time, and nobody else can join it.
 - What I cross out on the menu stays in my browser, and doesn't limit my guess.
 - The first screen lists my unfinished games, and my last 20 results. Older ones stay at their addresses. A game that's called off before its first call isn't listed.
+- After a game, the first to offer is the next clerk. Everyone in the old game sees an invitation until the new one starts.

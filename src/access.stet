@@ -11,7 +11,7 @@ import ./state { State, unsealed }
 
 pub type Role = clerk | player | stranger
 pub type Who = anyone | the_clerk | all_but_the_clerk | players
-pub type When = always | in_lobby | in_rounds | in_guessing | under_way | until_over
+pub type When = always | in_lobby | in_rounds | in_guessing | under_way | until_over | once_over
 
 pub table Action | who: Who           | when: When {
   look           | :anyone            | :always
@@ -24,6 +24,7 @@ pub table Action | who: Who           | when: When {
   set_away       | :players           | :under_way
   mark_away      | :the_clerk         | :under_way
   call_off       | :the_clerk         | :until_over
+  open_next      | :anyone            | :once_over
 }
 
 pub fn role(game: Game, user_id: Str) -> Role {
@@ -54,16 +55,18 @@ table role_refusal(who: Who, their_role: Role) -> Str? {
 }
 
 table stage_refusal(when: When, stage: Stage) -> Str? {
-  :always                                  | _           => none
-  _                                        | :finished   => "This game is over."
-  _                                        | :called_off => "This game has been called off."
-  :until_over                              | _           => none
-  :in_lobby                                | :lobby      => none
-  :in_lobby                                | _           => "This game has already started."
-  _                                        | :lobby      => "This game hasn't started yet."
-  :in_rounds                               | :guessing   => "All six rounds have been called."
-  :in_guessing                             | :rounds     => "The rule is named after all six rounds."
-  :in_rounds or :in_guessing or :under_way | _           => none
+  :always                                  | _                        => none
+  :once_over                               | :finished or :called_off => none
+  :once_over                               | _                        => "This game isn't over yet."
+  _                                        | :finished                => "This game is over."
+  _                                        | :called_off              => "This game has been called off."
+  :until_over                              | _                        => none
+  :in_lobby                                | :lobby                   => none
+  :in_lobby                                | _                        => "This game has already started."
+  _                                        | :lobby                   => "This game hasn't started yet."
+  :in_rounds                               | :guessing                => "All six rounds have been called."
+  :in_guessing                             | :rounds                  => "The rule is named after all six rounds."
+  :in_rounds or :in_guessing or :under_way | _                        => none
 }
 
 // ## Someone's own games

@@ -34,6 +34,8 @@ fn set_up_users(name: Str) -> Customer {
   late.start()
   late.play_six_rounds()
   late.guess(0, anns_rule)
+  abandoned = user.send(Server.lobby.open())
+  user.send(Server.absence.call_off(abandoned))
   Customer { people: [user, friends[0]], refused: [(signed_out, "/_calls/account/my_name")] }
 }
 

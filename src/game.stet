@@ -15,6 +15,7 @@ pub data Game {
   away: List<Text> = [],     // the players whom it doesn't wait for
   walk_ins: WalkIns = 0,
   rounds: List<Round> = [],
+  next_code: Text? = none,  // the game that its people were invited to afterward
 } where not (clerk_id is some(id) and players.has(id)) and suits_stage(stage, rounds.size)
 
 fn suits_stage(stage: Stage, rounds_called: Int) -> Bool {

@@ -13,7 +13,7 @@ import ./state { State }
 // A game's address shows an invitation to anyone who hasn't joined.
 pub type Visit = invited(Invitation) | inside(GameView)
 
-pub data Invitation { clerk: Text, player_count: Int, is_full: Bool }
+pub data Invitation { code: Text, clerk: Text, player_count: Int, is_full: Bool }
 
 pub data GameView {
   code: Text,
@@ -28,6 +28,7 @@ pub data GameView {
   my_guess: Rule?,
   rule: Rule?,
   standings: List<Standing>,
+  next_game: Invitation?,
 }
 
 // `is_in` says that they've handed in what the game is waiting for.
@@ -40,7 +41,7 @@ pub data Call { word: Word, name: Text?, scores: Bool }
 
 export query visit(user: User, db: State, code: Text) -> Visit {
   game = access.game_for(db, user.id, code, :look)
-  if access.role(game, user.id) is :stranger { return :invited(invitation(db, game)) }
+  if access.role(game, user.id) is :stranger { return :invited(invitation(db, code, game)) }
   :inside(game_view(db, user, code, game))
 }
 
@@ -48,8 +49,16 @@ pub fn clerk_name(db: State, game: Game) -> Text {
   game.clerk_id.map(id => name_of(db, id)) else "The Machine"
 }
 
-fn invitation(db: State, game: Game) -> Invitation {
+// The invitation to the game that follows this one, for as long as that can be joined.
+pub fn next_game(db: State, game: Game) -> Invitation? {
+  code = try game.next_code
+  next = try db.games.get(code)
+  if next.stage is :lobby { invitation(db, code, next) } else { none }
+}
+
+fn invitation(db: State, code: Str, game: Game) -> Invitation {
   Invitation {
+    code,
     clerk: clerk_name(db, game),
     player_count: game.players.size,
     is_full: game.is_full(),
@@ -77,6 +86,7 @@ fn game_view(db: State, user: User, code: Str, game: Game) -> GameView {
     my_guess: access.visible_guess(db, user, code, user.id),
     rule: access.visible_rule(db, user, code),
     standings: standings.of_game(db, user, code, game),
+    next_game: next_game(db, game),
   }
 }
 

@@ -7,10 +7,25 @@ import ../share/menu { Rule }
 import ../share/terms { WalkIns }
 import ./access
 import ./game { Game }
+import ./games
 import ./state { State }
 
 // Opens a game with the caller as its clerk, and returns its code.
-export mutation open(edit db: State, edit tx: Tx) -> Text {
+export mutation open(edit db: State, edit tx: Tx) -> Text { add_game(edit db, tx) }
+
+// Does the same, and invites everyone in a game that's over.
+export mutation open_next(edit db: State, edit tx: Tx, code: Text) -> Text {
+  game = access.game_for(db, tx.user_id, code, :open_next)
+  if games.next_game(db, game) is some(next) {
+    fail calls.invalid("{next.clerk} has already opened the next game.")
+  }
+
+  next_code = add_game(edit db, tx)
+  db.games.put(code, Game { ..game, next_code })
+  next_code
+}
+
+fn add_game(edit db: State, tx: Tx) -> Text {
   code = unused_code(db)
   db.games.insert(code, Game { clerk_id: tx.user_id, opened_at: tx.now })
   code

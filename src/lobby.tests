@@ -3,7 +3,8 @@ import test_tabs { css }
 import server/scenarios { anonymous, wait }
 import ./account { joined }
 import ./main { play }
-import ./party { anns_rule, gathered, refusal, started }
+import ./party { anns_rule, finished, gathered, refusal, started }
+import ./absence
 
 with scenarios
 
@@ -106,5 +107,30 @@ test "once a game has started, its rule and its players stay as they are" {
     expect refusal(joined("di"), Server.lobby.join(code))
       .contains("It may have started without you.")
     expect game.seen_by(game.clerk).rule == anns_rule
+  })
+}
+
+test "the first to offer becomes the next clerk, and the others are invited" with test_tabs {
+  play(() => {
+    game = finished()
+    (ann, bo) = (game.tab_of(game.clerk), game.tab_of(game.players[0]))
+    bo.click("Be the next clerk")
+    expect game.players[1].send(Server.lobby.open_next(game.code)) fails e
+      and e.message == "bo has already opened the next game."
+    wait(2s)
+    ann.click("Go to bo's new game")
+    ann.click("Join the line")
+    wait(2s)
+    expect bo.is_visible("Build your secret rule") and bo.texts(css(".people .name")) == ["ann"]
+  })
+}
+
+test "a next game isn't opened before the end, or by a stranger" {
+  play(() => {
+    game = started(["bo", "cy"])
+    opening = Server.lobby.open_next(game.code)
+    expect game.clerk.send(opening) fails e and e.message == "This game isn't over yet."
+    game.clerk.send(Server.absence.call_off(game.code))
+    expect joined("mal").send(opening) fails e and e.kind is :not_found
   })
 }

@@ -10,7 +10,7 @@ view GameScreen(code: Text) at "/games/{code}" in Shell {
 
   <title>"Game {code} · Now Serving Whom"</title>
   match @visit {
-    :invited(invitation) => <InvitationCard code={code} invitation={invitation}/>
+    :invited(invitation) => <InvitationCard invitation={invitation}/>
     :inside(game) if game.stage is :lobby => <WaitingRoom game={game}/>
     :inside(game) if game.stage.is_over() => <Results game={game}/>
     :inside(game) => <Counter game={game}/>

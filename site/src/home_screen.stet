@@ -6,9 +6,9 @@ import ../../share/codes
 import ../../src/games
 import ../../src/lobby
 import ../../src/my_games
-import ../../src/practice
 import ./game_lists { CurrentGames, PastGames }
 import ./layout { Shell }
+import ./next_game { PracticeButton }
 import ./welcome { HowToPlay }
 
 view HomeScreen() at "/" in Shell {
@@ -81,13 +81,6 @@ view PracticeCard() {
   <div class="card">
     <h2><Icon name={icons.bot}/>"Play alone"</h2>
     <p class="muted">"The Machine picks a rule, and you queue with four walk-ins."</p>
-    <button
-      on.click={
-        code = await Server.practice.start()
-        router.push("/games/{code}")
-      }
-    >
-      "Practice"
-    </button>
+    <PracticeButton label="Practice"/>
   </div>
 }

@@ -8,6 +8,7 @@ import ../../src/standings { Standing }
 import ./board { Board }
 import ./call_log { CallLog }
 import ./evidence { Evidence }
+import ./next_game { NextGame }
 import ./rule_picker { RuleSteps }
 
 pub view Results(game: GameView) {
@@ -32,7 +33,9 @@ pub view Results(game: GameView) {
 view Verdict(game: GameView) {
   (caption, text) = verdict(game)
 
-  <Board caption={caption} text={text}><p>"{game.clerk} was the clerk."</p></Board>
+  <Board caption={caption} text={text}>
+    <p>"{game.clerk} was the clerk."</p><NextGame game={game}/>
+  </Board>
 }
 
 fn verdict(game: GameView) -> (Text, Text) {

@@ -11,14 +11,16 @@ import ./board { Board }
 import ./rule_builder { RuleBuilder }
 import ./welcome { HowToPlay }
 
-pub view InvitationCard(code: Str, invitation: Invitation) {
-  <Board caption="You're invited to game" text={code}>
+pub view InvitationCard(invitation: Invitation) {
+  <Board caption="You're invited to game" text={invitation.code}>
     <h1>"{invitation.clerk} is at the window"</h1>
     <p>"{invitation.player_count.with_noun("player", "players")} in line so far."</p>
     if invitation.is_full {
       <p>"This game is full."</p>
     } else {
-      <button class="primary" on.click={await Server.lobby.join(code)}>"Join the line"</button>
+      <button class="primary" on.click={await Server.lobby.join(invitation.code)}>
+        "Join the line"
+      </button>
     }
   </Board>
   <section class="card stack"><h2>"How to play"</h2><HowToPlay/></section>
