@@ -7,7 +7,7 @@
   --font-size: 16px;
   --font-heading: "Iowan Old Style", "Palatino Linotype", Georgia, "DejaVu Serif", serif;
   --font-ticket: ui-monospace, "SF Mono", Menlo, Consolas, "DejaVu Sans Mono", monospace;
-  --wall: light-dark(#faf5ea, #1b1714);
+  --wall: light-dark(#faf5ea, #100d0b);
   --paper: #fbdcd3;
   --paper-gold: #ffd666;
   --paper-plain: #e9e3d7;
@@ -18,6 +18,7 @@
 
 body { background: var(--wall) }
 main.flow { max-width: 76rem }
+main.flow > section:not(.card) { border-top: 0; padding-top: 0 }
 h1, h2, .brand { font-family: var(--font-heading); overflow-wrap: anywhere }
 
 .sign-in { width: 100%; max-width: 24rem; margin-inline: auto }
@@ -33,5 +34,6 @@ fieldset[name=code] { display: contents }
 .desk { display: grid; grid-template-columns: minmax(0, 1fr); gap: 1.25rem; align-items: start }
 @media (min-width: 56rem) { .desk { grid-template-columns: minmax(0, 1fr) 21rem } }
 
-.people > li { flex-wrap: nowrap }
+.people > li { flex-wrap: nowrap; align-items: center; gap: 0.6rem }
+.people .ghost { color: var(--muted-foreground) }
 .people .name { flex: 1; min-width: 0; overflow-wrap: anywhere }

@@ -23,6 +23,7 @@ pub data GameView {
   is_clerk: Bool,
   is_practice: Bool,
   players: List<Player>,
+  walk_ins: Int,
   rounds: List<CalledRound>,
   my_word: Word?,
   my_guess: Rule?,
@@ -81,6 +82,7 @@ fn game_view(db: State, user: User, code: Str, game: Game) -> GameView {
       is_away: game.away.has(id),
       points: game.points(id),
     }),
+    walk_ins: game.walk_ins,
     rounds: List.filled_by(game.rounds.size, i => called_round(db, i + 1, game.rounds[i])),
     my_word: access.own_word(db, user, code, game.round()),
     my_guess: access.visible_guess(db, user, code, user.id),

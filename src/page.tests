@@ -3,7 +3,9 @@ import test_tabs { BrowserTab, css }
 import server/scenarios { wait }
 import ../share/words
 import ./main { play }
-import ./party { anns_rule, finished, started }
+import ./party { anns_rule, finished, gathered, started }
+import ./lobby
+import ./absence
 
 with scenarios, test_tabs
 
@@ -181,5 +183,17 @@ test "the clerk sees how many rules still fit the calls" {
     ann = game.tab_of(game.clerk)
     expect ann.texts(css(".evidence b")) == ["72", "16"]
     expect (ann.attribute(css(".evidence li:first-child .bar"), "style") else "").contains("60%")
+  })
+}
+
+test "a player is told which places score, leaving out anyone who is away" {
+  play(() => {
+    game = gathered(["bo", "cy", "di"])
+    game.clerk.send(Server.lobby.start(game.code, anns_rule, walk_ins: 2))
+    bo = game.tab_of(game.players[0])
+    expect bo.is_visible("Aim for the middle: ticket 3 of 5 earns a point.")
+    game.players[1].send(Server.absence.set_away(game.code, true))
+    wait(2s)
+    expect bo.is_visible("Aim for the middle: ticket 2 or 3 of 4 earns a point.")
   })
 }

@@ -1,6 +1,7 @@
 .announced { padding-block: 1.5rem }
 .announced :global(.tickets) { justify-content: center }
 .announced :global(.word) { font-size: 1.5rem }
+.announced :global(.owner) { font-size: 1rem }
 button { display: flex; margin-inline: auto }
 
 @media (prefers-reduced-motion: no-preference) {

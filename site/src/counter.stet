@@ -51,13 +51,14 @@ view Desk(game: GameView, edit marked: List<Measure>) {
 }
 
 view Progress(game: GameView) {
-  live awaited = game.players.filter(player => not player.is_in and not player.is_away)
-  live names = @awaited.map(player => if player.is_me { "you" } else { copy player.name })
+  awaited = game.players.filter(player => not player.is_in and not player.is_away)
+  names = awaited.map(player => if player.is_me { "you" } else { copy player.name })
 
+  if awaited.any(player => player.is_me) { <title>"Your turn · Now Serving Whom"</title> }
   <h1 class="sr-only">"{game.clerk}'s game"</h1>
   <Board caption="{game.clerk}'s window" text={game.stage.describe(game.round)}>
     <p>
-      if @names.is_empty() { "Everyone is away" } else { "Waiting for {@names.join(", ")}" }
+      if names.is_empty() { "Everyone is away" } else { "Waiting for {names.join(", ")}" }
     </p>
   </Board>
 }

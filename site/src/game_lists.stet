@@ -57,7 +57,7 @@ pub view PastGames(games: List<PastGame>) {
   ]
   live table = data_table.table(@rows, row => row.code, @columns)
 
-  <section class="past">
+  <section class="card stack">
     <h2>"Recent results"</h2>
     <data_table.Table table={@table} label="Recent results">
       view cell(row, field) {

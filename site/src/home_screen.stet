@@ -20,7 +20,9 @@ view HomeScreen() at "/" in Shell {
     <p>"Hand in a word, hear the order, and work out the clerk's secret rule."</p>
   </hgroup>
   if not @current.is_empty() { <CurrentGames games={@current}/> }
-  <div class="ways-in"><JoinCard/><ClerkCard/><PracticeCard/></div>
+  <section class="ways-in" aria-label="Start playing">
+    <JoinCard/><ClerkCard/><PracticeCard/>
+  </section>
   if not @past.is_empty() { <PastGames games={@past}/> }
   <section><h2>"How to play"</h2><HowToPlay/></section>
 }

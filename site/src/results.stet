@@ -18,14 +18,12 @@ pub view Results(game: GameView) {
   <Verdict game={game}/>
   if game.rule is some(rule) {
     <div class="desk">
-      <div class="stack answer">
-        <section class="card stack"><h2>"The rule was"</h2><RuleSteps rule={rule}/></section>
-        <Evidence rounds={game.rounds}/>
-      </div>
-      <div class="stack">
+      <section class="card stack answer"><h2>"The rule was"</h2><RuleSteps rule={rule}/></section>
+      <div class="stack record">
         if game.stage is :finished { <FinalScores standings={game.standings} answer={rule}/> }
         <CallLog game={game} marked={edit @marked}/>
       </div>
+      <Evidence rounds={game.rounds}/>
     </div>
   }
 }
@@ -66,9 +64,9 @@ view FinalScores(standings: List<Standing>, answer: Rule) {
   live columns = [
     column("name", "Player", sortable: false, cell_class: "wrap"),
     column("guess", "Guess", has_data: false),
-    column("points", "Middles"),
-    column("bonus", "Bonus"),
-    column("total", "Total"),
+    column("points", "Middles", sortable: false),
+    column("bonus", "Bonus", sortable: false),
+    column("total", "Total", sortable: false),
   ]
   live table = data_table.table(@rows, row => row.id, @columns)
 

@@ -3,7 +3,9 @@
 .ticket {
   --stub: 1.9rem;
   display: flex;
-  max-width: 100%;
+  flex: 1 1 0;
+  min-width: fit-content;
+  max-width: 15rem;
   margin: 0;
   border-radius: 0.4rem;
   background: var(--paper);
@@ -27,8 +29,8 @@
   font: 700 0.85rem var(--font-ticket);
 }
 
-.face { display: grid; flex: 1; align-content: center; min-width: 5rem; padding: 0.5rem 0.75rem }
-.word { font: 700 1.1rem / 1.4 var(--font-ticket); overflow-wrap: anywhere }
+.face { display: grid; flex: 1; align-content: center; min-width: 4.5rem; padding: 0.5rem 0.6rem }
+.word { font: 700 1rem / 1.4 var(--font-ticket); overflow-wrap: anywhere }
 .owner, .reading { font-size: 0.8rem; line-height: 1.35 }
 .owner { max-width: 10rem; overflow-wrap: anywhere }
 .reading { margin-top: 0.2rem; padding: 0.05rem 0.35rem; border-radius: 0.25rem; background: #fff9 }
@@ -36,6 +38,7 @@
 /* On a phone, a queue reads from top to bottom, so that its middle is plain to see. */
 @media (max-width: 36rem) {
   .tickets { flex-direction: column; gap: 0.3rem }
+  .ticket { flex: none; min-width: 0; max-width: none }
   .face { display: flex; flex-wrap: wrap; align-items: baseline; gap: 0 0.5rem }
   .word { margin-right: auto }
 }

@@ -21,7 +21,7 @@ pub view TicketForm(game: GameView) {
         <p>"Nobody else can see it yet. You can change it until the last ticket is in."</p>
       } else {
         <h2>"Hand in a word"</h2>
-        <p>"Be called exactly in the middle to earn a point."</p>
+        <p>{aim(game)}</p>
       }
     </hgroup>
     <div class="entry">
@@ -54,4 +54,10 @@ pub view TicketForm(game: GameView) {
       }
     </dl>
   </form>
+}
+
+fn aim(game: GameView) -> Text {
+  count = game.walk_ins + game.players.count(it => it.is_me or it.is_in or not it.is_away)
+  places: Text = if count % 2 == 1 { "{count / 2 + 1}" } else { "{count / 2} or {count / 2 + 1}" }
+  "Aim for the middle: ticket {places} of {count} earns a point."
 }

@@ -1,4 +1,5 @@
 // What a visitor sees first, and the rules in brief.
+import router
 import ./board { Board }
 import ./sign_in { SignInForm }
 
@@ -10,7 +11,12 @@ pub view Welcome() {
         <p>"A guessing game for friends, and one unhelpful clerk."</p>
       </Board>
     </div>
-    <div class="form"><SignInForm/></div>
+    <div class="form stack">
+      if router.segments() is ["games", _] {
+        <p class="alert">"Sign in or create an account, and you'll go straight to the game."</p>
+      }
+      <SignInForm/>
+    </div>
     <HowToPlay/>
   </main>
 }
@@ -22,7 +28,7 @@ pub view HowToPlay() {
       "Say, most vowels first, with ties settled by last letter. After that, it's the alphabet."
     </li>
     <li>
-      <strong>"Everyone else hands in a word."</strong>
+      <strong>"The others hand in words."</strong>
       "Once all the tickets are in, they're called in the rule's order."
     </li>
     <li>
@@ -30,8 +36,8 @@ pub view HowToPlay() {
       "The ticket that's called exactly in the middle earns a point. With an even count, both do."
     </li>
     <li>
-      <strong>"After six rounds, name the rule."</strong>
-      "The whole rule earns 3 points, and its first test alone earns 2."
+      <strong>"Name the rule."</strong>
+      "After six rounds, the whole rule earns 3 points, and its first test alone earns 2."
     </li>
   </ol>
 }
