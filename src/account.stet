@@ -1,4 +1,5 @@
 // Joining, signing in, and a user's own account.
+import calls { Edit }
 import server/backend { Password, Session, User }
 import ./account_mail
 import ./state { database, State }
@@ -7,7 +8,17 @@ pub type UserName = state.UserName
 
 pub fn name_of(db: State, user_id: Str) -> Text { db.names.get(user_id) else "" }
 
-export query my_name(user: User, db: State) -> Text { name_of(db, user.id) }
+fn own_name(db: State, user: User) -> UserName {
+  db.names.get(user.id) else panic("joining saves a name")
+}
+
+export query my_name(user: User, db: State) -> UserName { own_name(db, user) }
+
+export mutation rename(user: User, edit db: State, name: Edit<UserName>) -> UserName {
+  new_name = name.over(own_name(db, user))
+  db.names.put(user.id, new_name)
+  new_name
+}
 
 // The page calls this twice: the first call mails a code, and the second brings it. Without that, a
 // stranger could take someone's address. The function that's passed last runs in the transaction

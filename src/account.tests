@@ -4,6 +4,7 @@ import server/scenarios {
   Checkpoint, Reply, TestClient, anonymous, as_user, becomes_true, checkpoint, last_as_reply,
 }
 import ./main { play }
+import ./party
 
 // `Server.FILE.NAME(…)` makes the call that the page would. A client's `send` sends it and returns
 // the result, or fails as it would on the page. `post_call` returns the whole reply.
@@ -63,5 +64,18 @@ test "nobody joins without the code that was mailed to their address" with scena
     _ = post_join("ann", none)
     expect post_join("bo", mailed_code("ann", since)).contains("That code is wrong")
     expect anonymous().send(Server.account.sign_in("bo@example.com", "a-password")) fails _
+  })
+}
+
+test "a new name shows in the games that its owner is in" with scenarios, test_tabs {
+  play(() => {
+    game = party.gathered(["bo"])
+    tab = game.players[0].open_tab("/account")
+    tab.type("The name that your friends see", " ")
+    tab.click("Change name")
+    expect tab.is_visible("Enter a name of up to 30 characters.")
+    tab.type("The name that your friends see", "Bo Peep")
+    tab.click("Change name")
+    expect game.seen_by(game.clerk).players[0].name == "Bo Peep"
   })
 }
