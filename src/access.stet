@@ -34,6 +34,11 @@ pub fn role(game: Game, user_id: Str) -> Role {
 
 // Returns the game if the user may do `action` in it now. Otherwise it fails with the reason.
 pub fn game_for(db: State, user_id: Str, code: Str, action: Action) -> Game {
+  // Once a game has started, only those who are in it get it.
+  claim if succeeds {
+    result.stage is :lobby or result.clerk_id == user_id or result.players.has(user_id)
+  }
+
   game = db.games.get(code) else fail calls.not_found(no_such_game)
   their_role = role(game, user_id)
   if their_role is :stranger and game.stage is not :lobby { fail calls.not_found(no_such_game) }
