@@ -18,6 +18,7 @@ pub table start_refusal(players: Size, walk_ins: WalkIns) -> Text? {
   _ | _ => none
 }
 
+// A game goes through these in order, though it can be called off from any of the first three.
 pub type Stage = lobby | rounds | guessing | finished | called_off
 
 pub fn Stage.is_over(self) -> Bool { self is :finished | :called_off }

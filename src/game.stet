@@ -62,26 +62,3 @@ pub fn Game.points(self, player_id: Str) -> Int {
     )
   })
 }
-
-// Whether one change may take a game from `earlier` to this.
-pub fn Game.may_follow(self, earlier: Game) -> Bool {
-  called = earlier.rounds.size
-  Int(@stage) >= Int(earlier.stage)
-    and (not earlier.stage.is_over() or @stage == earlier.stage)
-    and (earlier.stage is :lobby or @players == earlier.players)
-    and called <= @rounds.size <= called + 1
-    and @rounds[..called] == earlier.rounds
-}
-
-// Whether someone other than the clerk may take a game from `earlier` to this. They can't start it
-// or call it off, or change whether anyone else is in it or away.
-pub fn Game.is_own_business(self, earlier: Game, user_id: Str) -> Bool {
-  (@stage == earlier.stage or (earlier.stage is not :lobby and @stage is not :called_off))
-    and differ_only_by(user_id, @players, earlier.players)
-    and differ_only_by(user_id, @away, earlier.away)
-}
-
-fn differ_only_by(user_id: Str, these: [Text], those: [Text]) -> Bool {
-  these.all(id => id == user_id or those.has(id))
-    and those.all(id => id == user_id or these.has(id))
-}

@@ -4,9 +4,9 @@ import server/members
 import server/private_rows { Private }
 import server/saved_state
 import server/store
-import ../share/calling { Ticket }
 import ../share/menu { Rule }
 import ../share/words { Word }
+import ./fair_play
 import ./game { Game }
 
 // A form shows the message that follows each `where`.
@@ -33,7 +33,7 @@ pub type State {
   pub names: store.Table<Text, UserName> = store.Table(),
   pub games: store.Table<Text, Game, store.InMemory, GameIndexes> = store.Table(),  // by code
 
-  // By the game's code. A rule's owner is its clerk.
+  // By the game's code. A rule's owner is its clerk, who may be the app.
   pub secret_rules: store.Table<Text, Private<Rule>> = store.Table(),
 
   // By the game's code, the round and the player, who owns it.
@@ -60,103 +60,92 @@ pub State is saved_state.Stored {
   // nothing is saved.
   fn rules(before: State, after: State, edit tx: saved_state.Tx) {
     State { names, games, secret_rules, tickets, guesses } = after
+    user_id = copy tx.user_id
 
-    only_own_name = names.all_changes(before.names, (user_id, _, _) => user_id == tx.user_id)
+    only_own_name = names.all_changes(before.names, (id, _, _) => id == user_id)
     tx.guard_rule("nobody sets someone else's name", only_own_name)
 
-    is_own_game = games.all_changes(before.games, (_, earlier, later) => {
-      game = later else return false
-      if earlier is some(previous) { return game.clerk_id == previous.clerk_id }
-      if game.is_practice() { return game.players == [tx.user_id] }
-      game.clerk_id == tx.user_id and game.players.is_empty()
-    })
+    same_clerk = tx.keeps_rule(
+      "nobody opens a game for another, or takes one over",
+      games.all_changes(
+        before.games,
+        (_, earlier, later) => fair_play.keeps_its_clerk(user_id, earlier, later),
+      ),
+    )
+    proved require same_clerk
 
-    kept_is_own_game =
-      tx.keeps_rule("nobody opens a game for another, or takes one over", is_own_game)
-    proved require kept_is_own_game
+    fixed_rule = tx.keeps_rule(
+      "the clerk sets the rule at the start, and can't alter it",
+      secret_rules.all_changes(
+        before.secret_rules,
+        (code, _, _) => fair_play.may_set_rule(before, after, user_id, code),
+      ),
+    )
+    proved require fixed_rule
 
-    is_set_at_start = secret_rules.all_changes(before.secret_rules, (code, _, _) => {
-      games.get(code) is some(game)
-        and (game.clerk_id == tx.user_id or game.is_practice())
-        and game.stage is :rounds
-        and (before.games.get(code)?.stage else :lobby) is :lobby
-    })
+    only_forward = tx.keeps_rule(
+      "a game only moves forward",
+      games.all_changes(
+        before.games,
+        (_, earlier, later) => fair_play.moves_forward(earlier, later),
+      ),
+    )
+    proved require only_forward
 
-    kept_is_set_at_start =
-      tx.keeps_rule("the clerk sets the rule at the start, and can't alter it", is_set_at_start)
-    proved require kept_is_set_at_start
+    clerk_decides = tx.keeps_rule(
+      "only the clerk decides for others",
+      games.all_changes(
+        before.games,
+        (_, earlier, later) => fair_play.respects_the_clerk(user_id, earlier, later),
+      ),
+    )
+    proved require clerk_decides
 
-    moves_forward = games.all_changes(before.games, (_, earlier, later) => {
-      previous = earlier else return true
-      later is some(game) and game.may_follow(previous)
-    })
+    own_tickets = tx.keeps_rule(
+      "a player hands in only their own ticket, for the open round",
+      tickets.all_changes(
+        before.tickets,
+        (key, _, ticket) => ticket?.owner == user_id
+          and fair_play.may_set_ticket(before, user_id, key),
+      ),
+    )
+    proved require own_tickets
 
-    kept_moves_forward = tx.keeps_rule("a game only moves forward", moves_forward)
-    proved require kept_moves_forward
+    all_tickets = tx.keeps_rule(
+      "no round is called until all its tickets are in",
+      games.all_changes(
+        before.games,
+        (code, earlier, later) => fair_play.waits_for_tickets(after, code, earlier, later),
+      ),
+    )
+    proved require all_tickets
 
-    clerk_decides = games.all_changes(before.games, (_, earlier, later) => {
-      previous = earlier else return true
-      previous.clerk_id == tx.user_id
-        or (later is some(game) and game.is_own_business(previous, tx.user_id))
-    })
+    tx.guard_rule(
+      "tickets are called as they were handed in, in the rule's order",
+      games.all_changes(
+        before.games,
+        (code, earlier, later) => fair_play.calls_fairly(after, code, earlier, later),
+      ),
+    )
 
-    kept_clerk_decides = tx.keeps_rule("only the clerk decides for others", clerk_decides)
-    proved require kept_clerk_decides
+    own_guesses = tx.keeps_rule(
+      "a player makes only their own guess, before seeing the answer",
+      guesses.all_changes(
+        before.guesses,
+        (key, _, guess) => guess?.owner == user_id
+          and fair_play.may_set_guess(before, user_id, key),
+      ),
+    )
+    proved require own_guesses
 
-    own_tickets = tickets.all_changes(before.tickets, (key, _, ticket) => {
-      (code, round, player_id) = key
-      player_id == tx.user_id
-        and ticket?.owner == player_id
-        and before.games.get(code) is some(game)
-        and game.players.has(player_id)
-        and game.stage is :rounds
-        and game.round() == round
-    })
-
-    kept_own_tickets =
-      tx.keeps_rule("a player hands in only their own ticket, for the open round", own_tickets)
-    proved require kept_own_tickets
-
-    waits_for_tickets = games.all_changes(before.games, (code, earlier, later) => {
-      game = later else return true
-      game.rounds.size == (earlier?.rounds.size else 0)
-        or after.has_all_tickets(code, game, game.rounds.size)
-    })
-
-    kept_waits_for_tickets =
-      tx.keeps_rule("no round is called until all its tickets are in", waits_for_tickets)
-    proved require kept_waits_for_tickets
-
-    calls_fairly = games.all_changes(before.games, (code, earlier, later) => {
-      game = later else return true
-      game.rounds.size == (earlier?.rounds.size else 0) or after.is_last_round_fair(code, game)
-    })
-
-    tx.guard_rule("tickets are called as they were handed in, in the rule's order", calls_fairly)
-
-    own_guesses = guesses.all_changes(before.guesses, (key, _, guess) => {
-      (code, player_id) = key
-      player_id == tx.user_id
-        and guess?.owner == player_id
-        and before.games.get(code) is some(game)
-        and game.players.has(player_id)
-        and game.stage is :guessing
-    })
-
-    kept_own_guesses =
-      tx.keeps_rule("a player makes only their own guess, before seeing the answer", own_guesses)
-    proved require kept_own_guesses
-
-    waits_for_guesses = games.all_changes(before.games, (code, earlier, later) => {
-      game = later else return true
-      game.stage is not :finished
-        or earlier?.stage == :finished
-        or after.has_all_guesses(code, game)
-    })
-
-    kept_waits_for_guesses =
-      tx.keeps_rule("no game is finished until all its guesses are in", waits_for_guesses)
-    proved require kept_waits_for_guesses
+    all_guesses = tx.keeps_rule(
+      "no game is finished until all its guesses are in",
+      games.all_changes(
+        before.games,
+        (code, earlier, later) => fair_play.waits_for_guesses(after, code, earlier, later),
+      ),
+    )
+    proved require all_guesses
   }
 }
 
@@ -182,18 +171,6 @@ pub fn State.has_all_guesses(self, code: Str, game: Game) -> Bool {
 
   game.players.any(id => @guesses.has((code, id)))
     and game.players.all(id => game.away.has(id) or @guesses.has((code, id)))
-}
-
-// This looks inside the secrets, so only the rules may call it.
-fn State.is_last_round_fair(self, code: Str, game: Game) -> Bool {
-  queue = game.rounds.last()?.queue else return false
-  rule = unsealed(@secret_rules.get(code)) else return false
-  handed_in = game.players.filter_map(player_id => {
-    Ticket { word: try unsealed(@tickets.get((code, game.rounds.size, player_id))), player_id }
-  })
-
-  walk_ins = queue.filter(ticket => ticket.player_id is none)
-  walk_ins.size == game.walk_ins and queue == calling.in_order(rule, handed_in + walk_ins)
 }
 
 // The claim in main.stet lists the only functions that may call this.

@@ -1,0 +1,89 @@
+// What `State.rules` asks of each row that changes. A row is none before it's added, and after it's
+// removed.
+import ../share/calling { Ticket }
+import ./game { Game }
+import ./state { State, unsealed }
+
+// ## Games
+
+pub fn keeps_its_clerk(user_id: Str, earlier: Game?, later: Game?) -> Bool {
+  game = later else return false
+  if earlier is some(previous) { return game.clerk_id == previous.clerk_id }
+  if game.is_practice() { return game.players == [user_id] }
+  game.clerk_id == user_id and game.players.is_empty()
+}
+
+// A game never returns to a stage, changes its players once it has started, or rewrites a round.
+pub fn moves_forward(earlier: Game?, later: Game?) -> Bool {
+  game = later else return false
+  previous = earlier else return true
+  called = previous.rounds.size
+  Int(game.stage) >= Int(previous.stage)
+    and (not previous.stage.is_over() or game.stage == previous.stage)
+    and (previous.stage is :lobby or game.players == previous.players)
+    and called <= game.rounds.size <= called + 1
+    and game.rounds[..called] == previous.rounds
+}
+
+// Nobody else starts a game, calls it off, or changes whether another player is in it or away.
+pub fn respects_the_clerk(user_id: Str, earlier: Game?, later: Game?) -> Bool {
+  game = later else return false
+  previous = earlier else return true
+  if previous.clerk_id == user_id { return true }
+  (game.stage == previous.stage or (previous.stage is not :lobby and game.stage is not :called_off))
+    and differ_only_by(user_id, game.players, previous.players)
+    and differ_only_by(user_id, game.away, previous.away)
+}
+
+fn differ_only_by(user_id: Str, these: [Text], those: [Text]) -> Bool {
+  these.all(id => id == user_id or those.has(id))
+    and those.all(id => id == user_id or these.has(id))
+}
+
+pub fn waits_for_tickets(after: State, code: Str, earlier: Game?, later: Game?) -> Bool {
+  game = later else return false
+  game.rounds.size == (earlier?.rounds.size else 0)
+    or after.has_all_tickets(code, game, game.rounds.size)
+}
+
+pub fn waits_for_guesses(after: State, code: Str, earlier: Game?, later: Game?) -> Bool {
+  game = later else return false
+  game.stage is not :finished or earlier?.stage == :finished or after.has_all_guesses(code, game)
+}
+
+pub fn calls_fairly(after: State, code: Str, earlier: Game?, later: Game?) -> Bool {
+  game = later else return false
+  if game.rounds.size == (earlier?.rounds.size else 0) { return true }
+  queue = game.rounds.last()?.queue else return false
+  rule = unsealed(after.secret_rules.get(code)) else return false
+  handed_in = game.players.filter_map(player_id => {
+    Ticket { word: try unsealed(after.tickets.get((code, game.rounds.size, player_id))), player_id }
+  })
+
+  walk_ins = queue.filter(ticket => ticket.player_id is none)
+  walk_ins.size == game.walk_ins and queue == calling.in_order(rule, handed_in + walk_ins)
+}
+
+// ## Secrets
+
+pub fn may_set_rule(before: State, after: State, user_id: Str, code: Str) -> Bool {
+  game = after.games.get(code) else return false
+  (game.clerk_id == user_id or game.is_practice())
+    and (before.games.get(code)?.stage else :lobby) is :lobby
+    and game.stage is :rounds
+}
+
+pub fn may_set_ticket(before: State, user_id: Str, key: (Text, Int, Text)) -> Bool {
+  (code, round, player_id) = key
+  game = before.games.get(code) else return false
+  player_id == user_id
+    and game.players.has(user_id)
+    and game.stage is :rounds
+    and game.round() == round
+}
+
+pub fn may_set_guess(before: State, user_id: Str, key: (Text, Text)) -> Bool {
+  (code, player_id) = key
+  game = before.games.get(code) else return false
+  player_id == user_id and game.players.has(user_id) and game.stage is :guessing
+}
