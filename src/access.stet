@@ -133,6 +133,23 @@ pub fn queue_to_call(db: State, code: Str, walk_in_words: [Word]) -> List<Ticket
       and db.has_all_tickets(code, game, game.round())
   }
 
+  // Nobody's ticket is left out, and nobody is called for a word that they didn't hand in.
+  claim if result is some(queue) and db.games.row(code) is some(game) {
+    every id in game.players {
+      if unsealed(db.tickets.row((code, game.round(), id))) is some(word) {
+        queue.has(Ticket { word, player_id: id })
+      }
+    }
+  }
+
+  claim if result is some(queue) and db.games.row(code) is some(game) {
+    every ticket in queue {
+      if ticket.player_id is some(id) {
+        unsealed(db.tickets.row((code, game.round(), id))) == ticket.word
+      }
+    }
+  }
+
   game = try db.games.get(code)
   if game.stage is not :rounds or not db.has_all_tickets(code, game, game.round()) { return none }
   tickets = game.players.filter_map(player_id => {
