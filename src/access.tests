@@ -1,12 +1,14 @@
 import server/access_test { Customer }
 import server/scenarios { anonymous }
 import server/two_worlds
+import ./absence
 import ./account { joined }
+import ./lobby
 import ./main { play }
 import ./party { anns_rule, gathered, started }
 import ./turns
-import ./lobby
-import ./absence
+import ./games
+import ./my_games
 
 // This fails if a user can see or change what's another's. It finds each export by itself.
 test "each route keeps users apart" with scenarios {
@@ -16,7 +18,7 @@ test "each route keeps users apart" with scenarios {
     :shared("/_calls/reset/*"),
 
     // A code is an invitation, so it works for whoever has it.
-    :shared("/_calls/games/visit /_calls/lobby/join /_calls/lobby/leave"),
+    :shared("/_calls/games/visit /_calls/lobby/join"),
   ])
 }
 
@@ -26,16 +28,21 @@ fn set_up_users(name: Str) -> Customer {
   expect signed_out.post("/_calls/sign_out", "").status() == 204
   friends = ["bo", "cy", "di"].map(friend => joined("{friend}-{name}"))
 
-  // One game is left taking tickets, and another taking guesses.
-  (early, late) = (party.of(user, friends), party.of(user, friends))
+  // One game is left taking tickets, one is left taking guesses, and one is over.
+  early = party.of(user, friends)
   early.start()
-  early.hand_in(name)
+  early.hand_in("quince")
   user.send(Server.absence.mark_away(early.code, 1, early.id_of(2)))
+
+  late = party.of(user, friends)
   late.start()
   late.play_six_rounds()
   late.guess(0, anns_rule)
-  abandoned = user.send(Server.lobby.open())
-  user.send(Server.absence.call_off(abandoned))
+
+  over = party.of(user, friends)
+  over.start()
+  over.hand_in("fig pear kiwi")
+  user.send(Server.absence.call_off(over.code))
   Customer { people: [user, friends[0]], refused: [(signed_out, "/_calls/account/my_name")] }
 }
 
@@ -81,5 +88,18 @@ test "nothing tells the clerk or another player a guess before all are in" with 
       () => bo.post_call(Server.turns.guess(game.code, anns_rule)),
       () => bo.post_call(Server.turns.guess(game.code, anns_rule.with_first(:longest))),
     )
+  })
+}
+
+test "nobody is sent another's email address" with scenarios {
+  play(() => {
+    game = party.finished()
+    bo = game.players[0]
+    for reply in [
+      bo.post_call(Server.games.visit(game.code)),
+      bo.post_call(Server.my_games.past()),
+    ] {
+      expect reply.contains("ann") and not reply.contains("example.com")
+    }
   })
 }
