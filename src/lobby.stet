@@ -25,7 +25,17 @@ export mutation open_next(edit db: State, edit tx: Tx, code: Text) -> Text {
   next_code
 }
 
+// This keeps the first screen's list short, since that's worked out again after every change.
+const max_games_as_clerk = 20
+
 fn add_game(edit db: State, tx: Tx) -> Text {
+  as_clerk = access.current_games(db, tx.user_id).count(((_, game)) => game.clerk_id == tx.user_id)
+  if as_clerk >= max_games_as_clerk {
+    fail calls.invalid(
+      "You're already the clerk of {as_clerk} games. Finish one or call one off first."
+    )
+  }
+
   code = unused_code(db)
   db.games.insert(code, Game { clerk_id: tx.user_id, opened_at: tx.now })
   code

@@ -134,3 +134,13 @@ test "a next game isn't opened before the end, or by a stranger" {
     expect joined("mal").send(opening) fails e and e.kind is :not_found
   })
 }
+
+test "the clerk of twenty games has to end one before opening another" {
+  play(() => {
+    ann = joined("ann")
+    opened = List.filled_by(20, _ => ann.send(Server.lobby.open()))
+    expect ann.send(Server.lobby.open()) fails e and e.message.contains("already the clerk of 20")
+    ann.send(Server.absence.call_off(opened[0]))
+    _ = ann.send(Server.lobby.open())
+  })
+}

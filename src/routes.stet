@@ -12,7 +12,8 @@ import ./reset
 import ./state { database }
 import ./turns
 
-pub fn config() -> http.Config { http.Config {} }
+// The limit keeps one account from trying every code, or from crowding out the others.
+pub fn config() -> http.Config { http.Config { calls_per_tenant_per_second: 50 } }
 
 // A file's add_routes serves its queries and mutations.
 pub fn add(edit router: backend.Router) {
