@@ -19,7 +19,8 @@
 body { background: var(--wall) }
 main.flow { max-width: 76rem }
 main.flow > section:not(.card) { border-top: 0; padding-top: 0 }
-h1, h2, .brand { font-family: var(--font-heading); overflow-wrap: anywhere }
+h1, h2 { overflow-wrap: anywhere }
+.brand { font-family: var(--font-heading); font-size: clamp(0.85rem, 4vw, 1.1rem) }
 
 .sign-in { width: 100%; max-width: 24rem; margin-inline: auto }
 .signed-out { visibility: hidden }

@@ -1,7 +1,7 @@
 import tasks
-import test_tabs { css }
+import test_tabs { css, open_tab }
 import server/scenarios { anonymous, wait }
-import ./account { joined }
+import ./account { join_by_form, joined }
 import ./main { play }
 import ./party { anns_rule, finished, gathered, refusal, started }
 import ./absence
@@ -142,5 +142,15 @@ test "the clerk of twenty games has to end one before opening another" {
     expect ann.send(Server.lobby.open()) fails e and e.message.contains("already the clerk of 20")
     ann.send(Server.absence.call_off(opened[0]))
     _ = ann.send(Server.lobby.open())
+  })
+}
+
+test "a friend with no account follows the link, signs up and finds the invitation" with test_tabs {
+  play(() => {
+    tab = open_tab("/games/{gathered([]).code}")
+    expect not tab.screen().contains("ann is")
+    join_by_form(tab, "bo")
+    tab.click("Join the line")
+    expect tab.is_visible("ann is choosing a secret rule")
   })
 }

@@ -29,7 +29,7 @@
   font: 700 0.85rem var(--font-ticket);
 }
 
-.face { display: grid; flex: 1; align-content: center; min-width: 4.5rem; padding: 0.5rem 0.6rem }
+.face { display: grid; flex: 1; place-content: center start; justify-items: start; min-width: 4.5rem; padding: 0.5rem 0.6rem }
 .word { font: 700 1rem / 1.4 var(--font-ticket); overflow-wrap: anywhere }
 .owner, .reading { font-size: 0.8rem; line-height: 1.35 }
 .owner { max-width: 10rem; overflow-wrap: anywhere }
