@@ -1,0 +1,89 @@
+#!/usr/bin/env python3
+"""Plays the largest game against the built server: twelve players, who all act at once with words
+of the greatest length, and four walk-ins. The calls and totals are worked out again here."""
+import http.client
+import json
+import os
+import random
+import re
+import subprocess
+import time
+from concurrent.futures import ThreadPoolExecutor
+from pathlib import Path
+
+LOG = Path("server.log")
+RULE = {"first": "most_vowels", "second": "last_a_to_z"}
+
+
+def calling_order(word):
+    return -sum(letter in "aeiou" for letter in word), word[-1], word
+
+
+def wait_for_log(pattern):
+    for _ in range(600):
+        if found := re.search(pattern, LOG.read_text(), re.DOTALL):
+            return found
+        time.sleep(0.1)
+    raise TimeoutError(f"{pattern} never came:\n{LOG.read_text()}")
+
+
+class Person:
+    def __init__(self, name):
+        self.name, self.cookie = name, ""
+        details = {"name": name, "email": f"{name}@example.com", "password": "a-password"}
+        self.call("account/join", **details, code=None)
+        mailed = wait_for_log(rf'to "{name}@example\.com".*?mail:   (\S+)\n')
+        self.call("account/join", **details, code=mailed[1])
+
+    def call(self, path, **arguments):
+        connection = http.client.HTTPConnection("127.0.0.1", int(os.environ["PORT"]), timeout=60)
+        headers = {"content-type": "application/json", "cookie": self.cookie}
+        connection.request("POST", f"/_calls/{path}", json.dumps(arguments), headers)
+        reply = connection.getresponse()
+        body = reply.read()
+        assert reply.status == 200, (path, reply.status, body)
+        if cookies := reply.headers.get_all("set-cookie"):
+            self.cookie = "; ".join(cookie.split(";")[0] for cookie in cookies)
+        return json.loads(body or "null")
+
+
+def play(pool):
+    clerk, *players = pool.map(Person, [f"friend{number}" for number in range(13)])
+    code = clerk.call("lobby/open")
+    list(pool.map(lambda player: player.call("lobby/join", code=code), players))
+    clerk.call("lobby/start", code=code, rule=RULE, walk_ins=4)
+
+    dice = random.Random(1)
+    for number in range(1, 7):
+        def hand_in(player, word):
+            player.call("turns/hand_in", code=code, round=number, word=word)
+
+        list(pool.map(hand_in, players, ["".join(dice.choices("aetsy", k=20)) for _ in players]))
+
+    list(pool.map(lambda player: player.call("turns/guess", code=code, rule=RULE), players))
+    return clerk.call("games/visit", code=code)["inside"]
+
+
+def check(game):
+    totals = {player["name"]: 3 for player in game["players"]}
+    assert len(totals) == 12 and len(game["rounds"]) == 6, game
+    for called in game["rounds"]:
+        words = [call["word"] for call in called["calls"]]
+        assert len(words) == 16 and words == sorted(words, key=calling_order), words
+        for call in called["calls"][7:9]:
+            if call.get("name"):
+                totals[call["name"]] += 1
+
+    assert {row["name"]: row["total"] for row in game["standings"]} == totals, game
+
+
+with LOG.open("w") as log:
+    settings = {**os.environ, "SMTP": "log"}
+    server = subprocess.Popen([os.environ["PROGRAM"]], env=settings, stdout=log, stderr=log)
+try:
+    wait_for_log("ready")
+    with ThreadPoolExecutor(12) as threads:
+        check(play(threads))
+finally:
+    server.terminate()
+    server.wait()
