@@ -122,6 +122,9 @@ test "the first to offer becomes the next clerk, and the others are invited" wit
     ann.click("Join the line")
     wait(2s)
     expect bo.is_visible("Build your secret rule") and bo.texts(css(".people .name")) == ["ann"]
+    bo.click("2 walk-ins")
+    bo.click("Lock the rule and start")
+    expect game.tab_of(game.players[1]).is_visible("Be the next clerk")
   })
 }
 

@@ -21,6 +21,9 @@ test "the games that wait for a player are listed first, and nobody else's are l
     expect cy.texts(css(".step")) == ["Waiting to start", "Round 2 of 6"]
     expect game.clerk.open_tab("/").texts(css(".step")) == ["Round 2 of 6"]
     expect not joined("mal").open_tab("/").is_visible("Your games")
+    game.players[0].send(Server.absence.set_away(game.code, true))
+    wait(2s)
+    expect bo.texts(css(".step")) == ["Waiting to start", "Round 3 of 6"]
   })
 }
 

@@ -101,6 +101,8 @@ test "a player names the rule, changes their mind, and sees the answer once all 
     cy.type("Second test, for ties", "Shortest first")
     cy.click("Hand in my guess")
     expect cy.has_text(css(".alert"), "Most vowels first → Shortest first")
+    cy.reload()
+    expect cy.is_disabled("Change my guess")
     cy.type("Second test, for ties", "Last letter, A to Z")
     cy.click("Change my guess")
     game.guess(0, anns_rule)
@@ -121,6 +123,7 @@ test "the results add each bonus to the points, and a tie has two winners" {
     game = finished()
     ann = game.tab_of(game.clerk)
     expect ann.texts(css(".display")) == ["bo & cy"]
+    expect ann.texts(css(".reading"))[..2] == ["Vowels: 3", "Last: E"]
     expect ann.texts(css(".player")) == ["1. bo", "1. cy", "3. di"]
     expect ann.texts(css(".figure")).join(" ") == "1 3 4 2 2 4 3 0 3"
     expect ann.texts(css(".guessed")) == [
@@ -195,5 +198,18 @@ test "a player is told which places score, leaving out anyone who is away" {
     game.players[1].send(Server.absence.set_away(game.code, true))
     wait(2s)
     expect bo.is_visible("Aim for the middle: ticket 2 or 3 of 4 earns a point.")
+  })
+}
+
+test "nobody scores if a walk-in has the middle" {
+  play(() => {
+    game = gathered(["bo"])
+    game.clerk.send(Server.lobby.start(game.code, anns_rule.with_first(:shortest), walk_ins: 2))
+    bo = game.tab_of(game.players[0])
+    hand_in(bo, "a")
+    wait(4s)
+    expect bo.is_visible("A walk-in got the middle")
+    wait(10s)
+    expect bo.texts(css(".points")) == ["0"]
   })
 }
