@@ -5,6 +5,7 @@ The brief is silent on these, so each has an answer for now.
 - **What if two players hand in the same word?** No test can part them, and refusing the second would give away the first. So they share their place: if one is in the middle, both score.
 - **How big is the bonus?** Naming the whole rule earns 3 points, and naming just its first test earns 2, since six rounds may never show the second. The second test alone earns nothing.
 - **What does "all are in" mean if someone has walked off?** A player can step away, or the clerk can mark them away. The game doesn't wait for them until they come back.
+- **What if the clerk walks off too?** Rounds are called without them. But only they can mark someone else away, so if a player has also gone, the game waits, and the others have to open a new one.
 - **Does a word have to be real?** There's no dictionary, so that's left to the friends.
 - **Does the clerk name the rule, or score?** No. "Everyone" is taken to mean the players.
 
