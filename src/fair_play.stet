@@ -13,7 +13,8 @@ pub fn keeps_its_clerk(user_id: Str, earlier: Game?, later: Game?) -> Bool {
   game.clerk_id == user_id and game.players.is_empty()
 }
 
-// A game never returns to a stage, changes its players once it has started, or rewrites a round.
+// A game never returns to a stage, changes its players or walk-ins once it has started, or rewrites
+// a round. It only gains a round while it's taking tickets.
 pub fn moves_forward(earlier: Game?, later: Game?) -> Bool {
   game = later else return false
   previous = earlier else return true
@@ -21,8 +22,17 @@ pub fn moves_forward(earlier: Game?, later: Game?) -> Bool {
   Int(game.stage) >= Int(previous.stage)
     and (not previous.stage.is_over() or game.stage == previous.stage)
     and (previous.stage is :lobby or game.players == previous.players)
+    and (previous.stage is :lobby or game.walk_ins == previous.walk_ins)
+    and (game.rounds.size == called or (previous.stage is :rounds and not game.stage.is_over()))
     and called <= game.rounds.size <= called + 1
     and game.rounds[..called] == previous.rounds
+}
+
+// Whether it's opened as a practice game or leaves its waiting room, a game starts with a queue.
+pub fn starts_with_enough(earlier: Game?, later: Game?) -> Bool {
+  game = later else return false
+  if (earlier?.stage else :lobby) is not :lobby or game.stage is :lobby | :called_off { return true }
+  game.rounds.is_empty() and game.players.size >= 1 and game.players.size + game.walk_ins >= 2
 }
 
 // Nobody else starts a game, calls it off, or changes whether another player is in it or away.

@@ -92,6 +92,15 @@ pub State is saved_state.Stored {
     )
     proved require only_forward
 
+    enough_to_start = tx.keeps_rule(
+      "a game starts at round 1, with a player and two tickets a round",
+      games.all_changes(
+        before.games,
+        (_, earlier, later) => fair_play.starts_with_enough(earlier, later),
+      ),
+    )
+    proved require enough_to_start
+
     clerk_decides = tx.keeps_rule(
       "only the clerk decides for others",
       games.all_changes(

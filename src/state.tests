@@ -1,7 +1,7 @@
 // These tests break each rule in `State.rules` on purpose. The mutations never do, so nothing else
 // would notice if a rule were weakened or removed.
 import ../share/calling { Ticket }
-import ../share/terms { Stage }
+import ../share/terms { Stage, WalkIns }
 import ./game { Round }
 
 // Returns the name of the rule that stops `user_id` from making this edit, if any does.
@@ -108,6 +108,43 @@ test "a game only moves forward" {
   expect is_refused_as_a_step_back(in_second_round(), game => {
     game.rounds[0] = Round { queue: [cys_ticket, bos_ticket] }
   })
+}
+
+test "the number of walk-ins is fixed at the start" {
+  expect not is_refused_as_a_step_back(in_lobby(), game => { game.walk_ins = 1 })
+  expect is_refused_as_a_step_back(in_first_round(), game => { game.walk_ins = 1 })
+}
+
+test "no round is added to a game as it's called off, or afterward" {
+  var before = with_tickets_in([bos_ticket, cys_ticket])
+  stage: Stage = each(:rounds, :called_off)
+  change_game(edit before, game => { game.stage = stage })
+  expect is_refused_as_a_step_back(before, game => {
+    game = Game { ..game, stage: :called_off, rounds: [Round { queue: [bos_ticket, cys_ticket] }] }
+  })
+}
+
+fn broken_by_starting(players: List<Text>, walk_ins: WalkIns) -> Text? {
+  var before = State {}
+  before.games.insert("G", Game { ..new_game("ann"), players, walk_ins })
+  broken_rule(before, "ann", start)
+}
+
+test "a game starts at round 1, with a player and two tickets a round" {
+  name = "a game starts at round 1, with a player and two tickets a round"
+  expect broken_by_starting(["bo"], 1) is none
+  expect broken_by_starting(["bo"], 0) == name
+  expect broken_by_starting([], 4) == name
+  head_start = Game {
+    clerk_id: none,
+    opened_at: Moment.epoch(),
+    stage: :rounds,
+    players: ["bo"],
+    walk_ins: 4,
+    rounds: [Round { queue: [bos_ticket] }],
+  }
+
+  expect broken_rule(State {}, "bo", db => db.games.put("G", head_start)) == name
 }
 
 test "a player hands in only their own ticket, for the open round" {
