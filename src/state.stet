@@ -8,6 +8,7 @@ import ../share/menu { Rule }
 import ../share/words { Word }
 import ./fair_play
 import ./game { Game }
+import ./validity { is_valid }
 
 // A form shows the message that follows each `where`.
 pub type UserName = Text
@@ -155,6 +156,24 @@ pub State is saved_state.Stored {
       ),
     )
     proved require all_guesses
+
+    if not tx.skips_proof {
+      // So the invariants below never have to stop a change.
+      proved require if is_valid(before) { is_valid(after) }
+    }
+  }
+
+  // This runs after every change too, and on all the rows that a new release starts with.
+  fn invariants(before: State, after: State, edit checks: saved_state.Checks) {
+    checks.guard_rule(
+      "a game has up to 12 players, and none of them twice",
+      after.games.all_changes(
+        before.games,
+        (_, _, later) => later is some(game) and validity.has_valid_players(game),
+      ),
+    )
+
+    proved require if is_valid(before) and checks.have_passed() { is_valid(after) }
   }
 }
 

@@ -204,3 +204,16 @@ test "only the clerk decides for others" {
   expect is_only_for_the_clerk(in_first_round(), game => game.away.push("cy"))
   expect is_only_for_the_clerk(in_first_round(), game => { game.stage = :called_off })
 }
+
+// ## Invariants
+
+fn broken_by_seating(players: List<Text>) -> Text? {
+  broken_rule(in_lobby(), "ann", db => change_game(edit db, game => { game.players = players }))
+}
+
+test "a game has up to 12 players, and none of them twice" {
+  name = "a game has up to 12 players, and none of them twice"
+  expect broken_by_seating(List.filled_by(12, i => "friend{i}")) is none
+  expect broken_by_seating(List.filled_by(13, i => "friend{i}")) == name
+  expect broken_by_seating(["bo", "cy", "bo"]) == name
+}
