@@ -1,4 +1,5 @@
 // The order in which tickets are called, and which of them score.
+import ./letters { repeats, tall_letters, vowels }
 import ./menu { Rule, Test }
 import ./words { Word }
 
@@ -25,6 +26,8 @@ fn sort_key(rule: Rule, word: Word) -> (Int, Int, Text) {
 }
 
 fn rank(choice: Test, word: Word) -> Int {
+  claim result == lateness(choice, word)
+
   amount = choice.measure.amount(word)
   if choice.is_high_first { -amount } else { amount }
 }
@@ -38,9 +41,27 @@ spec fn goes_before(rule: Rule, a: Word, b: Word) -> Bool {
   a < b
 }
 
-spec fn favors(choice: Test, a: Word, b: Word) -> Bool {
-  (of_a, of_b) = (choice.measure.amount(a), choice.measure.amount(b))
-  if choice.is_high_first { of_a > of_b } else { of_a < of_b }
+spec fn favors(choice: Test, a: Word, b: Word) -> Bool { lateness(choice, a) < lateness(choice, b) }
+
+// What each test's name promises: the higher this is, the later a word is called. It uses neither
+// the menu's columns nor `Measure.amount`, so that a slip in those is noticed.
+spec fn lateness(choice: Test, word: Word) -> Int {
+  opaque
+
+  match choice {
+    :longest => -word.size
+    :shortest => word.size
+    :most_vowels => -vowels(word)
+    :fewest_vowels => vowels(word)
+    :first_a_to_z => Int(word[0])
+    :first_z_to_a => -Int(word[0])
+    :last_a_to_z => Int(word[word.size - 1])
+    :last_z_to_a => -Int(word[word.size - 1])
+    :most_repeats => -repeats(word)
+    :fewest_repeats => repeats(word)
+    :most_tall => -tall_letters(word)
+    :fewest_tall => tall_letters(word)
+  }
 }
 
 // Whether this word earns a point. Tickets with the same word share their place, since nothing in

@@ -1,5 +1,6 @@
 // The menu from which a clerk builds a rule.
 import json { Json }
+import ./letters
 import ./words { Word }
 
 // Something about a word that a test can go by.
@@ -57,11 +58,11 @@ pub fn Rule.with_second(self, second: Test) -> Rule {
 pub fn Measure.amount(self, word: Word) -> Int {
   match self {
     :length => word.size
-    :vowels => word.bytes.count(c => c is 'a' | 'e' | 'i' | 'o' | 'u')
+    :vowels => letters.count_vowels(word)
     :first_letter => Int(word[0])
     :last_letter => Int(word[word.size - 1])
-    :repeats => word.size - Set.of(word.bytes).size
-    :tall_letters => word.bytes.count(c => c is 'b' | 'd' | 'f' | 'h' | 'k' | 'l' | 't')
+    :repeats => letters.count_repeats(word)
+    :tall_letters => letters.count_tall(word)
   }
 }
 

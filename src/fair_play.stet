@@ -31,7 +31,10 @@ pub fn moves_forward(earlier: Game?, later: Game?) -> Bool {
 // Whether it's opened as a practice game or leaves its waiting room, a game starts with a queue.
 pub fn starts_with_enough(earlier: Game?, later: Game?) -> Bool {
   game = later else return false
-  if (earlier?.stage else :lobby) is not :lobby or game.stage is :lobby | :called_off { return true }
+  if (earlier?.stage else :lobby) is not :lobby or game.stage is :lobby | :called_off {
+    return true
+  }
+
   game.rounds.is_empty() and game.players.size >= 1 and game.players.size + game.walk_ins >= 2
 }
 
