@@ -74,7 +74,7 @@ pub fn scores(queue: [Ticket], word: Word) -> Bool {
 }
 
 // As many are called before it as after it, or one more or fewer if the count is even.
-spec fn is_middle(position: Int, count: Int) -> Bool {
+pub spec fn is_middle(position: Int, count: Int) -> Bool {
   (ahead, behind) = (position, count - 1 - position)
   -1 <= ahead - behind <= 1
 }

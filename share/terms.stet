@@ -24,9 +24,20 @@ pub type Stage = lobby | rounds | guessing | finished | called_off
 pub fn Stage.is_over(self) -> Bool { self is :finished | :called_off }
 
 pub fn bonus(answer: Rule, guess: Rule?) -> Int {
+  claim result == bonus_earned(answer, guess)
+
+  // No other guess does as well as the right one.
+  claim if guess != answer { 0 <= result < bonus_earned(answer, answer) }
+
   named = guess else return 0
   if named == answer { return whole_rule_bonus }
   if named.first == answer.first { first_test_bonus } else { 0 }
+}
+
+// The first test is worth 2, and the second adds 1 to that.
+pub spec fn bonus_earned(answer: Rule, guess: Rule?) -> Int {
+  if guess?.first != answer.first { return 0 }
+  if guess?.second == answer.second { 3 } else { 2 }
 }
 
 pub fn Stage.describe(self, round: Int) -> Text {

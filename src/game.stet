@@ -56,9 +56,19 @@ pub fn Game.with_away(self, player_id: Str, is_away: Bool) -> Game {
 
 // A player's points for being called in the middle.
 pub fn Game.points(self, player_id: Str) -> Int {
+  claim result == @points_earned(player_id)
+
   @rounds.count(round => {
     round.queue.any(
       ticket => ticket.player_id == player_id and calling.scores(round.queue, ticket.word)
     )
+  })
+}
+
+// A point for each round in which their word is a middle ticket's.
+pub spec fn Game.points_earned(self, player_id: Str) -> Int {
+  @rounds.count(round => any i, middle in round.queue {
+    calling.is_middle(i, round.queue.size)
+      and any theirs in round.queue { theirs.player_id == player_id and theirs.word == middle.word }
   })
 }

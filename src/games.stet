@@ -41,9 +41,39 @@ pub data CalledRound { key number: Int, calls: List<Call> }
 pub data Call { word: Word, name: Text?, scores: Bool }
 
 export query visit(user: User, db: State, code: Text) -> Visit {
+  // Those who are in a game see it. Anyone else gets an invitation until it starts, and then
+  // nothing.
+  claim if db.games.row(code) is some(game) {
+    if game.clerk_id == user.id or game.players.has(user.id) {
+      succeeds and result is :inside(shown) and shows_the_truth(shown, db, code, game)
+    } else if game.stage is :lobby {
+      succeeds and result is :invited(_)
+    } else {
+      fails
+    }
+  }
+
   game = access.game_for(db, user.id, code, :look)
   if access.role(game, user.id) is :stranger { return :invited(invitation(db, code, game)) }
   :inside(game_view(db, user, code, game))
+}
+
+// The screen has the saved calls, in their order, and the scores that they've earned.
+spec fn shows_the_truth(shown: GameView, db: State, code: Str, game: Game) -> Bool {
+  shown.rounds.size == game.rounds.size
+    and (every i, round in shown.rounds { shows_the_queue(round.calls, game.rounds[i].queue) })
+    and shown.players.map(player => player.id) == game.players
+    and (every player in shown.players { player.points == game.points_earned(player.id) })
+    and standings.are_right(shown.standings, db, code, game)
+}
+
+spec fn shows_the_queue(calls: [Call], queue: [calling.Ticket]) -> Bool {
+  calls.size == queue.size and every i, call in calls {
+    call.word == queue[i].word
+      and call.scores == any j, middle in queue {
+        calling.is_middle(j, queue.size) and middle.word == call.word
+      }
+  }
 }
 
 pub fn clerk_name(db: State, game: Game) -> Text {

@@ -5,7 +5,7 @@ import ../share/terms
 import ./access
 import ./account { name_of }
 import ./game { Game }
-import ./state { State }
+import ./state { State, unsealed }
 
 pub data Standing {
   key id: Text,
@@ -19,6 +19,11 @@ pub data Standing {
 
 // The winners come first. This is empty unless the game has been played to its end.
 pub fn of_game(db: State, user: User, code: Str, game: Game) -> List<Standing> {
+  claim if db.games.row(code) == game { are_right(result, db, code, game) }
+
+  // Nobody ends below zero, or with more than six middles and the whole rule would earn.
+  claim every row in result { 0 <= row.total <= 9 }
+
   if game.stage is not :finished { return [] }
   answer = access.visible_rule(db, user, code) else panic("a game gets its rule as it starts")
   placed(game.players.map(id => {
@@ -31,13 +36,51 @@ pub fn of_game(db: State, user: User, code: Str, game: Game) -> List<Standing> {
 // Players with the same total share a place, as in 1, 1, 3.
 fn placed(rows: [Standing]) -> List<Standing> {
   claim result.size == rows.size
+  claim is_permutation(result.map(row => row.id), rows.map(row => row.id))
+  claim every row in result {
+    any given in rows { identical(row, Standing { ..given, place: row.place }) }
+  }
+
+  claim are_placed(result)
 
   // The winners are exactly those whom nobody has beaten.
   claim every row in result {
     (row.place == 1) == every other in rows { other.total <= row.total }
   }
 
-  rows
-    .map(row => Standing { ..row, place: 1 + rows.count(other => other.total > row.total) })
-    .sorted_by(row => row.place)
+  // Nobody is placed behind someone with a lower total, or apart from someone with the same.
+  claim every row in result {
+    every other in result { (row.place < other.place) == (row.total > other.total) }
+  }
+
+  with_places =
+    rows.map(row => Standing { ..row, place: 1 + rows.count(other => other.total > row.total) })
+  spec unsorted = with_places
+  sorted = with_places.sorted_by(row => row.place)
+  proof permutation_map(sorted, unsorted, row => row.id)
+  prove unsorted.map(row => row.id) == rows.map(row => row.id)
+  prove every total: Int {
+    sorted.count(other => other.total > total) == rows.count(other => other.total > total)
+  }
+
+  sorted
+}
+
+// Each player of a finished game has one row, which follows from its saved rounds, guesses and
+// rule.
+pub spec fn are_right(rows: [Standing], db: State, code: Str, game: Game) -> Bool {
+  if game.stage is not :finished { return rows.is_empty() }
+  answer = unsealed(db.secret_rules.row(code)) else return false
+  is_permutation(rows.map(row => row.id), game.players) and are_placed(rows) and every row in rows {
+    row.points == game.points_earned(row.id)
+      and row.guess == unsealed(db.guesses.row((code, row.id)))
+      and row.bonus == terms.bonus_earned(answer, row.guess)
+      and row.total == row.points + row.bonus
+  }
+}
+
+spec fn are_placed(rows: [Standing]) -> Bool {
+  (every i in 1..rows.size { rows[i - 1].place <= rows[i].place }) and every row in rows {
+    row.place == 1 + rows.count(other => other.total > row.total)
+  }
 }
