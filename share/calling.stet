@@ -9,9 +9,7 @@ pub data Ticket { word: Word, player_id: Text? }
 pub fn in_order(rule: Rule, tickets: [Ticket]) -> List<Ticket> {
   // No ticket is lost, altered or called twice.
   claim is_permutation(result, tickets)
-  claim every i in 0..result.size {
-    every j in i + 1..result.size { not goes_before(rule, result[j].word, result[i].word) }
-  }
+  claim follows(rule, result)
 
   tickets.sorted_by(ticket => sort_key(rule, ticket.word))
 }
@@ -30,6 +28,13 @@ fn rank(choice: Test, word: Word) -> Int {
 
   amount = choice.measure.amount(word)
   if choice.is_high_first { -amount } else { amount }
+}
+
+// No ticket is called after one that it should have gone before.
+pub spec fn follows(rule: Rule, queue: [Ticket]) -> Bool {
+  every i in 0..queue.size {
+    every j in i + 1..queue.size { not goes_before(rule, queue[j].word, queue[i].word) }
+  }
 }
 
 // Calls follow the first test, then the second, then the alphabet.

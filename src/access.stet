@@ -6,8 +6,10 @@ import ../share/calling { Ticket }
 import ../share/menu { Rule }
 import ../share/terms { Stage }
 import ../share/words { Word }
+import ./fair_play
 import ./game { Game }
 import ./state { State, unsealed }
+import ./validity
 
 pub type Role = clerk | player | stranger
 pub type Who = anyone | the_clerk | all_but_the_clerk | players
@@ -150,6 +152,20 @@ pub fn queue_to_call(db: State, code: Str, walk_in_words: [Word]) -> List<Ticket
     }
   }
 
+  // It's in the order of this game's rule, and nobody is called twice.
+  claim if result is some(queue)
+      and db.games.row(code) is some(game)
+      and validity.has_valid_players(game) {
+    fair_play.is_fair(
+      queue,
+      db.secret_rules.row(code),
+      db.tickets,
+      code,
+      game.round(),
+      game.players,
+    )
+  }
+
   game = try db.games.get(code)
   if game.stage is not :rounds or not db.has_all_tickets(code, game, game.round()) { return none }
   tickets = game.players.filter_map(player_id => {
@@ -157,5 +173,19 @@ pub fn queue_to_call(db: State, code: Str, walk_in_words: [Word]) -> List<Ticket
   })
 
   walk_ins = walk_in_words.map(word => Ticket { word, player_id: none })
-  calling.in_order(try unsealed(db.secret_rules.get(code)), tickets + walk_ins)
+  prove every id: Text {
+    tickets.count(it => it.player_id == id) <= game.players.count(it => it == id)
+  }
+
+  prove every id: Text { walk_ins.count(it => it.player_id == id) == 0 }
+  prove every id: Text {
+    (tickets + walk_ins).count(it => it.player_id == id) <= game.players.count(it => it == id)
+  }
+
+  queue = calling.in_order(try unsealed(db.secret_rules.get(code)), tickets + walk_ins)
+  prove every id: Text {
+    queue.count(it => it.player_id == id) <= game.players.count(it => it == id)
+  }
+
+  queue
 }

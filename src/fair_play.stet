@@ -1,6 +1,10 @@
 // What `State.rules` asks of each row that changes. A row is none before it's added, and after it's
 // removed.
+import server/private_rows { Private }
+import server/store
 import ../share/calling { Ticket }
+import ../share/menu { Rule }
+import ../share/words { Word }
 import ./game { Game }
 import ./state { State, unsealed }
 
@@ -75,6 +79,52 @@ pub fn calls_fairly(after: State, code: Str, earlier: Game?, later: Game?) -> Bo
 
   walk_ins = queue.filter(ticket => ticket.player_id is none)
   walk_ins.size == game.walk_ins and queue == calling.in_order(rule, handed_in + walk_ins)
+}
+
+// Each round that a change adds is a fair one. `calls_fairly` tests that by sorting again, and this
+// says it for the proof, without any of the code that makes a queue.
+pub spec fn adds_only_fair_rounds(before: State, after: State) -> Bool {
+  every code: Text {
+    if after.games.row(code) is some(game)
+        and game.rounds.size > (before.games.row(code)?.rounds.size else 0) {
+      is_fair(
+        game.rounds[game.rounds.size - 1].queue,
+        after.secret_rules.row(code),
+        after.tickets,
+        code,
+        game.rounds.size,
+        game.players,
+      )
+    }
+  }
+}
+
+// The queue is in the order of its own game's rule. Each player who handed in a ticket for the
+// round is called once, for that word, and everyone else in the queue is a walk-in.
+pub spec fn is_fair(
+  queue: [Ticket],
+  saved_rule: Private<Rule>?,
+  tickets: store.Table<(Text, Int, Text), Private<Word>>,
+  code: Str,
+  round: Int,
+  players: [Text],
+) -> Bool {
+  opaque
+
+  rule = unsealed(saved_rule) else return false
+  calling.follows(rule, queue)
+    and (every id in players {
+      if unsealed(tickets.row((code, round, id))) is some(word) {
+        queue.has(Ticket { word, player_id: id })
+      }
+    })
+    and every ticket in queue {
+      if ticket.player_id is some(id) {
+        players.has(id)
+          and unsealed(tickets.row((code, round, id))) == ticket.word
+          and queue.count(other => other.player_id == id) <= 1
+      }
+    }
 }
 
 // ## Secrets

@@ -160,6 +160,7 @@ pub State is saved_state.Stored {
     if not tx.skips_proof {
       // So the invariants below never have to stop a change.
       proved require if is_valid(before) { is_valid(after) }
+      proved require if is_valid(before) { fair_play.adds_only_fair_rounds(before, after) }
     }
   }
 

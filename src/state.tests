@@ -176,6 +176,15 @@ test "tickets are called as they were handed in, in the rule's order" {
   }
 }
 
+test "a round has as many walk-ins as its game was started with" {
+  var all_in = with_tickets_in([bos_ticket, cys_ticket])
+  change_game(edit all_in, game => { game.walk_ins = 1 })
+  walk_in = Ticket { word: "walrus", player_id: none }
+  expect broken_rule(all_in, "cy", db => call(edit db, [bos_ticket, cys_ticket, walk_in])) is none
+  expect broken_rule(all_in, "cy", db => call(edit db, [bos_ticket, cys_ticket]))
+    == "tickets are called as they were handed in, in the rule's order"
+}
+
 test "a player makes only their own guess, before seeing the answer" {
   name = "a player makes only their own guess, before seeing the answer"
   expect broken_rule(at_end(:guessing), "bo", db => guess(edit db, "bo")) is none

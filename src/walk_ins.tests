@@ -2,6 +2,7 @@ import test_tabs { css }
 import server/scenarios { wait }
 import ../share/calling { Ticket }
 import ../share/menu
+import ../share/terms
 import ./main { play }
 import ./party { gathered }
 
@@ -20,6 +21,12 @@ test "one player's queue is filled with walk-ins, whose words never repeat"
     expect owners.count(owner => owner == "Walk-in") == 24
     expect ann.texts(css(".points")) == ["{owners.count(owner => owner == "bo +1")}"]
   })
+}
+
+// If the stock ran out, the store would refuse the round, and the game could never go on.
+test "the stock lasts through the largest game, even if the players take their words from it" {
+  expect Set.of(stock).size == stock.size
+  expect stock.size >= terms.round_count * (terms.max_players + terms.max_walk_ins)
 }
 
 // If two rules always agreed, naming the other one would lose the bonus unfairly.
