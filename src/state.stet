@@ -168,12 +168,17 @@ pub State is saved_state.Stored {
   fn invariants(before: State, after: State, edit checks: saved_state.Checks) {
     checks.guard_rule(
       "a game has up to 12 players, and none of them twice",
-      after.games.all_changes(
-        before.games,
-        (_, _, later) => later is some(game) and validity.has_valid_players(game),
-      ),
+      validity.keeps_players_valid(before, after),
     )
-
+    checks.guard_rule("a game that has started has a rule", validity.keeps_rules(before, after))
+    checks.guard_rule(
+      "no ticket or guess is ahead of its game",
+      validity.keeps_none_early(before, after),
+    )
+    checks.guard_rule(
+      "no game is left waiting once all are in",
+      validity.keeps_none_stuck(before, after),
+    )
     proved require if is_valid(before) and checks.have_passed() { is_valid(after) }
   }
 }

@@ -208,7 +208,9 @@ fn is_only_for_the_clerk(before: State, change: fn(edit Game)) -> Bool {
 }
 
 test "only the clerk decides for others" {
-  expect is_only_for_the_clerk(in_lobby(), game => { game.stage = :rounds })
+  var with_a_rule = in_lobby()
+  with_a_rule.secret_rules.put("G", Private("ann", shortest_first))
+  expect is_only_for_the_clerk(with_a_rule, game => { game.stage = :rounds })
   expect is_only_for_the_clerk(in_lobby(), game => game.players.truncate(1))
   expect is_only_for_the_clerk(in_first_round(), game => game.away.push("cy"))
   expect is_only_for_the_clerk(in_first_round(), game => { game.stage = :called_off })
@@ -225,4 +227,38 @@ test "a game has up to 12 players, and none of them twice" {
   expect broken_by_seating(List.filled_by(12, i => "friend{i}")) is none
   expect broken_by_seating(List.filled_by(13, i => "friend{i}")) == name
   expect broken_by_seating(["bo", "cy", "bo"]) == name
+}
+
+test "a game that has started has a rule" {
+  expect broken_rule(in_lobby(), "ann", db => change_game(edit db, game => {
+    game.stage = :rounds
+  })) == "a game that has started has a rule"
+}
+
+// `State.rules` would refuse these edits first, so this asks the invariant alone.
+fn is_early(before: State, make_edit: fn(edit State)) -> Bool {
+  var after = copy before
+  make_edit(edit after)
+  not validity.keeps_none_early(before, after)
+}
+
+test "no ticket or guess is ahead of its game" {
+  expect not is_early(in_first_round(), db => hand_in(edit db, 1, "bo", "fig"))
+  expect is_early(in_lobby(), db => hand_in(edit db, 1, "bo", "fig"))
+  expect is_early(in_first_round(), db => hand_in(edit db, 2, "bo", "fig"))
+  expect is_early(in_second_round(), db => guess(edit db, "bo"))
+  expect is_early(in_second_round(), db => change_game(edit db, game => game.rounds.clear()))
+}
+
+test "no game is left waiting once all are in" {
+  name = "no game is left waiting once all are in"
+  var one_guess = at_end(:guessing)
+  guess(edit one_guess, "bo")
+  one_ticket = with_tickets_in([bos_ticket])
+  expect broken_rule(one_ticket, "cy", db => hand_in(edit db, 1, "cy", "pear")) == name
+  expect broken_rule(one_guess, "cy", db => guess(edit db, "cy")) == name
+  for before in [one_ticket, one_guess] {
+    expect broken_rule(before, "cy", db => change_game(edit db, game => game.away.push("cy")))
+      == name
+  }
 }
