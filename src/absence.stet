@@ -7,6 +7,14 @@ import ./state { State }
 import ./turns
 
 export mutation set_away(edit db: State, edit tx: Tx, code: Text, is_away: Bool) {
+  // While a game among friends is under way, a player can always step away or come back.
+  claim succeeds
+    == ((old db).games.row(code) is some(found)
+      and found.stage is :rounds | :guessing
+      and found.clerk_id is not none
+      and found.players.has(tx.user_id))
+  claim if succeeds { db.games.row(code)?.away.has(tx.user_id) == is_away }
+
   game = access.game_for(db, tx.user_id, code, :set_away)
   if game.is_practice() { fail calls.invalid("A practice game always waits for you.") }
   db.games.put(code, game.with_away(tx.user_id, is_away))
@@ -15,6 +23,18 @@ export mutation set_away(edit db: State, edit tx: Tx, code: Text, is_away: Bool)
 
 // `round` is the one on the clerk's screen. If the player has acted since, they aren't away.
 export mutation mark_away(edit db: State, edit tx: Tx, code: Text, round: Int, player_id: Text) {
+  // The clerk can always go on without a player who has handed nothing in.
+  claim succeeds
+    == ((old db).games.row(code) is some(found)
+      and found.clerk_id == tx.user_id
+      and found.players.has(player_id)
+      and round == found.rounds.size + 1
+      and ((found.stage is :rounds and (old db).tickets.row((code, round, player_id)) is none)
+        or (found.stage is :guessing and (old db).guesses.row((code, player_id)) is none)))
+  claim if succeeds {
+    db.games.row(code) is some(saved) and saved.away.has(player_id)
+  }
+
   game = access.game_for(db, tx.user_id, code, :mark_away)
   if not game.players.has(player_id) { fail calls.invalid("They aren't in this game.") }
   if round != game.round() or access.is_in(db, code, game, player_id) {
@@ -26,6 +46,12 @@ export mutation mark_away(edit db: State, edit tx: Tx, code: Text, round: Int, p
 }
 
 export mutation call_off(edit db: State, edit tx: Tx, code: Text) {
+  claim succeeds
+    == ((old db).games.row(code) is some(found)
+      and found.stage is :lobby | :rounds | :guessing
+      and found.clerk_id == tx.user_id)
+  claim if succeeds { db.games.row(code)?.stage == :called_off }
+
   game = access.game_for(db, tx.user_id, code, :call_off)
   db.games.put(code, Game { ..game, stage: :called_off })
 }

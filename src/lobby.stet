@@ -8,7 +8,7 @@ import ../share/terms { WalkIns }
 import ./access
 import ./game { Game }
 import ./games
-import ./state { State }
+import ./state { State, unsealed }
 
 // Opens a game with the caller as its clerk, and returns its code.
 export mutation open(edit db: State, edit tx: Tx) -> Text { add_game(edit db, tx) }
@@ -53,6 +53,16 @@ pub fn unused_code(db: State) -> Text {
 }
 
 export mutation join(edit db: State, edit tx: Tx, code: Text) {
+  // Until a game starts, anyone but its clerk gets in if there's room.
+  claim succeeds
+    == ((old db).games.row(code) is some(found)
+      and found.stage is :lobby
+      and found.clerk_id != tx.user_id
+      and (found.players.size < 12 or found.players.has(tx.user_id)))
+  claim if succeeds {
+    db.games.row(code) is some(saved) and saved.players.has(tx.user_id)
+  }
+
   var game = access.game_for(db, tx.user_id, code, :join)
   if game.players.has(tx.user_id) { return }
   if game.is_full() { fail calls.invalid("This game is full.") }
@@ -74,6 +84,20 @@ export mutation remove_player(edit db: State, edit tx: Tx, code: Text, player_id
 
 // allow(mass-assignment): The clerk chooses all of the rule.
 export mutation start(edit db: State, edit tx: Tx, code: Text, rule: Rule, walk_ins: WalkIns = 0) {
+  // Its clerk can start a game that has a player and two tickets a round, and gets what they chose.
+  claim succeeds
+    == ((old db).games.row(code) is some(found)
+      and found.stage is :lobby
+      and found.clerk_id == tx.user_id
+      and found.players.size >= 1
+      and found.players.size + walk_ins >= 2)
+  claim if succeeds {
+    db.games.row(code) is some(saved)
+      and saved.stage is :rounds
+      and saved.walk_ins == walk_ins
+      and unsealed(db.secret_rules.row(code)) == rule
+  }
+
   game = access.game_for(db, tx.user_id, code, :start)
   if terms.start_refusal(game.players.size, walk_ins) is some(reason) { fail calls.invalid(reason) }
   db.games.put(code, Game { ..game, stage: :rounds, walk_ins })

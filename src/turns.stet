@@ -6,11 +6,26 @@ import ../share/menu { Rule }
 import ../share/words
 import ./access
 import ./game { Game }
-import ./state { State }
+import ./state { State, unsealed }
 import ./walk_ins
 
 // `round` is the one on the player's screen, so that a late ticket can't land in the next.
 export mutation hand_in(edit db: State, edit tx: Tx, code: Text, round: Int, word: Text) {
+  // Just a player's new word for the open round is taken, and it's saved as their ticket.
+  claim succeeds
+    == ((old db).games.row(code) is some(found)
+      and found.stage is :rounds
+      and found.players.has(tx.user_id)
+      and round == found.rounds.size + 1
+      and words.parse(word) is some(chosen)
+      and every called in found.rounds {
+        every ticket in called.queue { ticket.word != chosen }
+      })
+
+  claim if succeeds {
+    unsealed(db.tickets.row((code, round, tx.user_id))) == words.parse(word)
+  }
+
   game = access.game_for(db, tx.user_id, code, :hand_in)
   if round != game.round() {
     fail calls.invalid("That ticket was for round {round}, but it's now round {game.round()}.")
@@ -30,6 +45,13 @@ export mutation hand_in(edit db: State, edit tx: Tx, code: Text, round: Int, wor
 
 // allow(mass-assignment): A player chooses all of their guess.
 export mutation guess(edit db: State, edit tx: Tx, code: Text, rule: Rule) {
+  // Just a player's guess after the last round is taken, and it's saved as they made it.
+  claim succeeds
+    == ((old db).games.row(code) is some(found)
+      and found.stage is :guessing
+      and found.players.has(tx.user_id))
+  claim if succeeds { unsealed(db.guesses.row((code, tx.user_id))) == rule }
+
   game = access.game_for(db, tx.user_id, code, :guess)
   db.guesses.put((code, tx.user_id), Private(tx.user_id, rule))
   db.games.put(code, game.with_away(tx.user_id, false))
