@@ -96,7 +96,7 @@ fn invitation(db: State, code: Str, game: Game) -> Invitation {
   }
 }
 
-fn game_view(db: State, user: User, code: Str, game: Game) -> GameView {
+pub fn game_view(db: State, user: User, code: Str, game: Game) -> GameView {
   GameView {
     code,
     stage: game.stage,
@@ -104,14 +104,7 @@ fn game_view(db: State, user: User, code: Str, game: Game) -> GameView {
     clerk: clerk_name(db, game),
     is_clerk: access.role(game, user.id) is :clerk,
     is_practice: game.is_practice(),
-    players: game.players.map(id => Player {
-      id,
-      name: name_of(db, id),
-      is_me: id == user.id,
-      is_in: access.is_in(db, code, game, id),
-      is_away: game.away.has(id),
-      points: game.points(id),
-    }),
+    players: game.players.map(id => player_view(db, user, code, game, id)),
     walk_ins: game.walk_ins,
     rounds: List.filled_by(game.rounds.size, i => called_round(db, i + 1, game.rounds[i])),
     my_word: access.own_word(db, user, code, game.round()),
@@ -119,6 +112,17 @@ fn game_view(db: State, user: User, code: Str, game: Game) -> GameView {
     rule: access.visible_rule(db, user, code),
     standings: standings.of_game(db, user, code, game),
     next_game: next_game(db, game),
+  }
+}
+
+pub fn player_view(db: State, user: User, code: Str, game: Game, id: Str) -> Player {
+  Player {
+    id,
+    name: name_of(db, id),
+    is_me: id == user.id,
+    is_in: access.is_in(db, code, game, id),
+    is_away: game.away.has(id),
+    points: game.points(id),
   }
 }
 

@@ -34,7 +34,7 @@ export query current(user: User, db: State) -> List<CurrentGame> {
     .sorted_by(game => not game.is_my_turn)
 }
 
-fn current_game(db: State, user: User, code: Str, game: Game) -> CurrentGame {
+pub fn current_game(db: State, user: User, code: Str, game: Game) -> CurrentGame {
   is_clerk = access.role(game, user.id) is :clerk
   is_playing = not is_clerk and game.stage is not :lobby and not game.away.has(user.id)
   CurrentGame {
@@ -49,14 +49,16 @@ fn current_game(db: State, user: User, code: Str, game: Game) -> CurrentGame {
 }
 
 export query past(user: User, db: State) -> List<PastGame> {
-  access.past_games(db, user.id).map(((code, game)) => {
-    rows = standings.of_game(db, user, code, game)
-    PastGame {
-      code,
-      opened_at: game.opened_at,
-      clerk: clerk_name(db, game),
-      winners: rows.filter(row => row.place == 1).map(row => row.name),
-      my_total: rows.first_where(row => row.id == user.id)?.total,
-    }
-  })
+  access.past_games(db, user.id).map(((code, game)) => past_game(db, user, code, game))
+}
+
+pub fn past_game(db: State, user: User, code: Str, game: Game) -> PastGame {
+  rows = standings.of_game(db, user, code, game)
+  PastGame {
+    code,
+    opened_at: game.opened_at,
+    clerk: clerk_name(db, game),
+    winners: rows.filter(row => row.place == 1).map(row => row.name),
+    my_total: rows.first_where(row => row.id == user.id)?.total,
+  }
 }

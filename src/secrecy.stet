@@ -1,12 +1,36 @@
-// Proofs that a game's screen gives nothing away. Each asks for the screen of any game, swaps one
-// secret for any other, and asks again. Nothing calls these, but `stet prove` shows that each
-// always returns true.
+// Proofs that no call about a game gives a secret away. Each makes the same call on two stores,
+// which may differ in all that's hidden from the caller. Nothing runs these, but `stet prove` shows
+// that each always returns true. Add to them for each new export.
 import server/backend { User }
-import server/private_rows { Private }
-import ../share/menu { Rule }
-import ../share/words { Word }
+import ./access
+import ./game { Game }
 import ./games
+import ./my_games
+import ./standings
 import ./state { State }
+
+// This doesn't ask access.stet, or a mistake there would change the rule along with the code.
+pub spec fn differ_only_in_secrets(a: State, b: State, user_id: Str) -> Bool {
+  identical(a.names, b.names)
+    and identical(a.games, b.games)
+    // Another's word becomes public only by being copied into its game, when its round is called.
+    and (every key: (Text, Int, Text) {
+      (a.tickets.row(key) is none) == (b.tickets.row(key) is none)
+        and if key.2 == user_id { identical(a.tickets.row(key), b.tickets.row(key)) }
+    })
+    and (every code: Text {
+      if a.games.row(code) is some(game)
+          and (game.clerk_id == user_id or game.stage is :finished | :called_off) {
+        identical(a.secret_rules.row(code), b.secret_rules.row(code))
+      }
+    })
+    and every key: (Text, Text) {
+      (a.guesses.row(key) is none) == (b.guesses.row(key) is none)
+        and if key.1 == user_id or a.games.row(key.0)?.stage == :finished {
+          identical(a.guesses.row(key), b.guesses.row(key))
+        }
+    }
+}
 
 // A refusal could give a secret away too.
 type Outcome<T, E> = shown(T) | refused(E)
@@ -15,55 +39,114 @@ fn outcome<T, E>(ask: fn() -> T fails E) -> Outcome<T, E> {
   :shown(ask() catch refusal { return :refused(refusal) })
 }
 
-// A word becomes public only by being copied into its game, when its round is called.
-pub fn hides_tickets(
-  edit db: State,
-  user: User,
-  asked: Text,
-  key: (Text, Int, Text),
-  other: Private<Word>,
-) -> ProofOnly<Bool> fails nothing {
+// ## Queries
+
+pub fn a_games_screen_tells_nothing(a: State, b: State, user: User, code: Text) -> ProofOnly<Bool>
+    fails nothing {
+  proved require differ_only_in_secrets(a, b, user.id)
   claim result
 
-  (_, _, player_id) = key
-  if player_id == user.id or not db.tickets.has(key) { return proof_only(true) }
-  before = outcome(() => games.visit(user, db, asked))
-  db.tickets.put(key, other)
-  after = outcome(() => games.visit(user, db, asked))
-  proof_only(identical(before, after))
+  if a.games.get(code) is some(game) {
+    proof same_view(a, b, user, code, game)
+  }
+
+  (in_a, in_b) =
+    (outcome(() => games.visit(user, a, code)), outcome(() => games.visit(user, b, code)))
+  proof_only(identical(in_a, in_b))
 }
 
-pub fn hides_the_rule(
-  edit db: State,
-  user: User,
-  asked: Text,
-  code: Text,
-  other: Private<Rule>,
-) -> ProofOnly<Bool> fails nothing {
+pub fn current_games_tell_nothing(a: State, b: State, user: User) -> ProofOnly<Bool> fails nothing {
+  proved require differ_only_in_secrets(a, b, user.id)
   claim result
 
-  game = db.games.get(code) else return proof_only(true)
-  if game.clerk_id == user.id or game.stage is :finished | :called_off { return proof_only(true) }
-  before = outcome(() => games.visit(user, db, asked))
-  db.secret_rules.put(code, other)
-  after = outcome(() => games.visit(user, db, asked))
-  proof_only(identical(before, after))
+  (in_a, in_b) =
+    (outcome(() => my_games.current(user, a)), outcome(() => my_games.current(user, b)))
+  prove every row in access.current_games(a, user.id) {
+    if my_games.current_game(a, user, row.0, row.1) returns of_a
+        and my_games.current_game(b, user, row.0, row.1) returns of_b {
+      identical(of_a, of_b)
+    }
+  } by {
+    same_current_game(a, b, user, row.0, row.1)
+  }
+
+  proof_only(identical(in_a, in_b))
 }
 
-pub fn hides_guesses(
-  edit db: State,
-  user: User,
-  asked: Text,
-  key: (Text, Text),
-  other: Private<Rule>,
-) -> ProofOnly<Bool> fails nothing {
+pub fn past_games_tell_nothing(a: State, b: State, user: User) -> ProofOnly<Bool> fails nothing {
+  proved require differ_only_in_secrets(a, b, user.id)
   claim result
 
-  (code, player_id) = key
-  if player_id == user.id or not db.guesses.has(key) { return proof_only(true) }
-  if db.games.get(code)?.stage == :finished { return proof_only(true) }
-  before = outcome(() => games.visit(user, db, asked))
-  db.guesses.put(key, other)
-  after = outcome(() => games.visit(user, db, asked))
-  proof_only(identical(before, after))
+  (in_a, in_b) = (outcome(() => my_games.past(user, a)), outcome(() => my_games.past(user, b)))
+  prove every row in access.past_games(a, user.id) {
+    if my_games.past_game(a, user, row.0, row.1) returns of_a
+        and my_games.past_game(b, user, row.0, row.1) returns of_b {
+      identical(of_a, of_b)
+    }
+  } by {
+    same_past_game(a, b, user, row.0, row.1)
+  }
+
+  proof_only(identical(in_a, in_b))
+}
+
+spec fn shows_the_same(a: State, b: State, user: User, code: Text, game: Game) -> Bool {
+  access.visible_rule(a, user, code) == access.visible_rule(b, user, code) and every id: Text {
+    access.visible_guess(a, user, code, id) == access.visible_guess(b, user, code, id)
+      and access.is_in(a, code, game, id) == access.is_in(b, code, game, id)
+  }
+}
+
+proof fn same_standings(a: State, b: State, user: User, code: Text, game: Game) {
+  require differ_only_in_secrets(a, b, user.id)
+  claim if standings.of_game(a, user, code, game) returns in_a
+      and standings.of_game(b, user, code, game) returns in_b {
+    identical(in_a, in_b)
+  }
+
+  prove shows_the_same(a, b, user, code, game)
+
+  if access.visible_rule(a, user, code) is some(answer) {
+    prove every id: Text {
+      identical(
+        standings.of_player(a, user, code, game, answer, id),
+        standings.of_player(b, user, code, game, answer, id),
+      )
+    }
+  }
+}
+
+proof fn same_view(a: State, b: State, user: User, code: Text, game: Game) {
+  require differ_only_in_secrets(a, b, user.id)
+  claim if games.game_view(a, user, code, game) returns in_a
+      and games.game_view(b, user, code, game) returns in_b {
+    identical(in_a, in_b)
+  }
+
+  same_standings(a, b, user, code, game)
+  prove shows_the_same(a, b, user, code, game)
+  prove every id: Text {
+    identical(
+      games.player_view(a, user, code, game, id),
+      games.player_view(b, user, code, game, id),
+    )
+  }
+}
+
+proof fn same_current_game(a: State, b: State, user: User, code: Text, game: Game) {
+  require differ_only_in_secrets(a, b, user.id)
+  claim if my_games.current_game(a, user, code, game) returns in_a
+      and my_games.current_game(b, user, code, game) returns in_b {
+    identical(in_a, in_b)
+  }
+}
+
+proof fn same_past_game(a: State, b: State, user: User, code: Text, game: Game) {
+  require differ_only_in_secrets(a, b, user.id)
+  claim if my_games.past_game(a, user, code, game) returns in_a
+      and my_games.past_game(b, user, code, game) returns in_b {
+    identical(in_a, in_b)
+  }
+
+  same_standings(a, b, user, code, game)
 }

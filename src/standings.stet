@@ -26,11 +26,13 @@ pub fn of_game(db: State, user: User, code: Str, game: Game) -> List<Standing> {
 
   if game.stage is not :finished { return [] }
   answer = access.visible_rule(db, user, code) else panic("a game gets its rule as it starts")
-  placed(game.players.map(id => {
-    guess = access.visible_guess(db, user, code, id)
-    (points, bonus) = (game.points(id), terms.bonus(answer, guess))
-    Standing { id, name: name_of(db, id), points, guess, bonus, total: points + bonus }
-  }))
+  placed(game.players.map(id => of_player(db, user, code, game, answer, id)))
+}
+
+pub fn of_player(db: State, user: User, code: Str, game: Game, answer: Rule, id: Str) -> Standing {
+  guess = access.visible_guess(db, user, code, id)
+  (points, bonus) = (game.points(id), terms.bonus(answer, guess))
+  Standing { id, name: name_of(db, id), points, guess, bonus, total: points + bonus }
 }
 
 // Players with the same total share a place, as in 1, 1, 3.
