@@ -14,6 +14,9 @@ export mutation set_away(edit db: State, edit tx: Tx, code: Text, is_away: Bool)
       and found.clerk_id is not none
       and found.players.has(tx.user_id))
   claim if succeeds { db.games.row(code)?.away.has(tx.user_id) == is_away }
+  claim if succeeds {
+    turns.shows_only_presence(old db, db, code, tx.user_id, is_away)
+  }
 
   game = access.game_for(db, tx.user_id, code, :set_away)
   if game.is_practice() { fail calls.invalid("A practice game always waits for you.") }
@@ -34,6 +37,8 @@ export mutation mark_away(edit db: State, edit tx: Tx, code: Text, round: Int, p
   claim if succeeds {
     db.games.row(code) is some(saved) and saved.away.has(player_id)
   }
+
+  claim if succeeds { turns.shows_only_presence(old db, db, code, player_id, true) }
 
   game = access.game_for(db, tx.user_id, code, :mark_away)
   if not game.players.has(player_id) { fail calls.invalid("They aren't in this game.") }

@@ -42,6 +42,8 @@ fn add_game(edit db: State, tx: Tx) -> Text {
 }
 
 pub fn unused_code(db: State) -> Text {
+  claim db.games.row(result) is none
+
   loop {
     var code = ""
     for _ in 0..codes.length {
@@ -91,12 +93,12 @@ export mutation start(edit db: State, edit tx: Tx, code: Text, rule: Rule, walk_
       and found.clerk_id == tx.user_id
       and found.players.size >= 1
       and found.players.size + walk_ins >= 2)
-  claim if succeeds {
-    db.games.row(code) is some(saved)
-      and saved.stage is :rounds
-      and saved.walk_ins == walk_ins
+  claim if succeeds and (old db).games.row(code) is some(found) {
+    db.games.row(code) == Game { ..found, stage: :rounds, walk_ins }
       and unsealed(db.secret_rules.row(code)) == rule
   }
+
+  claim identical(db.names, (old db).names) and db.games.differs_only_at((old db).games, code)
 
   game = access.game_for(db, tx.user_id, code, :start)
   if terms.start_refusal(game.players.size, walk_ins) is some(reason) { fail calls.invalid(reason) }

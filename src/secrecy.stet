@@ -1,13 +1,19 @@
 // Proofs that no call about a game gives a secret away. Each makes the same call on two stores,
 // which may differ in all that's hidden from the caller. Nothing runs these, but `stet prove` shows
 // that each always returns true. Add to them for each new export.
-import server/backend { User }
+import server/backend { Tx, User }
+import ../share/menu { Rule }
+import ../share/terms { WalkIns }
+import ./absence
 import ./access
 import ./game { Game }
 import ./games
+import ./lobby
 import ./my_games
+import ./practice
 import ./standings
 import ./state { State }
+import ./turns
 
 // This doesn't ask access.stet, or a mistake there would change the rule along with the code.
 pub spec fn differ_only_in_secrets(a: State, b: State, user_id: Str) -> Bool {
@@ -89,6 +95,89 @@ pub fn past_games_tell_nothing(a: State, b: State, user: User) -> ProofOnly<Bool
 
   proof_only(identical(in_a, in_b))
 }
+
+// ## Mutations
+// Each one that handles a secret also claims just what it changes in its game, which others can
+// see.
+
+pub type Move =
+  | join
+  | leave
+  | remove_player(player_id: Text)
+  | start(rule: Rule, walk_ins: WalkIns)
+  | hand_in(round: Int, word: Text)
+  | guess(rule: Rule)
+  | set_away(is_away: Bool)
+  | mark_away(round: Int, player_id: Text)
+  | call_off
+
+inline fn make(edit db: State, edit tx: Tx, code: Text, move: Move) {
+  match move {
+    :join => lobby.join(edit db, edit tx, code)
+    :leave => lobby.leave(edit db, edit tx, code)
+    :remove_player(player_id) => lobby.remove_player(edit db, edit tx, code, player_id)
+    :start(rule, walk_ins) => lobby.start(edit db, edit tx, code, rule, walk_ins: walk_ins)
+    :hand_in(round, word) => turns.hand_in(edit db, edit tx, code, round, word)
+    :guess(rule) => turns.guess(edit db, edit tx, code, rule)
+    :set_away(is_away) => absence.set_away(edit db, edit tx, code, is_away)
+    :mark_away(round, player_id) => absence.mark_away(edit db, edit tx, code, round, player_id)
+    :call_off => absence.call_off(edit db, edit tx, code)
+  }
+}
+
+// No secret decides whether a move is refused, or in which words.
+pub fn refusals_tell_nothing(
+  edit a: State,
+  edit b: State,
+  edit tx: Tx,
+  code: Text,
+  move: Move,
+) -> ProofOnly<Bool> fails nothing {
+  proved require differ_only_in_secrets(a, b, tx.user_id)
+  claim result
+
+  in_a = outcome(() => make(edit a, edit tx, code, move))
+  in_b = outcome(() => make(edit b, edit tx, code, move))
+  proof_only(identical(in_a, in_b))
+}
+
+// The other three open a game. They reply with its code, which is drawn at random, so only their
+// refusals are compared.
+pub fn opening_tells_nothing(edit a: State, edit b: State, edit tx: Tx) -> ProofOnly<Bool>
+    fails nothing {
+  proved require differ_only_in_secrets(a, b, tx.user_id)
+  claim result
+
+  in_a = outcome(() => { _ = lobby.open(edit a, edit tx) })
+  in_b = outcome(() => { _ = lobby.open(edit b, edit tx) })
+  proof_only(identical(in_a, in_b))
+}
+
+pub fn opening_the_next_tells_nothing(
+  edit a: State,
+  edit b: State,
+  edit tx: Tx,
+  code: Text,
+) -> ProofOnly<Bool> fails nothing {
+  proved require differ_only_in_secrets(a, b, tx.user_id)
+  claim result
+
+  in_a = outcome(() => { _ = lobby.open_next(edit a, edit tx, code) })
+  in_b = outcome(() => { _ = lobby.open_next(edit b, edit tx, code) })
+  proof_only(identical(in_a, in_b))
+}
+
+pub fn practicing_tells_nothing(edit a: State, edit b: State, edit tx: Tx) -> ProofOnly<Bool>
+    fails nothing {
+  proved require differ_only_in_secrets(a, b, tx.user_id)
+  claim result
+
+  in_a = outcome(() => { _ = practice.start(edit a, edit tx) })
+  in_b = outcome(() => { _ = practice.start(edit b, edit tx) })
+  proof_only(identical(in_a, in_b))
+}
+
+// ## Steps toward the queries' proofs
 
 spec fn shows_the_same(a: State, b: State, user: User, code: Text, game: Game) -> Bool {
   access.visible_rule(a, user, code) == access.visible_rule(b, user, code) and every id: Text {

@@ -3,6 +3,7 @@ import calls
 import server/backend { Tx }
 import server/private_rows { Private }
 import ../share/menu { Rule }
+import ../share/terms { Stage }
 import ../share/words
 import ./access
 import ./game { Game }
@@ -25,6 +26,8 @@ export mutation hand_in(edit db: State, edit tx: Tx, code: Text, round: Int, wor
   claim if succeeds {
     unsealed(db.tickets.row((code, round, tx.user_id))) == words.parse(word)
   }
+
+  claim if succeeds { shows_only_presence(old db, db, code, tx.user_id, false) }
 
   game = access.game_for(db, tx.user_id, code, :hand_in)
   if round != game.round() {
@@ -51,6 +54,7 @@ export mutation guess(edit db: State, edit tx: Tx, code: Text, rule: Rule) {
       and found.stage is :guessing
       and found.players.has(tx.user_id))
   claim if succeeds { unsealed(db.guesses.row((code, tx.user_id))) == rule }
+  claim if succeeds { shows_only_presence(old db, db, code, tx.user_id, false) }
 
   game = access.game_for(db, tx.user_id, code, :guess)
   db.guesses.put((code, tx.user_id), Private(tx.user_id, rule))
@@ -68,4 +72,38 @@ pub fn move_on(edit db: State, code: Str) {
   if game.stage is :guessing and db.has_all_guesses(code, game) {
     db.games.put(code, Game { ..game, stage: :finished })
   }
+}
+
+// All that others can see of a move: whether a player is away, and the game going on if all are in.
+pub spec fn shows_only_presence(
+  before: State,
+  after: State,
+  code: Text,
+  player_id: Str,
+  is_away: Bool,
+) -> Bool {
+  found = before.games.row(code) else return false
+  saved = after.games.row(code) else return false
+  if not identical(after.names, before.names)
+      or not after.games.differs_only_at(before.games, code) {
+    return false
+  }
+
+  others_away = found.away.filter(id => id != player_id)
+  if saved.away != if is_away { others_away + [player_id] } else { others_away } { return false }
+
+  round = found.rounds.size + 1
+  if found.stage is :rounds
+      and after.has_all_tickets(code, saved, round)
+      and before.secret_rules.has(code) {
+    return saved.rounds.size == round and saved.players == found.players
+  }
+
+  stage: Stage = if found.stage is :guessing and after.has_all_guesses(code, saved) {
+    :finished
+  } else {
+    found.stage
+  }
+
+  identical(saved, Game { ..found, stage, away: saved.away })
 }
