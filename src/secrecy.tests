@@ -1,0 +1,163 @@
+// Each test plays a scene twice, changing only a secret, and fails if any route then sends an
+// outsider something different.
+import server/scenarios { Reply, TestClient }
+import server/two_worlds { Worlds }
+import ../share/menu { all_rules }
+import ./account { joined }
+import ./main { play }
+import ./party { Party, anns_rule, gathered, started }
+
+// This shares neither test with Ann's rule, but calls each of the rounds below in the same order.
+const other_rule = Rule { first: :longest, second: :first_z_to_a }
+
+const rounds_that_fit_both = [
+  "fig banana pear", "kiwi yam papaya", "nut lime tomato",
+  "avocado mango corn", "plum potato lemon", "orange rye peach",
+]
+
+test "nothing but the calling order tells a player the rule, even as they guess" with scenarios {
+  set_time_limit(5m)
+  rounds_played = each(3, 6)
+  two_worlds.run(play, worlds => {
+    game = gathered(["bo", "cy", "di"])
+    bo = game.players[0]
+    _ = worlds.secretly_either(
+      owner: game.clerk,
+      outsiders: [bo],
+      () => game.clerk.post_call(Server.lobby.start(game.code, anns_rule)),
+      () => game.clerk.post_call(Server.lobby.start(game.code, other_rule)),
+    )
+    for words in rounds_that_fit_both[..rounds_played] { game.hand_in(words) }
+
+    // This is right in just one world. If Bo could tell, he could change it until it was right.
+    _ = bo.post_call(Server.turns.guess(game.code, anns_rule))
+  })
+}
+
+test "nothing tells a word that was still hidden when its game was called off" with scenarios {
+  set_time_limit(5m)
+  two_worlds.run(play, worlds => {
+    game = started(["bo", "cy"])
+    game.hand_in("kiwi pear")  // so that it's listed among the past games
+    (bo, cy) = (game.players[0], game.players[1])
+    _ = worlds.secretly_either(
+      owner: bo,
+      outsiders: [game.clerk, cy],
+      () => bo.post_call(Server.turns.hand_in(game.code, 2, "fig")),
+      () => bo.post_call(Server.turns.hand_in(game.code, 2, "banana")),
+    )
+    game.clerk.send(Server.absence.call_off(game.code))
+    for outsider in [game.clerk, cy] { probe(outsider, game.code, 2, game.id_of(0)) }
+  })
+}
+
+test "nothing tells a guess that was still hidden when its game was called off" with scenarios {
+  set_time_limit(5m)
+  two_worlds.run(play, worlds => {
+    game = started(["bo", "cy", "di"])
+    game.play_six_rounds()
+    (bo, cy) = (game.players[0], game.players[1])
+    _ = worlds.secretly_either(
+      owner: bo,
+      outsiders: [game.clerk, cy],
+      () => bo.post_call(Server.turns.guess(game.code, anns_rule)),
+      () => bo.post_call(Server.turns.guess(game.code, other_rule)),
+    )
+    game.clerk.send(Server.absence.call_off(game.code))
+    for outsider in [game.clerk, cy] { probe(outsider, game.code, 7, game.id_of(0)) }
+  })
+}
+
+// These calls have several arguments that must agree, so two_worlds can't make them up.
+fn probe(outsider: TestClient, code: Str, round: Int, player_id: Str) {
+  _ = outsider.post_call(Server.turns.hand_in(code, round, "fig"))
+  _ = outsider.post_call(Server.turns.guess(code, anns_rule))
+  _ = outsider.post_call(Server.absence.mark_away(code, round, player_id))
+}
+
+// ## Practice games
+
+port Rigging {
+  choose(rule: Rule)
+}
+
+// Has the app draw the rule that a test chooses, and always the same walk-ins.
+shared type RiggedDraws { rule: Rule = anns_rule }
+
+RiggedDraws is Rigging {
+  fn choose(edit self, rule: Rule) { @rule = rule }
+}
+
+RiggedDraws is Random {
+  fn below(self, n: Int) -> Int {
+    if n == all_rules.size { return all_rules.find(@rule) else panic("it's on the menu") }
+    if n == Int.max_value() { walk_in_seed } else { Random.below(n) }
+  }
+
+  forward bytes
+}
+
+// With this seed, no two tickets in a round of these words start with the same letter. If the stock
+// changes, it may take another.
+const walk_in_seed = 1
+const practice_words = ["xa", "xb", "xc", "xd", "xe", "xf"]
+
+// two_worlds needs someone who can tell the worlds apart, so Ann starts a game with the same rule.
+fn practice_with(rule: Rule, game: Party) -> Reply {
+  Rigging.choose(rule)
+  _ = game.players[0].send(Server.practice.start())
+  game.clerk.post_call(Server.lobby.start(game.code, rule))
+}
+
+// Returns Bo, and the code of his practice game, which has one of these rules.
+fn secretly_practicing(edit worlds: Worlds, one: Rule, other: Rule) -> (TestClient, Text) {
+  game = gathered(["bo", "cy"])
+  bo = game.players[0]
+  _ = worlds.secretly_either(
+    owner: game.clerk,
+    outsiders: [bo],
+    () => practice_with(one, game),
+    () => practice_with(other, game),
+  )
+  (bo, bo.send(Server.practice.start()))
+}
+
+fn play_six_rounds(player: TestClient, code: Str) {
+  for i, word in practice_words { player.send(Server.turns.hand_in(code, i + 1, word)) }
+}
+
+// Without this, the next two tests could pass with the same rule in both worlds.
+test "a practice game has the rule that was drawn for it" with scenarios {
+  with Random, Rigging = RiggedDraws {} {
+    play(() => {
+      (bo, rule) = (joined("bo"), each(anns_rule, other_rule))
+      Rigging.choose(rule)
+      code = bo.send(Server.practice.start())
+      play_six_rounds(bo, code)
+      bo.send(Server.turns.guess(code, anns_rule))
+      expect bo.send(Server.games.visit(code)) is :inside(shown) and shown.rule == rule
+    })
+  }
+}
+
+test "nothing tells a player the rule of a new practice game" with scenarios {
+  set_time_limit(5m)
+  with Random, Rigging = RiggedDraws {} {
+    two_worlds.run(play, worlds => {
+      (bo, code) = secretly_practicing(edit worlds, anns_rule, other_rule)
+      _ = bo.post_call(Server.turns.guess(code, anns_rule))
+    })
+  }
+}
+
+test "nothing tells a practice game's second test, if six rounds never needed it" with scenarios {
+  set_time_limit(5m)
+  rule = Rule { first: :first_z_to_a, second: :longest }
+  ends_the_game: [Str] = ["POST /_calls/turns/guess"]  // and so is meant to show the rule
+  with Random, Rigging = RiggedDraws {} {
+    two_worlds.run(play, worlds => {
+      (bo, code) = secretly_practicing(edit worlds, rule, rule.with_second(:fewest_vowels))
+      play_six_rounds(bo, code)
+    }, except: ends_the_game)
+  }
+}
