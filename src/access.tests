@@ -103,3 +103,17 @@ test "nobody is sent another's email address" with scenarios {
     }
   })
 }
+
+// The first test in this file lets off games.visit, so this says just what a stranger gets from it.
+test "a code shows a stranger only an invitation, and after the start it's like any wrong code"
+    with scenarios {
+  play(() => {
+    (game, mal) = (gathered(["bo", "cy"]), joined("mal"))
+    expect mal.post_call(Server.games.visit(game.code)).body.replace(game.code, "CODE")
+      == `{"invited":{"code":"CODE","clerk":"ann","player_count":2,"is_full":false}}`
+    game.start()
+    (real, wrong) =
+      (mal.post_call(Server.games.visit(game.code)), mal.post_call(Server.games.visit("000000")))
+    expect real.status() == 404 and real.body == wrong.body
+  })
+}

@@ -161,3 +161,21 @@ test "nothing tells a practice game's second test, if six rounds never needed it
     }, except: ends_the_game)
   }
 }
+
+// ## New exports
+
+// The proofs name each export, so they'd pass without a new one. Add it to them, and then here.
+test "secrecy.stet covers every call but those about accounts" with scenarios {
+  about_accounts: [Str] = ["account", "reset"]
+  play(() => {
+    exports = scenarios.served_routes()
+      .filter_map(((_, path)) => Text(try path.strip_prefix("/_calls/")))
+      .filter(name => name.has('/') and not about_accounts.has(name.cut('/').0))
+    expect exports.sorted() == [
+      "absence/call_off", "absence/mark_away", "absence/set_away", "games/visit",
+      "lobby/join", "lobby/leave", "lobby/open", "lobby/open_next", "lobby/remove_player",
+      "lobby/start",
+      "my_games/current", "my_games/past", "practice/start", "turns/guess", "turns/hand_in",
+    ]
+  })
+}
