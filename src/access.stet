@@ -173,6 +173,8 @@ pub fn queue_to_call(db: State, code: Str, walk_in_words: [Word]) -> List<Ticket
   })
 
   walk_ins = walk_in_words.map(word => Ticket { word, player_id: none })
+
+  // At no step does a player have more tickets than seats in the game.
   prove every id: Text {
     tickets.count(it => it.player_id == id) <= game.players.count(it => it == id)
   }

@@ -115,7 +115,7 @@ pub fn game_view(db: State, user: User, code: Str, game: Game) -> GameView {
   }
 }
 
-pub fn player_view(db: State, user: User, code: Str, game: Game, id: Str) -> Player {
+fn player_view(db: State, user: User, code: Str, game: Game, id: Str) -> Player {
   Player {
     id,
     name: name_of(db, id),

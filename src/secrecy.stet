@@ -194,15 +194,6 @@ proof fn same_standings(a: State, b: State, user: User, code: Text, game: Game) 
   }
 
   prove shows_the_same(a, b, user, code, game)
-
-  if access.visible_rule(a, user, code) is some(answer) {
-    prove every id: Text {
-      identical(
-        standings.of_player(a, user, code, game, answer, id),
-        standings.of_player(b, user, code, game, answer, id),
-      )
-    }
-  }
 }
 
 proof fn same_view(a: State, b: State, user: User, code: Text, game: Game) {
@@ -213,13 +204,6 @@ proof fn same_view(a: State, b: State, user: User, code: Text, game: Game) {
   }
 
   same_standings(a, b, user, code, game)
-  prove shows_the_same(a, b, user, code, game)
-  prove every id: Text {
-    identical(
-      games.player_view(a, user, code, game, id),
-      games.player_view(b, user, code, game, id),
-    )
-  }
 }
 
 proof fn same_current_game(a: State, b: State, user: User, code: Text, game: Game) {

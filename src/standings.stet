@@ -29,7 +29,7 @@ pub fn of_game(db: State, user: User, code: Str, game: Game) -> List<Standing> {
   placed(game.players.map(id => of_player(db, user, code, game, answer, id)))
 }
 
-pub fn of_player(db: State, user: User, code: Str, game: Game, answer: Rule, id: Str) -> Standing {
+fn of_player(db: State, user: User, code: Str, game: Game, answer: Rule, id: Str) -> Standing {
   guess = access.visible_guess(db, user, code, id)
   (points, bonus) = (game.points(id), terms.bonus(answer, guess))
   Standing { id, name: name_of(db, id), points, guess, bonus, total: points + bonus }
@@ -59,6 +59,8 @@ fn placed(rows: [Standing]) -> List<Standing> {
     rows.map(row => Standing { ..row, place: 1 + rows.count(other => other.total > row.total) })
   spec unsorted = with_places
   sorted = with_places.sorted_by(row => row.place)
+
+  // Placing and sorting change neither who is listed, nor how many beat any total.
   proof permutation_map(sorted, unsorted, row => row.id)
   prove unsorted.map(row => row.id) == rows.map(row => row.id)
   prove every total: Int {
