@@ -8,6 +8,7 @@ The brief is silent on these, so each has an answer for now.
 - **What if the clerk walks off too?** Rounds are called without them. But only they can mark someone else away, so if a player has also gone, the game waits, and the others have to open a new one.
 - **Does a word have to be real?** There's no dictionary, so that's left to the friends.
 - **Does the clerk name the rule, or score?** No. "Everyone" is taken to mean the players.
+- **Is a six-character code enough to keep strangers out?** There are about 309 million, and one account can try about 100 a second. So it would take five weeks to try them all, but with 100 waiting rooms open it would find one in about nine hours, and sooner with more accounts. For now, the clerk can remove a stranger, or call the game off and open another.
 
 ## Rules that always hold
 
@@ -26,11 +27,12 @@ The brief is silent on these, so each has an answer for now.
 
 ### Fair play
 - The clerk can't alter the rule after starting.
-- The clerk and the players stay the same once the game has started.
+- The clerk, the players and the number of walk-ins stay the same once the game has started. Nobody is in a game twice.
 - I have one ticket in each round, and it's called just as I handed it in.
 - Calls follow the first test, then the second, then the alphabet.
 - The middle ticket earns a point. With an even count, both middle tickets do.
-- A round that has been called never changes.
+- A round is called, or a game finished, as soon as all are in.
+- A round that has been called never changes, and none is added to a game that's called off.
 - The guesses come after exactly six rounds, and nobody guesses after seeing the answer.
 
 ## Other rules
@@ -51,3 +53,4 @@ The brief is silent on these, so each has an answer for now.
 - After a game, the first to offer is the next clerk. Everyone in the old game sees an invitation until the new one starts.
 - I can be the clerk of up to 20 unfinished games. A game has no deadline.
 - A name has up to 30 characters, needn't be unique, and can be changed. Old games then show the new one.
+- My account can make 250 calls at once and then 50 a second, and any more are refused. The queries that keep my screens up to date have the same allowance again, and wait.

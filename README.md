@@ -14,22 +14,27 @@ These need Node 22.15 or later, and the scripts need Python 3 and Chromium. The 
 
 ## What's proved, and what's only tested
 
-The proofs take Stet's store on trust. "All are in" leaves out a player who is away.
+The proofs take Stet's store and its sign-in on trust, and say nothing of a call that panics. They stop at what the server sends, so none is about the page. "All are in" leaves out a player who is away, and needs at least one ticket or guess.
 
-**Proved for every change that the server can make** (src/state.stet, src/fair_play.stet):
-- The clerk can't alter the rule after starting.
-- No round is called until all its tickets are in, and no game is finished until all its guesses are.
+**Proved for every change that the server can make** (src/state.stet, src/fair_play.stet, src/validity.stet):
+- A game has up to 12 players, and none of them twice. It starts with a rule, a player and two tickets a round.
+- After the start, its clerk, rule, players and number of walk-ins never change.
 - A player hands in only their own ticket, for the open round, and only their own guess, before the answer is shown.
-- A round that has been called never changes, and nor do the clerk and the players of a game that has started.
+- A round is called as soon as all its tickets are in, and a game is finished as soon as all its guesses are. Neither happens sooner.
+- A saved round follows its own game's rule: the first test, then the second, then the alphabet. Each player who handed in a ticket is called once, for that word. The twelve tests are defined again for this, apart from the code that sorts and measures (share/calling.stet, share/letters.stet).
+- A round that has been called never changes, and none is added to a game that's called off.
 - Only the clerk starts a game from its waiting room, calls it off, removes another player or marks them away.
 
-**Proved of the functions that decide:**
-- A round's queue has every ticket that was handed in, and no player is called for a word that isn't theirs (src/access.stet).
-- Sorting follows the first test, then the second, then the alphabet, and exactly the words in the middle score (share/calling.stet). Measuring a word, such as counting its vowels, is only tested. That a saved round is in its own rule's order is checked on every save.
-- What the server sends for a game's screen doesn't depend on anyone else's uncalled word, on their guess before the finish, or, unless you're the clerk, on the rule before the game is over (src/secrecy.stet). The order of the called tickets is of course a clue. That the other calls give none of these away is only tested.
-- First place goes to exactly those whose total nobody beat (src/standings.stet). Adding up the points and the bonus is only tested.
+**Proved of the calls that there are today:**
+- Joining, starting, handing in, guessing, stepping away or back, marking away and calling off are accepted exactly when the rules allow, and save what was asked (src/lobby.stet, src/turns.stet, src/absence.stet). Turning what was typed into a word is only tested, and the run-time checks below come after this.
+- Those in a game are sent its saved words in their order, with just the middle ones scoring, and each player's points. At the finish each player has one row, with the right bonus, total and place (src/games.stet, src/standings.stet). The names beside them, and the results on the first screen, are only tested.
+- Anyone else who opens a game's screen gets an invitation until it starts, and then a refusal.
+- A game's screen, the lists of games and every refusal about a game are the same whatever the secrets are (src/secrecy.stet). Those are anyone else's uncalled word, their guess unless the game was finished, and, unless you're the clerk, the rule until the game is over. That includes practice games and those that are called off. It leaves out how long a reply takes, the code of a newly opened game and the calls about accounts.
+- Starting, handing in, guessing and going away copy no secret to where others can see it, except by calling a round. The order of the called tickets is of course a clue. That the other calls copy none is only tested.
 
-**Only tested:** that a valid move is accepted and the game goes on, that strangers are kept out, accounts, the lists of games, lost replies, crashes and restarts, and all that the page shows.
+**Checked on every save, but not proved:** that a round has its game's number of walk-ins, that identical words are called in the order that their players joined, that a clerk isn't also a player, that the guesses come after exactly six rounds, and that nobody sets another's name.
+
+**Only tested:** the limits on calls and on open games, that leaving, removing a player and opening a game work, the walk-ins' words, that each label on the menu names the right test, accounts and email addresses, which games are listed, lost replies, races, crashes and restarts, and all that the page shows.
 
 ## Finding your way
 - share/ has the menu, the calling order and the scoring, which both sides use.
