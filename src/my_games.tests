@@ -42,3 +42,18 @@ test "results are listed newest first, without the games that never had a round"
     expect di.is_visible("The rule was")
   })
 }
+
+test "a long game's result is listed, however many quicker ones were played meanwhile" {
+  play(() => {
+    slow = party.started(["bo", "cy", "di"])
+    slow.play_six_rounds()
+    for _ in 0..20 {
+      wait(10m)
+      party.practice_to_the_end(slow.players[0])
+    }
+
+    wait(10m)
+    for seat in 0..3 { slow.guess(seat, party.anns_rule) }
+    expect slow.players[0].send(Server.my_games.past()).find_where(it => it.code == slow.code) == 0
+  })
+}

@@ -6,6 +6,7 @@ import ../share/menu { Rule }
 import ./account { joined }
 import ./games { GameView }
 import ./lobby
+import ./practice
 import ./turns
 
 pub data Party { code: Text, clerk: TestClient, players: List<TestClient> }
@@ -63,6 +64,16 @@ pub fn finished() -> Party {
   game.guess(1, anns_rule.with_second(:longest))
   game.guess(2, anns_rule.with_first(:fewest_vowels))
   game
+}
+
+// No walk-in has any of these words, so none is refused as already called.
+pub fn practice_to_the_end(player: TestClient) {
+  code = player.send(Server.practice.start())
+  for i, word in ["fig", "pear", "kiwi", "plum", "lime", "mango"] {
+    player.send(Server.turns.hand_in(code, i + 1, word))
+  }
+
+  player.send(Server.turns.guess(code, anns_rule))
 }
 
 pub fn Party.seen_by(self, person: TestClient) -> GameView {
