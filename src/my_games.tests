@@ -1,9 +1,10 @@
+import random
 import test_tabs { css }
 import server/scenarios { wait }
 import ./absence
 import ./account { joined }
 import ./main { play }
-import ./party
+import ./party { Party }
 
 with scenarios, test_tabs
 
@@ -55,5 +56,42 @@ test "a long game's result is listed, however many quicker ones were played mean
     wait(10m)
     for seat in 0..3 { slow.guess(seat, party.anns_rule) }
     expect slow.players[0].send(Server.my_games.past()).find_where(it => it.code == slow.code) == 0
+  })
+}
+
+type Ending = last_guess | stepping_away | marking_away | calling_off
+
+// The game is only waiting for Di's guess.
+fn end_by(ending: Ending, game: Party) {
+  match ending {
+    :last_guess => game.guess(2, party.anns_rule)
+    :stepping_away => game.players[2].send(Server.absence.set_away(game.code, true))
+    :marking_away => game.clerk.send(Server.absence.mark_away(game.code, 7, game.id_of(2)))
+    :calling_off => game.clerk.send(Server.absence.call_off(game.code))
+  }
+}
+
+test "results are listed by when their games ended, in whatever order and way that was" {
+  seed = each(0..6)
+  play(() => {
+    var dice = random.new(seed), latest_first = List<Text>()
+    (ann, friends) = (joined("ann"), ["bo", "cy", "di"].map(name => joined(name)))
+    under_way = List.filled_by(Ending.all.size, _ => party.of(ann, friends))
+    endings = dice.sample(Ending.all, under_way.size)
+    for game in dice.sample(under_way, under_way.size) {
+      wait(1m)
+      game.start()
+      game.play_six_rounds()
+      for seat in 0..2 { game.guess(seat, party.anns_rule) }
+    }
+
+    for i, game in dice.sample(under_way, under_way.size) {
+      wait(1m)
+      end_by(endings[i], game)
+      latest_first.insert(0, game.code)
+      for person in [ann, friends[0]] {
+        expect person.send(Server.my_games.past()).map(it => it.code) == latest_first
+      }
+    }
   })
 }
