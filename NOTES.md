@@ -49,7 +49,7 @@ The brief is silent on these, so each has an answer for now.
 - A game that's called off has no winner. Its rule is shown, but the tickets and guesses that were still hidden never are.
 - In a practice game the app is the clerk, with a random rule and four walk-ins. Each person has one under way at a time, and nobody else can join it.
 - What I cross out on the menu stays in my browser, and doesn't limit my guess.
-- The first screen lists my unfinished games, and my last 20 results. Older ones stay at their addresses. A game that's called off before its first call isn't listed.
+- The first screen lists my unfinished games, and the results of the 20 that ended last. Older ones stay at their addresses. A game that's called off before its first call isn't listed.
 - After a game, the first to offer is the next clerk. Everyone in the old game sees an invitation until the new one starts.
 - I can be the clerk of up to 20 unfinished games. A game has no deadline.
 - A name has up to 30 characters, needn't be unique, and can be changed. Old games then show the new one.

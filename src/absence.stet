@@ -15,13 +15,13 @@ export mutation set_away(edit db: State, edit tx: Tx, code: Text, is_away: Bool)
       and found.players.has(tx.user_id))
   claim if succeeds { db.games.row(code)?.away.has(tx.user_id) == is_away }
   claim if succeeds {
-    turns.shows_only_presence(old db, db, code, tx.user_id, is_away)
+    turns.shows_only_presence(old db, db, code, tx.user_id, is_away, tx.now)
   }
 
   game = access.game_for(db, tx.user_id, code, :set_away)
   if game.is_practice() { fail calls.invalid("A practice game always waits for you.") }
   db.games.put(code, game.with_away(tx.user_id, is_away))
-  turns.move_on(edit db, code)
+  turns.move_on(edit db, code, tx.now)
 }
 
 // `round` is the one on the clerk's screen. If the player has acted since, they aren't away.
@@ -38,7 +38,9 @@ export mutation mark_away(edit db: State, edit tx: Tx, code: Text, round: Int, p
     db.games.row(code) is some(saved) and saved.away.has(player_id)
   }
 
-  claim if succeeds { turns.shows_only_presence(old db, db, code, player_id, true) }
+  claim if succeeds {
+    turns.shows_only_presence(old db, db, code, player_id, true, tx.now)
+  }
 
   game = access.game_for(db, tx.user_id, code, :mark_away)
   if not game.players.has(player_id) { fail calls.invalid("They aren't in this game.") }
@@ -47,7 +49,7 @@ export mutation mark_away(edit db: State, edit tx: Tx, code: Text, round: Int, p
   }
 
   db.games.put(code, game.with_away(player_id, true))
-  turns.move_on(edit db, code)
+  turns.move_on(edit db, code, tx.now)
 }
 
 export mutation call_off(edit db: State, edit tx: Tx, code: Text) {
@@ -58,5 +60,5 @@ export mutation call_off(edit db: State, edit tx: Tx, code: Text) {
   claim if succeeds { db.games.row(code)?.stage == :called_off }
 
   game = access.game_for(db, tx.user_id, code, :call_off)
-  db.games.put(code, Game { ..game, stage: :called_off })
+  db.games.put(code, Game { ..game, stage: :called_off, ended_at: tx.now })
 }

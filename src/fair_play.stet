@@ -68,6 +68,12 @@ pub fn waits_for_guesses(after: State, code: Str, earlier: Game?, later: Game?) 
   game.stage is not :finished or earlier?.stage == :finished or after.has_all_guesses(code, game)
 }
 
+pub fn dates_its_end(now: Moment, earlier: Game?, later: Game?) -> Bool {
+  game = later else return false
+  if game.stage.is_over() and earlier?.stage != game.stage { return game.ended_at == now }
+  game.ended_at == earlier?.ended_at
+}
+
 pub fn calls_fairly(after: State, code: Str, earlier: Game?, later: Game?) -> Bool {
   game = later else return false
   if game.rounds.size == (earlier?.rounds.size else 0) { return true }

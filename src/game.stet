@@ -16,6 +16,7 @@ pub data Game {
   walk_ins: WalkIns = 0,
   rounds: List<Round> = [],
   next_code: Text? = none,  // the game that its people were invited to afterward
+  ended_at: Moment? = none,
 } where not (clerk_id is some(id) and players.has(id)) and suits_stage(stage, rounds.size)
 
 fn suits_stage(stage: Stage, rounds_called: Int) -> Bool {
@@ -47,6 +48,9 @@ pub fn Game.after_calling(self, queue: List<Ticket>) -> Game {
   stage: Stage = if @round() == round_count { :guessing } else { :rounds }
   Game { ..self, stage, rounds: @rounds + [Round { queue }] }
 }
+
+// An early release didn't save when a game ended.
+pub fn Game.result_date(self) -> Moment { @ended_at else @opened_at }
 
 pub fn Game.with_away(self, player_id: Str, is_away: Bool) -> Game {
   var away = @away.filter(id => id != player_id)

@@ -21,7 +21,7 @@ pub data CurrentGame {
 // A game that was called off has no winners, and a clerk has no total.
 pub data PastGame {
   key code: Text,
-  opened_at: Moment,
+  ended_at: Moment,
   clerk: Text,
   winners: List<Text>,
   my_total: Int?,
@@ -56,7 +56,7 @@ pub fn past_game(db: State, user: User, code: Str, game: Game) -> PastGame {
   rows = standings.of_game(db, user, code, game)
   PastGame {
     code,
-    opened_at: game.opened_at,
+    ended_at: game.result_date(),
     clerk: clerk_name(db, game),
     winners: rows.filter(row => row.place == 1).map(row => row.name),
     my_total: rows.first_where(row => row.id == user.id)?.total,

@@ -3,6 +3,7 @@ import test_tabs { css }
 import server/scenarios { wait }
 import ./absence
 import ./account { joined }
+import ./game { Round }
 import ./main { play }
 import ./party { Party }
 
@@ -94,4 +95,20 @@ test "results are listed by when their games ended, in whatever order and way th
       }
     }
   })
+}
+
+test "a result that was saved with no end is listed by when its game was opened" {
+  opened_at = Moment.epoch()
+  undated = Game {
+    clerk_id: "ann",
+    opened_at: opened_at + 2h,
+    stage: :called_off,
+    rounds: [Round { queue: [] }],
+  }
+
+  var db = State {}
+  db.games.insert("A", undated)
+  db.games.insert("B", Game { ..undated, opened_at, ended_at: opened_at + 3h })
+  db.games.insert("C", Game { ..undated, opened_at, ended_at: opened_at + 1h })
+  expect access.past_games(db, "ann").map(it => it.0) == ["B", "A", "C"]
 }

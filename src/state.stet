@@ -14,7 +14,7 @@ import ./validity { is_valid }
 pub type UserName = Text
   where not it.is_blank() and it.char_count() <= 30, "Enter a name of up to 30 characters."
 
-// Both are by each person in the game, and then by when it was opened.
+// Both are by each person in the game, and then by when it was opened, or when it ended.
 pub data GameIndexes { current: store.Index<(Text, Moment)>, past: store.Index<(Text, Moment)> }
 
 pub GameIndexes is store.Indexes<Text, Game> {
@@ -23,7 +23,7 @@ pub GameIndexes is store.Indexes<Text, Game> {
       if not game.stage.is_over() {
         @current.add((user_id, game.opened_at))
       } else if not game.rounds.is_empty() {
-        @past.add((user_id, game.opened_at))
+        @past.add((user_id, game.result_date()))
       }
     }
   }
@@ -62,6 +62,7 @@ pub State is saved_state.Stored {
   fn rules(before: State, after: State, edit tx: saved_state.Tx) {
     State { names, games, secret_rules, tickets, guesses } = after
     user_id = copy tx.user_id
+    now = tx.now
 
     only_own_name = names.all_changes(before.names, (id, _, _) => id == user_id)
     tx.guard_rule("nobody sets someone else's name", only_own_name)
@@ -156,6 +157,15 @@ pub State is saved_state.Stored {
       ),
     )
     proved require all_guesses
+
+    dated_end = tx.keeps_rule(
+      "a game records when it ended",
+      games.all_changes(
+        before.games,
+        (_, earlier, later) => fair_play.dates_its_end(now, earlier, later),
+      ),
+    )
+    proved require dated_end
 
     if not tx.skips_proof {
       // So the invariants below never have to stop a change.

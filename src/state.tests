@@ -213,7 +213,21 @@ test "only the clerk decides for others" {
   expect is_only_for_the_clerk(with_a_rule, game => { game.stage = :rounds })
   expect is_only_for_the_clerk(in_lobby(), game => game.players.truncate(1))
   expect is_only_for_the_clerk(in_first_round(), game => game.away.push("cy"))
-  expect is_only_for_the_clerk(in_first_round(), game => { game.stage = :called_off })
+  expect is_only_for_the_clerk(in_first_round(), call_off)
+}
+
+fn call_off(edit game: Game) {
+  game = Game { ..game, stage: :called_off, ended_at: Moment.epoch() }
+}
+
+test "a game records when it ended" {
+  name = "a game records when it ended"
+  var db = in_first_round()
+  expect broken_rule(db, "ann", it => change_game(edit it, game => { game.stage = :called_off }))
+    == name
+  change_game(edit db, call_off)
+  expect broken_rule(db, "ann", it => change_game(edit it, game => { game.ended_at = none }))
+    == name
 }
 
 // ## Invariants

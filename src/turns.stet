@@ -3,7 +3,6 @@ import calls
 import server/backend { Tx }
 import server/private_rows { Private }
 import ../share/menu { Rule }
-import ../share/terms { Stage }
 import ../share/words
 import ./access
 import ./game { Game }
@@ -27,7 +26,7 @@ export mutation hand_in(edit db: State, edit tx: Tx, code: Text, round: Int, wor
     unsealed(db.tickets.row((code, round, tx.user_id))) == words.parse(word)
   }
 
-  claim if succeeds { shows_only_presence(old db, db, code, tx.user_id, false) }
+  claim if succeeds { shows_only_presence(old db, db, code, tx.user_id, false, tx.now) }
 
   game = access.game_for(db, tx.user_id, code, :hand_in)
   if round != game.round() {
@@ -43,7 +42,7 @@ export mutation hand_in(edit db: State, edit tx: Tx, code: Text, round: Int, wor
 
   db.tickets.put((code, round, tx.user_id), Private(tx.user_id, parsed))
   db.games.put(code, game.with_away(tx.user_id, false))
-  move_on(edit db, code)
+  move_on(edit db, code, tx.now)
 }
 
 // allow(mass-assignment): A player chooses all of their guess.
@@ -54,23 +53,23 @@ export mutation guess(edit db: State, edit tx: Tx, code: Text, rule: Rule) {
       and found.stage is :guessing
       and found.players.has(tx.user_id))
   claim if succeeds { unsealed(db.guesses.row((code, tx.user_id))) == rule }
-  claim if succeeds { shows_only_presence(old db, db, code, tx.user_id, false) }
+  claim if succeeds { shows_only_presence(old db, db, code, tx.user_id, false, tx.now) }
 
   game = access.game_for(db, tx.user_id, code, :guess)
   db.guesses.put((code, tx.user_id), Private(tx.user_id, rule))
   db.games.put(code, game.with_away(tx.user_id, false))
-  move_on(edit db, code)
+  move_on(edit db, code, tx.now)
 }
 
 // Calls the round, or finishes the game, if there's nobody left to wait for.
-pub fn move_on(edit db: State, code: Str) {
+pub fn move_on(edit db: State, code: Str, now: Moment) {
   game = db.games.get(code) else return
   if access.queue_to_call(db, code, walk_ins.draw(game)) is some(queue) {
     db.games.put(code, game.after_calling(queue))
   }
 
   if game.stage is :guessing and db.has_all_guesses(code, game) {
-    db.games.put(code, Game { ..game, stage: :finished })
+    db.games.put(code, Game { ..game, stage: :finished, ended_at: now })
   }
 }
 
@@ -81,6 +80,7 @@ pub spec fn shows_only_presence(
   code: Text,
   player_id: Str,
   is_away: Bool,
+  now: Moment,
 ) -> Bool {
   found = before.games.row(code) else return false
   saved = after.games.row(code) else return false
@@ -99,11 +99,9 @@ pub spec fn shows_only_presence(
     return saved.rounds.size == round and saved.players == found.players
   }
 
-  stage: Stage = if found.stage is :guessing and after.has_all_guesses(code, saved) {
-    :finished
-  } else {
-    found.stage
+  if found.stage is :guessing and after.has_all_guesses(code, saved) {
+    return identical(saved, Game { ..found, away: saved.away, stage: :finished, ended_at: now })
   }
 
-  identical(saved, Game { ..found, stage, away: saved.away })
+  identical(saved, Game { ..found, away: saved.away })
 }

@@ -31,15 +31,15 @@ view GameLink(game: CurrentGame) {
   </a>
 }
 
-data PastRow { code: Text, opened_at: Moment, clerk: Text, winners: Text, my_total: Int? }
+data PastRow { code: Text, ended_at: Moment, clerk: Text, winners: Text, my_total: Int? }
 
 PastRow is fields.Fields
 
 fn past_row(game: PastGame) -> PastRow {
-  PastGame { code, opened_at, clerk, winners, my_total } = game
+  PastGame { code, ended_at, clerk, winners, my_total } = game
   PastRow {
     code,
-    opened_at,
+    ended_at,
     clerk,
     my_total,
     winners: if winners.is_empty() { "Called off" } else { winners.join(" & ") },
@@ -50,7 +50,7 @@ pub view PastGames(games: List<PastGame>) {
   live rows = games.map(past_row)
   live columns = [
     column("code", "Game", sortable: false),
-    column("opened_at", "Opened"),
+    column("ended_at", "Ended"),
     column("clerk", "Clerk"),
     column("winners", "Winner", cell_class: "wrap"),
     column("my_total", "Your score"),
@@ -63,7 +63,7 @@ pub view PastGames(games: List<PastGame>) {
       view cell(row, field) {
         match field {
           "code" => <a class="row-link" href="/games/{row.code}">{row.code}</a>
-          "opened_at" => <RelativeTime at={row.opened_at} is_past={true}/>
+          "ended_at" => <RelativeTime at={row.ended_at} is_past={true}/>
           "my_total" if row.my_total is none => <span class="result">"–"</span>
           else => <span class="result">"{@table.cell_text(row, field)}"</span>
         }
