@@ -5,6 +5,7 @@ import ./account { join_by_form, joined }
 import ./main { play }
 import ./party { anns_rule, finished, gathered, refusal, started }
 import ./absence
+import ./practice
 
 with scenarios
 
@@ -155,5 +156,31 @@ test "a friend with no account follows the link, signs up and finds the invitati
     join_by_form(tab, "bo")
     tab.click("Join the line")
     expect tab.is_visible("ann is choosing a secret rule")
+  })
+}
+
+// That's a game every two minutes for a waking day, which is more than anyone plays.
+test "an account can open 500 games in a day, and no more by any route" {
+  set_time_limit(5m)
+  play(() => {
+    (mal, bo) = (joined("mal"), joined("bo"))
+    party.practice_to_the_end(mal)
+    var code = ""
+    for _ in 1..500 {
+      wait(100ms)  // to stay within the limit on calls
+      code = mal.send(Server.lobby.open())
+      mal.send(Server.absence.call_off(code))
+    }
+
+    openings = [Server.lobby.open(), Server.lobby.open_next(code), Server.practice.start()]
+    wait(23h)
+    for opening in openings {
+      expect mal.send(opening) fails e
+        and e.message == "You've opened 500 games in a day. Try again tomorrow."
+    }
+
+    mal.send(Server.lobby.join(bo.send(Server.lobby.open())))
+    wait(1h)
+    for opening in openings { _ = mal.send(opening) }
   })
 }
