@@ -14,11 +14,15 @@ import ./validity { is_valid }
 pub type UserName = Text
   where not it.is_blank() and it.char_count() <= 30, "Enter a name of up to 30 characters."
 
-// Both are by each person in the game, and then by when it was opened, or when it ended.
-pub data GameIndexes { current: store.Index<(Text, Moment)>, past: store.Index<(Text, Moment)> }
+pub data GameIndexes {
+  opened: store.Index<(Text, Moment)>,   // by who opened it, and when
+  current: store.Index<(Text, Moment)>,  // by each person in it, and when it was opened
+  past: store.Index<(Text, Moment)>,     // by each person in it, and when it ended
+}
 
 pub GameIndexes is store.Indexes<Text, Game> {
   fn add_keys(edit self, _code: Text, game: Game) {
+    if game.opener() is some(user_id) { @opened.add((user_id, game.opened_at)) }
     for user_id in game.people() {
       if not game.stage.is_over() {
         @current.add((user_id, game.opened_at))
@@ -75,6 +79,15 @@ pub State is saved_state.Stored {
       ),
     )
     proved require same_clerk
+
+    tx.guard_rule(
+      "nobody opens more than a day's share of games",
+      games.all_changes(
+        before.games,
+        (_, earlier, later) => earlier is not none
+          or (later?.opened_at == now and after.opened_in_a_day(user_id, now) <= max_games_a_day),
+      ),
+    )
 
     fixed_rule = tx.keeps_rule(
       "the clerk sets the rule at the start, and can't alter it",
@@ -191,6 +204,14 @@ pub State is saved_state.Stored {
     )
     proved require if is_valid(before) and checks.have_passed() { is_valid(after) }
   }
+}
+
+// Every game is kept for good, so without this, one account could fill the store.
+pub const max_games_a_day = 500
+
+// How many games they've opened in the 24 hours up to now.
+pub fn State.opened_in_a_day(self, user_id: Str, now: Moment) -> Int {
+  @games.all_by(it => it.opened).under(user_id).after((user_id, now - 24h)).count()
 }
 
 // All are in once someone's is, and nobody is missing but those who are away.

@@ -86,6 +86,16 @@ test "nobody opens a game for another, or takes one over" {
     == "nobody opens a game for another, or takes one over"
 }
 
+test "nobody opens more than a day's share of games" {
+  name = "nobody opens more than a day's share of games"
+  var before = State {}
+  for number in 0..500 { before.games.insert("{number}", new_game("ann")) }
+  expect broken_rule(before, "bo", db => db.games.put("G", new_game("bo"))) is none
+  expect broken_rule(before, "ann", db => db.games.put("G", new_game("ann"))) == name
+  backdated = Game { ..new_game("ann"), opened_at: Moment.epoch() - 48h }
+  expect broken_rule(before, "ann", db => db.games.put("G", backdated)) == name
+}
+
 test "the clerk sets the rule at the start, and can't alter it" {
   name = "the clerk sets the rule at the start, and can't alter it"
   other = Private("ann", shortest_first.with_first(:longest))
