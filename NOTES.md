@@ -51,6 +51,6 @@ The brief is silent on these, so each has an answer for now.
 - What I cross out on the menu stays in my browser, and doesn't limit my guess.
 - The first screen lists my unfinished games, and the results of the 20 that ended last. Older ones stay at their addresses. A game that's called off before its first call isn't listed.
 - After a game, the first to offer is the next clerk. Everyone in the old game sees an invitation until the new one starts.
-- I can be the clerk of up to 20 unfinished games. A game has no deadline.
+- I can be the clerk of up to 20 unfinished games, and open up to 500 in any 24 hours, counting practice games. A game has no deadline.
 - A name has up to 30 characters, needn't be unique, and can be changed. Old games then show the new one.
 - My account can make 250 calls at once and then 50 a second, and any more are refused. The queries that keep my screens up to date have the same allowance again, and wait.

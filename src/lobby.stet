@@ -8,7 +8,7 @@ import ../share/terms { WalkIns }
 import ./access
 import ./game { Game }
 import ./games
-import ./state { State, unsealed }
+import ./state { State, max_games_a_day, unsealed }
 
 // Opens a game with the caller as its clerk, and returns its code.
 export mutation open(edit db: State, edit tx: Tx) -> Text { add_game(edit db, tx) }
@@ -36,9 +36,16 @@ fn add_game(edit db: State, tx: Tx) -> Text {
     )
   }
 
+  check_daily_limit(db, tx)
   code = unused_code(db)
   db.games.insert(code, Game { clerk_id: tx.user_id, opened_at: tx.now })
   code
+}
+
+pub fn check_daily_limit(db: State, tx: Tx) {
+  if db.opened_in_a_day(tx.user_id, tx.now) >= max_games_a_day {
+    fail calls.invalid("You've opened {max_games_a_day} games in a day. Try again tomorrow.")
+  }
 }
 
 pub fn unused_code(db: State) -> Text {

@@ -14,6 +14,7 @@ export mutation start(edit db: State, edit tx: Tx) -> Text {
     if game.is_practice() { return copy code }
   }
 
+  lobby.check_daily_limit(db, tx)
   code = lobby.unused_code(db)
   db.games.insert(code, Game {
     clerk_id: none,
