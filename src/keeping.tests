@@ -1,8 +1,10 @@
 // What someone has chosen on the page, but not yet sent, is still there when they come back.
-import test_tabs { BrowserTab, css }
+import test_tabs { BrowserTab, css, open_tab }
 import server/scenarios
+import ../share/menu { Test }
+import ./account { sign_in_by_form }
 import ./main { play }
-import ./party { anns_rule, gathered, started }
+import ./party { Party, anns_rule, gathered, started }
 
 with scenarios, test_tabs
 
@@ -33,5 +35,97 @@ test "a guess is handed in as it was chosen, though the page was reloaded first"
     bo.reload()
     bo.click("Hand in my guess")
     expect game.seen_by(game.players[0]).my_guess == anns_rule
+  })
+}
+
+type Screen = untouched_rule | built_rule | notes | guess_and_notes
+
+fn at_work_on(screen: Screen, game: Party) -> BrowserTab {
+  is_players = screen is :notes | :guess_and_notes
+  if is_players { game.start() }
+  if screen is :guess_and_notes { game.play_six_rounds() }
+  tab = open_tab("/games/{game.code}")
+  sign_in_by_form(tab, if is_players { "bo" } else { "ann" }, "a-password")
+  if screen is :built_rule | :guess_and_notes {
+    choose_anns_rule(tab)
+    tab.type("First test", "Last letter, Z to A")  // which changes the second test too
+  }
+
+  if screen is :built_rule { tab.click("3 walk-ins") }
+  if is_players { tab.click("Cross out Shortest first") }
+  tab
+}
+
+// Every list's choice, and every button that's pressed.
+fn choices(tab: BrowserTab) -> List<Text> {
+  lists = ["First test", "Second test, for ties"].filter(label => tab.is_visible(label))
+  lists.map(label => tab.value(label)) + tab.texts(css("[aria-pressed=true]"))
+}
+
+type Interruption = reload | link_and_back | link_and_link | closed_tab
+
+fn back_from(interruption: Interruption, take tab: BrowserTab) -> BrowserTab {
+  match interruption {
+    :reload => tab.reload()
+    :link_and_back => {
+      tab.click("Your account")
+      tab.back()
+    }
+    :link_and_link => {
+      tab.click("Now Serving Whom")
+      tab.click(css(".current a"))
+    }
+    :closed_tab => {
+      address = tab.address()
+      tab.close()
+      return open_tab(address)
+    }
+  }
+
+  tab
+}
+
+test "each screen's choices outlast each way of leaving it" {
+  (screen, interruption) =
+    (Screen.all[each(0..Screen.all.size)], Interruption.all[each(0..Interruption.all.size)])
+  play(() => {
+    tab = at_work_on(screen, gathered(["bo", "cy", "di"]))
+    as_left = choices(tab)
+    expect not as_left.is_empty()
+    expect choices(back_from(interruption, tab)) == as_left
+  })
+}
+
+test "notes outlast a sign-out, and aren't shown to the next person at the browser" {
+  play(() => {
+    game = gathered(["bo", "cy"])
+    tab = at_work_on(:notes, game)
+    for (name, crossed_out) in [("cy", ""), ("bo", "Shortest")] {
+      tab.click("Sign out")
+      sign_in_by_form(tab, name, "a-password")
+      tab.visit("/games/{game.code}")
+      expect tab.is_visible("The clerk's menu") and choices(tab).join(" ") == crossed_out
+    }
+  })
+}
+
+test "a slow game's notes outlast those of many quicker ones" {
+  set_time_limit(5m)
+  play(() => {
+    game = gathered(["bo", "cy"])
+    tab = at_work_on(:notes, game)
+    for _ in 0..20 {
+      tab.visit("/")
+      tab.click("Practice")
+      for step in ["As first test", "As second test"] {
+        tab.click(step)
+        for choice in Test.all { tab.click("Cross out {choice.label}") }
+      }
+
+      party.practice_to_the_end(game.players[0])
+    }
+
+    tab.visit("/games/{game.code}")
+    expect choices(tab) == ["Shortest"]
   })
 }
