@@ -48,7 +48,8 @@ The brief is silent on these, so each has an answer for now.
 - Players with the same total share their place, so a game can have several winners.
 - A game that's called off has no winner. Its rule is shown, but the tickets and guesses that were still hidden never are.
 - In a practice game the app is the clerk, with a random rule and four walk-ins. Each person has one under way at a time, and nobody else can join it.
-- What I cross out on the menu stays in my browser, and doesn't limit my guess.
+- What I cross out on the menu stays in my browser until the game is over, even if I sign out. It doesn't limit my guess.
+- My browser keeps a rule that I'm building, with its walk-ins, or a guess that I haven't handed in. Signing out erases those.
 - The first screen lists my unfinished games, and the results of the 20 that ended last. Older ones stay at their addresses. A game that's called off before its first call isn't listed.
 - After a game, the first to offer is the next clerk. Everyone in the old game sees an invitation until the new one starts.
 - I can be the clerk of up to 20 unfinished games, and open up to 500 in any 24 hours, counting practice games. A game has no deadline.

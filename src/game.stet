@@ -31,7 +31,9 @@ fn suits_stage(stage: Stage, rounds_called: Int) -> Bool {
 pub fn Game.is_practice(self) -> Bool { @clerk_id is none }
 pub fn Game.is_full(self) -> Bool { @players.size >= terms.max_players }
 
-pub fn Game.opener(self) -> Text? { if @is_practice() { copy @players.first() } else { @clerk_id } }
+pub fn Game.opener(self) -> Text? {
+  if @is_practice() { copy @players.first() } else { @clerk_id }
+}
 
 pub fn Game.people(self) -> List<Text> {
   if @clerk_id is some(clerk_id) { @players + [clerk_id] } else { @players }

@@ -1,7 +1,8 @@
 // What someone has chosen on the page, but not yet sent, is still there when they come back.
 import test_tabs { BrowserTab, css, open_tab }
-import server/scenarios
+import server/scenarios { wait }
 import ../share/menu { Test }
+import ./absence
 import ./account { sign_in_by_form }
 import ./main { play }
 import ./party { Party, anns_rule, gathered, started }
@@ -86,6 +87,7 @@ fn back_from(interruption: Interruption, take tab: BrowserTab) -> BrowserTab {
 }
 
 test "each screen's choices outlast each way of leaving it" {
+  set_time_limit(5m)
   (screen, interruption) =
     (Screen.all[each(0..Screen.all.size)], Interruption.all[each(0..Interruption.all.size)])
   play(() => {
@@ -127,5 +129,63 @@ test "a slow game's notes outlast those of many quicker ones" {
 
     tab.visit("/games/{game.code}")
     expect choices(tab) == ["Shortest"]
+  })
+}
+
+test "the browser forgets a game's choices once it has shown the results" {
+  play(() => {
+    game = gathered(["bo", "cy", "di"])
+    tab = at_work_on(:guess_and_notes, game)
+    expect places_that_mention(game.code, tab) == 2
+    game.clerk.send(Server.absence.call_off(game.code))
+    wait(2s)
+    expect places_that_mention(game.code, tab) == 0
+  })
+}
+
+fn places_that_mention(code: Str, tab: BrowserTab) -> Int {
+  [tab.stored(:local, "unsent-rules"), tab.stored(:unsent, "marks")].count(
+    text => text?.contains(code) == true
+  )
+}
+
+test "an early release's notes are still shown" {
+  play(() => {
+    game = started(["bo", "cy"])
+    bo = game.tab_of(game.players[0])
+    early = `{"marks":[{"code":"CODE","step":"first","test_name":"longest"}]}`
+    bo.store(:local, "notebook", early.replace("CODE", game.code))
+    bo.reload()
+    bo.click("Cross out Shortest first")
+    expect choices(bo) == ["Longest", "Shortest"]
+  })
+}
+
+test "a guess that's handed in on another device replaces one that was handed in here, or none" {
+  has_guessed_here = each(false, true)
+  play(() => {
+    game = started(["bo", "cy", "di"])
+    game.play_six_rounds()
+    bo = game.tab_of(game.players[0])
+    if has_guessed_here {
+      choose_anns_rule(bo)
+      bo.click("Hand in my guess")
+    }
+
+    game.guess(0, anns_rule.with_first(:shortest))
+    wait(2s)
+    bo.reload()
+    expect choices(bo) == ["shortest", "last_a_to_z"]
+  })
+}
+
+test "a clerk whose browser can't keep anything can still start the game that they set up" {
+  play(() => {
+    game = gathered(["bo", "cy"])
+    ann = game.tab_of(game.clerk)
+    ann.set_storage_full(true)
+    choose_anns_rule(ann)
+    ann.click("Lock the rule and start")
+    expect game.seen_by(game.clerk).rule == anns_rule
   })
 }

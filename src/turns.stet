@@ -26,7 +26,9 @@ export mutation hand_in(edit db: State, edit tx: Tx, code: Text, round: Int, wor
     unsealed(db.tickets.row((code, round, tx.user_id))) == words.parse(word)
   }
 
-  claim if succeeds { shows_only_presence(old db, db, code, tx.user_id, false, tx.now) }
+  claim if succeeds {
+    shows_only_presence(old db, db, code, tx.user_id, false, tx.now)
+  }
 
   game = access.game_for(db, tx.user_id, code, :hand_in)
   if round != game.round() {
@@ -53,7 +55,9 @@ export mutation guess(edit db: State, edit tx: Tx, code: Text, rule: Rule) {
       and found.stage is :guessing
       and found.players.has(tx.user_id))
   claim if succeeds { unsealed(db.guesses.row((code, tx.user_id))) == rule }
-  claim if succeeds { shows_only_presence(old db, db, code, tx.user_id, false, tx.now) }
+  claim if succeeds {
+    shows_only_presence(old db, db, code, tx.user_id, false, tx.now)
+  }
 
   game = access.game_for(db, tx.user_id, code, :guess)
   db.guesses.put((code, tx.user_id), Private(tx.user_id, rule))

@@ -4,11 +4,30 @@ import ../../share/terms
 import ../../src/games { GameView }
 import ../../src/turns
 import ./rule_picker { RulePicker }
+import ./unsent_rules { Choice }
 
 pub view GuessForm(game: GameView) {
-  var guess = game.my_guess else menu.all_rules[0]
+  live saved = game.my_guess else menu.all_rules[0]
+  var guess = unsent_rules.kept(game.code)?.rule else @saved
 
-  <form class="card" on.submit={await Server.turns.guess(game.code, @guess)}>
+  // Only a change is kept, so that it doesn't hide a guess that's later made on another device.
+  task keep_choice {
+    restart on @guess
+
+    if @guess == @saved {
+      unsent_rules.forget(game.code)
+    } else {
+      unsent_rules.keep(game.code, Choice { rule: @guess })
+    }
+  }
+
+  <form
+    class="card"
+    on.submit={
+      await Server.turns.guess(game.code, @guess)
+      unsent_rules.forget(game.code)
+    }
+  >
     <hgroup>
       <h2>"Name the rule"</h2>
       <p>

@@ -1,5 +1,5 @@
 // The clerk's menu, on which a player crosses out the tests that they've ruled out. The marks stay
-// in their browser.
+// in their browser until the game is over.
 import json { Json }
 import storage
 import widgets/tabs
@@ -18,15 +18,18 @@ Step is Json
 Mark is Json
 Notes is Json
 
-// This is enough for the last twenty games.
-const max_marks = 480
+// A game can outlast a session, so its marks are kept through a sign-out. They start as whatever an
+// early release left in the ordinary area.
+live early_notes = storage.slot("notebook", Notes {})
+live notes = storage.slot("marks", @early_notes.value, area: :unsent)
 
-live notes = storage.slot("notebook", Notes {})
+pub fn forget(code: Str) {
+  @notes.change(it => it.marks.retain(mark => mark.code != code))
+}
 
 fn Notes.toggle(edit self, mark: Mark) {
   if @marks.has(mark) { return @marks.retain(other => other != mark) }
   @marks.push(mark)
-  if @marks.size > max_marks { _ = @marks.remove(0) }
 }
 
 pub view Notebook(code: Str) {

@@ -9,10 +9,17 @@ import ./board { Board }
 import ./call_log { CallLog }
 import ./evidence { Evidence }
 import ./next_game { NextGame }
+import ./notebook
 import ./rule_picker { RuleSteps }
+import ./unsent_rules
 
 pub view Results(game: GameView) {
   var marked = game.rule?.measures() else []
+
+  task tidy_up {
+    notebook.forget(game.code)
+    unsent_rules.forget(game.code)
+  }
 
   <h1 class="sr-only">"Results"</h1>
   <Verdict game={game}/>

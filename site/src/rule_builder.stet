@@ -8,16 +8,25 @@ import ../../src/games { GameView }
 import ../../src/lobby
 import ./rule_picker { RulePicker }
 import ./ticket { PaperTicket, TicketRow }
+import ./unsent_rules { Choice }
 
 const sample_words: List<Word> = ["banana", "lemon", "lentil", "melon", "yam"]
 
 pub view RuleBuilder(game: GameView) {
-  var rule = menu.all_rules[0]
-  var walk_ins: WalkIns = 0
+  var is_new = unsent_rules.kept(game.code) is none
+  var rule = unsent_rules.kept(game.code)?.rule else menu.all_rules[0]
+  var walk_ins: WalkIns = unsent_rules.kept(game.code)?.walk_ins else 0
   live refusal = terms.start_refusal(game.players.size, @walk_ins)
 
-  // If every clerk began with the same rule, players would try that one first.
-  task shuffle { @rule = menu.random_rule() }
+  task keep_choice {
+    restart on @rule, @walk_ins
+
+    // If every clerk began with the same rule, players would try that one first. This can't be the
+    // var's first value, since the server draws the first screen too.
+    if @is_new { @rule = menu.random_rule() }
+    @is_new = false
+    unsent_rules.keep(game.code, Choice { rule: @rule, walk_ins: @walk_ins })
+  }
 
   <form class="card" on.submit={await Server.lobby.start(game.code, @rule, walk_ins: @walk_ins)}>
     <hgroup>

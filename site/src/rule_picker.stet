@@ -4,7 +4,9 @@ import ../../share/menu { Rule, Test }
 pub view RulePicker(edit rule: Rule) {
   live seconds = Test.all.filter(choice => choice.measure != @rule.first.measure)
 
-  <div class="columns picker">
+  // unsent_rules keeps the rule whole. Stet would put back one list at a time, and each can change
+  // the other.
+  <div class="columns picker" data-never-store="">
     <TestField
       label="First test"
       choices={Test.all}
