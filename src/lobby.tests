@@ -184,3 +184,20 @@ test "an account can open 500 games in a day, and no more by any route" {
     for opening in openings { _ = mal.send(opening) }
   })
 }
+
+test "a link still works after a messaging app has added to it" with test_tabs {
+  play(() => {
+    (game, bo) = (gathered([]), joined("bo").open_tab("/"))
+    bo.type("Game code", "https://app.example/games/{game.code}?fbclid=x")
+    bo.click("Join")
+    expect bo.is_visible("ann is choosing a secret rule")
+  })
+}
+
+test "a game's address can be typed in lower case" with test_tabs {
+  play(() => {
+    bo = joined("bo").open_tab("/games/{gathered([]).code.lower_ascii()}")
+    bo.click("Join the line")
+    expect bo.is_visible("ann is choosing a secret rule")
+  })
+}
