@@ -44,6 +44,7 @@ The brief is silent on these, so each has an answer for now.
 - A game has up to 12 players, and needs at least one player and two tickets a round to start.
 - The clerk can add up to four walk-ins to each round. Their words are drawn at random as it's called. They take places in the queue, but earn nothing, so a round may have no scorer.
 - A ticket that I handed in before stepping away is still called, and handing in another brings me back. If everyone is away and nothing has been handed in, the game waits.
+- A code's case, spaces and punctuation don't matter, and a pasted link will do for one.
 - Someone who was removed from a waiting room can join it again.
 - Players with the same total share their place, so a game can have several winners.
 - A game that's called off has no winner. Its rule is shown, but the tickets and guesses that were still hidden never are.

@@ -5,10 +5,15 @@ pub const length = 6
 // There are no vowels, so that a code spells nothing, and no look-alikes such as 1 and L.
 pub const alphabet = "BCDFGHJKMNPQRSTVWXZ2346789"
 
-// Returns the code that someone meant, whatever its case and spaces, or if they pasted a link.
+// Returns the code that someone meant, whatever its case and punctuation, even from a link.
 pub fn tidy(typed: Str) -> Text {
-  last_part = typed.cut_last('/').1 else typed
-  last_part.trim().replace(" ", "").upper_ascii()
+  path = typed.cut('#').0.cut('?').0
+  parts = path.split('/').list().map(letters_and_digits)
+  copy parts.last_where(part => not part.is_empty()) else ""
+}
+
+fn letters_and_digits(text: Str) -> Text {
+  text.upper_ascii().bytes.filter(c => c is 'A'..='Z' | '0'..='9').utf8_lossy()
 }
 
 expect tidy(" bcd 234 ") == "BCD234"
