@@ -92,3 +92,14 @@ test "a player can't call a game off, and nor can the clerk once it's finished" 
     expect refusal(game.clerk, Server.absence.call_off(game.code)) == "This game is over."
   })
 }
+
+test "the last player to guess isn't told that they can step away and come back" with test_tabs {
+  play(() => {
+    game = started(["bo", "cy", "di"])
+    game.play_six_rounds()
+    for seat in 0..2 { game.guess(seat, anns_rule) }
+    di = game.tab_of(game.players[2])
+    di.click("Step away")
+    expect di.is_visible("Step away?") and not di.screen().contains("can come back")
+  })
+}
