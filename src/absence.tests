@@ -1,7 +1,7 @@
 import test_tabs { css }
 import server/scenarios { wait }
 import ./main { play }
-import ./party { anns_rule, finished, refusal, started }
+import ./party { Party, anns_rule, finished, refusal, started }
 
 with scenarios
 
@@ -102,4 +102,26 @@ test "the last player to guess isn't told that they can step away and come back"
     di.click("Step away")
     expect di.is_visible("Step away?") and not di.screen().contains("can come back")
   })
+}
+
+test "whoever gives up a guess is warned first, and is only promised a return that's possible"
+    with test_tabs {
+  (is_by_clerk, is_guessing, others_in) = (each(false, true), each(false, true), each(0..=2))
+  play(() => {
+    game = started(["bo", "cy", "di"])
+    if is_guessing { game.play_six_rounds() }
+    for seat in 0..others_in { take_turn(game, seat, is_guessing) }
+    tab = game.tab_of(if is_by_clerk { game.clerk } else { game.players[2] })
+    tab.click(if is_by_clerk { "Mark di away" } else { "Step away" })
+    asked = tab.screen()
+    tab.click(if is_by_clerk { "Go on without them" } else { "Go on without me" })
+    for seat in others_in..2 { take_turn(game, seat, is_guessing) }
+
+    is_back = refusal(game.players[2], Server.absence.set_away(game.code, false)) == ""
+    expect asked.contains("can come back") == is_back and asked.contains("no bonus") != is_back
+  })
+}
+
+fn take_turn(game: Party, seat: Int, is_guessing: Bool) {
+  if is_guessing { game.guess(seat, anns_rule) } else { game.hand_in("- ".repeat(seat) + "fig") }
 }
