@@ -1,8 +1,11 @@
 // The buttons for when someone has walked off. They ask first, since going on without a player may
-// call the round at once.
+// call the round or end the game at once.
 import widgets/dialog
 import ../../src/absence
 import ../../src/games { GameView, Player }
+
+const guess_warning =
+  "The game ends as soon as the other guesses are in, and there's no bonus without a guess."
 
 pub view MarkAwayButton(game: GameView, player: Player) {
   <button
@@ -10,7 +13,12 @@ pub view MarkAwayButton(game: GameView, player: Player) {
     aria-label="Mark {player.name} away"
     on.click={
       round = game.round
-      detail = "The game won't wait for them. They keep their points, and can come back."
+      detail = if game.stage is :guessing {
+        guess_warning
+      } else {
+        "The game won't wait for them. They keep their points, and can come back until it ends."
+      }
+
       if await dialog.confirm(
         "Is {player.name} away?",
         detail: detail,
@@ -24,16 +32,21 @@ pub view MarkAwayButton(game: GameView, player: Player) {
   </button>
 }
 
-pub view OwnAwayButton(code: Str, is_away: Bool) {
+pub view OwnAwayButton(game: GameView, is_away: Bool) {
   if is_away {
-    <button class="small" on.click={await Server.absence.set_away(code, false)}>"I'm back"</button>
+    <button class="small" on.click={await Server.absence.set_away(game.code, false)}>"I'm back"</button>
   } else {
     <button
       class="ghost small"
       on.click={
-        detail = "The game won't wait for you. You keep your points, and can come back."
+        detail = if game.stage is :guessing {
+          guess_warning
+        } else {
+          "The game won't wait for you. You keep your points, and can come back until it ends."
+        }
+
         if await dialog.confirm("Step away?", detail: detail, accept: "Go on without me") {
-          await Server.absence.set_away(code, true)
+          await Server.absence.set_away(game.code, true)
         }
       }
     >
