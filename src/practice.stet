@@ -10,9 +10,7 @@ import ./state { State }
 
 // Returns the code of the caller's unfinished practice game, after starting one if need be.
 export mutation start(edit db: State, edit tx: Tx) -> Text {
-  for (code, game) in access.current_games(db, tx.user_id) {
-    if game.is_practice() { return copy code }
-  }
+  if unfinished(db, tx.user_id) is some(code) { return code }
 
   lobby.check_daily_limit(db, tx)
   code = lobby.unused_code(db)
@@ -26,4 +24,12 @@ export mutation start(edit db: State, edit tx: Tx) -> Text {
 
   db.secret_rules.insert(code, Private("the app", menu.random_rule()))
   code
+}
+
+fn unfinished(db: State, user_id: Str) -> Text? {
+  for (code, game) in access.current_games(db, user_id) {
+    if game.is_practice() { return copy code }
+  }
+
+  none
 }

@@ -34,7 +34,9 @@ pub view MarkAwayButton(game: GameView, player: Player) {
 
 pub view OwnAwayButton(game: GameView, is_away: Bool) {
   if is_away {
-    <button class="small" on.click={await Server.absence.set_away(game.code, false)}>"I'm back"</button>
+    <button class="small" on.click={await Server.absence.set_away(game.code, false)}>
+      "I'm back"
+    </button>
   } else {
     <button
       class="ghost small"
