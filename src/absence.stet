@@ -57,7 +57,13 @@ export mutation call_off(edit db: State, edit tx: Tx, code: Text) {
     == ((old db).games.row(code) is some(found)
       and found.stage is :lobby | :rounds | :guessing
       and found.clerk_id == tx.user_id)
-  claim if succeeds { db.games.row(code)?.stage == :called_off }
+
+  // The tickets and guesses that were still hidden stay so.
+  claim if succeeds and (old db).games.row(code) is some(found) {
+    db.games.row(code) == Game { ..found, stage: :called_off, ended_at: tx.now }
+  }
+
+  claim identical(db.names, (old db).names) and db.games.differs_only_at((old db).games, code)
 
   game = access.game_for(db, tx.user_id, code, :call_off)
   db.games.put(code, Game { ..game, stage: :called_off, ended_at: tx.now })

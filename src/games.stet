@@ -8,7 +8,7 @@ import ./access
 import ./account { name_of }
 import ./game { Game, Round }
 import ./standings { Standing }
-import ./state { State }
+import ./state { State, unsealed }
 
 // A game's address shows an invitation to anyone who hasn't joined.
 pub type Visit = invited(Invitation) | inside(GameView)
@@ -58,18 +58,22 @@ export query visit(user: User, db: State, code: Text) -> Visit {
   :inside(game_view(db, user, code, game))
 }
 
-// The screen has the saved calls, in their order, and the scores that they've earned.
+// The screen has the saved calls, in their order, the scores that they've earned, and at the finish
+// the answer.
 spec fn shows_the_truth(shown: GameView, db: State, code: Str, game: Game) -> Bool {
   shown.rounds.size == game.rounds.size
-    and (every i, round in shown.rounds { shows_the_queue(round.calls, game.rounds[i].queue) })
+    and (every i, round in shown.rounds { shows_the_queue(round.calls, db, game.rounds[i].queue) })
     and shown.players.map(player => player.id) == game.players
     and (every player in shown.players { player.points == game.points_earned(player.id) })
     and standings.are_right(shown.standings, db, code, game)
+    and shown.stage == game.stage
+    and if game.stage is :finished { shown.rule == unsealed(db.secret_rules.row(code)) }
 }
 
-spec fn shows_the_queue(calls: [Call], queue: [calling.Ticket]) -> Bool {
+spec fn shows_the_queue(calls: [Call], db: State, queue: [calling.Ticket]) -> Bool {
   calls.size == queue.size and every i, call in calls {
     call.word == queue[i].word
+      and call.name == queue[i].player_id.map(id => db.names.row(id) else "")
       and call.scores == any j, middle in queue {
         calling.is_middle(j, queue.size) and middle.word == call.word
       }

@@ -6,7 +6,7 @@ import ./account { name_of }
 import ./game { Game }
 import ./games { clerk_name }
 import ./standings
-import ./state { State }
+import ./state { State, unsealed }
 
 pub data CurrentGame {
   key code: Text,
@@ -53,6 +53,18 @@ export query past(user: User, db: State) -> List<PastGame> {
 }
 
 pub fn past_game(db: State, user: User, code: Str, game: Game) -> PastGame {
+  // A player's result is what they earned, and only a finished game has one.
+  claim if db.games.row(code) == game {
+    if game.stage is :finished and game.players.has(user.id) {
+      unsealed(db.secret_rules.row(code)) is some(answer)
+        and result.my_total
+          == game.points_earned(user.id)
+            + terms.bonus_earned(answer, unsealed(db.guesses.row((code, user.id))))
+    } else {
+      result.my_total is none
+    }
+  }
+
   rows = standings.of_game(db, user, code, game)
   PastGame {
     code,

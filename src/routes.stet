@@ -1,6 +1,7 @@
 // The server's routes.
 import server/backend
 import server/http
+import server/private_rows
 import ./absence
 import ./account
 import ./account_mail
@@ -18,13 +19,20 @@ pub fn config() -> http.Config { http.Config { calls_per_tenant_per_second: 50 }
 // A file's add_routes serves its queries and mutations.
 pub fn add(edit router: backend.Router) {
   absence.add_routes(edit router)
-  account.add_routes(edit router)
   games.add_routes(edit router)
   lobby.add_routes(edit router)
   my_games.add_routes(edit router)
   practice.add_routes(edit router)
-  reset.add_routes(edit router)
   turns.add_routes(edit router)
+  add_accounts(edit router)
+}
+
+fn add_accounts(edit router: backend.Router) {
+  // None of these looks inside a game's secrets, which is why secrecy.stet can leave them out.
+  claim never uses private_rows.read_as except [state.State.rules]
+
+  account.add_routes(edit router)
+  reset.add_routes(edit router)
   backend.add_sign_out(edit router, database)
   router.background(() => account_mail.send_codes(database))
   router.background(() => account_mail.send_links(database))
