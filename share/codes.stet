@@ -7,13 +7,9 @@ pub const alphabet = "BCDFGHJKMNPQRSTVWXZ2346789"
 
 // Returns the code that someone meant, whatever its case and punctuation, even from a link.
 pub fn tidy(typed: Str) -> Text {
-  path = typed.cut('#').0.cut('?').0
-  parts = path.split('/').list().map(letters_and_digits)
-  copy parts.last_where(part => not part.is_empty()) else ""
-}
-
-fn letters_and_digits(text: Str) -> Text {
-  text.upper_ascii().bytes.filter(c => c is 'A'..='Z' | '0'..='9').utf8_lossy()
+  capitals = typed.upper_ascii()
+  from_code = capitals.cut_text("/GAMES/").1 else capitals
+  from_code.cut('#').0.cut('?').0.bytes.filter(c => c is 'A'..='Z' | '0'..='9').utf8_lossy()
 }
 
 expect tidy(" bcd 234 ") == "BCD234"

@@ -8,7 +8,7 @@ test "a code is found however it's written" (seed: Int) {
   }
 
   link = "https://app.example/games/{code}"
-  for typed in [code, spaced, link] {
+  for typed in [code, spaced, link, "Game #2, anyone? {link}"] {
     for ending in ["", "\n", ".", "/", "?from=a/b", "/?a=1#b", "#top"] {
       expect tidy(" {typed}{ending}") == code and tidy("{typed}{ending}".lower_ascii()) == code
     }
