@@ -2,13 +2,18 @@
 
 ## Open questions
 The brief is silent on these, so each has an answer for now.
-- **What if two players hand in the same word?** No test can part them, and refusing the second would give away the first. So they share their place: if one is in the middle, both score.
+- **What if two players hand in the same word?** No test can part them, and refusing the second would give away the first. So they share their place: if one is in the middle, both score. In a queue of three or four, two friends who agree on a word therefore always score. Instead, the earlier ticket could go first.
 - **How big is the bonus?** Naming the whole rule earns 3 points, and naming just its first test earns 2, since six rounds may never show the second. The second test alone earns nothing.
 - **What does "all are in" mean if someone has walked off?** A player can step away, or the clerk can mark them away. The game doesn't wait for them until they come back.
 - **What if the clerk walks off too?** Rounds are called without them. But only they can mark someone else away, so if a player has also gone, the game waits, and the others have to open a new one.
 - **Does a word have to be real?** There's no dictionary, so that's left to the friends.
 - **Does the clerk name the rule, or score?** No. "Everyone" is taken to mean the players.
-- **Is a six-character code enough to keep strangers out?** There are about 309 million, and one account can try about 100 a second. So it would take five weeks to try them all, but with 100 waiting rooms open it would find one in about nine hours, and sooner with more accounts. For now, the clerk can remove a stranger, or call the game off and open another.
+- **Is a six-character code enough to keep strangers out?** There are about 309 million, and one account can try about 100 a second. So it would take five weeks to try them all, but with 100 waiting rooms open it would find one in about nine hours, and sooner with more accounts. Two more characters would make that 676 times as long.
+- **Should a removed stranger stay out?** They can join again, even while the clerk's Start is on its way, and can't be removed after that. If the clerk calls the game off and presses "Be the next clerk", they're invited too. The only way to lose them is to open a game from the first screen. Instead, a removal could last, and Start could be refused if the line has changed since the clerk looked.
+- **Should one player be able to go on alone?** If everyone has stepped away for the night, the first one back can play all the remaining rounds and end the game. With no walk-ins their lone ticket is always the middle, so they can win 9 to 0. Instead, a round could wait for two tickets.
+- **Should the guesses wait for someone who is away?** The brief says that everyone names the rule, but a player who is away when the others have guessed never does. The clerk can mark anyone away who is still thinking, with no delay. Instead, there could be a grace period.
+- **Should names be told apart?** Two players can have the same one, or be called "Walk-in" or "The Machine". A name can also be made of invisible characters, or have one that reverses text. Instead, such names could be refused.
+- **How many games may someone open, and are they kept for good?** Up to 500 a day, and nothing is ever removed. That's a few MB a day for each account, and anyone with an email address can make one. Instead, old games could expire.
 
 ## Rules that always hold
 
