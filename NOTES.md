@@ -9,7 +9,7 @@ The brief is silent on these, so each has an answer for now.
 - **Does a word have to be real?** There's no dictionary, so that's left to the friends.
 - **Does the clerk name the rule, or score?** No. "Everyone" is taken to mean the players.
 - **Is a six-character code enough to keep strangers out?** There are about 309 million, and one account can try about 100 a second. So it would take five weeks to try them all, but with 100 waiting rooms open it would find one in about nine hours, and sooner with more accounts. Two more characters would make that 676 times as long.
-- **Should a removed stranger stay out?** They can join again, even while the clerk's Start is on its way, and can't be removed after that. If the clerk calls the game off and presses "Be the next clerk", they're invited too. The only way to lose them is to open a game from the first screen. Instead, a removal could last, and Start could be refused if the line has changed since the clerk looked.
+- **Should a removed stranger stay out?** They can join again, even while the clerk's Start is on its way, and can't be removed after that. If the clerk calls the game off and presses "Be the next clerk", they're invited too. The only sure way to lose them is to open a game from the first screen. Instead, a removal could last, and Start could be refused if the line has changed since the clerk looked.
 - **Should one player be able to go on alone?** If everyone has stepped away for the night, the first one back can play all the remaining rounds and end the game. With no walk-ins their lone ticket is always the middle, so they can win 9 to 0. Instead, a round could wait for two tickets.
 - **Should the guesses wait for someone who is away?** The brief says that everyone names the rule, but a player who is away when the others have guessed never does. The clerk can mark anyone away who is still thinking, with no delay. Instead, there could be a grace period.
 - **Should names be told apart?** Two players can have the same one, or be called "Walk-in" or "The Machine". A name can also be made of invisible characters, or have one that reverses text. Instead, such names could be refused.
