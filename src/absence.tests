@@ -1,7 +1,8 @@
 import test_tabs { css }
 import server/scenarios { wait }
 import ./main { play }
-import ./party { Party, anns_rule, finished, refusal, started }
+import ./party { Party, anns_rule, finished, gathered, longest_first, refusal, started }
+import ./games
 
 with scenarios
 
@@ -40,6 +41,49 @@ test "a game waits if everyone is away" {
     game = started(["bo", "cy"])
     for player in game.players { player.send(Server.absence.set_away(game.code, true)) }
     expect game.seen_by(game.clerk).round == 1
+  })
+}
+
+const needs_a_second = "This round needs a second player's ticket."
+
+test "the first one back can't play a round alone" with test_tabs {
+  play(() => {
+    game = gathered(["bo", "cy", "di"])
+    game.start(rule: longest_first)
+    for player in game.players { player.send(Server.absence.set_away(game.code, true)) }
+    for word in ["fig", "oak"] {
+      game.hand_in(word)
+      expect game.calls().is_empty() and game.seen_by(game.clerk).players[0].points == 0
+      bo = game.tab_of(game.players[0])
+      expect bo.is_visible(needs_a_second) and bo.is_visible("You handed in “{word}”")
+      for other in [game.clerk, game.players[1], game.players[2]] {
+        tab = game.tab_of(other)
+        expect tab.is_visible(needs_a_second) and not tab.is_visible("Everyone is away")
+        expect not other.post_call(Server.games.visit(game.code)).contains(word)
+      }
+    }
+
+    game.hand_in("- pear")
+    expect game.calls() == ["pear oak"]
+    expect game.seen_by(game.clerk).players.map(it => (it.points, it.is_away))
+      == [(1, false), (1, false), (0, true)]
+  })
+}
+
+test "walk-ins don't stand in for a second player, unless the game has just one" {
+  play(() => {
+    game = gathered(["bo", "cy"])
+    game.start(rule: longest_first, walk_ins: 2)
+    game.hand_in("fig")
+    game.clerk.send(Server.absence.mark_away(game.code, 1, game.id_of(1)))
+    expect game.calls().is_empty()
+    game.hand_in("- pear")
+    expect game.seen_by(game.clerk).rounds.map(it => it.calls.size) == [4]
+
+    alone = party.of(game.clerk, [game.players[0]])
+    alone.start(rule: longest_first, walk_ins: 2)
+    alone.hand_in("fig")
+    expect alone.seen_by(game.clerk).rounds.map(it => it.calls.size) == [3]
   })
 }
 

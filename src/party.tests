@@ -3,6 +3,7 @@ import calls { ExportCall }
 import test_tabs { BrowserTab }
 import server/scenarios { TestClient }
 import ../share/menu { Rule }
+import ../share/terms { WalkIns }
 import ./account { joined }
 import ./games { GameView }
 import ./lobby
@@ -29,7 +30,12 @@ pub fn started(names: [Str]) -> Party {
   game
 }
 
-pub fn Party.start(self) { @clerk.send(Server.lobby.start(@code, anns_rule)) }
+// With this one, it's easy to see where a word will be called.
+pub const longest_first = Rule { first: :longest, second: :first_a_to_z }
+
+pub fn Party.start(self, rule: Rule = anns_rule, walk_ins: WalkIns = 0) {
+  @clerk.send(Server.lobby.start(@code, rule, walk_ins: walk_ins))
+}
 
 // Hands in a word for each player in turn. A dash skips that player.
 pub fn Party.hand_in(self, words: Str) {
@@ -79,6 +85,11 @@ pub fn practice_to_the_end(player: TestClient) {
 pub fn Party.seen_by(self, person: TestClient) -> GameView {
   :inside(shown) = person.send(Server.games.visit(@code)) else panic("they aren't in the game")
   copy shown
+}
+
+// Each round's words, in the order that they were called.
+pub fn Party.calls(self) -> List<Text> {
+  @seen_by(@clerk).rounds.map(round => round.calls.map(call => "{call.word}").join(" "))
 }
 
 pub fn Party.id_of(self, seat: Int) -> Text { copy @seen_by(@clerk).players[seat].id }
