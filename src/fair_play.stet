@@ -63,6 +63,15 @@ pub fn waits_for_tickets(after: State, code: Str, earlier: Game?, later: Game?) 
     or after.has_all_tickets(code, game, game.rounds.size)
 }
 
+// In a game of two or more, a new round's queue has tickets from two different players.
+pub fn calls_nobody_alone(earlier: Game?, later: Game?) -> Bool {
+  game = later else return false
+  if game.rounds.size == (earlier?.rounds.size else 0) or game.players.size < 2 { return true }
+  queue = game.rounds.last()?.queue else return false
+  queue.any(one => one.player_id is not none
+    and queue.any(other => other.player_id is not none and other.player_id != one.player_id))
+}
+
 pub fn waits_for_guesses(after: State, code: Str, earlier: Game?, later: Game?) -> Bool {
   game = later else return false
   game.stage is not :finished or earlier?.stage == :finished or after.has_all_guesses(code, game)

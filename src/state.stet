@@ -152,6 +152,15 @@ pub State is saved_state.Stored {
       ),
     )
 
+    two_players = tx.keeps_rule(
+      "no round is called on one player's ticket alone, unless they're the only player",
+      games.all_changes(
+        before.games,
+        (_, earlier, later) => fair_play.calls_nobody_alone(earlier, later),
+      ),
+    )
+    proved require two_players
+
     own_guesses = tx.keeps_rule(
       "a player makes only their own guess, before seeing the answer",
       guesses.all_changes(

@@ -165,6 +165,20 @@ test "a player hands in only their own ticket, for the open round" {
     == "a player hands in only their own ticket, for the open round"
 }
 
+test "no round is called on one player's ticket alone, unless they're the only player" {
+  var before = with_tickets_in([bos_ticket])
+  walk_ins = List.filled(each(0, 2), Ticket { word: "walrus", player_id: none })
+  queue = [bos_ticket] + walk_ins
+  change_game(edit before, game => {
+    game = Game { ..game, away: ["cy"], walk_ins: walk_ins.size }
+  })
+
+  expect broken_rule(before, "bo", db => call(edit db, queue))
+    == "no round is called on one player's ticket alone, unless they're the only player"
+  change_game(edit before, game => game.players.truncate(1))
+  expect broken_rule(before, "bo", db => call(edit db, queue)) is none
+}
+
 test "no round is called until all its tickets are in" {
   expect broken_rule(with_tickets_in([bos_ticket]), "bo", db => call(edit db, [bos_ticket]))
     == "no round is called until all its tickets are in"
