@@ -4,7 +4,6 @@
 The brief is silent on these, so each has an answer for now.
 - **What if the clerk walks off too?** Rounds are called without them. But only they can mark someone else away, so if a player has also gone, the game waits, and the others have to open a new one.
 - **Should a removed stranger stay out?** They can join again, even while the clerk's Start is on its way, and can't be removed after that. If the clerk calls the game off and presses "Be the next clerk", they're invited too. The only sure way to lose them is to open a game from the first screen. Instead, a removal could last, and Start could be refused if the line has changed since the clerk looked.
-- **Should one player be able to go on alone?** If everyone has stepped away for the night, the first one back can play all the remaining rounds and end the game. With no walk-ins their lone ticket is always the middle, so they can win 9 to 0. Instead, a round could wait for two tickets.
 
 ## Rules that always hold
 
@@ -27,7 +26,8 @@ The brief is silent on these, so each has an answer for now.
 - I have one ticket in each round, and it's called just as I handed it in.
 - Calls follow the first test, then the second, then the alphabet.
 - The middle ticket earns a point. With an even count, both middle tickets do.
-- A round is called, or a game finished, as soon as all are in.
+- In a game of two or more players, no round is called on one player's ticket alone, however many walk-ins there are.
+- Otherwise a round is called, or a game finished, as soon as all are in. One guess is enough, if the other players are away.
 - A round that has been called never changes, and none is added to a game that's called off.
 - The guesses come after exactly six rounds, and nobody guesses after seeing the answer.
 
@@ -43,6 +43,7 @@ The brief is silent on these, so each has an answer for now.
 - The clerk can add up to four walk-ins to each round. Their words are drawn at random as it's called. They take places in the queue, but earn nothing, so a round may have no scorer.
 - I can step away, or the clerk can mark me away, with no grace period. "All are in" leaves me out until I come back. That goes for the guesses too, so I can lose my bonus.
 - A ticket that I handed in before stepping away is still called, and handing in another brings me back. If everyone is away and nothing has been handed in, the game waits.
+- The screen says that a round needs a second player's ticket while just one is in, and before that if fewer than two players are here. An away dialog only offers to go on if two other players are here.
 - A code has six characters, since friends read it aloud. Its case, spaces and punctuation don't matter, and a pasted link will do for one.
 - Someone who was removed from a waiting room can join it again.
 - Players with the same total share their place, so a game can have several winners.

@@ -14,13 +14,14 @@ These need Node 22.15 or later, and the scripts need Python 3 and Chromium. The 
 
 ## What's proved, and what's only tested
 
-The proofs take Stet's store and its sign-in on trust, and say nothing of a call that panics. They stop at what the server sends, so none is about the page. "All are in" leaves out a player who is away, and needs at least one ticket or guess.
+The proofs take Stet's store and its sign-in on trust, and say nothing of a call that panics. They stop at what the server sends, so none is about the page. "All are in" leaves out a player who is away, and needs two players' tickets (or the only player's), or one guess.
 
 **Proved for every change that the server can make** (src/state.stet, src/fair_play.stet, src/validity.stet):
 - A game has up to 12 players, and none of them twice. It starts with a rule, a player and two tickets a round.
 - After the start, its clerk, rule, players and number of walk-ins never change.
 - A player hands in only their own ticket, for the open round, and only their own guess, before the answer is shown.
 - A round is called as soon as all its tickets are in, and a game is finished as soon as all its guesses are. Neither happens sooner.
+- In a game of two or more players, each round that's called has tickets from two different players.
 - A saved round follows its own game's rule: the first test, then the second, then the alphabet. Each player who handed in a ticket is called once, for that word. The twelve tests are defined again for this, apart from the code that sorts and measures (share/calling.stet, share/letters.stet).
 - A round that has been called never changes, and none is added to a game that's called off.
 - A game saves the moment that it ends, and that never changes.

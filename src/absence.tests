@@ -166,6 +166,30 @@ test "whoever gives up a guess is warned first, and is only promised a return th
   })
 }
 
+test "an away dialog only promises to go on if the others then can" with test_tabs {
+  (is_by_clerk, (others, others_away)) =
+    (each(false, true), each((0, 0), (1, 0), (2, 0), (2, 1), (3, 1)))
+  play(() => {
+    game = gathered(["bo", "cy", "di", "ed"][..others + 1])
+    game.start(walk_ins: 2)
+    for seat in 1..=others_away {
+      game.players[seat].send(Server.absence.set_away(game.code, true))
+    }
+
+    tab = game.tab_of(if is_by_clerk { game.clerk } else { game.players[0] })
+    tab.click(if is_by_clerk { "Mark bo away" } else { "Step away" })
+    asked = tab.texts(css("dialog"))[0]
+    tab.click(css("dialog .primary"))
+    for seat in others_away + 1..=others { take_turn(game, seat, false) }
+
+    shown = game.seen_by(game.clerk)
+    has_gone_on = shown.round == 2
+    expect shown.players[0].is_away and has_gone_on == (others - others_away >= 2)
+    expect asked.contains("won't wait") == has_gone_on and asked.contains("Go on") == has_gone_on
+    expect asked.contains("may have to wait") != has_gone_on
+  })
+}
+
 fn take_turn(game: Party, seat: Int, is_guessing: Bool) {
   if is_guessing { game.guess(seat, anns_rule) } else { game.hand_in("- ".repeat(seat) + "fig") }
 }

@@ -4,7 +4,6 @@ import server/scenarios { wait }
 import ../share/words
 import ./main { play }
 import ./party { anns_rule, finished, gathered, started }
-import ./lobby
 import ./absence
 
 with scenarios, test_tabs
@@ -192,19 +191,26 @@ test "the clerk sees how many rules still fit the calls" {
 test "a player is told which places score, leaving out anyone who is away" {
   play(() => {
     game = gathered(["bo", "cy", "di"])
-    game.clerk.send(Server.lobby.start(game.code, anns_rule, walk_ins: 2))
+    game.start(walk_ins: 2)
     bo = game.tab_of(game.players[0])
     expect bo.is_visible("Aim for the middle: ticket 3 of 5 earns a point.")
     game.players[1].send(Server.absence.set_away(game.code, true))
     wait(2s)
     expect bo.is_visible("Aim for the middle: ticket 2 or 3 of 4 earns a point.")
+    expect not bo.screen().contains("a second player")
+
+    // The round will wait for one of them.
+    game.players[2].send(Server.absence.set_away(game.code, true))
+    wait(2s)
+    expect bo.is_visible("Aim for the middle: ticket 2 or 3 of 4 earns a point.")
+    expect bo.is_visible("This round needs a second player's ticket.")
   })
 }
 
 test "nobody scores if a walk-in has the middle" {
   play(() => {
     game = gathered(["bo"])
-    game.clerk.send(Server.lobby.start(game.code, anns_rule.with_first(:shortest), walk_ins: 2))
+    game.start(rule: anns_rule.with_first(:shortest), walk_ins: 2)
     bo = game.tab_of(game.players[0])
     hand_in(bo, "a")
     wait(4s)

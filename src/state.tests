@@ -174,7 +174,11 @@ test "no round is called on one player's ticket alone, unless they're the only p
   })
 
   expect broken_rule(before, "bo", db => call(edit db, queue))
-    == "no round is called on one player's ticket alone, unless they're the only player"
+    == "no round is called until all its tickets are in"
+
+  // That rule refuses it first, so this asks the other alone.
+  waiting = before.games.get("G") else panic("it was added")
+  expect not fair_play.calls_nobody_alone(waiting, waiting.after_calling(queue))
   change_game(edit before, game => game.players.truncate(1))
   expect broken_rule(before, "bo", db => call(edit db, queue)) is none
 }
@@ -295,8 +299,13 @@ test "no game is left waiting once all are in" {
   one_ticket = with_tickets_in([bos_ticket])
   expect broken_rule(one_ticket, "cy", db => hand_in(edit db, 1, "cy", "pear")) == name
   expect broken_rule(one_guess, "cy", db => guess(edit db, "cy")) == name
-  for before in [one_ticket, one_guess] {
-    expect broken_rule(before, "cy", db => change_game(edit db, game => game.away.push("cy")))
-      == name
-  }
+  var two_tickets = with_tickets_in([bos_ticket, cys_ticket])
+  change_game(edit two_tickets, game => game.players.push("di"))
+  expect broken_by_stepping_away(two_tickets, "di") == name
+  expect broken_by_stepping_away(one_guess, "cy") == name
+  expect broken_by_stepping_away(one_ticket, "cy") is none
+}
+
+fn broken_by_stepping_away(before: State, user_id: Str) -> Text? {
+  broken_rule(before, user_id, db => change_game(edit db, game => game.away.push(user_id)))
 }

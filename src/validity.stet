@@ -114,17 +114,28 @@ spec fn none_is_stuck(db: State) -> Bool {
   }
 }
 
-// Someone who isn't away has yet to hand theirs in, or else nobody has handed one in at all.
+// Someone who isn't away has yet to hand theirs in, or else too few have been handed in.
 spec fn has_reason_to_wait(db: State, code: Str, game: Game) -> Bool {
   round = game.rounds.size + 1
   match game.stage {
     :rounds => (any id in game.players {
       db.tickets.row((code, round, id)) is none and not game.away.has(id)
-    }) or every id in game.players { db.tickets.row((code, round, id)) is none }
+    }) or not has_enough_tickets(db, code, game, round)
     :guessing => (any id in game.players {
       db.guesses.row((code, id)) is none and not game.away.has(id)
     }) or every id in game.players { db.guesses.row((code, id)) is none }
     else => true
+  }
+}
+
+// Two different players have handed in a ticket, or the game's only player has.
+pub spec fn has_enough_tickets(db: State, code: Str, game: Game, round: Int) -> Bool {
+  any one in game.players {
+    any other in game.players {
+      (one != other or game.players.size == 1)
+        and db.tickets.row((code, round, one)) is not none
+        and db.tickets.row((code, round, other)) is not none
+    }
   }
 }
 

@@ -4,8 +4,28 @@ import widgets/dialog
 import ../../src/absence
 import ../../src/games { GameView, Player }
 
-const guess_warning =
-  "The game ends as soon as the other guesses are in, and there's no bonus without a guess."
+// What to say before a player goes away, and the label of the button that accepts it.
+fn warning(game: GameView, player: Player) -> (Text, Text) {
+  (subject, object) = if player.is_me { ("You", "you") } else { ("They", "them") }
+  go_on: Text = if player.is_me { "Go on without me" } else { "Go on without them" }
+  if game.stage is :guessing {
+    return (
+      "The game ends as soon as the other guesses are in, and there's no bonus without a guess.",
+      go_on,
+    )
+  }
+
+  way_back: Text = "{subject} keep {if player.is_me { "your" } else { "their" }} points, and can come back until it ends."
+  if game.players.count(other => other.id != player.id and not other.is_away) >= 2 {
+    return ("The game won't wait for {object}, as long as two others hand in tickets. {way_back}", go_on)
+  }
+
+  needs = if game.players.size == 1 { "a player's ticket" } else { "two players' tickets" }
+  (
+    "A round needs {needs}, so the game may have to wait for {object}. {way_back}",
+    if player.is_me { "I'm away" } else { "They're away" },
+  )
+}
 
 pub view MarkAwayButton(game: GameView, player: Player) {
   <button
@@ -13,17 +33,8 @@ pub view MarkAwayButton(game: GameView, player: Player) {
     aria-label="Mark {player.name} away"
     on.click={
       round = game.round
-      detail = if game.stage is :guessing {
-        guess_warning
-      } else {
-        "The game won't wait for them. They keep their points, and can come back until it ends."
-      }
-
-      if await dialog.confirm(
-        "Is {player.name} away?",
-        detail: detail,
-        accept: "Go on without them",
-      ) {
+      (detail, accept) = warning(game, player)
+      if await dialog.confirm("Is {player.name} away?", detail: detail, accept: accept) {
         await Server.absence.mark_away(game.code, round, player.id)
       }
     }
@@ -32,8 +43,8 @@ pub view MarkAwayButton(game: GameView, player: Player) {
   </button>
 }
 
-pub view OwnAwayButton(game: GameView, is_away: Bool) {
-  if is_away {
+pub view OwnAwayButton(game: GameView, me: Player) {
+  if me.is_away {
     <button class="small" on.click={await Server.absence.set_away(game.code, false)}>
       "I'm back"
     </button>
@@ -41,13 +52,8 @@ pub view OwnAwayButton(game: GameView, is_away: Bool) {
     <button
       class="ghost small"
       on.click={
-        detail = if game.stage is :guessing {
-          guess_warning
-        } else {
-          "The game won't wait for you. You keep your points, and can come back until it ends."
-        }
-
-        if await dialog.confirm("Step away?", detail: detail, accept: "Go on without me") {
+        (detail, accept) = warning(game, me)
+        if await dialog.confirm("Step away?", detail: detail, accept: accept) {
           await Server.absence.set_away(game.code, true)
         }
       }

@@ -57,10 +57,20 @@ view Progress(game: GameView) {
   if awaited.any(player => player.is_me) { <title>"Your turn · Now Serving Whom"</title> }
   <h1 class="sr-only">"{game.clerk}'s game"</h1>
   <Board caption="{game.clerk}'s window" text={game.stage.describe(game.round)}>
-    <p>
-      if names.is_empty() { "Everyone is away" } else { "Waiting for {names.join(", ")}" }
-    </p>
+    if not names.is_empty() {
+      <p>"Waiting for {names.join(", ")}"</p>
+    } else if game.players.all(player => player.is_away) {
+      <p>"Everyone is away"</p>
+    }
+    if needs_second_ticket(game) { <p>"This round needs a second player's ticket."</p> }
   </Board>
+}
+
+// Before the first ticket, that's only worth saying if too few players are here.
+fn needs_second_ticket(game: GameView) -> Bool {
+  if game.stage is not :rounds or game.players.size < 2 { return false }
+  handed_in = game.players.count(player => player.is_in)
+  handed_in == 1 or (handed_in == 0 and game.players.count(player => not player.is_away) < 2)
 }
 
 view ClerksRule(rule: Rule) {

@@ -31,7 +31,7 @@ view PlayerRow(game: GameView, player: Player) {
       </small>
     </div>
     if player.is_me and not game.is_practice {
-      <OwnAwayButton game={game} is_away={player.is_away}/>
+      <OwnAwayButton game={game} me={player}/>
     } else if game.is_clerk and not player.is_in and not player.is_away {
       <MarkAwayButton game={game} player={player}/>
     }
