@@ -201,3 +201,13 @@ test "a game's address can be typed in lower case" with test_tabs {
     expect bo.is_visible("ann is choosing a secret rule")
   })
 }
+
+const removed_notice = "The clerk removed you from this game."
+
+test "someone who was removed can't come straight back" {
+  play(() => {
+    game = gathered(["bo", "cy", "eve"])
+    game.clerk.send(Server.lobby.remove_player(game.code, game.id_of(2)))
+    expect refusal(game.players[2], Server.lobby.join(game.code)) == removed_notice
+  })
+}
