@@ -57,6 +57,22 @@ fn differ_only_by(user_id: Str, these: [Text], those: [Text]) -> Bool {
     and those.all(id => id == user_id or these.has(id))
 }
 
+// The only newcomer is the caller, and not if they've been removed.
+pub fn seats_fairly(before: State, user_id: Str, code: Str, earlier: Game?, later: Game?) -> Bool {
+  game = later else return false
+  previous = earlier else return true  // `keeps_its_clerk` says who is in a new game.
+  game.players.all(id => {
+    previous.players.has(id) or (id == user_id and not before.removed_from(code).has(id))
+  })
+}
+
+// Whoever loses their place by another's doing is listed as removed.
+pub fn saves_removals(after: State, user_id: Str, code: Str, earlier: Game?, later: Game?) -> Bool {
+  game = later else return false
+  previous = earlier else return true
+  previous.players.all(id => id == user_id or game.players.has(id) or after.removed_from(code).has(id))
+}
+
 pub fn waits_for_tickets(after: State, code: Str, earlier: Game?, later: Game?) -> Bool {
   game = later else return false
   game.rounds.size == (earlier?.rounds.size else 0)

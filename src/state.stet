@@ -46,7 +46,13 @@ pub type State {
 
   // By the game's code and the player, who owns it.
   pub guesses: store.Table<(Text, Text), Private<Rule>> = store.Table(),
+
+  // By the game's code. The owner is its clerk.
+  pub removals: store.Table<Text, Private<Removals>> = store.Table(),
 }
+
+// Those whom the clerk has removed from a waiting room and hasn't let back in, by user id.
+pub data Removals { ids: List<Text> }
 
 pub State is store.Tables
 
@@ -64,7 +70,7 @@ pub State is saved_state.Stored {
   // This runs after every change, whichever mutation, job or sign-up made it. If a rule is broken,
   // nothing is saved.
   fn rules(before: State, after: State, edit tx: saved_state.Tx) {
-    State { names, games, secret_rules, tickets, guesses } = after
+    State { names, games, secret_rules, tickets, guesses, removals } = after
     user_id = copy tx.user_id
     now = tx.now
 
@@ -124,6 +130,28 @@ pub State is saved_state.Stored {
       ),
     )
     proved require clerk_decides
+
+    own_seats = tx.keeps_rule(
+      "nobody is put in a game by someone else, or gets back in after a removal",
+      games.all_changes(
+        before.games,
+        (code, earlier, later) => fair_play.seats_fairly(before, user_id, code, earlier, later),
+      ),
+    )
+    proved require own_seats
+
+    lasting_removals = tx.keeps_rule(
+      "a removal is saved, and only the clerk undoes it",
+      games.all_changes(
+        before.games,
+        (code, earlier, later) => fair_play.saves_removals(after, user_id, code, earlier, later),
+      )
+        and removals.all_changes(
+          before.removals,
+          (code, _, _) => before.games.get(code)?.clerk_id == user_id,
+        ),
+    )
+    proved require lasting_removals
 
     own_tickets = tx.keeps_rule(
       "a player hands in only their own ticket, for the open round",
@@ -253,7 +281,11 @@ pub fn State.has_all_guesses(self, code: Str, game: Game) -> Bool {
     and game.players.all(id => game.away.has(id) or @guesses.has((code, id)))
 }
 
-// The claim in main.stet lists the only functions that may call this.
+// The claim in main.stet lists the only functions that may call this, or `unsealed`.
+pub fn State.removed_from(self, code: Str) -> List<Text> {
+  unsealed(@removals.get(code))?.ids else []
+}
+
 pub fn unsealed<T: Copy>(row: Private<T>?) -> T? {
   stored = try row
   copy try stored.read(private_rows.read_as(stored.owner))

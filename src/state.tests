@@ -239,13 +239,44 @@ test "only the clerk decides for others" {
   var with_a_rule = in_lobby()
   with_a_rule.secret_rules.put("G", Private("ann", shortest_first))
   expect is_only_for_the_clerk(with_a_rule, game => { game.stage = :rounds })
-  expect is_only_for_the_clerk(in_lobby(), game => game.players.truncate(1))
+  expect broken_rule(in_lobby(), "ann", remove_cy) is none
+  expect broken_rule(in_lobby(), "bo", remove_cy) == "only the clerk decides for others"
   expect is_only_for_the_clerk(in_first_round(), game => game.away.push("cy"))
   expect is_only_for_the_clerk(in_first_round(), call_off)
 }
 
 fn call_off(edit game: Game) {
   game = Game { ..game, stage: :called_off, ended_at: Moment.epoch() }
+}
+
+fn remove_cy(edit db: State) {
+  change_game(edit db, game => game.players.truncate(1))
+  db.removals.put("G", Private("ann", Removals { ids: ["cy"] }))
+}
+
+fn seat(edit db: State, player_id: Str) {
+  change_game(edit db, game => game.players.push(player_id))
+}
+
+test "nobody is put in a game by someone else, or gets back in after a removal" {
+  name = "nobody is put in a game by someone else, or gets back in after a removal"
+  var before = in_lobby()
+  remove_cy(edit before)
+  expect broken_rule(before, "di", db => seat(edit db, "di")) is none
+  (caller, newcomer) = each(("ann", "di"), ("ann", "cy"), ("cy", "cy"))
+  expect broken_rule(before, caller, db => seat(edit db, newcomer)) == name
+}
+
+test "a removal is saved, and only the clerk undoes it" {
+  name = "a removal is saved, and only the clerk undoes it"
+  var before = in_lobby()
+  expect broken_rule(before, "cy", db => change_game(edit db, game => game.players.truncate(1)))
+    is none
+  expect broken_rule(before, "ann", db => change_game(edit db, game => game.players.truncate(1)))
+    == name
+  remove_cy(edit before)
+  expect broken_rule(before, "ann", db => db.removals.remove("G")) is none
+  expect broken_rule(before, each("bo", "cy"), db => db.removals.remove("G")) == name
 }
 
 test "a game records when it ended" {
@@ -260,8 +291,13 @@ test "a game records when it ended" {
 
 // ## Invariants
 
+// The last of them joins the others.
 fn broken_by_seating(players: List<Text>) -> Text? {
-  broken_rule(in_lobby(), "ann", db => change_game(edit db, game => { game.players = players }))
+  var before = in_lobby()
+  change_game(edit before, game => { game.players = players })
+  change_game(edit before, game => game.players.truncate(players.size - 1))
+  last = players[players.size - 1]
+  broken_rule(before, last, db => seat(edit db, last))
 }
 
 test "a game has up to 12 players, and none of them twice" {
