@@ -3,15 +3,15 @@
 ## Open questions
 The brief is silent on these, so each has an answer for now.
 - **What if the clerk walks off too?** Rounds are called without them. But only they can mark someone else away, so if a player has also gone, the game waits, and the others have to open a new one.
-- **Should a removed stranger stay out?** They can join again, even while the clerk's Start is on its way, and can't be removed after that. If the clerk calls the game off and presses "Be the next clerk", they're invited too. The only sure way to lose them is to open a game from the first screen. Instead, a removal could last, and Start could be refused if the line has changed since the clerk looked.
 
 ## Rules that always hold
 
 ### Who may see and do what
 - A visitor can only create an account, sign in or reset a password. Nobody is in charge of the site.
 - Anyone who is signed in can open a game, and is its clerk.
-- Whoever has a game's code can see its clerk's name and how many have joined, and can join, until it starts. They see nothing else of it unless they're in it.
+- Whoever has a game's code can see its clerk's name and how many have joined, and can join unless they were removed, until it starts. They see nothing else of it unless they're in it.
 - Only the clerk starts a game, removes someone else from its waiting room, marks someone else away or calls it off. The clerk never hands in a ticket or a guess, and never scores.
+- Nobody is put in a game by someone else, or gets back in after a removal that the clerk hasn't undone.
 - Nobody hands in a ticket or a guess for someone else.
 - Nobody sees another person's email address.
 
@@ -19,6 +19,7 @@ The brief is silent on these, so each has an answer for now.
 - Nobody sees my word until all the round's tickets are in, not even the clerk. They see only that I've handed one in.
 - Only the clerk sees the rule until the game is over.
 - Nobody sees my guess until all the guesses are in.
+- Only the clerk sees who was removed. Anyone else is only told of their own removal.
 
 ### Fair play
 - The clerk can't alter the rule after starting.
@@ -45,7 +46,8 @@ The brief is silent on these, so each has an answer for now.
 - A ticket that I handed in before stepping away is still called, and handing in another brings me back. If everyone is away and nothing has been handed in, the game waits.
 - The screen says that a round needs a second player's ticket while just one is in, and before that if fewer than two players are here. An away dialog only offers to go on if two other players are here.
 - A code has six characters, since friends read it aloud. Its case, spaces and punctuation don't matter, and a pasted link will do for one.
-- Someone who was removed from a waiting room can join it again.
+- Someone who left a waiting room by choice can join it again. Removing someone who isn't in the line changes nothing.
+- A removal is for that game only. Until it starts, the invitation says "The clerk removed you from this game.", and then the game is hidden as from any stranger. "Let back in" only allows them to join again.
 - Players with the same total share their place, so a game can have several winners.
 - A game that's called off has no winner. Its rule is shown, but the tickets and guesses that were still hidden never are.
 - In a practice game the app is the clerk, with a random rule and four walk-ins. Each person has one under way at a time, and nobody else can join it.

@@ -18,6 +18,8 @@ pub table start_refusal(players: Size, walk_ins: WalkIns) -> Text? {
   _ | _ => none
 }
 
+pub const removed_notice = "The clerk removed you from this game."
+
 // A game goes through these in order, though it can be called off from any of the first three.
 pub type Stage = lobby | rounds | guessing | finished | called_off
 

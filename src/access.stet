@@ -20,6 +20,7 @@ pub table Action | who: Who           | when: When {
   join           | :all_but_the_clerk | :in_lobby
   leave          | :players           | :in_lobby
   remove_player  | :the_clerk         | :in_lobby
+  let_back_in    | :the_clerk         | :in_lobby
   start          | :the_clerk         | :in_lobby
   hand_in        | :players           | :in_rounds
   guess          | :players           | :in_guessing
@@ -117,6 +118,17 @@ pub fn visible_guess(db: State, user: User, code: Str, player_id: Str) -> Rule? 
 pub fn own_word(db: State, user: User, code: Str, round: Int) -> Word? {
   unsealed(db.tickets.get((code, round, user.id)))
 }
+
+pub fn visible_removals(db: State, user_id: Str, code: Str) -> List<Text> {
+  // The clerk alone sees who was removed.
+  claim result == if db.games.row(code)?.clerk_id == user_id { db.removed_from(code) } else { [] }
+
+  game = db.games.get(code) else return []
+  if role(game, user_id) is :clerk { db.removed_from(code) } else { [] }
+}
+
+// Anyone may learn this of themselves.
+pub fn is_removed(db: State, user_id: Str, code: Str) -> Bool { db.removed_from(code).has(user_id) }
 
 // Whether a player has handed in what the game is waiting for. That much is no secret.
 pub fn is_in(db: State, code: Str, game: Game, player_id: Str) -> Bool {

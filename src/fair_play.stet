@@ -70,7 +70,9 @@ pub fn seats_fairly(before: State, user_id: Str, code: Str, earlier: Game?, late
 pub fn saves_removals(after: State, user_id: Str, code: Str, earlier: Game?, later: Game?) -> Bool {
   game = later else return false
   previous = earlier else return true
-  previous.players.all(id => id == user_id or game.players.has(id) or after.removed_from(code).has(id))
+  previous.players.all(
+    id => id == user_id or game.players.has(id) or after.removed_from(code).has(id)
+  )
 }
 
 pub fn waits_for_tickets(after: State, code: Str, earlier: Game?, later: Game?) -> Bool {
@@ -84,8 +86,10 @@ pub fn calls_nobody_alone(earlier: Game?, later: Game?) -> Bool {
   game = later else return false
   if game.rounds.size == (earlier?.rounds.size else 0) or game.players.size < 2 { return true }
   queue = game.rounds.last()?.queue else return false
-  queue.any(one => one.player_id is not none
-    and queue.any(other => other.player_id is not none and other.player_id != one.player_id))
+  queue.any(
+    one => one.player_id is not none
+      and queue.any(other => other.player_id is not none and other.player_id != one.player_id)
+  )
 }
 
 pub fn waits_for_guesses(after: State, code: Str, earlier: Game?, later: Game?) -> Bool {

@@ -13,7 +13,7 @@ import ./state { State, unsealed }
 // A game's address shows an invitation to anyone who hasn't joined.
 pub type Visit = invited(Invitation) | inside(GameView)
 
-pub data Invitation { code: Text, clerk: Text, player_count: Int, is_full: Bool }
+pub data Invitation { code: Text, clerk: Text, player_count: Int, is_full: Bool, is_removed: Bool }
 
 pub data GameView {
   code: Text,
@@ -23,6 +23,7 @@ pub data GameView {
   is_clerk: Bool,
   is_practice: Bool,
   players: List<Player>,
+  removed: List<RemovedPerson>,  // empty for all but the clerk
   walk_ins: Int,
   rounds: List<CalledRound>,
   my_word: Word?,
@@ -34,6 +35,8 @@ pub data GameView {
 
 // `is_in` says that they've handed in what the game is waiting for.
 pub data Player { key id: Text, name: Text, is_me: Bool, is_in: Bool, is_away: Bool, points: Int }
+
+pub data RemovedPerson { key id: Text, name: Text }
 
 pub data CalledRound { key number: Int, calls: List<Call> }
 
@@ -47,14 +50,19 @@ export query visit(user: User, db: State, code: Text) -> Visit {
     if game.clerk_id == user.id or game.players.has(user.id) {
       succeeds and result is :inside(shown) and shows_the_truth(shown, db, code, game)
     } else if game.stage is :lobby {
-      succeeds and result is :invited(_)
+      succeeds
+        and result is :invited(card)
+        and card.is_removed == db.removed_from(code).has(user.id)
     } else {
       fails
     }
   }
 
   game = access.game_for(db, user.id, code, :look)
-  if access.role(game, user.id) is :stranger { return :invited(invitation(db, code, game)) }
+  if access.role(game, user.id) is :stranger {
+    return :invited(invitation(db, user.id, code, game))
+  }
+
   :inside(game_view(db, user, code, game))
 }
 
@@ -85,18 +93,19 @@ pub fn clerk_name(db: State, game: Game) -> Text {
 }
 
 // The invitation to the game that follows this one, for as long as that can be joined.
-pub fn next_game(db: State, game: Game) -> Invitation? {
+pub fn next_game(db: State, user_id: Str, game: Game) -> Invitation? {
   code = try game.next_code
   next = try db.games.get(code)
-  if next.stage is :lobby { invitation(db, code, next) } else { none }
+  if next.stage is :lobby { invitation(db, user_id, code, next) } else { none }
 }
 
-fn invitation(db: State, code: Str, game: Game) -> Invitation {
+fn invitation(db: State, user_id: Str, code: Str, game: Game) -> Invitation {
   Invitation {
     code,
     clerk: clerk_name(db, game),
     player_count: game.players.size,
     is_full: game.is_full(),
+    is_removed: access.is_removed(db, user_id, code),
   }
 }
 
@@ -109,13 +118,15 @@ pub fn game_view(db: State, user: User, code: Str, game: Game) -> GameView {
     is_clerk: access.role(game, user.id) is :clerk,
     is_practice: game.is_practice(),
     players: game.players.map(id => player_view(db, user, code, game, id)),
+    removed: access.visible_removals(db, user.id, code)
+      .map(id => RemovedPerson { id, name: name_of(db, id) }),
     walk_ins: game.walk_ins,
     rounds: List.filled_by(game.rounds.size, i => called_round(db, i + 1, game.rounds[i])),
     my_word: access.own_word(db, user, code, game.round()),
     my_guess: access.visible_guess(db, user, code, user.id),
     rule: access.visible_rule(db, user, code),
     standings: standings.of_game(db, user, code, game),
-    next_game: next_game(db, game),
+    next_game: next_game(db, user.id, game),
   }
 }
 

@@ -8,7 +8,7 @@ import ../share/terms { WalkIns }
 import ./access
 import ./game { Game }
 import ./games
-import ./state { State, max_games_a_day, unsealed }
+import ./state { Removals, State, max_games_a_day, unsealed }
 
 // Opens a game with the caller as its clerk, and returns its code.
 export mutation open(edit db: State, edit tx: Tx) -> Text { add_game(edit db, tx) }
@@ -16,7 +16,7 @@ export mutation open(edit db: State, edit tx: Tx) -> Text { add_game(edit db, tx
 // Does the same, and invites everyone in a game that's over.
 export mutation open_next(edit db: State, edit tx: Tx, code: Text) -> Text {
   game = access.game_for(db, tx.user_id, code, :open_next)
-  if games.next_game(db, game) is some(next) {
+  if games.next_game(db, tx.user_id, game) is some(next) {
     fail calls.invalid("{next.clerk} has already opened the next game.")
   }
 
@@ -62,17 +62,19 @@ pub fn unused_code(db: State) -> Text {
 }
 
 export mutation join(edit db: State, edit tx: Tx, code: Text) {
-  // Until a game starts, anyone but its clerk gets in if there's room.
+  // Until a game starts, anyone but its clerk gets in if there's room, unless they were removed.
   claim succeeds
     == ((old db).games.row(code) is some(found)
       and found.stage is :lobby
       and found.clerk_id != tx.user_id
+      and not (old db).removed_from(code).has(tx.user_id)
       and (found.players.size < 12 or found.players.has(tx.user_id)))
   claim if succeeds {
     db.games.row(code) is some(saved) and saved.players.has(tx.user_id)
   }
 
   var game = access.game_for(db, tx.user_id, code, :join)
+  if access.is_removed(db, tx.user_id, code) { fail calls.forbidden(terms.removed_notice) }
   if game.players.has(tx.user_id) { return }
   if game.is_full() { fail calls.invalid("This game is full.") }
   game.players.push(tx.user_id)
@@ -80,15 +82,54 @@ export mutation join(edit db: State, edit tx: Tx, code: Text) {
 }
 
 export mutation leave(edit db: State, edit tx: Tx, code: Text) {
+  // Someone who leaves by choice can join again.
+  claim identical(db.removals, (old db).removals)
+
   var game = access.game_for(db, tx.user_id, code, :leave)
   game.players.retain(id => id != tx.user_id)
   db.games.put(code, game)
 }
 
 export mutation remove_player(edit db: State, edit tx: Tx, code: Text, player_id: Text) {
+  claim succeeds == is_clerk_in_lobby(old db, tx.user_id, code)
+
+  // Just that player is removed, and only if they're in the line.
+  claim if succeeds and (old db).games.row(code) is some(found) {
+    if found.players.has(player_id) {
+      db.games.row(code) == Game { ..found, players: found.players.filter(id => id != player_id) }
+        and db.removed_from(code) == (old db).removed_from(code) + [player_id]
+    } else {
+      identical(db, old db)
+    }
+  }
+
+  claim db.removals.differs_only_at((old db).removals, code)
+
   var game = access.game_for(db, tx.user_id, code, :remove_player)
+  if not game.players.has(player_id) { return }
+  ids = access.visible_removals(db, tx.user_id, code) + [player_id]
+  db.removals.put(code, Private(tx.user_id, Removals { ids }))
   game.players.retain(id => id != player_id)
   db.games.put(code, game)
+}
+
+export mutation let_back_in(edit db: State, edit tx: Tx, code: Text, player_id: Text) {
+  claim succeeds == is_clerk_in_lobby(old db, tx.user_id, code)
+
+  // It undoes just that removal, and puts nobody in the line.
+  claim if succeeds {
+    db.removed_from(code) == (old db).removed_from(code).filter(id => id != player_id)
+  }
+
+  claim identical(db.games, (old db).games) and db.removals.differs_only_at((old db).removals, code)
+
+  _ = access.game_for(db, tx.user_id, code, :let_back_in)
+  ids = access.visible_removals(db, tx.user_id, code).filter(id => id != player_id)
+  db.removals.put(code, Private(tx.user_id, Removals { ids }))
+}
+
+spec fn is_clerk_in_lobby(db: State, user_id: Str, code: Str) -> Bool {
+  db.games.row(code) is some(game) and game.stage is :lobby and game.clerk_id == user_id
 }
 
 // allow(mass-assignment): The clerk chooses all of the rule.

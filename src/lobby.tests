@@ -1,9 +1,9 @@
 import tasks
 import test_tabs { css, open_tab }
-import server/scenarios { anonymous, wait }
+import server/scenarios { anonymous, kill, wait }
 import ./account { join_by_form, joined }
 import ./main { play }
-import ./party { anns_rule, finished, gathered, refusal, started }
+import ./party { Party, anns_rule, finished, gathered, refusal, started }
 import ./absence
 import ./practice
 
@@ -43,7 +43,7 @@ test "friends join by the code or the link, and the clerk sees them come and go"
     wait(2s)
     ann.click("Remove cy")
     wait(2s)
-    expect bo.address() == "/" and ann.is_visible("In line (0)") and cy.is_visible("Join the line")
+    expect bo.address() == "/" and ann.is_visible("In line (0)") and cy.is_visible(removed_notice)
   })
 }
 
@@ -209,5 +209,60 @@ test "someone who was removed can't come straight back" {
     game = gathered(["bo", "cy", "eve"])
     game.clerk.send(Server.lobby.remove_player(game.code, game.id_of(2)))
     expect refusal(game.players[2], Server.lobby.join(game.code)) == removed_notice
+  })
+}
+
+fn line(game: Party) -> Text {
+  game.seen_by(game.clerk).players.map(it => it.name).join(" ")
+}
+
+test "a removal lasts until the clerk undoes it, and only they see it" with test_tabs {
+  play(() => {
+    game = gathered(["bo", "cy", "eve"])
+    (code, eves_id) = (game.code, game.id_of(2))
+    (bo, cy, eve) = (game.players[0], game.players[1], game.players[2])
+    game.tab_of(game.clerk).click("Remove eve")
+    kill()
+    scenarios.start([])
+    expect refusal(eve, Server.lobby.join(code)) == removed_notice
+    eves_tab = game.tab_of(eve)
+    expect eves_tab.is_visible(removed_notice) and not eves_tab.is_visible("Join the line")
+
+    sent_to_bo = bo.post_call(Server.games.visit(code))
+    expect not sent_to_bo.contains(eves_id) and not sent_to_bo.contains(`"eve"`)
+    expect not game.tab_of(bo).is_visible("Removed")
+    for caller in [bo, eve] {
+      expect refusal(caller, Server.lobby.let_back_in(code, eves_id))
+        == "Only the clerk can do that."
+    }
+
+    cy.send(Server.lobby.leave(code))
+    cy.send(Server.lobby.join(code))
+    ann = game.tab_of(game.clerk)
+    expect ann.texts(css(".removed .name")) == ["eve"]
+    ann.click("Let back in eve")
+    wait(2s)
+    expect line(game) == "bo cy" and not ann.is_visible("Removed")
+    eves_tab.click("Join the line")
+    expect line(game) == "bo cy eve"
+  })
+}
+
+test "a removal is for one person who is in the line, and for one game" with test_tabs {
+  play(() => {
+    game = gathered(["bo", "cy", "eve"])
+    ids = List.filled_by(3, seat => game.id_of(seat))
+    game.players[0].send(Server.lobby.leave(game.code))
+    for id in ids + ids + ["nobody"] { game.clerk.send(Server.lobby.remove_player(game.code, id)) }
+    expect game.seen_by(game.clerk).removed.map(it => it.name) == ["cy", "eve"]
+    game.clerk.send(Server.lobby.let_back_in(game.code, ids[1]))
+    expect game.players.map(it => refusal(it, Server.lobby.join(game.code)))
+      == ["", "", removed_notice]
+
+    eve = game.players[2].open_tab("/")
+    eve.type("Game code", game.code)
+    eve.click("Join")
+    expect eve.has_text(css("form"), removed_notice)
+    expect line(party.of(game.clerk, [game.players[2]])) == "eve"
   })
 }

@@ -22,6 +22,8 @@ claim never uses private_rows.read_as except [
   access.visible_rule,
   access.visible_guess,
   access.own_word,
+  access.visible_removals,
+  access.is_removed,
   access.queue_to_call,
   state.State.rules,
 ]

@@ -30,6 +30,13 @@ pub spec fn differ_only_in_secrets(a: State, b: State, user_id: Str) -> Bool {
         identical(a.secret_rules.row(code), b.secret_rules.row(code))
       }
     })
+    // Anyone but the clerk only learns whether they were removed themselves.
+    and (every code: Text {
+      a.removed_from(code).has(user_id) == b.removed_from(code).has(user_id)
+        and if a.games.row(code)?.clerk_id == user_id {
+          identical(a.removals.row(code), b.removals.row(code))
+        }
+    })
     and every key: (Text, Text) {
       (a.guesses.row(key) is none) == (b.guesses.row(key) is none)
         and if key.1 == user_id or a.games.row(key.0)?.stage == :finished {
@@ -104,6 +111,7 @@ pub type Move =
   | join
   | leave
   | remove_player(player_id: Text)
+  | let_back_in(player_id: Text)
   | start(rule: Rule, walk_ins: WalkIns)
   | hand_in(round: Int, word: Text)
   | guess(rule: Rule)
@@ -116,6 +124,7 @@ inline fn make(edit db: State, edit tx: Tx, code: Text, move: Move) {
     :join => lobby.join(edit db, edit tx, code)
     :leave => lobby.leave(edit db, edit tx, code)
     :remove_player(player_id) => lobby.remove_player(edit db, edit tx, code, player_id)
+    :let_back_in(player_id) => lobby.let_back_in(edit db, edit tx, code, player_id)
     :start(rule, walk_ins) => lobby.start(edit db, edit tx, code, rule, walk_ins: walk_ins)
     :hand_in(round, word) => turns.hand_in(edit db, edit tx, code, round, word)
     :guess(rule) => turns.guess(edit db, edit tx, code, rule)

@@ -281,11 +281,11 @@ pub fn State.has_all_guesses(self, code: Str, game: Game) -> Bool {
     and game.players.all(id => game.away.has(id) or @guesses.has((code, id)))
 }
 
-// The claim in main.stet lists the only functions that may call this, or `unsealed`.
 pub fn State.removed_from(self, code: Str) -> List<Text> {
   unsealed(@removals.get(code))?.ids else []
 }
 
+// The claim in main.stet lists the only functions that may call this, directly or not.
 pub fn unsealed<T: Copy>(row: Private<T>?) -> T? {
   stored = try row
   copy try stored.read(private_rows.read_as(stored.owner))

@@ -17,7 +17,10 @@ fn warning(game: GameView, player: Player) -> (Text, Text) {
 
   way_back: Text = "{subject} keep {if player.is_me { "your" } else { "their" }} points, and can come back until it ends."
   if game.players.count(other => other.id != player.id and not other.is_away) >= 2 {
-    return ("The game won't wait for {object}, as long as two others hand in tickets. {way_back}", go_on)
+    return (
+      "The game won't wait for {object}, as long as two others hand in tickets. {way_back}",
+      go_on,
+    )
   }
 
   needs = if game.players.size == 1 { "a player's ticket" } else { "two players' tickets" }

@@ -58,7 +58,9 @@ pub view TicketForm(game: GameView) {
 
 fn aim(game: GameView) -> Text {
   expected = game.players.count(it => it.is_me or it.is_in or not it.is_away)
-  count = game.walk_ins + max(expected, min(2, game.players.size))  // A lone ticket waits for another.
+
+  // A lone ticket waits for another.
+  count = game.walk_ins + max(expected, min(2, game.players.size))
   places: Text = if count % 2 == 1 { "{count / 2 + 1}" } else { "{count / 2} or {count / 2 + 1}" }
   "Aim for the middle: ticket {places} of {count} earns a point."
 }

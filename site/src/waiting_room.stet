@@ -4,6 +4,7 @@ import browser
 import icons { Icon }
 import router
 import widgets/toasts
+import ../../share/terms
 import ../../src/games { GameView, Invitation }
 import ../../src/lobby
 import ./absence_buttons { CallOffButton }
@@ -15,7 +16,9 @@ pub view InvitationCard(invitation: Invitation) {
   <Board caption="You're invited to game" text={invitation.code}>
     <h1>"{invitation.clerk} is at the window"</h1>
     <p>"{invitation.player_count.with_noun("player", "players")} in line so far."</p>
-    if invitation.is_full {
+    if invitation.is_removed {
+      <p>{terms.removed_notice}</p>
+    } else if invitation.is_full {
       <p>"This game is full."</p>
     } else {
       <button class="primary" on.click={await Server.lobby.join(invitation.code)}>
@@ -42,6 +45,7 @@ pub view WaitingRoom(game: GameView) {
     }
     <div class="stack">
       <Line game={game}/>
+      if not game.removed.is_empty() { <Removed game={game}/> }
       if game.is_clerk { <CallOffButton code={game.code}/> }
     </div>
   </div>
@@ -80,6 +84,29 @@ view Line(game: GameView) {
           } else if player.is_me {
             <button class="ghost small" on.click={leave(game.code)}>"Leave"</button>
           }
+        </li>
+      }
+    </ul>
+  </section>
+}
+
+view Removed(game: GameView) {
+  <section class="card stack removed">
+    <hgroup>
+      <h2>"Removed"</h2><p>"Only you see this. If you let someone back in, they can join again."</p>
+    </hgroup>
+    <ul class="list people">
+      for person in game.removed {
+        <li>
+          <Avatar name={person.name}/>
+          <div class="name">{person.name}</div>
+          <button
+            class="ghost small"
+            aria-label="Let back in {person.name}"
+            on.click={await Server.lobby.let_back_in(game.code, person.id)}
+          >
+            "Let back in"
+          </button>
         </li>
       }
     </ul>
