@@ -6,6 +6,7 @@ import ./main { play }
 import ./party { Party, anns_rule, finished, gathered, refusal, started }
 import ./absence
 import ./practice
+import ./my_games
 
 with scenarios
 
@@ -264,5 +265,38 @@ test "a removal is for one person who is in the line, and for one game" with tes
     eve.click("Join")
     expect eve.has_text(css("form"), removed_notice)
     expect line(party.of(game.clerk, [game.players[2]])) == "eve"
+  })
+}
+
+const just_joined = "Someone has just joined. Check the line, and start again."
+
+test "a game doesn't start with someone who joined while Start was on its way" with test_tabs {
+  play(() => {
+    (game, eve) = (gathered(["bo", "cy"]), joined("eve"))
+    ann = game.tab_of(game.clerk)
+    ann.type("First test", "Longest first")
+    ann.type("Second test, for ties", "First letter, A to Z")
+    ann.click("2 walk-ins")
+    ann.set_network(:late_request(2s))
+    ann.click("Lock the rule and start")
+    eve.send(Server.lobby.join(game.code))
+    wait(5s)
+    expect game.seen_by(game.clerk).stage is :lobby and ann.has_text(css("form"), just_joined)
+
+    ann.set_network(:ok)
+    ann.click("Remove eve")
+    wait(2s)
+    ann.click("Lock the rule and start")
+    shown = game.seen_by(game.clerk)
+    expect line(game) == "bo cy" and shown.rule == party.longest_first and shown.walk_ins == 2
+
+    for label in ["Call off this game", "Call it off", "Be the next clerk"] { ann.click(label) }
+    for player in game.players {
+      expect game.tab_of(player).is_visible("Go to ann's new game")
+    }
+
+    expect eve.send(Server.games.visit(game.code)) fails e and e.kind is :not_found
+    expect eve.send(Server.my_games.current()).is_empty()
+      and eve.send(Server.my_games.past()).is_empty()
   })
 }
