@@ -3,7 +3,6 @@ import server/scenarios { anonymous }
 import server/two_worlds
 import ./absence
 import ./account { joined }
-import ./lobby
 import ./main { play }
 import ./party { anns_rule, gathered, started }
 import ./turns
@@ -55,8 +54,8 @@ test "nothing tells a player the rule" with scenarios {
     _ = worlds.secretly_either(
       owner: game.clerk,
       outsiders: [game.players[0], joined("mal"), anonymous()],
-      () => game.clerk.post_call(Server.lobby.start(game.code, anns_rule)),
-      () => game.clerk.post_call(Server.lobby.start(game.code, anns_rule.with_first(:last_z_to_a))),
+      () => game.clerk.post_call(game.starting(anns_rule)),
+      () => game.clerk.post_call(game.starting(anns_rule.with_first(:last_z_to_a))),
     )
   })
 }

@@ -132,8 +132,21 @@ spec fn is_clerk_in_lobby(db: State, user_id: Str, code: Str) -> Bool {
   db.games.row(code) is some(game) and game.stage is :lobby and game.clerk_id == user_id
 }
 
+// `seen` has the ids of the players on the clerk's screen.
 // allow(mass-assignment): The clerk chooses all of the rule.
-export mutation start(edit db: State, edit tx: Tx, code: Text, rule: Rule, walk_ins: WalkIns = 0) {
+export mutation start(
+  edit db: State,
+  edit tx: Tx,
+  code: Text,
+  seen: List<Text>,
+  rule: Rule,
+  walk_ins: WalkIns = 0,
+) {
+  // Nobody is locked into a game without its clerk having seen them.
+  claim if succeeds {
+    db.games.row(code) is some(saved) and every id in saved.players { seen.has(id) }
+  }
+
   // Its clerk can start a game that has a player and two tickets a round, and gets what they chose.
   claim succeeds
     == ((old db).games.row(code) is some(found)

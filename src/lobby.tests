@@ -90,12 +90,11 @@ test "the clerk tries a rule on sample words, and then only they see it" with te
 test "only the clerk starts a game, and only with enough players" {
   play(() => {
     game = gathered(["bo"])
-    starting = Server.lobby.start(game.code, anns_rule)
+    starting = game.starting(anns_rule)
     expect refusal(game.players[0], starting) == "Only the clerk can do that."
     expect refusal(game.clerk, starting).starts_with("One ticket isn't a queue.")
     game.players[0].send(Server.lobby.leave(game.code))
-    expect refusal(game.clerk, Server.lobby.start(game.code, anns_rule, walk_ins: 4))
-      == "Nobody has joined yet."
+    expect refusal(game.clerk, game.starting(anns_rule, walk_ins: 4)) == "Nobody has joined yet."
   })
 }
 
@@ -103,7 +102,7 @@ test "once a game has started, its rule and its players stay as they are" {
   play(() => {
     game = started(["bo", "cy"])
     (code, too_late) = (game.code, "This game has already started.")
-    expect refusal(game.clerk, Server.lobby.start(code, anns_rule.with_first(:longest))) == too_late
+    expect refusal(game.clerk, game.starting(anns_rule.with_first(:longest))) == too_late
     expect refusal(game.clerk, Server.lobby.remove_player(code, game.id_of(0))) == too_late
     expect refusal(game.players[0], Server.lobby.leave(code)) == too_late
     expect refusal(joined("di"), Server.lobby.join(code))

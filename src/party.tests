@@ -34,7 +34,12 @@ pub fn started(names: [Str]) -> Party {
 pub const longest_first = Rule { first: :longest, second: :first_a_to_z }
 
 pub fn Party.start(self, rule: Rule = anns_rule, walk_ins: WalkIns = 0) {
-  @clerk.send(Server.lobby.start(@code, rule, walk_ins: walk_ins))
+  @clerk.send(@starting(rule, walk_ins: walk_ins))
+}
+
+// The call that the clerk's screen would make now.
+pub fn Party.starting(self, rule: Rule, walk_ins: WalkIns = 0) -> ExportCall<()> {
+  Server.lobby.start(@code, @seen_by(@clerk).players.map(it => it.id), rule, walk_ins: walk_ins)
 }
 
 // Hands in a word for each player in turn. A dash skips that player.

@@ -112,7 +112,7 @@ pub type Move =
   | leave
   | remove_player(player_id: Text)
   | let_back_in(player_id: Text)
-  | start(rule: Rule, walk_ins: WalkIns)
+  | start(seen: List<Text>, rule: Rule, walk_ins: WalkIns)
   | hand_in(round: Int, word: Text)
   | guess(rule: Rule)
   | set_away(is_away: Bool)
@@ -125,7 +125,8 @@ inline fn make(edit db: State, edit tx: Tx, code: Text, move: Move) {
     :leave => lobby.leave(edit db, edit tx, code)
     :remove_player(player_id) => lobby.remove_player(edit db, edit tx, code, player_id)
     :let_back_in(player_id) => lobby.let_back_in(edit db, edit tx, code, player_id)
-    :start(rule, walk_ins) => lobby.start(edit db, edit tx, code, rule, walk_ins: walk_ins)
+    :start(seen, rule, walk_ins) =>
+      lobby.start(edit db, edit tx, code, seen, rule, walk_ins: walk_ins)
     :hand_in(round, word) => turns.hand_in(edit db, edit tx, code, round, word)
     :guess(rule) => turns.guess(edit db, edit tx, code, rule)
     :set_away(is_away) => absence.set_away(edit db, edit tx, code, is_away)

@@ -24,8 +24,8 @@ test "nothing but the calling order tells a player the rule, even as they guess"
     _ = worlds.secretly_either(
       owner: game.clerk,
       outsiders: [bo],
-      () => game.clerk.post_call(Server.lobby.start(game.code, anns_rule)),
-      () => game.clerk.post_call(Server.lobby.start(game.code, other_rule)),
+      () => game.clerk.post_call(game.starting(anns_rule)),
+      () => game.clerk.post_call(game.starting(other_rule)),
     )
     for words in rounds_that_fit_both[..rounds_played] { game.hand_in(words) }
 
@@ -106,7 +106,7 @@ const practice_words = ["xa", "xb", "xc", "xd", "xe", "xf"]
 fn practice_with(rule: Rule, game: Party) -> Reply {
   Rigging.choose(rule)
   _ = game.players[0].send(Server.practice.start())
-  game.clerk.post_call(Server.lobby.start(game.code, rule))
+  game.clerk.post_call(game.starting(rule))
 }
 
 // Returns Bo, and the code of his practice game, which has one of these rules.

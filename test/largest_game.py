@@ -51,7 +51,8 @@ def play(pool):
     clerk, *players = pool.map(Person, [f"friend{number}" for number in range(13)])
     code = clerk.call("lobby/open")
     list(pool.map(lambda player: player.call("lobby/join", code=code), players))
-    clerk.call("lobby/start", code=code, rule=RULE, walk_ins=4)
+    seen = [player["id"] for player in clerk.call("games/visit", code=code)["inside"]["players"]]
+    clerk.call("lobby/start", code=code, seen=seen, rule=RULE, walk_ins=4)
 
     dice = random.Random(1)
     for number in range(1, 7):

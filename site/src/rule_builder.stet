@@ -28,7 +28,13 @@ pub view RuleBuilder(game: GameView) {
     unsent_rules.keep(game.code, Choice { rule: @rule, walk_ins: @walk_ins })
   }
 
-  <form class="card" on.submit={await Server.lobby.start(game.code, @rule, walk_ins: @walk_ins)}>
+  <form
+    class="card"
+    on.submit={
+      seen = game.players.map(player => player.id)
+      await Server.lobby.start(game.code, seen, @rule, walk_ins: @walk_ins)
+    }
+  >
     <hgroup>
       <h2>"Build your secret rule"</h2>
       <p>"Only you can see it, and you can't alter it after starting."</p>
