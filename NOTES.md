@@ -22,6 +22,7 @@ The brief is silent on these, so each has an answer for now.
 - Only the clerk sees who was removed. Anyone else is only told of their own removal.
 
 ### Fair play
+- A game never starts with a player whom the clerk's screen didn't show when they pressed Start.
 - The clerk can't alter the rule after starting.
 - The clerk, the players and the number of walk-ins stay the same once the game has started. Nobody is in a game twice.
 - I have one ticket in each round, and it's called just as I handed it in.
@@ -41,6 +42,7 @@ The brief is silent on these, so each has an answer for now.
 - Naming the whole rule earns 3 points, and naming just its first test earns 2. The second test alone earns nothing.
 - I can change my ticket or my guess until the last one is in.
 - A game has up to 12 players, and needs at least one player and two tickets a round to start.
+- If someone has joined since the clerk pressed Start, it's refused, and the chosen rule and walk-ins stay on the screen. If someone has only left, it goes ahead.
 - The clerk can add up to four walk-ins to each round. Their words are drawn at random as it's called. They take places in the queue, but earn nothing, so a round may have no scorer.
 - I can step away, or the clerk can mark me away, with no grace period. "All are in" leaves me out until I come back. That goes for the guesses too, so I can lose my bonus.
 - A ticket that I handed in before stepping away is still called, and handing in another brings me back. If everyone is away and nothing has been handed in, the game waits.

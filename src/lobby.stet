@@ -152,6 +152,7 @@ export mutation start(
     == ((old db).games.row(code) is some(found)
       and found.stage is :lobby
       and found.clerk_id == tx.user_id
+      and found.players.all(id => seen.has(id))
       and found.players.size >= 1
       and found.players.size + walk_ins >= 2)
   claim if succeeds and (old db).games.row(code) is some(found) {
@@ -162,6 +163,10 @@ export mutation start(
   claim identical(db.names, (old db).names) and db.games.differs_only_at((old db).games, code)
 
   game = access.game_for(db, tx.user_id, code, :start)
+  if not game.players.all(id => seen.has(id)) {
+    fail calls.invalid("Someone has just joined. Check the line, and start again.")
+  }
+
   if terms.start_refusal(game.players.size, walk_ins) is some(reason) { fail calls.invalid(reason) }
   db.games.put(code, Game { ..game, stage: :rounds, walk_ins })
   db.secret_rules.insert(code, Private(tx.user_id, rule))

@@ -299,3 +299,27 @@ test "a game doesn't start with someone who joined while Start was on its way" w
       and eve.send(Server.my_games.past()).is_empty()
   })
 }
+
+test "a start isn't held up by someone leaving, unless another has taken their place" {
+  is_replaced = each(false, true)
+  play(() => {
+    game = gathered(["bo", "cy", "di"])
+    starting = game.starting(anns_rule)
+    game.players[2].send(Server.lobby.leave(game.code))
+    if is_replaced { joined("eve").send(Server.lobby.join(game.code)) }
+    expect refusal(game.clerk, starting) == if is_replaced { just_joined } else { "" }
+  })
+}
+
+test "of a join and a start that arrive at once, just one is accepted" {
+  play(() => {
+    (game, eve) = (gathered(["bo", "cy"]), joined("eve"))
+    racers = [(game.clerk, game.starting(anns_rule)), (eve, Server.lobby.join(game.code))]
+    simulate(only: [], () => {
+      _ = tasks.map_index(2, i => refusal(racers[i].0, racers[i].1))
+    })
+
+    expect line(game)
+      == if game.seen_by(game.clerk).stage is :lobby { "bo cy eve" } else { "bo cy" }
+  })
+}
