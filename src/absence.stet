@@ -2,6 +2,7 @@
 import calls
 import server/backend { Tx }
 import ./access
+import ./fair_play
 import ./game { Game }
 import ./state { State }
 import ./turns
@@ -24,12 +25,13 @@ export mutation set_away(edit db: State, edit tx: Tx, code: Text, is_away: Bool)
   turns.move_on(edit db, code, tx.now)
 }
 
-// `round` is the one on the clerk's screen. If the player has acted since, they aren't away.
+// `round` is the one on the caller's screen. If the player has acted since, they aren't away.
 export mutation mark_away(edit db: State, edit tx: Tx, code: Text, round: Int, player_id: Text) {
-  // The clerk can always go on without a player who has handed nothing in.
+  // The clerk can always go on without a player who has handed nothing in, and so can a player who
+  // has been kept waiting.
   claim succeeds
     == ((old db).games.row(code) is some(found)
-      and found.clerk_id == tx.user_id
+      and (found.clerk_id == tx.user_id or fair_play.is_kept_waiting(old db, code, found, tx.user_id, tx.now))
       and found.players.has(player_id)
       and round == found.rounds.size + 1
       and ((found.stage is :rounds and (old db).tickets.row((code, round, player_id)) is none)
@@ -56,7 +58,7 @@ export mutation call_off(edit db: State, edit tx: Tx, code: Text) {
   claim succeeds
     == ((old db).games.row(code) is some(found)
       and found.stage is :lobby | :rounds | :guessing
-      and found.clerk_id == tx.user_id)
+      and (found.clerk_id == tx.user_id or fair_play.is_left_alone(old db, code, found, tx.user_id, tx.now)))
 
   // The tickets and guesses that were still hidden stay so.
   claim if succeeds and (old db).games.row(code) is some(found) {

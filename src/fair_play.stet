@@ -42,14 +42,45 @@ pub fn starts_with_enough(earlier: Game?, later: Game?) -> Bool {
   game.rounds.is_empty() and game.players.size >= 1 and game.players.size + game.walk_ins >= 2
 }
 
-// Nobody else starts a game, calls it off, or changes whether another player is in it or away.
-pub fn respects_the_clerk(user_id: Str, earlier: Game?, later: Game?) -> Bool {
+// Nobody else starts a game, calls it off, or changes whether another player is in it or away,
+// except as the next two functions allow.
+pub fn respects_the_clerk(
+  before: State,
+  user_id: Str,
+  now: Moment,
+  code: Str,
+  earlier: Game?,
+  later: Game?,
+) -> Bool {
   game = later else return false
   previous = earlier else return true
   if previous.clerk_id == user_id { return true }
-  (game.stage == previous.stage or (previous.stage is not :lobby and game.stage is not :called_off))
+  may_end = game.stage is not :called_off or is_left_alone(before, code, previous, user_id, now)
+  (game.stage == previous.stage or (previous.stage is not :lobby and may_end))
     and differ_only_by(user_id, game.players, previous.players)
-    and differ_only_by(user_id, game.away, previous.away)
+    and previous.away.all(id => id == user_id or game.away.has(id))
+    and game.away.all(id => {
+      id == user_id or previous.away.has(id)
+        or (is_kept_waiting(before, code, previous, user_id, now) and not has_handed_in(before, code, previous, id))
+    })
+}
+
+// This player has handed theirs in, and the round or the guessing has been open for 48 hours. It
+// doesn't ask access.stet, so that a slip there is noticed.
+pub fn is_kept_waiting(db: State, code: Str, game: Game, user_id: Str, now: Moment) -> Bool {
+  game.players.has(user_id)
+    and has_handed_in(db, code, game, user_id)
+    and now - (game.turn_opened_at else game.opened_at) >= 48h
+}
+
+pub fn is_left_alone(db: State, code: Str, game: Game, user_id: Str, now: Moment) -> Bool {
+  is_kept_waiting(db, code, game, user_id, now)
+    and game.players.all(id => id == user_id or game.away.has(id))
+}
+
+fn has_handed_in(db: State, code: Str, game: Game, player_id: Str) -> Bool {
+  (game.stage is :rounds and db.tickets.has((code, game.rounds.size + 1, player_id)))
+    or (game.stage is :guessing and db.guesses.has((code, player_id)))
 }
 
 fn differ_only_by(user_id: Str, these: [Text], those: [Text]) -> Bool {
@@ -101,6 +132,16 @@ pub fn dates_its_end(now: Moment, earlier: Game?, later: Game?) -> Bool {
   game = later else return false
   if game.stage.is_over() and earlier?.stage != game.stage { return game.ended_at == now }
   game.ended_at == earlier?.ended_at
+}
+
+// The 48 hours begin again at the start and at each call, and nothing else moves them.
+pub fn dates_its_turn(now: Moment, earlier: Game?, later: Game?) -> Bool {
+  game = later else return false
+  previous = earlier else return game.opened_at == now and game.turn_opened_at is none
+  is_new_turn = game.rounds.size != previous.rounds.size
+    or (previous.stage is :lobby and game.stage is :rounds)
+  game.opened_at == previous.opened_at
+    and game.turn_opened_at == if is_new_turn { some(now) } else { previous.turn_opened_at }
 }
 
 pub fn calls_fairly(after: State, code: Str, earlier: Game?, later: Game?) -> Bool {

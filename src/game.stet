@@ -17,6 +17,7 @@ pub data Game {
   rounds: List<Round> = [],
   next_code: Text? = none,  // the game that its people were invited to afterward
   ended_at: Moment? = none,
+  turn_opened_at: Moment? = none,  // the clerk's start, or the latest call
 } where not (clerk_id is some(id) and players.has(id)) and suits_stage(stage, rounds.size)
 
 fn suits_stage(stage: Stage, rounds_called: Int) -> Bool {

@@ -123,10 +123,12 @@ pub State is saved_state.Stored {
     proved require enough_to_start
 
     clerk_decides = tx.keeps_rule(
-      "only the clerk decides for others",
+      "only the clerk decides for others, until a player has been kept waiting",
       games.all_changes(
         before.games,
-        (_, earlier, later) => fair_play.respects_the_clerk(user_id, earlier, later),
+        (code, earlier, later) => fair_play.respects_the_clerk(
+          before, user_id, now, code, earlier, later,
+        ),
       ),
     )
     proved require clerk_decides
@@ -216,6 +218,15 @@ pub State is saved_state.Stored {
       ),
     )
     proved require dated_end
+
+    dated_turn = tx.keeps_rule(
+      "a game records when its round or its guessing opened",
+      games.all_changes(
+        before.games,
+        (_, earlier, later) => fair_play.dates_its_turn(now, earlier, later),
+      ),
+    )
+    proved require dated_turn
 
     if not tx.skips_proof {
       // So the invariants below never have to stop a change.

@@ -25,8 +25,12 @@ const shortest_first = Rule { first: :shortest, second: :most_vowels }
 
 fn change_game(edit db: State, change: fn(edit Game)) { _ = db.games.update("G", change) }
 
+fn begin_rounds(edit game: Game) {
+  game = Game { ..game, stage: :rounds, turn_opened_at: Moment.epoch() }
+}
+
 fn start(edit db: State) {
-  change_game(edit db, game => { game.stage = :rounds })
+  change_game(edit db, begin_rounds)
   db.secret_rules.put("G", Private("ann", shortest_first))
 }
 
@@ -229,24 +233,72 @@ test "no game is finished until all its guesses are in" {
     == "no game is finished until all its guesses are in"
 }
 
+const clerk_decides = "only the clerk decides for others, until a player has been kept waiting"
+
 fn is_only_for_the_clerk(before: State, change: fn(edit Game)) -> Bool {
   broken_rule(before, "ann", db => change_game(edit db, change)) is none
-    and broken_rule(before, "bo", db => change_game(edit db, change))
-      == "only the clerk decides for others"
+    and broken_rule(before, "bo", db => change_game(edit db, change)) == clerk_decides
 }
 
 test "only the clerk decides for others" {
   var with_a_rule = in_lobby()
   with_a_rule.secret_rules.put("G", Private("ann", shortest_first))
-  expect is_only_for_the_clerk(with_a_rule, game => { game.stage = :rounds })
+  expect is_only_for_the_clerk(with_a_rule, begin_rounds)
   expect broken_rule(in_lobby(), "ann", remove_cy) is none
-  expect broken_rule(in_lobby(), "bo", remove_cy) == "only the clerk decides for others"
+  expect broken_rule(in_lobby(), "bo", remove_cy) == clerk_decides
   expect is_only_for_the_clerk(in_first_round(), game => game.away.push("cy"))
   expect is_only_for_the_clerk(in_first_round(), call_off)
 }
 
 fn call_off(edit game: Game) {
   game = Game { ..game, stage: :called_off, ended_at: Moment.epoch() }
+}
+
+// Bo has handed in a ticket, and so has Di if she's playing. Cy hasn't.
+fn waiting_for(time: Duration, is_di_playing: Bool = false) -> State {
+  var db = with_tickets_in([bos_ticket])
+  change_game(edit db, game => { game.turn_opened_at = Moment.epoch() - time })
+  if is_di_playing {
+    change_game(edit db, game => game.players.push("di"))
+    hand_in(edit db, 1, "di", "kiwi")
+  }
+
+  db
+}
+
+fn broken_by(user_id: Str, before: State, change: fn(edit Game)) -> Text? {
+  broken_rule(before, user_id, db => change_game(edit db, change))
+}
+
+test "a player who has waited for 48 hours may mark a missing one away, and nobody else" {
+  expect broken_by("bo", waiting_for(48h), game => game.away.push("cy")) is none
+  expect broken_by("bo", waiting_for(48h - 1ms), game => game.away.push("cy")) == clerk_decides
+  expect broken_by("cy", waiting_for(48h), game => game.away.push("bo")) == clerk_decides
+  expect broken_by("bo", waiting_for(48h, is_di_playing: true), game => game.away.push("di"))
+    == clerk_decides
+}
+
+test "a player who has waited for 48 hours may call a game off once the others are away" {
+  expect broken_by("bo", waiting_for(48h), call_off) == clerk_decides
+  time = each(48h - 1ms, 48h)
+  var before = waiting_for(time)
+  change_game(edit before, game => game.away.push("cy"))
+  expect (broken_by("bo", before, call_off) is none) == (time == 48h)
+  expect broken_by("bo", before, game => game.away.clear()) == clerk_decides
+}
+
+test "a game records when its round or its guessing opened" {
+  name = "a game records when its round or its guessing opened"
+  expect broken_by("bo", waiting_for(1h), game => { game.turn_opened_at = Moment.epoch() }) == name
+  expect broken_by("bo", waiting_for(1h), game => { game.turn_opened_at = none }) == name
+  expect broken_by("bo", waiting_for(1h), game => { game.opened_at = game.opened_at - 48h }) == name
+  expect broken_by("ann", in_lobby(), game => { game.stage = :rounds }) == name
+
+  var all_in = waiting_for(1h)
+  hand_in(edit all_in, 1, "cy", "pear")
+  expect broken_by("cy", all_in, game => game.rounds.push(Round {
+    queue: [bos_ticket, cys_ticket],
+  })) == name
 }
 
 fn remove_cy(edit db: State) {
@@ -308,9 +360,8 @@ test "a game has up to 12 players, and none of them twice" {
 }
 
 test "a game that has started has a rule" {
-  expect broken_rule(in_lobby(), "ann", db => change_game(edit db, game => {
-    game.stage = :rounds
-  })) == "a game that has started has a rule"
+  expect broken_rule(in_lobby(), "ann", db => change_game(edit db, begin_rounds))
+    == "a game that has started has a rule"
 }
 
 // `State.rules` would refuse these edits first, so this asks the invariant alone.
