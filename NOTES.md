@@ -1,8 +1,7 @@
 # Notes
 
 ## Open questions
-The brief is silent on these, so each has an answer for now.
-- **What if the clerk walks off too?** Rounds are called without them. But only they can mark someone else away, so if a player has also gone, the game waits, and the others have to open a new one.
+There are none.
 
 ## Rules that always hold
 
@@ -10,7 +9,10 @@ The brief is silent on these, so each has an answer for now.
 - A visitor can only create an account, sign in or reset a password. Nobody is in charge of the site.
 - Anyone who is signed in can open a game, and is its clerk.
 - Whoever has a game's code can see its clerk's name and how many have joined, and can join unless they were removed, until it starts. They see nothing else of it unless they're in it.
-- Only the clerk starts a game, removes someone else from its waiting room, marks someone else away or calls it off. The clerk never hands in a ticket or a guess, and never scores.
+- Only the clerk starts a game, removes someone else from its waiting room or lets them back in.
+- No player marks another away or calls a game off before its round or its guessing has been open for 48 hours. The clerk can do both at any time.
+- After 48 hours, a player who has handed theirs in can mark a missing player away, and can call the game off if every other player is away. They get no early sight of the rule.
+- The clerk never hands in a ticket or a guess, and never scores.
 - Nobody is put in a game by someone else, or gets back in after a removal that the clerk hasn't undone.
 - Nobody hands in a ticket or a guess for someone else.
 - Nobody sees another person's email address.
@@ -45,6 +47,7 @@ The brief is silent on these, so each has an answer for now.
 - If someone has joined since the clerk pressed Start, it's refused, and the chosen rule and walk-ins stay on the screen. If someone has only left, it goes ahead.
 - The clerk can add up to four walk-ins to each round. Their words are drawn at random as it's called. They take places in the queue, but earn nothing, so a round may have no scorer.
 - I can step away, or the clerk can mark me away, with no grace period. "All are in" leaves me out until I come back. That goes for the guesses too, so I can lose my bonus.
+- The 48 hours run from the start or from the latest call, or from when the game was opened if it was saved with no such time. A new ticket or a return doesn't reset them. A player who handed in and then stepped away still counts as having handed in.
 - A ticket that I handed in before stepping away is still called, and handing in another brings me back. If everyone is away and nothing has been handed in, the game waits.
 - The screen says that a round needs a second player's ticket while just one is in, and before that if fewer than two players are here. An away dialog only offers to go on if two other players are here.
 - A code has six characters, since friends read it aloud. Its case, spaces and punctuation don't matter, and a pasted link will do for one.

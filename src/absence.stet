@@ -31,7 +31,8 @@ export mutation mark_away(edit db: State, edit tx: Tx, code: Text, round: Int, p
   // has been kept waiting.
   claim succeeds
     == ((old db).games.row(code) is some(found)
-      and (found.clerk_id == tx.user_id or fair_play.is_kept_waiting(old db, code, found, tx.user_id, tx.now))
+      and (found.clerk_id == tx.user_id
+        or fair_play.is_kept_waiting(old db, code, found, tx.user_id, tx.now))
       and found.players.has(player_id)
       and round == found.rounds.size + 1
       and ((found.stage is :rounds and (old db).tickets.row((code, round, player_id)) is none)
@@ -44,7 +45,7 @@ export mutation mark_away(edit db: State, edit tx: Tx, code: Text, round: Int, p
     turns.shows_only_presence(old db, db, code, player_id, true, tx.now)
   }
 
-  game = access.game_for(db, tx.user_id, code, :mark_away)
+  game = access.game_or_stand_in(db, tx.user_id, code, :mark_away, tx.now)
   if not game.players.has(player_id) { fail calls.invalid("They aren't in this game.") }
   if round != game.round() or access.is_in(db, code, game, player_id) {
     fail calls.invalid("The game has moved on since you looked, so nobody was marked away.")
@@ -58,7 +59,8 @@ export mutation call_off(edit db: State, edit tx: Tx, code: Text) {
   claim succeeds
     == ((old db).games.row(code) is some(found)
       and found.stage is :lobby | :rounds | :guessing
-      and (found.clerk_id == tx.user_id or fair_play.is_left_alone(old db, code, found, tx.user_id, tx.now)))
+      and (found.clerk_id == tx.user_id
+        or fair_play.is_left_alone(old db, code, found, tx.user_id, tx.now)))
 
   // The tickets and guesses that were still hidden stay so.
   claim if succeeds and (old db).games.row(code) is some(found) {
@@ -67,6 +69,6 @@ export mutation call_off(edit db: State, edit tx: Tx, code: Text) {
 
   claim identical(db.names, (old db).names) and db.games.differs_only_at((old db).games, code)
 
-  game = access.game_for(db, tx.user_id, code, :call_off)
+  game = access.game_or_stand_in(db, tx.user_id, code, :call_off, tx.now)
   db.games.put(code, Game { ..game, stage: :called_off, ended_at: tx.now })
 }

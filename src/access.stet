@@ -50,6 +50,20 @@ pub fn game_for(db: State, user_id: Str, code: Str, action: Action) -> Game {
   game
 }
 
+// Does the same, but also lets a player who has been kept waiting stand in for the clerk.
+pub fn game_or_stand_in(db: State, user_id: Str, code: Str, action: Action, now: Moment) -> Game {
+  game = game_for(db, user_id, code, :look)
+  has_waited =
+    role(game, user_id) is :player and is_in(db, code, game, user_id) and game.time_left(now) <= 0s
+  may_stand_in = match action {
+    :mark_away => has_waited
+    :call_off => has_waited and game.players.all(id => id == user_id or game.away.has(id))
+    else => false
+  }
+
+  if may_stand_in { game } else { game_for(db, user_id, code, action) }
+}
+
 const no_such_game = "There's no game to join with that code. It may have started without you."
 
 // In both of these tables, the first row that matches wins.

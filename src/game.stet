@@ -47,11 +47,19 @@ pub fn Game.has_called(self, word: Word) -> Bool {
   @rounds.any(round => round.queue.any(ticket => ticket.word == word))
 }
 
-pub fn Game.after_calling(self, queue: List<Ticket>) -> Game {
+pub fn Game.after_calling(self, queue: List<Ticket>, now: Moment) -> Game {
   require @stage is :rounds
 
   stage: Stage = if @round() == round_count { :guessing } else { :rounds }
-  Game { ..self, stage, rounds: @rounds + [Round { queue }] }
+  Game { ..self, stage, rounds: @rounds + [Round { queue }], turn_opened_at: now }
+}
+
+// How long a player must wait for the others before they may stand in for the clerk.
+const patience = 48h
+
+// An early release didn't save when a turn opened, and a practice game starts as it's opened.
+pub fn Game.time_left(self, now: Moment) -> Duration {
+  patience - (now - (@turn_opened_at else @opened_at))
 }
 
 // An early release didn't save when a game ended.

@@ -156,7 +156,7 @@ export mutation start(
       and found.players.size >= 1
       and found.players.size + walk_ins >= 2)
   claim if succeeds and (old db).games.row(code) is some(found) {
-    db.games.row(code) == Game { ..found, stage: :rounds, walk_ins }
+    db.games.row(code) == Game { ..found, stage: :rounds, walk_ins, turn_opened_at: tx.now }
       and unsealed(db.secret_rules.row(code)) == rule
   }
 
@@ -168,6 +168,6 @@ export mutation start(
   }
 
   if terms.start_refusal(game.players.size, walk_ins) is some(reason) { fail calls.invalid(reason) }
-  db.games.put(code, Game { ..game, stage: :rounds, walk_ins })
+  db.games.put(code, Game { ..game, stage: :rounds, walk_ins, turn_opened_at: tx.now })
   db.secret_rules.insert(code, Private(tx.user_id, rule))
 }

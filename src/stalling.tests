@@ -1,8 +1,13 @@
 // What a player can do once their game has kept them waiting for 48 hours.
-import server/scenarios { wait }
+import tasks
+import server/scenarios { kill, start, wait }
 import ./absence
+import ./game { Game }
+import ./games
 import ./main { play }
+import ./my_games
 import ./party { Party, anns_rule, gathered, longest_first, refusal }
+import ./turns
 
 with scenarios
 
@@ -52,4 +57,53 @@ test "only a player who has guessed stops the game waiting for a guess" {
     expect shown.stage is :finished
     expect shown.standings.sorted_by(it => it.name).map(it => it.bonus) == [3, 0, 0]
   })
+}
+
+test "a player who is left alone calls the game off, and sees the rule no sooner" {
+  play(() => {
+    game = started(["bo", "cy"])
+    (bo, calling_off) = (game.players[0], Server.absence.call_off(game.code))
+    game.hand_in("fig")
+    kill()
+    wait(48h)
+    start([])
+    expect game.seen_by(bo).rule is none and refusal(bo, calling_off) == clerks_only
+    expect marking(game, 0, 1) == "" and game.calls().is_empty() and game.seen_by(bo).rule is none
+    expect refusal(game.players[1], calling_off) == clerks_only
+    bo.send(calling_off)
+    for person in game.players + [game.clerk] {
+      shown = game.seen_by(person)
+      expect shown.stage is :called_off
+        and shown.standings.is_empty()
+        and shown.rule == longest_first
+      expect person.send(Server.my_games.current()).is_empty()
+    }
+
+    for other in [game.clerk, game.players[1]] {
+      expect not other.post_call(Server.games.visit(game.code)).contains("fig")
+    }
+  })
+}
+
+test "two players who mark a third away as she hands in make one round" {
+  play(() => {
+    game = started(["bo", "cy", "di"])
+    game.hand_in("fig mango")
+    wait(48h)
+    marking_di = Server.absence.mark_away(game.code, 1, game.id_of(2))
+    moves = [marking_di, marking_di, Server.turns.hand_in(game.code, 1, "pear")]
+    simulate(only: [], () => {
+      _ = tasks.map_index(3, seat => refusal(game.players[seat], moves[seat]))
+    })
+
+    is_di_away = game.seen_by(game.clerk).players[2].is_away
+    expect game.calls() == [if is_di_away { "mango fig" } else { "mango pear fig" }]
+  })
+}
+
+test "a game that was saved with no time for its round counts from when it was opened" {
+  opened_at = Moment.epoch() + 1h
+  undated = Game { clerk_id: "ann", opened_at, stage: :rounds, players: ["bo", "cy"] }
+  expect undated.time_left(opened_at + 47h) == 1h
+  expect undated.after_calling([], opened_at + 100h).time_left(opened_at + 101h) == 47h
 }

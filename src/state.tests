@@ -57,7 +57,7 @@ fn with_tickets_in(tickets: [Ticket]) -> State {
 }
 
 fn call(edit db: State, queue: List<Ticket>) {
-  change_game(edit db, game => { game = game.after_calling(queue) })
+  change_game(edit db, game => { game = game.after_calling(queue, Moment.epoch()) })
 }
 
 fn in_second_round() -> State {
@@ -182,7 +182,7 @@ test "no round is called on one player's ticket alone, unless they're the only p
 
   // That rule refuses it first, so this asks the other alone.
   waiting = before.games.get("G") else panic("it was added")
-  expect not fair_play.calls_nobody_alone(waiting, waiting.after_calling(queue))
+  expect not fair_play.calls_nobody_alone(waiting, waiting.after_calling(queue, Moment.epoch()))
   change_game(edit before, game => game.players.truncate(1))
   expect broken_rule(before, "bo", db => call(edit db, queue)) is none
 }

@@ -69,7 +69,7 @@ export mutation guess(edit db: State, edit tx: Tx, code: Text, rule: Rule) {
 pub fn move_on(edit db: State, code: Str, now: Moment) {
   game = db.games.get(code) else return
   if access.queue_to_call(db, code, walk_ins.draw(game)) is some(queue) {
-    db.games.put(code, game.after_calling(queue))
+    db.games.put(code, game.after_calling(queue, now))
   }
 
   if game.stage is :guessing and db.has_all_guesses(code, game) {
