@@ -48,6 +48,7 @@ There are none.
 - The clerk can add up to four walk-ins to each round. Their words are drawn at random as it's called. They take places in the queue, but earn nothing, so a round may have no scorer.
 - I can step away, or the clerk can mark me away, with no grace period. "All are in" leaves me out until I come back. That goes for the guesses too, so I can lose my bonus.
 - The 48 hours run from the start or from the latest call, or from when the game was opened if it was saved with no such time. A new ticket or a return doesn't reset them. A player who handed in and then stepped away still counts as having handed in.
+- A player's "Mark away" and "Call off this game" appear only when they can be used. An open screen gets them as the 48 hours end, or at the latest when it's next opened.
 - A ticket that I handed in before stepping away is still called, and handing in another brings me back. If everyone is away and nothing has been handed in, the game waits.
 - The screen says that a round needs a second player's ticket while just one is in, and before that if fewer than two players are here. An away dialog only offers to go on if two other players are here.
 - A code has six characters, since friends read it aloud. Its case, spaces and punctuation don't matter, and a pasted link will do for one.

@@ -1,6 +1,7 @@
 // Keeping a game going, or ending it, when someone has walked off.
 import calls
-import server/backend { Tx }
+import time
+import server/backend { Now, Tx, User }
 import ./access
 import ./fair_play
 import ./game { Game }
@@ -71,4 +72,10 @@ export mutation call_off(edit db: State, edit tx: Tx, code: Text) {
 
   game = access.game_or_stand_in(db, tx.user_id, code, :call_off, tx.now)
   db.games.put(code, Game { ..game, stage: :called_off, ended_at: tx.now })
+}
+
+// How long until a player may stand in for the clerk. This isn't part of `games.visit`, since a
+// query that takes the time is run every two seconds for as long as a screen follows it.
+export query time_left(user: User, db: State, now: Now, code: Text) -> time.Milliseconds {
+  access.game_for(db, user.id, code, :see_time_left).time_left(now)
 }

@@ -25,6 +25,7 @@ pub table Action | who: Who           | when: When {
   hand_in        | :players           | :in_rounds
   guess          | :players           | :in_guessing
   set_away       | :players           | :under_way
+  see_time_left  | :players           | :always
   mark_away      | :the_clerk         | :under_way
   call_off       | :the_clerk         | :until_over
   open_next      | :anyone            | :once_over

@@ -1,7 +1,7 @@
 // Proofs that no call about a game gives a secret away. Each makes the same call on two stores,
 // which may differ in all that's hidden from the caller. Nothing runs these, but `stet prove` shows
 // that each always returns true. Add to them for each new export.
-import server/backend { Tx, User }
+import server/backend { Now, Tx, User }
 import ../share/menu { Rule }
 import ../share/terms { WalkIns }
 import ./absence
@@ -65,6 +65,21 @@ pub fn a_games_screen_tells_nothing(a: State, b: State, user: User, code: Text) 
 
   (in_a, in_b) =
     (outcome(() => games.visit(user, a, code)), outcome(() => games.visit(user, b, code)))
+  proof_only(identical(in_a, in_b))
+}
+
+pub fn the_time_left_tells_nothing(
+  a: State,
+  b: State,
+  user: User,
+  now: Now,
+  code: Text,
+) -> ProofOnly<Bool> fails nothing {
+  proved require differ_only_in_secrets(a, b, user.id)
+  claim result
+
+  in_a = outcome(() => absence.time_left(user, a, now, code))
+  in_b = outcome(() => absence.time_left(user, b, now, code))
   proof_only(identical(in_a, in_b))
 }
 

@@ -1,5 +1,6 @@
 // What a player can do once their game has kept them waiting for 48 hours.
 import tasks
+import test_tabs { css }
 import server/scenarios { kill, start, wait }
 import ./absence
 import ./game { Game }
@@ -106,4 +107,71 @@ test "a game that was saved with no time for its round counts from when it was o
   undated = Game { clerk_id: "ann", opened_at, stage: :rounds, players: ["bo", "cy"] }
   expect undated.time_left(opened_at + 47h) == 1h
   expect undated.after_calling([], opened_at + 100h).time_left(opened_at + 101h) == 47h
+}
+
+// ## The buttons
+
+test "a player's button appears at 48 hours, and goes once the round is called" with test_tabs {
+  play(() => {
+    game = started(["bo", "cy", "di"])
+    wait(10h)
+    game.hand_in("fig pear kiwi")
+    game.hand_in("plum mango")
+    wait(47h + 59m)
+    bo = game.tab_of(game.players[0])
+    wait(50s)
+    expect not bo.is_visible("Mark di away")
+    wait(12s)
+    bo.click("Mark di away")
+    bo.click("Go on without them")
+    wait(20s)
+    bo.type("Your word", "lime")
+    bo.click("Hand it in")
+    wait(2s)
+    expect game.calls()[1] == "mango plum" and bo.is_visible("You handed in “lime”")
+    expect not bo.is_visible("Mark cy away")
+  })
+}
+
+test "a player who is left alone ends the game from their screen" with test_tabs {
+  play(() => {
+    game = started(["bo", "cy"])
+    game.hand_in("fig")
+    wait(48h)
+    bo = game.tab_of(game.players[0])
+    expect not bo.is_visible("Call off this game") and bo.count(css(".rule-steps")) == 0
+    bo.click("Mark cy away")
+    bo.click("They're away")
+    wait(2s)
+    expect bo.is_visible("This round needs a second player's ticket.")
+    bo.click("Call off this game")
+    bo.click("Call it off")
+    expect bo.is_visible("Called off") and bo.is_visible("Longest first")
+  })
+}
+
+test "a player has each button just when the server would accept it" with test_tabs {
+  set_time_limit(5m)
+  (is_guessing, is_overdue, has_handed_in, others_away) =
+    (each(false, true), each(false, true), each(false, true), each(0..=2))
+  play(() => {
+    game = started(["bo", "cy", "di"])
+    if is_guessing { game.play_six_rounds() }
+    if has_handed_in {
+      if is_guessing { game.guess(0, anns_rule) } else { game.hand_in("fig") }
+    }
+
+    for other in game.players[1..1 + others_away] {
+      other.send(Server.absence.set_away(game.code, true))
+    }
+
+    wait(if is_overdue { 48h } else { 47h + 59m })
+    bo = game.tab_of(game.players[0])
+    (offers_marking, offers_the_end) =
+      (bo.is_visible("Mark di away"), bo.is_visible("Call off this game"))
+    expect offers_the_end == (refusal(game.players[0], Server.absence.call_off(game.code)) == "")
+    expect offers_the_end == (is_overdue and has_handed_in and others_away == 2 and not is_guessing)
+    expect offers_marking == (others_away < 2 and marking(game, 0, 2) == "")
+    expect offers_marking == (is_overdue and has_handed_in and others_away < 2)
+  })
 }

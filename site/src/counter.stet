@@ -1,6 +1,7 @@
 // A game that has started.
 import icons { Icon }
 import ../../share/menu { Measure, Rule }
+import ../../src/absence
 import ../../src/games { GameView }
 import ./absence_buttons { CallOffButton }
 import ./announcement { Announcement }
@@ -26,6 +27,25 @@ pub view Counter(game: GameView) {
 }
 
 view Desk(game: GameView, edit marked: List<Measure>) {
+  var overdue_round: Int? = none
+  live has_handed_in = game.players.any(player => player.is_me and player.is_in)
+  live may_stand_in = @has_handed_in and @overdue_round == game.round
+
+  // The server says when the 48 hours are up, since this device's clock may be wrong.
+  task wait_for_the_others {
+    run while @has_handed_in
+    restart on game.round
+
+    round = game.round
+    loop {
+      time_left = await Server.absence.time_left(game.code)
+      if time_left <= 0s { break }
+      await sleep(time_left)
+    }
+
+    @overdue_round = round
+  }
+
   <Progress game={game}/>
   <div class="desk">
     <div class="stack">
@@ -39,11 +59,14 @@ view Desk(game: GameView, edit marked: List<Measure>) {
       <CallLog game={game} marked={edit @marked}/>
     </div>
     <div class="stack">
-      <Scores game={game}/>
+      <Scores game={game} may_mark_away={game.is_clerk or @may_stand_in}/>
       if game.is_clerk {
         <Evidence rounds={game.rounds}/>
         <CallOffButton code={game.code}/>
       } else {
+        if @may_stand_in and game.players.all(player => player.is_me or player.is_away) {
+          <CallOffButton code={game.code}/>
+        }
         <Notebook code={game.code}/>
       }
     </div>

@@ -3,18 +3,18 @@ import avatar { Avatar }
 import ../../src/games { GameView, Player }
 import ./absence_buttons { MarkAwayButton, OwnAwayButton }
 
-pub view Scores(game: GameView) {
+pub view Scores(game: GameView, may_mark_away: Bool) {
   <section class="card stack">
     <h2>"Scores"</h2>
     <ul class="list people">
       for player in game.players.sorted_by(it => -it.points) {
-        <PlayerRow game={game} player={player}/>
+        <PlayerRow game={game} player={player} may_mark_away={may_mark_away}/>
       }
     </ul>
   </section>
 }
 
-view PlayerRow(game: GameView, player: Player) {
+view PlayerRow(game: GameView, player: Player, may_mark_away: Bool) {
   <li>
     <Avatar name={player.name}/>
     <div class="name">
@@ -32,7 +32,7 @@ view PlayerRow(game: GameView, player: Player) {
     </div>
     if player.is_me and not game.is_practice {
       <OwnAwayButton game={game} me={player}/>
-    } else if game.is_clerk and not player.is_in and not player.is_away {
+    } else if may_mark_away and not player.is_in and not player.is_away {
       <MarkAwayButton game={game} player={player}/>
     }
     <span class="points">"{player.points}"</span>
