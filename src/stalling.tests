@@ -133,6 +133,20 @@ test "a player's button appears at 48 hours, and goes once the round is called" 
   })
 }
 
+test "the button still appears if the device was offline as the 48 hours ended" with test_tabs {
+  play(() => {
+    game = started(["bo", "cy"])
+    game.hand_in("fig")
+    wait(47h + 59m)
+    bo = game.tab_of(game.players[0])
+    bo.set_network(:offline)
+    wait(5m)
+    bo.set_network(:ok)
+    wait(2m)
+    expect bo.is_visible("Mark cy away")
+  })
+}
+
 test "a player who is left alone ends the game from their screen" with test_tabs {
   play(() => {
     game = started(["bo", "cy"])

@@ -38,7 +38,8 @@ view Desk(game: GameView, edit marked: List<Measure>) {
 
     round = game.round
     loop {
-      time_left = await Server.absence.time_left(game.code)
+      // If it can't say, ask again in a minute. The layout reports an outage.
+      time_left = await Server.absence.time_left(game.code) catch _ { 1m }
       if time_left <= 0s { break }
       await sleep(time_left)
     }
