@@ -25,7 +25,7 @@ test "the games that wait for a player are listed first, and nobody else's are l
     expect not joined("mal").open_tab("/").is_visible("Your games")
     game.players[0].send(Server.absence.set_away(game.code, true))
     wait(2s)
-    expect bo.texts(css(".step")) == ["Waiting to start", "Round 3 of 6"]
+    expect bo.texts(css(".step")) == ["Waiting to start", "Round 2 of 6"]
   })
 }
 
