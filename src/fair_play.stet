@@ -60,8 +60,10 @@ pub fn respects_the_clerk(
     and differ_only_by(user_id, game.players, previous.players)
     and previous.away.all(id => id == user_id or game.away.has(id))
     and game.away.all(id => {
-      id == user_id or previous.away.has(id)
-        or (is_kept_waiting(before, code, previous, user_id, now) and not has_handed_in(before, code, previous, id))
+      id == user_id
+        or previous.away.has(id)
+        or (is_kept_waiting(before, code, previous, user_id, now)
+          and not has_handed_in(before, code, previous, id))
     })
 }
 
@@ -138,8 +140,8 @@ pub fn dates_its_end(now: Moment, earlier: Game?, later: Game?) -> Bool {
 pub fn dates_its_turn(now: Moment, earlier: Game?, later: Game?) -> Bool {
   game = later else return false
   previous = earlier else return game.opened_at == now and game.turn_opened_at is none
-  is_new_turn = game.rounds.size != previous.rounds.size
-    or (previous.stage is :lobby and game.stage is :rounds)
+  is_new_turn =
+    game.rounds.size != previous.rounds.size or (previous.stage is :lobby and game.stage is :rounds)
   game.opened_at == previous.opened_at
     and game.turn_opened_at == if is_new_turn { some(now) } else { previous.turn_opened_at }
 }

@@ -5,7 +5,7 @@ import ./access
 import ./account { name_of }
 import ./game { Game }
 import ./games { clerk_name }
-import ./standings
+import ./standings { Standing }
 import ./state { State, unsealed }
 
 pub data CurrentGame {
@@ -65,12 +65,64 @@ pub fn past_game(db: State, user: User, code: Str, game: Game) -> PastGame {
     }
   }
 
+  // The winners are exactly the players with the highest total, once each, though names may repeat.
+  claim if db.games.row(code) == game {
+    if game.stage is :finished {
+      are_the_winners(result.winners, db, code, game)
+    } else {
+      result.winners.is_empty()
+    }
+  }
+
   rows = standings.of_game(db, user, code, game)
+  proof first_places_are_unbeaten(rows, db, code, game)
   PastGame {
     code,
     ended_at: game.result_date(),
     clerk: clerk_name(db, game),
     winners: rows.filter(row => row.place == 1).map(row => row.name),
     my_total: rows.first_where(row => row.id == user.id)?.total,
+  }
+}
+
+spec fn are_the_winners(names: [Text], db: State, code: Str, game: Game) -> Bool {
+  every name: Text {
+    names.count(it => it == name)
+      == game.players.count(id => is_unbeaten(db, code, game, id) and name_of(db, id) == name)
+  }
+}
+
+spec fn is_unbeaten(db: State, code: Str, game: Game, id: Str) -> Bool {
+  every other in game.players {
+    total_earned(db, code, game, other) <= total_earned(db, code, game, id)
+  }
+}
+
+spec fn total_earned(db: State, code: Str, game: Game, id: Str) -> Int {
+  answer = unsealed(db.secret_rules.row(code)) else return 0
+  game.points_earned(id) + terms.bonus_earned(answer, unsealed(db.guesses.row((code, id))))
+}
+
+proof fn first_places_are_unbeaten(rows: [Standing], db: State, code: Str, game: Game) {
+  claim if game.stage is :finished and standings.are_right(rows, db, code, game) {
+    are_the_winners(rows.filter(row => row.place == 1).map(row => row.name), db, code, game)
+  }
+
+  if game.stage is not :finished or not standings.are_right(rows, db, code, game) { return }
+  prove every row in rows { row.total == total_earned(db, code, game, row.id) }
+  prove every id in game.players {
+    any row in rows { row.id == id }
+  }
+
+  prove every row in rows { game.players.has(row.id) }
+  prove every row in rows {
+    (row.place == 1) == every other in rows { other.total <= row.total }
+  }
+
+  prove every row in rows { (row.place == 1) == is_unbeaten(db, code, game, row.id) }
+  prove every name: Text {
+    rows.count(row => row.place == 1 and row.name == name) == rows
+      .map(row => row.id)
+      .count(id => is_unbeaten(db, code, game, id) and name_of(db, id) == name)
   }
 }

@@ -1,6 +1,6 @@
 import random
 import test_tabs { css }
-import server/scenarios { wait }
+import server/scenarios { TestClient, wait }
 import ./absence
 import ./account { joined }
 import ./game { Round }
@@ -57,6 +57,50 @@ test "a long game's result is listed, however many quicker ones were played mean
     wait(10m)
     for seat in 0..3 { slow.guess(seat, party.anns_rule) }
     expect slow.players[0].send(Server.my_games.past()).find_where(it => it.code == slow.code) == 0
+  })
+}
+
+// Bo's word is always the middle one, and Cy's and Di's are on either side of it.
+fn with_six_middles_for_bo() -> Party {
+  game = party.gathered(["bo", "cy", "di"])
+  game.start(rule: party.longest_first)
+  for letter in "abcdef".chars { game.hand_in("{letter}ale {letter}an {letter}ound") }
+
+  game
+}
+
+fn listed_winners(person: TestClient) -> Text { copy person.open_tab("/").texts(css(".result"))[1] }
+
+test "a result lists the winner, and not the runner-up" {
+  play(() => {
+    game = with_six_middles_for_bo()
+    game.guess(0, party.longest_first.with_first(:shortest))
+    game.guess(1, party.longest_first)
+    game.guess(2, party.longest_first.with_second(:most_vowels))
+    expect game.seen_by(game.clerk).standings.map(it => "{it.name} {it.total}")
+      == ["bo 6", "cy 3", "di 2"]
+    for person in game.players + [game.clerk] { expect listed_winners(person) == "bo" }
+  })
+}
+
+test "a result lists just those with the highest total, whatever bonus each has" {
+  set_time_limit(5m)
+  bonuses = [each(0, 2, 3), each(0, 2, 3), each(0, 2, 3)]
+  play(() => {
+    names = ["bo", "cy", "di"]
+    game = party.started(names)
+    game.play_six_rounds()
+    for seat, bonus in bonuses {
+      game.guess(seat, match bonus {
+        3 => party.anns_rule
+        2 => party.anns_rule.with_second(:longest)
+        else => party.longest_first
+      })
+    }
+
+    totals = List.filled_by(3, seat => seat + 1 + bonuses[seat])
+    winners = [0, 1, 2].filter(seat => totals[seat] == totals.max()).map(seat => names[seat])
+    expect listed_winners(game.players[0]) == winners.join(" & ")
   })
 }
 

@@ -76,7 +76,8 @@ pub spec fn are_right(rows: [Standing], db: State, code: Str, game: Game) -> Boo
   if game.stage is not :finished { return rows.is_empty() }
   answer = unsealed(db.secret_rules.row(code)) else return false
   is_permutation(rows.map(row => row.id), game.players) and are_placed(rows) and every row in rows {
-    row.points == game.points_earned(row.id)
+    row.name == (db.names.row(row.id) else "")
+      and row.points == game.points_earned(row.id)
       and row.guess == unsealed(db.guesses.row((code, row.id)))
       and row.bonus == terms.bonus_earned(answer, row.guess)
       and row.total == row.points + row.bonus
