@@ -25,18 +25,20 @@ The proofs take Stet's store and its sign-in on trust, and say nothing of a call
 - A saved round follows its own game's rule: the first test, then the second, then the alphabet. Each player who handed in a ticket is called once, for that word. The twelve tests are defined again for this, apart from the code that sorts and measures (share/calling.stet, share/letters.stet).
 - A round that has been called never changes, and none is added to a game that's called off.
 - A game saves the moment that it ends, and that never changes.
-- Only the clerk starts a game from its waiting room, calls it off, removes another player or marks them away.
+- Only the clerk starts a game from its waiting room, removes another player or lets them back in.
+- Nobody is put in a game by someone else, or gets back in after a removal that the clerk hasn't undone.
+- Nobody but the clerk marks another away or calls a game off, except a player who has handed theirs in, once the round or the guessing has been open for 48 hours. They can only mark someone who is missing, and only call it off if every other player is away. The start and each call begin those hours again, and nothing else moves them.
 
 **Proved of the calls that there are today:**
-- Joining, starting, handing in, guessing, stepping away or back, marking away and calling off are accepted exactly when the rules allow, and save what was asked (src/lobby.stet, src/turns.stet, src/absence.stet). Turning what was typed into a word is only tested, and the run-time checks below come after this.
-- Those in a game are sent its saved words in their order, each with its player's name and with just the middle ones scoring, and each player's points. At the finish they're sent the game's rule, and each player has one row, with the right bonus, total and place (src/games.stet, src/standings.stet). A result on the first screen has the right total for the game that it's made from (src/my_games.stet). Its winners, and the names in the scores, are only tested.
-- Anyone else who opens a game's screen gets an invitation until it starts, and then a refusal.
-- A game's screen, the lists of games and every refusal about a game are the same whatever the secrets are (src/secrecy.stet). Those are anyone else's uncalled word, their guess unless the game was finished, and, unless you're the clerk, the rule until the game is over. That includes practice games and those that are called off. It leaves out how long a reply takes, the code of a newly opened game and the calls about accounts. The compiler checks that those calls never look inside a secret (src/routes.stet).
+- Joining, removing a player, letting them back in, starting, handing in, guessing, stepping away or back, marking away and calling off are accepted exactly when the rules allow, and save what was asked (src/lobby.stet, src/turns.stet, src/absence.stet). A game starts only with players from the line that the clerk's page sent. That the page sends the line that it showed is only tested. Turning what was typed into a word is only tested too, and the run-time checks below come after this.
+- Those in a game are sent its saved words in their order, each with its player's name and with just the middle ones scoring, and each player's points. At the finish they're sent the game's rule, and each player has one row, with the right name, bonus, total and place (src/games.stet, src/standings.stet). A result on the first screen has the right total for the game that it's made from, and names exactly the players with the highest total (src/my_games.stet). The names in the scores before the finish are only tested.
+- Anyone else who opens a game's screen gets an invitation until it starts, which says whether they were removed, and then a refusal.
+- A game's screen, its time left, the lists of games and every refusal about a game are the same whatever the secrets are (src/secrecy.stet). Those are anyone else's uncalled word, their guess unless the game was finished, and, unless you're the clerk, the rule until the game is over, and who else was removed. That includes practice games and those that are called off. It leaves out how long a reply takes, the code of a newly opened game and the calls about accounts. The compiler checks that those calls never look inside a secret (src/routes.stet).
 - Starting, handing in, guessing, going away and calling off copy no secret to where others can see it, except by calling a round. The order of the called tickets is of course a clue, and it isn't proved that the walk-ins' words are no further one. That the other calls copy no secret is only tested.
 
 **Checked on every save, but not proved:** that a round has its game's number of walk-ins, that identical words are called in the order that their players joined, that a clerk isn't also a player, that the guesses come after exactly six rounds, that nobody opens more than 500 games in a day, and that nobody sets another's name.
 
-**Only tested:** the limits on calls and on open games, that leaving, removing a player and opening a game work, the walk-ins' words, that each label on the menu names the right test, accounts and email addresses, which games are listed and in what order, lost replies, races, crashes and restarts, and all that the page shows or keeps in the browser.
+**Only tested:** the limits on calls and on open games, that leaving and opening a game work, the clerk's list of who was removed, when a player's buttons appear, the walk-ins' words, that each label on the menu names the right test, accounts and email addresses, which games are listed and in what order, lost replies, races, crashes and restarts, and all that the page shows or keeps in the browser.
 
 ## Finding your way
 - share/ has the menu, the calling order and the scoring, which both sides use.
