@@ -216,5 +216,13 @@ pub fn queue_to_call(db: State, code: Str, walk_in_words: [Word]) -> List<Ticket
     queue.count(it => it.player_id == id) <= game.players.count(it => it == id)
   }
 
+  prove every ticket in queue {
+    every id: Text {
+      if ticket.player_id == id and validity.has_valid_players(game) {
+        game.players.has(id) and queue.count(it => it.player_id == id) <= 1
+      }
+    }
+  }
+
   queue
 }

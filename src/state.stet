@@ -237,22 +237,31 @@ pub State is saved_state.Stored {
 
   // This runs after every change too, and on all the rows that a new release starts with.
   fn invariants(before: State, after: State, edit checks: saved_state.Checks) {
-    valid_players = validity.keeps_players_valid(before, after)
-    have_rules = validity.keeps_rules(before, after)
-    none_early = validity.keeps_none_early(before, after)
-    none_stuck = validity.keeps_none_stuck(before, after)
-
-    // The proof about a start only follows these guards if it takes them one at a time.
-    checks.guard_rule("a game has up to 12 players, and none of them twice", valid_players)
-    prove if checks.have_passed() { valid_players }
-    checks.guard_rule("a game that has started has a rule", have_rules)
-    prove if checks.have_passed() { valid_players and have_rules }
-    checks.guard_rule("no ticket or guess is ahead of its game", none_early)
-    prove if checks.have_passed() { valid_players and have_rules and none_early }
-    checks.guard_rule("no game is left waiting once all are in", none_stuck)
-    prove if checks.have_passed() { valid_players and have_rules and none_early and none_stuck }
+    guard_invariants(
+      edit checks,
+      validity.keeps_players_valid(before, after),
+      validity.keeps_rules(before, after),
+      validity.keeps_none_early(before, after),
+      validity.keeps_none_stuck(before, after),
+    )
     proved require if is_valid(before) and checks.have_passed() { is_valid(after) }
   }
+}
+
+// This is a function so that its claim is proved once, and not again amid each change's facts.
+fn guard_invariants(
+  edit checks: saved_state.Checks,
+  valid_players: Bool,
+  have_rules: Bool,
+  none_early: Bool,
+  none_stuck: Bool,
+) {
+  claim if checks.have_passed() { valid_players and have_rules and none_early and none_stuck }
+
+  checks.guard_rule("a game has up to 12 players, and none of them twice", valid_players)
+  checks.guard_rule("a game that has started has a rule", have_rules)
+  checks.guard_rule("no ticket or guess is ahead of its game", none_early)
+  checks.guard_rule("no game is left waiting once all are in", none_stuck)
 }
 
 // Every game is kept for good, so without this, one account could fill the store.
