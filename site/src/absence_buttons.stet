@@ -6,7 +6,7 @@ import ../../src/games { GameView, Player }
 
 // What to say before a player goes away, and the label of the button that accepts it.
 fn warning(game: GameView, player: Player) -> (Text, Text) {
-  (subject, object) = if player.is_me { ("You", "you") } else { ("They", "them") }
+  (they, them, their) = if player.is_me { ("You", "you", "your") } else { ("They", "them", "their") }
   go_on: Text = if player.is_me { "Go on without me" } else { "Go on without them" }
   if game.stage is :guessing {
     return (
@@ -15,17 +15,17 @@ fn warning(game: GameView, player: Player) -> (Text, Text) {
     )
   }
 
-  way_back: Text = "{subject} keep {if player.is_me { "your" } else { "their" }} points, and can come back until it ends."
+  way_back: Text = "{they} keep {their} points, and can come back until it ends."
   if game.players.count(other => other.id != player.id and not other.is_away) >= 2 {
     return (
-      "The game won't wait for {object}, as long as two others hand in tickets. {way_back}",
+      "The game won't wait for {them}, as long as two others hand in tickets. {way_back}",
       go_on,
     )
   }
 
   needs = if game.players.size == 1 { "a player's ticket" } else { "two players' tickets" }
   (
-    "A round needs {needs}, so the game may have to wait for {object}. {way_back}",
+    "A round needs {needs}, so the game may have to wait for {them}. {way_back}",
     if player.is_me { "I'm away" } else { "They're away" },
   )
 }
