@@ -6,7 +6,12 @@ import ../../src/games { GameView, Player }
 
 // What to say before a player goes away, and the label of the button that accepts it.
 fn warning(game: GameView, player: Player) -> (Text, Text) {
-  (they, them, their) = if player.is_me { ("You", "you", "your") } else { ("They", "them", "their") }
+  (they, them, their) = if player.is_me {
+    ("You", "you", "your")
+  } else {
+    ("They", "them", "their")
+  }
+
   go_on: Text = if player.is_me { "Go on without me" } else { "Go on without them" }
   if game.stage is :guessing {
     return (
