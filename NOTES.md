@@ -8,12 +8,12 @@ There are none.
 ### Who may see and do what
 - A visitor can only create an account, sign in or reset a password. Nobody is in charge of the site.
 - Anyone who is signed in can open a game, and is its clerk.
-- Whoever has a game's code can see its clerk's name and how many have joined, and can join unless they were removed, until it starts. They see nothing else of it unless they're in it.
+- Whoever has a game's code can see its clerk's name, how many have joined and whether it's a match's, and can join unless they were removed, until it starts. They see nothing else of it unless they're in it.
 - Only the clerk starts a game, removes someone else from its waiting room or lets them back in.
 - No player marks another away or calls a game off before its round or its guessing has been open for 48 hours. The clerk can do both at any time.
 - After 48 hours, a player who has handed theirs in can mark a missing player away, and can call the game off if every other player is away. They get no early sight of the rule.
 - The clerk never hands in a ticket or a guess, and never scores.
-- Nobody is put in a game by someone else, or gets back in after a removal that the clerk hasn't undone.
+- Nobody is put in a game by someone else, or gets back in after a removal that the clerk hasn't undone. Joining a match counts as joining its games.
 - Nobody hands in a ticket or a guess for someone else.
 - Nobody sees another person's email address.
 
@@ -35,6 +35,18 @@ There are none.
 - A round that has been called never changes, and none is added to a game that's called off.
 - The guesses come after exactly six rounds, and nobody guesses after seeing the answer.
 
+### Matches
+- A match's table counts each of its finished games once, and nothing else. Its winners are exactly the remaining members with the highest average.
+- Nobody is a match's clerk twice or out of turn, and it never has two games under way.
+- Nobody is in a match's game unless they joined that match themselves, and hadn't left when the game started.
+- The first game's Start fixes the members, their turns and the number of walk-ins. The host's turn is first, and the others follow in joining order.
+- A later game's players are all the other members who haven't left, with nobody away. The host has no extra powers in it.
+- Only its members see a match, and not once they've left.
+- Until they start, whoever has the turn can pass, and the host can skip them. No other member can before that turn has waited 48 hours.
+- A start, pass or skip is for the turn that was on the screen, and is refused if that has moved on.
+- Nobody leaves a match for someone else, or comes back. A leaver loses their turn and any host's powers, but stays in a game that's under way, and can open their earlier games.
+- A match is over when no game is under way, and either no turn is left or too few members remain to start a game. After that nobody can leave, and the result never changes.
+
 ## Other rules
 - A word is 1 to 20 letters from A to Z, and there's no dictionary. Capitals and accents are dropped, so "Café" is "cafe".
 - The vowels are a, e, i, o and u, and never y.
@@ -45,6 +57,7 @@ There are none.
 - I can change my ticket or my guess until the last one is in.
 - A game has up to 12 players, and needs at least one player and two tickets a round to start.
 - If someone has joined since the clerk pressed Start, it's refused, and the chosen rule and walk-ins stay on the screen. If someone has only left, it goes ahead.
+- On a phone, the clerk's waiting room has the line above the rule and Start.
 - The clerk can add up to four walk-ins to each round. Their words are drawn at random as it's called. They take places in the queue, but earn nothing, so a round may have no scorer.
 - I can step away, or the clerk can mark me away, with no grace period. "All are in" leaves me out until I come back. That goes for the guesses too, so I can lose my bonus.
 - The 48 hours run from the start or from the latest call, or from when the game was opened if it was saved with no such time. A new ticket or a return doesn't reset them. A player who handed in and then stepped away still counts as having handed in.
@@ -53,14 +66,26 @@ There are none.
 - The screen says that a round needs a second player's ticket while just one is in, and before that if fewer than two players are here. An away dialog only offers to go on if two other players are here.
 - A code has six characters, since friends read it aloud. Its case, spaces and punctuation don't matter, and a pasted link will do for one.
 - Someone who left a waiting room by choice can join it again. Removing someone who isn't in the line changes nothing.
-- A removal is for that game only. Until it starts, the invitation says "The clerk removed you from this game.", and then the game is hidden as from any stranger. "Let back in" only allows them to join again.
+- A removal is for that game only. Until it starts, its screen says "The clerk removed you from this game.", and not that they're invited, and then the game is hidden as from any stranger. "Let back in" only allows them to join again.
 - Players with the same total share their place, so a game can have several winners.
 - A game that's called off has no winner. Its rule is shown, but the tickets and guesses that were still hidden never are.
 - In a practice game the app is the clerk, with a random rule and four walk-ins. Each person has one under way at a time, and nobody else can join it.
 - What I cross out on the menu stays in my browser until the game is over, even if I sign out. It doesn't limit my guess.
 - My browser keeps a rule that I'm building, with its walk-ins, or a guess that I haven't handed in. Signing out erases those.
 - The first screen lists my unfinished games, and the results of the 20 that ended last. Older ones stay at their addresses. A game that's called off before its first call isn't listed.
-- After a game, the first to offer is the next clerk. Everyone in the old game sees an invitation until the new one starts.
-- I can be the clerk of up to 20 unfinished games, and open up to 500 in any 24 hours, counting practice games. A game has no deadline, and is kept for good.
+- After a game that isn't a match's, the first to offer is the next clerk. Everyone in the old game sees an invitation until the new one starts.
+- I can be the clerk of up to 20 unfinished games, and open up to 500 in any 24 hours, counting practice games and those that I start in a match. A game has no deadline, and is kept for good.
 - A name is any text of up to 30 characters that isn't blank. It needn't be unique, and can be changed. Old games then show the new one.
 - My account can make 250 calls at once and then 50 a second, and any more are refused. The queries that keep my screens up to date have the same allowance again, and wait.
+
+### Other rules of a match
+- The invitation and the waiting room both say that joining is for the whole match, since typing a code on the first screen joins at once.
+- Until its first game starts, a match is just that waiting room, which is listed among my games. Calling it off cancels the match, which then has no screen and no result.
+- A match has its first game's code. A member who is skipped or passes still plays, and everyone in the match sees who skipped them. Passing, skipping and leaving each ask first.
+- A turn's 48 hours run from when it became theirs: the end of the last game, or the pass, skip or leaving of the member before. Anyone else's leaving doesn't reset them. "Skip" appears only when it can be used.
+- If a limit on games refuses my start, the turn stays mine.
+- If the host leaves, nobody takes over. A clerk who leaves is still the clerk of their game that's under way, and it counts.
+- An average is over the finished games in which they were a player, even if away. It's shown to two decimals, with a half rounded up, but compared exactly. Equal averages share a place, as in 1, 1, 3.
+- Someone with no such game has no place, so a match may have no winner. Nor has someone who left, whose row keeps their scores and says "Left".
+- Each game that's over says where its match is now: whose turn it is, which game is under way, or who won. It tells a leaver none of that.
+- The first screen lists my unfinished matches, beginning with those where it's my turn as clerk, and the winners of the 20 that ended last. Older ones stay at their addresses.
