@@ -227,6 +227,7 @@ test "a removal lasts until the clerk undoes it, and only they see it" with test
     expect refusal(eve, Server.lobby.join(code)) == removed_notice
     eves_tab = game.tab_of(eve)
     expect eves_tab.is_visible(removed_notice) and not eves_tab.is_visible("Join the line")
+    expect not eves_tab.screen().lower_ascii().contains("invited")
 
     sent_to_bo = bo.post_call(Server.games.visit(code))
     expect not sent_to_bo.contains(eves_id) and not sent_to_bo.contains(`"eve"`)
@@ -243,6 +244,7 @@ test "a removal lasts until the clerk undoes it, and only they see it" with test
     ann.click("Let back in eve")
     wait(2s)
     expect line(game) == "bo cy" and not ann.is_visible("Removed")
+    expect eves_tab.is_visible("You're invited to game")
     eves_tab.click("Join the line")
     expect line(game) == "bo cy eve"
   })

@@ -13,7 +13,9 @@ import ./rule_builder { RuleBuilder }
 import ./welcome { HowToPlay }
 
 pub view InvitationCard(invitation: Invitation) {
-  <Board caption="You're invited to game" text={invitation.code}>
+  caption = if invitation.is_removed { "Game" } else { "You're invited to game" }
+
+  <Board caption={caption} text={invitation.code}>
     <h1>"{invitation.clerk} is at the window"</h1>
     <p>"{invitation.player_count.with_noun("player", "players")} in line so far."</p>
     if invitation.is_removed {
