@@ -35,6 +35,12 @@ fieldset[name=code] { display: contents }
 .desk { display: grid; grid-template-columns: minmax(0, 1fr); gap: 1.25rem; align-items: start }
 @media (min-width: 56rem) { .desk { grid-template-columns: minmax(0, 1fr) 21rem } }
 
+/* Here the players come first on a phone, so that a clerk has seen the line before they reach Start. */
+@media (min-width: 56rem) {
+  .desk.side-first { grid-template-rows: auto 1fr }
+  .desk.side-first > .work { grid-area: 1 / 1 / span 2 }
+}
+
 .people > li { flex-wrap: nowrap; align-items: center; gap: 0.6rem }
 .people .ghost { color: var(--muted-foreground) }
 .people .name { flex: 1; min-width: 0; overflow-wrap: anywhere }

@@ -325,3 +325,23 @@ test "of a join and a start that arrive at once, just one is accepted" {
       == if game.seen_by(game.clerk).stage is :lobby { "bo cy eve" } else { "bo cy" }
   })
 }
+
+test "on a phone, the next clerk sees the line above Start" with test_tabs {
+  play(() => {
+    game = finished()
+    (bo, cy) = (game.tab_of(game.players[0]), game.players[1])
+    bo.resize(390, 800)
+    bo.click("Be the next clerk")
+    expect bo.is_visible("In line (0)")
+    cys_tab = game.tab_of(cy)
+    for label in ["Go to bo's new game", "Join the line"] { cys_tab.click(label) }
+    wait(2s)
+
+    // A phone has one column, in the markup's order.
+    expect bo.texts(css(".desk .name, .desk button.primary")) == ["cy", "Lock the rule and start"]
+    bo.click("Remove cy")
+    wait(2s)
+    expect cys_tab.is_visible(removed_notice)
+    expect not cys_tab.screen().lower_ascii().contains("invited")
+  })
+}

@@ -36,20 +36,27 @@ pub view WaitingRoom(game: GameView) {
   <Board caption="Friends join with this code" text={game.code}>
     <button on.click={copy_link(game.code)}><Icon name={icons.link}/>"Copy the link"</button>
   </Board>
-  <div class="desk">
-    if game.is_clerk {
-      <RuleBuilder game={game}/>
-    } else {
+  if game.is_clerk {
+    <ClerksDesk game={game}/>
+  } else {
+    <div class="desk">
       <section class="card stack">
         <h2>"{game.clerk} is choosing a secret rule"</h2>
         <HowToPlay/>
       </section>
-    }
+      <Line game={game}/>
+    </div>
+  }
+}
+
+view ClerksDesk(game: GameView) {
+  <div class="desk side-first">
     <div class="stack">
       <Line game={game}/>
       if not game.removed.is_empty() { <Removed game={game}/> }
-      if game.is_clerk { <CallOffButton code={game.code}/> }
     </div>
+    <div class="work"><RuleBuilder game={game}/></div>
+    <div class="stack"><CallOffButton code={game.code}/></div>
   </div>
 }
 
