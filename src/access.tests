@@ -109,7 +109,7 @@ test "a code shows a stranger only an invitation, and after the start it's like 
   play(() => {
     (game, mal) = (gathered(["bo", "cy"]), joined("mal"))
     expect mal.post_call(Server.games.visit(game.code)).body.replace(game.code, "CODE")
-      == `{"invited":{"code":"CODE","clerk":"ann","player_count":2,"is_full":false,"is_removed":false}}`
+      == `{"invited":{"code":"CODE","clerk":"ann","player_count":2,"is_full":false,"is_removed":false,"is_in_match":false}}`
     game.start()
     (real, wrong) =
       (mal.post_call(Server.games.visit(game.code)), mal.post_call(Server.games.visit("000000")))

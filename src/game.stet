@@ -18,6 +18,7 @@ pub data Game {
   next_code: Text? = none,  // the game that its people were invited to afterward
   ended_at: Moment? = none,
   turn_opened_at: Moment? = none,  // the clerk's start, or the latest call
+  match_code: Text? = none,  // the match that it's part of, which has its first game's code
 } where not (clerk_id is some(id) and players.has(id)) and suits_stage(stage, rounds.size)
 
 fn suits_stage(stage: Stage, rounds_called: Int) -> Bool {
@@ -30,6 +31,7 @@ fn suits_stage(stage: Stage, rounds_called: Int) -> Bool {
 }
 
 pub fn Game.is_practice(self) -> Bool { @clerk_id is none }
+pub fn Game.is_in_match(self) -> Bool { @match_code is not none }
 pub fn Game.is_full(self) -> Bool { @players.size >= terms.max_players }
 
 pub fn Game.opener(self) -> Text? {

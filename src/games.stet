@@ -13,7 +13,14 @@ import ./state { State, unsealed }
 // A game's address shows an invitation to anyone who hasn't joined.
 pub type Visit = invited(Invitation) | inside(GameView)
 
-pub data Invitation { code: Text, clerk: Text, player_count: Int, is_full: Bool, is_removed: Bool }
+pub data Invitation {
+  code: Text,
+  clerk: Text,
+  player_count: Int,
+  is_full: Bool,
+  is_removed: Bool,
+  is_in_match: Bool,
+}
 
 pub data GameView {
   code: Text,
@@ -22,6 +29,7 @@ pub data GameView {
   clerk: Text,
   is_clerk: Bool,
   is_practice: Bool,
+  is_in_match: Bool,
   players: List<Player>,
   removed: List<RemovedPerson>,  // empty for all but the clerk
   walk_ins: Int,
@@ -106,6 +114,7 @@ fn invitation(db: State, user_id: Str, code: Str, game: Game) -> Invitation {
     player_count: game.players.size,
     is_full: game.is_full(),
     is_removed: access.is_removed(db, user_id, code),
+    is_in_match: game.is_in_match(),
   }
 }
 
@@ -117,6 +126,7 @@ pub fn game_view(db: State, user: User, code: Str, game: Game) -> GameView {
     clerk: clerk_name(db, game),
     is_clerk: access.role(game, user.id) is :clerk,
     is_practice: game.is_practice(),
+    is_in_match: game.is_in_match(),
     players: game.players.map(id => player_view(db, user, code, game, id)),
     removed: access.visible_removals(db, user.id, code)
       .map(id => RemovedPerson { id, name: name_of(db, id) }),

@@ -13,9 +13,17 @@ import ./state { Removals, State, max_games_a_day, unsealed }
 // Opens a game with the caller as its clerk, and returns its code.
 export mutation open(edit db: State, edit tx: Tx) -> Text { add_game(edit db, tx) }
 
-// Does the same, and invites everyone in a game that's over.
+// Opens the waiting room of a match's first game, with the caller as its clerk and the host.
+export mutation open_match(edit db: State, edit tx: Tx) -> Text {
+  code = new_clerks_code(db, tx)
+  db.games.insert(code, Game { clerk_id: tx.user_id, opened_at: tx.now, match_code: code })
+  code
+}
+
+// Opens a game, and invites everyone in one that's over.
 export mutation open_next(edit db: State, edit tx: Tx, code: Text) -> Text {
   game = access.game_for(db, tx.user_id, code, :open_next)
+  if game.is_in_match() { fail calls.invalid("In a match, the clerks take turns.") }
   if games.next_game(db, tx.user_id, game) is some(next) {
     fail calls.invalid("{next.clerk} has already opened the next game.")
   }
@@ -25,10 +33,17 @@ export mutation open_next(edit db: State, edit tx: Tx, code: Text) -> Text {
   next_code
 }
 
+fn add_game(edit db: State, tx: Tx) -> Text {
+  code = new_clerks_code(db, tx)
+  db.games.insert(code, Game { clerk_id: tx.user_id, opened_at: tx.now })
+  code
+}
+
 // This keeps the first screen's list short, since that's worked out again after every change.
 const max_games_as_clerk = 20
 
-fn add_game(edit db: State, tx: Tx) -> Text {
+// Returns a code for a game with the caller as its clerk, or fails if they're at a limit.
+pub fn new_clerks_code(db: State, tx: Tx) -> Text {
   as_clerk = access.current_games(db, tx.user_id).count(((_, game)) => game.clerk_id == tx.user_id)
   if as_clerk >= max_games_as_clerk {
     fail calls.invalid(
@@ -37,9 +52,7 @@ fn add_game(edit db: State, tx: Tx) -> Text {
   }
 
   check_daily_limit(db, tx)
-  code = unused_code(db)
-  db.games.insert(code, Game { clerk_id: tx.user_id, opened_at: tx.now })
-  code
+  unused_code(db)
 }
 
 pub fn check_daily_limit(db: State, tx: Tx) {

@@ -172,7 +172,12 @@ test "an account can open 500 games in a day, and no more by any route" {
       mal.send(Server.absence.call_off(code))
     }
 
-    openings = [Server.lobby.open(), Server.lobby.open_next(code), Server.practice.start()]
+    openings = [
+      Server.lobby.open(),
+      Server.lobby.open_match(),
+      Server.lobby.open_next(code),
+      Server.practice.start(),
+    ]
     wait(23h)
     for opening in openings {
       expect mal.send(opening) fails e

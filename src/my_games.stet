@@ -12,6 +12,7 @@ pub data CurrentGame {
   key code: Text,
   clerk: Text,
   is_clerk: Bool,
+  is_in_match: Bool,
   players: List<Text>,
   stage: Stage,
   round: Int,
@@ -41,6 +42,7 @@ pub fn current_game(db: State, user: User, code: Str, game: Game) -> CurrentGame
     code,
     clerk: clerk_name(db, game),
     is_clerk,
+    is_in_match: game.is_in_match(),
     players: game.players.map(id => name_of(db, id)),
     stage: game.stage,
     round: game.round(),

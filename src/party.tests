@@ -15,8 +15,8 @@ pub data Party { code: Text, clerk: TestClient, players: List<TestClient> }
 // Ann opens a game, and these friends join it.
 pub fn gathered(names: [Str]) -> Party { of(joined("ann"), names.map(name => joined(name))) }
 
-pub fn of(clerk: TestClient, players: List<TestClient>) -> Party {
-  code = clerk.send(Server.lobby.open())
+pub fn of(clerk: TestClient, players: List<TestClient>, is_match: Bool = false) -> Party {
+  code = clerk.send(if is_match { Server.lobby.open_match() } else { Server.lobby.open() })
   for player in players { player.send(Server.lobby.join(code)) }
   Party { code, clerk, players }
 }

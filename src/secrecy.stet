@@ -166,7 +166,7 @@ pub fn refusals_tell_nothing(
   proof_only(identical(in_a, in_b))
 }
 
-// The other three open a game. They reply with its code, which is drawn at random, so only their
+// The others open a game. They reply with its code, which is drawn at random, so only their
 // refusals are compared.
 pub fn opening_tells_nothing(edit a: State, edit b: State, edit tx: Tx) -> ProofOnly<Bool>
     fails nothing {
@@ -175,6 +175,16 @@ pub fn opening_tells_nothing(edit a: State, edit b: State, edit tx: Tx) -> Proof
 
   in_a = outcome(() => { _ = lobby.open(edit a, edit tx) })
   in_b = outcome(() => { _ = lobby.open(edit b, edit tx) })
+  proof_only(identical(in_a, in_b))
+}
+
+pub fn opening_a_match_tells_nothing(edit a: State, edit b: State, edit tx: Tx) -> ProofOnly<Bool>
+    fails nothing {
+  proved require differ_only_in_secrets(a, b, tx.user_id)
+  claim result
+
+  in_a = outcome(() => { _ = lobby.open_match(edit a, edit tx) })
+  in_b = outcome(() => { _ = lobby.open_match(edit b, edit tx) })
   proof_only(identical(in_a, in_b))
 }
 

@@ -174,8 +174,8 @@ test "secrecy.stet covers every call but those about accounts" with scenarios {
     expect exports.sorted() == [
       "absence/call_off", "absence/mark_away", "absence/set_away", "absence/time_left",
       "games/visit",
-      "lobby/join", "lobby/leave", "lobby/let_back_in", "lobby/open", "lobby/open_next",
-      "lobby/remove_player", "lobby/start",
+      "lobby/join", "lobby/leave", "lobby/let_back_in", "lobby/open", "lobby/open_match",
+      "lobby/open_next", "lobby/remove_player", "lobby/start",
       "my_games/current", "my_games/past", "practice/start", "turns/guess", "turns/hand_in",
     ]
   })

@@ -71,18 +71,24 @@ pub view OwnAwayButton(game: GameView, me: Player) {
   }
 }
 
-pub view CallOffButton(code: Str) {
+fn call_off_warning(game: GameView) -> Text {
+  if not game.is_in_match { return "It ends for everyone, with no winner." }
+  if game.stage is :lobby { return "That cancels the whole match." }
+  "It ends for everyone, and won't count in the match."
+}
+
+pub view CallOffButton(game: GameView) {
   <button
     class="ghost small"
     on.click={
-      detail = "It ends for everyone, with no winner."
+      detail = call_off_warning(game)
       if await dialog.confirm(
         "Call off this game?",
         detail: detail,
         accept: "Call it off",
         is_destructive: true,
       ) {
-        await Server.absence.call_off(code)
+        await Server.absence.call_off(game.code)
       }
     }
   >

@@ -63,10 +63,10 @@ view Desk(game: GameView, edit marked: List<Measure>) {
       <Scores game={game} may_mark_away={game.is_clerk or @may_stand_in}/>
       if game.is_clerk {
         <Evidence rounds={game.rounds}/>
-        <CallOffButton code={game.code}/>
+        <CallOffButton game={game}/>
       } else {
         if @may_stand_in and game.players.all(player => player.is_me or player.is_away) {
-          <CallOffButton code={game.code}/>
+          <CallOffButton game={game}/>
         }
         <Notebook code={game.code}/>
       }

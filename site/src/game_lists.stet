@@ -19,6 +19,7 @@ view GameLink(game: CurrentGame) {
     <span class="about">
       <strong>
         if game.is_clerk { "Your window" } else { "{game.clerk}'s window" }
+        if game.is_in_match { ", in a match" }
       </strong>
       <small>
         if game.players.is_empty() { "Nobody in line yet" } else { {game.players.join(", ")} }

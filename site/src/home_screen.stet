@@ -21,7 +21,7 @@ view HomeScreen() at "/" in Shell {
   </hgroup>
   if not @current.is_empty() { <CurrentGames games={@current}/> }
   <section class="ways-in" aria-label="Start playing">
-    <JoinCard/><ClerkCard/><PracticeCard/>
+    <JoinCard/><ClerkCard/><MatchCard/><PracticeCard/>
   </section>
   if not @past.is_empty() { <PastGames games={@past}/> }
   <section><h2>"How to play"</h2><HowToPlay/></section>
@@ -75,6 +75,21 @@ view ClerkCard() {
       }
     >
       "Open a game"
+    </button>
+  </div>
+}
+
+view MatchCard() {
+  <div class="card">
+    <h2><Icon name={icons.trophy}/>"Play a match"</h2>
+    <p class="muted">"Everyone takes a turn as clerk, and the best average wins."</p>
+    <button
+      on.click={
+        code = await Server.lobby.open_match()
+        router.push("/games/{code}")
+      }
+    >
+      "Open a match"
     </button>
   </div>
 }

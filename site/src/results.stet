@@ -39,7 +39,8 @@ view Verdict(game: GameView) {
   (caption, text) = verdict(game)
 
   <Board caption={caption} text={text}>
-    <p>"{game.clerk} was the clerk."</p><NextGame game={game}/>
+    <p>"{game.clerk} was the clerk."</p>
+    if not game.is_in_match { <NextGame game={game}/> }
   </Board>
 }
 

@@ -42,6 +42,7 @@ pub view RuleBuilder(game: GameView) {
     <RulePicker rule={edit @rule}/>
     <div class="stack"><Preview rule={@rule}/></div>
     <WalkInPicker count={edit @walk_ins}/>
+    if game.is_in_match { <p class="muted">"That number holds for every game of the match."</p> }
     if @refusal is some(reason) {
       <p class="alert">{reason}</p>
     } else if game.players.size + @walk_ins == 2 {

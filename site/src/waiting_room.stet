@@ -12,6 +12,8 @@ import ./board { Board }
 import ./rule_builder { RuleBuilder }
 import ./welcome { HowToPlay }
 
+const match_notice = "Joining is for the whole match, with a turn as clerk for everyone."
+
 pub view InvitationCard(invitation: Invitation) {
   caption = if invitation.is_removed { "Game" } else { "You're invited to game" }
 
@@ -23,6 +25,7 @@ pub view InvitationCard(invitation: Invitation) {
     } else if invitation.is_full {
       <p>"This game is full."</p>
     } else {
+      if invitation.is_in_match { <p>{match_notice}</p> }
       <button class="primary" on.click={await Server.lobby.join(invitation.code)}>
         "Join the line"
       </button>
@@ -34,6 +37,7 @@ pub view InvitationCard(invitation: Invitation) {
 pub view WaitingRoom(game: GameView) {
   <h1 class="sr-only">"Waiting room"</h1>
   <Board caption="Friends join with this code" text={game.code}>
+    if game.is_in_match { <p>{match_notice}</p> }
     <button on.click={copy_link(game.code)}><Icon name={icons.link}/>"Copy the link"</button>
   </Board>
   if game.is_clerk {
@@ -56,7 +60,7 @@ view ClerksDesk(game: GameView) {
       if not game.removed.is_empty() { <Removed game={game}/> }
     </div>
     <div class="work"><RuleBuilder game={game}/></div>
-    <div class="stack"><CallOffButton code={game.code}/></div>
+    <div class="stack"><CallOffButton game={game}/></div>
   </div>
 }
 
