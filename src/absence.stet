@@ -5,6 +5,7 @@ import server/backend { Now, Tx, User }
 import ./access
 import ./fair_play
 import ./game { Game }
+import ./match_turns
 import ./state { State }
 import ./turns
 
@@ -72,6 +73,7 @@ export mutation call_off(edit db: State, edit tx: Tx, code: Text) {
 
   game = access.game_or_stand_in(db, tx.user_id, code, :call_off, tx.now)
   db.games.put(code, Game { ..game, stage: :called_off, ended_at: tx.now })
+  match_turns.after_game(edit db, game, tx.now)
 }
 
 // How long until a player may stand in for the clerk. This isn't part of `games.visit`, since a

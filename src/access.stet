@@ -8,6 +8,7 @@ import ../share/terms { Stage }
 import ../share/words { Word }
 import ./fair_play
 import ./game { Game }
+import ./saved_match { Match }
 import ./state { State, unsealed }
 import ./validity
 
@@ -90,6 +91,31 @@ table stage_refusal(when: When, stage: Stage) -> Str? {
   :in_rounds                               | :guessing                => "All six rounds have been called."
   :in_guessing                             | :rounds                  => "The rule is named after all six rounds."
   :in_rounds or :in_guessing or :under_way | _                        => none
+}
+
+// ## Matches
+
+pub fn visible_match(db: State, user_id: Str, code: Str) -> Match? {
+  series = try db.matches.get(code)
+  if series.has(user_id) { series } else { none }
+}
+
+// Anyone but a member is told the same as for a wrong code.
+pub fn match_for(db: State, user_id: Str, code: Str) -> Match {
+  visible_match(db, user_id, code)
+    else fail calls.not_found("You aren't in a match with that code.")
+}
+
+fn unfinished_match(db: State, user_id: Str, code: Str) -> Match {
+  series = match_for(db, user_id, code)
+  if series.phase is :over(_) { fail calls.invalid("This match is over.") }
+  series
+}
+
+pub fn match_to_start(db: State, user_id: Str, code: Str) -> Match {
+  series = unfinished_match(db, user_id, code)
+  if not series.waits_for(user_id) { fail calls.invalid("It isn't your turn to start a game.") }
+  series
 }
 
 // ## Someone's own games

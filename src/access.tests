@@ -7,6 +7,7 @@ import ./main { play }
 import ./party { anns_rule, gathered, started }
 import ./turns
 import ./games
+import ./match_party
 import ./my_games
 
 // This fails if a user can see or change what's another's. It finds each export by itself.
@@ -42,6 +43,14 @@ fn set_up_users(name: Str) -> Customer {
   over.start()
   over.hand_in("fig pear kiwi")
   user.send(Server.absence.call_off(over.code))
+
+  // The user has taken their turn in one match, and another is waiting for them.
+  for takes_the_turn in [true, false] {
+    series = match_party.begun_by([friends[0], user, friends[1]])
+    match_party.call_off(series.first_game())
+    if takes_the_turn { _ = series.start(1) }
+  }
+
   Customer { people: [user, friends[0]], refused: [(signed_out, "/_calls/account/my_name")] }
 }
 

@@ -14,7 +14,9 @@ pub fn keeps_its_clerk(user_id: Str, earlier: Game?, later: Game?) -> Bool {
   game = later else return false
   if earlier is some(previous) { return game.clerk_id == previous.clerk_id }
   if game.is_practice() { return game.players == [user_id] }
-  game.clerk_id == user_id and game.players.is_empty()
+
+  // `fair_matches.seats_its_members` says who is in a match's new game.
+  game.clerk_id == user_id and (game.players.is_empty() or game.is_in_match())
 }
 
 // A game never returns to a stage, changes its players or walk-ins once it has started, or rewrites

@@ -59,7 +59,8 @@ pub fn Game.after_calling(self, queue: List<Ticket>, now: Moment) -> Game {
 // How long a player must wait for the others before they may stand in for the clerk.
 const patience = 48h
 
-// An early release didn't save when a turn opened, and a practice game starts as it's opened.
+// An early release didn't save when a turn opened, and a practice game or a match's later one
+// starts as it's opened.
 pub fn Game.time_left(self, now: Moment) -> Duration {
   patience - (now - (@turn_opened_at else @opened_at))
 }

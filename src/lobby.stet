@@ -8,6 +8,7 @@ import ../share/terms { WalkIns }
 import ./access
 import ./game { Game }
 import ./games
+import ./saved_match { Match }
 import ./state { Removals, State, max_games_a_day, unsealed }
 
 // Opens a game with the caller as its clerk, and returns its code.
@@ -183,4 +184,7 @@ export mutation start(
   if terms.start_refusal(game.players.size, walk_ins) is some(reason) { fail calls.invalid(reason) }
   db.games.put(code, Game { ..game, stage: :rounds, walk_ins, turn_opened_at: tx.now })
   db.secret_rules.insert(code, Private(tx.user_id, rule))
+  if game.is_in_match() {
+    db.matches.insert(code, Match.begun(code, tx.user_id, game.players, walk_ins))
+  }
 }

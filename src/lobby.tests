@@ -6,6 +6,7 @@ import ./main { play }
 import ./party { Party, anns_rule, finished, gathered, refusal, started }
 import ./absence
 import ./practice
+import ./match_party
 import ./my_games
 
 with scenarios
@@ -165,6 +166,8 @@ test "an account can open 500 games in a day, and no more by any route" {
   play(() => {
     (mal, bo) = (joined("mal"), joined("bo"))
     party.practice_to_the_end(mal)
+    series = match_party.begun_by([bo, mal], walk_ins: 1)
+    match_party.call_off(series.first_game())
     var code = ""
     for _ in 1..500 {
       wait(100ms)  // to stay within the limit on calls
@@ -177,6 +180,7 @@ test "an account can open 500 games in a day, and no more by any route" {
       Server.lobby.open_match(),
       Server.lobby.open_next(code),
       Server.practice.start(),
+      series.starting(),
     ]
     wait(23h)
     for opening in openings {

@@ -7,6 +7,8 @@ import ./account
 import ./account_mail
 import ./games
 import ./lobby
+import ./match_turns
+import ./matches
 import ./my_games
 import ./practice
 import ./reset
@@ -21,6 +23,8 @@ pub fn add(edit router: backend.Router) {
   absence.add_routes(edit router)
   games.add_routes(edit router)
   lobby.add_routes(edit router)
+  match_turns.add_routes(edit router)
+  matches.add_routes(edit router)
   my_games.add_routes(edit router)
   practice.add_routes(edit router)
   turns.add_routes(edit router)

@@ -9,6 +9,8 @@ import ./access
 import ./game { Game }
 import ./games
 import ./lobby
+import ./match_turns
+import ./matches
 import ./my_games
 import ./practice
 import ./standings
@@ -19,6 +21,7 @@ import ./turns
 pub spec fn differ_only_in_secrets(a: State, b: State, user_id: Str) -> Bool {
   identical(a.names, b.names)
     and identical(a.games, b.games)
+    and identical(a.matches, b.matches)
     // Another's word becomes public only by being copied into its game, when its round is called.
     and (every key: (Text, Int, Text) {
       (a.tickets.row(key) is none) == (b.tickets.row(key) is none)
@@ -118,6 +121,16 @@ pub fn past_games_tell_nothing(a: State, b: State, user: User) -> ProofOnly<Bool
   proof_only(identical(in_a, in_b))
 }
 
+pub fn a_matchs_screen_tells_nothing(a: State, b: State, user: User, code: Text) -> ProofOnly<Bool>
+    fails nothing {
+  proved require differ_only_in_secrets(a, b, user.id)
+  claim result
+
+  (in_a, in_b) =
+    (outcome(() => matches.visit(user, a, code)), outcome(() => matches.visit(user, b, code)))
+  proof_only(identical(in_a, in_b))
+}
+
 // ## Mutations
 // Each one that handles a secret also claims just what it changes in its game, which others can
 // see.
@@ -199,6 +212,21 @@ pub fn opening_the_next_tells_nothing(
 
   in_a = outcome(() => { _ = lobby.open_next(edit a, edit tx, code) })
   in_b = outcome(() => { _ = lobby.open_next(edit b, edit tx, code) })
+  proof_only(identical(in_a, in_b))
+}
+
+pub fn taking_a_turn_tells_nothing(
+  edit a: State,
+  edit b: State,
+  edit tx: Tx,
+  code: Text,
+  rule: Rule,
+) -> ProofOnly<Bool> fails nothing {
+  proved require differ_only_in_secrets(a, b, tx.user_id)
+  claim result
+
+  in_a = outcome(() => { _ = match_turns.start(edit a, edit tx, code, rule) })
+  in_b = outcome(() => { _ = match_turns.start(edit b, edit tx, code, rule) })
   proof_only(identical(in_a, in_b))
 }
 

@@ -6,8 +6,10 @@ import server/saved_state
 import server/store
 import ../share/menu { Rule }
 import ../share/words { Word }
+import ./fair_matches
 import ./fair_play
 import ./game { Game }
+import ./saved_match { Match }
 import ./validity { is_valid }
 
 // A form shows the message that follows each `where`.
@@ -49,6 +51,9 @@ pub type State {
 
   // By the game's code. The owner is its clerk.
   pub removals: store.Table<Text, Private<Removals>> = store.Table(),
+
+  // By its first game's code.
+  pub matches: store.Table<Text, Match> = store.Table(),
 }
 
 // Those whom the clerk has removed from a waiting room and hasn't let back in, by user id.
@@ -70,7 +75,7 @@ pub State is saved_state.Stored {
   // This runs after every change, whichever mutation, job or sign-up made it. If a rule is broken,
   // nothing is saved.
   fn rules(before: State, after: State, edit tx: saved_state.Tx) {
-    State { names, games, secret_rules, tickets, guesses, removals } = after
+    State { names, games, secret_rules, tickets, guesses, removals, matches: _ } = after
     user_id = copy tx.user_id
     now = tx.now
 
@@ -228,6 +233,15 @@ pub State is saved_state.Stored {
     )
     proved require dated_turn
 
+    members_seats = tx.keeps_rule(
+      "a match's later game is started in turn, for just its other members",
+      games.all_changes(
+        before.games,
+        (code, earlier, later) => fair_matches.seats_its_members(before, code, earlier, later),
+      ),
+    )
+    proved require members_seats
+
     if not tx.skips_proof {
       // So the invariants below never have to stop a change.
       proved require if is_valid(before) { is_valid(after) }
@@ -299,6 +313,10 @@ pub fn State.has_all_guesses(self, code: Str, game: Game) -> Bool {
 
   game.players.any(id => @guesses.has((code, id)))
     and game.players.all(id => game.away.has(id) or @guesses.has((code, id)))
+}
+
+pub fn State.game_of_match(self, code: Str) -> Game {
+  @games.get(code) else panic("a match only names games that are saved")
 }
 
 pub fn State.removed_from(self, code: Str) -> List<Text> {

@@ -396,3 +396,46 @@ test "no game is left waiting once all are in" {
 fn broken_by_stepping_away(before: State, user_id: Str) -> Text? {
   broken_rule(before, user_id, db => change_game(edit db, game => game.away.push(user_id)))
 }
+
+// ## Matches
+
+// Game G was the first of Ann's match with Bo and Cy, and she has called it off.
+fn at_bos_turn() -> State {
+  var db = in_first_round()
+  change_game(edit db, game => { game.match_code = "G" })
+  change_game(edit db, call_off)
+  db.matches.insert("G", Match.begun("G", "ann", ["bo", "cy"], 0).moved_on(Moment.epoch()))
+  db
+}
+
+fn change_match(edit db: State, change: fn(edit Match)) { _ = db.matches.update("G", change) }
+
+// Starts game H, as it should be apart from `change`.
+fn take_turn(edit db: State, clerk_id: Str, change: fn(edit Game)) {
+  players = ["ann", "bo", "cy"].filter(id => id != clerk_id).map(id => Text(id))
+  var game = Game { ..new_game(clerk_id), stage: :rounds, players, match_code: "G" }
+  change(edit game)
+  db.games.insert("H", game)
+  db.secret_rules.insert("H", Private(clerk_id, shortest_first))
+  change_match(edit db, series => { series = series.with_game(clerk_id, "H") })
+}
+
+fn broken_by_bos_game(change: fn(edit Game)) -> Text? {
+  broken_rule(at_bos_turn(), "bo", db => take_turn(edit db, "bo", change))
+}
+
+test "a match's later game is started in turn, for just its other members" {
+  name = "a match's later game is started in turn, for just its other members"
+  expect broken_by_bos_game(_ => {}) is none
+  expect broken_by_bos_game(game => game.players.push("eve")) == name
+  expect broken_by_bos_game(game => { game.players[1] = "eve" }) == name
+  expect broken_by_bos_game(game => game.away.push("cy")) == name
+  expect broken_by_bos_game(game => { game.walk_ins = 1 }) == name
+  expect broken_by_bos_game(game => { game.match_code = "H" }) == name
+  expect broken_by_bos_game(game => { game.match_code = "nowhere" }) == name
+  for id in ["ann", "cy"] {
+    expect broken_rule(at_bos_turn(), id, db => take_turn(edit db, id, _ => {})) == name
+  }
+
+  expect broken_by("ann", in_lobby(), game => { game.match_code = "G" }) == name
+}

@@ -6,6 +6,7 @@ import ../share/menu { Rule }
 import ../share/words
 import ./access
 import ./game { Game }
+import ./match_turns
 import ./state { State, unsealed }
 import ./walk_ins
 
@@ -74,6 +75,7 @@ pub fn move_on(edit db: State, code: Str, now: Moment) {
 
   if game.stage is :guessing and db.has_all_guesses(code, game) {
     db.games.put(code, Game { ..game, stage: :finished, ended_at: now })
+    match_turns.after_game(edit db, game, now)
   }
 }
 

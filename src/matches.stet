@@ -1,0 +1,59 @@
+// What a member is shown of a match.
+import server/backend { User }
+import ../share/terms { Stage, WalkIns }
+import ./access
+import ./account { name_of }
+import ./games
+import ./saved_match { Match }
+import ./state { State }
+
+pub data MatchView {
+  code: Text,
+  progress: Progress,
+  walk_ins: WalkIns,
+  members: List<Member>,  // in the order of their turns
+}
+
+pub type Progress =
+  | playing(code: Text, clerk: Text)
+  | waiting(NextClerk)
+  | over
+
+pub data NextClerk { id: Text, name: Text, is_me: Bool }
+
+pub data Member { key id: Text, name: Text, is_me: Bool, turn: TurnShown }
+
+pub type TurnShown = unused | played(code: Text, stage: Stage, round: Int)
+
+export query visit(user: User, db: State, code: Text) -> MatchView {
+  series = access.match_for(db, user.id, code)
+  MatchView {
+    code,
+    progress: progress(db, user, series),
+    walk_ins: series.walk_ins,
+    members: series.members.map(id => Member {
+      id,
+      name: name_of(db, id),
+      is_me: id == user.id,
+      turn: turn_shown(db, series, id),
+    }),
+  }
+}
+
+pub fn progress(db: State, user: User, series: Match) -> Progress {
+  match series.phase {
+    :playing(code) => :playing(code, games.clerk_name(db, db.game_of_match(code)))
+    :waiting(id, _) => :waiting(NextClerk { id, name: name_of(db, id), is_me: id == user.id })
+    :over(_) => :over
+  }
+}
+
+fn turn_shown(db: State, series: Match, id: Str) -> TurnShown {
+  turn = series.turns.get(id) else return :unused
+  match turn {
+    :played(code) => {
+      game = db.game_of_match(code)
+      :played(code, game.stage, game.round())
+    }
+  }
+}

@@ -1,0 +1,48 @@
+// A match as it's saved, from its first game's start. Its members may see all of this. `match` is a
+// keyword, so a variable that holds one is called `series`.
+import ../share/terms { WalkIns }
+
+// What became of a member's turn as clerk.
+pub type Turn = played(code: Text)
+
+pub type Phase =
+  | playing(code: Text)
+  | waiting(clerk_id: Text, since: Moment)  // for that member to start their game
+  | over(ended_at: Moment)
+
+pub data Match {
+  members: List<Text>,  // by user id, in the order of their turns, so the host is first
+  walk_ins: WalkIns,
+  phase: Phase,
+  turns: Map<Text, Turn> = Map(),  // those that have been used, by whose they were
+} where are_valid_members(members)
+
+// Whichever of them is the clerk, the others fit in a game.
+fn are_valid_members(members: [Text]) -> Bool {
+  claim result == (members.size <= 13 and every id: Text { members.count(it => it == id) <= 1 })
+
+  members.size <= 13 and members.all(id => members.count(other => other == id) == 1)
+}
+
+pub fn Match.begun(code: Str, host_id: Str, players: [Text], walk_ins: WalkIns) -> Match {
+  Match { members: [host_id] + players, walk_ins, phase: :playing(code) }.with_game(host_id, code)
+}
+
+pub fn Match.has(self, user_id: Str) -> Bool { @members.has(user_id) }
+
+pub fn Match.waits_for(self, user_id: Str) -> Bool { @phase is :waiting(id, _) and id == user_id }
+
+// The players of the game that this member would start.
+pub fn Match.players_for(self, clerk_id: Str) -> List<Text> { @members.filter(id => id != clerk_id) }
+
+pub fn Match.with_game(self, clerk_id: Str, code: Str) -> Match {
+  var turns = @turns
+  turns[clerk_id] = :played(code)
+  Match { ..self, turns, phase: :playing(code) }
+}
+
+// Gives the next member their turn, or ends the match if no game could follow.
+pub fn Match.moved_on(self, now: Moment) -> Match {
+  next = @members.first_where(id => not @turns.has(id))
+  Match { ..self, phase: if next is some(id) { :waiting(id, now) } else { :over(now) } }
+}
