@@ -7,6 +7,7 @@ import ../share/words { Word }
 import ./access
 import ./account { name_of }
 import ./game { Game, Round }
+import ./matches { MatchSummary }
 import ./standings { Standing }
 import ./state { State, unsealed }
 
@@ -39,6 +40,7 @@ pub data GameView {
   rule: Rule?,
   standings: List<Standing>,
   next_game: Invitation?,
+  my_match: MatchSummary?,  // none until its match has started
 }
 
 // `is_in` says that they've handed in what the game is waiting for.
@@ -137,6 +139,7 @@ pub fn game_view(db: State, user: User, code: Str, game: Game) -> GameView {
     rule: access.visible_rule(db, user, code),
     standings: standings.of_game(db, user, code, game),
     next_game: next_game(db, user.id, game),
+    my_match: matches.of_game(db, user, game),
   }
 }
 

@@ -48,7 +48,7 @@ test "calling the room off cancels the match, and nobody is offered the next gam
     ann.click("Call off this game")
     expect ann.is_visible("That cancels the whole match.")
     ann.click("Call it off")
-    expect ann.is_visible("Called off") and not ann.is_visible("Be the next clerk")
+    expect ann.is_visible("The match was cancelled.") and not ann.is_visible("Be the next clerk")
     expect game.players[0].send(Server.lobby.open_next(game.code)) fails e
       and e.message == "In a match, the clerks take turns."
   })

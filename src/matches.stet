@@ -3,6 +3,7 @@ import server/backend { User }
 import ../share/terms { Stage, WalkIns }
 import ./access
 import ./account { name_of }
+import ./game { Game }
 import ./games
 import ./saved_match { Match }
 import ./state { State }
@@ -13,6 +14,8 @@ pub data MatchView {
   walk_ins: WalkIns,
   members: List<Member>,  // in the order of their turns
 }
+
+pub data MatchSummary { key code: Text, progress: Progress }
 
 pub type Progress =
   | playing(code: Text, clerk: Text)
@@ -38,6 +41,12 @@ export query visit(user: User, db: State, code: Text) -> MatchView {
       turn: turn_shown(db, series, id),
     }),
   }
+}
+
+pub fn of_game(db: State, user: User, game: Game) -> MatchSummary? {
+  code = try game.match_code
+  series = try access.visible_match(db, user.id, code)
+  MatchSummary { code, progress: progress(db, user, series) }
 }
 
 pub fn progress(db: State, user: User, series: Match) -> Progress {

@@ -5,6 +5,7 @@ import ./layout { Layout }
 import ./account_screen
 import ./game_screen
 import ./home_screen
+import ./match_screen
 import ./reset_screens
 import ./welcome { Welcome }
 

@@ -9,6 +9,7 @@ import ./board { Board }
 import ./call_log { CallLog }
 import ./evidence { Evidence }
 import ./guess_form { GuessForm }
+import ./match_progress { MatchLink }
 import ./notebook { Notebook }
 import ./rule_picker { RuleSteps }
 import ./scores { Scores }
@@ -87,6 +88,7 @@ view Progress(game: GameView) {
       <p>"Everyone is away"</p>
     }
     if needs_second_ticket(game) { <p>"This round needs a second player's ticket."</p> }
+    if game.my_match is some(series) { <MatchLink series={series}/> }
   </Board>
 }
 

@@ -8,6 +8,7 @@ import ../../src/standings { Standing }
 import ./board { Board }
 import ./call_log { CallLog }
 import ./evidence { Evidence }
+import ./match_progress { WhatComesNext }
 import ./next_game { NextGame }
 import ./notebook
 import ./rule_picker { RuleSteps }
@@ -40,7 +41,13 @@ view Verdict(game: GameView) {
 
   <Board caption={caption} text={text}>
     <p>"{game.clerk} was the clerk."</p>
-    if not game.is_in_match { <NextGame game={game}/> }
+    if game.my_match is some(series) {
+      <WhatComesNext series={series}/>
+    } else if not game.is_in_match {
+      <NextGame game={game}/>
+    } else if game.rule is none {
+      <p>"The match was cancelled."</p>
+    }
   </Board>
 }
 

@@ -4,19 +4,24 @@ import ../../share/calling { Ticket }
 import ../../share/menu { Rule }
 import ../../share/terms { WalkIns }
 import ../../share/words { Word }
-import ../../src/games { GameView }
-import ../../src/lobby
 import ./rule_picker { RulePicker }
 import ./ticket { PaperTicket, TicketRow }
 import ./unsent_rules { Choice }
 
 const sample_words: List<Word> = ["banana", "lemon", "lentil", "melon", "yam"]
 
-pub view RuleBuilder(game: GameView) {
-  var is_new = unsent_rules.kept(game.code) is none
-  var rule = unsent_rules.kept(game.code)?.rule else menu.all_rules[0]
-  var walk_ins: WalkIns = unsent_rules.kept(game.code)?.walk_ins else 0
-  live refusal = terms.start_refusal(game.players.size, @walk_ins)
+// The browser keeps the choice under `kept_as`. The children go just above Start.
+pub view RuleBuilder(
+  kept_as: Str,
+  player_count: Size,
+  fixed_walk_ins: WalkIns? = none,
+  children: view(),
+  on.start: Choice,
+) {
+  var is_new = unsent_rules.kept(kept_as) is none
+  var rule = unsent_rules.kept(kept_as)?.rule else menu.all_rules[0]
+  var walk_ins: WalkIns = fixed_walk_ins else (unsent_rules.kept(kept_as)?.walk_ins else 0)
+  live refusal = terms.start_refusal(player_count, @walk_ins)
 
   task keep_choice {
     restart on @rule, @walk_ins
@@ -25,27 +30,21 @@ pub view RuleBuilder(game: GameView) {
     // var's first value, since the server draws the first screen too.
     if @is_new { @rule = menu.random_rule() }
     @is_new = false
-    unsent_rules.keep(game.code, Choice { rule: @rule, walk_ins: @walk_ins })
+    unsent_rules.keep(kept_as, Choice { rule: @rule, walk_ins: @walk_ins })
   }
 
-  <form
-    class="card"
-    on.submit={
-      seen = game.players.map(player => player.id)
-      await Server.lobby.start(game.code, seen, @rule, walk_ins: @walk_ins)
-    }
-  >
+  <form class="card" on.submit={await on.start(Choice { rule: @rule, walk_ins: @walk_ins })}>
     <hgroup>
       <h2>"Build your secret rule"</h2>
       <p>"Only you can see it, and you can't alter it after starting."</p>
     </hgroup>
     <RulePicker rule={edit @rule}/>
     <div class="stack"><Preview rule={@rule}/></div>
-    <WalkInPicker count={edit @walk_ins}/>
-    if game.is_in_match { <p class="muted">"That number holds for every game of the match."</p> }
+    if fixed_walk_ins is none { <WalkInPicker count={edit @walk_ins}/> }
+    children()
     if @refusal is some(reason) {
       <p class="alert">{reason}</p>
-    } else if game.players.size + @walk_ins == 2 {
+    } else if fixed_walk_ins is none and player_count + @walk_ins == 2 {
       <p class="alert warning">
         "With just two tickets, both are always in the middle. Try adding a walk-in."
       </p>

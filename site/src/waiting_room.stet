@@ -59,7 +59,20 @@ view ClerksDesk(game: GameView) {
       <Line game={game}/>
       if not game.removed.is_empty() { <Removed game={game}/> }
     </div>
-    <div class="work"><RuleBuilder game={game}/></div>
+    <div class="work">
+      <RuleBuilder
+        kept_as={game.code}
+        player_count={game.players.size}
+        on.start={
+          seen = game.players.map(player => player.id)
+          await Server.lobby.start(game.code, seen, value.rule, walk_ins: value.walk_ins)
+        }
+      >
+        if game.is_in_match {
+          <p class="muted">"That number of walk-ins holds for every game of the match."</p>
+        }
+      </RuleBuilder>
+    </div>
     <div class="stack"><CallOffButton game={game}/></div>
   </div>
 }

@@ -1,0 +1,84 @@
+// A match's screen, where its members follow it and take their turns.
+import avatar { Avatar }
+import router
+import ../../share/codes
+import ../../share/menu { Rule }
+import ../../src/match_turns
+import ../../src/matches { MatchView, Member }
+import ./board { Board }
+import ./layout { Shell }
+import ./match_progress { GoToGame }
+import ./rule_builder { RuleBuilder }
+import ./unsent_rules
+
+view MatchScreen(code: Text) at "/matches/{code}" in Shell {
+  live series = await Server.matches.visit(codes.tidy(code))
+
+  <title>"Match {@series.code} · Now Serving Whom"</title>
+  <h1 class="sr-only">"The match"</h1>
+  <Board caption="Match {@series.code}" text={match_progress.headline(@series.progress)}>
+    <GoToGame progress={@series.progress}/>
+  </Board>
+  <div class="desk side-first">
+    <Turns series={@series}/>
+    <div class="stack work">
+      if match_progress.is_my_turn(@series.progress) { <MyTurn series={@series}/> }
+    </div>
+  </div>
+}
+
+// The match's code is its first game's too, whose results erase what's kept under that.
+fn kept_as(code: Str) -> Text { "match {code}" }
+
+view MyTurn(series: MatchView) {
+  players = series.members.filter(member => not member.is_me).map(member => member.name)
+
+  <RuleBuilder
+    kept_as={kept_as(series.code)}
+    player_count={players.size}
+    fixed_walk_ins={series.walk_ins}
+    on.start={await start(series.code, value.rule)}
+  >
+    <p class="line">
+      "In line: {players.join(", ")}"
+      if series.walk_ins > 0 { ", and {series.walk_ins.with_noun("walk-in", "walk-ins")}" }
+    </p>
+  </RuleBuilder>
+}
+
+fn start(code: Text, rule: Rule) {
+  game_code = await Server.match_turns.start(code, rule)
+  unsent_rules.forget(kept_as(code))
+  router.push("/games/{game_code}")
+}
+
+view Turns(series: MatchView) {
+  <section class="card stack">
+    <h2>"Turns as clerk"</h2>
+    <ol class="list people">
+      for member in series.members {
+        <li>
+          <Avatar name={member.name}/>
+          <div class="name">
+            <strong>{member.name}</strong>
+            if member.is_me { <span class="muted">" (you)"</span> }
+            <small class="turn">{describe_turn(series, member)}</small>
+          </div>
+          if member.turn is :played(code, _, _) {
+            <a class="button ghost small" href="/games/{code}" aria-label="Open {member.name}'s game">
+              "Open"
+            </a>
+          }
+        </li>
+      }
+    </ol>
+  </section>
+}
+
+fn describe_turn(series: MatchView, member: Member) -> Text {
+  match member.turn {
+    :played(_, stage, round) => stage.describe(round)
+    :unused if series.progress is :waiting(next) and next.id == member.id => "Choosing a rule"
+    :unused => "Still to come"
+  }
+}
