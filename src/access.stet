@@ -118,6 +118,20 @@ pub fn match_to_start(db: State, user_id: Str, code: Str) -> Match {
   series
 }
 
+pub fn match_to_skip(db: State, user_id: Str, code: Str, clerk_id: Str, now: Moment) -> Match {
+  series = unfinished_match(db, user_id, code)
+  if not series.waits_for(clerk_id) {
+    fail calls.invalid("The match has moved on since you looked, so nobody lost their turn.")
+  }
+
+  has_waited = series.time_left(now) is some(time_left) and time_left <= 0s
+  if user_id != clerk_id and not series.is_host(user_id) and not has_waited {
+    fail calls.forbidden("Only the host can skip a turn before it has waited 48 hours.")
+  }
+
+  series
+}
+
 // ## Someone's own games
 // Each comes with its code, and the newest is first.
 

@@ -44,12 +44,15 @@ fn set_up_users(name: Str) -> Customer {
   over.hand_in("fig pear kiwi")
   user.send(Server.absence.call_off(over.code))
 
-  // The user has taken their turn in one match, and another is waiting for them.
-  for takes_the_turn in [true, false] {
+  // The user has started their game in one match and passed in another, and a third awaits them.
+  [taken, passed, _] = List.filled_by(3, _ => {
     series = match_party.begun_by([friends[0], user, friends[1]])
     match_party.call_off(series.first_game())
-    if takes_the_turn { _ = series.start(1) }
-  }
+    series
+  }) else panic("there are three")
+
+  _ = taken.start(1)
+  user.send(passed.skipping(1))
 
   Customer { people: [user, friends[0]], refused: [(signed_out, "/_calls/account/my_name")] }
 }

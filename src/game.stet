@@ -56,8 +56,9 @@ pub fn Game.after_calling(self, queue: List<Ticket>, now: Moment) -> Game {
   Game { ..self, stage, rounds: @rounds + [Round { queue }], turn_opened_at: now }
 }
 
-// How long a player must wait for the others before they may stand in for the clerk.
-const patience = 48h
+// How long a player must wait for the others before they may stand in for the clerk, and a
+// match's member before they may skip a turn.
+pub const patience = 48h
 
 // An early release didn't save when a turn opened, and a practice game or a match's later one
 // starts as it's opened.

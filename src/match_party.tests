@@ -55,6 +55,16 @@ pub fn MatchParty.start_refusal(self, seat: Int) -> Text {
   ""
 }
 
+// The call that skips the member in this seat, or passes if they make it.
+pub fn MatchParty.skipping(self, seat: Int) -> ExportCall<()> {
+  Server.match_turns.skip(@code, @first_game().seen_by(@members[ann]).players[seat - 1].id)
+}
+
+// Returns what one member is told when they skip another, or "" if it works.
+pub fn MatchParty.skip(self, seat: Int, other_seat: Int) -> Text {
+  party.refusal(@members[seat], @skipping(other_seat))
+}
+
 pub fn MatchParty.seen_by(self, seat: Int) -> MatchView {
   @members[seat].send(Server.matches.visit(@code))
 }

@@ -1,5 +1,7 @@
 // Taking turns as a match's clerk.
-import server/backend { Tx }
+import calls
+import time
+import server/backend { Now, Tx, User }
 import server/private_rows { Private }
 import ../share/menu { Rule }
 import ./access
@@ -25,6 +27,19 @@ export mutation start(edit db: State, edit tx: Tx, code: Text, rule: Rule) -> Te
   db.secret_rules.insert(game_code, Private(tx.user_id, rule))
   db.matches.put(code, series.with_game(tx.user_id, game_code))
   game_code
+}
+
+// `clerk_id` is whose turn it is on the caller's screen. If that's the caller, they pass.
+export mutation skip(edit db: State, edit tx: Tx, code: Text, clerk_id: Text) {
+  series = access.match_to_skip(db, tx.user_id, code, clerk_id, tx.now)
+  db.matches.put(code, series.with_skip(clerk_id, tx.user_id, tx.now))
+}
+
+// How long until any member may skip the turn. It's a query of its own for the same reason as
+// `absence.time_left`.
+export query time_left(user: User, db: State, now: Now, code: Text) -> time.Milliseconds {
+  access.match_for(db, user.id, code).time_left(now)
+    else fail calls.invalid("The match isn't waiting for a clerk.")
 }
 
 // Call this as any game is finished or called off.

@@ -12,6 +12,7 @@ pub data MatchView {
   code: Text,
   progress: Progress,
   walk_ins: WalkIns,
+  is_host: Bool,
   members: List<Member>,  // in the order of their turns
 }
 
@@ -26,7 +27,7 @@ pub data NextClerk { id: Text, name: Text, is_me: Bool }
 
 pub data Member { key id: Text, name: Text, is_me: Bool, turn: TurnShown }
 
-pub type TurnShown = unused | played(code: Text, stage: Stage, round: Int)
+pub type TurnShown = unused | played(code: Text, stage: Stage, round: Int) | passed | skipped(by_name: Text)
 
 export query visit(user: User, db: State, code: Text) -> MatchView {
   series = access.match_for(db, user.id, code)
@@ -34,6 +35,7 @@ export query visit(user: User, db: State, code: Text) -> MatchView {
     code,
     progress: progress(db, user, series),
     walk_ins: series.walk_ins,
+    is_host: series.is_host(user.id),
     members: series.members.map(id => Member {
       id,
       name: name_of(db, id),
@@ -64,5 +66,7 @@ fn turn_shown(db: State, series: Match, id: Str) -> TurnShown {
       game = db.game_of_match(code)
       :played(code, game.stage, game.round())
     }
+    :skipped(by_id) if by_id == id => :passed
+    :skipped(by_id) => :skipped(name_of(db, by_id))
   }
 }

@@ -1,9 +1,10 @@
 // A match as it's saved, from its first game's start. Its members may see all of this. `match` is a
 // keyword, so a variable that holds one is called `series`.
 import ../share/terms { WalkIns }
+import ./game
 
-// What became of a member's turn as clerk.
-pub type Turn = played(code: Text)
+// What became of a member's turn as clerk. To pass is to skip oneself.
+pub type Turn = played(code: Text) | skipped(by_id: Text)
 
 pub type Phase =
   | playing(code: Text)
@@ -30,7 +31,13 @@ pub fn Match.begun(code: Str, host_id: Str, players: [Text], walk_ins: WalkIns) 
 
 pub fn Match.has(self, user_id: Str) -> Bool { @members.has(user_id) }
 
+pub fn Match.is_host(self, user_id: Str) -> Bool { @members.first() == user_id }
 pub fn Match.waits_for(self, user_id: Str) -> Bool { @phase is :waiting(id, _) and id == user_id }
+
+// How long until any member may skip the turn that it's waiting for.
+pub fn Match.time_left(self, now: Moment) -> Duration? {
+  if @phase is :waiting(_, since) { game.patience - (now - since) } else { none }
+}
 
 // The players of the game that this member would start.
 pub fn Match.players_for(self, clerk_id: Str) -> List<Text> { @members.filter(id => id != clerk_id) }
@@ -39,6 +46,12 @@ pub fn Match.with_game(self, clerk_id: Str, code: Str) -> Match {
   var turns = @turns
   turns[clerk_id] = :played(code)
   Match { ..self, turns, phase: :playing(code) }
+}
+
+pub fn Match.with_skip(self, clerk_id: Str, by_id: Str, now: Moment) -> Match {
+  var turns = @turns
+  turns[clerk_id] = :skipped(by_id)
+  Match { ..self, turns }.moved_on(now)
 }
 
 // Gives the next member their turn, or ends the match if no game could follow.

@@ -131,6 +131,21 @@ pub fn a_matchs_screen_tells_nothing(a: State, b: State, user: User, code: Text)
   proof_only(identical(in_a, in_b))
 }
 
+pub fn a_turns_time_left_tells_nothing(
+  a: State,
+  b: State,
+  user: User,
+  now: Now,
+  code: Text,
+) -> ProofOnly<Bool> fails nothing {
+  proved require differ_only_in_secrets(a, b, user.id)
+  claim result
+
+  in_a = outcome(() => match_turns.time_left(user, a, now, code))
+  in_b = outcome(() => match_turns.time_left(user, b, now, code))
+  proof_only(identical(in_a, in_b))
+}
+
 // ## Mutations
 // Each one that handles a secret also claims just what it changes in its game, which others can
 // see.
@@ -146,6 +161,7 @@ pub type Move =
   | set_away(is_away: Bool)
   | mark_away(round: Int, player_id: Text)
   | call_off
+  | skip(clerk_id: Text)
 
 inline fn make(edit db: State, edit tx: Tx, code: Text, move: Move) {
   match move {
@@ -160,6 +176,7 @@ inline fn make(edit db: State, edit tx: Tx, code: Text, move: Move) {
     :set_away(is_away) => absence.set_away(edit db, edit tx, code, is_away)
     :mark_away(round, player_id) => absence.mark_away(edit db, edit tx, code, round, player_id)
     :call_off => absence.call_off(edit db, edit tx, code)
+    :skip(clerk_id) => match_turns.skip(edit db, edit tx, code, clerk_id)
   }
 }
 

@@ -7,22 +7,31 @@ import ../../src/match_turns
 import ../../src/matches { MatchView, Member }
 import ./board { Board }
 import ./layout { Shell }
+import ./match_buttons { SkipButton }
 import ./match_progress { GoToGame }
 import ./rule_builder { RuleBuilder }
 import ./unsent_rules
 
 view MatchScreen(code: Text) at "/matches/{code}" in Shell {
   live series = await Server.matches.visit(codes.tidy(code))
+  live is_my_turn = match_progress.is_my_turn(@series.progress)
+
+  task tidy_up {
+    run while not @is_my_turn
+
+    unsent_rules.forget(kept_as(@series.code))
+  }
 
   <title>"Match {@series.code} · Now Serving Whom"</title>
   <h1 class="sr-only">"The match"</h1>
   <Board caption="Match {@series.code}" text={match_progress.headline(@series.progress)}>
     <GoToGame progress={@series.progress}/>
+    if @series.progress is :waiting(next) { <SkipButton key={next.id} series={@series} next={next}/> }
   </Board>
   <div class="desk side-first">
     <Turns series={@series}/>
     <div class="stack work">
-      if match_progress.is_my_turn(@series.progress) { <MyTurn series={@series}/> }
+      if @is_my_turn { <MyTurn series={@series}/> }
     </div>
   </div>
 }
@@ -78,6 +87,8 @@ view Turns(series: MatchView) {
 fn describe_turn(series: MatchView, member: Member) -> Text {
   match member.turn {
     :played(_, stage, round) => stage.describe(round)
+    :passed => "Passed"
+    :skipped(by_name) => "Skipped by {by_name}"
     :unused if series.progress is :waiting(next) and next.id == member.id => "Choosing a rule"
     :unused => "Still to come"
   }

@@ -1,0 +1,44 @@
+// The buttons that move a match on. Each asks first, since none can be undone.
+import widgets/dialog
+import ../../src/match_turns
+import ../../src/matches { MatchView, NextClerk }
+
+// Give this a key, so that it starts over with each turn.
+pub view SkipButton(series: MatchView, next: NextClerk) {
+  var is_overdue = false
+  live need_not_wait = next.is_me or series.is_host
+
+  // The server says when the 48 hours are up, since this device's clock may be wrong.
+  task wait_for_the_clerk {
+    run while not @need_not_wait
+
+    loop {
+      // If it can't say, ask again in a minute. The layout reports an outage.
+      time_left = await Server.match_turns.time_left(series.code) catch _ { 1m }
+      if time_left <= 0s { break }
+      await sleep(time_left)
+    }
+
+    @is_overdue = true
+  }
+
+  if @need_not_wait or @is_overdue {
+    <button on.click={ask_to_skip(series.code, next)}>
+      if next.is_me { "Pass my turn" } else { "Skip {next.name}" }
+    </button>
+  }
+}
+
+action ask_to_skip(code: Text, next: NextClerk) {
+  skip if running
+
+  (question, detail, accept): (Text, Text, Text) = if next.is_me {
+    ("Pass your turn?", "You won't be the clerk in this match, but you'll still play.", "Pass")
+  } else {
+    ("Skip {next.name}?", "They still play, and everyone sees that you skipped them.", "Skip them")
+  }
+
+  if await dialog.confirm(question, detail: detail, accept: accept) {
+    await Server.match_turns.skip(code, next.id)
+  }
+}
