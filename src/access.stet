@@ -100,13 +100,13 @@ pub fn visible_match(db: State, user_id: Str, code: Str) -> Match? {
   if series.has(user_id) { series } else { none }
 }
 
-// Anyone but a member is told the same as for a wrong code.
+// A stranger, or a member who has left, is told the same as for a wrong code.
 pub fn match_for(db: State, user_id: Str, code: Str) -> Match {
   visible_match(db, user_id, code)
     else fail calls.not_found("You aren't in a match with that code.")
 }
 
-fn unfinished_match(db: State, user_id: Str, code: Str) -> Match {
+pub fn unfinished_match(db: State, user_id: Str, code: Str) -> Match {
   series = match_for(db, user_id, code)
   if series.phase is :over(_) { fail calls.invalid("This match is over.") }
   series

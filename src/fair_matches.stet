@@ -15,7 +15,7 @@ pub fn seats_its_members(before: State, code: Str, earlier: Game?, later: Game?)
   :waiting(clerk_id, _) = series.phase else return false
   game.clerk_id == clerk_id
     and game.stage is :rounds
-    and game.players == series.members.filter(id => id != clerk_id)
+    and game.players == series.members.filter(id => id != clerk_id and not series.left.has(id))
     and game.away.is_empty()
     and game.walk_ins == series.walk_ins
 }

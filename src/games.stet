@@ -40,7 +40,7 @@ pub data GameView {
   rule: Rule?,
   standings: List<Standing>,
   next_game: Invitation?,
-  my_match: MatchSummary?,  // none until its match has started
+  my_match: MatchSummary?,  // none until its match has started, and for someone who left it
 }
 
 // `is_in` says that they've handed in what the game is waiting for.

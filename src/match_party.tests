@@ -65,6 +65,11 @@ pub fn MatchParty.skip(self, seat: Int, other_seat: Int) -> Text {
   party.refusal(@members[seat], @skipping(other_seat))
 }
 
+// Returns what they're told when they leave, or "" if it works.
+pub fn MatchParty.leave(self, seat: Int) -> Text {
+  party.refusal(@members[seat], Server.match_turns.leave(@code))
+}
+
 pub fn MatchParty.seen_by(self, seat: Int) -> MatchView {
   @members[seat].send(Server.matches.visit(@code))
 }

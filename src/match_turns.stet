@@ -1,4 +1,4 @@
-// Taking turns as a match's clerk.
+// Taking turns as a match's clerk, or giving them up.
 import calls
 import time
 import server/backend { Now, Tx, User }
@@ -33,6 +33,11 @@ export mutation start(edit db: State, edit tx: Tx, code: Text, rule: Rule) -> Te
 export mutation skip(edit db: State, edit tx: Tx, code: Text, clerk_id: Text) {
   series = access.match_to_skip(db, tx.user_id, code, clerk_id, tx.now)
   db.matches.put(code, series.with_skip(clerk_id, tx.user_id, tx.now))
+}
+
+export mutation leave(edit db: State, edit tx: Tx, code: Text) {
+  series = access.unfinished_match(db, tx.user_id, code)
+  db.matches.put(code, series.without(tx.user_id, tx.now))
 }
 
 // How long until any member may skip the turn. It's a query of its own for the same reason as

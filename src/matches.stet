@@ -25,7 +25,7 @@ pub type Progress =
 
 pub data NextClerk { id: Text, name: Text, is_me: Bool }
 
-pub data Member { key id: Text, name: Text, is_me: Bool, turn: TurnShown }
+pub data Member { key id: Text, name: Text, is_me: Bool, has_left: Bool, turn: TurnShown }
 
 pub type TurnShown = unused | played(code: Text, stage: Stage, round: Int) | passed | skipped(by_name: Text)
 
@@ -40,6 +40,7 @@ export query visit(user: User, db: State, code: Text) -> MatchView {
       id,
       name: name_of(db, id),
       is_me: id == user.id,
+      has_left: series.left.has(id),
       turn: turn_shown(db, series, id),
     }),
   }

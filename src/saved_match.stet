@@ -16,6 +16,7 @@ pub data Match {
   walk_ins: WalkIns,
   phase: Phase,
   turns: Map<Text, Turn> = Map(),  // those that have been used, by whose they were
+  left: List<Text> = [],           // the members who have left for good
 } where are_valid_members(members)
 
 // Whichever of them is the clerk, the others fit in a game.
@@ -29,7 +30,7 @@ pub fn Match.begun(code: Str, host_id: Str, players: [Text], walk_ins: WalkIns) 
   Match { members: [host_id] + players, walk_ins, phase: :playing(code) }.with_game(host_id, code)
 }
 
-pub fn Match.has(self, user_id: Str) -> Bool { @members.has(user_id) }
+pub fn Match.has(self, user_id: Str) -> Bool { @members.has(user_id) and not @left.has(user_id) }
 
 pub fn Match.is_host(self, user_id: Str) -> Bool { @members.first() == user_id }
 pub fn Match.waits_for(self, user_id: Str) -> Bool { @phase is :waiting(id, _) and id == user_id }
@@ -40,7 +41,9 @@ pub fn Match.time_left(self, now: Moment) -> Duration? {
 }
 
 // The players of the game that this member would start.
-pub fn Match.players_for(self, clerk_id: Str) -> List<Text> { @members.filter(id => id != clerk_id) }
+pub fn Match.players_for(self, clerk_id: Str) -> List<Text> {
+  @members.filter(id => id != clerk_id and not @left.has(id))
+}
 
 pub fn Match.with_game(self, clerk_id: Str, code: Str) -> Match {
   var turns = @turns
@@ -54,8 +57,20 @@ pub fn Match.with_skip(self, clerk_id: Str, by_id: Str, now: Moment) -> Match {
   Match { ..self, turns }.moved_on(now)
 }
 
+pub fn Match.without(self, user_id: Str, now: Moment) -> Match {
+  smaller = Match { ..self, left: @left + [user_id] }
+
+  // A game that's under way goes on, and a turn that's still wanted keeps its 48 hours.
+  :waiting(clerk_id, _) = @phase else return smaller
+  if smaller.next_clerk() == clerk_id { smaller } else { smaller.moved_on(now) }
+}
+
 // Gives the next member their turn, or ends the match if no game could follow.
 pub fn Match.moved_on(self, now: Moment) -> Match {
-  next = @members.first_where(id => not @turns.has(id))
-  Match { ..self, phase: if next is some(id) { :waiting(id, now) } else { :over(now) } }
+  Match { ..self, phase: if @next_clerk() is some(id) { :waiting(id, now) } else { :over(now) } }
+}
+
+fn Match.next_clerk(self) -> Text? {
+  id = try @members.first_where(it => not @turns.has(it) and not @left.has(it))
+  if terms.start_refusal(@players_for(id).size, @walk_ins) is none { copy id } else { none }
 }

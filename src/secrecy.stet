@@ -162,6 +162,7 @@ pub type Move =
   | mark_away(round: Int, player_id: Text)
   | call_off
   | skip(clerk_id: Text)
+  | leave_match
 
 inline fn make(edit db: State, edit tx: Tx, code: Text, move: Move) {
   match move {
@@ -177,6 +178,7 @@ inline fn make(edit db: State, edit tx: Tx, code: Text, move: Move) {
     :mark_away(round, player_id) => absence.mark_away(edit db, edit tx, code, round, player_id)
     :call_off => absence.call_off(edit db, edit tx, code)
     :skip(clerk_id) => match_turns.skip(edit db, edit tx, code, clerk_id)
+    :leave_match => match_turns.leave(edit db, edit tx, code)
   }
 }
 

@@ -176,7 +176,8 @@ test "secrecy.stet covers every call but those about accounts" with scenarios {
       "games/visit",
       "lobby/join", "lobby/leave", "lobby/let_back_in", "lobby/open", "lobby/open_match",
       "lobby/open_next", "lobby/remove_player", "lobby/start",
-      "match_turns/skip", "match_turns/start", "match_turns/time_left", "matches/visit",
+      "match_turns/leave", "match_turns/skip", "match_turns/start", "match_turns/time_left",
+      "matches/visit",
       "my_games/current", "my_games/past", "practice/start", "turns/guess", "turns/hand_in",
     ]
   })

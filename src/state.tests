@@ -438,4 +438,7 @@ test "a match's later game is started in turn, for just its other members" {
   }
 
   expect broken_by("ann", in_lobby(), game => { game.match_code = "G" }) == name
+  var without_cy = at_bos_turn()
+  change_match(edit without_cy, series => series.left.push("cy"))
+  expect broken_rule(without_cy, "bo", db => take_turn(edit db, "bo", _ => {})) == name
 }

@@ -1,4 +1,5 @@
 // The buttons that move a match on. Each asks first, since none can be undone.
+import router
 import widgets/dialog
 import ../../src/match_turns
 import ../../src/matches { MatchView, NextClerk }
@@ -40,5 +41,23 @@ action ask_to_skip(code: Text, next: NextClerk) {
 
   if await dialog.confirm(question, detail: detail, accept: accept) {
     await Server.match_turns.skip(code, next.id)
+  }
+}
+
+pub view LeaveButton(code: Str) {
+  <button class="ghost small" on.click={ask_to_leave(code)}>"Leave this match"</button>
+}
+
+action ask_to_leave(code: Text) {
+  skip if running
+
+  if await dialog.confirm(
+    "Leave this match?",
+    detail: "You stay in a game that's under way, but you can't win the match or come back to it.",
+    accept: "Leave for good",
+    is_destructive: true,
+  ) {
+    await Server.match_turns.leave(code)
+    router.push("/")
   }
 }

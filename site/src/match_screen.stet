@@ -7,7 +7,7 @@ import ../../src/match_turns
 import ../../src/matches { MatchView, Member }
 import ./board { Board }
 import ./layout { Shell }
-import ./match_buttons { SkipButton }
+import ./match_buttons { LeaveButton, SkipButton }
 import ./match_progress { GoToGame }
 import ./rule_builder { RuleBuilder }
 import ./unsent_rules
@@ -33,6 +33,7 @@ view MatchScreen(code: Text) at "/matches/{code}" in Shell {
     <div class="stack work">
       if @is_my_turn { <MyTurn series={@series}/> }
     </div>
+    if @series.progress is not :over { <div class="stack"><LeaveButton code={@series.code}/></div> }
   </div>
 }
 
@@ -40,7 +41,7 @@ view MatchScreen(code: Text) at "/matches/{code}" in Shell {
 fn kept_as(code: Str) -> Text { "match {code}" }
 
 view MyTurn(series: MatchView) {
-  players = series.members.filter(member => not member.is_me).map(member => member.name)
+  players = series.members.filter(it => not it.is_me and not it.has_left).map(it => it.name)
 
   <RuleBuilder
     kept_as={kept_as(series.code)}
@@ -90,6 +91,8 @@ fn describe_turn(series: MatchView, member: Member) -> Text {
     :passed => "Passed"
     :skipped(by_name) => "Skipped by {by_name}"
     :unused if series.progress is :waiting(next) and next.id == member.id => "Choosing a rule"
+    :unused if member.has_left => "Left"
+    :unused if series.progress is :over => "Not played"
     :unused => "Still to come"
   }
 }
