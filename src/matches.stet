@@ -5,6 +5,7 @@ import ./access
 import ./account { name_of }
 import ./game { Game }
 import ./games
+import ./match_table { MatchTable }
 import ./saved_match { Match }
 import ./state { State }
 
@@ -14,6 +15,7 @@ pub data MatchView {
   walk_ins: WalkIns,
   is_host: Bool,
   members: List<Member>,  // in the order of their turns
+  table: MatchTable,
 }
 
 pub data MatchSummary { key code: Text, progress: Progress }
@@ -21,7 +23,7 @@ pub data MatchSummary { key code: Text, progress: Progress }
 pub type Progress =
   | playing(code: Text, clerk: Text)
   | waiting(NextClerk)
-  | over
+  | over(winners: List<Text>)
 
 pub data NextClerk { id: Text, name: Text, is_me: Bool }
 
@@ -43,6 +45,7 @@ export query visit(user: User, db: State, code: Text) -> MatchView {
       has_left: series.left.has(id),
       turn: turn_shown(db, series, id),
     }),
+    table: match_table.of_match(db, user, series),
   }
 }
 
@@ -56,7 +59,7 @@ pub fn progress(db: State, user: User, series: Match) -> Progress {
   match series.phase {
     :playing(code) => :playing(code, games.clerk_name(db, db.game_of_match(code)))
     :waiting(id, _) => :waiting(NextClerk { id, name: name_of(db, id), is_me: id == user.id })
-    :over(_) => :over
+    :over(_) => :over(match_table.of_match(db, user, series).leaders())
   }
 }
 

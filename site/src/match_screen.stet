@@ -9,6 +9,7 @@ import ./board { Board }
 import ./layout { Shell }
 import ./match_buttons { LeaveButton, SkipButton }
 import ./match_progress { GoToGame }
+import ./match_scores { MatchScores }
 import ./rule_builder { RuleBuilder }
 import ./unsent_rules
 
@@ -32,8 +33,9 @@ view MatchScreen(code: Text) at "/matches/{code}" in Shell {
     <Turns series={@series}/>
     <div class="stack work">
       if @is_my_turn { <MyTurn series={@series}/> }
+      <MatchScores scores={@series.table}/>
     </div>
-    if @series.progress is not :over { <div class="stack"><LeaveButton code={@series.code}/></div> }
+    if @series.progress is not :over(_) { <div class="stack"><LeaveButton code={@series.code}/></div> }
   </div>
 }
 
@@ -92,7 +94,7 @@ fn describe_turn(series: MatchView, member: Member) -> Text {
     :skipped(by_name) => "Skipped by {by_name}"
     :unused if series.progress is :waiting(next) and next.id == member.id => "Choosing a rule"
     :unused if member.has_left => "Left"
-    :unused if series.progress is :over => "Not played"
+    :unused if series.progress is :over(_) => "Not played"
     :unused => "Still to come"
   }
 }

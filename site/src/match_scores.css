@@ -1,0 +1,1 @@
+.figure { font-family: var(--font-ticket) }

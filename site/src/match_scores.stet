@@ -1,0 +1,66 @@
+// A match's table, with the leaders first.
+import fields
+import extra/data_table { column }
+import ../../src/match_table { MatchTable, Row }
+
+data ScoreRow { id: Text, place: Text, name: Text, sum: Int, average: Text }
+
+ScoreRow is fields.Fields
+
+fn score_row(row: Row) -> ScoreRow {
+  ScoreRow {
+    id: row.id,
+    place: if row.has_left { "Left" } else { row.place.map(place => "{place}") else "–" },
+    name: row.name,
+    sum: row.sum,
+    average: average(row.sum, row.games_played),
+  }
+}
+
+// To two decimals, with a half rounded up.
+fn average(sum: Int, games_played: Int) -> Text {
+  if games_played == 0 { return "–" }
+  hundredths = (sum * 200 + games_played) / (games_played * 2)
+  "{hundredths / 100}.{(hundredths % 100).zero_pad(2)}"
+}
+
+expect [average(0, 1), average(11, 3), average(33, 8), average(1, 12), average(108, 12)]
+  == ["0.00", "3.67", "4.13", "0.08", "9.00"]
+
+// A game's column has its code as the field's name.
+fn total_in(scores: MatchTable, id: Str, code: Str) -> Int? {
+  row = try scores.rows.first_where(it => it.id == id)
+  row.totals[try scores.games.find_where(game => game.code == code)]
+}
+
+pub view MatchScores(scores: MatchTable) {
+  live rows =
+    scores.rows.sorted_by(row => (row.has_left, row.place is none, row.place else 0)).map(score_row)
+  live columns = [
+    column("name", "Player", sortable: false, cell_class: "wrap"),
+    column("place", "Place", sortable: false),
+    column("average", "Average", sortable: false, numeric: true),
+    column("sum", "Sum", sortable: false),
+  ] + scores.games.map(it => column(it.code, "{it.clerk}'s game", numeric: true, has_data: false))
+  live table = data_table.table(@rows, row => row.id, @columns)
+
+  <section class="card stack">
+    <hgroup>
+      <h2>"The table"</h2>
+      <p>"Places go by the average over the finished games in which each was a player."</p>
+    </hgroup>
+    <data_table.Table table={@table} label="The table" cards={false}>
+      view cell(row, field) {
+        match field {
+          "name" => <strong class="entry">{row.name}</strong>
+          "place" | "average" | "sum" => <span class="entry figure">
+            "{@table.cell_text(row, field)}"
+          </span>
+          else => <span class="entry figure">
+            {total_in(scores, row.id, field).map(total => "{total}") else "–"}
+          </span>
+        }
+      }
+    </data_table.Table>
+  </section>
+}

@@ -1,0 +1,113 @@
+// Each line of a table here is a name, a place, an average, a sum and then each game's total.
+import test_tabs { css }
+import server/scenarios { kill }
+import ./absence
+import ./main { play }
+import ./match_party { MatchParty, after_anns_game, ann, begun, bo, call_off, cy, di, scores }
+
+with scenarios, test_tabs
+
+fn table_of(series: MatchParty, seat: Int = ann) -> List<Text> {
+  tab = series.tab_of(seat)
+  entries = tab.texts(css(".entry"))
+  tab.close()
+  entries.chunks(entries.size / series.members.size).map(line => line.join(" "))
+}
+
+fn headline(series: MatchParty, seat: Int = ann) -> Text {
+  copy series.tab_of(seat).texts(css(".display"))[0]
+}
+
+test "after four games, those with the same average share the win" {
+  play(() => {
+    series = after_anns_game()
+    series.play_turn(bo)
+    kill()
+    scenarios.start([])
+    for seat in [cy, di] { series.play_turn(seat) }
+    expect series.leave(bo) == "This match is over."
+    expect table_of(series) == [
+      "ann 1 4.33 13 – 7 2 4",
+      "bo 1 4.33 13 6 – 2 5",
+      "cy 3 4.00 12 4 4 – 4",
+      "di 4 3.67 11 1 3 7 –",
+    ]
+    expect series.tab_of(di).texts(css("th"))[4..]
+      == ["ann's game", "bo's game", "cy's game", "di's game"]
+    expect headline(series) == "ann & bo won the match"
+    expect series.first_game().tab_of(series.members[di]).is_visible("ann & bo won the match.")
+  })
+}
+
+test "the highest average wins, and not the highest sum" {
+  play(() => {
+    series = after_anns_game()
+    series.play_turn(bo)
+    expect series.skip(cy, cy) == "" and series.skip(ann, di) == ""
+    expect table_of(series)
+      == ["ann 1 7.00 7 – 7", "bo 2 6.00 6 6 –", "cy 3 4.00 8 4 4", "di 4 2.00 4 1 3"]
+    expect headline(series) == "ann won the match"
+  })
+}
+
+test "a game doesn't count while it's under way, or once it's called off" {
+  play(() => {
+    series = after_anns_game()
+    second = series.start(bo)
+    match_party.play_rounds(second, scores[bo], 6)
+    for seat in 0..2 { match_party.guess_for(second, seat, 3) }
+    after_one: List<Text> = ["bo 1 6.00 6 6", "cy 2 4.00 4 4", "di 3 1.00 1 1", "ann – – 0 –"]
+    expect table_of(series) == after_one
+    call_off(second)
+    expect table_of(series) == after_one and series.next_clerk() == "cy"
+    expect series.start_refusal(bo) == "It isn't your turn to start a game."
+  })
+}
+
+test "someone who left keeps their scores, but has no place and can't win" {
+  play(() => {
+    series = begun()
+    match_party.play_rounds(series.first_game(), scores[ann], 2)
+    expect series.leave(bo) == ""
+    match_party.finish(series.first_game(), scores[ann])
+    expect table_of(series) == ["cy 1 4.00 4 4", "di 2 1.00 1 1", "ann – – 0 –", "bo Left 6.00 6 6"]
+    expect series.leave(di) == "" and headline(series) == "cy won the match"
+  })
+}
+
+test "a game counts in the average of a player who was away for all of it" {
+  play(() => {
+    series = after_anns_game()
+    second = series.start(bo)
+    series.members[di].send(Server.absence.set_away(second.code, true))
+    for letter in "abcdef".chars { second.hand_in("{letter}an {letter}ale") }
+    for seat in 0..2 { match_party.guess_for(second, seat, 0) }
+    expect table_of(series)
+      == ["ann 1 6.00 6 – 6", "bo 1 6.00 6 6 –", "cy 3 5.00 10 4 6", "di 4 0.50 1 1 0"]
+  })
+}
+
+test "a match with no finished game has no winner" {
+  play(() => {
+    series = begun()
+    match_party.play_rounds(series.first_game(), scores[ann], 1)
+    call_off(series.first_game())
+    for seat in [bo, cy, di] { expect series.skip(seat, seat) == "" }
+    expect table_of(series) == ["ann – – 0", "bo – – 0", "cy – – 0", "di – – 0"]
+    expect headline(series) == "The match is over, with no winner"
+  })
+}
+
+// Both of these are shown as 0.13.
+test "averages are compared exactly, and not as they're shown" {
+  rows = [(1, 8), (13, 100)].map(((sum, games_played)) => Row {
+    id: "{sum}",
+    name: "",
+    has_left: false,
+    totals: [],
+    sum,
+    games_played,
+  })
+
+  expect placed(rows).map(row => row.place) == [some(2), some(1)]
+}
