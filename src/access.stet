@@ -145,6 +145,19 @@ pub fn past_games(db: State, user_id: Str) -> List<(Text, Game)> {
   db.games.all_by(it => it.past).under(user_id).reversed().limit(max_past_games).to_list()
 }
 
+// ## Someone's own matches
+
+const max_past_matches = 20
+
+pub fn current_matches(db: State, user_id: Str) -> List<(Text, Match)> {
+  db.matches.all_with_key(it => it.current, user_id).to_list()
+}
+
+// The one that ended last is first.
+pub fn past_matches(db: State, user_id: Str) -> List<(Text, Match)> {
+  db.matches.all_by(it => it.past).under(user_id).reversed().limit(max_past_matches).to_list()
+}
+
 // ## Secrets
 
 pub fn visible_rule(db: State, user: User, code: Str) -> Rule? {

@@ -23,7 +23,7 @@ pub data MatchSummary { key code: Text, progress: Progress }
 pub type Progress =
   | playing(code: Text, clerk: Text)
   | waiting(NextClerk)
-  | over(winners: List<Text>)
+  | over(winners: List<Text>, ended_at: Moment)
 
 pub data NextClerk { id: Text, name: Text, is_me: Bool }
 
@@ -59,7 +59,7 @@ pub fn progress(db: State, user: User, series: Match) -> Progress {
   match series.phase {
     :playing(code) => :playing(code, games.clerk_name(db, db.game_of_match(code)))
     :waiting(id, _) => :waiting(NextClerk { id, name: name_of(db, id), is_me: id == user.id })
-    :over(_) => :over(match_table.of_match(db, user, series).leaders())
+    :over(ended_at) => :over(match_table.of_match(db, user, series).leaders(), ended_at)
   }
 }
 

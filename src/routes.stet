@@ -10,6 +10,7 @@ import ./lobby
 import ./match_turns
 import ./matches
 import ./my_games
+import ./my_matches
 import ./practice
 import ./reset
 import ./state { database }
@@ -26,6 +27,7 @@ pub fn add(edit router: backend.Router) {
   match_turns.add_routes(edit router)
   matches.add_routes(edit router)
   my_games.add_routes(edit router)
+  my_matches.add_routes(edit router)
   practice.add_routes(edit router)
   turns.add_routes(edit router)
   add_accounts(edit router)

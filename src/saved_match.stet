@@ -30,6 +30,7 @@ pub fn Match.begun(code: Str, host_id: Str, players: [Text], walk_ins: WalkIns) 
   Match { members: [host_id] + players, walk_ins, phase: :playing(code) }.with_game(host_id, code)
 }
 
+pub fn Match.remaining(self) -> List<Text> { @members.filter(id => not @left.has(id)) }
 pub fn Match.has(self, user_id: Str) -> Bool { @members.has(user_id) and not @left.has(user_id) }
 
 pub fn Match.is_host(self, user_id: Str) -> Bool { @members.first() == user_id }

@@ -12,6 +12,7 @@ import ./lobby
 import ./match_turns
 import ./matches
 import ./my_games
+import ./my_matches
 import ./practice
 import ./standings
 import ./state { State }
@@ -143,6 +144,23 @@ pub fn a_turns_time_left_tells_nothing(
 
   in_a = outcome(() => match_turns.time_left(user, a, now, code))
   in_b = outcome(() => match_turns.time_left(user, b, now, code))
+  proof_only(identical(in_a, in_b))
+}
+
+pub fn current_matches_tell_nothing(a: State, b: State, user: User) -> ProofOnly<Bool> fails nothing {
+  proved require differ_only_in_secrets(a, b, user.id)
+  claim result
+
+  (in_a, in_b) =
+    (outcome(() => my_matches.current(user, a)), outcome(() => my_matches.current(user, b)))
+  proof_only(identical(in_a, in_b))
+}
+
+pub fn past_matches_tell_nothing(a: State, b: State, user: User) -> ProofOnly<Bool> fails nothing {
+  proved require differ_only_in_secrets(a, b, user.id)
+  claim result
+
+  (in_a, in_b) = (outcome(() => my_matches.past(user, a)), outcome(() => my_matches.past(user, b)))
   proof_only(identical(in_a, in_b))
 }
 

@@ -178,7 +178,8 @@ test "secrecy.stet covers every call but those about accounts" with scenarios {
       "lobby/open_next", "lobby/remove_player", "lobby/start",
       "match_turns/leave", "match_turns/skip", "match_turns/start", "match_turns/time_left",
       "matches/visit",
-      "my_games/current", "my_games/past", "practice/start", "turns/guess", "turns/hand_in",
+      "my_games/current", "my_games/past", "my_matches/current", "my_matches/past",
+      "practice/start", "turns/guess", "turns/hand_in",
     ]
   })
 }

@@ -35,6 +35,23 @@ pub GameIndexes is store.Indexes<Text, Game> {
   }
 }
 
+pub data MatchIndexes {
+  current: store.Index<Text>,         // by each remaining member
+  past: store.Index<(Text, Moment)>,  // by each remaining member, and when it ended
+}
+
+pub MatchIndexes is store.Indexes<Text, Match> {
+  fn add_keys(edit self, _code: Text, series: Match) {
+    for user_id in series.remaining() {
+      if series.phase is :over(ended_at) {
+        @past.add((user_id, ended_at))
+      } else {
+        @current.add(user_id)
+      }
+    }
+  }
+}
+
 pub type State {
   // By user id. Show these to others, and not email addresses.
   pub names: store.Table<Text, UserName> = store.Table(),
@@ -53,7 +70,7 @@ pub type State {
   pub removals: store.Table<Text, Private<Removals>> = store.Table(),
 
   // By its first game's code.
-  pub matches: store.Table<Text, Match> = store.Table(),
+  pub matches: store.Table<Text, Match, store.InMemory, MatchIndexes> = store.Table(),
 }
 
 // Those whom the clerk has removed from a waiting room and hasn't let back in, by user id.

@@ -1,8 +1,10 @@
-// Someone's games, on the first screen.
+// Someone's games and matches, on the first screen.
 import fields
 import extra/data_table { column }
 import widgets/relative_time { RelativeTime }
 import ../../src/my_games { CurrentGame, PastGame }
+import ../../src/my_matches { ListedMatch }
+import ./match_progress
 
 pub view CurrentGames(games: List<CurrentGame>) {
   <section>
@@ -67,6 +69,65 @@ pub view PastGames(games: List<PastGame>) {
           "ended_at" => <RelativeTime at={row.ended_at} is_past={true}/>
           "my_total" if row.my_total is none => <span class="result">"–"</span>
           else => <span class="result">"{@table.cell_text(row, field)}"</span>
+        }
+      }
+    </data_table.Table>
+  </section>
+}
+
+pub view CurrentMatches(listed: List<ListedMatch>) {
+  <section class="matches">
+    <h2>"Your matches"</h2>
+    <ul class="current">
+      for series in listed {
+        <li>
+          <a href="/matches/{series.code}" class.my-turn={match_progress.is_my_turn(series.progress)}>
+            <span class="code">"MATCH"</span>
+            <span class="about">
+              <strong>{match_progress.headline(series.progress)}</strong>
+              <small>{series.members.join(", ")}</small>
+            </span>
+          </a>
+        </li>
+      }
+    </ul>
+  </section>
+}
+
+data PastMatchRow { code: Text, ended_at: Moment, members: Text, winners: Text }
+
+PastMatchRow is fields.Fields
+
+fn past_match_row(series: ListedMatch) -> PastMatchRow? {
+  :over(winners, ended_at) = series.progress else return none
+  PastMatchRow {
+    code: series.code,
+    ended_at,
+    members: series.members.join(", "),
+    winners: if winners.is_empty() { "No winner" } else { winners.join(" & ") },
+  }
+}
+
+pub view PastMatches(listed: List<ListedMatch>) {
+  live rows = listed.filter_map(past_match_row)
+  live columns = [
+    column("code", "Match", sortable: false),
+    column("ended_at", "Ended"),
+    column("members", "Members", sortable: false, cell_class: "wrap"),
+    column("winners", "Winner", cell_class: "wrap"),
+  ]
+  live table = data_table.table(@rows, row => row.code, @columns)
+
+  <section class="card stack">
+    <h2>"Recent matches"</h2>
+    <data_table.Table table={@table} label="Recent matches">
+      view cell(row, field) {
+        match field {
+          "code" => <a class="row-link" href="/matches/{row.code}" aria-label="Match {row.code}">
+            {row.code}
+          </a>
+          "ended_at" => <RelativeTime at={row.ended_at} is_past={true}/>
+          else => <span class="match-result">"{@table.cell_text(row, field)}"</span>
         }
       }
     </data_table.Table>

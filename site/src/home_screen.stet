@@ -6,7 +6,8 @@ import ../../share/codes
 import ../../src/games
 import ../../src/lobby
 import ../../src/my_games
-import ./game_lists { CurrentGames, PastGames }
+import ../../src/my_matches
+import ./game_lists { CurrentGames, CurrentMatches, PastGames, PastMatches }
 import ./layout { Shell }
 import ./next_game { PracticeButton }
 import ./welcome { HowToPlay }
@@ -14,15 +15,19 @@ import ./welcome { HowToPlay }
 view HomeScreen() at "/" in Shell {
   live current = await Server.my_games.current()
   live past = await Server.my_games.past()
+  live current_matches = await Server.my_matches.current()
+  live past_matches = await Server.my_matches.past()
 
   <hgroup>
     <h1>"Take a ticket"</h1>
     <p>"Hand in a word, hear the order, and work out the clerk's secret rule."</p>
   </hgroup>
   if not @current.is_empty() { <CurrentGames games={@current}/> }
+  if not @current_matches.is_empty() { <CurrentMatches listed={@current_matches}/> }
   <section class="ways-in" aria-label="Start playing">
     <JoinCard/><ClerkCard/><MatchCard/><PracticeCard/>
   </section>
+  if not @past_matches.is_empty() { <PastMatches listed={@past_matches}/> }
   if not @past.is_empty() { <PastGames games={@past}/> }
   <section><h2>"How to play"</h2><HowToPlay/></section>
 }

@@ -6,8 +6,8 @@ pub fn headline(progress: Progress) -> Text {
     :playing(_, clerk) => "{clerk}'s game is under way"
     :waiting(next) if next.is_me => "It's your turn as clerk"
     :waiting(next) => "It's {next.name}'s turn as clerk"
-    :over(winners) if winners.is_empty() => "The match is over, with no winner"
-    :over(winners) => "{winners.join(" & ")} won the match"
+    :over(winners, _) if winners.is_empty() => "The match is over, with no winner"
+    :over(winners, _) => "{winners.join(" & ")} won the match"
   }
 }
 

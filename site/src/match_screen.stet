@@ -35,7 +35,7 @@ view MatchScreen(code: Text) at "/matches/{code}" in Shell {
       if @is_my_turn { <MyTurn series={@series}/> }
       <MatchScores scores={@series.table}/>
     </div>
-    if @series.progress is not :over(_) { <div class="stack"><LeaveButton code={@series.code}/></div> }
+    if @series.progress is not :over(_, _) { <div class="stack"><LeaveButton code={@series.code}/></div> }
   </div>
 }
 
@@ -94,7 +94,7 @@ fn describe_turn(series: MatchView, member: Member) -> Text {
     :skipped(by_name) => "Skipped by {by_name}"
     :unused if series.progress is :waiting(next) and next.id == member.id => "Choosing a rule"
     :unused if member.has_left => "Left"
-    :unused if series.progress is :over(_) => "Not played"
+    :unused if series.progress is :over(_, _) => "Not played"
     :unused => "Still to come"
   }
 }
