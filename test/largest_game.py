@@ -1,6 +1,7 @@
 #!/usr/bin/env python3
 """Plays the largest game against the built server: twelve players, who all act at once with words
-of the greatest length, and four walk-ins. The calls and totals are worked out again here."""
+of the greatest length, and four walk-ins. Then it plays the largest match, which is thirteen such
+games. The calls, totals and places are worked out again here."""
 import http.client
 import json
 import os
@@ -9,6 +10,7 @@ import re
 import subprocess
 import time
 from concurrent.futures import ThreadPoolExecutor
+from fractions import Fraction
 from pathlib import Path
 
 LOG = Path("server.log")
@@ -47,14 +49,18 @@ class Person:
         return json.loads(body or "null")
 
 
-def play(pool):
-    clerk, *players = pool.map(Person, [f"friend{number}" for number in range(13)])
-    code = clerk.call("lobby/open")
+def open_and_start(pool, opening, clerk, players):
+    """Returns the game's code, and its players in the order that they joined."""
+    code = clerk.call(opening)
     list(pool.map(lambda player: player.call("lobby/join", code=code), players))
-    seen = [player["id"] for player in clerk.call("games/visit", code=code)["inside"]["players"]]
-    clerk.call("lobby/start", code=code, seen=seen, rule=RULE, walk_ins=4)
+    line = clerk.call("games/visit", code=code)["inside"]["players"]
+    clerk.call("lobby/start", code=code, seen=[it["id"] for it in line], rule=RULE, walk_ins=4)
+    by_name = {player.name: player for player in players}
+    return code, [by_name[it["name"]] for it in line]
 
-    dice = random.Random(1)
+
+def play(pool, dice, code, players):
+    """Plays a game to its finish, and returns each player's total."""
     for number in range(1, 7):
         def hand_in(player, word):
             player.call("turns/hand_in", code=code, round=number, word=word)
@@ -62,7 +68,29 @@ def play(pool):
         list(pool.map(hand_in, players, ["".join(dice.choices("aetsy", k=20)) for _ in players]))
 
     list(pool.map(lambda player: player.call("turns/guess", code=code, rule=RULE), players))
-    return clerk.call("games/visit", code=code)["inside"]
+    return check(players[0].call("games/visit", code=code)["inside"])
+
+
+def play_match(pool, dice, host, friends):
+    code, players = open_and_start(pool, "lobby/open_match", host, friends)
+    results = [play(pool, dice, code, players)]
+    members = [host, *players]
+    for clerk in players:
+        game_code = clerk.call("match_turns/start", code=code, rule=RULE)
+        results.append(play(pool, dice, game_code, [it for it in members if it is not clerk]))
+
+    totals = {it.name: [result.get(it.name) for result in results] for it in members}
+    averages = {name: Fraction(sum(filter(None, row)), 12) for name, row in totals.items()}
+    rows = host.call("matches/visit", code=code)["table"]["rows"]
+    assert {row["name"]: row["totals"] for row in rows} == totals, rows
+    for row in rows:
+        average = averages[row["name"]]
+        assert Fraction(row["sum"], row["games_played"]) == average, row
+        assert row["place"] == 1 + sum(other > average for other in averages.values()), row
+
+    winners = [name for name, average in averages.items() if average == max(averages.values())]
+    listed = host.call("my_matches/past")[0]
+    assert listed["progress"]["over"][0] == winners, listed
 
 
 def check(game):
@@ -76,6 +104,7 @@ def check(game):
                 totals[call["name"]] += 1
 
     assert {row["name"]: row["total"] for row in game["standings"]} == totals, game
+    return totals
 
 
 with LOG.open("w") as log:
@@ -84,7 +113,10 @@ with LOG.open("w") as log:
 try:
     wait_for_log("ready")
     with ThreadPoolExecutor(12) as threads:
-        check(play(threads))
+        ann, *others = threads.map(Person, [f"friend{number}" for number in range(13)])
+        seeded = random.Random(1)
+        play(threads, seeded, *open_and_start(threads, "lobby/open", ann, others))
+        play_match(threads, seeded, ann, others)
 finally:
     server.terminate()
     server.wait()
