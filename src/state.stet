@@ -92,7 +92,7 @@ pub State is saved_state.Stored {
   // This runs after every change, whichever mutation, job or sign-up made it. If a rule is broken,
   // nothing is saved.
   fn rules(before: State, after: State, edit tx: saved_state.Tx) {
-    State { names, games, secret_rules, tickets, guesses, removals, matches: _ } = after
+    State { names, games, secret_rules, tickets, guesses, removals, matches } = after
     user_id = copy tx.user_id
     now = tx.now
 
@@ -258,6 +258,44 @@ pub State is saved_state.Stored {
       ),
     )
     proved require members_seats
+
+    same_members = tx.keeps_rule(
+      "a match's members are those who joined it, and each leaves only by their own choice",
+      matches.all_changes(
+        before.matches,
+        (code, earlier, later) => fair_matches.keeps_its_members(
+          before, after, user_id, code, earlier, later,
+        ),
+      ),
+    )
+    proved require same_members
+
+    fair_turns = tx.keeps_rule(
+      "only its member or the host ends a turn, until it has waited 48 hours",
+      matches.all_changes(
+        before.matches,
+        (_, earlier, later) => fair_matches.respects_the_turns(user_id, now, earlier, later),
+      ),
+    )
+    proved require fair_turns
+
+    dated_phase = tx.keeps_rule(
+      "a match records when its turn opened, and when it ended",
+      matches.all_changes(
+        before.matches,
+        (_, earlier, later) => fair_matches.dates_its_phase(now, earlier, later),
+      ),
+    )
+    proved require dated_phase
+
+    fixed_result = tx.keeps_rule(
+      "a match that's over never changes",
+      matches.all_changes(
+        before.matches,
+        (_, earlier, later) => earlier?.phase is not some(:over(_)) or later == earlier,
+      ),
+    )
+    proved require fixed_result
 
     if not tx.skips_proof {
       // So the invariants below never have to stop a change.

@@ -442,3 +442,83 @@ test "a match's later game is started in turn, for just its other members" {
   change_match(edit without_cy, series => series.left.push("cy"))
   expect broken_rule(without_cy, "bo", db => take_turn(edit db, "bo", _ => {})) == name
 }
+
+fn broken_in_match(user_id: Str, before: State, change: fn(edit Match)) -> Text? {
+  broken_rule(before, user_id, db => change_match(edit db, change))
+}
+
+// Ann starts game G, and her match begins as it should apart from `change`.
+fn broken_by_beginning(change: fn(edit Match)) -> Text? {
+  var before = in_lobby()
+  change_game(edit before, game => { game.match_code = "G" })
+  broken_rule(before, "ann", db => {
+    start(edit db)
+    db.matches.insert("G", Match.begun("G", "ann", ["bo", "cy"], 0))
+    change_match(edit db, change)
+  })
+}
+
+fn leave(edit series: Match, user_id: Str) { series = series.without(user_id, Moment.epoch()) }
+
+test "a match's members are those who joined it, and each leaves only by their own choice" {
+  name = "a match's members are those who joined it, and each leaves only by their own choice"
+  expect broken_by_beginning(_ => {}) is none
+  expect broken_by_beginning(series => series.members.push("eve")) == name
+  expect broken_by_beginning(series => series.members.swap(1, 2)) == name
+  expect broken_by_beginning(series => series.left.push("cy")) == name
+  expect broken_by_beginning(series => { series.walk_ins = 1 }) == name
+
+  var db = at_bos_turn()
+  expect broken_in_match("eve", db, series => series.members.push("eve")) == name
+  expect broken_in_match("ann", db, series => { series.walk_ins = 1 }) == name
+  expect broken_in_match("ann", db, series => leave(edit series, "cy")) == name
+  expect broken_in_match("cy", db, series => leave(edit series, "cy")) is none
+  change_match(edit db, series => leave(edit series, "cy"))
+  expect broken_in_match("cy", db, series => series.left.clear()) == name
+  expect broken_rule(db, "ann", it => it.matches.remove("G")) == name
+}
+
+fn after_bo_has_had(time: Duration) -> State {
+  var db = at_bos_turn()
+  change_match(edit db, series => { series.phase = :waiting("bo", Moment.epoch() - time) })
+  db
+}
+
+fn broken_by_skipping(before: State, user_id: Str, clerk_id: Str, by_id: Str) -> Text? {
+  broken_in_match(user_id, before, series => {
+    series = series.with_skip(clerk_id, by_id, Moment.epoch())
+  })
+}
+
+test "only its member or the host ends a turn, until it has waited 48 hours" {
+  name = "only its member or the host ends a turn, until it has waited 48 hours"
+  (early, late) = (after_bo_has_had(48h - 1ms), after_bo_has_had(48h))
+  for id in ["ann", "bo"] { expect broken_by_skipping(early, id, "bo", id) is none }
+  expect broken_by_skipping(early, "cy", "bo", "cy") == name
+  expect broken_by_skipping(late, "cy", "bo", "cy") is none
+  expect broken_by_skipping(late, "eve", "bo", "eve") == name
+  expect broken_by_skipping(late, "cy", "bo", "ann") == name
+  expect broken_by_skipping(late, "ann", "cy", "ann") == name
+  expect broken_in_match("ann", late, series => series.turns.clear()) == name
+  expect broken_by_beginning(series => { series.turns["bo"] = :skipped("ann") }) == name
+
+  var without_ann = late
+  change_match(edit without_ann, series => series.left.push("ann"))
+  expect broken_by_skipping(without_ann, "ann", "bo", "ann") == name
+}
+
+test "a match records when its turn opened, and when it ended" {
+  name = "a match records when its turn opened, and when it ended"
+  (db, backdated) = (after_bo_has_had(1h), Moment.epoch() - 48h)
+  expect broken_in_match("bo", db, series => { series = series.moved_on(Moment.epoch()) }) == name
+  expect broken_in_match("bo", db, series => { series = series.with_skip("bo", "bo", backdated) })
+    == name
+  expect broken_in_match("cy", db, series => { series = series.without("cy", backdated) }) == name
+}
+
+test "a match that's over never changes" {
+  var db = at_bos_turn()
+  change_match(edit db, series => leave(edit series, "cy"))
+  expect broken_in_match("bo", db, series => leave(edit series, "bo"))
+    == "a match that's over never changes"
+}
