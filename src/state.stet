@@ -9,6 +9,7 @@ import ../share/words { Word }
 import ./fair_matches
 import ./fair_play
 import ./game { Game }
+import ./match_validity
 import ./saved_match { Match }
 import ./validity { is_valid }
 
@@ -301,6 +302,7 @@ pub State is saved_state.Stored {
       // So the invariants below never have to stop a change.
       proved require if is_valid(before) { is_valid(after) }
       proved require if is_valid(before) { fair_play.adds_only_fair_rounds(before, after) }
+      proved require if match_validity.are_valid(before) { match_validity.are_valid(after) }
     }
   }
 
@@ -312,8 +314,12 @@ pub State is saved_state.Stored {
       validity.keeps_rules(before, after),
       validity.keeps_none_early(before, after),
       validity.keeps_none_stuck(before, after),
+      match_validity.are_kept_valid(before, after),
     )
     proved require if is_valid(before) and checks.have_passed() { is_valid(after) }
+    proved require if match_validity.are_valid(before) and checks.have_passed() {
+      match_validity.are_valid(after)
+    }
   }
 }
 
@@ -324,13 +330,17 @@ fn guard_invariants(
   have_rules: Bool,
   none_early: Bool,
   none_stuck: Bool,
+  valid_matches: Bool,
 ) {
-  claim if checks.have_passed() { valid_players and have_rules and none_early and none_stuck }
+  claim if checks.have_passed() {
+    valid_players and have_rules and none_early and none_stuck and valid_matches
+  }
 
   checks.guard_rule("a game has up to 12 players, and none of them twice", valid_players)
   checks.guard_rule("a game that has started has a rule", have_rules)
   checks.guard_rule("no ticket or guess is ahead of its game", none_early)
   checks.guard_rule("no game is left waiting once all are in", none_stuck)
+  checks.guard_rule("a match agrees with its games, and waits for the right member", valid_matches)
 }
 
 // Every game is kept for good, so without this, one account could fill the store.

@@ -522,3 +522,29 @@ test "a match that's over never changes" {
   expect broken_in_match("bo", db, series => leave(edit series, "bo"))
     == "a match that's over never changes"
 }
+
+const in_step = "a match agrees with its games, and waits for the right member"
+
+test "a match waits for the right member, and is over just when no game can follow" {
+  (db, now) = (at_bos_turn(), Moment.epoch())
+  expect broken_in_match("ann", db, series => { series.phase = :waiting("cy", now) }) == in_step
+  expect broken_in_match("ann", db, series => { series.phase = :waiting("ann", now) }) == in_step
+  expect broken_in_match("ann", db, series => { series.phase = :over(now) }) == in_step
+  expect broken_in_match("cy", db, series => series.left.push("cy")) == in_step
+}
+
+test "a match agrees with its games" {
+  var db = at_bos_turn()
+  expect broken_in_match("bo", db, series => { series = series.with_game("bo", "H") }) == in_step
+  expect broken_in_match("bo", db, series => { series = series.with_game("bo", "G") }) == in_step
+
+  // It moves on with its game, and neither does so alone.
+  take_turn(edit db, "bo", _ => {})
+  expect broken_in_match("bo", db, series => { series = series.moved_on(Moment.epoch()) })
+    == in_step
+  expect broken_rule(db, "bo", it => { _ = it.games.update("H", call_off) }) == in_step
+
+  var unstarted = in_lobby()
+  change_game(edit unstarted, game => { game.match_code = "G" })
+  expect broken_rule(unstarted, "ann", start) == in_step
+}
