@@ -67,6 +67,7 @@ export mutation call_off(edit db: State, edit tx: Tx, code: Text) {
   // The tickets and guesses that were still hidden stay so.
   claim if succeeds and (old db).games.row(code) is some(found) {
     db.games.row(code) == Game { ..found, stage: :called_off, ended_at: tx.now }
+      and match_turns.only_moves_on(old db, db, found, tx.now)
   }
 
   claim identical(db.names, (old db).names) and db.games.differs_only_at((old db).games, code)

@@ -7,12 +7,38 @@ import ../share/menu { Rule }
 import ./access
 import ./game { Game }
 import ./lobby
-import ./state { State }
+import ./state { State, unsealed }
 
 // Starts the caller's game, and returns its code. Nobody has a second turn, so a late start can't
 // land on another.
 // allow(mass-assignment): The clerk chooses all of the rule.
 export mutation start(edit db: State, edit tx: Tx, code: Text, rule: Rule) -> Text {
+  // Only the member whose turn it is starts a game, and it has the rule that they chose.
+  claim if succeeds {
+    (old db).matches.row(code) is some(found)
+      and found.phase is :waiting(clerk_id, _)
+      and clerk_id == tx.user_id
+      and unsealed(db.secret_rules.row(result)) == rule
+  }
+
+  // The rule is copied to nowhere that others can see.
+  claim if succeeds and (old db).matches.row(code) is some(found) {
+    db.matches.row(code) == found.with_game(tx.user_id, result) and db.games.row(result) == Game {
+      clerk_id: tx.user_id,
+      opened_at: tx.now,
+      stage: :rounds,
+      players: found.players_for(tx.user_id),
+      walk_ins: found.walk_ins,
+      match_code: code,
+    }
+  }
+
+  claim if succeeds {
+    identical(db.names, (old db).names)
+      and db.games.differs_only_at((old db).games, result)
+      and db.matches.differs_only_at((old db).matches, code)
+  }
+
   series = access.match_to_start(db, tx.user_id, code)
   game_code = lobby.new_clerks_code(db, tx)
   db.games.insert(game_code, Game {
@@ -31,11 +57,36 @@ export mutation start(edit db: State, edit tx: Tx, code: Text, rule: Rule) -> Te
 
 // `clerk_id` is whose turn it is on the caller's screen. If that's the caller, they pass.
 export mutation skip(edit db: State, edit tx: Tx, code: Text, clerk_id: Text) {
+  // Its own member and the host can always end that turn, and so can any other after 48 hours.
+  claim succeeds
+    == ((old db).matches.row(code) is some(found)
+      and found.members.has(tx.user_id)
+      and not found.left.has(tx.user_id)
+      and found.phase is :waiting(id, since)
+      and id == clerk_id
+      and (tx.user_id == id or tx.user_id == found.members[0] or tx.now - since >= 48h))
+
+  // They lose their turn and nothing else, and it says who did that.
+  claim if succeeds and (old db).matches.row(code) is some(found) {
+    db.matches.row(code) is some(saved)
+      and saved.turns.get(clerk_id) == some(:skipped(tx.user_id))
+      and saved.left == found.left
+  }
+
   series = access.match_to_skip(db, tx.user_id, code, clerk_id, tx.now)
   db.matches.put(code, series.with_skip(clerk_id, tx.user_id, tx.now))
 }
 
 export mutation leave(edit db: State, edit tx: Tx, code: Text) {
+  // Any member can leave until the match is over, and no game changes.
+  claim succeeds
+    == ((old db).matches.row(code) is some(found)
+      and found.members.has(tx.user_id)
+      and not found.left.has(tx.user_id)
+      and found.phase is not :over(_))
+  claim if succeeds { db.matches.row(code) is some(saved) and saved.left.has(tx.user_id) }
+  claim identical(db.games, (old db).games)
+
   series = access.unfinished_match(db, tx.user_id, code)
   db.matches.put(code, series.without(tx.user_id, tx.now))
 }
@@ -52,4 +103,14 @@ pub fn after_game(edit db: State, game: Game, now: Moment) {
   code = game.match_code else return
   series = db.matches.get(code) else return  // It was cancelled from its waiting room.
   db.matches.put(code, series.moved_on(now))
+}
+
+// All that a game's end does to the matches, which no secret can affect.
+pub spec fn only_moves_on(before: State, after: State, game: Game, now: Moment) -> Bool {
+  if game.match_code is some(code) and before.matches.row(code) is some(series) {
+    return after.matches.row(code) == series.moved_on(now)
+      and after.matches.differs_only_at(before.matches, code)
+  }
+
+  identical(after.matches, before.matches)
 }

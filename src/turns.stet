@@ -102,12 +102,15 @@ pub spec fn shows_only_presence(
   if found.stage is :rounds
       and after.has_all_tickets(code, saved, round)
       and before.secret_rules.has(code) {
-    return saved.rounds.size == round and saved.players == found.players
+    return saved.rounds.size == round
+      and saved.players == found.players
+      and identical(after.matches, before.matches)
   }
 
   if found.stage is :guessing and after.has_all_guesses(code, saved) {
     return identical(saved, Game { ..found, away: saved.away, stage: :finished, ended_at: now })
+      and match_turns.only_moves_on(before, after, found, now)
   }
 
-  identical(saved, Game { ..found, away: saved.away })
+  identical(saved, Game { ..found, away: saved.away }) and identical(after.matches, before.matches)
 }
