@@ -73,8 +73,7 @@ export mutation call_off(edit db: State, edit tx: Tx, code: Text) {
   claim identical(db.names, (old db).names) and db.games.differs_only_at((old db).games, code)
 
   game = access.game_or_stand_in(db, tx.user_id, code, :call_off, tx.now)
-  db.games.put(code, Game { ..game, stage: :called_off, ended_at: tx.now })
-  match_turns.after_game(edit db, game, tx.now)
+  match_turns.end_game(edit db, code, game, :called_off, tx.now)
 }
 
 // How long until a player may stand in for the clerk. This isn't part of `games.visit`, since a

@@ -10,7 +10,7 @@ pub fn seats_its_members(before: State, code: Str, earlier: Game?, later: Game?)
   game = later else return false
   if earlier is some(previous) { return game.match_code == previous.match_code }
   match_code = game.match_code else return true
-  if match_code == code { return game.stage is :lobby and game.players.is_empty() }
+  if match_code == code and game.stage is :lobby { return game.players.is_empty() }
 
   series = before.matches.get(match_code) else return false
   :waiting(clerk_id, _) = series.phase else return false
@@ -52,7 +52,8 @@ pub fn respects_the_turns(user_id: Str, now: Moment, earlier: Match?, later: Mat
   series = later else return false
   series.members.all(id => {
     turn = series.turns.get(id)
-    previous = earlier else return if id == user_id { turn is some(:played(_)) } else { turn is none }
+    previous = earlier
+      else return if id == user_id { turn is some(:played(_)) } else { turn is none }
     turn == previous.turns.get(id)
       or (turn is some(used) and may_use_turn(previous, user_id, now, id, used))
   })

@@ -18,7 +18,7 @@ pub data Game {
   next_code: Text? = none,  // the game that its people were invited to afterward
   ended_at: Moment? = none,
   turn_opened_at: Moment? = none,  // the clerk's start, or the latest call
-  match_code: Text? = none,  // the match that it's part of, which has its first game's code
+  match_code: Text? = none,        // the match that it's part of, which has its first game's code
 } where not (clerk_id is some(id) and players.has(id)) and suits_stage(stage, rounds.size)
 
 fn suits_stage(stage: Stage, rounds_called: Int) -> Bool {

@@ -177,11 +177,12 @@ export mutation start(
   claim identical(db.names, (old db).names) and db.games.differs_only_at((old db).games, code)
   claim db.matches.differs_only_at((old db).matches, code)
   claim if succeeds and (old db).games.row(code) is some(found) {
-    db.matches.row(code) == if found.match_code is none {
-      (old db).matches.row(code)
-    } else {
-      Match.begun(code, tx.user_id, found.players, walk_ins)
-    }
+    db.matches.row(code)
+      == if found.match_code is none {
+        (old db).matches.row(code)
+      } else {
+        Match.begun(code, tx.user_id, found.players, walk_ins)
+      }
   }
 
   game = access.game_for(db, tx.user_id, code, :start)

@@ -1,7 +1,6 @@
 // A match's waiting room.
 import test_tabs { css }
 import server/scenarios { wait }
-import ./absence
 import ./account { joined }
 import ./lobby
 import ./main { play }

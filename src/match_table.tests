@@ -98,16 +98,34 @@ test "a match with no finished game has no winner" {
   })
 }
 
+fn row_of(sum: Int, games_played: Int, has_left: Bool = false) -> Row {
+  Row { id: "", name: "", has_left, totals: [], sum, games_played }
+}
+
 // Both of these are shown as 0.13.
 test "averages are compared exactly, and not as they're shown" {
-  rows = [(1, 8), (13, 100)].map(((sum, games_played)) => Row {
-    id: "{sum}",
-    name: "",
-    has_left: false,
-    totals: [],
-    sum,
-    games_played,
+  expect placed([row_of(1, 8), row_of(13, 100)]).map(row => row.place) == [some(2), some(1)]
+}
+
+type Total = Int where 0 <= it <= 9
+
+test "whoever remains with the best average is first, so anyone's game means a winner" (
+  members: List<(List<Total>, Bool)>,
+) {
+  rows = placed(members.map(((totals, has_left)) => {
+    row_of(totals.sum(total => Int(total)), totals.size, has_left: has_left)
+  }))
+
+  averages = rows.map(row => {
+    if row.has_left or row.games_played == 0 {
+      none
+    } else {
+      some(F64(row.sum) / F64(row.games_played))
+    }
   })
 
-  expect placed(rows).map(row => row.place) == [some(2), some(1)]
+  best = averages.filter_map(average => average).max()
+  for i, row in rows {
+    expect (row.place == 1) == (best is not none and averages[i] == best)
+  }
 }

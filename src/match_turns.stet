@@ -4,9 +4,11 @@ import time
 import server/backend { Now, Tx, User }
 import server/private_rows { Private }
 import ../share/menu { Rule }
+import ../share/terms { Stage }
 import ./access
 import ./game { Game }
 import ./lobby
+import ./match_validity
 import ./state { State, unsealed }
 
 // Starts the caller's game, and returns its code. Nobody has a second turn, so a late start can't
@@ -23,14 +25,15 @@ export mutation start(edit db: State, edit tx: Tx, code: Text, rule: Rule) -> Te
 
   // The rule is copied to nowhere that others can see.
   claim if succeeds and (old db).matches.row(code) is some(found) {
-    db.matches.row(code) == found.with_game(tx.user_id, result) and db.games.row(result) == Game {
-      clerk_id: tx.user_id,
-      opened_at: tx.now,
-      stage: :rounds,
-      players: found.players_for(tx.user_id),
-      walk_ins: found.walk_ins,
-      match_code: code,
-    }
+    db.matches.row(code) == found.with_game(tx.user_id, result)
+      and db.games.row(result) == Game {
+        clerk_id: tx.user_id,
+        opened_at: tx.now,
+        stage: :rounds,
+        players: found.players_for(tx.user_id),
+        walk_ins: found.walk_ins,
+        match_code: code,
+      }
   }
 
   claim if succeeds {
@@ -40,12 +43,17 @@ export mutation start(edit db: State, edit tx: Tx, code: Text, rule: Rule) -> Te
   }
 
   series = access.match_to_start(db, tx.user_id, code)
+  players = series.players_for(tx.user_id)
+  if terms.start_refusal(players.size, series.walk_ins) is not none {
+    panic("a match is over once too few remain")
+  }
+
   game_code = lobby.new_clerks_code(db, tx)
   db.games.insert(game_code, Game {
     clerk_id: tx.user_id,
     opened_at: tx.now,
     stage: :rounds,
-    players: series.players_for(tx.user_id),
+    players,
     walk_ins: series.walk_ins,
     match_code: code,
   })
@@ -84,7 +92,10 @@ export mutation leave(edit db: State, edit tx: Tx, code: Text) {
       and found.members.has(tx.user_id)
       and not found.left.has(tx.user_id)
       and found.phase is not :over(_))
-  claim if succeeds { db.matches.row(code) is some(saved) and saved.left.has(tx.user_id) }
+  claim if succeeds {
+    db.matches.row(code) is some(saved) and saved.left.has(tx.user_id)
+  }
+
   claim identical(db.games, (old db).games)
 
   series = access.unfinished_match(db, tx.user_id, code)
@@ -98,11 +109,17 @@ export query time_left(user: User, db: State, now: Now, code: Text) -> time.Mill
     else fail calls.invalid("The match isn't waiting for a clerk.")
 }
 
-// Call this as any game is finished or called off.
-pub fn after_game(edit db: State, game: Game, now: Moment) {
-  code = game.match_code else return
-  series = db.matches.get(code) else return  // It was cancelled from its waiting room.
-  db.matches.put(code, series.moved_on(now))
+// Saves that a game is finished or called off, and moves on any match that it's in.
+pub fn end_game(edit db: State, code: Str, game: Game, stage: Stage, now: Moment) {
+  proved require db.games.row(code) == game and not game.stage.is_over()
+  proved require stage is :called_off or (stage is :finished and game.stage is :guessing)
+  claim if match_validity.are_valid(old db) { match_validity.are_valid(db) }
+
+  db.games.put(code, Game { ..game, stage, ended_at: now })
+  match_code = game.match_code else return
+  series = db.matches.get(match_code) else return  // It was cancelled from its waiting room.
+  if series.phase is not :playing(_) { panic("a match is playing until its game ends") }
+  db.matches.put(match_code, series.moved_on(now))
 }
 
 // All that a game's end does to the matches, which no secret can affect.

@@ -19,6 +19,15 @@ pub proof fn games_take_turns(db: State, one_code: Text, other_code: Text) {
   }
 }
 
+// Each game of a match is just one member's turn, and no other game is anyone's.
+pub proof fn each_game_is_one_turn(db: State, match_code: Text, series: Match, code: Text) {
+  require are_valid(db) and db.matches.row(match_code) == series
+  claim series.members.count(id => series.turns.get(id) == some(:played(code)))
+    == if db.games.row(code)?.match_code == match_code { 1 } else { 0 }
+
+  prove game_fits(db, code) and match_fits(db, match_code, series)
+}
+
 pub fn are_kept_valid(before: State, after: State) -> Bool {
   claim if result
       and after.games.has_same_origin(before.games)
@@ -29,16 +38,18 @@ pub fn are_kept_valid(before: State, after: State) -> Bool {
 
   after.games.all_changes(before.games, (code, earlier, later) => {
     game = later else return false
-    game_fits(after, code) and (earlier is none
-      or (earlier?.match_code == game.match_code and earlier?.clerk_id == game.clerk_id))
-  }) and after.matches.all_changes(before.matches, (code, earlier, later) => {
-    series = later else return false
-    if not match_fits(after, code, series) or not game_fits(after, code) { return false }
-    previous = earlier else return true
-    previous.members.all(id => {
-      previous.turns.get(id) is not some(:played(game_code)) or game_fits(after, game_code)
-    })
+    game_fits(after, code)
+      and (earlier is none
+        or (earlier?.match_code == game.match_code and earlier?.clerk_id == game.clerk_id))
   })
+    and after.matches.all_changes(before.matches, (code, earlier, later) => {
+      series = later else return false
+      if not match_fits(after, code, series) or not game_fits(after, code) { return false }
+      previous = earlier else return true
+      previous.members.all(id => {
+        previous.turns.get(id) is not some(:played(game_code)) or game_fits(after, game_code)
+      })
+    })
 }
 
 // ## A match's game is its clerk's turn, and is under way just while the match is playing it
@@ -50,8 +61,8 @@ spec fn all_games_fit(db: State) -> Bool {
 fn game_fits(db: State, code: Str) -> Bool {
   game = db.games.get(code) else return true
   match_code = game.match_code else return true
-  series = db.matches.get(match_code)
-    else return match_code == code and game.stage is :lobby | :called_off
+  series =
+    db.matches.get(match_code) else return match_code == code and game.stage is :lobby | :called_off
   clerk_id = game.clerk_id else return false
   game.stage is not :lobby
     and series.members.has(clerk_id)

@@ -5,7 +5,7 @@ import ./access
 import ./account { name_of }
 import ./game { Game }
 import ./games { clerk_name }
-import ./standings { Standing }
+import ./standings { Standing, total_earned }
 import ./state { State, unsealed }
 
 pub data CurrentGame {
@@ -98,11 +98,6 @@ spec fn is_unbeaten(db: State, code: Str, game: Game, id: Str) -> Bool {
   every other in game.players {
     total_earned(db, code, game, other) <= total_earned(db, code, game, id)
   }
-}
-
-spec fn total_earned(db: State, code: Str, game: Game, id: Str) -> Int {
-  answer = unsealed(db.secret_rules.row(code)) else return 0
-  game.points_earned(id) + terms.bonus_earned(answer, unsealed(db.guesses.row((code, id))))
 }
 
 proof fn first_places_are_unbeaten(rows: [Standing], db: State, code: Str, game: Game) {

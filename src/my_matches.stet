@@ -20,6 +20,8 @@ export query past(user: User, db: State) -> List<ListedMatch> {
 }
 
 pub fn listed(db: State, user: User, code: Str, series: Match) -> ListedMatch {
+  claim matches.shows_the_phase(result.progress, db, series)
+
   ListedMatch {
     code,
     members: series.remaining().map(id => name_of(db, id)),

@@ -2,6 +2,7 @@
 // keyword, so a variable that holds one is called `series`.
 import ../share/terms { WalkIns }
 import ./game
+import ./match_validity
 
 // What became of a member's turn as clerk. To pass is to skip oneself.
 pub type Turn = played(code: Text) | skipped(by_id: Text)
@@ -72,6 +73,8 @@ pub fn Match.moved_on(self, now: Moment) -> Match {
 }
 
 fn Match.next_clerk(self) -> Text? {
+  claim result == match_validity.due_to_start(self)
+
   id = try @members.first_where(it => not @turns.has(it) and not @left.has(it))
   if terms.start_refusal(@players_for(id).size, @walk_ins) is none { copy id } else { none }
 }

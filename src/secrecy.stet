@@ -9,11 +9,13 @@ import ./access
 import ./game { Game }
 import ./games
 import ./lobby
+import ./match_table
 import ./match_turns
 import ./matches
 import ./my_games
 import ./my_matches
 import ./practice
+import ./saved_match { Match }
 import ./standings
 import ./state { State }
 import ./turns
@@ -127,6 +129,11 @@ pub fn a_matchs_screen_tells_nothing(a: State, b: State, user: User, code: Text)
   proved require differ_only_in_secrets(a, b, user.id)
   claim result
 
+  if a.matches.get(code) is some(series) {
+    proof same_table(a, b, user, series)
+    proof same_progress(a, b, user, series)
+  }
+
   (in_a, in_b) =
     (outcome(() => matches.visit(user, a, code)), outcome(() => matches.visit(user, b, code)))
   proof_only(identical(in_a, in_b))
@@ -147,12 +154,22 @@ pub fn a_turns_time_left_tells_nothing(
   proof_only(identical(in_a, in_b))
 }
 
-pub fn current_matches_tell_nothing(a: State, b: State, user: User) -> ProofOnly<Bool> fails nothing {
+pub fn current_matches_tell_nothing(a: State, b: State, user: User) -> ProofOnly<Bool>
+    fails nothing {
   proved require differ_only_in_secrets(a, b, user.id)
   claim result
 
   (in_a, in_b) =
     (outcome(() => my_matches.current(user, a)), outcome(() => my_matches.current(user, b)))
+  prove every row in access.current_matches(a, user.id) {
+    if my_matches.listed(a, user, row.0, row.1) returns of_a
+        and my_matches.listed(b, user, row.0, row.1) returns of_b {
+      identical(of_a, of_b)
+    }
+  } by {
+    same_listed_match(a, b, user, row.0, row.1)
+  }
+
   proof_only(identical(in_a, in_b))
 }
 
@@ -161,6 +178,15 @@ pub fn past_matches_tell_nothing(a: State, b: State, user: User) -> ProofOnly<Bo
   claim result
 
   (in_a, in_b) = (outcome(() => my_matches.past(user, a)), outcome(() => my_matches.past(user, b)))
+  prove every row in access.past_matches(a, user.id) {
+    if my_matches.listed(a, user, row.0, row.1) returns of_a
+        and my_matches.listed(b, user, row.0, row.1) returns of_b {
+      identical(of_a, of_b)
+    }
+  } by {
+    same_listed_match(a, b, user, row.0, row.1)
+  }
+
   proof_only(identical(in_a, in_b))
 }
 
@@ -304,6 +330,9 @@ proof fn same_view(a: State, b: State, user: User, code: Text, game: Game) {
   }
 
   same_standings(a, b, user, code, game)
+  if game.match_code is some(match_code) and a.matches.row(match_code) is some(series) {
+    same_progress(a, b, user, series)
+  }
 }
 
 proof fn same_current_game(a: State, b: State, user: User, code: Text, game: Game) {
@@ -322,4 +351,43 @@ proof fn same_past_game(a: State, b: State, user: User, code: Text, game: Game) 
   }
 
   same_standings(a, b, user, code, game)
+}
+
+proof fn same_table(a: State, b: State, user: User, series: Match) {
+  require differ_only_in_secrets(a, b, user.id)
+  claim if match_table.of_match(a, user, series) returns in_a
+      and match_table.of_match(b, user, series) returns in_b {
+    identical(in_a, in_b)
+  }
+
+  prove every id in series.members {
+    if match_table.result_of_turn(a, user, series, id) returns of_a
+        and match_table.result_of_turn(b, user, series, id) returns of_b {
+      identical(of_a, of_b)
+    }
+  } by {
+    if series.turns.get(id) is some(:played(code)) and a.games.row(code) is some(game) {
+      same_standings(a, b, user, code, game)
+    }
+  }
+}
+
+proof fn same_progress(a: State, b: State, user: User, series: Match) {
+  require differ_only_in_secrets(a, b, user.id)
+  claim if matches.progress(a, user, series) returns in_a
+      and matches.progress(b, user, series) returns in_b {
+    identical(in_a, in_b)
+  }
+
+  same_table(a, b, user, series)
+}
+
+proof fn same_listed_match(a: State, b: State, user: User, code: Text, series: Match) {
+  require differ_only_in_secrets(a, b, user.id)
+  claim if my_matches.listed(a, user, code, series) returns in_a
+      and my_matches.listed(b, user, code, series) returns in_b {
+    identical(in_a, in_b)
+  }
+
+  same_progress(a, b, user, series)
 }

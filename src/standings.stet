@@ -84,6 +84,11 @@ pub spec fn are_right(rows: [Standing], db: State, code: Str, game: Game) -> Boo
   }
 }
 
+pub spec fn total_earned(db: State, code: Str, game: Game, id: Str) -> Int {
+  answer = unsealed(db.secret_rules.row(code)) else return 0
+  game.points_earned(id) + terms.bonus_earned(answer, unsealed(db.guesses.row((code, id))))
+}
+
 spec fn are_placed(rows: [Standing]) -> Bool {
   (every i in 1..rows.size { rows[i - 1].place <= rows[i].place }) and every row in rows {
     row.place == 1 + rows.count(other => other.total > row.total)

@@ -7,6 +7,7 @@ import ../share/words
 import ./access
 import ./game { Game }
 import ./match_turns
+import ./match_validity
 import ./state { State, unsealed }
 import ./walk_ins
 
@@ -68,14 +69,16 @@ export mutation guess(edit db: State, edit tx: Tx, code: Text, rule: Rule) {
 
 // Calls the round, or finishes the game, if there's nobody left to wait for.
 pub fn move_on(edit db: State, code: Str, now: Moment) {
+  claim if match_validity.are_valid(old db) { match_validity.are_valid(db) }
+
   game = db.games.get(code) else return
   if access.queue_to_call(db, code, walk_ins.draw(game)) is some(queue) {
     db.games.put(code, game.after_calling(queue, now))
+    return
   }
 
   if game.stage is :guessing and db.has_all_guesses(code, game) {
-    db.games.put(code, Game { ..game, stage: :finished, ended_at: now })
-    match_turns.after_game(edit db, game, now)
+    match_turns.end_game(edit db, code, game, :finished, now)
   }
 }
 

@@ -81,7 +81,7 @@ def play_match(pool, dice, host, friends):
 
     totals = {it.name: [result.get(it.name) for result in results] for it in members}
     averages = {name: Fraction(sum(filter(None, row)), 12) for name, row in totals.items()}
-    rows = host.call("matches/visit", code=code)["table"]["rows"]
+    rows = host.call("matches/visit", code=code)["table"]
     assert {row["name"]: row["totals"] for row in rows} == totals, rows
     for row in rows:
         average = averages[row["name"]]

@@ -81,7 +81,10 @@ pub view CurrentMatches(listed: List<ListedMatch>) {
     <ul class="current">
       for series in listed {
         <li>
-          <a href="/matches/{series.code}" class.my-turn={match_progress.is_my_turn(series.progress)}>
+          <a
+            href="/matches/{series.code}"
+            class.my-turn={match_progress.is_my_turn(series.progress)}
+          >
             <span class="code">"MATCH"</span>
             <span class="about">
               <strong>{match_progress.headline(series.progress)}</strong>

@@ -1,7 +1,8 @@
 // A match's table, with the leaders first.
 import fields
 import extra/data_table { column }
-import ../../src/match_table { MatchTable, Row }
+import ../../src/match_table { Row }
+import ../../src/matches { MatchView }
 
 data ScoreRow { id: Text, place: Text, name: Text, sum: Int, average: Text }
 
@@ -27,21 +28,23 @@ fn average(sum: Int, games_played: Int) -> Text {
 expect [average(0, 1), average(11, 3), average(33, 8), average(1, 12), average(108, 12)]
   == ["0.00", "3.67", "4.13", "0.08", "9.00"]
 
-// A game's column has its code as the field's name.
-fn total_in(scores: MatchTable, id: Str, code: Str) -> Int? {
-  row = try scores.rows.first_where(it => it.id == id)
-  row.totals[try scores.games.find_where(game => game.code == code)]
+// A finished game's column has its clerk's id as the field's name.
+fn total_in(series: MatchView, id: Str, clerk_id: Str) -> Int? {
+  row = try series.table.first_where(it => it.id == id)
+  row.totals[try series.members.find_where(member => member.id == clerk_id)]
 }
 
-pub view MatchScores(scores: MatchTable) {
-  live rows =
-    scores.rows.sorted_by(row => (row.has_left, row.place is none, row.place else 0)).map(score_row)
+pub view MatchScores(series: MatchView) {
+  live clerks = series.members.filter(member => member.turn is :played(_, :finished, _))
+  live rows = series.table
+    .sorted_by(row => (row.has_left, row.place is none, row.place else 0))
+    .map(score_row)
   live columns = [
     column("name", "Player", sortable: false, cell_class: "wrap"),
     column("place", "Place", sortable: false),
     column("average", "Average", sortable: false, numeric: true),
     column("sum", "Sum", sortable: false),
-  ] + scores.games.map(it => column(it.code, "{it.clerk}'s game", numeric: true, has_data: false))
+  ] + @clerks.map(it => column(it.id, "{it.name}'s game", numeric: true, has_data: false))
   live table = data_table.table(@rows, row => row.id, @columns)
 
   <section class="card stack">
@@ -57,7 +60,7 @@ pub view MatchScores(scores: MatchTable) {
             "{@table.cell_text(row, field)}"
           </span>
           else => <span class="entry figure">
-            {total_in(scores, row.id, field).map(total => "{total}") else "–"}
+            {total_in(series, row.id, field).map(total => "{total}") else "–"}
           </span>
         }
       }

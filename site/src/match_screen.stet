@@ -27,15 +27,19 @@ view MatchScreen(code: Text) at "/matches/{code}" in Shell {
   <h1 class="sr-only">"The match"</h1>
   <Board caption="Match {@series.code}" text={match_progress.headline(@series.progress)}>
     <GoToGame progress={@series.progress}/>
-    if @series.progress is :waiting(next) { <SkipButton key={next.id} series={@series} next={next}/> }
+    if @series.progress is :waiting(next) {
+      <SkipButton key={next.id} series={@series} next={next}/>
+    }
   </Board>
   <div class="desk side-first">
     <Turns series={@series}/>
     <div class="stack work">
       if @is_my_turn { <MyTurn series={@series}/> }
-      <MatchScores scores={@series.table}/>
+      <MatchScores series={@series}/>
     </div>
-    if @series.progress is not :over(_, _) { <div class="stack"><LeaveButton code={@series.code}/></div> }
+    if @series.progress is not :over(_, _) {
+      <div class="stack"><LeaveButton code={@series.code}/></div>
+    }
   </div>
 }
 
@@ -77,7 +81,11 @@ view Turns(series: MatchView) {
             <small class="turn">{describe_turn(series, member)}</small>
           </div>
           if member.turn is :played(code, _, _) {
-            <a class="button ghost small" href="/games/{code}" aria-label="Open {member.name}'s game">
+            <a
+              class="button ghost small"
+              href="/games/{code}"
+              aria-label="Open {member.name}'s game"
+            >
               "Open"
             </a>
           }
