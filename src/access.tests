@@ -9,6 +9,9 @@ import ./turns
 import ./games
 import ./match_party
 import ./my_games
+import ./match_turns
+import ./matches
+import ./my_matches
 
 // This fails if a user can see or change what's another's. It finds each export by itself.
 test "each route keeps users apart" with scenarios {
@@ -44,7 +47,8 @@ fn set_up_users(name: Str) -> Customer {
   over.hand_in("fig pear kiwi")
   user.send(Server.absence.call_off(over.code))
 
-  // The user has started their game in one match and passed in another, and a third awaits them.
+  // The user has started their game in one match and passed in another, which is now over. A third
+  // awaits them.
   [taken, passed, _] = List.filled_by(3, _ => {
     series = match_party.begun_by([friends[0], user, friends[1]])
     match_party.call_off(series.first_game())
@@ -53,6 +57,7 @@ fn set_up_users(name: Str) -> Customer {
 
   _ = taken.start(1)
   user.send(passed.skipping(1))
+  friends[0].send(passed.skipping(2))
 
   Customer { people: [user, friends[0]], refused: [(signed_out, "/_calls/account/my_name")] }
 }
@@ -68,6 +73,21 @@ test "nothing tells a player the rule" with scenarios {
       outsiders: [game.players[0], joined("mal"), anonymous()],
       () => game.clerk.post_call(game.starting(anns_rule)),
       () => game.clerk.post_call(game.starting(anns_rule.with_first(:last_z_to_a))),
+    )
+  })
+}
+
+test "nothing tells a match's host the rule of another's game" with scenarios {
+  set_time_limit(5m)
+  two_worlds.run(play, worlds => {
+    series = match_party.begun()
+    match_party.call_off(series.first_game())
+    bo = series.members[1]
+    _ = worlds.secretly_either(
+      owner: bo,
+      outsiders: [series.members[0]],
+      () => bo.post_call(Server.match_turns.start(series.code, anns_rule)),
+      () => bo.post_call(Server.match_turns.start(series.code, anns_rule.with_first(:longest))),
     )
   })
 }
@@ -106,8 +126,11 @@ test "nobody is sent another's email address" with scenarios {
   play(() => {
     game = party.finished()
     bo = game.players[0]
+    series = match_party.begun_by([game.clerk] + game.players)
     for reply in [
       bo.post_call(Server.games.visit(game.code)),
+      bo.post_call(Server.matches.visit(series.code)),
+      bo.post_call(Server.my_matches.current()),
       bo.post_call(Server.my_games.past()),
     ] {
       expect reply.contains("ann") and not reply.contains("example.com")
