@@ -14,7 +14,7 @@
 .board > :global(*) { margin: 0 }
 .board :global(h1) { font-size: 1.25rem }
 
-.caption, .display { font-family: var(--font-ticket); font-weight: 700 }
+.caption, .display { margin-inline: auto; font-family: var(--font-ticket); font-weight: 700 }
 .caption { color: #ff8a70; font-size: 0.85rem; letter-spacing: 0.25em; text-transform: uppercase }
 
 .display {

@@ -52,7 +52,7 @@ pub view MatchScores(series: MatchView) {
       <h2>"The table"</h2>
       <p>"Places go by the average over the finished games in which each was a player."</p>
     </hgroup>
-    <data_table.Table table={@table} label="The table" cards={false}>
+    <data_table.Table table={@table} label="The table">
       view cell(row, field) {
         match field {
           "name" => <strong class="entry">{row.name}</strong>
