@@ -340,6 +340,7 @@ test "on a phone, the next clerk sees the line above Start" with test_tabs {
     game = finished()
     (bo, cy) = (game.tab_of(game.players[0]), game.players[1])
     bo.resize(390, 800)
+    expect not bo.screen().contains("match")
     bo.click("Be the next clerk")
     expect bo.is_visible("In line (0)")
     cys_tab = game.tab_of(cy)
@@ -352,5 +353,21 @@ test "on a phone, the next clerk sees the line above Start" with test_tabs {
     wait(2s)
     expect cys_tab.is_visible(removed_notice)
     expect not cys_tab.screen().lower_ascii().contains("invited")
+  })
+}
+
+test "the line is drawn above Start on a phone, and beside the rule on a wide screen"
+    with test_tabs {
+  test_tabs.browser_only()
+  play(() => {
+    game = gathered(["bo", "cy"])
+    (ann, width) = (game.tab_of(game.clerk), each(390, 1280))
+    ann.resize(width, 800)
+    (people, builder) = (ann.bounding_box(css(".people")), ann.bounding_box(css("form")))
+    expect if width == 390 {
+      people.y + people.height <= builder.y
+    } else {
+      people.x >= builder.x + builder.width
+    }
   })
 }

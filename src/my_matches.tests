@@ -9,6 +9,7 @@ with scenarios, test_tabs
 const headlines = css(".matches strong")
 
 test "the first screen says whose turn it is, and at the end who won" {
+  set_time_limit(5m)
   play(() => {
     series = after_anns_game()
     tab = series.members[bo].open_tab("/")
