@@ -2,7 +2,7 @@
 
 A guessing game for friends. The clerk secretly builds a sorting rule from a menu, such as most vowels first, with ties settled by last letter. The others each hand in a word, and the app calls the tickets in that order. The middle ticket earns a point, and after six rounds everyone names the rule for a bonus.
 
-Friends join by a code or a link, and play on their own screens, together or over several days. A small group can add walk-in tickets, and anyone can practice alone. SPEC.md is the brief, and NOTES.md has the rules in full.
+Friends join by a code or a link, and play on their own screens, together or over several days. A small group can add walk-in tickets, and anyone can practice alone. In a match, everyone has a turn as clerk, and the best average wins. SPEC.md is the brief, and NOTES.md has the rules in full.
 
 ## Starting it
 
@@ -26,23 +26,32 @@ The proofs take Stet's store and its sign-in on trust, and say nothing of a call
 - A round that has been called never changes, and none is added to a game that's called off.
 - A game saves the moment that it ends, and that never changes.
 - Only the clerk starts a game from its waiting room, removes another player or lets them back in.
-- Nobody is put in a game by someone else, or gets back in after a removal that the clerk hasn't undone.
+- Nobody is put in a game by someone else, or gets back in after a removal that the clerk hasn't undone. Joining a match counts as joining its games.
 - Nobody but the clerk marks another away or calls a game off, except a player who has handed theirs in, once the round or the guessing has been open for 48 hours. They can only mark someone who is missing, and only call it off if every other player is away. The start and each call begin those hours again, and nothing else moves them.
 
+**Proved of a match, for every change too** (src/fair_matches.stet, src/match_validity.stet):
+- Its members are its first game's clerk and then its players, in order, and it has that game's number of walk-ins. Those never change. Nobody leaves for another, or comes back.
+- A later game starts with just the other members who haven't left, nobody away, and the match's walk-ins.
+- Its clerk is the first member who hasn't left or had their turn. Nobody is its clerk twice, and it never has two games under way.
+- A turn is only passed or skipped while the match is waiting for it, and by a remaining member: its own, the host, or any after 48 hours. It saves who that was. Those hours begin as the turn does, and nothing else moves them.
+- It's over exactly when no game is under way, and no turn is left or too few members remain. From then on its members, turns and games never change.
+
 **Proved of the calls that there are today:**
-- Joining, removing a player, letting them back in, starting, handing in, guessing, stepping away or back, marking away and calling off are accepted exactly when the rules allow, and save what was asked (src/lobby.stet, src/turns.stet, src/absence.stet). A game starts only with players from the line that the clerk's page sent. That the page sends the line that it showed is only tested. Turning what was typed into a word is only tested too, and the run-time checks below come after this.
+- Joining, removing a player, letting them back in, starting, handing in, guessing, stepping away or back, marking away and calling off are accepted exactly when the rules allow, and save what was asked (src/lobby.stet, src/turns.stet, src/absence.stet). A game leaves its waiting room only with players from the line that the clerk's page sent. That the page sends the line that it showed is only tested. Turning what was typed into a word is only tested too, and the run-time checks below come after this.
 - Those in a game are sent its saved words in their order, each with its player's name and with just the middle ones scoring, and each player's points. At the finish they're sent the game's rule, and each player has one row, with the right name, bonus, total and place (src/games.stet, src/standings.stet). A result on the first screen has the right total for the game that it's made from, and names exactly the players with the highest total (src/my_games.stet). The names in the scores before the finish are only tested.
 - Anyone else who opens a game's screen gets an invitation until it starts, which says whether they were removed, and then a refusal.
-- A game's screen, its time left, the lists of games and every refusal about a game are the same whatever the secrets are (src/secrecy.stet). Those are anyone else's uncalled word, their guess unless the game was finished, and, unless you're the clerk, the rule until the game is over, and who else was removed. That includes practice games and those that are called off. It leaves out how long a reply takes, the code of a newly opened game and the calls about accounts. The compiler checks that those calls never look inside a secret (src/routes.stet).
+- Passing, skipping and leaving a match are accepted exactly when the rules allow. A later game is started only by the member whose turn it is, with the rule that they chose (src/match_turns.stet). That their start is accepted, within their limits, is only tested.
+- A match's screen is sent to exactly its remaining members (src/matches.stet). Its table counts each of the match's finished games once, and nothing else, and has each member's totals, sum, number of games and place, by exact averages. Its winners are exactly the remaining members with the highest average (src/match_table.stet). The same code names them for a game's screen and the first screen, and that those pass them on is only tested. So are the average's two decimals, and the list of turns.
+- A game's or a match's screen, its time left, the lists of both and every refusal about either are the same whatever the secrets are (src/secrecy.stet). Those are anyone else's uncalled word, their guess unless the game was finished, and, unless you're the clerk, the rule until the game is over, and who else was removed. That includes practice games and those that are called off. It leaves out how long a reply takes, the code of a newly opened game and the calls about accounts. The compiler checks that those calls never look inside a secret (src/routes.stet).
 - Starting, handing in, guessing, going away and calling off copy no secret to where others can see it, except by calling a round. The order of the called tickets is of course a clue, and it isn't proved that the walk-ins' words are no further one. That the other calls copy no secret is only tested.
 
-**Checked on every save, but not proved:** that a round has its game's number of walk-ins, that identical words are called in the order that their players joined, that a clerk isn't also a player, that the guesses come after exactly six rounds, that nobody opens more than 500 games in a day, and that nobody sets another's name.
+**Checked on every save, but not proved:** that a round has its game's number of walk-ins, that identical words are called in the order that their players joined, that a clerk isn't also a player, that the guesses come after exactly six rounds, that a match has up to 13 members and none of them twice, that nobody opens more than 500 games in a day, and that nobody sets another's name.
 
-**Only tested:** the limits on calls and on open games, that leaving and opening a game work, the clerk's list of who was removed, when a player's buttons appear, the walk-ins' words, that each label on the menu names the right test, accounts and email addresses, which games are listed and in what order, lost replies, races, crashes and restarts, and all that the page shows or keeps in the browser.
+**Only tested:** the limits on calls and on open games, that leaving and opening a game and opening a match work, the clerk's list of who was removed, when a player's or a member's buttons appear, the walk-ins' words, that each label on the menu names the right test, accounts and email addresses, which games and matches are listed and in what order, lost replies, races, crashes and restarts, and all that the page shows or keeps in the browser.
 
 ## Finding your way
 - share/ has the menu, the calling order and the scoring, which both sides use.
-- src/ is the server. Start with game.stet and state.stet, and then access.stet, which says who may see and do what.
+- src/ is the server. Start with game.stet, saved_match.stet and state.stet, and then access.stet, which says who may see and do what.
 - site/ is the page, which starts in site/src/app.stet.
 
 The page uses Stet's look, data table, dialogs, toasts, tabs, tooltips, avatars and icons. The rule is chosen with the browser's own select, and not with the menus or combobox widget, since its twelve options need no markup or search, and a phone has a good picker for it. An unsent rule is kept in a storage slot and not by drafts.Autosave, which would leave that secret on the device after a sign-out.
