@@ -1,7 +1,7 @@
 # Notes
 
 ## Open questions
-There are none.
+- "Recent rules" was asked to have my five latest games "as clerk or as player", but only the clerk sees a rule until its game is over. The secret wins: a game that I'm still playing in isn't listed, gives no hint, and takes none of the five places. Should it have a line that says its rule is still secret?
 
 ## Rules that always hold
 
@@ -35,6 +35,10 @@ There are none.
 - A round that has been called never changes, and none is added to a game that's called off.
 - The guesses come after exactly six rounds, and nobody guesses after seeing the answer.
 
+### Recent rules
+- Each rule that's listed is really that game's rule, and I was in that game. Nobody else sees my list or my hint.
+- A hint appears just when my choice matches a listed rule or its first test, and it never stops me from starting.
+
 ### Matches
 - A match's table counts each of its finished games once, and nothing else. Its winners are exactly the remaining members with the highest average.
 - Nobody is a match's clerk twice or out of turn, and it never has two games under way.
@@ -58,6 +62,9 @@ There are none.
 - A game has up to 12 players, and needs at least one player and two tickets a round to start.
 - If someone has joined since the clerk pressed Start, it's refused, and the chosen rule and walk-ins stay on the screen. If someone has only left, it goes ahead.
 - On a phone, the clerk's waiting room has the line above the rule and Start.
+- Wherever I build a rule as clerk, "Recent rules" has those of my five latest games, newest first by when each was opened. Each line names the clerk, gives both tests and links to the game. With none, there's no list.
+- That list counts single games, a match's games and called-off games, even if I was away, and may have a rule twice. It leaves out practice games, those that never started or started without me, and those whose rule is still a secret from me.
+- The hint names the newest listed game with my whole rule, or failing that, the newest with my first test as its first. If I was its clerk, it says "your own game". The rule that's first offered is random, and gets a hint like any other.
 - The clerk can add up to four walk-ins to each round. Their words are drawn at random as it's called. They take places in the queue, but earn nothing, so a round may have no scorer.
 - I can step away, or the clerk can mark me away, with no grace period. "All are in" leaves me out until I come back. That goes for the guesses too, so I can lose my bonus.
 - The 48 hours run from the start or from the latest call, or from when the game was opened if it was saved with no such time. A new ticket or a return doesn't reset them. A player who handed in and then stepped away still counts as having handed in.
@@ -87,5 +94,6 @@ There are none.
 - If the host leaves, nobody takes over. A clerk who leaves is still the clerk of their game that's under way, and it counts.
 - An average is over the finished games in which they were a player, even if away. It's shown to two decimals, with a half rounded up, but compared exactly. Equal averages share a place, as in 1, 1, 3.
 - Someone with no such game has no place, so a match may have no winner. Nor has someone who left, whose row keeps their scores and says "Left".
+- On a phone, the table has one line for each member, with their place, name and average. A tap shows their sum, and their total in each finished game that they played. Once the match is over, it's above the turns.
 - Each game that's over says where its match is now: whose turn it is, which game is under way, or who won. It tells a leaver none of that.
 - The first screen lists my unfinished matches, beginning with those where it's my turn as clerk, and the winners of the 20 that ended last. Older ones stay at their addresses.
