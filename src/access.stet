@@ -145,6 +145,13 @@ pub fn past_games(db: State, user_id: Str) -> List<(Text, Game)> {
   db.games.all_by(it => it.past).under(user_id).reversed().limit(max_past_games).to_list()
 }
 
+// Just the codes, and enough of them to find that many rules, since a waiting room that was called
+// off has none.
+pub fn games_with_rule_shown(db: State, user_id: Str, rule_count: Size) -> List<Text> {
+  spare = db.games.count_by(it => it.maybe_unstarted, user_id)
+  db.games.all_by(it => it.rule_shown).under(user_id).reversed().limit(rule_count + spare).keys()
+}
+
 // ## Someone's own matches
 
 const max_past_matches = 20

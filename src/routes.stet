@@ -12,6 +12,7 @@ import ./matches
 import ./my_games
 import ./my_matches
 import ./practice
+import ./recent_rules
 import ./reset
 import ./state { database }
 import ./turns
@@ -29,6 +30,7 @@ pub fn add(edit router: backend.Router) {
   my_games.add_routes(edit router)
   my_matches.add_routes(edit router)
   practice.add_routes(edit router)
+  recent_rules.add_routes(edit router)
   turns.add_routes(edit router)
   add_accounts(edit router)
 }

@@ -15,6 +15,7 @@ import ./matches
 import ./my_games
 import ./my_matches
 import ./practice
+import ./recent_rules
 import ./saved_match { Match }
 import ./standings
 import ./state { State }
@@ -120,6 +121,25 @@ pub fn past_games_tell_nothing(a: State, b: State, user: User) -> ProofOnly<Bool
   } by {
     same_past_game(a, b, user, row.0, row.1)
   }
+
+  proof_only(identical(in_a, in_b))
+}
+
+pub fn recent_rules_tell_nothing(a: State, b: State, user: User) -> ProofOnly<Bool> fails nothing {
+  proved require differ_only_in_secrets(a, b, user.id)
+  claim result
+
+  (in_a, in_b) =
+    (outcome(() => recent_rules.list(user, a)), outcome(() => recent_rules.list(user, b)))
+  prove every code: Text {
+    identical(recent_rules.recent_rule(a, user, code), recent_rules.recent_rule(b, user, code))
+  }
+
+  spec codes = access.games_with_rule_shown(a, user.id, recent_rules.max_listed)
+  prove identical(
+    codes.filter_map(code => recent_rules.recent_rule(a, user, code)),
+    codes.filter_map(code => recent_rules.recent_rule(b, user, code)),
+  )
 
   proof_only(identical(in_a, in_b))
 }

@@ -179,7 +179,7 @@ test "secrecy.stet covers every call but those about accounts" with scenarios {
       "match_turns/leave", "match_turns/skip", "match_turns/start", "match_turns/time_left",
       "matches/visit",
       "my_games/current", "my_games/past", "my_matches/current", "my_matches/past",
-      "practice/start", "turns/guess", "turns/hand_in",
+      "practice/start", "recent_rules/list", "turns/guess", "turns/hand_in",
     ]
   })
 }

@@ -21,6 +21,13 @@ pub data GameIndexes {
   opened: store.Index<(Text, Moment)>,   // by who opened it, and when
   current: store.Index<(Text, Moment)>,  // by each person in it, and when it was opened
   past: store.Index<(Text, Moment)>,     // by each person in it, and when it ended
+
+  // By each person who may see its rule, and when it was opened. It has no practice games.
+  rule_shown: store.Index<(Text, Moment)>,
+
+  // Those of them that were called off before their first call. An early release didn't save a
+  // game's start, so only `secret_rules` can tell whether it had one.
+  maybe_unstarted: store.Index<Text>,
 }
 
 pub GameIndexes is store.Indexes<Text, Game> {
@@ -32,6 +39,13 @@ pub GameIndexes is store.Indexes<Text, Game> {
       } else if not game.rounds.is_empty() {
         @past.add((user_id, game.result_date()))
       }
+
+      if game.is_practice() or game.stage is :lobby or game.players.is_empty() { continue }
+      if game.stage.is_over() or game.clerk_id == user_id {
+        @rule_shown.add((user_id, game.opened_at))
+      }
+
+      if game.stage is :called_off and game.rounds.is_empty() { @maybe_unstarted.add(user_id) }
     }
   }
 }
