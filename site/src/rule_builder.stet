@@ -4,6 +4,8 @@ import ../../share/calling { Ticket }
 import ../../share/menu { Rule }
 import ../../share/terms { WalkIns }
 import ../../share/words { Word }
+import ../../src/recent_rules
+import ./recent_list { RecentList }
 import ./rule_picker { RulePicker }
 import ./ticket { PaperTicket, TicketRow }
 import ./unsent_rules { Choice }
@@ -23,6 +25,9 @@ pub view RuleBuilder(
   var walk_ins: WalkIns = fixed_walk_ins else (unsent_rules.kept(kept_as)?.walk_ins else 0)
   live refusal = terms.start_refusal(player_count, @walk_ins)
 
+  // Starting doesn't wait for this, or need it.
+  live recent = Server.recent_rules.list()
+
   task keep_choice {
     restart on @rule, @walk_ins
 
@@ -40,6 +45,7 @@ pub view RuleBuilder(
     </hgroup>
     <RulePicker rule={edit @rule}/>
     <div class="stack"><Preview rule={@rule}/></div>
+    if @recent is some(lines) and not lines.is_empty() { <RecentList recent={lines}/> }
     if fixed_walk_ins is none { <WalkInPicker count={edit @walk_ins}/> }
     children()
     if @refusal is some(reason) {
