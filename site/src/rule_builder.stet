@@ -6,6 +6,7 @@ import ../../share/terms { WalkIns }
 import ../../share/words { Word }
 import ../../src/recent_rules
 import ./recent_list { RecentList }
+import ./repeat_hint { RepeatHint }
 import ./rule_picker { RulePicker }
 import ./ticket { PaperTicket, TicketRow }
 import ./unsent_rules { Choice }
@@ -26,7 +27,8 @@ pub view RuleBuilder(
   live refusal = terms.start_refusal(player_count, @walk_ins)
 
   // Starting doesn't wait for this, or need it.
-  live recent = Server.recent_rules.list()
+  live reply = Server.recent_rules.list()
+  live recent = @reply else []
 
   task keep_choice {
     restart on @rule, @walk_ins
@@ -44,8 +46,9 @@ pub view RuleBuilder(
       <p>"Only you can see it, and you can't alter it after starting."</p>
     </hgroup>
     <RulePicker rule={edit @rule}/>
+    <RepeatHint recent={@recent} choice={@rule}/>
     <div class="stack"><Preview rule={@rule}/></div>
-    if @recent is some(lines) and not lines.is_empty() { <RecentList recent={lines}/> }
+    if not @recent.is_empty() { <RecentList recent={@recent}/> }
     if fixed_walk_ins is none { <WalkInPicker count={edit @walk_ins}/> }
     children()
     if @refusal is some(reason) {
