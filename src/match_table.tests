@@ -1,6 +1,6 @@
 // Each line of a table here is a name, a place, an average, a sum and then each game's total.
-import test_tabs { css }
-import server/scenarios { kill }
+import test_tabs { BrowserTab, css }
+import server/scenarios { kill, wait }
 import ./absence
 import ./main { play }
 import ./match_party { MatchParty, after_anns_game, ann, begun, bo, call_off, cy, di, scores }
@@ -97,6 +97,60 @@ test "a match with no finished game has no winner" {
     expect headline(series) == "The match is over, with no winner"
   })
 }
+
+// ## On a phone
+
+fn phone_of(series: MatchParty) -> BrowserTab {
+  tab = series.tab_of(ann)
+  tab.resize(390, 800)
+  tab
+}
+
+fn played_out() -> MatchParty {
+  series = after_anns_game()
+  for seat in [bo, cy, di] { series.play_turn(seat) }
+  series
+}
+
+test "a phone has a line for each member, and a tap shows their sum and totals" {
+  play(() => {
+    tab = phone_of(played_out())
+    expect tab.texts(css("h2")) == ["The table", "Turns as clerk"]
+    expect tab.texts(css("summary")) == ["1 ann 4.33", "1 bo 4.33", "3 cy 4.00", "4 di 3.67"]
+    expect tab.texts(css(".entry, dl div")).is_empty()
+    tab.click(css("summary", showing: "ann"))
+    expect tab.texts(css("dl div")) == ["Sum 13", "bo's game 7", "cy's game 2", "di's game 4"]
+
+    tab.resize(1280, 800)
+    expect tab.texts(css("h2")) == ["Turns as clerk", "The table"]
+    expect tab.texts(css("summary")).is_empty() and tab.texts(css("tbody tr")).size == 4
+  })
+}
+
+test "until the match is over, the lines are below the turns, and an open one follows its member" {
+  play(() => {
+    series = after_anns_game()
+    tab = phone_of(series)
+    expect tab.texts(css("h2")) == ["Turns as clerk", "The table"]
+    tab.click(css("summary", showing: "cy"))
+    expect series.leave(bo) == ""
+    wait(2s)
+    expect tab.texts(css("summary")) == ["1 cy 4.00", "2 di 1.00", "– ann –", "Left bo 6.00"]
+    expect tab.texts(css("dl div")) == ["Sum 4", "ann's game 4"]
+  })
+}
+
+test "the winners and all four lines fit a phone's screen without scrolling" {
+  test_tabs.browser_only()
+  play(() => {
+    tab = phone_of(played_out())
+    boxes = tab.bounding_boxes(css(".display, summary"))
+    expect boxes.size == 5 and boxes.all(box => box.y >= 0.0 and box.y + box.height <= 800.0)
+    expect not tab.overflows_horizontally(css("html"))
+  })
+}
+
+// ## Places
 
 fn row_of(sum: Int, games_played: Int, has_left: Bool = false) -> Row {
   Row { id: "", name: "", has_left, totals: [], sum, games_played }

@@ -1,5 +1,6 @@
 // A match's table, with the leaders first.
 import fields
+import icons { Icon }
 import extra/data_table { column }
 import ../../src/match_table { Row }
 import ../../src/matches { MatchView }
@@ -16,6 +17,10 @@ fn score_row(row: Row) -> ScoreRow {
     sum: row.sum,
     average: average(row.sum, row.games_played),
   }
+}
+
+fn score_rows(series: MatchView) -> List<ScoreRow> {
+  series.table.sorted_by(row => (row.has_left, row.place is none, row.place else 0)).map(score_row)
 }
 
 // To two decimals, with a half rounded up.
@@ -36,9 +41,7 @@ fn total_in(series: MatchView, id: Str, clerk_id: Str) -> Int? {
 
 pub view MatchScores(series: MatchView) {
   live clerks = series.members.filter(member => member.turn is :played(_, :finished, _))
-  live rows = series.table
-    .sorted_by(row => (row.has_left, row.place is none, row.place else 0))
-    .map(score_row)
+  live rows = score_rows(series)
   live columns = [
     column("name", "Player", sortable: false, cell_class: "wrap"),
     column("place", "Place", sortable: false),
@@ -47,11 +50,8 @@ pub view MatchScores(series: MatchView) {
   ] + @clerks.map(it => column(it.id, "{it.name}'s game", numeric: true, has_data: false))
   live table = data_table.table(@rows, row => row.id, @columns)
 
-  <section class="card stack">
-    <hgroup>
-      <h2>"The table"</h2>
-      <p>"Places go by the average over the finished games in which each was a player."</p>
-    </hgroup>
+  <section class="card stack wide-only">
+    <Heading/>
     <data_table.Table table={@table} label="The table">
       view cell(row, field) {
         match field {
@@ -66,4 +66,42 @@ pub view MatchScores(series: MatchView) {
       }
     </data_table.Table>
   </section>
+}
+
+// A phone has this in the table's place.
+pub view ScoreLines(series: MatchView) {
+  <section class="card stack narrow-only">
+    <Heading/>
+    <div class="score-lines">
+      <div class="cells labels" aria-hidden="true">
+        <span>"Place"</span><span>"Player"</span><span>"Average"</span>
+      </div>
+      for row in score_rows(series) key row.id { <ScoreLine series={series} row={row}/> }
+    </div>
+  </section>
+}
+
+view ScoreLine(series: MatchView, row: ScoreRow) {
+  <details>
+    <summary class="cells" aria-label="{row.name}, place: {row.place}, average: {row.average}">
+      <span class="figure">{row.place}</span>
+      <strong>{row.name}</strong>
+      <span class="figure">{row.average}</span>
+      <Icon name={icons.chevron_down}/>
+    </summary>
+    <dl>
+      <div><dt>"Sum"</dt><dd class="figure">"{row.sum}"</dd></div>
+      for clerk in series.members {
+        total = total_in(series, row.id, clerk.id) else continue
+        <div><dt>"{clerk.name}'s game"</dt><dd class="figure">"{total}"</dd></div>
+      }
+    </dl>
+  </details>
+}
+
+view Heading() {
+  <hgroup>
+    <h2>"The table"</h2>
+    <p>"Places go by the average over the finished games in which each was a player."</p>
+  </hgroup>
 }

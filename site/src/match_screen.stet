@@ -9,13 +9,14 @@ import ./board { Board }
 import ./layout { Shell }
 import ./match_buttons { LeaveButton, SkipButton }
 import ./match_progress { GoToGame }
-import ./match_scores { MatchScores }
+import ./match_scores { MatchScores, ScoreLines }
 import ./rule_builder { RuleBuilder }
 import ./unsent_rules
 
 view MatchScreen(code: Text) at "/matches/{code}" in Shell {
   live series = await Server.matches.visit(codes.tidy(code))
   live is_my_turn = match_progress.is_my_turn(@series.progress)
+  live is_over = @series.progress is :over(_, _)
 
   task tidy_up {
     run while not @is_my_turn
@@ -32,12 +33,14 @@ view MatchScreen(code: Text) at "/matches/{code}" in Shell {
     }
   </Board>
   <div class="desk side-first">
+    if @is_over { <ScoreLines series={@series}/> }
     <Turns series={@series}/>
     <div class="stack work">
       if @is_my_turn { <MyTurn series={@series}/> }
       <MatchScores series={@series}/>
+      if not @is_over { <ScoreLines series={@series}/> }
     </div>
-    if @series.progress is not :over(_, _) {
+    if not @is_over {
       <div class="stack"><LeaveButton code={@series.code}/></div>
     }
   </div>
