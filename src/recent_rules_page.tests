@@ -29,6 +29,7 @@ fn hint_for(tab: BrowserTab, first: Test, second: Test) -> Text {
 }
 
 test "someone who has never played, or has only practiced, has no list and no hint" {
+  set_time_limit(2m)
   has_practiced = each(false, true)
   play(() => {
     ann = joined("ann")

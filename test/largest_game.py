@@ -1,7 +1,7 @@
 #!/usr/bin/env python3
 """Plays the largest game against the built server: twelve players, who all act at once with words
 of the greatest length, and four walk-ins. Then it plays the largest match, which is thirteen such
-games. The calls, totals and places are worked out again here."""
+games. The calls, totals, places and recent rules are worked out again here."""
 import http.client
 import json
 import os
@@ -91,6 +91,12 @@ def play_match(pool, dice, host, friends):
     winners = [name for name, average in averages.items() if average == max(averages.values())]
     listed = host.call("my_matches/past")[0]
     assert listed["progress"]["over"][0] == winners, listed
+
+    for member in members:
+        recent = member.call("recent_rules/list")
+        assert [(it["clerk"], it["is_mine"], it["rule"]) for it in recent] == [
+            (clerk.name, clerk is member, RULE) for clerk in members[::-1][:5]
+        ], recent
 
 
 def check(game):
