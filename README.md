@@ -2,7 +2,7 @@
 
 A guessing game for friends. The clerk secretly builds a sorting rule from a menu, such as most vowels first, with ties settled by last letter. The others each hand in a word, and the app calls the tickets in that order. The middle ticket earns a point, and after six rounds everyone names the rule for a bonus.
 
-Friends join by a code or a link, and play on their own screens, together or over several days. A small group can add walk-in tickets, and anyone can practice alone. In a match, everyone has a turn as clerk, and the best average wins. SPEC.md is the brief, and NOTES.md has the rules in full.
+Friends join by a code or a link, and play on their own screens, together or over several days. A small group can add walk-in tickets, and anyone can practice alone. In a match, everyone has a turn as clerk, and the best average wins. A clerk sees the rules of their latest games, to help them choose a fresh one. SPEC.md is the brief, and NOTES.md has the rules in full.
 
 ## Starting it
 
@@ -14,7 +14,7 @@ These need Node 22.15 or later, and the scripts need Python 3 and Chromium. The 
 
 ## What's proved, and what's only tested
 
-The proofs take Stet's store and its sign-in on trust, and say nothing of a call that panics. They stop at what the server sends, so none is about the page. "All are in" leaves out a player who is away, and needs two players' tickets (or the only player's), or one guess.
+The proofs take Stet's store and its sign-in on trust, and say nothing of a call that panics. They stop at what the server sends, so none is about the page, except for the choice of a clerk's hint. "All are in" leaves out a player who is away, and needs two players' tickets (or the only player's), or one guess.
 
 **Proved for every change that the server can make** (src/state.stet, src/fair_play.stet, src/validity.stet):
 - A game has up to 12 players, and none of them twice. It starts with a rule, a player and two tickets a round.
@@ -42,7 +42,9 @@ The proofs take Stet's store and its sign-in on trust, and say nothing of a call
 - Anyone else who opens a game's screen gets an invitation until it starts, which says whether they were removed, and then a refusal.
 - Passing, skipping and leaving a match are accepted exactly when the rules allow. A later game is started only by the member whose turn it is, with the rule that they chose (src/match_turns.stet). That their start is accepted, within their limits, is only tested.
 - A match's screen is sent to exactly its remaining members (src/matches.stet). Its table counts each of the match's finished games once, and nothing else, and has each member's totals, sum, number of games and place, by exact averages. Its winners are exactly the remaining members with the highest average (src/match_table.stet). The same code names them for a game's screen and the first screen, and that those pass them on is only tested. So are the average's two decimals, and the list of turns.
-- A game's or a match's screen, its time left, the lists of both and every refusal about either are the same whatever the secrets are (src/secrecy.stet). Those are anyone else's uncalled word, their guess unless the game was finished, and, unless you're the clerk, the rule until the game is over, and who else was removed. That includes practice games and those that are called off. It leaves out how long a reply takes, the code of a newly opened game and the calls about accounts. The compiler checks that those calls never look inside a secret (src/routes.stet).
+- Someone is sent at most five recent rules. Each is its game's own rule, with its clerk's name, and they were that clerk, or a player in a game that's now over (src/recent_rules.stet). That they're the latest five that count, newest first, is only tested.
+- A hint is chosen exactly when a listed rule has the chosen first test. It's about the whole rule exactly when that's listed, and names the first line that matches (site/src/repeat_hint.stet). Its wording, that it's shown, and that it never stops a start are only tested.
+- A game's or a match's screen, its time left, the lists of both, every refusal about either, and the recent rules are the same whatever the secrets are (src/secrecy.stet). Those are anyone else's uncalled word, their guess unless the game was finished, and, unless you're the clerk, the rule until the game is over, and who else was removed. That includes practice games and those that are called off. It leaves out how long a reply takes, the code of a newly opened game and the calls about accounts. The compiler checks that those calls never look inside a secret (src/routes.stet).
 - Starting, handing in, guessing, going away and calling off copy no secret to where others can see it, except by calling a round. The order of the called tickets is of course a clue, and it isn't proved that the walk-ins' words are no further one. That the other calls copy no secret is only tested.
 
 **Checked on every save, but not proved:** that a round has its game's number of walk-ins, that identical words are called in the order that their players joined, that a clerk isn't also a player, that the guesses come after exactly six rounds, that a match has up to 13 members and none of them twice, that nobody opens more than 500 games in a day, and that nobody sets another's name.
@@ -54,7 +56,7 @@ The proofs take Stet's store and its sign-in on trust, and say nothing of a call
 - src/ is the server. Start with game.stet, saved_match.stet and state.stet, and then access.stet, which says who may see and do what.
 - site/ is the page, which starts in site/src/app.stet.
 
-The page uses Stet's look, data table, dialogs, toasts, tabs, tooltips, avatars and icons. The rule is chosen with the browser's own select, and not with the menus or combobox widget, since its twelve options need no markup or search, and a phone has a good picker for it. An unsent rule is kept in a storage slot and not by drafts.Autosave, which would leave that secret on the device after a sign-out.
+The page uses Stet's look, data table, dialogs, toasts, tabs, tooltips, avatars and icons. The rule is chosen with the browser's own select, and not with the menus or combobox widget, since its twelve options need no markup or search, and a phone has a good picker for it. On a phone, a match's table is the browser's own `<details>` for each member, since the data table's rows can't open, and its cards are too tall to take in at a glance. Recent rules are a plain list of links, with nothing to sort or filter. An unsent rule is kept in a storage slot and not by drafts.Autosave, which would leave that secret on the device after a sign-out.
 
 ## Putting it online
 Stet's pages are experimental, and `stet doc KNOWN.pages` lists their known bugs.
