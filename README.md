@@ -14,7 +14,9 @@ These need Node 22.15 or later, and the scripts need Python 3 and Chromium. The 
 
 ## What's proved, and what's only tested
 
-The proofs take Stet's store and its sign-in on trust, and say nothing of a call that panics. They stop at what the server sends, so none is about the page, except for the choice of a clerk's hint. "All are in" leaves out a player who is away, and needs two players' tickets (or the only player's), or one guess.
+The proofs take Stet's store and its sign-in on trust. They say nothing of a call that panics, or of what an earlier release saved. They stop at what the server sends, so none is about the page, except for the choice of a clerk's hint.
+
+Below, "all are in" means that nobody is missing but players who are away. A round also needs two players' tickets, or the only player's, and the finish needs one guess.
 
 **Proved for every change that the server can make** (src/state.stet, src/fair_play.stet, src/validity.stet):
 - A game has up to 12 players, and none of them twice. It starts with a rule, a player and two tickets a round.
@@ -27,25 +29,33 @@ The proofs take Stet's store and its sign-in on trust, and say nothing of a call
 - A game saves the moment that it ends, and that never changes.
 - Only the clerk starts a game from its waiting room, removes another player or lets them back in.
 - Nobody is put in a game by someone else, or gets back in after a removal that the clerk hasn't undone. Joining a match counts as joining its games.
-- Nobody but the clerk marks another away or calls a game off, except a player who has handed theirs in, once the round or the guessing has been open for 48 hours. They can only mark someone who is missing, and only call it off if every other player is away. The start and each call begin those hours again, and nothing else moves them.
+- Only the clerk marks another away or calls a game off, until the round or the guessing has been open for 48 hours. Then a player who has handed theirs in may mark a missing player away, and may call it off if every other player is away. The start and each call begin those hours again, and nothing else moves them.
 
 **Proved of a match, for every change too** (src/fair_matches.stet, src/match_validity.stet):
-- Its members are its first game's clerk and then its players, in order, and it has that game's number of walk-ins. Those never change. Nobody leaves for another, or comes back.
+- Its members are its first game's clerk and then the players, in the order of that game's line. That the line is in joining order is only tested.
+- It has its first game's number of walk-ins. That and its list of members never change. Nobody makes another leave, and a leaver never comes back.
 - A later game starts with just the other members who haven't left, nobody away, and the match's walk-ins.
-- Its clerk is the first member who hasn't left or had their turn. Nobody is its clerk twice, and it never has two games under way.
-- A turn is only passed or skipped while the match is waiting for it, and by a remaining member: its own, the host, or any after 48 hours. It saves who that was. Those hours begin as the turn does, and nothing else moves them.
-- It's over exactly when no game is under way, and no turn is left or too few members remain. From then on its members, turns and games never change.
+- The next clerk is the first member who hasn't left or had their turn. Nobody is the clerk twice, and a match never has two games under way.
+- A turn is only passed or skipped while the match is waiting for it. Its member may pass, the host may skip them, and so may any member once it has waited 48 hours. A leaver may do none of that. The match saves who did it. Those hours begin as the turn does, and nothing else moves them.
+- A match is over exactly when no game is under way, and no turn is left or too few members remain. From then on its members, turns and games never change.
 
 **Proved of the calls that there are today:**
-- Joining, removing a player, letting them back in, starting, handing in, guessing, stepping away or back, marking away and calling off are accepted exactly when the rules allow, and save what was asked (src/lobby.stet, src/turns.stet, src/absence.stet). A game leaves its waiting room only with players from the line that the clerk's page sent. That the page sends the line that it showed is only tested. Turning what was typed into a word is only tested too, and the run-time checks below come after this.
-- Those in a game are sent its saved words in their order, each with its player's name and with just the middle ones scoring, and each player's points. At the finish they're sent the game's rule, and each player has one row, with the right name, bonus, total and place (src/games.stet, src/standings.stet). A result on the first screen has the right total for the game that it's made from, and names exactly the players with the highest total (src/my_games.stet). The names in the scores before the finish are only tested.
-- Anyone else who opens a game's screen gets an invitation until it starts, which says whether they were removed, and then a refusal.
+- Joining, removing a player, letting them back in, starting, handing in, guessing, stepping away or back, marking away and calling off are accepted exactly when the rules allow, and save what was asked (src/lobby.stet, src/turns.stet, src/absence.stet). Turning what was typed into a word is only tested. So is that the checks on every save, below, never refuse a fair move.
+- A game leaves its waiting room only with players from the line that the clerk's page sent. That the page sends the line that it showed is only tested.
+- Those in a game are sent its called words in order, each with its player's name, and each player's points. Just the middle tickets score, with any that have the same word. At the finish they're sent the game's rule, and each player's name, guess, bonus, total and place (src/games.stet, src/standings.stet).
+- The rest of what they're sent is only tested. That includes the open round's number, the names in the running scores, who has handed in or is away, their own uncalled word, and the rule that's shown to the clerk during play or to everyone after a call-off.
+- A result on the first screen has the right total for its game, and names exactly the players with the highest total (src/my_games.stet).
+- Someone who isn't in a game is sent only an invitation, which says whether they were removed. Once it starts, they're refused.
 - Passing, skipping and leaving a match are accepted exactly when the rules allow. A later game is started only by the member whose turn it is, with the rule that they chose (src/match_turns.stet). That their start is accepted, within their limits, is only tested.
-- A match's screen is sent to exactly its remaining members (src/matches.stet). Its table counts each of the match's finished games once, and nothing else, and has each member's totals, sum, number of games and place, by exact averages. Its winners are exactly the remaining members with the highest average (src/match_table.stet). The same code names them for a game's screen and the first screen, and that those pass them on is only tested. So are the average's two decimals, and the list of turns.
+- A match's screen is sent to exactly its remaining members (src/matches.stet). Its table counts each of the match's finished games once, and nothing else, and has each member's totals, sum, number of games and place, by exact averages. Its winners are exactly the remaining members with the highest average (src/match_table.stet). That a game's screen and the first screen name the same winners is only tested. So are the average's two decimals, and the list of turns.
 - Someone is sent at most five recent rules. Each is its game's own rule, with its clerk's name, and they were that clerk, or a player in a game that's now over (src/recent_rules.stet). That they're the latest five that count, newest first, is only tested.
-- A hint is chosen exactly when a listed rule has the chosen first test. It's about the whole rule exactly when that's listed, and names the first line that matches (site/src/repeat_hint.stet). Its wording, that it's shown, and that it never stops a start are only tested.
-- A game's or a match's screen, its time left, the lists of both, every refusal about either, and the recent rules are the same whatever the secrets are (src/secrecy.stet). Those are anyone else's uncalled word, their guess unless the game was finished, and, unless you're the clerk, the rule until the game is over, and who else was removed. That includes practice games and those that are called off. It leaves out how long a reply takes, the code of a newly opened game and the calls about accounts. The compiler checks that those calls never look inside a secret (src/routes.stet).
-- Starting, handing in, guessing, going away and calling off copy no secret to where others can see it, except by calling a round. The order of the called tickets is of course a clue, and it isn't proved that the walk-ins' words are no further one. That the other calls copy no secret is only tested.
+- A hint is chosen exactly when a listed rule has the chosen first test. It's about the whole rule exactly when that's listed, and names the first line that matches (site/src/repeat_hint.stet). The rest is only tested: that it follows the list and the choice on the screen, its wording, that it's shown, and that it never stops a start.
+- What someone is sent about a game or a match is the same whatever the secrets are (src/secrecy.stet). That covers its screen, its time left, the lists, the recent rules and every refusal, even in a practice game or one that's called off. The secrets are:
+  - anyone else's word, until it's called
+  - anyone else's guess, unless the game was finished
+  - unless you're the clerk, the rule until the game is over, and who else was removed.
+- That proof leaves out how long a reply takes, and the code of a newly opened game. It also leaves out the calls about accounts, but the compiler checks that they never look inside a secret (src/routes.stet).
+- Starting, handing in, guessing, going away and calling off copy no secret to where others can see it, except by calling a round. That the other calls copy none is only tested. The calling order is meant to be a clue to the rule, and it isn't proved that the choice of walk-ins' words gives no other.
 
 **Checked on every save, but not proved:** that a round has its game's number of walk-ins, that identical words are called in the order that their players joined, that a clerk isn't also a player, that the guesses come after exactly six rounds, that a match has up to 13 members and none of them twice, that nobody opens more than 500 games in a day, and that nobody sets another's name.
 
