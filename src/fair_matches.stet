@@ -21,6 +21,21 @@ pub fn seats_its_members(before: State, code: Str, earlier: Game?, later: Game?)
     and game.walk_ins == series.walk_ins
 }
 
+// Two tickets both score, whatever their words. So a match that began with more never drops to two.
+pub fn keeps_three_tickets(after: State, earlier: Game?, later: Game?) -> Bool {
+  game = later else return false
+  if game.rounds.size == (earlier?.rounds.size else 0) { return true }
+  queue = game.rounds.last()?.queue else return false
+  queue.size >= 3 or not began_with_three_tickets(after, game)
+}
+
+// Whether this game is in a match whose first game started with three or more tickets a round.
+pub fn began_with_three_tickets(db: State, game: Game) -> Bool {
+  game.match_code is some(code)
+    and db.games.get(code) is some(first)
+    and first.players.size + first.walk_ins >= 3
+}
+
 // A match begins as its first game starts, with that game's people and walk-ins. Those are then
 // fixed, except that a member may leave for good.
 pub fn keeps_its_members(

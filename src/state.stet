@@ -212,6 +212,14 @@ pub State is saved_state.Stored {
     proved require all_tickets
 
     tx.guard_rule(
+      "a match that began with three tickets a round never calls fewer",
+      games.all_changes(
+        before.games,
+        (_, earlier, later) => fair_matches.keeps_three_tickets(after, earlier, later),
+      ),
+    )
+
+    tx.guard_rule(
       "tickets are called as they were handed in, in the rule's order",
       games.all_changes(
         before.games,

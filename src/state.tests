@@ -443,6 +443,27 @@ test "a match's later game is started in turn, for just its other members" {
   expect broken_rule(without_cy, "bo", db => take_turn(edit db, "bo", _ => {})) == name
 }
 
+// Bo's and Cy's tickets are in, and the round is called with this many walk-ins. Any other player
+// is away.
+fn broken_by_calling(players: List<Text>, walk_in_count: Size, is_match: Bool = true) -> Text? {
+  var before = with_tickets_in([bos_ticket, cys_ticket])
+  change_game(edit before, game => { game = Game { ..game, players, away: players[2..] } })
+  if is_match {
+    change_game(edit before, game => { game.match_code = "G" })
+    before.matches.insert("G", Match.begun("G", "ann", players, 0))
+  }
+
+  walk_ins = List.filled(walk_in_count, Ticket { word: "walrus", player_id: none })
+  broken_rule(before, "cy", db => call(edit db, [bos_ticket, cys_ticket] + walk_ins))
+}
+
+test "a match that began with three tickets a round never calls fewer" {
+  expect broken_by_calling(["bo", "cy", "di"], 0)
+    == "a match that began with three tickets a round never calls fewer"
+  expect broken_by_calling(["bo", "cy"], 0) is none
+  expect broken_by_calling(["bo", "cy", "di"], 0, is_match: false) is none
+}
+
 fn broken_in_match(user_id: Str, before: State, change: fn(edit Match)) -> Text? {
   broken_rule(before, user_id, db => change_match(edit db, change))
 }
