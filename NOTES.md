@@ -26,7 +26,7 @@
 ### Fair play
 - A game never starts with a player whom the clerk's screen didn't show when they pressed Start.
 - The clerk can't alter the rule after starting.
-- The clerk, the players and the number of walk-ins stay the same once the game has started. Nobody is in a game twice.
+- The clerk, the players and the number of walk-ins stay the same once the game has started, apart from a match's extra walk-in (below). Nobody is in a game twice.
 - I have one ticket in each round, and it's called just as I handed it in.
 - Calls follow the first test, then the second, then the alphabet.
 - The middle ticket earns a point. With an even count, both middle tickets do.
@@ -44,6 +44,7 @@
 - Nobody is a match's clerk twice or out of turn, and it never has two games under way.
 - Nobody is in a match's game unless they joined that match themselves, and hadn't left when the game started.
 - The first game's Start fixes the members, their turns and the number of walk-ins. The host's turn is first, and the others follow in joining order.
+- In a match that began with three or more tickets a round, a round that would be called with just two gets one more walk-in, for that round alone, so it has three. No other round gains a walk-in.
 - A later game's players are all the other members who haven't left, with nobody away. The host has no extra powers in it.
 - Only its members see a match, and not once they've left.
 - Until they start, whoever has the turn can pass, and the host can skip them. No other member can before that turn has waited 48 hours.
@@ -90,6 +91,7 @@
 - Until its first game starts, a match is just that waiting room, which is listed among my games. Calling it off cancels the match, which then has no screen and no result.
 - A match has its first game's code. A member who is skipped or passes still plays, and everyone in the match sees who skipped them. Passing, skipping and leaving each ask first.
 - A turn's 48 hours run from when it became theirs: the end of the last game, or the pass, skip or leaving of the member before. Anyone else's leaving doesn't reset them. "Skip" appears only when it can be used.
+- The next clerk's line and "Aim for the middle" count the extra walk-in, and the host's waiting room mentions it. It doesn't count toward starting a game or keeping a match going, and never stands in for a second player. Rounds that an earlier release called with two tickets stay so.
 - If a limit on games refuses my start, the turn stays mine.
 - If the host leaves, nobody takes over. A clerk who leaves is still the clerk of their game that's under way, and it counts.
 - An average is over the finished games in which they were a player, even if away. It's shown to two decimals, with a half rounded up, but compared exactly. Equal averages share a place, as in 1, 1, 3.

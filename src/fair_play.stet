@@ -5,6 +5,7 @@ import server/store
 import ../share/calling { Ticket }
 import ../share/menu { Rule }
 import ../share/words { Word }
+import ./fair_matches
 import ./game { Game }
 import ./state { State, unsealed }
 
@@ -158,7 +159,10 @@ pub fn calls_fairly(after: State, code: Str, earlier: Game?, later: Game?) -> Bo
   })
 
   walk_ins = queue.filter(ticket => ticket.player_id is none)
-  walk_ins.size == game.walk_ins and queue == calling.in_order(rule, handed_in + walk_ins)
+  needs_a_third =
+    handed_in.size + game.walk_ins == 2 and fair_matches.began_with_three_tickets(after, game)
+  walk_ins.size == game.walk_ins + (if needs_a_third { 1 } else { 0 })
+    and queue == calling.in_order(rule, handed_in + walk_ins)
 }
 
 // Each round that a change adds is a fair one. `calls_fairly` tests that by sorting again, and this

@@ -2,7 +2,7 @@
 import server/backend { User }
 import ../share/calling
 import ../share/menu { Rule }
-import ../share/terms { Stage }
+import ../share/terms { Stage, WalkIns }
 import ../share/words { Word }
 import ./access
 import ./account { name_of }
@@ -33,7 +33,8 @@ pub data GameView {
   is_in_match: Bool,
   players: List<Player>,
   removed: List<RemovedPerson>,  // empty for all but the clerk
-  walk_ins: Int,
+  walk_ins: WalkIns,
+  match_began_with_three: Bool,  // even for someone who left it, since they play on
   rounds: List<CalledRound>,
   my_word: Word?,
   my_guess: Rule?,
@@ -133,6 +134,7 @@ pub fn game_view(db: State, user: User, code: Str, game: Game) -> GameView {
     removed: access.visible_removals(db, user.id, code)
       .map(id => RemovedPerson { id, name: name_of(db, id) }),
     walk_ins: game.walk_ins,
+    match_began_with_three: db.match_began_with_three(game),
     rounds: List.filled_by(game.rounds.size, i => called_round(db, i + 1, game.rounds[i])),
     my_word: access.own_word(db, user, code, game.round()),
     my_guess: access.visible_guess(db, user, code, user.id),

@@ -106,7 +106,7 @@ test "a member leaves from the match's screen, after confirming" with test_tabs 
     wait(2s)
     expect bos_tab.address() == "/" and bos_tab.is_visible("Take a ticket")
     expect cys_tab.texts(css(".turn")) == ["Finished", "Left", "Choosing a rule", "Still to come"]
-    expect cys_tab.texts(css(".line")) == ["In line: ann, di"]
+    expect cys_tab.texts(css(".line")) == ["In line: ann, di, and 1 walk-in"]
     bos_tab.click(series.code)
     expect bos_tab.is_visible("The rule was") and not bos_tab.screen().contains("match")
     expect not bos_tab.is_visible("Be the next clerk")

@@ -80,10 +80,12 @@ test "a game counts in the average of a player who was away for all of it" {
     series = after_anns_game()
     second = series.start(bo)
     series.members[di].send(Server.absence.set_away(second.code, true))
-    for letter in "abcdef".chars { second.hand_in("{letter}an {letter}ale") }
+
+    // The walk-in's word is longer than these, so Cy has each middle.
+    for letter in "abcdef".chars { second.hand_in("{letter} {letter}a") }
     for seat in 0..2 { match_party.guess_for(second, seat, 0) }
     expect table_of(series)
-      == ["ann 1 6.00 6 – 6", "bo 1 6.00 6 6 –", "cy 3 5.00 10 4 6", "di 4 0.50 1 1 0"]
+      == ["bo 1 6.00 6 6 –", "cy 2 5.00 10 4 6", "di 3 0.50 1 1 0", "ann 4 0.00 0 – 0"]
   })
 }
 

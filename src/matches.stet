@@ -13,6 +13,7 @@ pub data MatchView {
   code: Text,
   progress: Progress,
   walk_ins: WalkIns,
+  began_with_three: Bool,  // three or more tickets a round
   is_host: Bool,
   members: List<Member>,  // in the order of their turns
   table: List<Row>,
@@ -47,6 +48,7 @@ export query visit(user: User, db: State, code: Text) -> MatchView {
     code,
     progress: progress(db, user, series),
     walk_ins: series.walk_ins,
+    began_with_three: series.began_with_three(),
     is_host: series.is_host(user.id),
     members: series.members.map(id => Member {
       id,

@@ -3,6 +3,7 @@
 import ../share/calling { Ticket }
 import ../share/terms { Stage, WalkIns }
 import ./game { Round }
+import ./turns
 
 // Returns the name of the rule that stops `user_id` from making this edit, if any does.
 fn broken_rule(before: State, user_id: Str, make_edit: fn(edit State)) -> Text? {
@@ -464,6 +465,14 @@ test "a match that began with three tickets a round never calls fewer" {
   expect broken_by_calling(["bo", "cy", "di"], 0, is_match: false) is none
 }
 
+test "a round gains a walk-in only to keep such a match at three tickets" {
+  name = "tickets are called as they were handed in, in the rule's order"
+  expect broken_by_calling(["bo", "cy", "di"], 1) is none
+  expect broken_by_calling(["bo", "cy", "di"], 2) == name
+  expect broken_by_calling(["bo", "cy"], 1) == name
+  expect broken_by_calling(["bo", "cy", "di"], 1, is_match: false) == name
+}
+
 fn broken_in_match(user_id: Str, before: State, change: fn(edit Match)) -> Text? {
   broken_rule(before, user_id, db => change_match(edit db, change))
 }
@@ -568,4 +577,26 @@ test "a match agrees with its games" {
   var unstarted = in_lobby()
   change_game(edit unstarted, game => { game.match_code = "G" })
   expect broken_rule(unstarted, "ann", start) == in_step
+}
+
+test "a match that an earlier release left at two tickets keeps those rounds, and goes on with three" {
+  var db = in_first_round()
+  change_game(edit db, game => {
+    game = Game { ..game, players: ["bo", "cy", "di"], match_code: "G" }
+  })
+
+  change_game(edit db, call_off)
+  begun = Match.begun("G", "ann", ["bo", "cy", "di"], 0).moved_on(Moment.epoch())
+  db.matches.insert("G", begun.without("di", Moment.epoch()))
+  called = List.filled(2, Round { queue: [Ticket { word: "fig", player_id: "ann" }, cys_ticket] })
+  take_turn(edit db, "bo", game => { game.rounds = called })
+  db.tickets.put(("H", 3, "ann"), Private("ann", "a"))
+
+  expect broken_rule(db, "cy", after => {
+    after.tickets.put(("H", 3, "cy"), Private("cy", "aa"))
+    turns.move_on(edit after, "H", Moment.epoch())
+    game = after.game_of_match("H")
+    expect game.rounds[..2] == called and game.points("ann") == 2 and game.points("cy") == 3
+    expect game.rounds[2].queue.map(ticket => ticket.player_id) == [some("ann"), some("cy"), none]
+  }) is none
 }

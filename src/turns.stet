@@ -72,7 +72,7 @@ pub fn move_on(edit db: State, code: Str, now: Moment) {
   claim if match_validity.are_valid(old db) { match_validity.are_valid(db) }
 
   game = db.games.get(code) else return
-  if access.queue_to_call(db, code, walk_ins.draw(game)) is some(queue) {
+  if access.queue_to_call(db, code, walk_ins.draw(db, code, game)) is some(queue) {
     db.games.put(code, game.after_calling(queue, now))
     return
   }

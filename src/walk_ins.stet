@@ -1,7 +1,9 @@
 // Walk-ins are tickets that belong to nobody. They lengthen a small group's queue.
 import random
+import ../share/terms
 import ../share/words { Word }
 import ./game { Game }
+import ./state { State }
 
 const stock_text = """
   abacus accordion acorn alibi apple aquarium assess balloon banjo biscuit blizzard bookkeeper bureau
@@ -22,8 +24,10 @@ const stock_text = """
 const stock: List<Word> =
   stock_text.words().list().map(it => words.parse(it) else panic("not a word"))
 
-// Draws the words of a round's walk-ins. Like a player's, none has been called before.
-pub fn draw(game: Game) -> List<Word> {
+// Draws the words of the open round's walk-ins. Like a player's, none has been called before.
+pub fn draw(db: State, code: Str, game: Game) -> List<Word> {
+  handed_in = game.players.count(id => db.tickets.has((code, game.round(), id)))
+  count = terms.walk_ins_for(handed_in, game.walk_ins, db.match_began_with_three(game))
   var dice = random.new(Random.below(Int.max_value()))
-  dice.sample(stock.filter(word => not game.has_called(word)), game.walk_ins)
+  dice.sample(stock.filter(word => not game.has_called(word)), count)
 }

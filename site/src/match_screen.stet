@@ -3,6 +3,7 @@ import avatar { Avatar }
 import router
 import ../../share/codes
 import ../../share/menu { Rule }
+import ../../share/terms
 import ../../src/match_turns
 import ../../src/matches { MatchView, Member }
 import ./board { Board }
@@ -51,6 +52,7 @@ fn kept_as(code: Str) -> Text { "match {code}" }
 
 view MyTurn(series: MatchView) {
   players = series.members.filter(it => not it.is_me and not it.has_left).map(it => it.name)
+  walk_ins = terms.walk_ins_for(players.size, series.walk_ins, series.began_with_three)
 
   <RuleBuilder
     kept_as={kept_as(series.code)}
@@ -60,7 +62,7 @@ view MyTurn(series: MatchView) {
   >
     <p class="line">
       "In line: {players.join(", ")}"
-      if series.walk_ins > 0 { ", and {series.walk_ins.with_noun("walk-in", "walk-ins")}" }
+      if walk_ins > 0 { ", and {walk_ins.with_noun("walk-in", "walk-ins")}" }
     </p>
   </RuleBuilder>
 }

@@ -1,5 +1,6 @@
 // Where a player hands in their word.
 import ../../share/menu { Measure }
+import ../../share/terms
 import ../../share/words
 import ../../src/games { GameView }
 import ../../src/turns
@@ -60,7 +61,8 @@ fn aim(game: GameView) -> Text {
   expected = game.players.count(it => it.is_me or it.is_in or not it.is_away)
 
   // A lone ticket waits for another.
-  count = game.walk_ins + max(expected, min(2, game.players.size))
+  tickets = max(expected, min(2, game.players.size))
+  count = tickets + terms.walk_ins_for(tickets, game.walk_ins, game.match_began_with_three)
   places: Text = if count % 2 == 1 { "{count / 2 + 1}" } else { "{count / 2} or {count / 2 + 1}" }
   "Aim for the middle: ticket {places} of {count} earns a point."
 }

@@ -70,6 +70,9 @@ view ClerksDesk(game: GameView) {
       >
         if game.is_in_match {
           <p class="muted">"That number of walk-ins holds for every game of the match."</p>
+          <p class="muted">
+            "If you start with three or more tickets, a round that drops to two gets one more walk-in."
+          </p>
         }
       </RuleBuilder>
     </div>
