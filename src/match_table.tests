@@ -2,8 +2,12 @@
 import test_tabs { BrowserTab, css }
 import server/scenarios { kill, wait }
 import ./absence
+import ./account { joined }
 import ./main { play }
-import ./match_party { MatchParty, after_anns_game, ann, begun, bo, call_off, cy, di, scores }
+import ./match_party {
+  MatchParty, after_anns_game, ann, begun, begun_by, bo, call_off, cy, di, scores,
+}
+import ./party { Party }
 
 with scenarios, test_tabs
 
@@ -97,6 +101,46 @@ test "a match with no finished game has no winner" {
     for seat in [bo, cy, di] { expect series.skip(seat, seat) == "" }
     expect table_of(series) == ["ann – – 0", "bo – – 0", "cy – – 0", "di – – 0"]
     expect headline(series) == "The match is over, with no winner"
+  })
+}
+
+// ## A match of two
+
+const only_one_played = "Only one member got to play."
+
+// Ann hosts Bo with four walk-ins, and he has scored 0 in her game.
+fn at_bos_turn_of_two() -> MatchParty {
+  series = begun_by(["ann", "bo"].map(name => joined(name)), walk_ins: 4)
+  finish_alone(series.first_game(), 0)
+  series
+}
+
+// A word of one letter is called after every walk-in's, so the bonus is all that they score.
+fn finish_alone(game: Party, bonus: Int) {
+  for letter in "abcdef".chars { game.hand_in("{letter}") }
+  match_party.guess_for(game, 0, bonus)
+}
+
+type LostTurn = passed | skipped | called_off
+
+test "a match has no winner, on any screen, if only one member got to play" {
+  lost_turn: LostTurn = each(:passed, :skipped, :called_off)
+  play(() => {
+    series = at_bos_turn_of_two()
+    expect not series.tab_of(ann).is_visible(only_one_played)
+    match lost_turn {
+      :passed => expect series.skip(bo, bo) == ""
+      :skipped => expect series.skip(ann, bo) == ""
+      :called_off => call_off(series.start(bo))
+    }
+
+    expect table_of(series) == ["bo 1 0.00 0 0", "ann – – 0 –"]
+    for seat, member in series.members {
+      expect headline(series, seat: seat) == "The match is over, with no winner"
+      expect series.tab_of(seat).is_visible(only_one_played)
+      expect series.first_game().tab_of(member).is_visible("The match is over, with no winner.")
+      expect member.open_tab("/").texts(css(".match-result")) == ["ann, bo", "No winner"]
+    }
   })
 }
 
