@@ -36,7 +36,15 @@ pub fn of_match(db: State, user: User, series: Match) -> List<Row> {
 
 // The names of those in first place.
 pub fn leaders(db: State, user: User, series: Match) -> List<Text> {
-  claim are_the_leaders(result, db, series)
+  claim are_the_winners(result, db, series)
+
+  // Nobody wins without a rival who got to play.
+  claim every name in result {
+    any id in series.members {
+      name_of(db, id) == name
+        and any rival in series.members { rival != id and games_of(db, series, rival) > 0 }
+    }
+  }
 
   of_match(db, user, series).filter(row => row.place == 1).map(row => row.name)
 }
@@ -137,8 +145,10 @@ pub spec fn is_right(rows: [Row], db: State, series: Match) -> Bool {
   }
 }
 
-// They're exactly the remaining members with the highest average, though names may repeat.
-pub spec fn are_the_leaders(names: [Text], db: State, series: Match) -> Bool {
+// There are none unless two members have played, counting leavers. Then they're exactly the
+// remaining members with the highest average, though names may repeat.
+pub spec fn are_the_winners(names: [Text], db: State, series: Match) -> Bool {
+  if series.members.count(id => games_of(db, series, id) > 0) < 2 { return names.is_empty() }
   every name: Text {
     names.count(it => it == name)
       == series.members.count(id => is_unbeaten(db, series, id) and name_of(db, id) == name)

@@ -106,6 +106,6 @@ pub spec fn shows_the_phase(shown: Progress, db: State, series: Match) -> Bool {
   match series.phase {
     :playing(code) => shown is :playing(shown_code, _) and shown_code == code
     :waiting(id, _) => shown is :waiting(next) and next.id == id
-    :over(_) => shown is :over(winners, _) and match_table.are_the_leaders(winners, db, series)
+    :over(_) => shown is :over(winners, _) and match_table.are_the_winners(winners, db, series)
   }
 }
