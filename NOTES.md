@@ -40,7 +40,8 @@
 - A hint appears just when my choice matches a listed rule or its first test, and it never stops me from starting.
 
 ### Matches
-- A match's table counts each of its finished games once, and nothing else. Its winners are exactly the remaining members with the highest average.
+- A match's table counts each of its finished games once, and nothing else.
+- A match has winners only if at least two members, counting leavers, were players in a finished game of it. They're then exactly the remaining members with the highest average, on every screen that names them.
 - Nobody is a match's clerk twice or out of turn, and it never has two games under way.
 - Nobody is in a match's game unless they joined that match themselves, and hadn't left when the game started.
 - The first game's Start fixes the members, their turns and the number of walk-ins. The host's turn is first, and the others follow in joining order.
@@ -96,6 +97,7 @@
 - If the host leaves, nobody takes over. A clerk who leaves is still the clerk of their game that's under way, and it counts.
 - An average is over the finished games in which they were a player, even if away. It's shown to two decimals, with a half rounded up, but compared exactly. Equal averages share a place, as in 1, 1, 3.
 - Someone with no such game has no place, so a match may have no winner. Nor has someone who left, whose row keeps their scores and says "Left".
+- If a match ends and just one member was a player in a finished game, its screen adds "Only one member got to play." Their row keeps its place and average, though they haven't won. That goes for matches that ended under an earlier release too.
 - On a phone, the table has one line for each member, with their place, name and average. A tap shows their sum, and their total in each finished game that they played. Once the match is over, it's above the turns.
 - Each game that's over says where its match is now: whose turn it is, which game is under way, or who won. It tells a leaver none of that.
 - The first screen lists my unfinished matches, beginning with those where it's my turn as clerk, and the winners of the 20 that ended last. Older ones stay at their addresses.

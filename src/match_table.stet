@@ -34,8 +34,8 @@ pub fn of_match(db: State, user: User, series: Match) -> List<Row> {
   placed(rows)
 }
 
-// The names of those in first place.
-pub fn leaders(db: State, user: User, series: Match) -> List<Text> {
+// The names of those in first place, if at least two members got to play.
+pub fn winners(db: State, user: User, series: Match) -> List<Text> {
   claim are_the_winners(result, db, series)
 
   // Nobody wins without a rival who got to play.
@@ -46,7 +46,22 @@ pub fn leaders(db: State, user: User, series: Match) -> List<Text> {
     }
   }
 
-  of_match(db, user, series).filter(row => row.place == 1).map(row => row.name)
+  rows = of_match(db, user, series)
+  leaders = rows.filter(row => row.place == 1).map(row => row.name)
+  prove are_the_leaders(leaders, db, series)
+  proof same_number_played(rows, db, series)
+  if rows.count(row => row.games_played > 0) < 2 { return [] }
+  prove every id: Text {
+    any rival in series.members { rival != id and games_of(db, series, rival) > 0 }
+  } by {
+    prove series.members.count(it => it != id and games_of(db, series, it) > 0) >= 1
+  }
+
+  prove every name in leaders {
+    any id in series.members { name_of(db, id) == name }
+  }
+
+  leaders
 }
 
 // This is empty unless that turn's game is finished.
@@ -145,10 +160,14 @@ pub spec fn is_right(rows: [Row], db: State, series: Match) -> Bool {
   }
 }
 
-// There are none unless two members have played, counting leavers. Then they're exactly the
-// remaining members with the highest average, though names may repeat.
+// There are none unless two members have played, counting leavers.
 pub spec fn are_the_winners(names: [Text], db: State, series: Match) -> Bool {
   if series.members.count(id => games_of(db, series, id) > 0) < 2 { return names.is_empty() }
+  are_the_leaders(names, db, series)
+}
+
+// They're exactly the remaining members with the highest average, though names may repeat.
+spec fn are_the_leaders(names: [Text], db: State, series: Match) -> Bool {
   every name: Text {
     names.count(it => it == name)
       == series.members.count(id => is_unbeaten(db, series, id) and name_of(db, id) == name)
@@ -178,4 +197,13 @@ proof fn same_rows_ahead(rows: [Row], row: Row, db: State, series: Match) {
 
   prove rows.count(other => is_row_ahead(other, row))
     == rows.map(it => it.id).count(other => is_ahead(db, series, other, row.id))
+}
+
+proof fn same_number_played(rows: [Row], db: State, series: Match) {
+  require is_right(rows, db, series)
+  claim rows.count(row => row.games_played > 0)
+    == series.members.count(id => games_of(db, series, id) > 0)
+
+  prove rows.count(row => row.games_played > 0)
+    == rows.map(it => it.id).count(id => games_of(db, series, id) > 0)
 }

@@ -101,6 +101,7 @@ test "a match with no finished game has no winner" {
     for seat in [bo, cy, di] { expect series.skip(seat, seat) == "" }
     expect table_of(series) == ["ann – – 0", "bo – – 0", "cy – – 0", "di – – 0"]
     expect headline(series) == "The match is over, with no winner"
+    expect not series.tab_of(ann).is_visible(only_one_played)
   })
 }
 
@@ -141,6 +142,35 @@ test "a match has no winner, on any screen, if only one member got to play" {
       expect series.first_game().tab_of(member).is_visible("The match is over, with no winner.")
       expect member.open_tab("/").texts(css(".match-result")) == ["ann, bo", "No winner"]
     }
+  })
+}
+
+test "a match of two has a winner once both have played" {
+  play(() => {
+    series = at_bos_turn_of_two()
+    finish_alone(series.start(bo), 2)
+    expect table_of(series) == ["ann 1 2.00 2 – 2", "bo 2 0.00 0 0 –"]
+    expect headline(series) == "ann won the match"
+    expect not series.tab_of(ann).is_visible(only_one_played)
+  })
+}
+
+test "a leaver who played counts as the only member who did" {
+  play(() => {
+    series = at_bos_turn_of_two()
+    expect series.leave(bo) == "" and headline(series) == "The match is over, with no winner"
+    expect series.tab_of(ann).is_visible(only_one_played)
+  })
+}
+
+test "a member can win against rivals who have all left" {
+  play(() => {
+    series = after_anns_game()
+    for seat in [bo, di] { expect series.leave(seat) == "" }
+    expect table_of(series)
+      == ["cy 1 4.00 4 4", "ann – – 0 –", "bo Left 6.00 6 6", "di Left 1.00 1 1"]
+    expect headline(series) == "cy won the match"
+    expect not series.tab_of(ann).is_visible(only_one_played)
   })
 }
 
@@ -209,9 +239,7 @@ test "averages are compared exactly, and not as they're shown" {
 
 type Total = Int where 0 <= it <= 9
 
-test "whoever remains with the best average is first, so anyone's game means a winner" (
-  members: List<(List<Total>, Bool)>,
-) {
+test "whoever remains with the best average is first" (members: List<(List<Total>, Bool)>) {
   rows = placed(members.map(((totals, has_left)) => {
     row_of(totals.sum(total => Int(total)), totals.size, has_left: has_left)
   }))

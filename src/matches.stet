@@ -80,7 +80,7 @@ pub fn progress(db: State, user: User, series: Match) -> Progress {
   match series.phase {
     :playing(code) => :playing(code, games.clerk_name(db, db.game_of_match(code)))
     :waiting(id, _) => :waiting(NextClerk { id, name: name_of(db, id), is_me: id == user.id })
-    :over(ended_at) => :over(match_table.leaders(db, user, series), ended_at)
+    :over(ended_at) => :over(match_table.winners(db, user, series), ended_at)
   }
 }
 

@@ -28,6 +28,9 @@ view MatchScreen(code: Text) at "/matches/{code}" in Shell {
   <title>"Match {@series.code} · Now Serving Whom"</title>
   <h1 class="sr-only">"The match"</h1>
   <Board caption="Match {@series.code}" text={match_progress.headline(@series.progress)}>
+    if @is_over and @series.table.count(row => row.games_played > 0) == 1 {
+      <p>"Only one member got to play."</p>
+    }
     <GoToGame progress={@series.progress}/>
     if @series.progress is :waiting(next) {
       <SkipButton key={next.id} series={@series} next={next}/>
