@@ -8,14 +8,17 @@ import ./party
 
 // `Server.FILE.NAME(…)` makes the call that the page would. A client's `send` sends it and returns
 // the result, or fails as it would on the page. `post_call` returns the whole reply.
-pub fn joined(name: Str) -> TestClient {
+pub fn joined(name: Str) -> TestClient { joined_as(name, name) }
+
+// The first name is for their email address, and the second is the one that their friends see.
+pub fn joined_as(name: Str, shown: Str) -> TestClient {
   since = checkpoint()
-  _ = post_join(name, none)
-  as_user(name).with_login(post_join(name, mailed_code(name, since)))
+  _ = post_join(name, shown, none)
+  as_user(name).with_login(post_join(name, shown, mailed_code(name, since)))
 }
 
-fn post_join(name: Str, code: Text?) -> Reply {
-  anonymous().post_call(Server.account.join(name, "{name}@example.com", "a-password", code))
+fn post_join(name: Str, shown: Str, code: Text?) -> Reply {
+  anonymous().post_call(Server.account.join(shown, "{name}@example.com", "a-password", code))
 }
 
 // Returns the code in the newest mail to them, which starts with that or with a link that ends in
@@ -61,8 +64,8 @@ test "signing in takes the right password, which its owner can change" with scen
 test "nobody joins without the code that was mailed to their address" with scenarios {
   play(() => {
     since = checkpoint()
-    _ = post_join("ann", none)
-    expect post_join("bo", mailed_code("ann", since)).contains("That code is wrong")
+    _ = post_join("ann", "ann", none)
+    expect post_join("bo", "bo", mailed_code("ann", since)).contains("That code is wrong")
     expect anonymous().send(Server.account.sign_in("bo@example.com", "a-password")) fails _
   })
 }
