@@ -1,9 +1,10 @@
 // Scenes that measure the page, so they run in Chromium.
-import test_tabs { css }
-import server/scenarios
+import test_tabs { BrowserTab, css }
+import server/scenarios { TestClient, wait }
 import ./account { joined, joined_as }
 import ./lobby
 import ./main { play }
+import ./match_party { ann, bo, cy, di, scores }
 import ./party { anns_rule }
 
 with scenarios, test_tabs
@@ -17,9 +18,103 @@ test "the way to the next game stays on the board, though its clerk has a long n
     for seat in 0..3 { game.guess(seat, anns_rule) }
     _ = maria.send(Server.lobby.open_next(game.code))
 
-    bo = game.tab_of(game.players[1])
-    bo.resize(390, 800)
-    expect bo.is_visible("Go to Maria Fernanda Rodriguez Lopez's new game")
-    expect not bo.overflows_horizontally(css("html, .board"))
+    tab = game.tab_of(game.players[1])
+    tab.resize(390, 800)
+    expect tab.is_visible("Go to Maria Fernanda Rodriguez Lopez's new game")
+    expect not tab.overflows_horizontally(css("html, .board"))
+  })
+}
+
+// ## Every screen fits, whatever the names
+
+// The longest that are allowed: one with spaces, one with nowhere to break, and a wider one still.
+const long_names: List<Text> = ["Maria Fernanda Rodriguez Lopez", "W".repeat(30), "‱".repeat(30)]
+
+fn four_friends(name: Str) -> List<TestClient> {
+  ["ann", "bo", "cy", "di"].map(friend => joined_as(friend, name))
+}
+
+// Two phones, and then the narrowest window for each of the wider layouts.
+const widths = [320, 390, 577, 769, 896]
+
+// The page, and the boxes that could cut off what's in them or scroll it sideways.
+const parts = ["html", "header", ".board", ".card", "div:has(> table)", "dialog", "button, .button"]
+
+// Checks that the tab is on the screen that has this text, and that it fits at each width.
+fn expect_to_fit(take tab: BrowserTab, text: Str) {
+  expect tab.screen().contains(text)
+  for width in widths {
+    tab.resize(width, 800)
+    shown = parts.filter(part => not tab.texts(css(part)).is_empty())
+    too_wide = shown.filter(part => tab.overflows_horizontally(css(part)))
+    expect too_wide.map(part => "{part} at {width}") == []
+  }
+
+  tab.close()
+}
+
+test "each screen of a game fits, whatever the names" {
+  set_time_limit(5m)
+  name = long_names[each(0..long_names.size)]
+  play(() => {
+    friends = four_friends(name)
+    game = party.of(friends[ann], friends[1..])
+    eve = joined_as("eve", name)
+    expect_to_fit(game.tab_of(eve), "{name} is at the window")
+    eve.send(Server.lobby.join(game.code))
+    game.clerk.send(Server.lobby.remove_player(game.code, game.id_of(3)))
+    expect_to_fit(game.tab_of(game.clerk), "Let back in")
+    expect_to_fit(game.tab_of(friends[bo]), "{name} is choosing a secret rule")
+
+    game.start()
+    expect_to_fit(game.tab_of(friends[bo]), "Waiting for you, {name}")
+    expect_to_fit(friends[bo].open_tab("/"), "{name}'s window")
+    clerks_tab = game.tab_of(game.clerk)
+    clerks_tab.click(css(".people li:first-child button"))
+    expect_to_fit(clerks_tab, "Is {name} away?")
+
+    bos_tab = game.tab_of(friends[bo])
+    game.play_six_rounds()
+    wait(5s)
+    expect_to_fit(bos_tab, "Continue")
+    expect_to_fit(game.tab_of(friends[bo]), "Name the rule")
+    for seat in 0..3 { game.guess(seat, anns_rule) }
+    next_code = friends[cy].send(Server.lobby.open_next(game.code))
+    expect_to_fit(game.tab_of(friends[bo]), "Go to {name}'s new game")
+    expect_to_fit(friends[bo].open_tab("/"), "Recent results")
+    expect_to_fit(friends[cy].open_tab("/games/{next_code}"), "Recent rules")
+    expect_to_fit(friends[bo].open_tab("/account"), "Change name")
+  })
+}
+
+test "each screen of a match fits, whatever the names" {
+  set_time_limit(5m)
+  name = long_names[each(0..long_names.size)]
+  play(() => {
+    series = match_party.begun_by(four_friends(name))
+    first = series.first_game()
+    expect_to_fit(series.tab_of(bo), "Go to {name}'s game")
+    match_party.finish(first, scores[ann])
+    expect_to_fit(series.tab_of(ann), "Skip {name}")
+    hosts_tab = series.tab_of(ann)
+    hosts_tab.click("Skip {name}")
+    expect_to_fit(hosts_tab, "Skip {name}?")
+
+    bos_tab = series.tab_of(bo)
+    bos_tab.type("First test", party.longest_first.first.label)
+    expect_to_fit(bos_tab, "in {name}'s game.")
+    expect_to_fit(series.members[cy].open_tab("/"), "It's {name}'s turn as clerk")
+    second = series.start(bo)
+    expect_to_fit(first.tab_of(series.members[cy]), "Go to {name}'s game")
+
+    match_party.finish(second, scores[bo])
+    series.play_turn(cy)
+    expect series.skip(ann, di) == ""
+    phone = series.tab_of(ann)
+    phone.resize(320, 800)
+    phone.click(css("details:first-of-type summary"))
+    expect_to_fit(phone, "Skipped by {name}")
+    expect_to_fit(first.tab_of(series.members[cy]), "won the match")
+    expect_to_fit(series.members[cy].open_tab("/"), "Recent matches")
   })
 }
