@@ -85,6 +85,7 @@
 - After a game that isn't a match's, the first to offer is the next clerk. Everyone in the old game sees an invitation until the new one starts.
 - I can be the clerk of up to 20 unfinished games, and open up to 500 in any 24 hours, counting practice games and those that I start in a match. A game has no deadline, and is kept for good.
 - A name is any text of up to 30 characters that isn't blank. It needn't be unique, and can be changed. Old games then show the new one.
+- With any name, every screen fits a window of 320 pixels or more, with no sideways scrolling and each button's whole label readable. Long names wrap, in mid-word if need be.
 - My account can make 250 calls at once and then 50 a second, and any more are refused. The queries that keep my screens up to date have the same allowance again, and wait.
 
 ### Other rules of a match
@@ -99,5 +100,6 @@
 - Someone with no such game has no place, so a match may have no winner. Nor has someone who left, whose row keeps their scores and says "Left".
 - If a match ends and just one member was a player in a finished game, its screen adds "Only one member got to play." Their row keeps its place and average, though they haven't won. That goes for matches that ended under an earlier release too.
 - On a phone, the table has one line for each member, with their place, name and average. A tap shows their sum, and their total in each finished game that they played. Once the match is over, it's above the turns.
+- In a wider window, the table has a column for each finished game. If a large match has more than there's room for, whatever the names, the table scrolls inside its card, and the page doesn't.
 - Each game that's over says where its match is now: whose turn it is, which game is under way, or who won. It tells a leaver none of that.
 - The first screen lists my unfinished matches, beginning with those where it's my turn as clerk, and the winners of the 20 that ended last. Older ones stay at their addresses.

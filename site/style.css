@@ -16,11 +16,15 @@
   --amber: #ffb733;
 }
 
-body { background: var(--wall) }
+/* A name can turn up in any text, and may be wider than a phone with no space in it. */
+body { background: var(--wall); overflow-wrap: anywhere }
 main.flow { max-width: 76rem }
 main.flow > section:not(.card) { border-top: 0; padding-top: 0 }
-h1, h2 { overflow-wrap: anywhere }
 .brand { font-family: var(--font-heading); font-size: clamp(0.85rem, 4vw, 1.1rem) }
+.own-name { max-width: 30vw; line-height: 1.1; white-space: normal }
+
+/* This is less than a data table's own minimum, so that the final scores fit beside the rule. */
+@media (width > 48rem) { table .wrap { min-width: 6.5rem } }
 
 .sign-in { width: 100%; max-width: 24rem; margin-inline: auto }
 .signed-out { visibility: hidden }
@@ -43,4 +47,4 @@ fieldset[name=code] { display: contents }
 
 .people > li { flex-wrap: nowrap; align-items: center; gap: 0.6rem }
 .people .ghost { color: var(--muted-foreground) }
-.people .name { flex: 1; min-width: 0; overflow-wrap: anywhere }
+.people .name { flex: 1; min-width: 0 }

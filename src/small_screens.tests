@@ -35,7 +35,7 @@ fn four_friends(name: Str) -> List<TestClient> {
 }
 
 // Two phones, and then the narrowest window for each of the wider layouts.
-const widths = [320, 390, 577, 769, 896]
+const widths = [320, 390, 577, 769, 896, 1152]
 
 // The page, and the boxes that could cut off what's in them or scroll it sideways.
 const parts = ["html", "header", ".board", ".card", "div:has(> table)", "dialog", "button, .button"]

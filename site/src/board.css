@@ -13,6 +13,10 @@
 
 .board > :global(*) { margin: 0 }
 .board :global(h1) { font-size: 1.25rem }
+.board :global(.row) { justify-content: center }
+
+/* These buttons' labels can have a name in them. */
+.board :global(:is(button, .button)) { max-width: 100%; padding-block: 0.2rem; white-space: normal }
 
 .caption, .display { margin-inline: auto; font-family: var(--font-ticket); font-weight: 700 }
 .caption { color: #ff8a70; font-size: 0.85rem; letter-spacing: 0.25em; text-transform: uppercase }
@@ -21,6 +25,5 @@
   color: var(--amber);
   font-size: clamp(1.5rem, 6.5vw, 2.75rem);
   line-height: 1.25;
-  overflow-wrap: anywhere;
   text-shadow: 0 0 0.5em #ff980099;
 }

@@ -29,7 +29,7 @@
   writing-mode: vertical-rl;
 }
 
-.about { display: grid; gap: 0.15rem; padding: 0.8rem 1rem; overflow-wrap: anywhere }
+.about { display: grid; gap: 0.15rem; padding: 0.8rem 1rem }
 .about strong { font: 700 1.1rem var(--font-heading) }
 .about small { color: inherit }
 .row-link { font-family: var(--font-ticket) }

@@ -54,7 +54,7 @@ pub view PastGames(games: List<PastGame>) {
   live columns = [
     column("code", "Game", sortable: false),
     column("ended_at", "Ended"),
-    column("clerk", "Clerk"),
+    column("clerk", "Clerk", cell_class: "wrap"),
     column("winners", "Winner", cell_class: "wrap"),
     column("my_total", "Your score"),
   ]

@@ -31,7 +31,7 @@ pub view Shell(children: view()) in Layout {
       <div class="row end">
         <a class="button ghost" href="/account" aria-label="Your account">
           <Avatar name={@name}/>
-          <span class="wide-only">{@name}</span>
+          <span class="own-name wide-only">{@name}</span>
         </a>
         <button
           class="ghost icon"

@@ -78,7 +78,7 @@ view FinalScores(standings: List<Standing>, answer: Rule) {
 
   live columns = [
     column("name", "Player", sortable: false, cell_class: "wrap"),
-    column("guess", "Guess", has_data: false),
+    column("guess", "Guess", cell_class: "wrap", has_data: false),
     column("points", "Middles", sortable: false),
     column("bonus", "Bonus", sortable: false),
     column("total", "Total", sortable: false),

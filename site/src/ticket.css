@@ -30,9 +30,9 @@
 }
 
 .face { display: grid; flex: 1; place-content: center start; justify-items: start; min-width: 4.5rem; padding: 0.5rem 0.6rem }
-.word { font: 700 1rem / 1.4 var(--font-ticket); overflow-wrap: anywhere }
+.word { font: 700 1rem / 1.4 var(--font-ticket) }
 .owner, .reading { font-size: 0.8rem; line-height: 1.35 }
-.owner { max-width: 10rem; overflow-wrap: anywhere }
+.owner { max-width: 10rem }
 .reading { margin-top: 0.2rem; padding: 0.05rem 0.35rem; border-radius: 0.25rem; background: #fff9 }
 
 /* On a phone, a queue reads from top to bottom, so that its middle is plain to see. */
