@@ -5,7 +5,7 @@ import ./account { joined, joined_as }
 import ./lobby
 import ./main { play }
 import ./match_party { ann, bo, cy, di, scores }
-import ./party { anns_rule }
+import ./party { Party, anns_rule }
 
 with scenarios, test_tabs
 
@@ -116,5 +116,42 @@ test "each screen of a match fits, whatever the names" {
     expect_to_fit(phone, "Skipped by {name}")
     expect_to_fit(first.tab_of(series.members[cy]), "won the match")
     expect_to_fit(series.members[cy].open_tab("/"), "Recent matches")
+  })
+}
+
+// ## The results open at the top
+
+fn phone_of(game: Party, person: TestClient) -> BrowserTab {
+  tab = game.tab_of(person)
+  tab.resize(390, 800)
+  tab
+}
+
+// How far the board's top is below the window's.
+fn board_top(tab: BrowserTab) -> F64 { tab.bounding_box(css(".board")).y }
+
+fn scroll_to_the_foot(tab: BrowserTab) {
+  tab.scroll_by(css(".board"), 0.0, 10_000.0)
+  wait(1s)
+  expect board_top(tab) < -100.0
+}
+
+test "a player at the foot of the guessing sees the winner, and is then left where they scroll to" {
+  play(() => {
+    game = party.started(["bo", "cy", "di"])
+    game.play_six_rounds()
+    tab = phone_of(game, game.players[0])
+    at_the_top = board_top(tab)
+    tab.click("Hand in my guess")
+    scroll_to_the_foot(tab)
+    for seat in 1..3 { game.guess(seat, anns_rule) }
+    wait(2s)
+    expect tab.texts(css(".display")) == ["di"] and board_top(tab) == at_the_top
+
+    scroll_to_the_foot(tab)
+    scrolled_to = board_top(tab)
+    _ = game.players[1].send(Server.lobby.open_next(game.code))
+    wait(2s)
+    expect tab.is_visible("Go to cy's new game") and board_top(tab) == scrolled_to
   })
 }
