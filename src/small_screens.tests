@@ -155,3 +155,68 @@ test "a player at the foot of the guessing sees the winner, and is then left whe
     expect tab.is_visible("Go to cy's new game") and board_top(tab) == scrolled_to
   })
 }
+
+type Ending =
+  | room_called_off
+  | round_called_off
+  | own_call_off
+  | own_step_away
+  | last_guess_while_hidden
+  | last_guess_while_offline
+
+// Plays up to the moment before that ending.
+fn play_until(ending: Ending, game: Party) {
+  if ending is :room_called_off { return }
+  game.start()
+  if ending is :round_called_off | :own_call_off { return game.hand_in("fig banana pear") }
+  game.play_six_rounds()
+  for seat in 1..3 { game.guess(seat, anns_rule) }
+}
+
+fn end_by(ending: Ending, game: Party, tab: BrowserTab) {
+  match ending {
+    :room_called_off | :round_called_off => match_party.call_off(game)
+    :own_call_off => for label in ["Call off this game", "Call it off"] { tab.click(label) }
+    :own_step_away => for label in ["Step away", "Go on without me"] { tab.click(label) }
+    :last_guess_while_hidden => {
+      tab.hide()
+      game.guess(0, anns_rule)
+      wait(1m)
+      tab.show()
+    }
+    :last_guess_while_offline => {
+      tab.set_network(:offline)
+      game.guess(0, anns_rule)
+      wait(5s)
+      tab.set_network(:ok)
+    }
+  }
+}
+
+test "however a game ends while it's open, its results are at the top" {
+  set_time_limit(5m)
+  (ending, is_match) = (Ending.all[each(0..Ending.all.size)], each(false, true))
+  play(() => {
+    game = party.of(joined("ann"), ["bo", "cy", "di"].map(name => joined(name)), is_match: is_match)
+    play_until(ending, game)
+    tab = phone_of(game, if ending is :own_call_off { game.clerk } else { game.players[0] })
+    at_the_top = board_top(tab)
+    scroll_to_the_foot(tab)
+    end_by(ending, game, tab)
+    wait(30s)
+    expect tab.is_visible("ann was the clerk.") and board_top(tab) == at_the_top
+  })
+}
+
+test "going back to the results of a game that was already over finds them as they were left" {
+  play(() => {
+    game = party.finished()
+    tab = phone_of(game, game.players[0])
+    scroll_to_the_foot(tab)
+    scrolled_to = board_top(tab)
+    tab.click("Your account")
+    tab.back()
+    wait(2s)
+    expect board_top(tab) == scrolled_to
+  })
+}
