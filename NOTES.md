@@ -78,6 +78,7 @@
 - A removal is for that game only. Until it starts, its screen says "The clerk removed you from this game.", and not that they're invited, and then the game is hidden as from any stranger. "Let back in" only allows them to join again.
 - Players with the same total share their place, so a game can have several winners.
 - A game that's called off has no winner. Its rule is shown, but the tickets and guesses that were still hidden never are.
+- If a game is finished or called off while I have it open, its results open at the top. That happens once, so later changes don't move my screen, and nor does going back to them.
 - In a practice game the app is the clerk, with a random rule and four walk-ins. Each person has one under way at a time, and nobody else can join it.
 - What I cross out on the menu stays in my browser until the game is over, even if I sign out. It doesn't limit my guess.
 - My browser keeps a rule that I'm building, with its walk-ins, or a guess that I haven't handed in. Signing out erases those.

@@ -8,6 +8,15 @@ import ./waiting_room { InvitationCard, WaitingRoom }
 
 view GameScreen(code: Text) at "/games/{code}" in Shell {
   live visit = await Server.games.visit(codes.tidy(code))
+  live is_over = @visit is :inside(game) and game.stage.is_over()
+  var was_over_when_opened = @is_over
+
+  // The results take the game's place at the same address, so the browser wouldn't scroll by itself.
+  task show_the_verdict {
+    run while @is_over and not @was_over_when_opened
+
+    Window.scroll("html", 0, 0)
+  }
 
   <title>"Game {codes.tidy(code)} · Now Serving Whom"</title>
   match @visit {
