@@ -203,6 +203,33 @@ test "a link still works after a messaging app has added to it" with test_tabs {
   })
 }
 
+test "a code joins with a # or a ? in it, but part of one doesn't" with test_tabs {
+  play(() => {
+    (code, bo) = (gathered([]).code, joined("bo").open_tab("/"))
+    (front, back) = (code[..3], code[3..])
+    for typed in ["#{code[..5]}", "#"] {
+      bo.visit("/")
+      bo.type("Game code", typed)
+      bo.click("Join")
+      expect bo.has_text(css("form"), "There's no game to join with that code.")
+    }
+
+    spellings: List<Text> = [
+      "#{code}",
+      "{front}#{back}",
+      "{front}?{back}",
+      "# {front}-{back}?".lower_ascii(),
+      "https://app.example/games/{code}?from=chat#top",
+    ]
+    for typed in spellings {
+      bo.type("Game code", typed)
+      bo.click("Join")
+      expect bo.address() == "/games/{code}"
+      bo.click("Leave")
+    }
+  })
+}
+
 test "a game's address can be typed in lower case" with test_tabs {
   play(() => {
     bo = joined("bo").open_tab("/games/{gathered([]).code.lower_ascii()}")
