@@ -9,6 +9,7 @@
 - A visitor can only create an account, sign in or reset a password. Nobody is in charge of the site.
 - Anyone who is signed in can open a game, and is its clerk.
 - Whoever has a game's code can see its clerk's name, how many have joined and whether it's a match's, and can join unless they were removed, until it starts. They see nothing else of it unless they're in it.
+- A code's case, spaces and punctuation never matter.
 - Only the clerk starts a game, removes someone else from its waiting room or lets them back in.
 - No player marks another away or calls a game off before its round or its guessing has been open for 48 hours. The clerk can do both at any time.
 - After 48 hours, a player who has handed theirs in can mark a missing player away, and can call the game off if every other player is away. They get no early sight of the rule.
@@ -73,7 +74,7 @@
 - A player's "Mark away" and "Call off this game" appear only when they can be used. An open screen gets them as the 48 hours end, or at the latest when it's next opened.
 - A ticket that I handed in before stepping away is still called, and handing in another brings me back. If everyone is away and nothing has been handed in, the game waits.
 - The screen says that a round needs a second player's ticket while just one is in, and before that if fewer than two players are here. An away dialog only offers to go on if two other players are here.
-- A code has six characters, since friends read it aloud. Its case, spaces and punctuation don't matter, and a pasted link will do for one.
+- A code has six characters, since friends read it aloud. A pasted link will do for one, and whatever follows a "?" or "#" after the whole code is left out.
 - Someone who left a waiting room by choice can join it again. Removing someone who isn't in the line changes nothing.
 - A removal is for that game only. Until it starts, its screen says "The clerk removed you from this game.", and not that they're invited, and then the game is hidden as from any stranger. "Let back in" only allows them to join again.
 - Players with the same total share their place, so a game can have several winners.

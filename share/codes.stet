@@ -9,7 +9,14 @@ pub const alphabet = "BCDFGHJKMNPQRSTVWXZ2346789"
 pub fn tidy(typed: Str) -> Text {
   capitals = typed.upper_ascii()
   from_code = capitals.cut_text("/GAMES/").1 else capitals
-  from_code.cut('#').0.cut('?').0.bytes.filter(c => c is 'A'..='Z' | '0'..='9').utf8_lossy()
+  var code = ""
+  for c in from_code.bytes {
+    // After a whole code, these begin the rest of a link. Before that, they're just punctuation.
+    if c is '#' | '?' and code.size >= length { break }
+    if c is 'A'..='Z' | '0'..='9' { code.push(c) }
+  }
+
+  code
 }
 
 expect tidy(" bcd 234 ") == "BCD234"
