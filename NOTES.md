@@ -1,7 +1,7 @@
 # Notes
 
 ## Open questions
-- "Recent rules" was asked to have my five latest games "as clerk or as player", but only the clerk sees a rule until its game is over. The secret wins: a game that I'm still playing in isn't listed, gives no hint, and takes none of the five places. Should it have a line that says its rule is still secret?
+- Every screen is to fit with no sideways scrolling, but a match's table has a column for each finished game. On a screen wider than a phone, five or more can need more room than there is, whatever the names. The table then scrolls inside its card, and the page doesn't. Should it turn into the phone's lines instead?
 
 ## Rules that always hold
 
@@ -66,7 +66,7 @@
 - If someone has joined since the clerk pressed Start, it's refused, and the chosen rule and walk-ins stay on the screen. If someone has only left, it goes ahead.
 - On a phone, the clerk's waiting room has the line above the rule and Start.
 - Wherever I build a rule as clerk, "Recent rules" has those of my five latest games, newest first by when each was opened. Each line names the clerk, gives both tests and links to the game. With none, there's no list.
-- That list counts single games, a match's games and called-off games, even if I was away, and may have a rule twice. It leaves out practice games, those that never started or started without me, and those whose rule is still a secret from me.
+- That list counts single games, a match's games and called-off games, even if I was away, and may have a rule twice. It leaves out practice games, those that never started or started without me, and those that I'm still playing in, whose rule is a secret from me.
 - The hint names the newest listed game with my whole rule, or failing that, the newest with my first test as its first. If I was its clerk, it says "your own game". The rule that's first offered is random, and gets a hint like any other.
 - The clerk can add up to four walk-ins to each round. Their words are drawn at random as it's called. They take places in the queue, but earn nothing, so a round may have no scorer.
 - I can step away, or the clerk can mark me away, with no grace period. "All are in" leaves me out until I come back. That goes for the guesses too, so I can lose my bonus.
@@ -87,7 +87,7 @@
 - After a game that isn't a match's, the first to offer is the next clerk. Everyone in the old game sees an invitation until the new one starts.
 - I can be the clerk of up to 20 unfinished games, and open up to 500 in any 24 hours, counting practice games and those that I start in a match. A game has no deadline, and is kept for good.
 - A name is any text of up to 30 characters that isn't blank. It needn't be unique, and can be changed. Old games then show the new one.
-- With any name, every screen fits a window of 320 pixels or more, with no sideways scrolling and each button's whole label readable. Long names wrap, in mid-word if need be.
+- With any name, every screen fits a window of 320 pixels or more, with no sideways scrolling and each button's whole label readable, apart from the large table in the open question. Long names wrap, in mid-word if need be, except on a phone's closed line of a match's table, which cuts them short.
 - My account can make 250 calls at once and then 50 a second, and any more are refused. The queries that keep my screens up to date have the same allowance again, and wait.
 
 ### Other rules of a match
@@ -102,6 +102,5 @@
 - Someone with no such game has no place, so a match may have no winner. Nor has someone who left, whose row keeps their scores and says "Left".
 - If a match ends and just one member was a player in a finished game, its screen adds "Only one member got to play." Their row keeps its place and average, though they haven't won. That goes for matches that ended under an earlier release too.
 - On a phone, the table has one line for each member, with their place, name and average. A tap shows their sum, and their total in each finished game that they played. Once the match is over, it's above the turns.
-- In a wider window, the table has a column for each finished game. If a large match has more than there's room for, whatever the names, the table scrolls inside its card, and the page doesn't.
 - Each game that's over says where its match is now: whose turn it is, which game is under way, or who won. It tells a leaver none of that.
 - The first screen lists my unfinished matches, beginning with those where it's my turn as clerk, and the winners of the 20 that ended last. Older ones stay at their addresses.

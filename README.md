@@ -10,7 +10,7 @@ Friends join by a code or a link, and play on their own screens, together or ove
     stet prove          # proves the claims
     stet test --scripts # runs the tests, and then tries the built server
 
-These need Node 22.15 or later, and the scripts need Python 3 and Chromium. The built server starts with no settings, but nobody can sign up until it can send mail (below), or has SMTP=log to print it.
+These need Node 22.15 or later. The tests need Chromium too, and the scripts Python 3. The built server starts with no settings, but nobody can sign up until it can send mail (below), or has SMTP=log to print it.
 
 ## What's proved, and what's only tested
 
@@ -20,7 +20,7 @@ Below, "all are in" means that nobody is missing but players who are away. A rou
 
 **Proved for every change that the server can make** (src/state.stet, src/fair_play.stet, src/validity.stet):
 - A game has up to 12 players, and none of them twice. It starts with a rule, a player and two tickets a round.
-- After the start, its clerk, rule, players and number of walk-ins never change.
+- After the start, its clerk, rule, players and chosen number of walk-ins never change.
 - A player hands in only their own ticket, for the open round, and only their own guess, before the answer is shown.
 - A round is called as soon as all its tickets are in, and a game is finished as soon as all its guesses are. Neither happens sooner.
 - In a game of two or more players, each round that's called has tickets from two different players.
@@ -47,7 +47,7 @@ Below, "all are in" means that nobody is missing but players who are away. A rou
 - A result on the first screen has the right total for its game, and names exactly the players with the highest total (src/my_games.stet).
 - Someone who isn't in a game is sent only an invitation, which says whether they were removed. Once it starts, they're refused.
 - Passing, skipping and leaving a match are accepted exactly when the rules allow. A later game is started only by the member whose turn it is, with the rule that they chose (src/match_turns.stet). That their start is accepted, within their limits, is only tested.
-- A match's screen is sent to exactly its remaining members (src/matches.stet). Its table counts each of the match's finished games once, and nothing else, and has each member's totals, sum, number of games and place, by exact averages. Its winners are exactly the remaining members with the highest average (src/match_table.stet). That a game's screen and the first screen name the same winners is only tested. So are the average's two decimals, and the list of turns.
+- A match's screen is sent to exactly its remaining members (src/matches.stet). Its table counts each of the match's finished games once, and nothing else, and has each member's totals, sum, number of games and place, by exact averages. It names no winner unless at least two members, counting leavers, were players in a finished game. Its winners are then exactly the remaining members with the highest average (src/match_table.stet). That a game's screen and the first screen name the same winners is only tested. So are "Only one member got to play", the average's two decimals, and the list of turns.
 - Someone is sent at most five recent rules. Each is its game's own rule, with its clerk's name, and they were that clerk, or a player in a game that's now over (src/recent_rules.stet). That they're the latest five that count, newest first, is only tested.
 - A hint is chosen exactly when a listed rule has the chosen first test. It's about the whole rule exactly when that's listed, and names the first line that matches (site/src/repeat_hint.stet). The rest is only tested: that it follows the list and the choice on the screen, its wording, that it's shown, and that it never stops a start.
 - What someone is sent about a game or a match is the same whatever the secrets are (src/secrecy.stet). That covers its screen, its time left, the lists, the recent rules and every refusal, even in a practice game or one that's called off. The secrets are:
@@ -57,9 +57,9 @@ Below, "all are in" means that nobody is missing but players who are away. A rou
 - That proof leaves out how long a reply takes, and the code of a newly opened game. It also leaves out the calls about accounts, but the compiler checks that they never look inside a secret (src/routes.stet).
 - Starting, handing in, guessing, going away and calling off copy no secret to where others can see it, except by calling a round. That the other calls copy none is only tested. The calling order is meant to be a clue to the rule, and it isn't proved that the choice of walk-ins' words gives no other.
 
-**Checked on every save, but not proved:** that a round has its game's number of walk-ins, that identical words are called in the order that their players joined, that a clerk isn't also a player, that the guesses come after exactly six rounds, that a match has up to 13 members and none of them twice, that nobody opens more than 500 games in a day, and that nobody sets another's name.
+**Checked on every save, but not proved:** that a match that began with three or more tickets a round never calls fewer, that a round has its game's number of walk-ins or one more if it would otherwise have two tickets in such a match, that identical words are called in the order that their players joined, that a clerk isn't also a player, that the guesses come after exactly six rounds, that a match has up to 13 members and none of them twice, that nobody opens more than 500 games in a day, and that nobody sets another's name.
 
-**Only tested:** the limits on calls and on open games, that leaving and opening a game and opening a match work, the clerk's list of who was removed, when a player's or a member's buttons appear, the walk-ins' words, that each label on the menu names the right test, accounts and email addresses, which games and matches are listed and in what order, lost replies, races, crashes and restarts, and all that the page shows or keeps in the browser.
+**Only tested:** the limits on calls and on open games, that leaving and opening a game and opening a match work, the clerk's list of who was removed, when a player's or a member's buttons appear, the walk-ins' words, reading a typed code, that each label on the menu names the right test, accounts and email addresses, which games and matches are listed and in what order, lost replies, races, crashes and restarts, and all that the page shows or keeps in the browser. That every screen fits with the longest names, and that the results open at the top, are measured in Chromium (src/small_screens.tests).
 
 ## Finding your way
 - share/ has the menu, the calling order and the scoring, which both sides use.
