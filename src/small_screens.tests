@@ -108,14 +108,18 @@ test "each screen of a match fits, whatever the names" {
     expect_to_fit(first.tab_of(series.members[cy]), "Go to {name}'s game")
 
     match_party.finish(second, scores[bo])
-    series.play_turn(cy)
-    expect series.skip(ann, di) == ""
+    for seat in [cy, di] { series.play_turn(seat) }
     phone = series.tab_of(ann)
     phone.resize(320, 800)
     phone.click(css("details:first-of-type summary"))
-    expect_to_fit(phone, "Skipped by {name}")
+    expect_to_fit(phone, "won the match")
     expect_to_fit(first.tab_of(series.members[cy]), "won the match")
     expect_to_fit(series.members[cy].open_tab("/"), "Recent matches")
+
+    another = match_party.begun_by(series.members)
+    match_party.call_off(another.first_game())
+    expect another.skip(ann, bo) == ""
+    expect_to_fit(another.tab_of(ann), "Skipped by {name}")
   })
 }
 

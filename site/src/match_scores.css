@@ -1,7 +1,7 @@
 .figure { font-family: var(--font-ticket) }
 
 /* After the first four columns, each is headed by a clerk's name. */
-.card :global(th:nth-child(n + 5)) { min-width: 5.5rem; white-space: normal }
+.card :global(th:nth-child(n + 5)) { min-width: 5.25rem; white-space: normal }
 
 .cells { display: grid; grid-template-columns: 2.5rem minmax(0, 1fr) auto 1.125rem; gap: 0.6rem; align-items: center }
 .labels { padding-bottom: 0.25rem; color: var(--muted-foreground); font-size: 0.85rem }
