@@ -11,7 +11,7 @@ view GameScreen(code: Text) at "/games/{code}" in Shell {
   live is_over = @visit is :inside(game) and game.stage.is_over()
   var was_over_when_opened = @is_over
 
-  // The results take the game's place at the same address, so the browser wouldn't scroll by itself.
+  // The results replace the game at the same address, so the browser wouldn't scroll by itself.
   task show_the_verdict {
     run while @is_over and not @was_over_when_opened
 
