@@ -28,7 +28,7 @@ test "a ticket is still called if its player steps away, and their next one brin
   play(() => {
     game = started(["bo", "cy"])
     game.hand_in("fig")
-    game.players[0].send(Server.absence.set_away(game.code, true))
+    game.step_away(0)
     game.hand_in("- pear")
     expect game.seen_by(game.clerk).rounds[0].calls.size == 2
     game.hand_in("kiwi")
@@ -39,7 +39,7 @@ test "a ticket is still called if its player steps away, and their next one brin
 test "a game waits if everyone is away" {
   play(() => {
     game = started(["bo", "cy"])
-    for player in game.players { player.send(Server.absence.set_away(game.code, true)) }
+    for seat in 0..game.players.size { game.step_away(seat) }
     expect game.seen_by(game.clerk).round == 1
   })
 }
@@ -50,7 +50,7 @@ test "the first one back can't play a round alone" with test_tabs {
   play(() => {
     game = gathered(["bo", "cy", "di"])
     game.start(rule: longest_first)
-    for player in game.players { player.send(Server.absence.set_away(game.code, true)) }
+    for seat in 0..game.players.size { game.step_away(seat) }
     for word in ["fig", "oak"] {
       game.hand_in(word)
       expect game.calls().is_empty() and game.seen_by(game.clerk).players[0].points == 0
@@ -75,7 +75,7 @@ test "walk-ins don't stand in for a second player, unless the game has just one"
     game = gathered(["bo", "cy"])
     game.start(rule: longest_first, walk_ins: 2)
     game.hand_in("fig")
-    game.clerk.send(Server.absence.mark_away(game.code, 1, game.id_of(1)))
+    game.mark_away(1)
     expect game.calls().is_empty()
     game.hand_in("- pear")
     expect game.seen_by(game.clerk).rounds.map(it => it.calls.size) == [4]
@@ -102,7 +102,7 @@ test "a player who is away at the end keeps their points, and gets no bonus" wit
 test "nobody is marked away by a player, or from a screen that's out of date" {
   play(() => {
     game = started(["bo", "cy"])
-    marking_bo = Server.absence.mark_away(game.code, 1, game.id_of(0))
+    marking_bo = game.marking_away(0)
     expect refusal(game.players[1], marking_bo) == "Only the clerk can do that."
     for chosen in ["fig", "- pear"] {
       game.hand_in(chosen)
@@ -172,9 +172,7 @@ test "an away dialog only promises to go on if the others then can" with test_ta
   play(() => {
     game = gathered(["bo", "cy", "di", "ed"][..others + 1])
     game.start(walk_ins: 2)
-    for seat in 1..=others_away {
-      game.players[seat].send(Server.absence.set_away(game.code, true))
-    }
+    for seat in 1..=others_away { game.step_away(seat) }
 
     tab = game.tab_of(if is_by_clerk { game.clerk } else { game.players[0] })
     tab.click(if is_by_clerk { "Mark bo away" } else { "Step away" })

@@ -1,7 +1,6 @@
 import server/access_test { Customer }
 import server/scenarios { anonymous }
 import server/two_worlds
-import ./absence
 import ./account { joined }
 import ./main { play }
 import ./party { anns_rule, gathered, started }
@@ -35,7 +34,7 @@ fn set_up_users(name: Str) -> Customer {
   early = party.of(user, friends)
   early.start()
   early.hand_in("quince")
-  user.send(Server.absence.mark_away(early.code, 1, early.id_of(2)))
+  early.mark_away(2)
 
   late = party.of(user, friends)
   late.start()
@@ -45,13 +44,13 @@ fn set_up_users(name: Str) -> Customer {
   over = party.of(user, friends)
   over.start()
   over.hand_in("fig pear kiwi")
-  user.send(Server.absence.call_off(over.code))
+  over.call_off()
 
   // The user has started their game in one match and passed in another, which is now over. A third
   // awaits them.
   [taken, passed, _] = List.filled_by(3, _ => {
     series = match_party.begun_by([friends[0], user, friends[1]])
-    match_party.call_off(series.first_game())
+    series.first_game().call_off()
     series
   }) else panic("there are three")
 
@@ -81,7 +80,7 @@ test "nothing tells a match's host the rule of another's game" with scenarios {
   set_time_limit(5m)
   two_worlds.run(play, worlds => {
     series = match_party.begun()
-    match_party.call_off(series.first_game())
+    series.first_game().call_off()
     bo = series.members[1]
     _ = worlds.secretly_either(
       owner: bo,

@@ -2,7 +2,6 @@
 import tasks
 import test_tabs { css }
 import server/scenarios { wait }
-import ./absence
 import ./account { joined }
 import ./main { play }
 import ./match_party { Score, after_anns_game, ann, begun, begun_by, bo, cy, di, guess_for }
@@ -24,10 +23,6 @@ fn play_six_rounds(game: Party) {
   for letter in "abcdef".chars { game.hand_in("{letter} {letter}a") }
 }
 
-fn set_away(game: Party, seat: Int, is_away: Bool) {
-  game.players[seat].send(Server.absence.set_away(game.code, is_away))
-}
-
 const second_of_three = "Aim for the middle: ticket 2 of 3 earns a point."
 
 test "free points don't decide a match once someone has left, or is away" {
@@ -38,7 +33,7 @@ test "free points don't decide a match once someone has left, or is away" {
     if has_left { expect series.leave(di) == "" }
     for seat in [bo, cy] {
       game = series.start(seat)
-      if not has_left { set_away(game, 2, true) }
+      if not has_left { game.step_away(2) }
       play_six_rounds(game)
       guess_for(game, 0, 0)
       guess_for(game, 1, 3)
@@ -72,16 +67,16 @@ test "the extra walk-in is for one round alone, and doesn't stand in for a secon
     game.hand_in("a aa aaa")
 
     game.hand_in("b ba")
-    game.clerk.send(Server.absence.mark_away(game.code, 2, game.id_of(2)))
+    game.mark_away(2)
 
-    set_away(game, 2, false)
+    game.come_back(2)
     game.hand_in("c ca caa")
 
     game.hand_in("- - daa")
-    set_away(game, 2, true)
+    game.step_away(2)
     game.hand_in("d da")
 
-    set_away(game, 1, true)
+    game.step_away(1)
     game.hand_in("e")
     expect queues(game) == ["di cy* bo", "walk-in cy* bo", "di cy* bo", "di cy* bo"]
     expect game.tab_of(game.clerk).is_visible("This round needs a second player's ticket.")
@@ -128,7 +123,7 @@ test "a round gains a walk-in just if it has two tickets, in a match that began 
 
       // One more player is away in each round, for as long as a round can be called.
       for here in reverse min(2, players)..=players {
-        if here < players { set_away(game, here, true) }
+        if here < players { game.step_away(here) }
         game.hand_in(List.filled(here, "a".repeat(here)).join(" "))
         fewest = if is_match and players + walk_ins >= 3 { 3 } else { 2 }
         expect game.seen_by(clerk).rounds.last()?.calls.size == max(here + walk_ins, fewest)
@@ -141,7 +136,7 @@ test "someone who left the match but plays on is told of the extra walk-in too" 
   play(() => {
     series = begun()
     expect series.leave(bo) == ""
-    set_away(series.first_game(), 2, true)
+    series.first_game().step_away(2)
     expect series.first_game().tab_of(series.members[bo]).is_visible(second_of_three)
   })
 }
@@ -152,7 +147,7 @@ test "a round whose last two moves come at once is called once, with three ticke
     game.hand_in("a")
     simulate(only: [], () => {
       _ = tasks.map_index(2, i => {
-        if i == 0 { game.hand_in("- aa") } else { set_away(game, 2, true) }
+        if i == 0 { game.hand_in("- aa") } else { game.step_away(2) }
       })
     })
 

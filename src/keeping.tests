@@ -2,7 +2,6 @@
 import test_tabs { BrowserTab, css, open_tab }
 import server/scenarios { wait }
 import ../share/menu { Test }
-import ./absence
 import ./account { sign_in_by_form }
 import ./main { play }
 import ./party { Party, anns_rule, gathered, started }
@@ -137,7 +136,7 @@ test "the browser forgets a game's choices once it has shown the results" {
     game = gathered(["bo", "cy", "di"])
     tab = at_work_on(:guess_and_notes, game)
     expect places_that_mention(game.code, tab) == 2
-    game.clerk.send(Server.absence.call_off(game.code))
+    game.call_off()
     wait(2s)
     expect places_that_mention(game.code, tab) == 0
   })

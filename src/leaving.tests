@@ -4,7 +4,7 @@ import test_tabs { css }
 import server/scenarios { wait }
 import ./games
 import ./main { play }
-import ./match_party { after_anns_game, ann, begun, bo, call_off, cy, di, players_of, scores }
+import ./match_party { after_anns_game, ann, begun, bo, cy, di, scores }
 import ./matches
 import ./party
 
@@ -22,7 +22,7 @@ test "a leaver plays out their game, loses their turn and sees no more of the ma
     expect series.next_clerk() == "cy" and series.start_refusal(bo) == not_in_it
 
     second = series.start(cy)
-    expect players_of(second) == "ann di"
+    expect second.line() == "ann di"
     shown = first.seen_by(leaver)
     expect shown.standings[0].name == "bo" and shown.standings[0].total == 6
     expect shown.my_match is none and series.leave(bo) == not_in_it
@@ -35,7 +35,7 @@ test "a host who leaves is still their game's clerk, but then nobody has a host'
   play(() => {
     series = begun()
     expect series.leave(ann) == "" and series.next_clerk(seat: bo) is none
-    call_off(series.first_game())
+    series.first_game().call_off()
     expect series.skip(cy, bo).starts_with("Only the host") and not series.seen_by(bo).is_host
     expect series.skip(ann, bo) == not_in_it
     wait(48h)
@@ -46,7 +46,7 @@ test "a host who leaves is still their game's clerk, but then nobody has a host'
 test "a turn's 48 hours begin again if its member leaves, and not if another does" {
   play(() => {
     series = begun(walk_ins: 1)
-    call_off(series.first_game())
+    series.first_game().call_off()
     wait(47h)
     expect series.leave(bo) == ""
     wait(47h)
@@ -62,7 +62,7 @@ test "a match ends once too few remain for a game, counting its walk-ins" {
     series = begun(walk_ins: walk_ins)
     for seat in [bo, di, ann][..leavers] { expect series.leave(seat) == "" }
     expect series.seen_by(cy).progress is :playing(_, _)
-    call_off(series.first_game())
+    series.first_game().call_off()
     can_go_on = leavers == 1 or (leavers == 2 and walk_ins > 0)
     expect series.start_refusal(cy) == if can_go_on { "" } else { "This match is over." }
   })
@@ -92,7 +92,7 @@ test "someone who leaves as a game starts is either in it or not, and can open i
     :playing(code, _) = series.seen_by(ann).progress else panic("it hasn't started")
     game = party.Party { code, clerk: series.members[bo], players: [] }
     can_open_it = series.members[di].post_call(Server.games.visit(code)).status() == 200
-    expect players_of(game) == if can_open_it { "ann cy di" } else { "ann cy" }
+    expect game.line() == if can_open_it { "ann cy di" } else { "ann cy" }
   })
 }
 

@@ -135,7 +135,7 @@ test "a next game isn't opened before the end, or by a stranger" {
     game = started(["bo", "cy"])
     opening = Server.lobby.open_next(game.code)
     expect game.clerk.send(opening) fails e and e.message == "This game isn't over yet."
-    game.clerk.send(Server.absence.call_off(game.code))
+    game.call_off()
     expect joined("mal").send(opening) fails e and e.kind is :not_found
   })
 }
@@ -167,7 +167,7 @@ test "an account can open 500 games in a day, and no more by any route" {
     (mal, bo) = (joined("mal"), joined("bo"))
     party.practice_to_the_end(mal)
     series = match_party.begun_by([bo, mal], walk_ins: 1)
-    match_party.call_off(series.first_game())
+    series.first_game().call_off()
     var code = ""
     for _ in 1..500 {
       wait(100ms)  // to stay within the limit on calls
@@ -248,10 +248,6 @@ test "someone who was removed can't come straight back" {
   })
 }
 
-fn line(game: Party) -> Text {
-  game.seen_by(game.clerk).players.map(it => it.name).join(" ")
-}
-
 test "a removal lasts until the clerk undoes it, and only they see it" with test_tabs {
   play(() => {
     game = gathered(["bo", "cy", "eve"])
@@ -279,10 +275,10 @@ test "a removal lasts until the clerk undoes it, and only they see it" with test
     expect ann.texts(css(".removed .name")) == ["eve"]
     ann.click("Let back in eve")
     wait(2s)
-    expect line(game) == "bo cy" and not ann.is_visible("Removed")
+    expect game.line() == "bo cy" and not ann.is_visible("Removed")
     expect eves_tab.is_visible("You're invited to game")
     eves_tab.click("Join the line")
-    expect line(game) == "bo cy eve"
+    expect game.line() == "bo cy eve"
   })
 }
 
@@ -301,7 +297,7 @@ test "a removal is for one person who is in the line, and for one game" with tes
     eve.type("Game code", game.code)
     eve.click("Join")
     expect eve.has_text(css("form"), removed_notice)
-    expect line(party.of(game.clerk, [game.players[2]])) == "eve"
+    expect party.of(game.clerk, [game.players[2]]).line() == "eve"
   })
 }
 
@@ -325,7 +321,7 @@ test "a game doesn't start with someone who joined while Start was on its way" w
     wait(2s)
     ann.click("Lock the rule and start")
     shown = game.seen_by(game.clerk)
-    expect line(game) == "bo cy" and shown.rule == party.longest_first and shown.walk_ins == 2
+    expect game.line() == "bo cy" and shown.rule == party.longest_first and shown.walk_ins == 2
 
     for label in ["Call off this game", "Call it off", "Be the next clerk"] { ann.click(label) }
     for player in game.players {
@@ -357,7 +353,7 @@ test "of a join and a start that arrive at once, just one is accepted" {
       _ = tasks.map_index(2, i => refusal(racers[i].0, racers[i].1))
     })
 
-    expect line(game)
+    expect game.line()
       == if game.seen_by(game.clerk).stage is :lobby { "bo cy eve" } else { "bo cy" }
   })
 }

@@ -2,7 +2,7 @@
 import test_tabs { css }
 import server/scenarios { wait }
 import ./main { play }
-import ./match_party { after_anns_game, ann, begun, bo, call_off, cy }
+import ./match_party { after_anns_game, ann, begun, bo, cy }
 import ./party { anns_rule }
 
 with scenarios, test_tabs
@@ -41,7 +41,7 @@ test "a game that's over leads the next clerk to their rule, and the others to t
 test "only the next clerk builds a rule, with the line in sight and no choice of walk-ins" {
   play(() => {
     series = begun(walk_ins: 2)
-    call_off(series.first_game())
+    series.first_game().call_off()
     (bos_tab, cys_tab) = (series.tab_of(bo), series.tab_of(cy))
     expect bos_tab.texts(css(".line")) == ["In line: ann, cy, di, and 2 walk-ins"]
     expect not bos_tab.is_visible("3 walk-ins") and not cys_tab.is_visible("Build your secret rule")

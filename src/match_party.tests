@@ -3,7 +3,6 @@ import calls { ExportCall }
 import test_tabs { BrowserTab }
 import server/scenarios { TestClient }
 import ../share/terms { WalkIns }
-import ./absence
 import ./account { joined }
 import ./match_turns
 import ./matches { MatchView }
@@ -51,8 +50,7 @@ pub fn MatchParty.play_turn(self, seat: Int) { finish(@start(seat), scores[seat]
 
 // Returns what they're told when they start their game, or "" if it works.
 pub fn MatchParty.start_refusal(self, seat: Int) -> Text {
-  _ = @members[seat].send(@starting()) catch error { return Text(error.message) }
-  ""
+  party.refusal(@members[seat], @starting())
 }
 
 // The call that skips the member in this seat, or passes if they make it.
@@ -81,12 +79,6 @@ pub fn MatchParty.next_clerk(self, seat: Int = ann) -> Text? {
 
 pub fn MatchParty.tab_of(self, seat: Int) -> BrowserTab {
   @members[seat].open_tab("/matches/{@code}")
-}
-
-pub fn call_off(game: Party) { game.clerk.send(Server.absence.call_off(game.code)) }
-
-pub fn players_of(game: Party) -> Text {
-  game.seen_by(game.clerk).players.map(player => player.name).join(" ")
 }
 
 // ## Playing a game to a given result

@@ -1,12 +1,9 @@
 // Each line of a table here is a name, a place, an average, a sum and then each game's total.
 import test_tabs { BrowserTab, css }
 import server/scenarios { kill, wait }
-import ./absence
 import ./account { joined }
 import ./main { play }
-import ./match_party {
-  MatchParty, after_anns_game, ann, begun, begun_by, bo, call_off, cy, di, scores,
-}
+import ./match_party { MatchParty, after_anns_game, ann, begun, begun_by, bo, cy, di, scores }
 import ./party { Party }
 
 with scenarios, test_tabs
@@ -62,7 +59,7 @@ test "a game doesn't count while it's under way, or once it's called off" {
     for seat in 0..2 { match_party.guess_for(second, seat, 3) }
     after_one: List<Text> = ["bo 1 6.00 6 6", "cy 2 4.00 4 4", "di 3 1.00 1 1", "ann – – 0 –"]
     expect table_of(series) == after_one
-    call_off(second)
+    second.call_off()
     expect table_of(series) == after_one and series.next_clerk() == "cy"
     expect series.start_refusal(bo) == "It isn't your turn to start a game."
   })
@@ -83,7 +80,7 @@ test "a game counts in the average of a player who was away for all of it" {
   play(() => {
     series = after_anns_game()
     second = series.start(bo)
-    series.members[di].send(Server.absence.set_away(second.code, true))
+    second.step_away(2)  // Di
 
     // The walk-in's word is longer than these, so Cy has each middle.
     for letter in "abcdef".chars { second.hand_in("{letter} {letter}a") }
@@ -97,7 +94,7 @@ test "a match with no finished game has no winner" {
   play(() => {
     series = begun()
     match_party.play_rounds(series.first_game(), scores[ann], 1)
-    call_off(series.first_game())
+    series.first_game().call_off()
     for seat in [bo, cy, di] { expect series.skip(seat, seat) == "" }
     expect table_of(series) == ["ann – – 0", "bo – – 0", "cy – – 0", "di – – 0"]
     expect headline(series) == "The match is over, with no winner"
@@ -132,7 +129,7 @@ test "a match has no winner, on any screen, if only one member got to play" {
     match lost_turn {
       :passed => expect series.skip(bo, bo) == ""
       :skipped => expect series.skip(ann, bo) == ""
-      :called_off => call_off(series.start(bo))
+      :called_off => series.start(bo).call_off()
     }
 
     expect table_of(series) == ["bo 1 0.00 0 0", "ann – – 0 –"]

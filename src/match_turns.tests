@@ -4,7 +4,7 @@ import ./absence
 import ./account { joined }
 import ./games
 import ./main { play }
-import ./match_party { MatchParty, after_anns_game, ann, begun, bo, call_off, cy, di, players_of }
+import ./match_party { MatchParty, after_anns_game, ann, begun, bo, cy, di }
 import ./matches
 import ./my_games
 import ./party { longest_first, refusal }
@@ -20,7 +20,7 @@ test "each member is the clerk once, in joining order, and the others play witho
     var game = series.first_game()
     for (seat, players) in [(bo, "ann cy di"), (cy, "ann bo di"), (di, "ann bo cy")] {
       expect series.start_refusal(seat) == not_your_turn
-      call_off(game)
+      game.call_off()
       kill()
       scenarios.start([])
       for other in 0..4 {
@@ -28,11 +28,11 @@ test "each member is the clerk once, in joining order, and the others play witho
       }
 
       game = series.start(seat)
-      expect players_of(game) == players
+      expect game.line() == players
     }
 
     expect series.seen_by(ann).progress == :playing(game.code, "di")
-    call_off(game)
+    game.call_off()
     for seat in 0..4 { expect series.start_refusal(seat) == it_is_over }
   })
 }
@@ -44,7 +44,7 @@ test "a game that's finished by marking its last player away moves the match on 
     game.play_six_rounds()
     for seat in 0..2 { game.guess(seat, longest_first) }
     expect series.next_clerk() is none
-    game.clerk.send(Server.absence.mark_away(game.code, 7, game.id_of(2)))
+    game.mark_away(2)
     expect series.next_clerk() == "bo"
   })
 }
@@ -56,8 +56,8 @@ fn after_a_false_start() -> MatchParty {
   first = party.of(friends[ann], friends[1..], is_match: true)
   first.clerk.send(Server.lobby.remove_player(first.code, first.id_of(3)))
   first.start(walk_ins: 2)
-  first.clerk.send(Server.absence.mark_away(first.code, 1, first.id_of(2)))
-  call_off(first)
+  first.mark_away(2)
+  first.call_off()
   MatchParty { code: first.code, members: friends }
 }
 
@@ -71,7 +71,7 @@ test "two starts at once make one game, with the first game's walk-ins and nobod
       series.members[ann].send(Server.my_games.current()) else panic("there isn't just one")
     players = [ann, cy, di].map(seat => series.members[seat])
     game = party.Party { code: listed.code, clerk: series.members[bo], players }
-    expect players_of(game) == "ann cy di"
+    expect game.line() == "ann cy di"
     expect not game.seen_by(game.clerk).players.any(player => player.is_away)
     game.hand_in("fig pear kiwi")
     expect game.seen_by(game.clerk).rounds[0].calls.size == 5

@@ -1,7 +1,6 @@
 import random
 import test_tabs { css }
 import server/scenarios { TestClient, wait }
-import ./absence
 import ./account { joined }
 import ./game { Round }
 import ./main { play }
@@ -23,7 +22,7 @@ test "the games that wait for a player are listed first, and nobody else's are l
     expect cy.texts(css(".step")) == ["Waiting to start", "Round 2 of 6"]
     expect game.clerk.open_tab("/").texts(css(".step")) == ["Round 2 of 6"]
     expect not joined("mal").open_tab("/").is_visible("Your games")
-    game.players[0].send(Server.absence.set_away(game.code, true))
+    game.step_away(0)
     wait(2s)
     expect bo.texts(css(".step")) == ["Waiting to start", "Round 2 of 6"]
   })
@@ -36,7 +35,7 @@ test "results are listed newest first, without the games that never had a round"
     (abandoned, unplayed) = (party.of(game.clerk, game.players), party.of(game.clerk, game.players))
     abandoned.start()
     abandoned.hand_in("fig pear kiwi")
-    for code in [abandoned.code, unplayed.code] { game.clerk.send(Server.absence.call_off(code)) }
+    for it in [abandoned, unplayed] { it.call_off() }
     di = game.players[2].open_tab("/")
     expect di.texts(css(".result")) == ["ann", "Called off", "–", "ann", "bo & cy", "3"]
     expect not di.is_visible("Your games")
@@ -110,9 +109,9 @@ type Ending = last_guess | stepping_away | marking_away | calling_off
 fn end_by(ending: Ending, game: Party) {
   match ending {
     :last_guess => game.guess(2, party.anns_rule)
-    :stepping_away => game.players[2].send(Server.absence.set_away(game.code, true))
-    :marking_away => game.clerk.send(Server.absence.mark_away(game.code, 7, game.id_of(2)))
-    :calling_off => game.clerk.send(Server.absence.call_off(game.code))
+    :stepping_away => game.step_away(2)
+    :marking_away => game.mark_away(2)
+    :calling_off => game.call_off()
   }
 }
 

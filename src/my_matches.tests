@@ -2,7 +2,7 @@ import test_tabs { css }
 import server/scenarios { kill, wait }
 import ./account { joined }
 import ./main { play }
-import ./match_party { after_anns_game, ann, begun_by, bo, call_off, cy, di }
+import ./match_party { after_anns_game, ann, begun_by, bo, cy, di }
 
 with scenarios, test_tabs
 
@@ -37,7 +37,7 @@ test "the matches that wait for someone are listed first" {
   play(() => {
     friends = ["ann", "bo", "cy"].map(name => joined(name))
     matches = List.filled_by(3, _ => begun_by(friends))
-    call_off(matches[each(0..3)].first_game())
+    matches[each(0..3)].first_game().call_off()
     expect friends[bo].open_tab("/").texts(headlines)
       == ["It's your turn as clerk", "ann's game is under way", "ann's game is under way"]
   })
@@ -63,7 +63,7 @@ test "the 20 matches that ended last are listed, whenever they began" {
     begun = List.filled_by(21, _ => {
       wait(1m)
       series = begun_by(friends, walk_ins: 1)
-      call_off(series.first_game())
+      series.first_game().call_off()
       series
     })
 

@@ -4,7 +4,6 @@ import server/scenarios { wait }
 import ../share/words
 import ./main { play }
 import ./party { anns_rule, finished, gathered, started }
-import ./absence
 
 with scenarios, test_tabs
 
@@ -194,13 +193,13 @@ test "a player is told which places score, leaving out anyone who is away" {
     game.start(walk_ins: 2)
     bo = game.tab_of(game.players[0])
     expect bo.is_visible("Aim for the middle: ticket 3 of 5 earns a point.")
-    game.players[1].send(Server.absence.set_away(game.code, true))
+    game.step_away(1)
     wait(2s)
     expect bo.is_visible("Aim for the middle: ticket 2 or 3 of 4 earns a point.")
     expect not bo.screen().contains("a second player")
 
     // The round will wait for one of them.
-    game.players[2].send(Server.absence.set_away(game.code, true))
+    game.step_away(2)
     wait(2s)
     expect bo.is_visible("Aim for the middle: ticket 2 or 3 of 4 earns a point.")
     expect bo.is_visible("This round needs a second player's ticket.")

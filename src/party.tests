@@ -1,9 +1,11 @@
-// Helpers for scenes in which Ann is the clerk, and her friends play.
+// Helpers for scenes in which Ann is the clerk, and her friends play. A player's seat is their
+// place in `players`.
 import calls { ExportCall }
 import test_tabs { BrowserTab }
 import server/scenarios { TestClient }
 import ../share/menu { Rule }
 import ../share/terms { WalkIns }
+import ./absence
 import ./account { joined }
 import ./games { GameView }
 import ./lobby
@@ -11,6 +13,8 @@ import ./practice
 import ./turns
 
 pub data Party { code: Text, clerk: TestClient, players: List<TestClient> }
+
+// ## Starting
 
 // Ann opens a game, and these friends join it.
 pub fn gathered(names: [Str]) -> Party { of(joined("ann"), names.map(name => joined(name))) }
@@ -41,6 +45,8 @@ pub fn Party.start(self, rule: Rule = anns_rule, walk_ins: WalkIns = 0) {
 pub fn Party.starting(self, rule: Rule, walk_ins: WalkIns = 0) -> ExportCall<()> {
   Server.lobby.start(@code, @seen_by(@clerk).players.map(it => it.id), rule, walk_ins: walk_ins)
 }
+
+// ## Playing
 
 // Hands in a word for each player in turn. A dash skips that player.
 pub fn Party.hand_in(self, words: Str) {
@@ -87,9 +93,36 @@ pub fn practice_to_the_end(player: TestClient) {
   player.send(Server.turns.guess(code, anns_rule))
 }
 
+// ## Going away
+
+pub fn Party.step_away(self, seat: Int) {
+  @players[seat].send(Server.absence.set_away(@code, true))
+}
+
+pub fn Party.come_back(self, seat: Int) {
+  @players[seat].send(Server.absence.set_away(@code, false))
+}
+
+pub fn Party.mark_away(self, seat: Int) { @clerk.send(@marking_away(seat)) }
+
+// The call that a screen would make now.
+pub fn Party.marking_away(self, seat: Int) -> ExportCall<()> {
+  shown = @seen_by(@clerk)
+  Server.absence.mark_away(@code, shown.round, shown.players[seat].id)
+}
+
+pub fn Party.call_off(self) { @clerk.send(Server.absence.call_off(@code)) }
+
+// ## Looking at a game
+
 pub fn Party.seen_by(self, person: TestClient) -> GameView {
   :inside(shown) = person.send(Server.games.visit(@code)) else panic("they aren't in the game")
   copy shown
+}
+
+// The players' names, in the order that they joined.
+pub fn Party.line(self) -> Text {
+  @seen_by(@clerk).players.map(player => player.name).join(" ")
 }
 
 // Each round's words, in the order that they were called.
@@ -102,7 +135,7 @@ pub fn Party.id_of(self, seat: Int) -> Text { copy @seen_by(@clerk).players[seat
 pub fn Party.tab_of(self, person: TestClient) -> BrowserTab { person.open_tab("/games/{@code}") }
 
 // Returns what the person is told when they make this call, or "" if it works.
-pub fn refusal(person: TestClient, call: ExportCall<()>) -> Text {
-  person.send(call) catch error { return Text(error.message) }
+pub fn refusal<T: Owned>(person: TestClient, call: ExportCall<T>) -> Text {
+  _ = person.send(call) catch error { return Text(error.message) }
   ""
 }

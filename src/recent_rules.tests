@@ -6,7 +6,7 @@ import ../share/terms { Stage }
 import ./account { joined }
 import ./game { Game, Round }
 import ./main { play }
-import ./match_party { call_off }
+import ./match_party
 import ./party { Party, anns_rule, longest_first }
 
 with scenarios
@@ -45,7 +45,7 @@ test "a player's list has a game only once it's over, and its clerk's has it fro
     line = RecentRule { code: game.code, clerk: "bo", is_mine: false, rule: longest_first }
     expect bo.send(Server.recent_rules.list()) == [RecentRule { ..line, is_mine: true }]
     expect listed_codes(ann).is_empty()
-    if is_finished { play_to_the_end(game) } else { call_off(game) }
+    if is_finished { play_to_the_end(game) } else { game.call_off() }
     expect ann.send(Server.recent_rules.list()) == [line]
     expect listed_codes(joined("mal")).is_empty()
   })
@@ -57,8 +57,8 @@ test "secret rules and called-off waiting rooms take none of the five places" {
     over = List.filled_by(6, _ => finished_by(bo, [ann], longest_first).code)
     for _ in 0..6 {
       _ = started_by(bo, [ann], anns_rule)
-      call_off(party.of(bo, [ann]))
-      call_off(party.of(ann, [bo]))
+      party.of(bo, [ann]).call_off()
+      party.of(ann, [bo]).call_off()
     }
 
     expect listed_codes(ann) == over[1..].reversed()
@@ -72,10 +72,10 @@ test "someone who left a match has the games that started with them, and no late
   play(() => {
     series = match_party.begun()
     expect series.leave(match_party.di) == ""
-    call_off(series.first_game())
+    series.first_game().call_off()
     wait(1m)
     second = series.start(match_party.bo)
-    call_off(second)
+    second.call_off()
     expect listed_codes(series.members[match_party.di]) == [series.code]
     expect listed_codes(series.members[match_party.cy]) == [second.code, series.code]
   })

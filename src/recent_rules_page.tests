@@ -6,7 +6,7 @@ import ../share/menu { Rule, Test }
 import ./account { joined }
 import ./lobby
 import ./main { play }
-import ./match_party { after_anns_game, call_off }
+import ./match_party { after_anns_game }
 import ./match_turns
 import ./party { Party, anns_rule, longest_first }
 import ./recent_rules { finished_by, play_to_the_end, rule_of, started_by }
@@ -116,9 +116,9 @@ test "a game called off in round 1 is listed, but none that never started or sta
     (ann, bo, cy, di) = (joined("ann"), joined("bo"), joined("cy"), joined("di"))
     firsts: [Test] = [:longest, :shortest, :most_vowels, :fewest_vowels, :first_a_to_z]
     for first in firsts { _ = finished_by(di, [ann], rule_of(first, :most_tall)) }
-    call_off(started_by(bo, [ann], rule_of(:most_repeats, :longest)))
+    started_by(bo, [ann], rule_of(:most_repeats, :longest)).call_off()
     wait(1m)
-    call_off(party.of(ann, [bo]))
+    party.of(ann, [bo]).call_off()
     cys = party.of(cy, [ann, bo])
     cy.send(Server.lobby.remove_player(cys.code, cys.id_of(0)))
     cys.start(walk_ins: 1)

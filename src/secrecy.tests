@@ -46,7 +46,7 @@ test "nothing tells a word that was still hidden when its game was called off" w
       () => bo.post_call(Server.turns.hand_in(game.code, 2, "fig")),
       () => bo.post_call(Server.turns.hand_in(game.code, 2, "banana")),
     )
-    game.clerk.send(Server.absence.call_off(game.code))
+    game.call_off()
     for outsider in [game.clerk, cy] { probe(outsider, game.code, 2, game.id_of(0)) }
   })
 }
@@ -63,7 +63,7 @@ test "nothing tells a guess that was still hidden when its game was called off" 
       () => bo.post_call(Server.turns.guess(game.code, anns_rule)),
       () => bo.post_call(Server.turns.guess(game.code, other_rule)),
     )
-    game.clerk.send(Server.absence.call_off(game.code))
+    game.call_off()
     for outsider in [game.clerk, cy] { probe(outsider, game.code, 7, game.id_of(0)) }
   })
 }

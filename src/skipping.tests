@@ -4,7 +4,7 @@ import test_tabs { css }
 import server/scenarios { wait }
 import ./account { joined }
 import ./main { play }
-import ./match_party { after_anns_game, ann, begun, bo, call_off, cy, di, players_of }
+import ./match_party { after_anns_game, ann, begun, bo, cy, di }
 import ./party { refusal }
 
 with scenarios
@@ -27,7 +27,7 @@ test "any member skips a turn once it has waited 48 hours, and two who do so ski
 
     expect series.next_clerk() == "cy" and series.skip(di, cy) == too_soon
     expect series.start_refusal(bo) == "It isn't your turn to start a game."
-    expect players_of(series.start(cy)) == "ann bo di"
+    expect series.start(cy).line() == "ann bo di"
   })
 }
 
@@ -35,11 +35,11 @@ test "not even the host skips a turn that has started, has gone or has yet to co
   play(() => {
     series = begun()
     expect series.skip(ann, bo) == moved_on
-    call_off(series.first_game())
+    series.first_game().call_off()
     expect series.skip(ann, cy) == moved_on and series.skip(cy, cy) == moved_on
     second = series.start(bo)
     expect series.skip(ann, bo) == moved_on and series.skip(bo, bo) == moved_on
-    call_off(second)
+    second.call_off()
     expect series.skip(ann, bo) == moved_on and series.next_clerk() == "cy"
   })
 }

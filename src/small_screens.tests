@@ -117,7 +117,7 @@ test "each screen of a match fits, whatever the names" {
     expect_to_fit(series.members[cy].open_tab("/"), "Recent matches")
 
     another = match_party.begun_by(series.members)
-    match_party.call_off(another.first_game())
+    another.first_game().call_off()
     expect another.skip(ann, bo) == ""
     expect_to_fit(another.tab_of(ann), "Skipped by {name}")
   })
@@ -179,7 +179,7 @@ fn play_until(ending: Ending, game: Party) {
 
 fn end_by(ending: Ending, game: Party, tab: BrowserTab) {
   match ending {
-    :room_called_off | :round_called_off => match_party.call_off(game)
+    :room_called_off | :round_called_off => game.call_off()
     :own_call_off => for label in ["Call off this game", "Call it off"] { tab.click(label) }
     :own_step_away => for label in ["Step away", "Go on without me"] { tab.click(label) }
     :last_guess_while_hidden => {

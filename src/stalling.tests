@@ -14,7 +14,7 @@ with scenarios
 
 const clerks_only = "Only the clerk can do that."
 
-fn started(names: [Str]) -> Party {
+fn started_after_a_wait(names: [Str]) -> Party {
   game = gathered(names)
   wait(5h)  // The time in the waiting room doesn't count.
   game.start(rule: longest_first)
@@ -23,13 +23,12 @@ fn started(names: [Str]) -> Party {
 
 // Returns what the player in `seat` is told when they mark another away, or "" if it works.
 fn marking(game: Party, seat: Int, other_seat: Int) -> Text {
-  round = game.seen_by(game.clerk).round
-  refusal(game.players[seat], Server.absence.mark_away(game.code, round, game.id_of(other_seat)))
+  refusal(game.players[seat], game.marking_away(other_seat))
 }
 
 test "a player goes on without another 48 hours after the latest call, and no sooner" {
   play(() => {
-    game = started(["bo", "cy", "di"])
+    game = started_after_a_wait(["bo", "cy", "di"])
     wait(10h)
     game.hand_in("fig pear kiwi")
     game.hand_in("plum mango")
@@ -44,7 +43,7 @@ test "a player goes on without another 48 hours after the latest call, and no so
 
 test "only a player who has guessed stops the game waiting for a guess" {
   play(() => {
-    game = started(["bo", "cy", "di"])
+    game = started_after_a_wait(["bo", "cy", "di"])
     wait(10h)
     game.play_six_rounds()
     game.guess(0, longest_first)
@@ -62,7 +61,7 @@ test "only a player who has guessed stops the game waiting for a guess" {
 
 test "a player who is left alone calls the game off, and sees the rule no sooner" {
   play(() => {
-    game = started(["bo", "cy"])
+    game = started_after_a_wait(["bo", "cy"])
     (bo, calling_off) = (game.players[0], Server.absence.call_off(game.code))
     game.hand_in("fig")
     kill()
@@ -88,10 +87,10 @@ test "a player who is left alone calls the game off, and sees the rule no sooner
 
 test "two players who mark a third away as she hands in make one round" {
   play(() => {
-    game = started(["bo", "cy", "di"])
+    game = started_after_a_wait(["bo", "cy", "di"])
     game.hand_in("fig mango")
     wait(48h)
-    marking_di = Server.absence.mark_away(game.code, 1, game.id_of(2))
+    marking_di = game.marking_away(2)
     moves = [marking_di, marking_di, Server.turns.hand_in(game.code, 1, "pear")]
     simulate(only: [], () => {
       _ = tasks.map_index(3, seat => refusal(game.players[seat], moves[seat]))
@@ -113,7 +112,7 @@ test "a game that was saved with no time for its round counts from when it was o
 
 test "a player's button appears at 48 hours, and goes once the round is called" with test_tabs {
   play(() => {
-    game = started(["bo", "cy", "di"])
+    game = started_after_a_wait(["bo", "cy", "di"])
     wait(10h)
     game.hand_in("fig pear kiwi")
     game.hand_in("plum mango")
@@ -135,7 +134,7 @@ test "a player's button appears at 48 hours, and goes once the round is called" 
 
 test "the button still appears if the device was offline as the 48 hours ended" with test_tabs {
   play(() => {
-    game = started(["bo", "cy"])
+    game = started_after_a_wait(["bo", "cy"])
     game.hand_in("fig")
     wait(47h + 59m)
     bo = game.tab_of(game.players[0])
@@ -149,7 +148,7 @@ test "the button still appears if the device was offline as the 48 hours ended" 
 
 test "a player who is left alone ends the game from their screen" with test_tabs {
   play(() => {
-    game = started(["bo", "cy"])
+    game = started_after_a_wait(["bo", "cy"])
     game.hand_in("fig")
     wait(48h)
     bo = game.tab_of(game.players[0])
@@ -169,16 +168,13 @@ test "a player has each button just when the server would accept it" with test_t
   (is_guessing, is_overdue, has_handed_in, others_away) =
     (each(false, true), each(false, true), each(false, true), each(0..=2))
   play(() => {
-    game = started(["bo", "cy", "di"])
+    game = started_after_a_wait(["bo", "cy", "di"])
     if is_guessing { game.play_six_rounds() }
     if has_handed_in {
       if is_guessing { game.guess(0, anns_rule) } else { game.hand_in("fig") }
     }
 
-    for other in game.players[1..1 + others_away] {
-      other.send(Server.absence.set_away(game.code, true))
-    }
-
+    for seat in 1..=others_away { game.step_away(seat) }
     wait(if is_overdue { 48h } else { 47h + 59m })
     bo = game.tab_of(game.players[0])
     (offers_marking, offers_the_end) =
