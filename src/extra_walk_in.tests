@@ -4,7 +4,7 @@ import test_tabs { css }
 import server/scenarios { wait }
 import ./account { joined }
 import ./main { play }
-import ./match_party { Score, after_anns_game, ann, begun, begun_by, bo, cy, di, guess_for }
+import ./match_party { Score, after_anns_game, ann, begun, begun_by, bo, cy, di }
 import ./party { Party, longest_first }
 
 with scenarios, test_tabs
@@ -19,9 +19,7 @@ fn queues(game: Party) -> List<Text> {
 }
 
 // For the first two players. Any walk-in's word is longer than theirs, so it's called before them.
-fn play_six_rounds(game: Party) {
-  for letter in "abcdef".chars { game.hand_in("{letter} {letter}a") }
-}
+const two_short_words = "_ _a"
 
 const second_of_three = "Aim for the middle: ticket 2 of 3 earns a point."
 
@@ -34,9 +32,9 @@ test "free points don't decide a match once someone has left, or is away" {
     for seat in [bo, cy] {
       game = series.start(seat)
       if not has_left { game.step_away(2) }
-      play_six_rounds(game)
-      guess_for(game, 0, 0)
-      guess_for(game, 1, 3)
+      game.play_six_rounds_of(two_short_words)
+      game.guess_for(0, 0)
+      game.guess_for(1, 3)
     }
 
     if not has_left { expect series.skip(di, di) == "" }
@@ -54,9 +52,9 @@ test "once a member has left, the screens count a walk-in, and each later round 
       expect series.tab_of(seat).texts(css(".line")) == ["In line: ann, {other}, and 1 walk-in"]
       game = series.start(seat)
       expect game.tab_of(series.members[ann]).is_visible(second_of_three)
-      play_six_rounds(game)
+      game.play_six_rounds_of(two_short_words)
       expect queues(game) == List.filled(6, "walk-in {other}* ann")
-      for player in 0..2 { guess_for(game, player, 0) }
+      for player in 0..2 { game.guess_for(player, 0) }
     }
   })
 }
@@ -86,13 +84,13 @@ test "the extra walk-in is for one round alone, and doesn't stand in for a secon
 test "a lone player in a match that began with one walk-in has two" {
   play(() => {
     series = begun_by(["ann", "bo", "cy"].map(name => joined(name)), walk_ins: 1)
-    play_six_rounds(series.first_game())
-    for seat in 0..2 { guess_for(series.first_game(), seat, 0) }
+    series.first_game().play_six_rounds_of(two_short_words)
+    for seat in 0..2 { series.first_game().guess_for(seat, 0) }
     expect series.leave(cy) == ""
     expect series.tab_of(bo).texts(css(".line")) == ["In line: ann, and 2 walk-ins"]
     game = series.start(bo)
     expect game.tab_of(series.members[ann]).is_visible(second_of_three)
-    for letter in "abcdef".chars { game.hand_in("{letter}") }
+    game.play_six_rounds_of("_")
     expect queues(game) == List.filled(6, "walk-in walk-in* ann")
   })
 }
@@ -104,9 +102,9 @@ test "a match that began with two tickets keeps to two, which both score" {
       game = if seat == ann { series.first_game() } else { series.start(seat) }
       expect game.tab_of(game.players[0])
         .is_visible("Aim for the middle: ticket 1 or 2 of 2 earns a point.")
-      play_six_rounds(game)
+      game.play_six_rounds_of(two_short_words)
       expect queues(game) == List<Text>.filled(6, queue)
-      for player in 0..2 { guess_for(game, player, 0) }
+      for player in 0..2 { game.guess_for(player, 0) }
     }
   })
 }

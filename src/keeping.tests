@@ -123,7 +123,7 @@ test "a slow game's notes outlast those of many quicker ones" {
         for choice in Test.all { tab.click("Cross out {choice.label}") }
       }
 
-      party.practice_to_the_end(game.players[0])
+      party.practicing(game.players[0]).play_to_the_end()
     }
 
     tab.visit("/games/{game.code}")

@@ -165,7 +165,7 @@ test "an account can open 500 games in a day, and no more by any route" {
   set_time_limit(5m)
   play(() => {
     (mal, bo) = (joined("mal"), joined("bo"))
-    party.practice_to_the_end(mal)
+    party.practicing(mal).play_to_the_end()
     series = match_party.begun_by([bo, mal], walk_ins: 1)
     series.first_game().call_off()
     var code = ""

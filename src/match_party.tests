@@ -97,7 +97,7 @@ pub const scores: List<List<Score>> = [
 
 pub fn finish(game: Party, wanted: [Score]) {
   play_rounds(game, wanted, 6)
-  for seat, it in wanted { guess_for(game, seat, it.bonus) }
+  for seat, it in wanted { game.guess_for(seat, it.bonus) }
 }
 
 // Plays on until that many rounds have been called. The word with four letters is the middle one.
@@ -109,12 +109,4 @@ pub fn play_rounds(game: Party, wanted: [Score], last_round: Int) {
     words.insert(scorers[round], "{letter}ale")
     game.hand_in(words.join(" "))
   }
-}
-
-pub fn guess_for(game: Party, seat: Int, bonus: Int) {
-  game.guess(seat, match bonus {
-    3 => longest_first
-    2 => longest_first.with_second(:most_vowels)
-    else => longest_first.with_first(:shortest)
-  })
 }

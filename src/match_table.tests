@@ -56,7 +56,7 @@ test "a game doesn't count while it's under way, or once it's called off" {
     series = after_anns_game()
     second = series.start(bo)
     match_party.play_rounds(second, scores[bo], 6)
-    for seat in 0..2 { match_party.guess_for(second, seat, 3) }
+    for seat in 0..2 { second.guess_for(seat, 3) }
     after_one: List<Text> = ["bo 1 6.00 6 6", "cy 2 4.00 4 4", "di 3 1.00 1 1", "ann – – 0 –"]
     expect table_of(series) == after_one
     second.call_off()
@@ -83,8 +83,8 @@ test "a game counts in the average of a player who was away for all of it" {
     second.step_away(2)  // Di
 
     // The walk-in's word is longer than these, so Cy has each middle.
-    for letter in "abcdef".chars { second.hand_in("{letter} {letter}a") }
-    for seat in 0..2 { match_party.guess_for(second, seat, 0) }
+    second.play_six_rounds_of("_ _a")
+    for seat in 0..2 { second.guess_for(seat, 0) }
     expect table_of(series)
       == ["bo 1 6.00 6 6 –", "cy 2 5.00 10 4 6", "di 3 0.50 1 1 0", "ann 4 0.00 0 – 0"]
   })
@@ -115,8 +115,8 @@ fn at_bos_turn_of_two() -> MatchParty {
 
 // A word of one letter is called after every walk-in's, so the bonus is all that they score.
 fn finish_alone(game: Party, bonus: Int) {
-  for letter in "abcdef".chars { game.hand_in("{letter}") }
-  match_party.guess_for(game, 0, bonus)
+  game.play_six_rounds_of("_")
+  game.guess_for(0, bonus)
 }
 
 type LostTurn = passed | skipped | called_off

@@ -50,7 +50,7 @@ test "a long game's result is listed, however many quicker ones were played mean
     slow.play_six_rounds()
     for _ in 0..20 {
       wait(10m)
-      party.practice_to_the_end(slow.players[0])
+      party.practicing(slow.players[0]).play_to_the_end()
     }
 
     wait(10m)
@@ -59,23 +59,14 @@ test "a long game's result is listed, however many quicker ones were played mean
   })
 }
 
-// Bo's word is always the middle one, and Cy's and Di's are on either side of it.
-fn with_six_middles_for_bo() -> Party {
-  game = party.gathered(["bo", "cy", "di"])
-  game.start(rule: party.longest_first)
-  for letter in "abcdef".chars { game.hand_in("{letter}ale {letter}an {letter}ound") }
-
-  game
-}
-
 fn listed_winners(person: TestClient) -> Text { copy person.open_tab("/").texts(css(".result"))[1] }
 
 test "a result lists the winner, and not the runner-up" {
   play(() => {
-    game = with_six_middles_for_bo()
-    game.guess(0, party.longest_first.with_first(:shortest))
-    game.guess(1, party.longest_first)
-    game.guess(2, party.longest_first.with_second(:most_vowels))
+    game = party.gathered(["bo", "cy", "di"])
+    game.start(rule: party.longest_first)
+    game.play_six_rounds_of("_ale _an _ound")  // Bo's word is always the middle one.
+    for seat, bonus in [0, 3, 2] { game.guess_for(seat, bonus) }
     expect game.seen_by(game.clerk).standings.map(it => "{it.name} {it.total}")
       == ["bo 6", "cy 3", "di 2"]
     for person in game.players + [game.clerk] { expect listed_winners(person) == "bo" }

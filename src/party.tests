@@ -46,11 +46,18 @@ pub fn Party.starting(self, rule: Rule, walk_ins: WalkIns = 0) -> ExportCall<()>
   Server.lobby.start(@code, @seen_by(@clerk).players.map(it => it.id), rule, walk_ins: walk_ins)
 }
 
+// Starts their practice game, or finds the one that's under way. Nobody can call as the app, so
+// `clerk` is the player too.
+pub fn practicing(player: TestClient) -> Party {
+  Party { code: player.send(Server.practice.start()), clerk: player, players: [player] }
+}
+
 // ## Playing
 
 // Hands in a word for each player in turn. A dash skips that player.
-pub fn Party.hand_in(self, words: Str) {
-  round = @seen_by(@clerk).rounds.size + 1
+pub fn Party.hand_in(self, words: Str) { @hand_in_for(@seen_by(@clerk).round, words) }
+
+fn Party.hand_in_for(self, round: Int, words: Str) {
   for seat, word in words.words().list() {
     if word != "-" {
       @players[seat].send(Server.turns.hand_in(@code, round, word))
@@ -69,8 +76,29 @@ pub fn Party.play_six_rounds(self) {
   @hand_in("orange corn peach")
 }
 
+// Plays all six rounds with these words. Each "_" stands for a in round 1, b in round 2 and so on,
+// since no word can be called twice.
+pub fn Party.play_six_rounds_of(self, words: Str) {
+  for i in 0..6 { @hand_in_for(i + 1, words.replace("_", "abcdef"[i..i + 1])) }
+}
+
 pub fn Party.guess(self, seat: Int, rule: Rule) {
   @players[seat].send(Server.turns.guess(@code, rule))
+}
+
+// Makes a guess that earns this bonus, if the game's rule is `longest_first`.
+pub fn Party.guess_for(self, seat: Int, bonus: Int) {
+  @guess(seat, match bonus {
+    3 => longest_first
+    2 => longest_first.with_second(:most_vowels)
+    else => longest_first.with_first(:shortest)
+  })
+}
+
+// No walk-in has any of these words, so none is refused as already called.
+pub fn Party.play_to_the_end(self) {
+  @play_six_rounds_of("x_ ".repeat(@players.size))
+  for seat in 0..@players.size { @guess(seat, anns_rule) }
 }
 
 // Bo names the whole rule, Cy its first test and Di its second, so their totals are 4, 4 and 3.
@@ -81,16 +109,6 @@ pub fn finished() -> Party {
   game.guess(1, anns_rule.with_second(:longest))
   game.guess(2, anns_rule.with_first(:fewest_vowels))
   game
-}
-
-// No walk-in has any of these words, so none is refused as already called.
-pub fn practice_to_the_end(player: TestClient) {
-  code = player.send(Server.practice.start())
-  for i, word in ["fig", "pear", "kiwi", "plum", "lime", "mango"] {
-    player.send(Server.turns.hand_in(code, i + 1, word))
-  }
-
-  player.send(Server.turns.guess(code, anns_rule))
 }
 
 // ## Going away

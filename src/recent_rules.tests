@@ -21,15 +21,9 @@ pub fn started_by(clerk: TestClient, players: List<TestClient>, rule: Rule) -> P
   game
 }
 
-// No walk-in has any of these words.
-pub fn play_to_the_end(game: Party) {
-  for letter in "abcdef".chars { game.hand_in("x{letter} ".repeat(game.players.size)) }
-  for seat in 0..game.players.size { game.guess(seat, anns_rule) }
-}
-
 pub fn finished_by(clerk: TestClient, players: List<TestClient>, rule: Rule) -> Party {
   game = started_by(clerk, players, rule)
-  play_to_the_end(game)
+  game.play_to_the_end()
   game
 }
 
@@ -45,7 +39,7 @@ test "a player's list has a game only once it's over, and its clerk's has it fro
     line = RecentRule { code: game.code, clerk: "bo", is_mine: false, rule: longest_first }
     expect bo.send(Server.recent_rules.list()) == [RecentRule { ..line, is_mine: true }]
     expect listed_codes(ann).is_empty()
-    if is_finished { play_to_the_end(game) } else { game.call_off() }
+    if is_finished { game.play_to_the_end() } else { game.call_off() }
     expect ann.send(Server.recent_rules.list()) == [line]
     expect listed_codes(joined("mal")).is_empty()
   })

@@ -9,7 +9,7 @@ import ./main { play }
 import ./match_party { after_anns_game }
 import ./match_turns
 import ./party { Party, anns_rule, longest_first }
-import ./recent_rules { finished_by, play_to_the_end, rule_of, started_by }
+import ./recent_rules { finished_by, rule_of, started_by }
 
 with scenarios, test_tabs
 
@@ -33,7 +33,7 @@ test "someone who has never played, or has only practiced, has no list and no hi
   has_practiced = each(false, true)
   play(() => {
     ann = joined("ann")
-    if has_practiced { party.practice_to_the_end(ann) }
+    if has_practiced { party.practicing(ann).play_to_the_end() }
     tab = new_room(ann)
     expect tab.is_visible("Build your secret rule") and not tab.is_visible("Recent rules")
     for rule in menu.all_rules { expect hint_for(tab, rule.first, rule.second) == "" }
@@ -97,7 +97,7 @@ test "the games are in the order that they were opened, and not that they starte
     ] {
       wait(1m)
       game.start(rule: rule_of(:longest, second), walk_ins: 1)
-      play_to_the_end(game)
+      game.play_to_the_end()
     }
 
     tab = new_room(ann)
@@ -122,7 +122,7 @@ test "a game called off in round 1 is listed, but none that never started or sta
     cys = party.of(cy, [ann, bo])
     cy.send(Server.lobby.remove_player(cys.code, cys.id_of(0)))
     cys.start(walk_ins: 1)
-    play_to_the_end(Party { ..cys, players: [bo] })
+    Party { ..cys, players: [bo] }.play_to_the_end()
     _ = party.of(di, [ann])
 
     tab = new_room(ann)
@@ -163,7 +163,7 @@ test "in a match, each clerk's list has the games before theirs" {
     wait(1m)
     [ann, bo, cy, di] = series.members else panic("there are four")
     code = bo.send(Server.match_turns.start(series.code, rule_of(:fewest_vowels, :longest)))
-    play_to_the_end(Party { code, clerk: bo, players: [ann, cy, di] })
+    Party { code, clerk: bo, players: [ann, cy, di] }.play_to_the_end()
     tab = series.tab_of(match_party.cy)
     expect listed(tab) == ["bo's game: Fewest vowels first → Longest first", anns_line]
     expect hint_for(tab, :longest, :fewest_vowels) == "You had this first test in ann's game."
@@ -177,7 +177,7 @@ test "a game that they're playing in is kept off an open screen until it's over"
     bos = started_by(joined("bo"), [ann], longest_first)
     tab = new_room(ann)
     expect not tab.is_visible("Recent rules") and hint_for(tab, :longest, :first_a_to_z) == ""
-    play_to_the_end(bos)
+    bos.play_to_the_end()
     wait(2s)
     expect listed(tab) == ["bo's game: Longest first → First letter, A to Z"]
     expect tab.is_visible("You had this rule in bo's game.")

@@ -100,7 +100,7 @@ RiggedDraws is Random {
 // With this seed, no two tickets in a round of these words start with the same letter. If the stock
 // changes, it may take another.
 const walk_in_seed = 1
-const practice_words = ["xa", "xb", "xc", "xd", "xe", "xf"]
+const practice_words = "x_"
 
 // two_worlds needs someone who can tell the worlds apart, so Ann starts a game with the same rule.
 fn practice_with(rule: Rule, game: Party) -> Reply {
@@ -109,8 +109,8 @@ fn practice_with(rule: Rule, game: Party) -> Reply {
   game.clerk.post_call(game.starting(rule))
 }
 
-// Returns Bo, and the code of his practice game, which has one of these rules.
-fn secretly_practicing(edit worlds: Worlds, one: Rule, other: Rule) -> (TestClient, Text) {
+// Returns Bo's practice game, which has one of these rules.
+fn secretly_practicing(edit worlds: Worlds, one: Rule, other: Rule) -> Party {
   game = gathered(["bo", "cy"])
   bo = game.players[0]
   _ = worlds.secretly_either(
@@ -119,11 +119,7 @@ fn secretly_practicing(edit worlds: Worlds, one: Rule, other: Rule) -> (TestClie
     () => practice_with(one, game),
     () => practice_with(other, game),
   )
-  (bo, bo.send(Server.practice.start()))
-}
-
-fn play_six_rounds(player: TestClient, code: Str) {
-  for i, word in practice_words { player.send(Server.turns.hand_in(code, i + 1, word)) }
+  party.practicing(bo)
 }
 
 // Without this, the next two tests could pass with the same rule in both worlds.
@@ -132,10 +128,9 @@ test "a practice game has the rule that was drawn for it" with scenarios {
     play(() => {
       (bo, rule) = (joined("bo"), each(anns_rule, other_rule))
       Rigging.choose(rule)
-      code = bo.send(Server.practice.start())
-      play_six_rounds(bo, code)
-      bo.send(Server.turns.guess(code, anns_rule))
-      expect bo.send(Server.games.visit(code)) is :inside(shown) and shown.rule == rule
+      game = party.practicing(bo)
+      game.play_to_the_end()
+      expect game.seen_by(bo).rule == rule
     })
   }
 }
@@ -144,8 +139,8 @@ test "nothing tells a player the rule of a new practice game" with scenarios {
   set_time_limit(5m)
   with Random, Rigging = RiggedDraws {} {
     two_worlds.run(play, worlds => {
-      (bo, code) = secretly_practicing(edit worlds, anns_rule, other_rule)
-      _ = bo.post_call(Server.turns.guess(code, anns_rule))
+      game = secretly_practicing(edit worlds, anns_rule, other_rule)
+      _ = game.players[0].post_call(Server.turns.guess(game.code, anns_rule))
     })
   }
 }
@@ -156,8 +151,8 @@ test "nothing tells a practice game's second test, if six rounds never needed it
   ends_the_game: [Str] = ["POST /_calls/turns/guess"]  // and so is meant to show the rule
   with Random, Rigging = RiggedDraws {} {
     two_worlds.run(play, worlds => {
-      (bo, code) = secretly_practicing(edit worlds, rule, rule.with_second(:fewest_vowels))
-      play_six_rounds(bo, code)
+      game = secretly_practicing(edit worlds, rule, rule.with_second(:fewest_vowels))
+      game.play_six_rounds_of(practice_words)
     }, except: ends_the_game)
   }
 }
