@@ -1,9 +1,9 @@
+// Who may see and change what. The scenes about a game's secrets are in secrecy.tests.
 import server/access_test { Customer }
-import server/scenarios { anonymous }
-import server/two_worlds
+import server/scenarios
 import ./account { joined }
 import ./main { play }
-import ./party { anns_rule, gathered, started }
+import ./party { anns_rule, gathered }
 import ./turns
 import ./games
 import ./match_party
@@ -59,66 +59,6 @@ fn set_up_users(name: Str) -> Customer {
   friends[0].send(passed.skipping(2))
 
   Customer { people: [user, friends[0]], refused: [(signed_out, "/_calls/account/my_name")] }
-}
-
-// Each test from here on plays a scene twice, changing only a secret, and fails if any route then
-// sends an outsider something different.
-test "nothing tells a player the rule" with scenarios {
-  set_time_limit(5m)
-  two_worlds.run(play, worlds => {
-    game = gathered(["bo", "cy"])
-    _ = worlds.secretly_either(
-      owner: game.clerk,
-      outsiders: [game.players[0], joined("mal"), anonymous()],
-      () => game.clerk.post_call(game.starting(anns_rule)),
-      () => game.clerk.post_call(game.starting(anns_rule.with_first(:last_z_to_a))),
-    )
-  })
-}
-
-test "nothing tells a match's host the rule of another's game" with scenarios {
-  set_time_limit(5m)
-  two_worlds.run(play, worlds => {
-    series = match_party.begun()
-    series.first_game().call_off()
-    bo = series.members[1]
-    _ = worlds.secretly_either(
-      owner: bo,
-      outsiders: [series.members[0]],
-      () => bo.post_call(Server.match_turns.start(series.code, anns_rule)),
-      () => bo.post_call(Server.match_turns.start(series.code, anns_rule.with_first(:longest))),
-    )
-  })
-}
-
-test "nothing tells the clerk or another player a word before all are in" with scenarios {
-  set_time_limit(5m)
-  two_worlds.run(play, worlds => {
-    game = started(["bo", "cy", "di"])
-    (bo, cy) = (game.players[0], game.players[1])
-    _ = worlds.secretly_either(
-      owner: bo,
-      outsiders: [game.clerk, cy],
-      () => bo.post_call(Server.turns.hand_in(game.code, 1, "fig")),
-      () => bo.post_call(Server.turns.hand_in(game.code, 1, "banana")),
-    )
-    cy.send(Server.turns.hand_in(game.code, 1, "fig"))
-  })
-}
-
-test "nothing tells the clerk or another player a guess before all are in" with scenarios {
-  set_time_limit(5m)
-  two_worlds.run(play, worlds => {
-    game = started(["bo", "cy", "di"])
-    game.play_six_rounds()
-    (bo, cy) = (game.players[0], game.players[1])
-    _ = worlds.secretly_either(
-      owner: bo,
-      outsiders: [game.clerk, cy],
-      () => bo.post_call(Server.turns.guess(game.code, anns_rule)),
-      () => bo.post_call(Server.turns.guess(game.code, anns_rule.with_first(:longest))),
-    )
-  })
 }
 
 test "nobody is sent another's email address" with scenarios {

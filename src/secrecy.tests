@@ -1,11 +1,42 @@
-// Each test plays a scene twice, changing only a secret, and fails if any route then sends an
-// outsider something different.
-import server/scenarios { Reply, TestClient }
+// Scenes about the secrets. `two_worlds` plays a scene twice, changing only a secret, and fails if
+// any route then sends an outsider something different.
+import server/scenarios { Reply, TestClient, anonymous }
 import server/two_worlds { Worlds }
 import ../share/menu { all_rules }
 import ./account { joined }
 import ./main { play }
+import ./match_party
 import ./party { Party, anns_rule, gathered, started }
+
+// ## The rule
+
+test "nothing tells a player the rule" with scenarios {
+  set_time_limit(5m)
+  two_worlds.run(play, worlds => {
+    game = gathered(["bo", "cy"])
+    _ = worlds.secretly_either(
+      owner: game.clerk,
+      outsiders: [game.players[0], joined("mal"), anonymous()],
+      () => game.clerk.post_call(game.starting(anns_rule)),
+      () => game.clerk.post_call(game.starting(anns_rule.with_first(:last_z_to_a))),
+    )
+  })
+}
+
+test "nothing tells a match's host the rule of another's game" with scenarios {
+  set_time_limit(5m)
+  two_worlds.run(play, worlds => {
+    series = match_party.begun()
+    series.first_game().call_off()
+    bo = series.members[1]
+    _ = worlds.secretly_either(
+      owner: bo,
+      outsiders: [series.members[0]],
+      () => bo.post_call(Server.match_turns.start(series.code, anns_rule)),
+      () => bo.post_call(Server.match_turns.start(series.code, anns_rule.with_first(:longest))),
+    )
+  })
+}
 
 // This shares neither test with Ann's rule, but calls each of the rounds below in the same order.
 const other_rule = Rule { first: :longest, second: :first_z_to_a }
@@ -31,6 +62,38 @@ test "nothing but the calling order tells a player the rule, even as they guess"
 
     // This is right in just one world. If Bo could tell, he could change it until it was right.
     _ = bo.post_call(Server.turns.guess(game.code, anns_rule))
+  })
+}
+
+// ## Words and guesses
+
+test "nothing tells the clerk or another player a word before all are in" with scenarios {
+  set_time_limit(5m)
+  two_worlds.run(play, worlds => {
+    game = started(["bo", "cy", "di"])
+    (bo, cy) = (game.players[0], game.players[1])
+    _ = worlds.secretly_either(
+      owner: bo,
+      outsiders: [game.clerk, cy],
+      () => bo.post_call(Server.turns.hand_in(game.code, 1, "fig")),
+      () => bo.post_call(Server.turns.hand_in(game.code, 1, "banana")),
+    )
+    cy.send(Server.turns.hand_in(game.code, 1, "fig"))
+  })
+}
+
+test "nothing tells the clerk or another player a guess before all are in" with scenarios {
+  set_time_limit(5m)
+  two_worlds.run(play, worlds => {
+    game = started(["bo", "cy", "di"])
+    game.play_six_rounds()
+    (bo, cy) = (game.players[0], game.players[1])
+    _ = worlds.secretly_either(
+      owner: bo,
+      outsiders: [game.clerk, cy],
+      () => bo.post_call(Server.turns.guess(game.code, anns_rule)),
+      () => bo.post_call(Server.turns.guess(game.code, anns_rule.with_first(:longest))),
+    )
   })
 }
 
