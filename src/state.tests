@@ -26,6 +26,10 @@ const shortest_first = Rule { first: :shortest, second: :most_vowels }
 
 fn change_game(edit db: State, change: fn(edit Game)) { _ = db.games.update("G", change) }
 
+fn broken_in_game(before: State, user_id: Str, change: fn(edit Game)) -> Text? {
+  broken_rule(before, user_id, db => change_game(edit db, change))
+}
+
 fn begin_rounds(edit game: Game) {
   game = Game { ..game, stage: :rounds, turn_opened_at: Moment.epoch() }
 }
@@ -111,7 +115,7 @@ test "the clerk sets the rule at the start, and can't alter it" {
 }
 
 fn is_refused_as_a_step_back(before: State, change: fn(edit Game)) -> Bool {
-  broken_rule(before, "ann", db => change_game(edit db, change)) == "a game only moves forward"
+  broken_in_game(before, "ann", change) == "a game only moves forward"
 }
 
 test "a game only moves forward" {
@@ -230,15 +234,15 @@ test "a player makes only their own guess, before seeing the answer" {
 test "no game is finished until all its guesses are in" {
   var before = at_end(:guessing)
   guess(edit before, "bo")
-  expect broken_rule(before, "bo", db => change_game(edit db, game => { game.stage = :finished }))
+  expect broken_in_game(before, "bo", game => { game.stage = :finished })
     == "no game is finished until all its guesses are in"
 }
 
 const clerk_decides = "only the clerk decides for others, until a player has been kept waiting"
 
 fn is_only_for_the_clerk(before: State, change: fn(edit Game)) -> Bool {
-  broken_rule(before, "ann", db => change_game(edit db, change)) is none
-    and broken_rule(before, "bo", db => change_game(edit db, change)) == clerk_decides
+  broken_in_game(before, "ann", change) is none
+    and broken_in_game(before, "bo", change) == clerk_decides
 }
 
 test "only the clerk decides for others" {
@@ -267,37 +271,35 @@ fn waiting_for(time: Duration, is_di_playing: Bool = false) -> State {
   db
 }
 
-fn broken_by(user_id: Str, before: State, change: fn(edit Game)) -> Text? {
-  broken_rule(before, user_id, db => change_game(edit db, change))
-}
-
 test "a player who has waited for 48 hours may mark a missing one away, and nobody else" {
-  expect broken_by("bo", waiting_for(48h), game => game.away.push("cy")) is none
-  expect broken_by("bo", waiting_for(48h - 1ms), game => game.away.push("cy")) == clerk_decides
-  expect broken_by("cy", waiting_for(48h), game => game.away.push("bo")) == clerk_decides
-  expect broken_by("bo", waiting_for(48h, is_di_playing: true), game => game.away.push("di"))
+  expect broken_in_game(waiting_for(48h), "bo", game => game.away.push("cy")) is none
+  expect broken_in_game(waiting_for(48h - 1ms), "bo", game => game.away.push("cy")) == clerk_decides
+  expect broken_in_game(waiting_for(48h), "cy", game => game.away.push("bo")) == clerk_decides
+  expect broken_in_game(waiting_for(48h, is_di_playing: true), "bo", game => game.away.push("di"))
     == clerk_decides
 }
 
 test "a player who has waited for 48 hours may call a game off once the others are away" {
-  expect broken_by("bo", waiting_for(48h), call_off) == clerk_decides
+  expect broken_in_game(waiting_for(48h), "bo", call_off) == clerk_decides
   time = each(48h - 1ms, 48h)
   var before = waiting_for(time)
   change_game(edit before, game => game.away.push("cy"))
-  expect (broken_by("bo", before, call_off) is none) == (time == 48h)
-  expect broken_by("bo", before, game => game.away.clear()) == clerk_decides
+  expect (broken_in_game(before, "bo", call_off) is none) == (time == 48h)
+  expect broken_in_game(before, "bo", game => game.away.clear()) == clerk_decides
 }
 
 test "a game records when its round or its guessing opened" {
   name = "a game records when its round or its guessing opened"
-  expect broken_by("bo", waiting_for(1h), game => { game.turn_opened_at = Moment.epoch() }) == name
-  expect broken_by("bo", waiting_for(1h), game => { game.turn_opened_at = none }) == name
-  expect broken_by("bo", waiting_for(1h), game => { game.opened_at = game.opened_at - 48h }) == name
-  expect broken_by("ann", in_lobby(), game => { game.stage = :rounds }) == name
+  expect broken_in_game(waiting_for(1h), "bo", game => { game.turn_opened_at = Moment.epoch() })
+    == name
+  expect broken_in_game(waiting_for(1h), "bo", game => { game.turn_opened_at = none }) == name
+  expect broken_in_game(waiting_for(1h), "bo", game => { game.opened_at = game.opened_at - 48h })
+    == name
+  expect broken_in_game(in_lobby(), "ann", game => { game.stage = :rounds }) == name
 
   var all_in = waiting_for(1h)
   hand_in(edit all_in, 1, "cy", "pear")
-  expect broken_by("cy", all_in, game => game.rounds.push(Round {
+  expect broken_in_game(all_in, "cy", game => game.rounds.push(Round {
     queue: [bos_ticket, cys_ticket],
   })) == name
 }
@@ -323,10 +325,8 @@ test "nobody is put in a game by someone else, or gets back in after a removal" 
 test "a removal is saved, and only the clerk undoes it" {
   name = "a removal is saved, and only the clerk undoes it"
   var before = in_lobby()
-  expect broken_rule(before, "cy", db => change_game(edit db, game => game.players.truncate(1)))
-    is none
-  expect broken_rule(before, "ann", db => change_game(edit db, game => game.players.truncate(1)))
-    == name
+  expect broken_in_game(before, "cy", game => game.players.truncate(1)) is none
+  expect broken_in_game(before, "ann", game => game.players.truncate(1)) == name
   remove_cy(edit before)
   expect broken_rule(before, "ann", db => db.removals.remove("G")) is none
   expect broken_rule(before, each("bo", "cy"), db => db.removals.remove("G")) == name
@@ -335,11 +335,9 @@ test "a removal is saved, and only the clerk undoes it" {
 test "a game records when it ended" {
   name = "a game records when it ended"
   var db = in_first_round()
-  expect broken_rule(db, "ann", it => change_game(edit it, game => { game.stage = :called_off }))
-    == name
+  expect broken_in_game(db, "ann", game => { game.stage = :called_off }) == name
   change_game(edit db, call_off)
-  expect broken_rule(db, "ann", it => change_game(edit it, game => { game.ended_at = none }))
-    == name
+  expect broken_in_game(db, "ann", game => { game.ended_at = none }) == name
 }
 
 // ## Invariants
@@ -361,8 +359,7 @@ test "a game has up to 12 players, and none of them twice" {
 }
 
 test "a game that has started has a rule" {
-  expect broken_rule(in_lobby(), "ann", db => change_game(edit db, begin_rounds))
-    == "a game that has started has a rule"
+  expect broken_in_game(in_lobby(), "ann", begin_rounds) == "a game that has started has a rule"
 }
 
 // `State.rules` would refuse these edits first, so this asks the invariant alone.
@@ -395,7 +392,7 @@ test "no game is left waiting once all are in" {
 }
 
 fn broken_by_stepping_away(before: State, user_id: Str) -> Text? {
-  broken_rule(before, user_id, db => change_game(edit db, game => game.away.push(user_id)))
+  broken_in_game(before, user_id, game => game.away.push(user_id))
 }
 
 // ## Matches
@@ -438,7 +435,7 @@ test "a match's later game is started in turn, for just its other members" {
     expect broken_rule(at_bos_turn(), id, db => take_turn(edit db, id, _ => {})) == name
   }
 
-  expect broken_by("ann", in_lobby(), game => { game.match_code = "G" }) == name
+  expect broken_in_game(in_lobby(), "ann", game => { game.match_code = "G" }) == name
   var without_cy = at_bos_turn()
   change_match(edit without_cy, series => series.left.push("cy"))
   expect broken_rule(without_cy, "bo", db => take_turn(edit db, "bo", _ => {})) == name
@@ -473,7 +470,7 @@ test "a round gains a walk-in only to keep such a match at three tickets" {
   expect broken_by_calling(["bo", "cy", "di"], 1, is_match: false) == name
 }
 
-fn broken_in_match(user_id: Str, before: State, change: fn(edit Match)) -> Text? {
+fn broken_in_match(before: State, user_id: Str, change: fn(edit Match)) -> Text? {
   broken_rule(before, user_id, db => change_match(edit db, change))
 }
 
@@ -499,12 +496,12 @@ test "a match's members are those who joined it, and each leaves only by their o
   expect broken_by_beginning(series => { series.walk_ins = 1 }) == name
 
   var db = at_bos_turn()
-  expect broken_in_match("eve", db, series => series.members.push("eve")) == name
-  expect broken_in_match("ann", db, series => { series.walk_ins = 1 }) == name
-  expect broken_in_match("ann", db, series => leave(edit series, "cy")) == name
-  expect broken_in_match("cy", db, series => leave(edit series, "cy")) is none
+  expect broken_in_match(db, "eve", series => series.members.push("eve")) == name
+  expect broken_in_match(db, "ann", series => { series.walk_ins = 1 }) == name
+  expect broken_in_match(db, "ann", series => leave(edit series, "cy")) == name
+  expect broken_in_match(db, "cy", series => leave(edit series, "cy")) is none
   change_match(edit db, series => leave(edit series, "cy"))
-  expect broken_in_match("cy", db, series => series.left.clear()) == name
+  expect broken_in_match(db, "cy", series => series.left.clear()) == name
   expect broken_rule(db, "ann", it => it.matches.remove("G")) == name
 }
 
@@ -515,7 +512,7 @@ fn after_bo_has_had(time: Duration) -> State {
 }
 
 fn broken_by_skipping(before: State, user_id: Str, clerk_id: Str, by_id: Str) -> Text? {
-  broken_in_match(user_id, before, series => {
+  broken_in_match(before, user_id, series => {
     series = series.with_skip(clerk_id, by_id, Moment.epoch())
   })
 }
@@ -529,7 +526,7 @@ test "only its member or the host ends a turn, until it has waited 48 hours" {
   expect broken_by_skipping(late, "eve", "bo", "eve") == name
   expect broken_by_skipping(late, "cy", "bo", "ann") == name
   expect broken_by_skipping(late, "ann", "cy", "ann") == name
-  expect broken_in_match("ann", late, series => series.turns.clear()) == name
+  expect broken_in_match(late, "ann", series => series.turns.clear()) == name
   expect broken_by_beginning(series => { series.turns["bo"] = :skipped("ann") }) == name
 
   var without_ann = late
@@ -540,16 +537,16 @@ test "only its member or the host ends a turn, until it has waited 48 hours" {
 test "a match records when its turn opened, and when it ended" {
   name = "a match records when its turn opened, and when it ended"
   (db, backdated) = (after_bo_has_had(1h), Moment.epoch() - 48h)
-  expect broken_in_match("bo", db, series => { series = series.moved_on(Moment.epoch()) }) == name
-  expect broken_in_match("bo", db, series => { series = series.with_skip("bo", "bo", backdated) })
+  expect broken_in_match(db, "bo", series => { series = series.moved_on(Moment.epoch()) }) == name
+  expect broken_in_match(db, "bo", series => { series = series.with_skip("bo", "bo", backdated) })
     == name
-  expect broken_in_match("cy", db, series => { series = series.without("cy", backdated) }) == name
+  expect broken_in_match(db, "cy", series => { series = series.without("cy", backdated) }) == name
 }
 
 test "a match that's over never changes" {
   var db = at_bos_turn()
   change_match(edit db, series => leave(edit series, "cy"))
-  expect broken_in_match("bo", db, series => leave(edit series, "bo"))
+  expect broken_in_match(db, "bo", series => leave(edit series, "bo"))
     == "a match that's over never changes"
 }
 
@@ -557,20 +554,20 @@ const in_step = "a match agrees with its games, and waits for the right member"
 
 test "a match waits for the right member, and is over just when no game can follow" {
   (db, now) = (at_bos_turn(), Moment.epoch())
-  expect broken_in_match("ann", db, series => { series.phase = :waiting("cy", now) }) == in_step
-  expect broken_in_match("ann", db, series => { series.phase = :waiting("ann", now) }) == in_step
-  expect broken_in_match("ann", db, series => { series.phase = :over(now) }) == in_step
-  expect broken_in_match("cy", db, series => series.left.push("cy")) == in_step
+  expect broken_in_match(db, "ann", series => { series.phase = :waiting("cy", now) }) == in_step
+  expect broken_in_match(db, "ann", series => { series.phase = :waiting("ann", now) }) == in_step
+  expect broken_in_match(db, "ann", series => { series.phase = :over(now) }) == in_step
+  expect broken_in_match(db, "cy", series => series.left.push("cy")) == in_step
 }
 
 test "a match agrees with its games" {
   var db = at_bos_turn()
-  expect broken_in_match("bo", db, series => { series = series.with_game("bo", "H") }) == in_step
-  expect broken_in_match("bo", db, series => { series = series.with_game("bo", "G") }) == in_step
+  expect broken_in_match(db, "bo", series => { series = series.with_game("bo", "H") }) == in_step
+  expect broken_in_match(db, "bo", series => { series = series.with_game("bo", "G") }) == in_step
 
   // It moves on with its game, and neither does so alone.
   take_turn(edit db, "bo", _ => {})
-  expect broken_in_match("bo", db, series => { series = series.moved_on(Moment.epoch()) })
+  expect broken_in_match(db, "bo", series => { series = series.moved_on(Moment.epoch()) })
     == in_step
   expect broken_rule(db, "bo", it => { _ = it.games.update("H", call_off) }) == in_step
 
