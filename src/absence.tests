@@ -46,6 +46,17 @@ test "a game waits if everyone is away" {
 
 const needs_a_second = "This round needs a second player's ticket."
 
+test "the board says when everyone is away with nothing handed in" with test_tabs {
+  play(() => {
+    game = started(["bo", "cy"])
+    for seat in 0..2 { game.step_away(seat) }
+    for person in game.players + [game.clerk] {
+      tab = game.tab_of(person)
+      expect tab.is_visible("Everyone is away") and tab.is_visible(needs_a_second)
+    }
+  })
+}
+
 test "the first one back can't play a round alone" with test_tabs {
   play(() => {
     game = gathered(["bo", "cy", "di"])
@@ -119,6 +130,7 @@ test "a game that's called off shows its rule, but not the tickets that were hid
     (ann, cy) = (game.tab_of(game.clerk), game.tab_of(game.players[1]))
     expect not cy.is_visible("Call off this game")
     ann.click("Call off this game")
+    expect ann.is_visible("It ends for everyone, with no winner.")
     ann.click("Call it off")
     wait(2s)
     expect cy.is_visible("Called off") and cy.is_visible("Most vowels first")

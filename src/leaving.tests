@@ -96,6 +96,25 @@ test "someone who leaves as a game starts is either in it or not, and can open i
   })
 }
 
+test "a game that's called off says whose turn it is, but not to someone who left" with test_tabs {
+  play(() => {
+    series = begun()
+    expect series.leave(di) == ""
+    game = series.first_game()
+    (anns_tab, dis_tab) = (game.tab_of(game.clerk), game.tab_of(series.members[di]))
+    anns_tab.click("Call off this game")
+    expect anns_tab.is_visible("It ends for everyone, and won't count in the match.")
+    anns_tab.click("Call it off")
+    wait(2s)
+    expect anns_tab.has_text(css(".board"), "It's bo's turn as clerk.")
+    expect dis_tab.is_visible("Called off")
+    expect dis_tab.texts(css(".rule-steps li"))
+      == ["Longest first", "First letter, A to Z", "The alphabet"]
+    expect not dis_tab.screen().contains("turn as clerk")
+    expect not dis_tab.is_visible("The match was cancelled.")
+  })
+}
+
 test "a member leaves from the match's screen, after confirming" with test_tabs {
   play(() => {
     series = after_anns_game()

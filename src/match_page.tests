@@ -51,6 +51,13 @@ test "only the next clerk builds a rule, with the line in sight and no choice of
   })
 }
 
+test "just a member's own row in the turns says that it's theirs" {
+  play(() => {
+    expect begun().tab_of(bo).texts(css(".people .name"))
+      == ["ann Round 1 of 6", "bo (you) Still to come", "cy Still to come", "di Still to come"]
+  })
+}
+
 test "a start makes one game and leads to it, whatever the network does" {
   play(() => {
     series = after_anns_game()

@@ -44,6 +44,17 @@ test "results are listed newest first, without the games that never had a round"
   })
 }
 
+test "a clerk's first screen has their empty waiting room, and no score in their result" {
+  play(() => {
+    ann = party.finished().clerk
+    _ = party.of(ann, [])
+    tab = ann.open_tab("/")
+    expect tab.texts(css(".current strong, .current small, .current .step"))
+      == ["Your window", "Nobody in line yet", "Waiting to start"]
+    expect tab.texts(css(".result")) == ["ann", "bo & cy", "–"]
+  })
+}
+
 test "a long game's result is listed, however many quicker ones were played meanwhile" {
   play(() => {
     slow = party.started(["bo", "cy", "di"])

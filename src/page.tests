@@ -38,6 +38,17 @@ test "a player hands in a word, which others only see when it's called" {
   })
 }
 
+test "a player's own row says so in the scores, but not in the waiting room" {
+  play(() => {
+    game = gathered(["bo", "cy"])
+    bo = game.tab_of(game.players[0])
+    expect bo.is_visible("In line (2)") and not bo.screen().contains("(you)")
+    game.start()
+    wait(2s)
+    expect bo.texts(css(".people .name")) == ["bo (you) Thinking", "cy Thinking"]
+  })
+}
+
 test "the calls are listed newest first, and can be marked with any measure" {
   play(() => {
     game = started(["bo", "cy", "di"])

@@ -34,3 +34,27 @@ test "a practice game is picked up where it was left, and is for one person only
       == "A practice game always waits for you."
   })
 }
+
+test "the last 20 practice games are listed, and an older one still opens and leads to another"
+    with test_tabs {
+  play(() => {
+    bo = joined("bo")
+    codes = List.filled_by(21, _ => {
+      wait(1m)
+      game = party.practicing(bo)
+      game.play_to_the_end()
+      game.code
+    })
+
+    tab = bo.open_tab("/")
+    expect tab.texts(css("h2")).has("Recent results")
+    expect tab.texts(css(".row-link")) == codes[1..].reversed()
+    expect tab.texts(css(".result")).chunks(3).map(row => row[..2].join(", "))
+      == List<Text>.filled(20, "The Machine, bo")
+
+    tab.visit("/games/{codes[0]}")
+    expect tab.is_visible("The Machine was the clerk.")
+    tab.click("Practice again")
+    expect tab.is_visible("The Machine's window") and tab.is_visible("Round 1 of 6")
+  })
+}

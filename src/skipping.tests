@@ -94,6 +94,24 @@ test "a member's button appears at 48 hours, and not for the next turn" with tes
   })
 }
 
+test "a member's button still appears if their device was offline as the 48 hours ended"
+    with test_tabs {
+  play(() => {
+    series = after_anns_game()
+    wait(47h + 59m)
+    tab = series.tab_of(di)
+    tab.set_network(:offline)
+    for _ in 0..5 {
+      wait(1m)
+      expect not tab.is_visible("Skip bo")
+    }
+
+    tab.set_network(:ok)
+    wait(2m)
+    expect tab.is_visible("Skip bo")
+  })
+}
+
 test "a skip is for the turn that was on the screen when it was pressed" with test_tabs {
   play(() => {
     series = after_anns_game()

@@ -123,6 +123,30 @@ test "each screen of a match fits, whatever the names" {
   })
 }
 
+test "a wide table scrolls inside its card, with each member's first four cells in sight" {
+  set_time_limit(2m)
+  play(() => {
+    series = match_party.begun_by(["ann", "bo", "cy", "di", "eve", "fay"].map(name => joined(name)))
+    series.first_game().play_to_the_end()
+    for seat in 1..6 { series.start(seat).play_to_the_end() }
+    (tab, scroller) = (series.tab_of(ann), css(".card div:has(> table)"))
+    tab.resize(1280, 800)
+    expect tab.overflows_horizontally(scroller)
+    expect not tab.overflows_horizontally(css("html, .card"))
+
+    frame = tab.bounding_box(scroller)
+    is_in_sight = tab.bounding_boxes(css("tbody tr > :nth-child(-n + 4)"))
+      .map(cell => frame.x <= cell.x and cell.x + cell.width <= frame.x + frame.width)
+    expect tab.texts(css("th"))[..4] == ["Player", "Place", "Average", "Sum"]
+    expect is_in_sight == List.filled(6 * 4, true)
+
+    tab.scroll_by(scroller, 10_000.0, 0.0)
+    wait(1s)
+    last = tab.bounding_box(css("th:last-child"))
+    expect last.x + last.width <= frame.x + frame.width + 1.0
+  })
+}
+
 // ## The results open at the top
 
 fn phone_of(game: Party, person: TestClient) -> BrowserTab {

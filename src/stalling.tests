@@ -6,6 +6,7 @@ import ./absence
 import ./game { Game }
 import ./games
 import ./main { play }
+import ./match_party
 import ./my_games
 import ./party { Party, anns_rule, gathered, longest_first, refusal }
 import ./turns
@@ -143,6 +144,22 @@ test "the button still appears if the device was offline as the 48 hours ended" 
     bo.set_network(:ok)
     wait(2m)
     expect bo.is_visible("Mark cy away")
+  })
+}
+
+test "in a match's later game, even the host waits 48 hours from its start" with test_tabs {
+  play(() => {
+    series = match_party.after_anns_game()
+    wait(10h)
+    game = series.start(match_party.bo)
+    game.hand_in("a aa")
+    wait(47h + 59m)
+    ann = game.tab_of(game.players[0])
+    expect not ann.is_visible("Mark di away") and marking(game, 0, 2) == clerks_only
+    wait(1m + 2s)
+    for label in ["Mark di away", "Go on without them"] { ann.click(label) }
+    expect game.seen_by(game.clerk).rounds.map(round => round.calls.map(call => call.name))
+      == [[none, some("cy"), some("ann")]]
   })
 }
 

@@ -3,7 +3,9 @@ import server/scenarios { wait }
 import ../share/calling { Ticket }
 import ../share/menu
 import ../share/terms
+import ./account { joined }
 import ./main { play }
+import ./match_party
 import ./party { gathered }
 
 test "one player's queue is filled with walk-ins, whose words never repeat"
@@ -20,6 +22,27 @@ test "one player's queue is filled with walk-ins, whose words never repeat"
     owners = ann.texts(css(".round .owner"))
     expect owners.count(owner => owner == "Walk-in") == 24
     expect ann.texts(css(".points")) == ["{owners.count(owner => owner == "bo +1")}"]
+  })
+}
+
+const two_tickets = "With just two tickets, both are always in the middle. Try adding a walk-in."
+
+test "a waiting room warns of two tickets until a walk-in is chosen" with scenarios, test_tabs {
+  play(() => {
+    game = gathered(["bo", "cy"])
+    ann = game.tab_of(game.clerk)
+    expect ann.is_visible(two_tickets) and ann.is_enabled("Lock the rule and start")
+    ann.click("1 walk-in")
+    expect not ann.is_visible(two_tickets)
+  })
+}
+
+test "a match's later clerk, who can't add a walk-in, isn't warned" with scenarios, test_tabs {
+  play(() => {
+    series = match_party.begun_by(["ann", "bo", "cy"].map(name => joined(name)))
+    series.first_game().play_to_the_end()
+    bo = series.tab_of(match_party.bo)
+    expect bo.is_visible("Build your secret rule") and not bo.is_visible(two_tickets)
   })
 }
 
