@@ -4,11 +4,9 @@ import server/scenarios
 import ./account { joined }
 import ./main { play }
 import ./party { anns_rule, gathered }
-import ./turns
 import ./games
 import ./match_party
 import ./my_games
-import ./match_turns
 import ./matches
 import ./my_matches
 

@@ -11,6 +11,7 @@ import ./fair_play
 import ./game { Game }
 import ./match_validity
 import ./saved_match { Match }
+import ./store_rules
 import ./validity { is_valid }
 
 // A form shows the message that follows each `where`.
@@ -104,221 +105,20 @@ pub State is saved_state.Stored {
   keeps_members = true
   keeps_jobs = true
 
-  // This runs after every change, whichever mutation, job or sign-up made it. If a rule is broken,
-  // nothing is saved.
+  // This runs after every change.
   fn rules(before: State, after: State, edit tx: saved_state.Tx) {
-    State { names, games, secret_rules, tickets, guesses, removals, matches } = after
-    user_id = copy tx.user_id
-    now = tx.now
+    // A new table won't compile until it's listed here, as a reminder to give it rules.
+    State { names: _, games: _, secret_rules: _, tickets: _, guesses: _, removals: _, matches: _ } =
+      after
 
-    only_own_name = names.all_changes(before.names, (id, _, _) => id == user_id)
-    tx.guard_rule("nobody sets someone else's name", only_own_name)
-
-    same_clerk = tx.keeps_rule(
-      "nobody opens a game for another, or takes one over",
-      games.all_changes(
-        before.games,
-        (_, earlier, later) => fair_play.keeps_its_clerk(user_id, earlier, later),
-      ),
-    )
-    proved require same_clerk
-
-    tx.guard_rule(
-      "nobody opens more than a day's share of games",
-      games.all_changes(
-        before.games,
-        (_, earlier, later) => earlier is not none
-          or (later?.opened_at == now and after.opened_in_a_day(user_id, now) <= max_games_a_day),
-      ),
-    )
-
-    fixed_rule = tx.keeps_rule(
-      "the clerk sets the rule at the start, and can't alter it",
-      secret_rules.all_changes(
-        before.secret_rules,
-        (code, _, _) => fair_play.may_set_rule(before, after, user_id, code),
-      ),
-    )
-    proved require fixed_rule
-
-    only_forward = tx.keeps_rule(
-      "a game only moves forward",
-      games.all_changes(
-        before.games,
-        (_, earlier, later) => fair_play.moves_forward(earlier, later),
-      ),
-    )
-    proved require only_forward
-
-    enough_to_start = tx.keeps_rule(
-      "a game starts at round 1, with a player and two tickets a round",
-      games.all_changes(
-        before.games,
-        (_, earlier, later) => fair_play.starts_with_enough(earlier, later),
-      ),
-    )
-    proved require enough_to_start
-
-    clerk_decides = tx.keeps_rule(
-      "only the clerk decides for others, until a player has been kept waiting",
-      games.all_changes(
-        before.games,
-        (code, earlier, later) => fair_play.respects_the_clerk(
-          before, user_id, now, code, earlier, later,
-        ),
-      ),
-    )
-    proved require clerk_decides
-
-    own_seats = tx.keeps_rule(
-      "nobody is put in a game by someone else, or gets back in after a removal",
-      games.all_changes(
-        before.games,
-        (code, earlier, later) => fair_play.seats_fairly(before, user_id, code, earlier, later),
-      ),
-    )
-    proved require own_seats
-
-    lasting_removals = tx.keeps_rule(
-      "a removal is saved, and only the clerk undoes it",
-      games.all_changes(
-        before.games,
-        (code, earlier, later) => fair_play.saves_removals(after, user_id, code, earlier, later),
-      )
-        and removals.all_changes(
-          before.removals,
-          (code, _, _) => before.games.get(code)?.clerk_id == user_id,
-        ),
-    )
-    proved require lasting_removals
-
-    own_tickets = tx.keeps_rule(
-      "a player hands in only their own ticket, for the open round",
-      tickets.all_changes(
-        before.tickets,
-        (key, _, ticket) => ticket?.owner == user_id
-          and fair_play.may_set_ticket(before, user_id, key),
-      ),
-    )
-    proved require own_tickets
-
-    all_tickets = tx.keeps_rule(
-      "no round is called until all its tickets are in",
-      games.all_changes(
-        before.games,
-        (code, earlier, later) => fair_play.waits_for_tickets(after, code, earlier, later),
-      ),
-    )
-    proved require all_tickets
-
-    tx.guard_rule(
-      "a match that began with three tickets a round never calls fewer",
-      games.all_changes(
-        before.games,
-        (_, earlier, later) => fair_matches.keeps_three_tickets(after, earlier, later),
-      ),
-    )
-
-    tx.guard_rule(
-      "tickets are called as they were handed in, in the rule's order",
-      games.all_changes(
-        before.games,
-        (code, earlier, later) => fair_play.calls_fairly(after, code, earlier, later),
-      ),
-    )
-
-    two_players = tx.keeps_rule(
-      "no round is called on one player's ticket alone, unless they're the only player",
-      games.all_changes(
-        before.games,
-        (_, earlier, later) => fair_play.calls_nobody_alone(earlier, later),
-      ),
-    )
-    proved require two_players
-
-    own_guesses = tx.keeps_rule(
-      "a player makes only their own guess, before seeing the answer",
-      guesses.all_changes(
-        before.guesses,
-        (key, _, guess) => guess?.owner == user_id
-          and fair_play.may_set_guess(before, user_id, key),
-      ),
-    )
-    proved require own_guesses
-
-    all_guesses = tx.keeps_rule(
-      "no game is finished until all its guesses are in",
-      games.all_changes(
-        before.games,
-        (code, earlier, later) => fair_play.waits_for_guesses(after, code, earlier, later),
-      ),
-    )
-    proved require all_guesses
-
-    dated_end = tx.keeps_rule(
-      "a game records when it ended",
-      games.all_changes(
-        before.games,
-        (_, earlier, later) => fair_play.dates_its_end(now, earlier, later),
-      ),
-    )
-    proved require dated_end
-
-    dated_turn = tx.keeps_rule(
-      "a game records when its round or its guessing opened",
-      games.all_changes(
-        before.games,
-        (_, earlier, later) => fair_play.dates_its_turn(now, earlier, later),
-      ),
-    )
-    proved require dated_turn
-
-    members_seats = tx.keeps_rule(
-      "a match's later game is started in turn, for just its other members",
-      games.all_changes(
-        before.games,
-        (code, earlier, later) => fair_matches.seats_its_members(before, code, earlier, later),
-      ),
-    )
-    proved require members_seats
-
-    same_members = tx.keeps_rule(
-      "a match's members are those who joined it, and each leaves only by their own choice",
-      matches.all_changes(
-        before.matches,
-        (code, earlier, later) => fair_matches.keeps_its_members(
-          before, after, user_id, code, earlier, later,
-        ),
-      ),
-    )
-    proved require same_members
-
-    fair_turns = tx.keeps_rule(
-      "only its member or the host ends a turn, until it has waited 48 hours",
-      matches.all_changes(
-        before.matches,
-        (_, earlier, later) => fair_matches.respects_the_turns(user_id, now, earlier, later),
-      ),
-    )
-    proved require fair_turns
-
-    dated_phase = tx.keeps_rule(
-      "a match records when its turn opened, and when it ended",
-      matches.all_changes(
-        before.matches,
-        (_, earlier, later) => fair_matches.dates_its_phase(now, earlier, later),
-      ),
-    )
-    proved require dated_phase
-
-    fixed_result = tx.keeps_rule(
-      "a match that's over never changes",
-      matches.all_changes(
-        before.matches,
-        (_, earlier, later) => earlier?.phase is not some(:over(_)) or later == earlier,
-      ),
-    )
-    proved require fixed_result
+    change = store_rules.Change { before, after, user_id: tx.user_id, now: tx.now }
+    store_rules.about_accounts(change, edit tx)
+    store_rules.about_stages(change, edit tx)
+    store_rules.about_seats(change, edit tx)
+    store_rules.about_rounds(change, edit tx)
+    store_rules.about_guesses(change, edit tx)
+    store_rules.about_matches(change, edit tx)
+    store_rules.about_dates(change, edit tx)
 
     if not tx.skips_proof {
       // So the invariants below never have to stop a change.
