@@ -2,23 +2,21 @@
 import calls
 import server/backend { Tx }
 import server/private_rows { Private }
-import ../share/codes
 import ../share/menu { Rule }
 import ../share/terms { WalkIns }
 import ./access
 import ./game { Game }
 import ./games
+import ./new_games
 import ./saved_match { Match }
-import ./state { Removals, State, max_games_a_day, unsealed }
+import ./state { Removals, State, unsealed }
 
 // Opens a game with the caller as its clerk, and returns its code.
-export mutation open(edit db: State, edit tx: Tx) -> Text { add_game(edit db, tx) }
+export mutation open(edit db: State, edit tx: Tx) -> Text { open_waiting_room(edit db, tx) }
 
 // Opens the waiting room of a match's first game, with the caller as its clerk and the host.
 export mutation open_match(edit db: State, edit tx: Tx) -> Text {
-  code = new_clerks_code(db, tx)
-  db.games.insert(code, Game { clerk_id: tx.user_id, opened_at: tx.now, match_code: code })
-  code
+  open_waiting_room(edit db, tx, is_match: true)
 }
 
 // Opens a game, and invites everyone in one that's over.
@@ -29,50 +27,16 @@ export mutation open_next(edit db: State, edit tx: Tx, code: Text) -> Text {
     fail calls.invalid("{next.clerk} has already opened the next game.")
   }
 
-  next_code = add_game(edit db, tx)
+  next_code = open_waiting_room(edit db, tx)
   db.games.put(code, Game { ..game, next_code })
   next_code
 }
 
-fn add_game(edit db: State, tx: Tx) -> Text {
-  code = new_clerks_code(db, tx)
-  db.games.insert(code, Game { clerk_id: tx.user_id, opened_at: tx.now })
+fn open_waiting_room(edit db: State, tx: Tx, is_match: Bool = false) -> Text {
+  code = new_games.code_for_clerk(db, tx)
+  match_code = if is_match { some(copy code) } else { none }
+  db.games.insert(code, Game { clerk_id: tx.user_id, opened_at: tx.now, match_code })
   code
-}
-
-// This keeps the first screen's list short, since that's worked out again after every change.
-const max_games_as_clerk = 20
-
-// Returns a code for a game with the caller as its clerk, or fails if they're at a limit.
-pub fn new_clerks_code(db: State, tx: Tx) -> Text {
-  as_clerk = access.current_games(db, tx.user_id).count(((_, game)) => game.clerk_id == tx.user_id)
-  if as_clerk >= max_games_as_clerk {
-    fail calls.invalid(
-      "You're already the clerk of {as_clerk} games. Finish one or call one off first."
-    )
-  }
-
-  check_daily_limit(db, tx)
-  unused_code(db)
-}
-
-pub fn check_daily_limit(db: State, tx: Tx) {
-  if db.opened_in_a_day(tx.user_id, tx.now) >= max_games_a_day {
-    fail calls.invalid("You've opened {max_games_a_day} games in a day. Try again tomorrow.")
-  }
-}
-
-pub fn unused_code(db: State) -> Text {
-  claim db.games.row(result) is none
-
-  loop {
-    var code = ""
-    for _ in 0..codes.length {
-      code.push_char(Char(codes.alphabet[Random.below(codes.alphabet.size)]))
-    }
-
-    if not db.games.has(code) { return code }
-  }
 }
 
 export mutation join(edit db: State, edit tx: Tx, code: Text) {

@@ -7,8 +7,8 @@ import ../share/menu { Rule }
 import ../share/terms { Stage }
 import ./access
 import ./game { Game }
-import ./lobby
 import ./match_validity
+import ./new_games
 import ./state { State, unsealed }
 
 // Starts the caller's game, and returns its code. Nobody has a second turn, so a late start can't
@@ -48,7 +48,7 @@ export mutation start(edit db: State, edit tx: Tx, code: Text, rule: Rule) -> Te
     panic("a match is over once too few remain")
   }
 
-  game_code = lobby.new_clerks_code(db, tx)
+  game_code = new_games.code_for_clerk(db, tx)
   db.games.insert(game_code, Game {
     clerk_id: tx.user_id,
     opened_at: tx.now,

@@ -8,6 +8,7 @@ import ./match_party { MatchParty, after_anns_game, ann, begun, bo, cy, di }
 import ./matches
 import ./my_games
 import ./party { longest_first, refusal }
+import ./lobby
 
 with scenarios
 

@@ -5,15 +5,14 @@ import ../share/menu
 import ../share/terms
 import ./access
 import ./game { Game }
-import ./lobby
+import ./new_games
 import ./state { State }
 
 // Returns the code of the caller's unfinished practice game, after starting one if need be.
 export mutation start(edit db: State, edit tx: Tx) -> Text {
   if unfinished(db, tx.user_id) is some(code) { return code }
 
-  lobby.check_daily_limit(db, tx)
-  code = lobby.unused_code(db)
+  code = new_games.code_for_practice(db, tx)
   db.games.insert(code, Game {
     clerk_id: none,
     opened_at: tx.now,

@@ -4,6 +4,7 @@ import ./absence
 import ./account { joined }
 import ./main { play }
 import ./party { refusal }
+import ./lobby
 
 with scenarios
 

@@ -165,14 +165,6 @@ fn guard_invariants(
   checks.guard_rule("a match agrees with its games, and waits for the right member", valid_matches)
 }
 
-// Every game is kept for good, so without this, one account could fill the store.
-pub const max_games_a_day = 500
-
-// How many games they've opened in the 24 hours up to now.
-pub fn State.opened_in_a_day(self, user_id: Str, now: Moment) -> Int {
-  @games.all_by(it => it.opened).under(user_id).after((user_id, now - 24h)).count()
-}
-
 // All are in once two players' are, or the only player's, and nobody is missing but those who are
 // away.
 pub fn State.has_all_tickets(self, code: Str, game: Game, round: Int) -> Bool {

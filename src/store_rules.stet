@@ -7,8 +7,9 @@ import server/saved_state { Tx }
 import ./fair_matches
 import ./fair_play
 import ./game { Game }
+import ./new_games { max_games_a_day, opened_in_a_day }
 import ./saved_match { Match }
-import ./state { State, max_games_a_day }
+import ./state { State }
 
 pub data Change { before: read State, after: read State, user_id: Text, now: Moment }
 
@@ -35,7 +36,7 @@ pub fn about_accounts(change: Change, edit tx: Tx) {
     "nobody opens more than a day's share of games",
     change.all_games((_, earlier, later) => {
       earlier is not none
-        or (later?.opened_at == now and after.opened_in_a_day(user_id, now) <= max_games_a_day)
+        or (later?.opened_at == now and opened_in_a_day(after, user_id, now) <= max_games_a_day)
     }),
   )
 }
