@@ -1,5 +1,5 @@
-// Who may see and do what. Queries and mutations get their rows from these functions, and don't
-// test the user themselves.
+// Who may see and do what. A query or a mutation that's given a code gets its row from these
+// functions, and doesn't test the user itself.
 import calls
 import server/backend { User }
 import ../share/calling { Ticket }
@@ -130,39 +130,6 @@ pub fn match_to_skip(db: State, user_id: Str, code: Str, clerk_id: Str, now: Mom
   }
 
   series
-}
-
-// ## Someone's own games
-// Each comes with its code, and the newest is first.
-
-const max_past_games = 20
-
-pub fn current_games(db: State, user_id: Str) -> List<(Text, Game)> {
-  db.games.all_by(it => it.current).under(user_id).reversed().to_list()
-}
-
-pub fn past_games(db: State, user_id: Str) -> List<(Text, Game)> {
-  db.games.all_by(it => it.past).under(user_id).reversed().limit(max_past_games).to_list()
-}
-
-// Just the codes, and enough of them to find that many rules, since a waiting room that was called
-// off has none.
-pub fn games_with_rule_shown(db: State, user_id: Str, rule_count: Size) -> List<Text> {
-  spare = db.games.count_by(it => it.maybe_unstarted, user_id)
-  db.games.all_by(it => it.rule_shown).under(user_id).reversed().limit(rule_count + spare).keys()
-}
-
-// ## Someone's own matches
-
-const max_past_matches = 20
-
-pub fn current_matches(db: State, user_id: Str) -> List<(Text, Match)> {
-  db.matches.all_with_key(it => it.current, user_id).to_list()
-}
-
-// The one that ended last is first.
-pub fn past_matches(db: State, user_id: Str) -> List<(Text, Match)> {
-  db.matches.all_by(it => it.past).under(user_id).reversed().limit(max_past_matches).to_list()
 }
 
 // ## Secrets

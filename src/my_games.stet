@@ -28,9 +28,21 @@ pub data PastGame {
   my_total: Int?,
 }
 
+const max_past_games = 20
+
+// Someone's unfinished games with their codes, newest first.
+pub fn unfinished(db: State, user_id: Str) -> List<(Text, Game)> {
+  db.games.all_by(it => it.current).under(user_id).reversed().to_list()
+}
+
+// The one that ended last is first.
+pub fn last_ended(db: State, user_id: Str) -> List<(Text, Game)> {
+  db.games.all_by(it => it.past).under(user_id).reversed().limit(max_past_games).to_list()
+}
+
 // Those that are waiting for the user come first, and then the newest.
 export query current(user: User, db: State) -> List<CurrentGame> {
-  access.current_games(db, user.id)
+  unfinished(db, user.id)
     .map(((code, game)) => current_game(db, user, code, game))
     .sorted_by(game => not game.is_my_turn)
 }
@@ -51,7 +63,7 @@ pub fn current_game(db: State, user: User, code: Str, game: Game) -> CurrentGame
 }
 
 export query past(user: User, db: State) -> List<PastGame> {
-  access.past_games(db, user.id).map(((code, game)) => past_game(db, user, code, game))
+  last_ended(db, user.id).map(((code, game)) => past_game(db, user, code, game))
 }
 
 pub fn past_game(db: State, user: User, code: Str, game: Game) -> PastGame {

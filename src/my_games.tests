@@ -155,5 +155,5 @@ test "a result that was saved with no end is listed by when its game was opened"
   db.games.insert("A", undated)
   db.games.insert("B", Game { ..undated, opened_at, ended_at: opened_at + 3h })
   db.games.insert("C", Game { ..undated, opened_at, ended_at: opened_at + 1h })
-  expect access.past_games(db, "ann").map(it => it.0) == ["B", "A", "C"]
+  expect last_ended(db, "ann").map(it => it.0) == ["B", "A", "C"]
 }

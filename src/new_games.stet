@@ -3,7 +3,7 @@
 import calls
 import server/backend { Tx }
 import ../share/codes
-import ./access
+import ./my_games
 import ./state { State }
 
 // This keeps the first screen's list short, since that's worked out again after every change.
@@ -14,7 +14,7 @@ pub const max_games_a_day = 500
 
 // Returns a code for a game with the caller as its clerk, or fails if they're at a limit.
 pub fn code_for_clerk(db: State, tx: Tx) -> Text {
-  as_clerk = access.current_games(db, tx.user_id).count(((_, game)) => game.clerk_id == tx.user_id)
+  as_clerk = my_games.unfinished(db, tx.user_id).count(((_, game)) => game.clerk_id == tx.user_id)
   if as_clerk >= max_games_as_clerk {
     fail calls.invalid(
       "You're already the clerk of {as_clerk} games. Finish one or call one off first."

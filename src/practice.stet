@@ -3,14 +3,14 @@ import server/backend { Tx }
 import server/private_rows { Private }
 import ../share/menu
 import ../share/terms
-import ./access
 import ./game { Game }
+import ./my_games
 import ./new_games
 import ./state { State }
 
 // Returns the code of the caller's unfinished practice game, after starting one if need be.
 export mutation start(edit db: State, edit tx: Tx) -> Text {
-  if unfinished(db, tx.user_id) is some(code) { return code }
+  if under_way(db, tx.user_id) is some(code) { return code }
 
   code = new_games.code_for_practice(db, tx)
   db.games.insert(code, Game {
@@ -25,8 +25,8 @@ export mutation start(edit db: State, edit tx: Tx) -> Text {
   code
 }
 
-fn unfinished(db: State, user_id: Str) -> Text? {
-  for (code, game) in access.current_games(db, user_id) {
+fn under_way(db: State, user_id: Str) -> Text? {
+  for (code, game) in my_games.unfinished(db, user_id) {
     if game.is_practice() { return copy code }
   }
 

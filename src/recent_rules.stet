@@ -7,16 +7,21 @@ import ./state { State, unsealed }
 
 pub data RecentRule { key code: Text, clerk: Text, is_mine: Bool, rule: Rule }
 
-pub const max_listed = 5
+const max_listed = 5
 
 // The game that was opened last is first.
 export query list(user: User, db: State) -> List<RecentRule> {
   claim succeeds and result.size <= 5 and every line in result { is_true(line, db, user.id) }
 
-  codes = access.games_with_rule_shown(db, user.id, max_listed)
-  var lines = codes.filter_map(code => recent_rule(db, user, code))
+  var lines = latest_codes(db, user.id).filter_map(code => recent_rule(db, user, code))
   lines.truncate(max_listed)
   lines
+}
+
+// Enough games' codes to fill the list, though a waiting room that was called off has no rule.
+pub fn latest_codes(db: State, user_id: Str) -> List<Text> {
+  spare = db.games.count_by(it => it.maybe_unstarted, user_id)
+  db.games.all_by(it => it.rule_shown).under(user_id).reversed().limit(max_listed + spare).keys()
 }
 
 pub fn recent_rule(db: State, user: User, code: Str) -> RecentRule? {

@@ -96,7 +96,7 @@ pub fn current_games_tell_nothing(a: State, b: State, user: User) -> ProofOnly<B
 
   (in_a, in_b) =
     (outcome(() => my_games.current(user, a)), outcome(() => my_games.current(user, b)))
-  prove every row in access.current_games(a, user.id) {
+  prove every row in my_games.unfinished(a, user.id) {
     if my_games.current_game(a, user, row.0, row.1) returns of_a
         and my_games.current_game(b, user, row.0, row.1) returns of_b {
       identical(of_a, of_b)
@@ -113,7 +113,7 @@ pub fn past_games_tell_nothing(a: State, b: State, user: User) -> ProofOnly<Bool
   claim result
 
   (in_a, in_b) = (outcome(() => my_games.past(user, a)), outcome(() => my_games.past(user, b)))
-  prove every row in access.past_games(a, user.id) {
+  prove every row in my_games.last_ended(a, user.id) {
     if my_games.past_game(a, user, row.0, row.1) returns of_a
         and my_games.past_game(b, user, row.0, row.1) returns of_b {
       identical(of_a, of_b)
@@ -135,7 +135,7 @@ pub fn recent_rules_tell_nothing(a: State, b: State, user: User) -> ProofOnly<Bo
     identical(recent_rules.recent_rule(a, user, code), recent_rules.recent_rule(b, user, code))
   }
 
-  spec codes = access.games_with_rule_shown(a, user.id, recent_rules.max_listed)
+  spec codes = recent_rules.latest_codes(a, user.id)
   prove identical(
     codes.filter_map(code => recent_rules.recent_rule(a, user, code)),
     codes.filter_map(code => recent_rules.recent_rule(b, user, code)),
@@ -181,7 +181,7 @@ pub fn current_matches_tell_nothing(a: State, b: State, user: User) -> ProofOnly
 
   (in_a, in_b) =
     (outcome(() => my_matches.current(user, a)), outcome(() => my_matches.current(user, b)))
-  prove every row in access.current_matches(a, user.id) {
+  prove every row in my_matches.unfinished(a, user.id) {
     if my_matches.listed(a, user, row.0, row.1) returns of_a
         and my_matches.listed(b, user, row.0, row.1) returns of_b {
       identical(of_a, of_b)
@@ -198,7 +198,7 @@ pub fn past_matches_tell_nothing(a: State, b: State, user: User) -> ProofOnly<Bo
   claim result
 
   (in_a, in_b) = (outcome(() => my_matches.past(user, a)), outcome(() => my_matches.past(user, b)))
-  prove every row in access.past_matches(a, user.id) {
+  prove every row in my_matches.last_ended(a, user.id) {
     if my_matches.listed(a, user, row.0, row.1) returns of_a
         and my_matches.listed(b, user, row.0, row.1) returns of_b {
       identical(of_a, of_b)
