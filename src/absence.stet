@@ -5,6 +5,7 @@ import server/backend { Now, Tx, User }
 import ./access
 import ./fair_play
 import ./game { Game }
+import ./handed_in
 import ./match_turns
 import ./state { State }
 import ./turns
@@ -49,7 +50,7 @@ export mutation mark_away(edit db: State, edit tx: Tx, code: Text, round: Int, p
 
   game = access.game_or_stand_in(db, tx.user_id, code, :mark_away, tx.now)
   if not game.players.has(player_id) { fail calls.invalid("They aren't in this game.") }
-  if round != game.round() or access.is_in(db, code, game, player_id) {
+  if round != game.round() or handed_in.is_in(db, code, game, player_id) {
     fail calls.invalid("The game has moved on since you looked, so nobody was marked away.")
   }
 

@@ -2,15 +2,13 @@
 // functions, and doesn't test the user itself.
 import calls
 import server/backend { User }
-import ../share/calling { Ticket }
 import ../share/menu { Rule }
 import ../share/terms { Stage }
 import ../share/words { Word }
-import ./fair_play
 import ./game { Game }
+import ./handed_in { is_in }
 import ./saved_match { Match }
 import ./state { State, unsealed }
-import ./validity
 
 pub type Role = clerk | player | stranger
 pub type Who = anyone | the_clerk | all_but_the_clerk | players
@@ -171,85 +169,3 @@ pub fn visible_removals(db: State, user_id: Str, code: Str) -> List<Text> {
 
 // Anyone may learn this of themselves.
 pub fn is_removed(db: State, user_id: Str, code: Str) -> Bool { db.removed_from(code).has(user_id) }
-
-// Whether a player has handed in what the game is waiting for. That much is no secret.
-pub fn is_in(db: State, code: Str, game: Game, player_id: Str) -> Bool {
-  match game.stage {
-    :rounds => db.tickets.has((code, game.round(), player_id))
-    :guessing => db.guesses.has((code, player_id))
-    else => false
-  }
-}
-
-// Returns the open round's tickets in calling order, once all of them are in.
-pub fn queue_to_call(db: State, code: Str, walk_in_words: [Word]) -> List<Ticket>? {
-  claim if result is not none {
-    db.games.row(code) is some(game)
-      and game.stage is :rounds
-      and db.has_all_tickets(code, game, game.round())
-  }
-
-  // Nobody's ticket is left out, and nobody is called for a word that they didn't hand in.
-  claim if result is some(queue) and db.games.row(code) is some(game) {
-    every id in game.players {
-      if unsealed(db.tickets.row((code, game.round(), id))) is some(word) {
-        queue.has(Ticket { word, player_id: id })
-      }
-    }
-  }
-
-  claim if result is some(queue) and db.games.row(code) is some(game) {
-    every ticket in queue {
-      if ticket.player_id is some(id) {
-        unsealed(db.tickets.row((code, game.round(), id))) == ticket.word
-      }
-    }
-  }
-
-  // It's in the order of this game's rule, and nobody is called twice.
-  claim if result is some(queue)
-      and db.games.row(code) is some(game)
-      and validity.has_valid_players(game) {
-    fair_play.is_fair(
-      queue,
-      db.secret_rules.row(code),
-      db.tickets,
-      code,
-      game.round(),
-      game.players,
-    )
-  }
-
-  game = try db.games.get(code)
-  if game.stage is not :rounds or not db.has_all_tickets(code, game, game.round()) { return none }
-  tickets = game.players.filter_map(player_id => {
-    Ticket { word: try unsealed(db.tickets.get((code, game.round(), player_id))), player_id }
-  })
-
-  walk_ins = walk_in_words.map(word => Ticket { word, player_id: none })
-
-  // At no step does a player have more tickets than seats in the game.
-  prove every id: Text {
-    tickets.count(it => it.player_id == id) <= game.players.count(it => it == id)
-  }
-
-  prove every id: Text { walk_ins.count(it => it.player_id == id) == 0 }
-  prove every id: Text {
-    (tickets + walk_ins).count(it => it.player_id == id) <= game.players.count(it => it == id)
-  }
-
-  queue = calling.in_order(try unsealed(db.secret_rules.get(code)), tickets + walk_ins)
-  prove every id: Text {
-    queue.count(it => it.player_id == id) <= game.players.count(it => it == id)
-  }
-
-  prove every ticket in queue {
-    every id: Text {
-      if ticket.player_id == id and validity.has_valid_players(game) {
-        game.players.has(id) and queue.count(it => it.player_id == id) <= 1
-      }
-    }
-  }
-
-  queue
-}

@@ -7,6 +7,7 @@ import ../share/menu { Rule }
 import ../share/words { Word }
 import ./fair_matches
 import ./game { Game }
+import ./handed_in { has_all_guesses, has_all_tickets }
 import ./state { State, unsealed }
 
 // ## Games
@@ -83,6 +84,7 @@ pub fn is_left_alone(db: State, code: Str, game: Game, user_id: Str, now: Moment
     and game.players.all(id => id == user_id or game.away.has(id))
 }
 
+// This repeats `handed_in.is_in` on purpose, since access.stet goes by that.
 fn has_handed_in(db: State, code: Str, game: Game, player_id: Str) -> Bool {
   (game.stage is :rounds and db.tickets.has((code, game.rounds.size + 1, player_id)))
     or (game.stage is :guessing and db.guesses.has((code, player_id)))
@@ -114,7 +116,7 @@ pub fn saves_removals(after: State, user_id: Str, code: Str, earlier: Game?, lat
 pub fn waits_for_tickets(after: State, code: Str, earlier: Game?, later: Game?) -> Bool {
   game = later else return false
   game.rounds.size == (earlier?.rounds.size else 0)
-    or after.has_all_tickets(code, game, game.rounds.size)
+    or has_all_tickets(after, code, game, game.rounds.size)
 }
 
 // In a game of two or more, a new round's queue has tickets from two different players.
@@ -130,7 +132,7 @@ pub fn calls_nobody_alone(earlier: Game?, later: Game?) -> Bool {
 
 pub fn waits_for_guesses(after: State, code: Str, earlier: Game?, later: Game?) -> Bool {
   game = later else return false
-  game.stage is not :finished or earlier?.stage == :finished or after.has_all_guesses(code, game)
+  game.stage is not :finished or earlier?.stage == :finished or has_all_guesses(after, code, game)
 }
 
 pub fn dates_its_end(now: Moment, earlier: Game?, later: Game?) -> Bool {

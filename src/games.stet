@@ -7,6 +7,7 @@ import ../share/words { Word }
 import ./access
 import ./account { name_of }
 import ./game { Game, Round }
+import ./handed_in
 import ./matches { MatchSummary }
 import ./standings { Standing }
 import ./state { State, unsealed }
@@ -150,7 +151,7 @@ fn player_view(db: State, user: User, code: Str, game: Game, id: Str) -> Player 
     id,
     name: name_of(db, id),
     is_me: id == user.id,
-    is_in: access.is_in(db, code, game, id),
+    is_in: handed_in.is_in(db, code, game, id),
     is_away: game.away.has(id),
     points: game.points(id),
   }

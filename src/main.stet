@@ -13,6 +13,7 @@ import server/http
 import server/private_rows
 import server/saved_state
 import ./access
+import ./queues
 import ./routes
 import ./secrecy  // so that its claims are proved
 import ./state { database }
@@ -24,7 +25,7 @@ claim never uses private_rows.read_as except [
   access.own_word,
   access.visible_removals,
   access.is_removed,
-  access.queue_to_call,
+  queues.queue_to_call,
   state.State.rules,
 ]
 

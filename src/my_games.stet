@@ -5,6 +5,7 @@ import ./access
 import ./account { name_of }
 import ./game { Game }
 import ./games { clerk_name }
+import ./handed_in
 import ./standings { Standing, total_earned }
 import ./state { State, unsealed }
 
@@ -58,7 +59,7 @@ pub fn current_game(db: State, user: User, code: Str, game: Game) -> CurrentGame
     players: game.players.map(id => name_of(db, id)),
     stage: game.stage,
     round: game.round(),
-    is_my_turn: is_playing and not access.is_in(db, code, game, user.id),
+    is_my_turn: is_playing and not handed_in.is_in(db, code, game, user.id),
   }
 }
 

@@ -8,6 +8,7 @@ import ./absence
 import ./access
 import ./game { Game }
 import ./games
+import ./handed_in
 import ./lobby
 import ./match_table
 import ./match_turns
@@ -328,7 +329,7 @@ pub fn practicing_tells_nothing(edit a: State, edit b: State, edit tx: Tx) -> Pr
 spec fn shows_the_same(a: State, b: State, user: User, code: Text, game: Game) -> Bool {
   access.visible_rule(a, user, code) == access.visible_rule(b, user, code) and every id: Text {
     access.visible_guess(a, user, code, id) == access.visible_guess(b, user, code, id)
-      and access.is_in(a, code, game, id) == access.is_in(b, code, game, id)
+      and handed_in.is_in(a, code, game, id) == handed_in.is_in(b, code, game, id)
   }
 }
 

@@ -165,35 +165,6 @@ fn guard_invariants(
   checks.guard_rule("a match agrees with its games, and waits for the right member", valid_matches)
 }
 
-// All are in once two players' are, or the only player's, and nobody is missing but those who are
-// away.
-pub fn State.has_all_tickets(self, code: Str, game: Game, round: Int) -> Bool {
-  // The rules and the code both call this, so only this claim would notice a mistake in it.
-  claim result
-    == (validity.has_enough_tickets(self, code, game, round)
-      and not (any id in game.players {
-        @tickets.row((code, round, id)) is none and not game.away.has(id)
-      }))
-
-  game.players.any(id => {
-    @tickets.has((code, round, id))
-      and (game.players.size == 1
-        or game.players.any(other => other != id and @tickets.has((code, round, other))))
-  }) and game.players.all(id => game.away.has(id) or @tickets.has((code, round, id)))
-}
-
-// One guess is enough, if the other players are away.
-pub fn State.has_all_guesses(self, code: Str, game: Game) -> Bool {
-  claim result
-    == ((any id in game.players { @guesses.row((code, id)) is not none })
-      and not (any id in game.players {
-        @guesses.row((code, id)) is none and not game.away.has(id)
-      }))
-
-  game.players.any(id => @guesses.has((code, id)))
-    and game.players.all(id => game.away.has(id) or @guesses.has((code, id)))
-}
-
 pub fn State.game_of_match(self, code: Str) -> Game {
   @games.get(code) else panic("a match only names games that are saved")
 }

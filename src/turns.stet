@@ -6,8 +6,10 @@ import ../share/menu { Rule }
 import ../share/words
 import ./access
 import ./game { Game }
+import ./handed_in { has_all_guesses, has_all_tickets }
 import ./match_turns
 import ./match_validity
+import ./queues
 import ./state { State, unsealed }
 import ./walk_ins
 
@@ -72,12 +74,12 @@ pub fn move_on(edit db: State, code: Str, now: Moment) {
   claim if match_validity.are_valid(old db) { match_validity.are_valid(db) }
 
   game = db.games.get(code) else return
-  if access.queue_to_call(db, code, walk_ins.draw(db, code, game)) is some(queue) {
+  if queues.queue_to_call(db, code, walk_ins.draw(db, code, game)) is some(queue) {
     db.games.put(code, game.after_calling(queue, now))
     return
   }
 
-  if game.stage is :guessing and db.has_all_guesses(code, game) {
+  if game.stage is :guessing and has_all_guesses(db, code, game) {
     match_turns.end_game(edit db, code, game, :finished, now)
   }
 }
@@ -103,14 +105,14 @@ pub spec fn shows_only_presence(
 
   round = found.rounds.size + 1
   if found.stage is :rounds
-      and after.has_all_tickets(code, saved, round)
+      and has_all_tickets(after, code, saved, round)
       and before.secret_rules.has(code) {
     return saved.rounds.size == round
       and saved.players == found.players
       and identical(after.matches, before.matches)
   }
 
-  if found.stage is :guessing and after.has_all_guesses(code, saved) {
+  if found.stage is :guessing and has_all_guesses(after, code, saved) {
     return identical(saved, Game { ..found, away: saved.away, stage: :finished, ended_at: now })
       and match_turns.only_moves_on(before, after, found, now)
   }

@@ -2,6 +2,7 @@
 // makes it false. `State.invariants` also checks it, even of the rows that a release starts with.
 // It does that by the `keeps_` functions, which read only the rows that have changed.
 import ./game { Game }
+import ./handed_in { has_all_guesses, has_all_tickets }
 import ./state { State }
 
 pub spec fn is_valid(db: State) -> Bool {
@@ -154,8 +155,8 @@ fn is_stuck(db: State, code: Str) -> Bool {
 
   game = db.games.get(code) else return false
   match game.stage {
-    :rounds => db.has_all_tickets(code, game, game.round())
-    :guessing => db.has_all_guesses(code, game)
+    :rounds => has_all_tickets(db, code, game, game.round())
+    :guessing => has_all_guesses(db, code, game)
     else => false
   }
 }
