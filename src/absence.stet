@@ -5,10 +5,9 @@ import server/backend { Now, Tx, User }
 import ./access
 import ./fair_play
 import ./game { Game }
+import ./game_flow
 import ./handed_in
-import ./match_turns
 import ./state { State }
-import ./turns
 
 export mutation set_away(edit db: State, edit tx: Tx, code: Text, is_away: Bool) {
   // While a game among friends is under way, a player can always step away or come back.
@@ -19,13 +18,13 @@ export mutation set_away(edit db: State, edit tx: Tx, code: Text, is_away: Bool)
       and found.players.has(tx.user_id))
   claim if succeeds { db.games.row(code)?.away.has(tx.user_id) == is_away }
   claim if succeeds {
-    turns.shows_only_presence(old db, db, code, tx.user_id, is_away, tx.now)
+    game_flow.shows_only_presence(old db, db, code, tx.user_id, is_away, tx.now)
   }
 
   game = access.game_for(db, tx.user_id, code, :set_away)
   if game.is_practice() { fail calls.invalid("A practice game always waits for you.") }
   db.games.put(code, game.with_away(tx.user_id, is_away))
-  turns.move_on(edit db, code, tx.now)
+  game_flow.move_on(edit db, code, tx.now)
 }
 
 // `round` is the one on the caller's screen. If the player has acted since, they aren't away.
@@ -45,7 +44,7 @@ export mutation mark_away(edit db: State, edit tx: Tx, code: Text, round: Int, p
   }
 
   claim if succeeds {
-    turns.shows_only_presence(old db, db, code, player_id, true, tx.now)
+    game_flow.shows_only_presence(old db, db, code, player_id, true, tx.now)
   }
 
   game = access.game_or_stand_in(db, tx.user_id, code, :mark_away, tx.now)
@@ -55,7 +54,7 @@ export mutation mark_away(edit db: State, edit tx: Tx, code: Text, round: Int, p
   }
 
   db.games.put(code, game.with_away(player_id, true))
-  turns.move_on(edit db, code, tx.now)
+  game_flow.move_on(edit db, code, tx.now)
 }
 
 export mutation call_off(edit db: State, edit tx: Tx, code: Text) {
@@ -68,13 +67,13 @@ export mutation call_off(edit db: State, edit tx: Tx, code: Text) {
   // The tickets and guesses that were still hidden stay so.
   claim if succeeds and (old db).games.row(code) is some(found) {
     db.games.row(code) == Game { ..found, stage: :called_off, ended_at: tx.now }
-      and match_turns.only_moves_on(old db, db, found, tx.now)
+      and game_flow.only_moves_on(old db, db, found, tx.now)
   }
 
   claim identical(db.names, (old db).names) and db.games.differs_only_at((old db).games, code)
 
   game = access.game_or_stand_in(db, tx.user_id, code, :call_off, tx.now)
-  match_turns.end_game(edit db, code, game, :called_off, tx.now)
+  game_flow.end_game(edit db, code, game, :called_off, tx.now)
 }
 
 // How long until a player may stand in for the clerk. This isn't part of `games.visit`, since a

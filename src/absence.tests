@@ -3,6 +3,7 @@ import server/scenarios { wait }
 import ./main { play }
 import ./party { Party, anns_rule, finished, gathered, longest_first, refusal, started }
 import ./games
+import ./turns
 
 with scenarios
 

@@ -3,7 +3,7 @@ import test_tabs { css, open_tab }
 import server/scenarios { anonymous, kill, wait }
 import ./account { join_by_form, joined }
 import ./main { play }
-import ./party { Party, anns_rule, finished, gathered, refusal, started }
+import ./party { anns_rule, finished, gathered, refusal, started }
 import ./absence
 import ./practice
 import ./match_party

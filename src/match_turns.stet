@@ -4,10 +4,9 @@ import time
 import server/backend { Now, Tx, User }
 import server/private_rows { Private }
 import ../share/menu { Rule }
-import ../share/terms { Stage }
+import ../share/terms
 import ./access
 import ./game { Game }
-import ./match_validity
 import ./new_games
 import ./state { State, unsealed }
 
@@ -107,27 +106,4 @@ export mutation leave(edit db: State, edit tx: Tx, code: Text) {
 export query time_left(user: User, db: State, now: Now, code: Text) -> time.Milliseconds {
   access.match_for(db, user.id, code).time_left(now)
     else fail calls.invalid("The match isn't waiting for a clerk.")
-}
-
-// Saves that a game is finished or called off, and moves on any match that it's in.
-pub fn end_game(edit db: State, code: Str, game: Game, stage: Stage, now: Moment) {
-  proved require db.games.row(code) == game and not game.stage.is_over()
-  proved require stage is :called_off or (stage is :finished and game.stage is :guessing)
-  claim if match_validity.are_valid(old db) { match_validity.are_valid(db) }
-
-  db.games.put(code, Game { ..game, stage, ended_at: now })
-  match_code = game.match_code else return
-  series = db.matches.get(match_code) else return  // It was cancelled from its waiting room.
-  if series.phase is not :playing(_) { panic("a match is playing until its game ends") }
-  db.matches.put(match_code, series.moved_on(now))
-}
-
-// All that a game's end does to the matches, which no secret can affect.
-pub spec fn only_moves_on(before: State, after: State, game: Game, now: Moment) -> Bool {
-  if game.match_code is some(code) and before.matches.row(code) is some(series) {
-    return after.matches.row(code) == series.moved_on(now)
-      and after.matches.differs_only_at(before.matches, code)
-  }
-
-  identical(after.matches, before.matches)
 }

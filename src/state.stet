@@ -6,7 +6,6 @@ import server/saved_state
 import server/store
 import ../share/menu { Rule }
 import ../share/words { Word }
-import ./fair_matches
 import ./fair_play
 import ./game { Game }
 import ./match_validity

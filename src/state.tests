@@ -3,7 +3,7 @@
 import ../share/calling { Ticket }
 import ../share/terms { Stage, WalkIns }
 import ./game { Round }
-import ./turns
+import ./game_flow
 
 // Returns the name of the rule that stops `user_id` from making this edit, if any does.
 fn broken_rule(before: State, user_id: Str, make_edit: fn(edit State)) -> Text? {
@@ -591,7 +591,7 @@ test "a match that an earlier release left at two tickets keeps those rounds, an
 
   expect broken_rule(db, "cy", after => {
     after.tickets.put(("H", 3, "cy"), Private("cy", "aa"))
-    turns.move_on(edit after, "H", Moment.epoch())
+    game_flow.move_on(edit after, "H", Moment.epoch())
     game = after.game_of_match("H")
     expect game.rounds[..2] == called and game.points("ann") == 2 and game.points("cy") == 3
     expect game.rounds[2].queue.map(ticket => ticket.player_id) == [some("ann"), some("cy"), none]

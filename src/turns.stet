@@ -5,13 +5,8 @@ import server/private_rows { Private }
 import ../share/menu { Rule }
 import ../share/words
 import ./access
-import ./game { Game }
-import ./handed_in { has_all_guesses, has_all_tickets }
-import ./match_turns
-import ./match_validity
-import ./queues
+import ./game_flow
 import ./state { State, unsealed }
-import ./walk_ins
 
 // `round` is the one on the player's screen, so that a late ticket can't land in the next.
 export mutation hand_in(edit db: State, edit tx: Tx, code: Text, round: Int, word: Text) {
@@ -31,7 +26,7 @@ export mutation hand_in(edit db: State, edit tx: Tx, code: Text, round: Int, wor
   }
 
   claim if succeeds {
-    shows_only_presence(old db, db, code, tx.user_id, false, tx.now)
+    game_flow.shows_only_presence(old db, db, code, tx.user_id, false, tx.now)
   }
 
   game = access.game_for(db, tx.user_id, code, :hand_in)
@@ -48,7 +43,7 @@ export mutation hand_in(edit db: State, edit tx: Tx, code: Text, round: Int, wor
 
   db.tickets.put((code, round, tx.user_id), Private(tx.user_id, parsed))
   db.games.put(code, game.with_away(tx.user_id, false))
-  move_on(edit db, code, tx.now)
+  game_flow.move_on(edit db, code, tx.now)
 }
 
 // allow(mass-assignment): A player chooses all of their guess.
@@ -60,62 +55,11 @@ export mutation guess(edit db: State, edit tx: Tx, code: Text, rule: Rule) {
       and found.players.has(tx.user_id))
   claim if succeeds { unsealed(db.guesses.row((code, tx.user_id))) == rule }
   claim if succeeds {
-    shows_only_presence(old db, db, code, tx.user_id, false, tx.now)
+    game_flow.shows_only_presence(old db, db, code, tx.user_id, false, tx.now)
   }
 
   game = access.game_for(db, tx.user_id, code, :guess)
   db.guesses.put((code, tx.user_id), Private(tx.user_id, rule))
   db.games.put(code, game.with_away(tx.user_id, false))
-  move_on(edit db, code, tx.now)
-}
-
-// Calls the round, or finishes the game, if there's nobody left to wait for.
-pub fn move_on(edit db: State, code: Str, now: Moment) {
-  claim if match_validity.are_valid(old db) { match_validity.are_valid(db) }
-
-  game = db.games.get(code) else return
-  if queues.queue_to_call(db, code, walk_ins.draw(db, code, game)) is some(queue) {
-    db.games.put(code, game.after_calling(queue, now))
-    return
-  }
-
-  if game.stage is :guessing and has_all_guesses(db, code, game) {
-    match_turns.end_game(edit db, code, game, :finished, now)
-  }
-}
-
-// All that others can see of a move: whether a player is away, and the game going on if all are in.
-pub spec fn shows_only_presence(
-  before: State,
-  after: State,
-  code: Text,
-  player_id: Str,
-  is_away: Bool,
-  now: Moment,
-) -> Bool {
-  found = before.games.row(code) else return false
-  saved = after.games.row(code) else return false
-  if not identical(after.names, before.names)
-      or not after.games.differs_only_at(before.games, code) {
-    return false
-  }
-
-  others_away = found.away.filter(id => id != player_id)
-  if saved.away != if is_away { others_away + [player_id] } else { others_away } { return false }
-
-  round = found.rounds.size + 1
-  if found.stage is :rounds
-      and has_all_tickets(after, code, saved, round)
-      and before.secret_rules.has(code) {
-    return saved.rounds.size == round
-      and saved.players == found.players
-      and identical(after.matches, before.matches)
-  }
-
-  if found.stage is :guessing and has_all_guesses(after, code, saved) {
-    return identical(saved, Game { ..found, away: saved.away, stage: :finished, ended_at: now })
-      and match_turns.only_moves_on(before, after, found, now)
-  }
-
-  identical(saved, Game { ..found, away: saved.away }) and identical(after.matches, before.matches)
+  game_flow.move_on(edit db, code, tx.now)
 }
