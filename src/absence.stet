@@ -47,7 +47,7 @@ export mutation mark_away(edit db: State, edit tx: Tx, code: Text, round: Int, p
     game_flow.shows_only_presence(old db, db, code, player_id, true, tx.now)
   }
 
-  game = access.game_or_stand_in(db, tx.user_id, code, :mark_away, tx.now)
+  game = access.game_for(db, tx.user_id, code, :mark_away, now: tx.now)
   if not game.players.has(player_id) { fail calls.invalid("They aren't in this game.") }
   if round != game.round() or handed_in.is_in(db, code, game, player_id) {
     fail calls.invalid("The game has moved on since you looked, so nobody was marked away.")
@@ -72,7 +72,7 @@ export mutation call_off(edit db: State, edit tx: Tx, code: Text) {
 
   claim identical(db.names, (old db).names) and db.games.differs_only_at((old db).games, code)
 
-  game = access.game_or_stand_in(db, tx.user_id, code, :call_off, tx.now)
+  game = access.game_for(db, tx.user_id, code, :call_off, now: tx.now)
   game_flow.end_game(edit db, code, game, :called_off, tx.now)
 }
 

@@ -14,20 +14,24 @@ pub type Role = clerk | player | stranger
 pub type Who = anyone | the_clerk | all_but_the_clerk | players
 pub type When = always | in_lobby | in_rounds | in_guessing | under_way | until_over | once_over
 
-pub table Action | who: Who           | when: When {
-  look           | :anyone            | :always
-  join           | :all_but_the_clerk | :in_lobby
-  leave          | :players           | :in_lobby
-  remove_player  | :the_clerk         | :in_lobby
-  let_back_in    | :the_clerk         | :in_lobby
-  start          | :the_clerk         | :in_lobby
-  hand_in        | :players           | :in_rounds
-  guess          | :players           | :in_guessing
-  set_away       | :players           | :under_way
-  see_time_left  | :players           | :always
-  mark_away      | :the_clerk         | :under_way
-  call_off       | :the_clerk         | :until_over
-  open_next      | :anyone            | :once_over
+// Which player may do it in the clerk's place, once they've handed theirs in and the round or the
+// guessing has been open for 48 hours. They're left alone if every other player is away.
+pub type StandIn = nobody | kept_waiting | left_alone
+
+pub table Action | who: Who           | when: When   | stand_in: StandIn {
+  look           | :anyone            | :always      | :nobody
+  join           | :all_but_the_clerk | :in_lobby    | :nobody
+  leave          | :players           | :in_lobby    | :nobody
+  remove_player  | :the_clerk         | :in_lobby    | :nobody
+  let_back_in    | :the_clerk         | :in_lobby    | :nobody
+  start          | :the_clerk         | :in_lobby    | :nobody
+  hand_in        | :players           | :in_rounds   | :nobody
+  guess          | :players           | :in_guessing | :nobody
+  set_away       | :players           | :under_way   | :nobody
+  see_time_left  | :players           | :always      | :nobody
+  mark_away      | :the_clerk         | :under_way   | :kept_waiting
+  call_off       | :the_clerk         | :until_over  | :left_alone
+  open_next      | :anyone            | :once_over   | :nobody
 }
 
 pub fn role(game: Game, user_id: Str) -> Role {
@@ -35,8 +39,9 @@ pub fn role(game: Game, user_id: Str) -> Role {
   if game.players.has(user_id) { :player } else { :stranger }
 }
 
-// Returns the game if the user may do `action` in it now. Otherwise it fails with the reason.
-pub fn game_for(db: State, user_id: Str, code: Str, action: Action) -> Game {
+// Returns the game if the user may do `action` in it. Otherwise it fails with the reason. Pass
+// `now` if the action has a stand-in, since nobody counts as one without it.
+pub fn game_for(db: State, user_id: Str, code: Str, action: Action, now: Moment? = none) -> Game {
   // Once a game has started, only those who are in it get it.
   claim if succeeds {
     result.stage is :lobby or result.clerk_id == user_id or result.players.has(user_id)
@@ -45,23 +50,23 @@ pub fn game_for(db: State, user_id: Str, code: Str, action: Action) -> Game {
   game = db.games.get(code) else fail calls.not_found(no_such_game)
   their_role = role(game, user_id)
   if their_role is :stranger and game.stage is not :lobby { fail calls.not_found(no_such_game) }
-  if role_refusal(action.who, their_role) is some(reason) { fail calls.forbidden(reason) }
+  if role_refusal(action.who, their_role) is some(reason) {
+    stands_in = now is some(time) and may_stand_in(db, code, game, user_id, action.stand_in, time)
+    if not stands_in { fail calls.forbidden(reason) }
+  }
+
   if stage_refusal(action.when, game.stage) is some(reason) { fail calls.invalid(reason) }
   game
 }
 
-// Does the same, but also lets a player who has been kept waiting stand in for the clerk.
-pub fn game_or_stand_in(db: State, user_id: Str, code: Str, action: Action, now: Moment) -> Game {
-  game = game_for(db, user_id, code, :look)
+fn may_stand_in(db: State, code: Str, game: Game, user_id: Str, who: StandIn, now: Moment) -> Bool {
   has_waited =
     role(game, user_id) is :player and is_in(db, code, game, user_id) and game.time_left(now) <= 0s
-  may_stand_in = match action {
-    :mark_away => has_waited
-    :call_off => has_waited and game.players.all(id => id == user_id or game.away.has(id))
-    else => false
+  match who {
+    :nobody => false
+    :kept_waiting => has_waited
+    :left_alone => has_waited and game.players.all(id => id == user_id or game.away.has(id))
   }
-
-  if may_stand_in { game } else { game_for(db, user_id, code, action) }
 }
 
 const no_such_game = "There's no game to join with that code. It may have started without you."
