@@ -1,20 +1,10 @@
 // How a match's members are placed. Nothing of this is saved, since it follows from its games.
 import server/backend { User }
+import ../share/match_rows { Row, count_who_played }
 import ./account { name_of }
 import ./saved_match { Match }
 import ./standings { Standing, total_earned }
 import ./state { State }
-
-// The average is `sum` over `games_played`. They're kept apart, so that it's never rounded here.
-pub data Row {
-  key id: Text,
-  name: Text,
-  has_left: Bool,
-  totals: List<Int?>,  // one for each turn, or none unless it's a finished game that they played
-  sum: Int,
-  games_played: Int,
-  place: Int? = none,
-}
 
 // The rows are in the order of the turns.
 pub fn of_match(db: State, user: User, series: Match) -> List<Row> {
@@ -38,30 +28,10 @@ pub fn of_match(db: State, user: User, series: Match) -> List<Row> {
 pub fn winners(db: State, user: User, series: Match) -> List<Text> {
   claim are_the_winners(result, db, series)
 
-  // Nobody wins without a rival who got to play.
-  claim every name in result {
-    any id in series.members {
-      name_of(db, id) == name
-        and any rival in series.members { rival != id and games_of(db, series, rival) > 0 }
-    }
-  }
-
   rows = of_match(db, user, series)
-  leaders = rows.filter(row => row.place == 1).map(row => row.name)
-  prove are_the_leaders(leaders, db, series)
-  proof same_number_played(rows, db, series)
-  if rows.count(row => row.games_played > 0) < 2 { return [] }
-  prove every id: Text {
-    any rival in series.members { rival != id and games_of(db, series, rival) > 0 }
-  } by {
-    prove series.members.count(it => it != id and games_of(db, series, it) > 0) >= 1
-  }
-
-  prove every name in leaders {
-    any id in series.members { name_of(db, id) == name }
-  }
-
-  leaders
+  proof rows_name_the_winners(rows, db, series)
+  if count_who_played(rows) < 2 { return [] }
+  rows.filter(row => row.place == 1).map(row => row.name)
 }
 
 // This is empty unless that turn's game is finished.
@@ -103,10 +73,6 @@ fn placed(rows: [Row]) -> List<Row> {
     Row { ..row, place: if row.is_ranked() { 1 + ahead } else { none } }
   })
 }
-
-fn Row.is_ranked(self) -> Bool { not @has_left and @games_played > 0 }
-
-fn Row.beats(self, other: Row) -> Bool { @sum * other.games_played > other.sum * @games_played }
 
 // ## What a table should say
 
@@ -166,6 +132,31 @@ pub spec fn are_the_winners(names: [Text], db: State, series: Match) -> Bool {
   are_the_leaders(names, db, series)
 }
 
+// Nobody wins without a rival who got to play.
+pub proof fn each_winner_had_a_rival(names: [Text], db: State, series: Match) {
+  require are_the_winners(names, db, series)
+  claim every name in names {
+    any id in series.members {
+      name_of(db, id) == name
+        and any rival in series.members { rival != id and games_of(db, series, rival) > 0 }
+    }
+  }
+
+  if names.is_empty() { return }
+  prove every id: Text {
+    any rival in series.members { rival != id and games_of(db, series, rival) > 0 }
+  } by {
+    prove series.members.count(it => it != id and games_of(db, series, it) > 0) >= 1
+  }
+
+  prove every name in names {
+    any id in series.members { name_of(db, id) == name }
+  } by {
+    prove names.count(it => it == name) >= 1
+    prove series.members.count(id => is_unbeaten(db, series, id) and name_of(db, id) == name) >= 1
+  }
+}
+
 // They're exactly the remaining members with the highest average, though names may repeat.
 spec fn are_the_leaders(names: [Text], db: State, series: Match) -> Bool {
   every name: Text {
@@ -199,10 +190,17 @@ proof fn same_rows_ahead(rows: [Row], row: Row, db: State, series: Match) {
     == rows.map(it => it.id).count(other => is_ahead(db, series, other, row.id))
 }
 
-proof fn same_number_played(rows: [Row], db: State, series: Match) {
+proof fn rows_name_the_winners(rows: [Row], db: State, series: Match) {
   require is_right(rows, db, series)
-  claim rows.count(row => row.games_played > 0)
-    == series.members.count(id => games_of(db, series, id) > 0)
+  claim are_the_leaders(rows.filter(row => row.place == 1).map(row => row.name), db, series)
+  claim count_who_played(rows) == series.members.count(id => games_of(db, series, id) > 0)
+
+  prove every row in rows { (row.place == 1) == is_unbeaten(db, series, row.id) }
+  prove every name: Text {
+    rows.count(row => row.place == 1 and row.name == name) == rows
+      .map(row => row.id)
+      .count(id => is_unbeaten(db, series, id) and name_of(db, id) == name)
+  }
 
   prove rows.count(row => row.games_played > 0)
     == rows.map(it => it.id).count(id => games_of(db, series, id) > 0)

@@ -1,11 +1,12 @@
 // What a member is shown of a match.
 import server/backend { User }
+import ../share/match_rows { Row }
 import ../share/terms { Stage, WalkIns }
 import ./access
 import ./account { name_of }
 import ./game { Game }
 import ./games
-import ./match_table { Row }
+import ./match_table
 import ./saved_match { Match }
 import ./state { State }
 

@@ -2,7 +2,7 @@
 import fields
 import icons { Icon }
 import extra/data_table { column }
-import ../../src/match_table { Row }
+import ../../share/match_rows { Row }
 import ../../src/matches { MatchView }
 
 data ScoreRow { id: Text, place: Text, name: Text, sum: Int, average: Text }

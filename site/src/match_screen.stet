@@ -2,6 +2,7 @@
 import avatar { Avatar }
 import router
 import ../../share/codes
+import ../../share/match_rows
 import ../../share/menu { Rule }
 import ../../share/terms
 import ../../src/match_turns
@@ -28,7 +29,7 @@ view MatchScreen(code: Text) at "/matches/{code}" in Shell {
   <title>"Match {@series.code} · Now Serving Whom"</title>
   <h1 class="sr-only">"The match"</h1>
   <Board caption="Match {@series.code}" text={match_progress.headline(@series.progress)}>
-    if @is_over and @series.table.count(row => row.games_played > 0) == 1 {
+    if @is_over and match_rows.count_who_played(@series.table) == 1 {
       <p>"Only one member got to play."</p>
     }
     <GoToGame progress={@series.progress}/>
