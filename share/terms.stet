@@ -8,20 +8,26 @@ pub const best_score = round_count + whole_rule_bonus
 pub const max_players = 12
 pub const max_walk_ins = 4
 
-// How many tickets the app adds to each round.
+// How many tickets the clerk has the app add to each round. `walk_ins_for` may add one more.
 pub type WalkIns = Int where 0 <= it <= max_walk_ins
 
 // How many walk-ins a round gets beside this many players' tickets. Two tickets would both score,
 // so a match that began with three or more adds one.
-pub fn walk_ins_for(player_tickets: Size, walk_ins: WalkIns, began_with_three: Bool) -> WalkIns {
+pub fn walk_ins_for(
+  player_tickets: Size,
+  walk_ins: WalkIns,
+  began_with_three_tickets: Bool,
+) -> WalkIns {
   // Any round that can be called in such a match has a ticket that isn't in the middle.
-  claim if began_with_three and player_tickets + walk_ins >= 2 { player_tickets + result >= 3 }
+  claim if began_with_three_tickets and player_tickets + walk_ins >= 2 {
+    player_tickets + result >= 3
+  }
 
   // No other round gains a walk-in.
   claim result == walk_ins
-    or (began_with_three and result == walk_ins + 1 and player_tickets + result == 3)
+    or (began_with_three_tickets and result == walk_ins + 1 and player_tickets + result == 3)
 
-  if began_with_three and player_tickets + walk_ins == 2 { walk_ins + 1 } else { walk_ins }
+  if began_with_three_tickets and player_tickets + walk_ins == 2 { walk_ins + 1 } else { walk_ins }
 }
 
 // Returns why a game can't start yet, or none if it can.

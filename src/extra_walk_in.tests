@@ -6,6 +6,8 @@ import ./account { joined }
 import ./main { play }
 import ./match_party { Score, after_anns_game, ann, begun, begun_by, bo, cy, di }
 import ./party { Party, longest_first }
+import ./games
+import ./matches
 
 with scenarios, test_tabs
 
@@ -166,5 +168,14 @@ test "a match's waiting room tells its host of the extra walk-in" {
   play(() => {
     game = party.of(joined("ann"), [], is_match: is_match)
     expect game.tab_of(game.clerk).screen().contains("gets one more walk-in") == is_match
+  })
+}
+
+test "both replies that tell a page of the extra walk-in keep their first names for it" {
+  play(() => {
+    series = begun()
+    host = series.members[ann]
+    expect host.post_call(Server.games.visit(series.code)).contains(`"match_began_with_three":true`)
+    expect host.post_call(Server.matches.visit(series.code)).contains(`"began_with_three":true`)
   })
 }

@@ -1,4 +1,5 @@
 // What one person is shown of a game.
+import json { Json }
 import server/backend { User }
 import ../share/calling
 import ../share/menu { Rule }
@@ -11,6 +12,7 @@ import ./handed_in
 import ./matches { MatchSummary }
 import ./standings { Standing }
 import ./state { State, unsealed }
+import ./walk_ins
 
 // A game's address shows an invitation to anyone who hasn't joined.
 pub type Visit = invited(Invitation) | inside(GameView)
@@ -35,7 +37,7 @@ pub data GameView {
   players: List<Player>,
   removed: List<RemovedPerson>,  // empty for all but the clerk
   walk_ins: WalkIns,
-  match_began_with_three: Bool,  // even for someone who left it, since they play on
+  match_began_with_three_tickets: Bool,  // even for someone who left it, since they play on
   rounds: List<CalledRound>,
   my_word: Word?,
   my_guess: Rule?,
@@ -44,6 +46,9 @@ pub data GameView {
   next_game: Invitation?,
   my_match: MatchSummary?,  // none until its match has started, and for someone who left it
 }
+
+// The reply keeps the field's first name, which pages that are already open expect.
+pub GameView is Json { match_began_with_three_tickets as "match_began_with_three" }
 
 // `is_in` says that they've handed in what the game is waiting for.
 pub data Player { key id: Text, name: Text, is_me: Bool, is_in: Bool, is_away: Bool, points: Int }
@@ -135,7 +140,7 @@ pub fn game_view(db: State, user: User, code: Str, game: Game) -> GameView {
     removed: access.visible_removals(db, user.id, code)
       .map(id => RemovedPerson { id, name: name_of(db, id) }),
     walk_ins: game.walk_ins,
-    match_began_with_three: db.match_began_with_three(game),
+    match_began_with_three_tickets: walk_ins.match_began_with_three_tickets(db, game),
     rounds: List.filled_by(game.rounds.size, i => called_round(db, i + 1, game.rounds[i])),
     my_word: access.own_word(db, user, code, game.round()),
     my_guess: access.visible_guess(db, user, code, user.id),

@@ -1,4 +1,5 @@
 // What a member is shown of a match.
+import json { Json }
 import server/backend { User }
 import ../share/match_rows { Row }
 import ../share/terms { Stage, WalkIns }
@@ -14,11 +15,14 @@ pub data MatchView {
   code: Text,
   progress: Progress,
   walk_ins: WalkIns,
-  began_with_three: Bool,  // three or more tickets a round
+  began_with_three_tickets: Bool,
   is_host: Bool,
   members: List<Member>,  // in the order of their turns
   table: List<Row>,
 }
+
+// The reply keeps the field's first name, which pages that are already open expect.
+pub MatchView is Json { began_with_three_tickets as "began_with_three" }
 
 pub data MatchSummary { key code: Text, progress: Progress }
 
@@ -49,7 +53,7 @@ export query visit(user: User, db: State, code: Text) -> MatchView {
     code,
     progress: progress(db, user, series),
     walk_ins: series.walk_ins,
-    began_with_three: series.began_with_three(),
+    began_with_three_tickets: series.began_with_three_tickets(),
     is_host: series.is_host(user.id),
     members: series.members.map(id => Member {
       id,

@@ -38,7 +38,7 @@ pub fn Match.is_host(self, user_id: Str) -> Bool { @members.first() == user_id }
 pub fn Match.waits_for(self, user_id: Str) -> Bool { @phase is :waiting(id, _) and id == user_id }
 
 // Whether its first game, with everyone but the host, had three or more tickets a round.
-pub fn Match.began_with_three(self) -> Bool { @members.size - 1 + @walk_ins >= 3 }
+pub fn Match.began_with_three_tickets(self) -> Bool { @members.size - 1 + @walk_ins >= 3 }
 
 // How long until any member may skip the turn that it's waiting for.
 pub fn Match.time_left(self, now: Moment) -> Duration? {

@@ -168,10 +168,6 @@ pub fn State.game_of_match(self, code: Str) -> Game {
   @games.get(code) else panic("a match only names games that are saved")
 }
 
-pub fn State.match_began_with_three(self, game: Game) -> Bool {
-  game.match_code is some(code) and @matches.get(code) is some(series) and series.began_with_three()
-}
-
 pub fn State.removed_from(self, code: Str) -> List<Text> {
   unsealed(@removals.get(code))?.ids else []
 }

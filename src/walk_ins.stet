@@ -27,7 +27,14 @@ const stock: List<Word> =
 // Draws the words of the open round's walk-ins. Like a player's, none has been called before.
 pub fn draw(db: State, code: Str, game: Game) -> List<Word> {
   handed_in = game.players.count(id => db.tickets.has((code, game.round(), id)))
-  count = terms.walk_ins_for(handed_in, game.walk_ins, db.match_began_with_three(game))
+  count = terms.walk_ins_for(handed_in, game.walk_ins, match_began_with_three_tickets(db, game))
   var dice = random.new(Random.below(Int.max_value()))
   dice.sample(stock.filter(word => not game.has_called(word)), count)
+}
+
+// Such a match gives a round of two tickets one more walk-in.
+pub fn match_began_with_three_tickets(db: State, game: Game) -> Bool {
+  game.match_code is some(code)
+    and db.matches.get(code) is some(series)
+    and series.began_with_three_tickets()
 }

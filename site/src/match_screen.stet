@@ -56,7 +56,7 @@ fn kept_as(code: Str) -> Text { "match {code}" }
 
 view MyTurn(series: MatchView) {
   players = series.members.filter(it => not it.is_me and not it.has_left).map(it => it.name)
-  walk_ins = terms.walk_ins_for(players.size, series.walk_ins, series.began_with_three)
+  walk_ins = terms.walk_ins_for(players.size, series.walk_ins, series.began_with_three_tickets)
 
   <RuleBuilder
     kept_as={kept_as(series.code)}

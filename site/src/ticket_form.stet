@@ -62,7 +62,7 @@ fn aim(game: GameView) -> Text {
 
   // A lone ticket waits for another.
   tickets = max(expected, min(2, game.players.size))
-  count = tickets + terms.walk_ins_for(tickets, game.walk_ins, game.match_began_with_three)
+  count = tickets + terms.walk_ins_for(tickets, game.walk_ins, game.match_began_with_three_tickets)
   places: Text = if count % 2 == 1 { "{count / 2 + 1}" } else { "{count / 2} or {count / 2 + 1}" }
   "Aim for the middle: ticket {places} of {count} earns a point."
 }
