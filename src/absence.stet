@@ -23,8 +23,7 @@ export mutation set_away(edit db: State, edit tx: Tx, code: Text, is_away: Bool)
 
   game = access.game_for(db, tx.user_id, code, :set_away)
   if game.is_practice() { fail calls.invalid("A practice game always waits for you.") }
-  db.games.put(code, game.with_away(tx.user_id, is_away))
-  game_flow.move_on(edit db, code, tx.now)
+  game_flow.end_move(edit db, code, game, tx.user_id, is_away, tx.now)
 }
 
 // `round` is the one on the caller's screen. If the player has acted since, they aren't away.
@@ -53,8 +52,7 @@ export mutation mark_away(edit db: State, edit tx: Tx, code: Text, round: Int, p
     fail calls.invalid("The game has moved on since you looked, so nobody was marked away.")
   }
 
-  db.games.put(code, game.with_away(player_id, true))
-  game_flow.move_on(edit db, code, tx.now)
+  game_flow.end_move(edit db, code, game, player_id, true, tx.now)
 }
 
 export mutation call_off(edit db: State, edit tx: Tx, code: Text) {

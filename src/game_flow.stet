@@ -7,17 +7,40 @@ import ./queues
 import ./state { State }
 import ./walk_ins
 
+// Every move ends with this. It saves whether that player is away, and goes on if all are in.
+pub fn end_move(
+  edit db: State,
+  code: Text,
+  game: Game,
+  player_id: Str,
+  is_away: Bool,
+  now: Moment,
+) {
+  proved require db.games.row(code) == game
+  claim shows_only_presence(old db, db, code, player_id, is_away, now)
+
+  db.games.put(code, game.with_away(player_id, is_away))
+  spec moved = game.with_away(player_id, is_away)
+  spec had_all_tickets = has_all_tickets(db, code, moved, game.round())
+  spec had_all_guesses = has_all_guesses(db, code, moved)
+  move_on(edit db, code, now)
+
+  // Going on doesn't change whether all were in.
+  prove db.games.row(code) is some(saved)
+    and saved.away == moved.away
+    and has_all_tickets(db, code, saved, game.round()) == had_all_tickets
+    and has_all_guesses(db, code, saved) == had_all_guesses
+}
+
 // Calls the round, or finishes the game, if there's nobody left to wait for.
 pub fn move_on(edit db: State, code: Str, now: Moment) {
   claim if match_validity.are_valid(old db) { match_validity.are_valid(db) }
 
   game = db.games.get(code) else return
-  if queues.queue_to_call(db, code, walk_ins.draw(db, code, game)) is some(queue) {
+  if game.stage is :rounds and has_all_tickets(db, code, game, game.round()) {
+    queue = queues.queue_to_call(db, code, walk_ins.draw(db, code, game)) else return
     db.games.put(code, game.after_calling(queue, now))
-    return
-  }
-
-  if game.stage is :guessing and has_all_guesses(db, code, game) {
+  } else if game.stage is :guessing and has_all_guesses(db, code, game) {
     end_game(edit db, code, game, :finished, now)
   }
 }

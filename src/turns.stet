@@ -42,8 +42,7 @@ export mutation hand_in(edit db: State, edit tx: Tx, code: Text, round: Int, wor
   }
 
   db.tickets.put((code, round, tx.user_id), Private(tx.user_id, parsed))
-  db.games.put(code, game.with_away(tx.user_id, false))
-  game_flow.move_on(edit db, code, tx.now)
+  game_flow.end_move(edit db, code, game, tx.user_id, false, tx.now)
 }
 
 // allow(mass-assignment): A player chooses all of their guess.
@@ -60,6 +59,5 @@ export mutation guess(edit db: State, edit tx: Tx, code: Text, rule: Rule) {
 
   game = access.game_for(db, tx.user_id, code, :guess)
   db.guesses.put((code, tx.user_id), Private(tx.user_id, rule))
-  db.games.put(code, game.with_away(tx.user_id, false))
-  game_flow.move_on(edit db, code, tx.now)
+  game_flow.end_move(edit db, code, game, tx.user_id, false, tx.now)
 }
