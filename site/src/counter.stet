@@ -14,6 +14,7 @@ import ./notebook { Notebook }
 import ./rule_picker { RuleSteps }
 import ./scores { Scores }
 import ./ticket_form { TicketForm }
+import ./waiting
 
 pub view Counter(game: GameView) {
   // Rounds that were called before this screen opened aren't announced again.
@@ -32,19 +33,12 @@ view Desk(game: GameView, edit marked: List<Measure>) {
   live has_handed_in = game.players.any(player => player.is_me and player.is_in)
   live may_stand_in = @has_handed_in and @overdue_round == game.round
 
-  // The server says when the 48 hours are up, since this device's clock may be wrong.
   task wait_for_the_others {
     run while @has_handed_in
     restart on game.round
 
     round = game.round
-    loop {
-      // If it can't say, ask again in a minute. The layout reports an outage.
-      time_left = await Server.absence.time_left(game.code) catch _ { 1m }
-      if time_left <= 0s { break }
-      await sleep(time_left)
-    }
-
+    await waiting.until_overdue(() => await Server.absence.time_left(game.code))
     @overdue_round = round
   }
 

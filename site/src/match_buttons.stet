@@ -3,23 +3,17 @@ import router
 import widgets/dialog
 import ../../src/match_turns
 import ../../src/matches { MatchView, NextClerk }
+import ./waiting
 
 // Give this a key, so that it starts over with each turn.
 pub view SkipButton(series: MatchView, next: NextClerk) {
   var is_overdue = false
   live need_not_wait = next.is_me or series.is_host
 
-  // The server says when the 48 hours are up, since this device's clock may be wrong.
   task wait_for_the_clerk {
     run while not @need_not_wait
 
-    loop {
-      // If it can't say, ask again in a minute. The layout reports an outage.
-      time_left = await Server.match_turns.time_left(series.code) catch _ { 1m }
-      if time_left <= 0s { break }
-      await sleep(time_left)
-    }
-
+    await waiting.until_overdue(() => await Server.match_turns.time_left(series.code))
     @is_overdue = true
   }
 
