@@ -1,136 +1,139 @@
 // Someone's games and matches, on the first screen.
 import fields
-import extra/data_table { column }
+import extra/data_table { Column, column }
 import widgets/relative_time { RelativeTime }
 import ../../src/my_games { CurrentGame, PastGame }
 import ../../src/my_matches { ListedMatch }
 import ./match_progress
 
+// ## Those that are unfinished
+
 pub view CurrentGames(games: List<CurrentGame>) {
-  <section>
-    <h2>"Your games"</h2>
-    <ul class="current">
-      for game in games { <li><GameLink game={game}/></li> }
-    </ul>
-  </section>
-}
-
-view GameLink(game: CurrentGame) {
-  <a href="/games/{game.code}" class.my-turn={game.is_my_turn}>
-    <span class="code">{game.code}</span>
-    <span class="about">
-      <strong>
-        if game.is_clerk { "Your window" } else { "{game.clerk}'s window" }
-        if game.is_in_match { ", in a match" }
-      </strong>
-      <small>
-        if game.players.is_empty() { "Nobody in line yet" } else { {game.players.join(", ")} }
-      </small>
-      <span class="step">
-        {game.stage.describe(game.round)}
-        if game.is_my_turn { <b>" · Your turn"</b> }
-      </span>
-    </span>
-  </a>
-}
-
-data PastRow { code: Text, ended_at: Moment, clerk: Text, winners: Text, my_total: Int? }
-
-PastRow is fields.Fields
-
-fn past_row(game: PastGame) -> PastRow {
-  PastGame { code, ended_at, clerk, winners, my_total } = game
-  PastRow {
-    code,
-    ended_at,
-    clerk,
-    my_total,
-    winners: if winners.is_empty() { "Called off" } else { winners.join(" & ") },
-  }
-}
-
-pub view PastGames(games: List<PastGame>) {
-  live rows = games.map(past_row)
-  live columns = [
-    column("code", "Game", sortable: false),
-    column("ended_at", "Ended"),
-    column("clerk", "Clerk", cell_class: "wrap"),
-    column("winners", "Winner", cell_class: "wrap"),
-    column("my_total", "Your score"),
-  ]
-  live table = data_table.table(@rows, row => row.code, @columns)
-
-  <section class="card stack">
-    <h2>"Recent results"</h2>
-    <data_table.Table table={@table} label="Recent results">
-      view cell(row, field) {
-        match field {
-          "code" => <a class="row-link" href="/games/{row.code}">{row.code}</a>
-          "ended_at" => <RelativeTime at={row.ended_at} is_past={true}/>
-          "my_total" if row.my_total is none => <span class="result">"–"</span>
-          else => <span class="result">"{@table.cell_text(row, field)}"</span>
-        }
-      }
-    </data_table.Table>
-  </section>
+  <Cards title="Your games">
+    for game in games {
+      <Card href="/games/{game.code}" stub={game.code} is_my_turn={game.is_my_turn}>
+        <strong>
+          if game.is_clerk { "Your window" } else { "{game.clerk}'s window" }
+          if game.is_in_match { ", in a match" }
+        </strong>
+        <small>
+          if game.players.is_empty() { "Nobody in line yet" } else { {game.players.join(", ")} }
+        </small>
+        <span class="step">
+          {game.stage.describe(game.round)}
+          if game.is_my_turn { <b>" · Your turn"</b> }
+        </span>
+      </Card>
+    }
+  </Cards>
 }
 
 pub view CurrentMatches(listed: List<ListedMatch>) {
-  <section class="matches">
-    <h2>"Your matches"</h2>
-    <ul class="current">
-      for series in listed {
-        <li>
-          <a
-            href="/matches/{series.code}"
-            class.my-turn={match_progress.is_my_turn(series.progress)}
-          >
-            <span class="code">"MATCH"</span>
-            <span class="about">
-              <strong>{match_progress.headline(series.progress)}</strong>
-              <small>{series.members.join(", ")}</small>
-            </span>
-          </a>
-        </li>
-      }
-    </ul>
-  </section>
+  <Cards title="Your matches" class="matches">
+    for series in listed {
+      is_my_turn = match_progress.is_my_turn(series.progress)
+      <Card href="/matches/{series.code}" stub="MATCH" is_my_turn={is_my_turn}>
+        <strong>{match_progress.headline(series.progress)}</strong>
+        <small>{series.members.join(", ")}</small>
+      </Card>
+    }
+  </Cards>
 }
 
-data PastMatchRow { code: Text, ended_at: Moment, members: Text, winners: Text }
+view Cards(title: Str, children: view(), ...section) {
+  <section ...><h2>{title}</h2><ul class="current">children()</ul></section>
+}
 
-PastMatchRow is fields.Fields
+view Card(href: Href, stub: Str, is_my_turn: Bool, children: view()) {
+  <li>
+    <a href={href} class.my-turn={is_my_turn}>
+      <span class="code">{stub}</span>
+      <span class="about">children()</span>
+    </a>
+  </li>
+}
 
-fn past_match_row(series: ListedMatch) -> PastMatchRow? {
+// ## Those that are over
+
+data PastRow {
+  code: Text,
+  ended_at: Moment,
+  people: Text,  // a game's clerk, or a match's members
+  winners: Text,
+  my_total: Int? = none,
+}
+
+PastRow is fields.Fields
+
+fn game_row(game: PastGame) -> PastRow {
+  PastRow {
+    code: game.code,
+    ended_at: game.ended_at,
+    people: game.clerk,
+    winners: if game.winners.is_empty() { "Called off" } else { game.winners.join(" & ") },
+    my_total: game.my_total,
+  }
+}
+
+fn match_row(series: ListedMatch) -> PastRow? {
   :over(winners, ended_at) = series.progress else return none
-  PastMatchRow {
+  PastRow {
     code: series.code,
     ended_at,
-    members: series.members.join(", "),
+    people: series.members.join(", "),
     winners: if winners.is_empty() { "No winner" } else { winners.join(" & ") },
   }
 }
 
+pub view PastGames(games: List<PastGame>) {
+  live rows = games.map(game_row)
+  live columns = [
+    column("code", "Game", sortable: false),
+    column("ended_at", "Ended"),
+    column("people", "Clerk", cell_class: "wrap"),
+    column("winners", "Winner", cell_class: "wrap"),
+    column("my_total", "Your score"),
+  ]
+
+  <PastTable title="Recent results" rows={@rows} columns={@columns} text_class="result">
+    view link(code) { <a class="row-link" href="/games/{code}">{code}</a> }
+  </PastTable>
+}
+
 pub view PastMatches(listed: List<ListedMatch>) {
-  live rows = listed.filter_map(past_match_row)
+  live rows = listed.filter_map(match_row)
   live columns = [
     column("code", "Match", sortable: false),
     column("ended_at", "Ended"),
-    column("members", "Members", sortable: false, cell_class: "wrap"),
+    column("people", "Members", sortable: false, cell_class: "wrap"),
     column("winners", "Winner", cell_class: "wrap"),
   ]
-  live table = data_table.table(@rows, row => row.code, @columns)
+
+  <PastTable title="Recent matches" rows={@rows} columns={@columns} text_class="match-result">
+    view link(code) {
+      <a class="row-link" href="/matches/{code}" aria-label="Match {code}">{code}</a>
+    }
+  </PastTable>
+}
+
+view PastTable(
+  title: Str,
+  rows: List<PastRow>,
+  columns: [Column],
+  text_class: Literal,
+  link: view(Text),
+) {
+  live table = data_table.table(rows, row => row.code, columns)
 
   <section class="card stack">
-    <h2>"Recent matches"</h2>
-    <data_table.Table table={@table} label="Recent matches">
+    <h2>{title}</h2>
+    <data_table.Table table={@table} label={title}>
       view cell(row, field) {
         match field {
-          "code" => <a class="row-link" href="/matches/{row.code}" aria-label="Match {row.code}">
-            {row.code}
-          </a>
+          "code" => link(row.code)
           "ended_at" => <RelativeTime at={row.ended_at} is_past={true}/>
-          else => <span class="match-result">"{@table.cell_text(row, field)}"</span>
+          "my_total" if row.my_total is none => <span class={text_class}>"–"</span>
+          else => <span class={text_class}>"{@table.cell_text(row, field)}"</span>
         }
       }
     </data_table.Table>
