@@ -1,5 +1,4 @@
 // A match's screen, where its members follow it and take their turns.
-import avatar { Avatar }
 import router
 import ../../share/codes
 import ../../share/match_rows
@@ -12,6 +11,7 @@ import ./layout { Shell }
 import ./match_buttons { LeaveButton, SkipButton }
 import ./match_progress { GoToGame }
 import ./match_scores { MatchScores, ScoreLines }
+import ./people { BoldName, PersonRow }
 import ./rule_builder { RuleBuilder }
 import ./unsent_rules
 
@@ -82,13 +82,11 @@ view Turns(series: MatchView) {
     <h2>"Turns as clerk"</h2>
     <ol class="list people">
       for member in series.members {
-        <li>
-          <Avatar name={member.name}/>
-          <div class="name">
-            <strong>{member.name}</strong>
-            if member.is_me { <span class="muted">" (you)"</span> }
+        <PersonRow name={member.name}>
+          view label() {
+            <BoldName name={member.name} is_me={member.is_me}/>
             <small class="turn">{describe_turn(series, member)}</small>
-          </div>
+          }
           if member.turn is :played(code, _, _) {
             <a
               class="button ghost small"
@@ -98,7 +96,7 @@ view Turns(series: MatchView) {
               "Open"
             </a>
           }
-        </li>
+        </PersonRow>
       }
     </ol>
   </section>

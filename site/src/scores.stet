@@ -1,7 +1,7 @@
 // The players of a game that's under way, with the leader first.
-import avatar { Avatar }
 import ../../src/games { GameView, Player }
 import ./absence_buttons { MarkAwayButton, OwnAwayButton }
+import ./people { BoldName, PersonRow }
 
 pub view Scores(game: GameView, may_mark_away: Bool) {
   <section class="card stack">
@@ -15,11 +15,9 @@ pub view Scores(game: GameView, may_mark_away: Bool) {
 }
 
 view PlayerRow(game: GameView, player: Player, may_mark_away: Bool) {
-  <li>
-    <Avatar name={player.name}/>
-    <div class="name">
-      <strong>{player.name}</strong>
-      if player.is_me { <span class="muted">" (you)"</span> }
+  <PersonRow name={player.name}>
+    view label() {
+      <BoldName name={player.name} is_me={player.is_me}/>
       <small>
         if player.is_in {
           <span class="status success">"Handed in"</span>
@@ -29,12 +27,12 @@ view PlayerRow(game: GameView, player: Player, may_mark_away: Bool) {
           <span class="status warning">"Thinking"</span>
         }
       </small>
-    </div>
+    }
     if player.is_me and not game.is_practice {
       <OwnAwayButton game={game} me={player}/>
     } else if may_mark_away and not player.is_in and not player.is_away {
       <MarkAwayButton game={game} player={player}/>
     }
     <span class="points">"{player.points}"</span>
-  </li>
+  </PersonRow>
 }

@@ -1,5 +1,4 @@
 // A game before it starts.
-import avatar { Avatar }
 import browser
 import icons { Icon }
 import router
@@ -9,6 +8,7 @@ import ../../src/games { GameView, Invitation }
 import ../../src/lobby
 import ./absence_buttons { CallOffButton }
 import ./board { Board }
+import ./people { PersonRow }
 import ./rule_builder { RuleBuilder }
 import ./welcome { HowToPlay }
 
@@ -99,9 +99,7 @@ view Line(game: GameView) {
     }
     <ul class="list people">
       for player in game.players {
-        <li>
-          <Avatar name={player.name}/>
-          <div class="name">{player.name}</div>
+        <PersonRow name={player.name}>
           if game.is_clerk {
             <button
               class="ghost small"
@@ -113,7 +111,7 @@ view Line(game: GameView) {
           } else if player.is_me {
             <button class="ghost small" on.click={leave(game.code)}>"Leave"</button>
           }
-        </li>
+        </PersonRow>
       }
     </ul>
   </section>
@@ -126,9 +124,7 @@ view Removed(game: GameView) {
     </hgroup>
     <ul class="list people">
       for person in game.removed {
-        <li>
-          <Avatar name={person.name}/>
-          <div class="name">{person.name}</div>
+        <PersonRow name={person.name}>
           <button
             class="ghost small"
             aria-label="Let back in {person.name}"
@@ -136,7 +132,7 @@ view Removed(game: GameView) {
           >
             "Let back in"
           </button>
-        </li>
+        </PersonRow>
       }
     </ul>
   </section>
