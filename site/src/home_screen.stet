@@ -9,7 +9,7 @@ import ../../src/my_games
 import ../../src/my_matches
 import ./game_lists { CurrentGames, CurrentMatches, PastGames, PastMatches }
 import ./layout { Shell }
-import ./next_game { PracticeButton }
+import ./new_game_button { NewGameButton }
 import ./welcome { HowToPlay }
 
 view HomeScreen() at "/" in Shell {
@@ -73,14 +73,7 @@ view ClerkCard() {
   <div class="card">
     <h2><Icon name={icons.stamp}/>"Be the clerk"</h2>
     <p class="muted">"Pick a secret rule, and watch your friends puzzle over it."</p>
-    <button
-      on.click={
-        code = await Server.lobby.open()
-        router.push("/games/{code}")
-      }
-    >
-      "Open a game"
-    </button>
+    <NewGameButton opens={:single_game}>"Open a game"</NewGameButton>
   </div>
 }
 
@@ -88,14 +81,7 @@ view MatchCard() {
   <div class="card">
     <h2><Icon name={icons.trophy}/>"Play a match"</h2>
     <p class="muted">"Everyone takes a turn as clerk, and the best average wins."</p>
-    <button
-      on.click={
-        code = await Server.lobby.open_match()
-        router.push("/games/{code}")
-      }
-    >
-      "Open a match"
-    </button>
+    <NewGameButton opens={:first_of_match}>"Open a match"</NewGameButton>
   </div>
 }
 
@@ -103,6 +89,6 @@ view PracticeCard() {
   <div class="card">
     <h2><Icon name={icons.bot}/>"Play alone"</h2>
     <p class="muted">"The Machine picks a rule, and you queue with four walk-ins."</p>
-    <PracticeButton label="Practice"/>
+    <NewGameButton opens={:practice}>"Practice"</NewGameButton>
   </div>
 }
