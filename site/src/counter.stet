@@ -45,7 +45,8 @@ view Desk(game: GameView, edit marked: List<Measure>) {
   <Progress game={game}/>
   <div class="desk">
     <div class="stack">
-      if game.rule is some(rule) {
+      // The clerk is always sent the rule, and during a game nobody else is.
+      if game.is_clerk and game.rule is some(rule) {
         <ClerksRule rule={rule}/>
       } else if game.stage is :guessing {
         <GuessForm game={game}/>

@@ -45,11 +45,15 @@ view Verdict(game: GameView) {
       <WhatComesNext series={series}/>
     } else if not game.is_in_match {
       <NextGame game={game}/>
-    } else if game.rule is none {
+    } else if is_cancelled_match(game) {
       <p>"The match was cancelled."</p>
     }
   </Board>
 }
+
+// Everyone is sent a game's rule once it's over, so one with no rule never started. In a match,
+// that's the first game's waiting room, and calling it off cancels the match.
+fn is_cancelled_match(game: GameView) -> Bool { game.is_in_match and game.rule is none }
 
 fn verdict(game: GameView) -> (Text, Text) {
   winners = game.standings.filter(row => row.place == 1)
