@@ -167,12 +167,12 @@ test "whoever gives up a guess is warned first, and is only promised a return th
   play(() => {
     game = started(["bo", "cy", "di"])
     if is_guessing { game.play_six_rounds() }
-    for seat in 0..others_in { take_turn(game, seat, is_guessing) }
+    for seat in 0..others_in { make_a_move(game, seat, is_guessing) }
     tab = game.tab_of(if is_by_clerk { game.clerk } else { game.players[2] })
     tab.click(if is_by_clerk { "Mark di away" } else { "Step away" })
     asked = tab.screen()
     tab.click(if is_by_clerk { "Go on without them" } else { "Go on without me" })
-    for seat in others_in..2 { take_turn(game, seat, is_guessing) }
+    for seat in others_in..2 { make_a_move(game, seat, is_guessing) }
 
     is_back = refusal(game.players[2], Server.absence.set_away(game.code, false)) == ""
     expect asked.contains("can come back") == is_back and asked.contains("no bonus") != is_back
@@ -191,7 +191,7 @@ test "an away dialog only promises to go on if the others then can" with test_ta
     tab.click(if is_by_clerk { "Mark bo away" } else { "Step away" })
     asked = tab.texts(css("dialog"))[0]
     tab.click(css("dialog .primary"))
-    for seat in others_away + 1..=others { take_turn(game, seat, false) }
+    for seat in others_away + 1..=others { make_a_move(game, seat, false) }
 
     shown = game.seen_by(game.clerk)
     has_gone_on = shown.round == 2
@@ -201,6 +201,6 @@ test "an away dialog only promises to go on if the others then can" with test_ta
   })
 }
 
-fn take_turn(game: Party, seat: Int, is_guessing: Bool) {
+fn make_a_move(game: Party, seat: Int, is_guessing: Bool) {
   if is_guessing { game.guess(seat, anns_rule) } else { game.hand_in("- ".repeat(seat) + "fig") }
 }

@@ -1,4 +1,4 @@
-// What `State.rules` asks of a match and its games, as they change. None of this calls a method of
+// What the rules in store_rules.stet ask of a match and its games. None of this calls a method of
 // Match, so that a slip in one is noticed.
 import ./game { Game }
 import ./saved_match { Match, Turn }

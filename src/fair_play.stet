@@ -1,5 +1,5 @@
-// What `State.rules` asks of each row that changes. A row is none before it's added, and after it's
-// removed.
+// What the rules in store_rules.stet ask of each row that changes. A row is none before it's added,
+// and after it's removed.
 import server/private_rows { Private }
 import server/store
 import ../share/calling { Ticket }
@@ -141,14 +141,15 @@ pub fn dates_its_end(now: Moment, earlier: Game?, later: Game?) -> Bool {
   game.ended_at == earlier?.ended_at
 }
 
-// The 48 hours begin again at the start and at each call, and nothing else moves them.
-pub fn dates_its_turn(now: Moment, earlier: Game?, later: Game?) -> Bool {
+// The 48 hours begin again at the start and at each call, and nothing else moves them. The guessing
+// counts as a round here.
+pub fn dates_its_round(now: Moment, earlier: Game?, later: Game?) -> Bool {
   game = later else return false
   previous = earlier else return game.opened_at == now and game.turn_opened_at is none
-  is_new_turn =
+  is_new_round =
     game.rounds.size != previous.rounds.size or (previous.stage is :lobby and game.stage is :rounds)
   game.opened_at == previous.opened_at
-    and game.turn_opened_at == if is_new_turn { some(now) } else { previous.turn_opened_at }
+    and game.turn_opened_at == if is_new_round { some(now) } else { previous.turn_opened_at }
 }
 
 pub fn calls_fairly(after: State, code: Str, earlier: Game?, later: Game?) -> Bool {

@@ -17,7 +17,7 @@ pub data Game {
   rounds: List<Round> = [],
   next_code: Text? = none,  // the game that its people were invited to afterward
   ended_at: Moment? = none,
-  turn_opened_at: Moment? = none,  // the clerk's start, or the latest call
+  turn_opened_at: Moment? = none,  // when its round or its guessing opened
   match_code: Text? = none,        // the match that it's part of, which has its first game's code
 } where not (clerk_id is some(id) and players.has(id)) and suits_stage(stage, rounds.size)
 
@@ -60,7 +60,7 @@ pub fn Game.after_calling(self, queue: List<Ticket>, now: Moment) -> Game {
 // match's member before they may skip a turn.
 pub const patience = 48h
 
-// An early release didn't save when a turn opened, and a practice game or a match's later one
+// An early release didn't save when a round opened, and a practice game or a match's later one
 // starts as it's opened.
 pub fn Game.time_left(self, now: Moment) -> Duration {
   patience - (now - (@turn_opened_at else @opened_at))

@@ -1,4 +1,5 @@
 // The lists of games on someone's first screen.
+import json { Json }
 import server/backend { User }
 import ../share/terms { Stage }
 import ./access
@@ -17,8 +18,11 @@ pub data CurrentGame {
   players: List<Text>,
   stage: Stage,
   round: Int,
-  is_my_turn: Bool,
+  is_waiting_for_me: Bool,
 }
+
+// The reply keeps the field's first name, which pages that are already open expect.
+pub CurrentGame is Json { is_waiting_for_me as "is_my_turn" }
 
 // A game that was called off has no winners, and a clerk has no total.
 pub data PastGame {
@@ -45,7 +49,7 @@ pub fn last_ended(db: State, user_id: Str) -> List<(Text, Game)> {
 export query current(user: User, db: State) -> List<CurrentGame> {
   unfinished(db, user.id)
     .map(((code, game)) => current_game(db, user, code, game))
-    .sorted_by(game => not game.is_my_turn)
+    .sorted_by(game => not game.is_waiting_for_me)
 }
 
 pub fn current_game(db: State, user: User, code: Str, game: Game) -> CurrentGame {
@@ -59,7 +63,7 @@ pub fn current_game(db: State, user: User, code: Str, game: Game) -> CurrentGame
     players: game.players.map(id => name_of(db, id)),
     stage: game.stage,
     round: game.round(),
-    is_my_turn: is_playing and not handed_in.is_in(db, code, game, user.id),
+    is_waiting_for_me: is_playing and not handed_in.is_in(db, code, game, user.id),
   }
 }
 

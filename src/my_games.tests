@@ -20,6 +20,7 @@ test "the games that wait for a player are listed first, and nobody else's are l
     expect bo.texts(css(".current small")) == ["bo, cy", "cy"]
     expect bo.texts(css(".step")) == ["Round 2 of 6 · Your turn", "Waiting to start"]
     expect cy.texts(css(".step")) == ["Waiting to start", "Round 2 of 6"]
+    expect game.players[0].post_call(Server.my_games.current()).contains(`"is_my_turn":true`)
     expect game.clerk.open_tab("/").texts(css(".step")) == ["Round 2 of 6"]
     expect not joined("mal").open_tab("/").is_visible("Your games")
     game.step_away(0)

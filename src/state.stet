@@ -1,5 +1,5 @@
-// What the server saves, and the rules that it follows. Rows are held in memory, and each change is
-// synced to a log on disk before the reply is sent.
+// What the server saves. Rows are held in memory, and each change is synced to a log on disk before
+// the reply is sent. The rules for a change are in store_rules.stet.
 import server/members
 import server/private_rows { Private }
 import server/saved_state
@@ -13,9 +13,54 @@ import ./saved_match { Match }
 import ./store_rules
 import ./validity { is_valid }
 
+// ## Tables
+
 // A form shows the message that follows each `where`.
 pub type UserName = Text
   where not it.is_blank() and it.char_count() <= 30, "Enter a name of up to 30 characters."
+
+pub type State {
+  // By user id. Show these to others, and not email addresses.
+  pub names: store.Table<Text, UserName> = store.Table(),
+  pub games: store.Table<Text, Game, store.InMemory, GameIndexes> = store.Table(),  // by code
+
+  // By the game's code. A rule's owner is its clerk, who may be the app.
+  pub secret_rules: store.Table<Text, Private<Rule>> = store.Table(),
+
+  // By the game's code, the round and the player, who owns it.
+  pub tickets: store.Table<(Text, Int, Text), Private<Word>> = store.Table(),
+
+  // By the game's code and the player, who owns it.
+  pub guesses: store.Table<(Text, Text), Private<Rule>> = store.Table(),
+
+  // By the game's code. The owner is its clerk.
+  pub removals: store.Table<Text, Private<Removals>> = store.Table(),
+
+  // By its first game's code.
+  pub matches: store.Table<Text, Match, store.InMemory, MatchIndexes> = store.Table(),
+}
+
+// Those whom the clerk has removed from a waiting room and hasn't let back in, by user id.
+pub data Removals { ids: List<Text> }
+
+pub State is store.Tables
+
+pub fn State.game_of_match(self, code: Str) -> Game {
+  @games.get(code) else panic("a match only names games that are saved")
+}
+
+pub fn State.removed_from(self, code: Str) -> List<Text> {
+  unsealed(@removals.get(code))?.ids else []
+}
+
+// The claim in main.stet lists the only functions that may call this, directly or not.
+pub fn unsealed<T: Copy>(row: Private<T>?) -> T? {
+  stored = try row
+  copy try stored.read(private_rows.read_as(stored.owner))
+}
+
+// ## Indexes
+// These are part of their tables' saved types, so moving them to another file would change those.
 
 pub data GameIndexes {
   opened: store.Index<(Text, Moment)>,   // by who opened it, and when
@@ -67,31 +112,7 @@ pub MatchIndexes is store.Indexes<Text, Match> {
   }
 }
 
-pub type State {
-  // By user id. Show these to others, and not email addresses.
-  pub names: store.Table<Text, UserName> = store.Table(),
-  pub games: store.Table<Text, Game, store.InMemory, GameIndexes> = store.Table(),  // by code
-
-  // By the game's code. A rule's owner is its clerk, who may be the app.
-  pub secret_rules: store.Table<Text, Private<Rule>> = store.Table(),
-
-  // By the game's code, the round and the player, who owns it.
-  pub tickets: store.Table<(Text, Int, Text), Private<Word>> = store.Table(),
-
-  // By the game's code and the player, who owns it.
-  pub guesses: store.Table<(Text, Text), Private<Rule>> = store.Table(),
-
-  // By the game's code. The owner is its clerk.
-  pub removals: store.Table<Text, Private<Removals>> = store.Table(),
-
-  // By its first game's code.
-  pub matches: store.Table<Text, Match, store.InMemory, MatchIndexes> = store.Table(),
-}
-
-// Those whom the clerk has removed from a waiting room and hasn't let back in, by user id.
-pub data Removals { ids: List<Text> }
-
-pub State is store.Tables
+// ## The store
 
 pub const database = saved_state.Database<State>.new()
 
@@ -132,7 +153,7 @@ pub State is saved_state.Stored {
     guard_invariants(
       edit checks,
       validity.keeps_players_valid(before, after),
-      validity.keeps_rules(before, after),
+      validity.keeps_secret_rules(before, after),
       validity.keeps_none_early(before, after),
       validity.keeps_none_stuck(before, after),
       match_validity.are_kept_valid(before, after),
@@ -148,32 +169,18 @@ pub State is saved_state.Stored {
 fn guard_invariants(
   edit checks: saved_state.Checks,
   valid_players: Bool,
-  have_rules: Bool,
+  have_secret_rules: Bool,
   none_early: Bool,
   none_stuck: Bool,
   valid_matches: Bool,
 ) {
   claim if checks.have_passed() {
-    valid_players and have_rules and none_early and none_stuck and valid_matches
+    valid_players and have_secret_rules and none_early and none_stuck and valid_matches
   }
 
   checks.guard_rule("a game has up to 12 players, and none of them twice", valid_players)
-  checks.guard_rule("a game that has started has a rule", have_rules)
+  checks.guard_rule("a game that has started has a rule", have_secret_rules)
   checks.guard_rule("no ticket or guess is ahead of its game", none_early)
   checks.guard_rule("no game is left waiting once all are in", none_stuck)
   checks.guard_rule("a match agrees with its games, and waits for the right member", valid_matches)
-}
-
-pub fn State.game_of_match(self, code: Str) -> Game {
-  @games.get(code) else panic("a match only names games that are saved")
-}
-
-pub fn State.removed_from(self, code: Str) -> List<Text> {
-  unsealed(@removals.get(code))?.ids else []
-}
-
-// The claim in main.stet lists the only functions that may call this, directly or not.
-pub fn unsealed<T: Copy>(row: Private<T>?) -> T? {
-  stored = try row
-  copy try stored.read(private_rows.read_as(stored.owner))
 }

@@ -207,11 +207,11 @@ pub fn about_dates(change: Change, edit tx: Tx) {
   )
   proved require dated_end
 
-  dated_turn = tx.keeps_rule(
+  dated_round = tx.keeps_rule(
     "a game records when its round or its guessing opened",
-    change.all_games((_, earlier, later) => fair_play.dates_its_turn(now, earlier, later)),
+    change.all_games((_, earlier, later) => fair_play.dates_its_round(now, earlier, later)),
   )
-  proved require dated_turn
+  proved require dated_round
 
   dated_phase = tx.keeps_rule(
     "a match records when its turn opened, and when it ended",

@@ -1,4 +1,9 @@
-// What players do once a game has started.
+// A player's moves once a game has started, which are handing in a ticket and guessing.
+//
+// Elsewhere in the code, a "turn" is a member's spell as a match's clerk. Three older uses have to
+// stay. This file's name is in its calls' addresses. `Game.turn_opened_at`, which is about a round
+// or the guessing, is saved under that name. And a player is told "Your turn" when a game is
+// waiting for their move, which a reply calls `is_my_turn`.
 import calls
 import server/backend { Tx }
 import server/private_rows { Private }

@@ -6,7 +6,7 @@ import ./handed_in { has_all_guesses, has_all_tickets }
 import ./state { State }
 
 pub spec fn is_valid(db: State) -> Bool {
-  all_have_valid_players(db) and all_have_rules(db) and none_is_early(db) and none_is_stuck(db)
+  all_have_valid_players(db) and all_have_secret_rules(db) and none_is_early(db) and none_is_stuck(db)
 }
 
 pub proof fn a_new_store_is_valid() { claim is_valid(State {}) }
@@ -46,28 +46,28 @@ pub fn has_valid_players(game: Game) -> Bool {
   game.players.size <= 12 and game.players.all(id => game.players.count(other => other == id) == 1)
 }
 
-// ## A game that has started has a rule
+// ## A game that has started has its secret rule
 // Without one, its rounds couldn't be called, or its guesses judged.
 
-spec fn all_have_rules(db: State) -> Bool {
+spec fn all_have_secret_rules(db: State) -> Bool {
   every code: Text {
-    if db.games.row(code) is some(game) { has_its_rule(db, code, game) }
+    if db.games.row(code) is some(game) { has_its_secret_rule(db, code, game) }
   }
 }
 
-pub fn keeps_rules(before: State, after: State) -> Bool {
-  claim if result and is_one_change(before, after) and all_have_rules(before) {
-    all_have_rules(after)
+pub fn keeps_secret_rules(before: State, after: State) -> Bool {
+  claim if result and is_one_change(before, after) and all_have_secret_rules(before) {
+    all_have_secret_rules(after)
   }
 
   after.secret_rules.all_changes(before.secret_rules, (_, _, later) => later is not none)
     and after.games.all_changes(
       before.games,
-      (code, _, later) => later is some(game) and has_its_rule(after, code, game),
+      (code, _, later) => later is some(game) and has_its_secret_rule(after, code, game),
     )
 }
 
-fn has_its_rule(db: State, code: Str, game: Game) -> Bool {
+fn has_its_secret_rule(db: State, code: Str, game: Game) -> Bool {
   game.stage is :lobby | :called_off or db.secret_rules.has(code)
 }
 

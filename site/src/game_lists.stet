@@ -11,7 +11,7 @@ import ./match_progress
 pub view CurrentGames(games: List<CurrentGame>) {
   <Cards title="Your games">
     for game in games {
-      <Card href="/games/{game.code}" stub={game.code} is_my_turn={game.is_my_turn}>
+      <Card href="/games/{game.code}" stub={game.code} is_gold={game.is_waiting_for_me}>
         <strong>
           if game.is_clerk { "Your window" } else { "{game.clerk}'s window" }
           if game.is_in_match { ", in a match" }
@@ -21,7 +21,7 @@ pub view CurrentGames(games: List<CurrentGame>) {
         </small>
         <span class="step">
           {game.stage.describe(game.round)}
-          if game.is_my_turn { <b>" · Your turn"</b> }
+          if game.is_waiting_for_me { <b>" · Your turn"</b> }
         </span>
       </Card>
     }
@@ -32,7 +32,7 @@ pub view CurrentMatches(listed: List<ListedMatch>) {
   <Cards title="Your matches" class="matches">
     for series in listed {
       is_my_turn = match_progress.is_my_turn(series.progress)
-      <Card href="/matches/{series.code}" stub="MATCH" is_my_turn={is_my_turn}>
+      <Card href="/matches/{series.code}" stub="MATCH" is_gold={is_my_turn}>
         <strong>{match_progress.headline(series.progress)}</strong>
         <small>{series.members.join(", ")}</small>
       </Card>
@@ -44,9 +44,9 @@ view Cards(title: Str, children: view(), ...section) {
   <section ...><h2>{title}</h2><ul class="current">children()</ul></section>
 }
 
-view Card(href: Href, stub: Str, is_my_turn: Bool, children: view()) {
+view Card(href: Href, stub: Str, is_gold: Bool, children: view()) {
   <li>
-    <a href={href} class.my-turn={is_my_turn}>
+    <a href={href} class.my-turn={is_gold}>
       <span class="code">{stub}</span>
       <span class="about">children()</span>
     </a>
