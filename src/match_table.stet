@@ -143,17 +143,11 @@ pub proof fn each_winner_had_a_rival(names: [Text], db: State, series: Match) {
   }
 
   if names.is_empty() { return }
-  prove every id: Text {
-    any rival in series.members { rival != id and games_of(db, series, rival) > 0 }
-  } by {
-    prove series.members.count(it => it != id and games_of(db, series, it) > 0) >= 1
-  }
 
   prove every name in names {
     any id in series.members { name_of(db, id) == name }
   } by {
     prove names.count(it => it == name) >= 1
-    prove series.members.count(id => is_unbeaten(db, series, id) and name_of(db, id) == name) >= 1
   }
 }
 
@@ -185,9 +179,6 @@ proof fn same_rows_ahead(rows: [Row], row: Row, db: State, series: Match) {
   prove every other in rows {
     is_row_ahead(other, row) == is_ahead(db, series, other.id, row.id)
   }
-
-  prove rows.count(other => is_row_ahead(other, row))
-    == rows.map(it => it.id).count(other => is_ahead(db, series, other, row.id))
 }
 
 proof fn rows_name_the_winners(rows: [Row], db: State, series: Match) {
@@ -196,11 +187,6 @@ proof fn rows_name_the_winners(rows: [Row], db: State, series: Match) {
   claim count_who_played(rows) == series.members.count(id => games_of(db, series, id) > 0)
 
   prove every row in rows { (row.place == 1) == is_unbeaten(db, series, row.id) }
-  prove every name: Text {
-    rows.count(row => row.place == 1 and row.name == name) == rows
-      .map(row => row.id)
-      .count(id => is_unbeaten(db, series, id) and name_of(db, id) == name)
-  }
 
   prove rows.count(row => row.games_played > 0)
     == rows.map(it => it.id).count(id => games_of(db, series, id) > 0)
