@@ -55,6 +55,11 @@ view Card(href: Href, stub: Str, is_gold: Bool, children: view()) {
 
 // ## Those that are over
 
+table Listing | title: Str | text_class: Literal {
+  games | "Recent results" | "result"
+  matches | "Recent matches" | "match-result"
+}
+
 data PastRow {
   code: Text,
   ended_at: Moment,
@@ -95,9 +100,7 @@ pub view PastGames(games: List<PastGame>) {
     column("my_total", "Your score"),
   ]
 
-  <PastTable title="Recent results" rows={@rows} columns={@columns} text_class="result">
-    view link(code) { <a class="row-link" href="/games/{code}">{code}</a> }
-  </PastTable>
+  <PastTable listing={:games} rows={@rows} columns={@columns}/>
 }
 
 pub view PastMatches(listed: List<ListedMatch>) {
@@ -109,33 +112,30 @@ pub view PastMatches(listed: List<ListedMatch>) {
     column("winners", "Winner", cell_class: "wrap"),
   ]
 
-  <PastTable title="Recent matches" rows={@rows} columns={@columns} text_class="match-result">
-    view link(code) {
-      <a class="row-link" href="/matches/{code}" aria-label="Match {code}">{code}</a>
-    }
-  </PastTable>
+  <PastTable listing={:matches} rows={@rows} columns={@columns}/>
 }
 
-view PastTable(
-  title: Str,
-  rows: List<PastRow>,
-  columns: [Column],
-  text_class: Literal,
-  link: view(Text),
-) {
+view PastTable(listing: Listing, rows: List<PastRow>, columns: [Column]) {
   live table = data_table.table(rows, row => row.code, columns)
 
   <section class="card stack">
-    <h2>{title}</h2>
-    <data_table.Table table={@table} label={title}>
+    <h2>{listing.title}</h2>
+    <data_table.Table table={@table} label={listing.title}>
       view cell(row, field) {
         match field {
-          "code" => link(row.code)
+          "code" => <RowLink listing={listing} code={row.code}/>
           "ended_at" => <RelativeTime at={row.ended_at} is_past={true}/>
-          "my_total" if row.my_total is none => <span class={text_class}>"–"</span>
-          else => <span class={text_class}>"{@table.cell_text(row, field)}"</span>
+          "my_total" if row.my_total is none => <span class={listing.text_class}>"–"</span>
+          else => <span class={listing.text_class}>"{@table.cell_text(row, field)}"</span>
         }
       }
     </data_table.Table>
   </section>
+}
+
+view RowLink(listing: Listing, code: Str) {
+  match listing {
+    :games => <a class="row-link" href="/games/{code}">{code}</a>
+    :matches => <a class="row-link" href="/matches/{code}" aria-label="Match {code}">{code}</a>
+  }
 }
