@@ -19,7 +19,7 @@ There are no open questions about the spec.
 - Nobody sees another person's email address.
 
 ### Fair play
-- A game never starts with a player whom the clerk's screen didn't show when they pressed Start, and nobody is in a game twice.
+- A game has up to 12 players, none of them twice, and needs at least one player and two tickets a round to start. It never starts with a player whom the clerk's screen didn't show when they pressed Start.
 - The clerk, the rule, the players and the chosen number of walk-ins stay the same once the game has started.
 - I have one ticket in each round, and it's called just as I handed it in.
 - Calls follow the first test, then the second, then the alphabet. The middle ticket earns a point, and with an even count both middle tickets do.
@@ -43,7 +43,7 @@ There are no open questions about the spec.
 
 ### Starting a game
 - A code has six characters, since friends read it aloud. A pasted link will do for one, and whatever follows a "?" or "#" after the whole code is left out.
-- A game has up to 12 players, and needs at least one player and two tickets a round to start. With just two tickets, the clerk's waiting room warns that both always score.
+- With just two tickets a round, the clerk's waiting room warns that both always score.
 - If someone has joined since the clerk pressed Start, it's refused, and the chosen rule and walk-ins stay on the screen. If someone has only left, it goes ahead.
 - Someone who was removed sees "The clerk removed you from this game." in place of the invitation, and once it starts, it's hidden as from any stranger. Removing someone who isn't in the line changes nothing.
 - A rule's two tests measure different things, since otherwise the second would settle nothing. The rule that's first offered is random.
@@ -57,9 +57,9 @@ There are no open questions about the spec.
 - A word that was called in an earlier round can't be handed in again in that game. Identical words in a round share their place, so if one is in the middle, they all score.
 - I can change my ticket or my guess until the last one is in.
 - The clerk can add up to four walk-ins to each round. Their words are drawn at random as it's called. They take places in the queue, but earn nothing, so a round may have no scorer.
-- Naming the whole rule earns 3 points, and naming just its first test earns 2. The second test alone earns nothing.
+- Naming just the rule's second test earns nothing.
 - Players with the same total share their place, so a game can have several winners. One that's called off has none, but its rule is shown.
-- In a practice game the app is the clerk, with a random rule and four walk-ins. Each person has one under way at a time, and nobody else can join it.
+- Each person has one practice game under way at a time, and nobody else can join it.
 
 ### Being away
 - I can step away, or be marked away, with no grace period, so I can lose my bonus. A ticket or a guess that I handed in first still counts, and handing in another brings me back. If everyone is away and nothing has been handed in, the game waits.
