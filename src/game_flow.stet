@@ -38,6 +38,7 @@ pub fn move_on(edit db: State, code: Str, now: Moment) {
 
   game = db.games.get(code) else return
   if game.stage is :rounds and has_all_tickets(db, code, game, game.round()) {
+    // There's always a queue, since a game that has started has its secret rule.
     queue = queues.queue_to_call(db, code, walk_ins.draw(db, code, game)) else return
     db.games.put(code, game.after_calling(queue, now))
   } else if game.stage is :guessing and has_all_guesses(db, code, game) {

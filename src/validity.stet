@@ -6,7 +6,10 @@ import ./handed_in { has_all_guesses, has_all_tickets }
 import ./state { State }
 
 pub spec fn is_valid(db: State) -> Bool {
-  all_have_valid_players(db) and all_have_secret_rules(db) and none_is_early(db) and none_is_stuck(db)
+  all_have_valid_players(db)
+    and all_have_secret_rules(db)
+    and none_is_early(db)
+    and none_is_stuck(db)
 }
 
 pub proof fn a_new_store_is_valid() { claim is_valid(State {}) }

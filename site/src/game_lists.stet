@@ -55,9 +55,9 @@ view Card(href: Href, stub: Str, is_gold: Bool, children: view()) {
 
 // ## Those that are over
 
-table Listing | title: Str | text_class: Literal {
-  games | "Recent results" | "result"
-  matches | "Recent matches" | "match-result"
+table Listing | title: Str       | text_class: Literal {
+  games       | "Recent results" | "result"
+  matches     | "Recent matches" | "match-result"
 }
 
 data PastRow {

@@ -11,6 +11,8 @@ pub view NextGame(game: GameView) {
         "Be the next clerk"
       </NewGameButton>
     }
-    if game.is_practice { <NewGameButton opens={:practice}>"Practice again"</NewGameButton> }
+    if game.is_practice {
+      <NewGameButton opens={:practice}>"Practice again"</NewGameButton>
+    }
   </div>
 }
